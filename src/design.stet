@@ -1,0 +1,82 @@
+// A finished panel, in which every spot is decided, and the strands that run through it.
+import ./grid { Choice, Outline, Point, Port }
+import ./packed
+
+// Each spot takes two bits: its Choice's code, or 0 if it touches no cell.
+const two_bits: packed.Scale = 1
+
+pub type Design { pub readonly outline: Outline, choices: List<u64> }
+
+// Returns the design that has no walls but its border.
+pub fn Design.plain(outline: Outline) -> Design {
+  var choices = List.filled(packed.words_for(two_bits, outline.spot_count()), u64(0))
+  for index in 0..outline.spot_count() {
+    spot = outline.spot_at(index)
+    choice: Choice = match outline.cells_beside(spot) {
+      0 => continue
+      1 => if spot.is_on_flat_side() { :flat } else { :upright }
+      else => :crossing
+    }
+
+    packed.set(edit choices, two_bits, index, choice.code)
+  }
+
+  Design { outline, choices }
+}
+
+pub fn Design.choice_at(self, spot: Point) -> Choice {
+  match packed.get(@choices, two_bits, @outline.spot_index(spot)) {
+    1 => :flat
+    2 => :upright
+    3 => :crossing
+    else => panic("the spot is outside the panel")
+  }
+}
+
+pub fn Design.choose(edit self, spot: Point, choice: Choice) {
+  require @outline.is_inner(spot)
+
+  packed.set(edit @choices, two_bits, @outline.spot_index(spot), choice.code)
+}
+
+// The border doesn't count.
+pub fn Design.wall_count(self) -> Int {
+  @outline.inner_spots().count(spot => @choice_at(spot).is_wall())
+}
+
+// Follows a port's segment to the next spot, and returns the port by which the strand leaves that.
+pub fn Design.next(self, port: Port) -> Port {
+  arrival = port.far_end()
+  arrival.through(@choice_at(arrival.spot))
+}
+
+// Returns the port by which a strand leaves each spot on its way, until it's back at the start.
+pub fn Design.strand_from(self, start: Port) -> List<Port> {
+  var strand: List<Port> = [start], port = @next(start)
+  while port != start {
+    strand.push(port)
+    port = @next(port)
+  }
+
+  strand
+}
+
+// Returns each closed loop once.
+pub fn Design.strands(self) -> List<List<Port>> {
+  var strands = List<List<Port>>(), is_traced = List.filled(@outline.port_count(), false)
+  for index in 0..@outline.port_count() {
+    start = @outline.port_at(index)
+    if is_traced[index] or not @outline.has_port(start) { continue }
+    strand = @strand_from(start)
+    for port in strand {
+      is_traced[@outline.port_index(port)] = true
+      is_traced[@outline.port_index(port.far_end())] = true
+    }
+
+    strands.push(strand)
+  }
+
+  strands
+}
+
+pub fn Design.is_single_strand(self) -> Bool { @strands().size == 1 }

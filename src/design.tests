@@ -1,0 +1,48 @@
+import random
+import ./model
+
+// The outline may have holes, and be in several pieces.
+fn random_design(seed: u32) -> Design {
+  var rng = random.new(seed)
+  (width, height) = (rng.between(1, 7), rng.between(1, 7))
+  cells = List.filled_by(width * height, _ => rng.chance(0.85))
+  var design = Design.plain(Outline { width, height, cells })
+  for spot in design.outline.inner_spots() { design.choose(spot, Choice.all[rng.below(3)]) }
+  design
+}
+
+test "a rectangle with no walls has as many strands as its sides' greatest common divisor" {
+  (width, height) = (each(1..=8), each(1..=8))
+  expect Design.plain(Outline.rectangle(width, height)).strands().size == width.gcd(height)
+}
+
+test "a wall along a side parts two cells, and one across it doesn't" {
+  var design = Design.plain(Outline.rectangle(2, 1))
+  design.choose(Point { x: 2, y: 1 }, :upright)
+  expect design.wall_count() == 1 and not design.is_single_strand()
+  design.choose(Point { x: 2, y: 1 }, :flat)
+  expect design.wall_count() == 1 and design.is_single_strand()
+}
+
+test "the strands pass along every segment exactly once" (seed: u32) {
+  design = random_design(seed)
+  expect design.strands().size == model.loops_in(design)
+  var middles = Set<(Int, Int)>()
+  for port in design.strands().flat_map(strand => strand) {
+    (from, to) = (port.spot, port.far_end().spot)
+    expect middles.add((from.x + to.x, from.y + to.y))
+  }
+
+  expect middles.size == 4 * design.outline.cells.count(is_cell => is_cell)
+}
+
+test "crossings alternate over and under" (seed: u32) {
+  design = random_design(seed)
+  for strand in design.strands() {
+    crossings = strand.filter(port => design.choice_at(port.spot) is :crossing)
+    for at, port in crossings {
+      expect port.is_over() != crossings[(at + 1) % crossings.size].is_over()
+      expect port.is_over() != port.through(:flat).is_over()
+    }
+  }
+}

@@ -1,0 +1,107 @@
+// The geometry of a panel.
+//
+// Distances are in half cells, with y growing downward, so a cell's center has two odd coordinates.
+// The middle of a cell's side has one, and is called a spot. Each cell holds four diagonal segments
+// that join its four spots. At each spot, the strand either goes straight on or bounces off a wall.
+
+pub data Point { x: Int, y: Int }
+
+// One of the four diagonal directions. Bit 0 is set for right, and bit 1 for down.
+pub type Heading = Int where 0 <= it <= 3
+
+// What a spot holds. A strand that comes in by one of the spot's ports goes out by the port whose
+// heading differs in the bits of `code`.
+pub table Choice | code: Heading {
+  flat           | 1
+  upright        | 2
+  crossing       | 3
+}
+
+pub fn Choice.is_wall(self) -> Bool { self is not :crossing }
+
+// One end of a segment: the spot that it touches, and the direction in which it leads away.
+pub data Port { spot: Point, heading: Heading }
+
+fn Port.step_x(self) -> Int {
+  if @heading & 1 == 1 { 1 } else { -1 }
+}
+
+fn Port.step_y(self) -> Int {
+  if @heading & 2 == 2 { 1 } else { -1 }
+}
+
+// Returns the other end of this port's segment.
+pub fn Port.far_end(self) -> Port {
+  Port { spot: Point { x: @spot.x + @step_x(), y: @spot.y + @step_y() }, heading: @heading ^ 3 }
+}
+
+// Returns the port at the same spot that the choice connects this one to.
+pub fn Port.through(self, choice: Choice) -> Port {
+  Port { spot: @spot, heading: @heading ^ choice.code }
+}
+
+// Returns the center of the cell that this port's segment lies in.
+fn Port.cell(self) -> Point {
+  if @spot.is_on_flat_side() {
+    Point { x: @spot.x, y: @spot.y + @step_y() }
+  } else {
+    Point { x: @spot.x + @step_x(), y: @spot.y }
+  }
+}
+
+// Whether this port's segment runs from top left to bottom right.
+pub fn Port.is_falling(self) -> Bool { @heading == 0 or @heading == 3 }
+
+// Whether the strand through this port is on top, if its spot is a crossing.
+pub fn Port.is_over(self) -> Bool { @is_falling() == @spot.is_on_flat_side() }
+
+// Whether this spot is on the top or the bottom of a cell.
+pub fn Point.is_on_flat_side(self) -> Bool { @x.floor_mod(2) == 1 }
+
+// The cells that a panel covers, row by row, within a box of `width` by `height` cells.
+pub data Outline { width: Size, height: Size, cells: List<Bool> }
+
+pub fn Outline.rectangle(width: Size, height: Size) -> Outline {
+  Outline { width, height, cells: List.filled(width * height, true) }
+}
+
+pub fn Outline.has_cell(self, center: Point) -> Bool {
+  0 < center.x < 2 * @width
+    and 0 < center.y < 2 * @height
+    and @cells[center.y / 2 * @width + center.x / 2]
+}
+
+pub fn Outline.has_port(self, port: Port) -> Bool { @has_cell(port.cell()) }
+
+// Returns how many of the two cells beside a spot are in the panel.
+pub fn Outline.cells_beside(self, spot: Point) -> Int {
+  Int(@has_port(Port { spot, heading: 0 })) + Int(@has_port(Port { spot, heading: 3 }))
+}
+
+// Whether a spot is between two cells, so that it may hold any choice.
+pub fn Outline.is_inner(self, spot: Point) -> Bool { @cells_beside(spot) == 2 }
+
+// Spots are numbered in reading order over the whole box, including those outside the panel. The
+// points of the box have an odd number in each row, so every second one is a spot.
+pub fn Outline.spot_count(self) -> Size { @points_per_row() * (2 * @height + 1) / 2 }
+
+pub fn Outline.spot_index(self, spot: Point) -> Int { (spot.y * @points_per_row() + spot.x) / 2 }
+
+pub fn Outline.spot_at(self, index: Int) -> Point {
+  Point { x: (2 * index + 1) % @points_per_row(), y: (2 * index + 1) / @points_per_row() }
+}
+
+fn Outline.points_per_row(self) -> Int { 2 * @width + 1 }
+
+pub fn Outline.port_count(self) -> Size { 4 * @spot_count() }
+
+pub fn Outline.port_index(self, port: Port) -> Int { 4 * @spot_index(port.spot) + port.heading }
+
+pub fn Outline.port_at(self, index: Size) -> Port {
+  Port { spot: @spot_at(index / 4), heading: index % 4 }
+}
+
+// Returns the spots that are between two cells, in reading order.
+pub fn Outline.inner_spots(self) -> List<Point> {
+  List.filled_by(@spot_count(), index => @spot_at(index)).filter(spot => @is_inner(spot))
+}

@@ -1,0 +1,20 @@
+test "spots are numbered in reading order" {
+  outline = Outline.rectangle(2, 1)
+  spots = List.filled_by(outline.spot_count(), index => outline.spot_at(index))
+  expect spots.map(spot => (spot.x, spot.y))
+    == [(1, 0), (3, 0), (0, 1), (2, 1), (4, 1), (1, 2), (3, 2)]
+  for index, spot in spots { expect outline.spot_index(spot) == index }
+}
+
+test "only a spot between two cells is inner" {
+  corner = Outline { width: 2, height: 2, cells: [true, true, true, false] }
+  expect corner.inner_spots() == [Point { x: 2, y: 1 }, Point { x: 1, y: 2 }]
+  expect corner.cells_beside(Point { x: 3, y: 2 }) == 1
+  expect corner.cells_beside(Point { x: 3, y: 4 }) == 0
+}
+
+test "both ends of a segment are in the same cell" {
+  port = Outline.rectangle(2, 2).port_at(each(0..48))
+  expect port.far_end().cell() == port.cell()
+  expect port.far_end().far_end() == port
+}

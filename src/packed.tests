@@ -1,0 +1,15 @@
+expect [4, 5, 16, 17, 256, 257, 65_536, 65_537].map(limit => scale_for(limit))
+  == [1, 2, 2, 3, 3, 4, 4, 5]
+
+expect words_for(1, 32) == 1 and words_for(1, 33) == 2 and words_for(3, 0) == 0
+
+test "the fields act as a plain list does" (scale: Scale, writes: List<(u8, u32)>) {
+  var words = List.filled(words_for(scale, 70), u64(0)), model = List.filled(70, 0)
+  for (place, bits) in writes {
+    index = Int(place) % 70
+    model[index] = Int(bits) % (1 << (1 << scale))
+    set(edit words, scale, index, model[index])
+  }
+
+  for index, value in model { expect get(words, scale, index) == value }
+}
