@@ -1,6 +1,7 @@
 // A finished panel, in which every spot is decided, and the strands that run through it.
 import ./grid { Choice, Outline, Point, Port }
 import ./packed
+import ./symmetry { Symmetry }
 
 // Each spot takes two bits: its Choice's code, or 0 if it touches no cell.
 const two_bits: packed.Scale = 1
@@ -80,3 +81,13 @@ pub fn Design.strands(self) -> List<List<Port>> {
 }
 
 pub fn Design.is_single_strand(self) -> Bool { @strands().size == 1 }
+
+pub fn Design.has_symmetry(self, symmetry: Symmetry) -> Bool {
+  symmetry.fits(@outline)
+    and symmetry.motions().all(
+      motion => @outline.inner_spots().all(
+        spot => @choice_at(motion.move_point(@outline, spot))
+          == motion.move_choice(@choice_at(spot))
+      )
+    )
+}

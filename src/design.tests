@@ -46,3 +46,15 @@ test "crossings alternate over and under" (seed: u32) {
     }
   }
 }
+
+test "walls in a pinwheel have a quarter turn, but no mirror" {
+  var design = Design.plain(Outline.rectangle(3, 3))
+  design.choose(Point { x: 2, y: 1 }, :upright)
+  design.choose(Point { x: 4, y: 5 }, :upright)
+  design.choose(Point { x: 5, y: 2 }, :upright)
+  design.choose(Point { x: 1, y: 4 }, :upright)
+  expect design.has_symmetry(:half_turn) and not design.has_symmetry(:quarter_turn)
+  design.choose(Point { x: 5, y: 2 }, :flat)
+  design.choose(Point { x: 1, y: 4 }, :flat)
+  expect design.has_symmetry(:quarter_turn) and not design.has_symmetry(:left_right)
+}
