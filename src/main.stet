@@ -4,9 +4,11 @@ import io
 import system
 import ./panel { Panel }
 import ./panel_text
+import ./sketch
 
 // Weaves knot panels from one strand. A panel is read from FILE, or else from standard input.
 type Command =
+  | draw(file: cli.File?)   // draw a panel's weave
   | check(file: cli.File?)  // say whether a panel is one strand, with its symmetry
 
 Command is cli.Cli
@@ -32,6 +34,7 @@ fn check(panel: Panel) -> Text {
 
 fn run(command: Command) {
   output = match command {
+    :draw(file) => sketch.draw(read_panel(file))
     :check(file) => check(read_panel(file))
   }
 

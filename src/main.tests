@@ -18,6 +18,13 @@ test "check counts strands, and looks at the symmetry" with scenarios {
   })
 }
 
+test "draw prints the weave" with scenarios {
+  with_tool(() => {
+    expect run_command("draw", input: "o")
+      == CommandResult { stdout: "  ─\n \u{2571} \u{2572}\n│   │\n \u{2572} \u{2571}\n  ─\n" }
+  })
+}
+
 test "bad input ends with 2" with scenarios {
   with_tool(() => {
     expect run_command("check x") == failure(2, "\"x\": no such file or folder")
