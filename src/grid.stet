@@ -58,6 +58,12 @@ pub fn Port.is_over(self) -> Bool { @is_falling() == @spot.is_on_flat_side() }
 // Whether this spot is on the top or the bottom of a cell.
 pub fn Point.is_on_flat_side(self) -> Bool { @x.floor_mod(2) == 1 }
 
+// Says where an inner spot is, in a user's words.
+pub fn Point.describe(self) -> Text {
+  side = if @is_on_flat_side() { "below" } else { "right of" }
+  "{side} the cell in row {(@y + 1) / 2}, column {(@x + 1) / 2}"
+}
+
 // The cells that a panel covers, row by row, within a box of `width` by `height` cells.
 pub data Outline { width: Size, height: Size, cells: List<Bool> }
 

@@ -24,6 +24,30 @@ pub table allows(mark: Mark, choice: Choice) -> Bool {
 
 pub fn Mark.is_dotted(self) -> Bool { self is :dotted_flat | :dotted_upright }
 
+pub fn Mark.choices(self) -> List<Choice> { Choice.all.filter(choice => allows(self, choice)) }
+
+// Returns the mark that allows just what this one does, and what `other` does once it's moved here.
+fn Mark.combine(self, other: Mark, motion: Motion) -> Mark? {
+  Mark.all.first_where(
+    mark => Choice.all.all(
+      choice => allows(mark, choice)
+        == (allows(self, choice) and allows(other, motion.move_choice(choice)))
+    )
+  )
+}
+
+pub type SymmetryError = lopsided(Symmetry) | conflict(Symmetry, Point)
+
+pub SymmetryError is Shown {
+  fn text(self) -> Text {
+    match self {
+      :lopsided(symmetry) => "the outline doesn't have {symmetry} symmetry"
+      :conflict(symmetry, spot) =>
+        "the mark {spot.describe()} contradicts another, given {symmetry} symmetry"
+    }
+  }
+}
+
 pub type Panel { pub readonly outline: Outline, pub symmetry: Symmetry, marks: List<Mark> }
 
 pub fn Panel.blank(outline: Outline, symmetry: Symmetry) -> Panel {
@@ -57,4 +81,30 @@ pub fn Panel.as_drawn(self) -> Design {
   var design = Design.plain(@outline)
   for spot in @outline.inner_spots() { design.choose(spot, @mark_at(spot).shows) }
   design
+}
+
+// Returns the panel with each mark copied to all of its symmetric spots.
+pub fn Panel.made_symmetric(self) -> Panel {
+  if not @symmetry.fits(@outline) { fail SymmetryError.lopsided(@symmetry) }
+  var panel = Panel.blank(@outline, @symmetry)
+  motions = @symmetry.motions()
+  for spot in @outline.inner_spots() {
+    mark = @mark_at(spot)
+    if mark is :blank { continue }
+    for motion in motions {
+      image = motion.move_point(@outline, spot)
+      combined =
+        panel.mark_at(image).combine(mark, motion) else fail SymmetryError.conflict(@symmetry, spot)
+      panel.mark(image, combined)
+    }
+  }
+
+  panel
+}
+
+// Whether a design has this panel's outline and symmetry, and keeps all of its marks.
+pub fn Panel.is_kept_by(self, design: Design) -> Bool {
+  design.outline == @outline
+    and @outline.inner_spots().all(spot => allows(@mark_at(spot), design.choice_at(spot)))
+    and design.has_symmetry(@symmetry)
 }
