@@ -15,7 +15,7 @@ pub fn Design.plain(outline: Outline) -> Design {
     spot = outline.spot_at(index)
     choice: Choice = match outline.cells_beside(spot) {
       0 => continue
-      1 => if spot.is_on_flat_side() { :flat } else { :upright }
+      1 => spot.border_wall()
       else => :crossing
     }
 
@@ -38,6 +38,13 @@ pub fn Design.choose(edit self, spot: Point, choice: Choice) {
   require @outline.is_inner(spot)
 
   packed.set(edit @choices, two_bits, @outline.spot_index(spot), choice.code)
+}
+
+// Makes a choice at a spot, and the matching one at each of its copies.
+pub fn Design.choose_copies(edit self, symmetry: Symmetry, spot: Point, choice: Choice) {
+  for motion in symmetry.motions() {
+    @choose(motion.move_point(@outline, spot), motion.move_choice(choice))
+  }
 }
 
 // The border doesn't count.

@@ -58,6 +58,11 @@ pub fn Port.is_over(self) -> Bool { @is_falling() == @spot.is_on_flat_side() }
 // Whether this spot is on the top or the bottom of a cell.
 pub fn Point.is_on_flat_side(self) -> Bool { @x.floor_mod(2) == 1 }
 
+// Returns the wall that lies along this spot's side, as the border does.
+pub fn Point.border_wall(self) -> Choice {
+  if @is_on_flat_side() { :flat } else { :upright }
+}
+
 // Says where an inner spot is, in a user's words.
 pub fn Point.describe(self) -> Text {
   side = if @is_on_flat_side() { "below" } else { "right of" }
