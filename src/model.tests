@@ -1,6 +1,7 @@
 // A slow model that's written from the spec's words, and shares no logic with the program.
 import ./design { Design }
 import ./grid { Choice, Outline, Point }
+import ./panel { Panel }
 
 // Counts loops by rolling a ball. It's always at the middle of a segment, in quarter cells.
 pub fn count_loops(outline: Outline, choice_at: fn(Point) -> Choice) -> Int {
@@ -38,4 +39,73 @@ fn covers(outline: Outline, x: Int, y: Int) -> Bool {
 
 pub fn loops_in(design: Design) -> Int {
   count_loops(design.outline, spot => design.choice_at(spot))
+}
+
+// Returns where a choice has to be repeated, and how it looks there.
+fn repeats(panel: Panel, spot: Point, choice: Choice) -> List<(Point, Choice)> {
+  Point { x, y } = spot
+  (far_x, far_y) = (2 * panel.outline.width - x, 2 * panel.outline.height - y)
+  turned: Choice = match choice {
+    :flat => :upright
+    :upright => :flat
+    :crossing => :crossing
+  }
+
+  beside = (Point { x: far_x, y }, choice)
+  below = (Point { x, y: far_y }, choice)
+  opposite = (Point { x: far_x, y: far_y }, choice)
+  match "{panel.symmetry}" {
+    "left-right" => [beside]
+    "top-bottom" => [below]
+    "both-mirrors" => [beside, below, opposite]
+    "half-turn" => [opposite]
+    "quarter-turn" => [
+      (Point { x: far_y, y: x }, turned),
+      opposite,
+      (Point { x: y, y: far_x }, turned),
+    ]
+    else => []
+  }
+}
+
+fn is_allowed(panel: Panel, spot: Point, choice: Choice) -> Bool {
+  symbols = match choice {
+    :crossing => " x~:"
+    :flat => " -~"
+    :upright => " |:"
+  }
+
+  symbols.has(panel.mark_at(spot).symbol)
+}
+
+// Tries every symmetric way to keep a panel's marks, and returns those that make one loop.
+pub fn all_designs(panel: Panel) -> List<Map<Point, Choice>> {
+  var designs: List<Map<Point, Choice>> = [Map()]
+  for spot in panel.outline.inner_spots() {
+    if designs.all(design => design.has(spot)) { continue }
+    var extended = List<Map<Point, Choice>>()
+    for choice in Choice.all {
+      placed = repeats(panel, spot, choice) + [(spot, choice)]
+      if not placed.all(((at, copied)) => is_allowed(panel, at, copied)) { continue }
+      for design in designs {
+        var next = design
+        for (at, copied) in placed { next[at] = copied }
+        extended.push(next)
+      }
+    }
+
+    designs = extended
+  }
+
+  designs.filter(
+    design => count_loops(panel.outline, spot => design.get(spot) else panic("undecided")) == 1
+  )
+}
+
+pub fn choices_in(design: Design) -> Map<Point, Choice> {
+  Map.of(design.outline.inner_spots(), spot => (spot, design.choice_at(spot)))
+}
+
+pub fn walls_in(design: Map<Point, Choice>) -> Int {
+  design.count((_, choice) => choice is not :crossing)
 }

@@ -1,0 +1,53 @@
+import random
+import ./grid { Outline }
+import ./model
+import ./panel_text
+import ./samples
+import ./symmetry { Symmetry }
+
+fn rectangle(width: Size, height: Size, symmetry: Symmetry = :asymmetric) -> Panel {
+  Panel.blank(Outline.rectangle(width, height), symmetry)
+}
+
+test "it finds what trying every design does, even with the smallest table" (seed: u32) {
+  var rng = random.new(seed)
+  panel = samples.random_panel(edit rng, 5, 5)
+  designs = model.all_designs(panel)
+  if designs.is_empty() {
+    expect find(panel, Goal {}) fails Obstacle(_)
+    return
+  }
+
+  expect Int(find(panel, Goal { max_rows: 243 }).ways) == designs.size
+  found = find(panel, Goal { max_rows: 2 })
+  expect designs.has(model.choices_in(found.design))
+  expect found.design.wall_count() == designs.map(design => model.walls_in(design)).min()
+  expect (found.ways == 1) == (designs.size == 1)
+}
+
+test "on larger panels, a small table does as well as a large one" (seed: u32) {
+  var rng = random.new(seed)
+  panel = samples.random_panel(edit rng, 11, 300)
+  large = find(panel, Goal { max_rows: 40 }) catch _ { return }
+  small = find(panel, Goal { max_rows: 2 })
+  expect model.loops_in(small.design) == 1
+  expect small.design.wall_count() == large.design.wall_count()
+}
+
+test "a rectangle needs one wall fewer than it has strands" {
+  (width, height) = (each(1..=9), each(1..=9))
+  expect find(rectangle(width, height), Goal {}).design.wall_count() == width.gcd(height) - 1
+}
+
+test "a frontier of more than 256 ends takes wider fields" {
+  var panel = rectangle(130, 130)
+  set_time_limit(120s)
+  expect find(panel, Goal { max_rows: 2 }).design.wall_count() == 129
+}
+
+test "a square with an even side can have one mirror, and no other symmetry" {
+  expect find(rectangle(6, 6, :left_right), Goal {}).design.wall_count() == 5
+  symmetry = each(Symmetry.both_mirrors, Symmetry.half_turn, Symmetry.quarter_turn)
+  expect find(rectangle(6, 6, symmetry), Goal {}) fails Obstacle.wrong_twist
+  expect find(rectangle(7, 7, symmetry), Goal {}).design.has_symmetry(symmetry)
+}
