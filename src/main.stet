@@ -2,16 +2,48 @@
 import cli
 import io
 import system
-import ./panel { Panel }
+import ./design { Design }
+import ./fold { Obstacle }
+import ./grid { Outline }
+import ./panel { Panel, SymmetryError }
 import ./panel_text
+import ./search { Found, Goal }
 import ./sketch
+import ./symmetry { Symmetry }
 
 // Weaves knot panels from one strand. A panel is read from FILE, or else from standard input.
 type Command =
+  | design(DesignOptions)   // add walls to a panel, so that it's one strand
   | draw(file: cli.File?)   // draw a panel's weave
   | check(file: cli.File?)  // say whether a panel is one strand, with its symmetry
 
 Command is cli.Cli
+
+data DesignOptions {
+  file: cli.File?,
+  size: Rectangle?,     // start from a rectangle, such as 9x5, in place of a file
+  symmetry: Symmetry?,  // none, left-right, top-bottom, both-mirrors, half-turn or quarter-turn
+} where file is none or size is none, "give a FILE or --size, but not both"
+
+DesignOptions is cli.Cli {
+  file as "FILE", size as "--size WxH", symmetry as "--symmetry NAME"
+}
+
+// Memory runs out long before this limit, which only keeps the arithmetic in range.
+type Side = Int where 1 <= it <= 1_000_000
+data Rectangle { width: Side, height: Side }
+
+Rectangle is Shown {
+  fn text(self) -> Text { "{@width}x{@height}" }
+}
+
+Rectangle is FromText {
+  misfit = "must be a width and a height from 1 to 1000000, such as 9x5"
+  fn read(text: Str) -> Rectangle? {
+    (width, some(height)) = text.cut('x') else return none
+    Rectangle { width: try Side.of(try width.to_int()), height: try Side.of(try height.to_int()) }
+  }
+}
 
 // The ways that a run can fail. Each one holds the message for the user.
 type Failure = refused(Text) | bad_input(Text) | write_failed(Text)
@@ -21,7 +53,38 @@ fn read_panel(file: cli.File?) -> Panel {
   panel_text.parse(bytes.utf8_lossy()) catch e { fail Failure.bad_input("{e}") }
 }
 
-fn check(panel: Panel) -> Text {
+fn starting_panel(file: cli.File?, size: Rectangle?, symmetry: Symmetry?) -> Panel {
+  var panel = if size is some(box) {
+    Panel.blank(Outline.rectangle(box.width, box.height), :asymmetric)
+  } else {
+    read_panel(file)
+  }
+
+  if symmetry is some(chosen) { panel.symmetry = chosen }
+  panel
+}
+
+fn find_design(panel: Panel, goal: Goal) -> Found {
+  search.find(panel, goal) catch e {
+    match e {
+      SymmetryError(error) => fail Failure.bad_input("{error}")
+      Obstacle(obstacle) =>
+        fail Failure.refused("no single strand can weave this panel: {obstacle.message}")
+    }
+  }
+}
+
+fn print_design(design: Design, symmetry: Symmetry) -> Text {
+  "# One strand, with {design.wall_count().with_noun("wall", "walls")}.\n"
+    + panel_text.print(Panel.of_design(design, symmetry))
+}
+
+fn run_design(options: DesignOptions) -> Text {
+  panel = starting_panel(options.file, options.size, options.symmetry)
+  print_design(find_design(panel, Goal {}).design, panel.symmetry)
+}
+
+fn run_check(panel: Panel) -> Text {
   design = panel.as_drawn()
   strands = design.strands().size
   if strands != 1 { fail Failure.refused("the panel has {strands} strands") }
@@ -34,8 +97,9 @@ fn check(panel: Panel) -> Text {
 
 fn run(command: Command) {
   output = match command {
+    :design(options) => run_design(options)
     :draw(file) => sketch.draw(read_panel(file))
-    :check(file) => check(read_panel(file))
+    :check(file) => run_check(read_panel(file))
   }
 
   io.with_stdout(add => add(output)) catch e {

@@ -18,6 +18,37 @@ test "check counts strands, and looks at the symmetry" with scenarios {
   })
 }
 
+test "design keeps fixed walls, and prints a panel that passes the check" with scenarios {
+  with_tool(() => {
+    expect run_command("design --size 3x2").stdout
+      == "# One strand, with 0 walls.\nsymmetry: none\no o o\n\no o o\n"
+    expect run_command("design --symmetry left-right", input: "o-o o").stdout
+      == "# One strand, with 2 walls.\nsymmetry: left-right\no-o-o\n"
+
+    // The turn sorts the nine strands into five sets, and it takes four walls to join two sets.
+    design = run_command("design --size 9x9 --symmetry quarter-turn").stdout
+    expect run_command("check", input: design).stdout == "one strand, with 16 walls\n"
+  })
+}
+
+test "design says why there's no design" with scenarios {
+  with_tool(() => {
+    prefix = "no single strand can weave this panel"
+    expect run_command("design", input: "o o|o")
+      == failure(1, "{prefix}: the outline or the fixed marks keep one part of it from the rest")
+    expect run_command("design square --symmetry half-turn")
+      == failure(1, "{prefix}: every weave of it that has that symmetry has several strands")
+    expect run_command("design --size 3x2 --symmetry quarter-turn")
+      == failure(2, "the outline doesn't have quarter-turn symmetry")
+    expect run_command("design --symmetry left-right", input: "o|o-o") == failure(
+      2,
+      "the mark right of the cell in row 1, column 2 contradicts another, given left-right symmetry",
+    )
+    expect run_command("design square --size 2x2").exit_code == 2
+    expect run_command("design --size {each("0x3", "3", "3x", "2x99999999999")}").exit_code == 2
+  })
+}
+
 test "draw prints the weave" with scenarios {
   with_tool(() => {
     expect run_command("draw", input: "o")

@@ -1,7 +1,6 @@
 import random
 import ./grid { Outline }
 import ./model
-import ./panel_text
 import ./samples
 import ./symmetry { Symmetry }
 
