@@ -23,6 +23,8 @@ data DesignOptions {
   file: cli.File?,
   size: Rectangle?,     // start from a rectangle, such as 9x5, in place of a file
   symmetry: Symmetry?,  // none, left-right, top-bottom, both-mirrors, half-turn or quarter-turn
+  walls: Size = 0,      // add about this many walls, or with 0 the fewest that will do
+  seed: Int = 1,        // another seed gives another design
 } where file is none or size is none, "give a FILE or --size, but not both"
 
 DesignOptions is cli.Cli {
@@ -81,7 +83,8 @@ fn print_design(design: Design, symmetry: Symmetry) -> Text {
 
 fn run_design(options: DesignOptions) -> Text {
   panel = starting_panel(options.file, options.size, options.symmetry)
-  print_design(find_design(panel, Goal {}).design, panel.symmetry)
+  goal = Goal { walls: options.walls, seed: options.seed }
+  print_design(find_design(panel, goal).design, panel.symmetry)
 }
 
 fn run_check(panel: Panel) -> Text {

@@ -31,6 +31,16 @@ test "design keeps fixed walls, and prints a panel that passes the check" with s
   })
 }
 
+test "design takes a number of walls and a seed" with scenarios {
+  with_tool(() => {
+    first = run_command("design --size 7x5 --walls 9 --seed 1").stdout
+    expect run_command("check", input: first).stdout == "one strand, with 9 walls\n"
+    expect run_command("design --size 7x5 --walls 9").stdout == first
+    expect run_command("design --size 7x5 --walls 9 --seed 2").stdout != first
+    expect run_command("design --size 7x5 --walls -1").exit_code == 2
+  })
+}
+
 test "design says why there's no design" with scenarios {
   with_tool(() => {
     prefix = "no single strand can weave this panel"

@@ -6,10 +6,12 @@
 // the number of walls that a row still needs is known exactly. So the table can be cut down to its
 // most promising rows without losing the last design, or the one with the fewest walls.
 import graph { UnionFind }
+import random
 import ./design { Design }
 import ./fold { AxisSpot, Junction, Network, Obstacle }
 import ./frontier { Table }
 import ./grid { Choice, Heading, Point }
+import ./pace { Pace }
 import ./packed { Scale }
 import ./panel { Panel }
 import ./sweep { Islands, Step }
@@ -18,7 +20,9 @@ import ./twist { Twist, twist_count }
 // With two rows or more, the search can tell one design from several.
 pub type RowLimit = Int where 2 <= it <= 1 << 24
 
-pub data Goal { max_rows: RowLimit = 64 }
+// The search adds as near to `walls` walls as it can, so 0 asks for the fewest. The seed picks
+// among the designs that are equally near.
+pub data Goal { walls: Size = 0, seed: Int = 0, max_rows: RowLimit = 64 }
 
 // `ways` is how many designs the panel has. If rows were dropped it's too low, but still at
 // least 2. It stops at the largest u32.
@@ -43,16 +47,24 @@ type Tally {
   walls: Size,
   loops: Size,  // if no more walls were placed
   twist: Twist,
+  price: Size,  // grows as the walls stray from an even spread
   ways: u32,
+}
+
+// Returns how many walls the row would end with, if it placed only those that it has to.
+inline fn Tally.fewest_walls(self, copies: Size, twist_cost: Size) -> Int {
+  @walls + copies * (@loops - 1) + twist_cost
 }
 
 // How a row came from one in the table before it.
 type Move { parent: u32, choice: Choice }
 
-// A row that may go into the next table. Those with a lower `miss` go first.
+// A row that may go into the next table. `miss` is the least by which it must miss the goal.
 type Candidate { move: Move, tally: Tally, miss: Int }
 
 type Search {
+  wanted_walls: Size,
+  paces: List<Pace>,  // for each spot, in the order of the trail
   copies: Size,
   scale: Scale,
   rows: Table,  // A row's last word holds its walls and twist, so rows only merge if those match.
@@ -69,8 +81,7 @@ fn weave(panel: Panel, goal: Goal) -> Found {
   twist_costs = twist_costs_of(panel, network)
   twist_cost = twist_costs[0][network.twist.index()] else fail Obstacle.wrong_twist
 
-  start = Tally { walls: 0, loops: plan.loops, twist: network.twist, ways: 1 }
-  var search = Search.new(plan, network.copies, start, goal)
+  var search = Search.new(network, plan, twist_cost, goal)
   var ahead = List.filled(plan.slot_count, 0)
   for step in plan.steps {
     for (a, b) in step.ahead { (ahead[a], ahead[b]) = (b, a) }
@@ -112,10 +123,16 @@ fn walls_for(choice: Choice, copies: Size) -> Size {
   if choice.is_wall() { copies } else { 0 }
 }
 
-fn Search.new(plan: sweep.Sweep, copies: Size, start: Tally, goal: Goal) -> Search {
+fn Search.new(network: Network, plan: sweep.Sweep, twist_cost: Size, goal: Goal) -> Search {
+  var rng = random.new(goal.seed)
+  start = Tally { walls: 0, loops: plan.loops, twist: network.twist, price: 0, ways: 1 }
+  copies = plan.steps.map(_ => network.copies) + network.axis_spots.map(axis => axis.copies)
+  walls = max(goal.walls, start.fewest_walls(network.copies, twist_cost))
   row_words = packed.words_for(plan.scale, plan.slot_count) + 1
   var search = Search {
-    copies,
+    wanted_walls: goal.walls,
+    paces: pace.schedule(copies, walls, edit rng),
+    copies: network.copies,
     scale: plan.scale,
     rows: Table.new(row_words, goal.max_rows),
     tallies: [start],
@@ -211,15 +228,24 @@ fn Search.weave_axis(edit self, axis: AxisSpot, costs_after: TwistCosts) {
   @advance(axis.spot, (edit _, _) => true)
 }
 
-inline fn Search.propose(edit self, move: Move, tally: Tally, twist_cost: Size) {
-  fewest = tally.walls + @copies * (tally.loops - 1) + twist_cost
-  @candidates.push(Candidate { move, tally, miss: fewest })
+inline fn Search.propose(edit self, move: Move, take tally: Tally, twist_cost: Size) {
+  Pace { walls_due, room, flat_price, upright_price } = @paces[@trail.size]
+  tally.price += pace.price_of_straying * (tally.walls - walls_due).abs()
+  tally.price += match move.choice {
+    :flat => flat_price
+    :upright => upright_price
+    :crossing => 0
+  }
+
+  too_many = tally.fewest_walls(@copies, twist_cost) - @wanted_walls
+  too_few = @wanted_walls - (tally.walls + room)
+  @candidates.push(Candidate { move, tally, miss: max(0, max(too_many, too_few)) })
 }
 
 // Replaces the table with the best of the candidates. `apply` makes a choice in a copy of the
 // parent's row, and returns false if the result can't be finished.
 fn Search.advance(edit self, spot: Point, apply: fn(edit [u64], Choice) -> Bool) {
-  @candidates.sort_by_int(candidate => candidate.miss)
+  @candidates.sort_by(candidate => (candidate.miss, candidate.tally.price))
   @spare_rows.clear()
   @tallies.clear()
   var moves = List<Move>()

@@ -50,3 +50,25 @@ test "a square with an even side can have one mirror, and no other symmetry" {
   expect find(rectangle(6, 6, symmetry), Goal {}) fails Obstacle.wrong_twist
   expect find(rectangle(7, 7, symmetry), Goal {}).design.has_symmetry(symmetry)
 }
+
+test "with room for every row, no design is nearer to the wanted number of walls" (seed: u32) {
+  var rng = random.new(seed)
+  panel = samples.random_panel(edit rng, 5, 5)
+  (walls, fixed) = (rng.below(16), panel.made_symmetric().as_drawn().wall_count())
+  misses = model.all_designs(panel).map(design => (model.walls_in(design) - fixed - walls).abs())
+  if misses.is_empty() { return }
+  found = find(panel, Goal { walls, seed, max_rows: 243 })
+  expect (found.design.wall_count() - fixed - walls).abs() == misses.min()
+}
+
+test "a plain rectangle takes any number of walls that can work" {
+  walls = each(0..=45)
+  found = find(rectangle(6, 4), Goal { walls, seed: walls, max_rows: 2 })
+  expect found.design.wall_count() == walls.clamp(1, 38)
+}
+
+test "the walls are spread along a border" (seed: u32) {
+  design = find(rectangle(40, 3), Goal { walls: 20, seed }).design
+  walls = design.outline.inner_spots().filter(spot => design.choice_at(spot).is_wall())
+  for quarter in 0..4 { expect 3 <= walls.count(spot => spot.x / 20 == quarter) <= 7 }
+}

@@ -1,0 +1,6 @@
+test "one wall falls due in each stretch" (seed: u32) {
+  var rng = random.new(seed)
+  paces = schedule(List.filled(100, Size(1)), 5, edit rng)
+  for stretch in 1..=5 { expect paces[20 * stretch - 1].walls_due == stretch }
+  expect paces[0].room == 99 and paces[99].room == 0
+}
