@@ -9,12 +9,13 @@ import ./panel { Panel, SymmetryError }
 import ./panel_text
 import ./search { Found, Goal }
 import ./sketch
+import ./svg
 import ./symmetry { Symmetry }
 
 // Weaves knot panels from one strand. A panel is read from FILE, or else from standard input.
 type Command =
   | design(DesignOptions)   // add walls to a panel, so that it's one strand
-  | draw(file: cli.File?)   // draw a panel's weave
+  | draw(DrawOptions)       // draw a panel's weave
   | check(file: cli.File?)  // say whether a panel is one strand, with its symmetry
 
 Command is cli.Cli
@@ -30,6 +31,13 @@ data DesignOptions {
 DesignOptions is cli.Cli {
   file as "FILE", size as "--size WxH", symmetry as "--symmetry NAME"
 }
+
+data DrawOptions {
+  file: cli.File?,
+  svg: Bool,  // print an SVG picture, in place of text
+}
+
+DrawOptions is cli.Cli { file as "FILE" }
 
 // Memory runs out long before this limit, which only keeps the arithmetic in range.
 type Side = Int where 1 <= it <= 1_000_000
@@ -87,6 +95,11 @@ fn run_design(options: DesignOptions) -> Text {
   print_design(find_design(panel, goal).design, panel.symmetry)
 }
 
+fn run_draw(options: DrawOptions) -> Text {
+  panel = read_panel(options.file)
+  if options.svg { svg.draw(panel) } else { sketch.draw(panel) }
+}
+
 fn run_check(panel: Panel) -> Text {
   design = panel.as_drawn()
   strands = design.strands().size
@@ -101,7 +114,7 @@ fn run_check(panel: Panel) -> Text {
 fn run(command: Command) {
   output = match command {
     :design(options) => run_design(options)
-    :draw(file) => sketch.draw(read_panel(file))
+    :draw(options) => run_draw(options)
     :check(file) => run_check(read_panel(file))
   }
 

@@ -61,6 +61,7 @@ test "design says why there's no design" with scenarios {
 
 test "draw prints the weave" with scenarios {
   with_tool(() => {
+    expect run_command("draw square --svg").stdout.starts_with("<svg ")
     expect run_command("draw", input: "o")
       == CommandResult { stdout: "  ─\n \u{2571} \u{2572}\n│   │\n \u{2572} \u{2571}\n  ─\n" }
   })

@@ -1,0 +1,56 @@
+import random
+import ./panel_text
+import ./samples
+
+// Returns the paths that are stroked in a color.
+fn paths_in(picture: Str, color: Str) -> List<Text> {
+  picture.lines().filter(line => line.contains("stroke=\"{color}\"")).map(line => {
+    path: Text = line.split('"').get(1) else panic("a path has data")
+    path
+  })
+}
+
+fn pixel(text: Str) -> (F64, F64) {
+  [x, y] = text.split(',').filter_map(part => part.to_float()) else panic("not a point: {text}")
+  (x, y)
+}
+
+// Reads a path back, and returns each crossing that a curve ends at, and whether it's falling
+// there. Only a crossing lies on the grid of half cells.
+fn crossings_on(path: Str) -> List<(Text, Bool)> {
+  var crossings = List<(Text, Bool)>()
+  for command in path.replace("M", "C").trim_suffix("Z").split('C') {
+    [_, pull, end] = command.words().list() else continue
+    ((pull_x, pull_y), (x, y)) = (pixel(pull), pixel(end))
+    if (x / 24.0).round() * 24.0 == x and (y / 24.0).round() * 24.0 == y {
+      crossings.push((end, (x - pull_x) * (y - pull_y) > 0.0))
+    }
+  }
+
+  crossings
+}
+
+test "in the picture, each crossing has one bridge, and a ribbon takes every second one" (
+  seed: u32,
+) {
+  var rng = random.new(seed)
+  panel = samples.random_panel(edit rng, 5, 30)
+  paths = paths_in(draw(panel), ink)
+  (loops, bridges) =
+    (paths[..paths.size / 2], paths[paths.size / 2..].flat_map(path => crossings_on(path)))
+  design = panel.as_drawn()
+  expect bridges.size == design.outline.inner_spots().size - design.wall_count()
+  expect Set.of(bridges.map(bridge => bridge.0)).size == bridges.size
+  expect loops.sum(path => crossings_on(path).size) == 2 * bridges.size
+  for path in loops {
+    is_on_top = crossings_on(path).map(crossing => bridges.has(crossing))
+    for at, is_over in is_on_top { expect is_over != is_on_top[(at + 1) % is_on_top.size] }
+  }
+}
+
+test "strands have their own colors, except in a puzzle" {
+  expect not paths_in(draw(panel_text.parse("o o\n\no o")), ribbon_colors[1]).is_empty()
+  puzzle = draw(panel_text.parse("o:o\n\no o"))
+  expect paths_in(puzzle, ribbon_colors[1]).is_empty()
+  expect paths_in(puzzle, "#b3122b") == ["M48.0,9.6L48.0,38.4"]
+}
