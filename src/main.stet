@@ -7,7 +7,8 @@ import ./fold { Obstacle }
 import ./grid { Outline }
 import ./panel { Panel, SymmetryError }
 import ./panel_text
-import ./search { Found, Goal }
+import ./puzzle
+import ./search { Goal }
 import ./sketch
 import ./svg
 import ./symmetry { Symmetry }
@@ -15,6 +16,7 @@ import ./symmetry { Symmetry }
 // Weaves knot panels from one strand. A panel is read from FILE, or else from standard input.
 type Command =
   | design(DesignOptions)   // add walls to a panel, so that it's one strand
+  | solve(file: cli.File?)  // find which of a puzzle's dotted walls make one strand
   | draw(DrawOptions)       // draw a panel's weave
   | check(file: cli.File?)  // say whether a panel is one strand, with its symmetry
 
@@ -74,16 +76,6 @@ fn starting_panel(file: cli.File?, size: Rectangle?, symmetry: Symmetry?) -> Pan
   panel
 }
 
-fn find_design(panel: Panel, goal: Goal) -> Found {
-  search.find(panel, goal) catch e {
-    match e {
-      SymmetryError(error) => fail Failure.bad_input("{error}")
-      Obstacle(obstacle) =>
-        fail Failure.refused("no single strand can weave this panel: {obstacle.message}")
-    }
-  }
-}
-
 fn print_design(design: Design, symmetry: Symmetry) -> Text {
   "# One strand, with {design.wall_count().with_noun("wall", "walls")}.\n"
     + panel_text.print(Panel.of_design(design, symmetry))
@@ -92,7 +84,14 @@ fn print_design(design: Design, symmetry: Symmetry) -> Text {
 fn run_design(options: DesignOptions) -> Text {
   panel = starting_panel(options.file, options.size, options.symmetry)
   goal = Goal { walls: options.walls, seed: options.seed }
-  print_design(find_design(panel, goal).design, panel.symmetry)
+  print_design(search.find(panel, goal).design, panel.symmetry)
+}
+
+fn run_solve(panel: Panel) -> Text {
+  answer = puzzle.solve(panel)
+  var text = if answer.is_only_one { "# The only answer.\n" } else { "# One of several answers.\n" }
+  for spot in answer.walls { text.add("# Place the wall {spot.describe()}.\n") }
+  text + print_design(answer.design, panel.symmetry)
 }
 
 fn run_draw(options: DrawOptions) -> Text {
@@ -114,6 +113,7 @@ fn run_check(panel: Panel) -> Text {
 fn run(command: Command) {
   output = match command {
     :design(options) => run_design(options)
+    :solve(file) => run_solve(read_panel(file))
     :draw(options) => run_draw(options)
     :check(file) => run_check(read_panel(file))
   }
@@ -131,9 +131,12 @@ fn main() -> u8 {
   command = cli.read<Command>("knot") catch e { return cli.report(e) }
   run(command) catch failure {
     return match failure {
-      :refused(message) => report_error(1, message)
-      :bad_input(message) => report_error(2, message)
-      :write_failed(message) => report_error(3, message)
+      Obstacle(obstacle) =>
+        report_error(1, "no single strand can weave this panel: {obstacle.message}")
+      Failure(:refused(message)) => report_error(1, message)
+      SymmetryError(error) => report_error(2, "{error}")
+      Failure(:bad_input(message)) => report_error(2, message)
+      Failure(:write_failed(message)) => report_error(3, message)
     }
   }
 

@@ -59,6 +59,22 @@ test "design says why there's no design" with scenarios {
   })
 }
 
+test "solve names the missing walls" with scenarios {
+  with_tool(() => {
+    expect run_command("solve", input: "o o\n  ~\no o").stdout.lines() == [
+      "# The only answer.",
+      "# Place the wall below the cell in row 1, column 2.",
+      "# One strand, with 1 wall.",
+      "symmetry: none",
+      "o o",
+      "  -",
+      "o o",
+    ]
+    expect run_command("solve", input: "o:o\n\no:o").stdout.starts_with("# One of several answers.")
+    expect run_command("solve square").exit_code == 1
+  })
+}
+
 test "draw prints the weave" with scenarios {
   with_tool(() => {
     expect run_command("draw square --svg").stdout.starts_with("<svg ")
