@@ -16,6 +16,7 @@ import ./symmetry { Symmetry }
 // Weaves knot panels from one strand. A panel is read from FILE, or else from standard input.
 type Command =
   | design(DesignOptions)   // add walls to a panel, so that it's one strand
+  | puzzle(PuzzleOptions)   // make a puzzle whose answer is a design for the panel
   | solve(file: cli.File?)  // find which of a puzzle's dotted walls make one strand
   | draw(DrawOptions)       // draw a panel's weave
   | check(file: cli.File?)  // say whether a panel is one strand, with its symmetry
@@ -31,6 +32,20 @@ data DesignOptions {
 } where file is none or size is none, "give a FILE or --size, but not both"
 
 DesignOptions is cli.Cli {
+  file as "FILE", size as "--size WxH", symmetry as "--symmetry NAME"
+}
+
+data PuzzleOptions {
+  file: cli.File?,
+  size: Rectangle?,  // start from a rectangle, such as 9x5, in place of a file
+  symmetry: Symmetry?,  // none, left-right, top-bottom, both-mirrors, half-turn or quarter-turn
+  walls: Size?,  // add about this many walls in all, counting the missing ones
+  missing: puzzle.Missing = 3,  // leave out up to this many walls, each with its copies
+  decoys: Size = 5,  // add up to this many dotted walls that are wrong
+  seed: Int = 1,  // another seed gives another puzzle
+} where file is none or size is none, "give a FILE or --size, but not both"
+
+PuzzleOptions is cli.Cli {
   file as "FILE", size as "--size WxH", symmetry as "--symmetry NAME"
 }
 
@@ -87,6 +102,15 @@ fn run_design(options: DesignOptions) -> Text {
   print_design(search.find(panel, goal).design, panel.symmetry)
 }
 
+fn run_puzzle(options: PuzzleOptions) -> Text {
+  panel = starting_panel(options.file, options.size, options.symmetry)
+  PuzzleOptions { missing, decoys, walls, seed, .. } = options
+  made = puzzle.make(panel, puzzle.Wish { missing, decoys, walls, seed }) else fail Failure.refused(
+    "found no puzzle: try more walls, fewer fixed marks or a larger panel"
+  )
+  "# {made.question()}\n" + panel_text.print(made)
+}
+
 fn run_solve(panel: Panel) -> Text {
   answer = puzzle.solve(panel)
   var text = if answer.is_only_one { "# The only answer.\n" } else { "# One of several answers.\n" }
@@ -113,6 +137,7 @@ fn run_check(panel: Panel) -> Text {
 fn run(command: Command) {
   output = match command {
     :design(options) => run_design(options)
+    :puzzle(options) => run_puzzle(options)
     :solve(file) => run_solve(read_panel(file))
     :draw(options) => run_draw(options)
     :check(file) => run_check(read_panel(file))

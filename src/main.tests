@@ -59,6 +59,22 @@ test "design says why there's no design" with scenarios {
   })
 }
 
+test "puzzle prints a puzzle that solve has one answer for" with scenarios {
+  with_tool(() => {
+    made = run_command("puzzle --size 6x5 --missing 2 --decoys 3").stdout
+    expect made.starts_with("# Which dotted walls make one strand?\nsymmetry: none\n")
+    expect made.lines()[2..].sum(line => line.count(":") + line.count("~")) == 5
+    expect run_command("check", input: made) == failure(1, "the panel has 3 strands")
+    answer = run_command("solve", input: made).stdout
+    expect answer.starts_with("# The only answer.") and answer.count("# Place") == 2
+    expect run_command("check", input: answer).exit_code == 0
+
+    expect run_command("puzzle --size 4x1")
+      == failure(1, "found no puzzle: try more walls, fewer fixed marks or a larger panel")
+    expect run_command("puzzle --size 6x5 --missing 0").exit_code == 2
+  })
+}
+
 test "solve names the missing walls" with scenarios {
   with_tool(() => {
     expect run_command("solve", input: "o o\n  ~\no o").stdout.lines() == [

@@ -108,3 +108,9 @@ pub fn Panel.is_kept_by(self, design: Design) -> Bool {
     and @outline.inner_spots().all(spot => allows(@mark_at(spot), design.choice_at(spot)))
     and design.has_symmetry(@symmetry)
 }
+
+// Returns what a puzzle asks.
+pub fn Panel.question(self) -> Text {
+  condition = if @symmetry is :asymmetric { "" } else { ", with {@symmetry} symmetry" }
+  "Which dotted walls make one strand{condition}?"
+}
