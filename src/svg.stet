@@ -9,6 +9,8 @@ import ./panel { Panel }
 
 const pixels_per_half_cell = 24
 const margin = 12
+const caption_height = 28
+const caption_char_width = 8  // generous for its font size
 const paper = "#f7f1e1"
 const ink = "#2b2118"
 const ribbon_colors: List<Text> = ["#dfa633", "#4f9a8f", "#c9604a", "#7288c4", "#93ab4b", "#b074ab"]
@@ -140,8 +142,18 @@ pub fn draw(panel: Panel) -> Text {
     bridges.push(ribbon(bridges_path(design, strand), color))
   }
 
-  width = 2 * (panel.outline.width * pixels_per_half_cell + margin)
-  height = 2 * (panel.outline.height * pixels_per_half_cell + margin)
+  var width = 2 * (panel.outline.width * pixels_per_half_cell + margin)
+  var height = 2 * (panel.outline.height * pixels_per_half_cell + margin)
+  var caption: Html = ""
+  if not dotted.is_empty() {
+    question = panel.question()
+    width = max(width, question.size * caption_char_width + 2 * margin)
+    height += caption_height
+    caption = """
+      <text x="{margin}" y="{height - margin}" font-family="serif" font-size="14" fill="{ink}">{question}</text>
+      """
+  }
+
   picture: Html = """
     <svg xmlns="http://www.w3.org/2000/svg" width="{width}" height="{height}" viewBox="0 0 {width} {height}">
     <rect width="{width}" height="{height}" fill="{paper}"/>
@@ -150,7 +162,7 @@ pub fn draw(panel: Panel) -> Text {
     <path d="{walls_path(panel, dotted: false)}" stroke="#b9ab8e" stroke-width="3"/>
     <path d="{dotted}" stroke="#ffffff" stroke-width="9"/>
     <path d="{dotted}" stroke="#b3122b" stroke-width="5" stroke-dasharray="0 7.1"/>
-    </g></g></svg>
+    </g></g>{caption}</svg>
 
     """
   picture.text()

@@ -54,3 +54,9 @@ test "strands have their own colors, except in a puzzle" {
   expect paths_in(puzzle, ribbon_colors[1]).is_empty()
   expect paths_in(puzzle, "#b3122b") == ["M48.0,9.6L48.0,38.4"]
 }
+
+test "only a puzzle has a question under it" {
+  expect draw(panel_text.parse("symmetry: top-bottom\no:o"))
+    .contains(">Which dotted walls make one strand, with top-bottom symmetry?</text>")
+  expect not draw(panel_text.parse("o|o")).contains("<text")
+}
