@@ -41,7 +41,7 @@ pub fn Port.through(self, choice: Choice) -> Port {
 }
 
 // Returns the center of the cell that this port's segment lies in.
-fn Port.cell(self) -> Point {
+pub fn Port.cell(self) -> Point {
   if @spot.is_on_flat_side() {
     Point { x: @spot.x, y: @spot.y + @step_y() }
   } else {

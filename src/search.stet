@@ -11,7 +11,7 @@ import ./design { Design }
 import ./fold { AxisSpot, Junction, Network, Obstacle }
 import ./frontier { Table }
 import ./grid { Choice, Heading, Point }
-import ./pace { Pace }
+import ./pace { Pace, Place }
 import ./packed { Scale }
 import ./panel { Panel }
 import ./sweep { Islands, Step }
@@ -81,7 +81,7 @@ fn weave(panel: Panel, goal: Goal) -> Found {
   twist_costs = twist_costs_of(panel, network)
   twist_cost = twist_costs[0][network.twist.index()] else fail Obstacle.wrong_twist
 
-  var search = Search.new(network, plan, twist_cost, goal)
+  var search = Search.new(panel, network, plan, twist_cost, goal)
   var ahead = List.filled(plan.slot_count, 0)
   for step in plan.steps {
     for (a, b) in step.ahead { (ahead[a], ahead[b]) = (b, a) }
@@ -123,15 +123,25 @@ fn walls_for(choice: Choice, copies: Size) -> Size {
   if choice.is_wall() { copies } else { 0 }
 }
 
-fn Search.new(network: Network, plan: sweep.Sweep, twist_cost: Size, goal: Goal) -> Search {
+fn Search.new(
+  panel: Panel,
+  network: Network,
+  plan: sweep.Sweep,
+  twist_cost: Size,
+  goal: Goal,
+) -> Search {
   var rng = random.new(goal.seed)
   start = Tally { walls: 0, loops: plan.loops, twist: network.twist, price: 0, ways: 1 }
-  copies = plan.steps.map(_ => network.copies) + network.axis_spots.map(axis => axis.copies)
+  places = plan.steps.map(step => Place {
+    spot: network.junctions[step.junction].spot,
+    copies: network.copies,
+  }) + network.axis_spots.map(axis => Place { spot: axis.spot, copies: axis.copies })
+
   walls = max(goal.walls, start.fewest_walls(network.copies, twist_cost))
   row_words = packed.words_for(plan.scale, plan.slot_count) + 1
   var search = Search {
     wanted_walls: goal.walls,
-    paces: pace.schedule(copies, walls, edit rng),
+    paces: pace.schedule(panel.as_drawn(), places, walls, edit rng),
     copies: network.copies,
     scale: plan.scale,
     rows: Table.new(row_words, goal.max_rows),

@@ -72,3 +72,10 @@ test "the walls are spread along a border" (seed: u32) {
   walls = design.outline.inner_spots().filter(spot => design.choice_at(spot).is_wall())
   for quarter in 0..4 { expect 3 <= walls.count(spot => spot.x / 20 == quarter) <= 7 }
 }
+
+test "a corner isn't walled off into a curl" {
+  design = find(rectangle(6, 4), Goal { walls: 5, seed: each(0..30) }).design
+  for (x, y) in [(2, 1), (1, 2), (10, 1), (11, 2), (2, 7), (1, 6), (10, 7), (11, 6)] {
+    expect design.choice_at(Point { x, y }) != Point { x, y }.border_wall()
+  }
+}
