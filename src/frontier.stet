@@ -68,12 +68,15 @@ pub fn Table.clear(edit self) {
   @size = 0
 }
 
-// The factor is 2^64 over the golden ratio. The high half of the result is the better mixed.
+// Each word is mixed on its own, so that no multiplication waits for the one before. The factor is
+// 2^64 over the golden ratio.
 inline fn hash(row: [u64]) -> u64 {
-  var state: u64 = 0
+  factor = u64(0x9e37_79b9_7f4a_7c15)
+  var sum: u64 = 0, salt: u64 = 0
   for word in row {
-    state = (state.rotate_left(29) ^ word) *% 0x9e37_79b9_7f4a_7c15
+    salt = salt +% factor
+    sum = sum +% (((word ^ salt) *% factor) ^ (word ^ salt).mul_high(factor))
   }
 
-  state
+  sum
 }

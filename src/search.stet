@@ -18,11 +18,11 @@ import ./sweep { Islands, Step }
 import ./twist { Twist, twist_count }
 
 // With two rows or more, the search can tell one design from several.
-pub type RowLimit = Int where 2 <= it <= 1 << 24
+pub type RowLimit = Int where 2 <= it <= 1 << 16
 
 // The search adds as near to `walls` walls as it can, so 0 asks for the fewest. The seed picks
 // among the designs that are equally near.
-pub data Goal { walls: Size = 0, seed: Int = 0, max_rows: RowLimit = 64 }
+pub data Goal { walls: Size = 0, seed: Int = 0, max_rows: RowLimit = 32 }
 
 // `ways` is how many designs the panel has. If rows were dropped it's too low, but still at
 // least 2. It stops at the largest u32.
@@ -57,7 +57,7 @@ inline fn Tally.fewest_walls(self, copies: Size, twist_cost: Size) -> Int {
 }
 
 // How a row came from one in the table before it.
-type Move { parent: u32, choice: Choice }
+type Move { parent: u16, choice: Choice }
 
 // A row that may go into the next table. `miss` is the least by which it must miss the goal.
 type Candidate { move: Move, tally: Tally, miss: Int }
@@ -173,7 +173,7 @@ fn Search.weave_junction(
       var tally = copy @tallies[parent]
       tally.walls += walls_for(choice, @copies)
       tally.loops += Int(choice.code == splitting) - Int(Choice.crossing.code == splitting)
-      @propose(Move { parent: u32(parent), choice }, tally, twist_cost)
+      @propose(Move { parent: u16(parent), choice }, tally, twist_cost)
     }
   }
 
@@ -231,7 +231,7 @@ fn Search.weave_axis(edit self, axis: AxisSpot, costs_after: TwistCosts) {
       tally.walls += walls_for(choice, axis.copies)
       tally.twist = tally.twist.plus(added)
       twist_cost = costs_after[tally.twist.index()] else continue
-      @propose(Move { parent: u32(parent), choice }, tally, twist_cost)
+      @propose(Move { parent: u16(parent), choice }, tally, twist_cost)
     }
   }
 
@@ -280,7 +280,7 @@ fn Search.advance(edit self, spot: Point, apply: fn(edit [u64], Choice) -> Bool)
 
 // Follows the trail back from the first row, which is the best.
 fn Search.best_design(self, panel: Panel) -> Design {
-  var design = panel.as_drawn(), number: u32 = 0
+  var design = panel.as_drawn(), number: u16 = 0
   for (spot, moves) in reverse @trail {
     design.choose_copies(panel.symmetry, spot, moves[number].choice)
     number = moves[number].parent
