@@ -116,3 +116,11 @@ pub fn Outline.port_at(self, index: Size) -> Port {
 pub fn Outline.inner_spots(self) -> List<Point> {
   List.filled_by(@spot_count(), index => @spot_at(index)).filter(spot => @is_inner(spot))
 }
+
+// At a crossing, each strand is on one level all the way through, and the two are on different
+// ones.
+pub proof fn one_strand_is_on_top(port: Port) {
+  claim port.through(:crossing).is_over() == port.is_over()
+  claim port.through(:flat).is_over() != port.is_over()
+  claim port.through(:upright).is_over() != port.is_over()
+}
