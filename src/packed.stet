@@ -36,12 +36,8 @@ pub inline fn set(edit words: [u64], scale: Scale, index: Size, value: Size) {
 }
 
 proof fn fields_are_apart(scale: Scale, a: Size, b: Size) {
-  claim ((b << scale) & 63) & ((1 << scale) - 1) == 0 by { cases scale }
-  claim a == b
-      or (a << scale) >> 6 != (b << scale) >> 6
-      or (a << scale) & 63 != (b << scale) & 63 by {
-    cases scale
-  }
+  claim ((b << scale) & 63) & ((1 << scale) - 1) == 0
+  claim a == b or (a << scale) >> 6 != (b << scale) >> 6 or (a << scale) & 63 != (b << scale) & 63
 }
 
 inline fn with_field(word: u64, scale: Scale, shift: Int, value: u64) -> u64 {
