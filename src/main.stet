@@ -106,7 +106,7 @@ fn run_puzzle(options: PuzzleOptions) -> Text {
   panel = starting_panel(options.file, options.size, options.symmetry)
   PuzzleOptions { missing, decoys, walls, seed, .. } = options
   made = puzzle.make(panel, puzzle.Wish { missing, decoys, walls, seed }) else fail Failure.refused(
-    "found no puzzle: try more walls, fewer fixed marks or a larger panel"
+    "found no puzzle: try another number of walls, fewer fixed marks or a larger panel"
   )
   "# {made.question()}\n" + panel_text.print(made)
 }

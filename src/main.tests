@@ -69,8 +69,10 @@ test "puzzle prints a puzzle that solve has one answer for" with scenarios {
     expect answer.starts_with("# The only answer.") and answer.count("# Place") == 2
     expect run_command("check", input: answer).exit_code == 0
 
-    expect run_command("puzzle --size 4x1")
-      == failure(1, "found no puzzle: try more walls, fewer fixed marks or a larger panel")
+    expect run_command("puzzle --size 4x1") == failure(
+      1,
+      "found no puzzle: try another number of walls, fewer fixed marks or a larger panel",
+    )
     expect run_command("puzzle --size 6x5 --missing 0").exit_code == 2
   })
 }

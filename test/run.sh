@@ -25,5 +25,11 @@ expect_text err '2 strands'
 expect_exit 2 "$PROGRAM" check missing
 expect_text err 'no such file or folder'
 
+"$PROGRAM" puzzle --size 7x7 --symmetry half-turn | "$PROGRAM" solve > answer
+expect_text answer 'The only answer'
+expect_exit 0 "$PROGRAM" check answer
+expect_exit 0 "$PROGRAM" draw --svg answer
+expect_text out '</svg>'
+
 expect_exit 0 "$PROGRAM" --help
 expect_text out usage
