@@ -76,6 +76,8 @@ pub fn Outline.rectangle(width: Size, height: Size) -> Outline {
   Outline { width, height, cells: List.filled(width * height, true) }
 }
 
+pub fn Outline.cell_row(self, row: Int) -> [Bool] { @cells[row * @width..(row + 1) * @width] }
+
 pub fn Outline.has_cell(self, center: Point) -> Bool {
   0 < center.x < 2 * @width
     and 0 < center.y < 2 * @height
@@ -101,6 +103,9 @@ pub fn Outline.spot_index(self, spot: Point) -> Int { (spot.y * @points_per_row(
 pub fn Outline.spot_at(self, index: Int) -> Point {
   Point { x: (2 * index + 1) % @points_per_row(), y: (2 * index + 1) / @points_per_row() }
 }
+
+// Returns the number of the first spot that's `y` half cells from the top.
+pub fn Outline.line_start(self, y: Int) -> Int { y * @points_per_row() / 2 }
 
 fn Outline.points_per_row(self) -> Int { 2 * @width + 1 }
 

@@ -77,7 +77,7 @@ type Failure = refused(Text) | bad_input(Text) | write_failed(Text)
 
 fn read_panel(file: cli.File?) -> Panel {
   bytes = io.reader_or_stdin(file?.path()).read_all() catch e { fail Failure.bad_input("{e}") }
-  panel_text.parse(bytes.utf8_lossy()) catch e { fail Failure.bad_input("{e}") }
+  panel_text.parse(bytes) catch e { fail Failure.bad_input("{e}") }
 }
 
 fn starting_panel(file: cli.File?, size: Rectangle?, symmetry: Symmetry?) -> Panel {
@@ -91,36 +91,41 @@ fn starting_panel(file: cli.File?, size: Rectangle?, symmetry: Symmetry?) -> Pan
   panel
 }
 
-fn print_design(design: Design, symmetry: Symmetry) -> Text {
-  "# One strand, with {design.wall_count().with_noun("wall", "walls")}.\n"
-    + panel_text.print(Panel.of_design(design, symmetry))
+fn print_panel<E>(comments: Str, panel: Panel, add: fn([u8]) fails E) {
+  add(comments)
+  panel_text.print(panel, add)
 }
 
-fn run_design(options: DesignOptions) -> Text {
+fn print_design<E>(design: Design, symmetry: Symmetry, add: fn([u8]) fails E) {
+  comment = "# One strand, with {design.wall_count().with_noun("wall", "walls")}.\n"
+  print_panel(comment, Panel.of_design(design, symmetry), add)
+}
+
+fn run_design<E>(options: DesignOptions, add: fn([u8]) fails E) {
   panel = starting_panel(options.file, options.size, options.symmetry)
   goal = Goal { walls: options.walls, seed: options.seed }
-  print_design(search.find(panel, goal).design, panel.symmetry)
+  print_design(search.find(panel, goal).design, panel.symmetry, add)
 }
 
-fn run_puzzle(options: PuzzleOptions) -> Text {
+fn run_puzzle<E>(options: PuzzleOptions, add: fn([u8]) fails E) {
   panel = starting_panel(options.file, options.size, options.symmetry)
   PuzzleOptions { missing, decoys, walls, seed, .. } = options
   made = puzzle.make(panel, puzzle.Wish { missing, decoys, walls, seed }) else fail Failure.refused(
     "found no puzzle: try another number of walls, fewer fixed marks or a larger panel"
   )
-  "# {made.question()}\n" + panel_text.print(made)
+  print_panel("# {made.question()}\n", made, add)
 }
 
-fn run_solve(panel: Panel) -> Text {
+fn run_solve<E>(panel: Panel, add: fn([u8]) fails E) {
   answer = puzzle.solve(panel)
-  var text = if answer.is_only_one { "# The only answer.\n" } else { "# One of several answers.\n" }
-  for spot in answer.walls { text.add("# Place the wall {spot.describe()}.\n") }
-  text + print_design(answer.design, panel.symmetry)
+  add(if answer.is_only_one { "# The only answer.\n" } else { "# One of several answers.\n" })
+  for spot in answer.walls { add("# Place the wall {spot.describe()}.\n") }
+  print_design(answer.design, panel.symmetry, add)
 }
 
-fn run_draw(options: DrawOptions) -> Text {
+fn run_draw<E>(options: DrawOptions, add: fn([u8]) fails E) {
   panel = read_panel(options.file)
-  if options.svg { svg.draw(panel) } else { sketch.draw(panel) }
+  add(if options.svg { svg.draw(panel) } else { sketch.draw(panel) })
 }
 
 fn run_check(panel: Panel) -> Text {
@@ -134,16 +139,15 @@ fn run_check(panel: Panel) -> Text {
   "one strand, with {design.wall_count().with_noun("wall", "walls")}\n"
 }
 
+// A command prints nothing until all that can refuse it is over.
 fn run(command: Command) {
-  output = match command {
-    :design(options) => run_design(options)
-    :puzzle(options) => run_puzzle(options)
-    :solve(file) => run_solve(read_panel(file))
-    :draw(options) => run_draw(options)
-    :check(file) => run_check(read_panel(file))
-  }
-
-  io.with_stdout(add => add(output)) catch e {
+  io.with_stdout(add => match command {
+    :design(options) => run_design(options, add)
+    :puzzle(options) => run_puzzle(options, add)
+    :solve(file) => run_solve(read_panel(file), add)
+    :draw(options) => run_draw(options, add)
+    :check(file) => add(run_check(read_panel(file)))
+  }) catch io.Error(e) {
     fail Failure.write_failed("the output is incomplete: {e}")
   }
 }

@@ -70,6 +70,11 @@ pub fn Panel.of_design(design: Design, symmetry: Symmetry) -> Panel {
 
 pub fn Panel.mark_at(self, spot: Point) -> Mark { @marks[@outline.spot_index(spot)] }
 
+// Returns the marks of the spots that are `y` half cells from the top.
+pub fn Panel.marks_on_line(self, y: Int) -> [Mark] {
+  @marks[@outline.line_start(y)..@outline.line_start(y + 1)]
+}
+
 pub fn Panel.mark(edit self, spot: Point, mark: Mark) {
   require @outline.is_inner(spot)
 

@@ -1,9 +1,10 @@
 import ./panel_text
+import ./plain/panel_text as plain_text
 
 fn spread(symmetry: Symmetry, drawing: Str) -> Text {
   var panel = panel_text.parse(drawing)
   panel.symmetry = symmetry
-  panel_text.print(panel.made_symmetric()).lines()[1..].join("\n")
+  plain_text.print(panel.made_symmetric()).lines()[1..].join("\n")
 }
 
 test "marks are copied to their symmetric spots" {

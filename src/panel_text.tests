@@ -1,3 +1,13 @@
+import random
+import ./plain/panel_text as plain
+import ./samples
+
+fn printed(panel: Panel) -> Text {
+  var text = ""
+  print(panel, piece => text.add(piece.utf8_lossy()))
+  text
+}
+
 const sample = """
   symmetry: half-turn
   o|o:o
@@ -13,11 +23,11 @@ test "a panel is read, and printed the same" {
     == Outline { width: 3, height: 2, cells: [true, true, true, false, true, true] }
   expect panel.outline.inner_spots().map(spot => panel.mark_at(spot))
     == [:upright, :dotted_upright, :flat, :crossing, :dotted_flat]
-  expect print(panel) == sample
+  expect printed(panel) == sample
 }
 
 test "comments, margins and Windows line ends don't change a panel" {
-  expect print(parse("\u{feff}# A pair\r\n\r\n   o\r\n# of cells\r\n   -\r\n   o  \r\n\r\n"))
+  expect printed(parse("\u{feff}# A pair\r\n\r\n   o\r\n# of cells\r\n   -\r\n   o  \r\n\r\n"))
     == "symmetry: none\no\n-\no\n"
 }
 
@@ -38,6 +48,37 @@ test "a mistake is reported where it is" {
 test "a damaged panel is refused, or else survives a round trip" {
   var bytes = copy sample.bytes
   bytes[each(19..sample.size)] = each('o', 'x', '|', '~', ' ', '\n', '#', '\t')
-  panel = parse(bytes.utf8_lossy()) catch _ { return }
-  expect parse(print(panel)) == panel
+  panel = parse(bytes) catch _ { return }
+  expect parse(printed(panel)) == panel
+}
+
+fn expect_same_as_plain(bytes: [u8]) {
+  expected = plain.parse(bytes.utf8_lossy()) catch mistake {
+    _ = parse(bytes) catch found {
+      expect found == mistake
+      return
+    }
+
+    panic("a bad panel was accepted")
+  }
+
+  expect parse(bytes) == expected
+  expect printed(expected) == plain.print(expected)
+}
+
+test "it reads and prints what the plain version does, with or without damage" (seed: u32) {
+  var rng = random.new(seed)
+  var bytes = copy plain.print(samples.random_panel(edit rng, 12, 30)).bytes
+  symbols = ["o", "x", "|", "-", "~", ":", " ", "\n", "\r", "#", "\t", "\u{feff}", "symmetry:"]
+  for _ in 0..4 {
+    expect_same_as_plain(bytes)
+    at = rng.below(bytes.size + 1)
+    symbol: List<u8> = if rng.chance(0.1) { [0xff] } else { copy symbols[rng.below(13)].bytes }
+    bytes.replace_range(at, min(at + rng.below(2), bytes.size), symbol)
+  }
+}
+
+test "it treats the start and the end of a text as the plain version does" {
+  start = "\u{feff}".repeat(each(0..4)) + each("", "\n", " \t#\n", "   o\n\n")
+  expect_same_as_plain(start + each("", "o", " o") + each("", "\r", "\r\n", "\n\r", "   "))
 }
