@@ -6,32 +6,45 @@ import ./symmetry { Symmetry }
 // Each spot takes two bits: its Choice's code, or 0 if it touches no cell.
 const two_bits: packed.Scale = 1
 
-pub type Design { pub readonly outline: Outline, choices: List<u64> }
+// The low bit of each spot in a word.
+const low_bits: u64 = 0x5555_5555_5555_5555
+
+pub type Design { pub readonly outline: Outline, choices: List<u64>, cell_count: Size }
 
 // Returns the design that has no walls but its border.
 pub fn Design.plain(outline: Outline) -> Design {
   var choices = List.filled(packed.words_for(two_bits, outline.spot_count()), u64(0))
-  for index in 0..outline.spot_count() {
-    spot = outline.spot_at(index)
-    choice: Choice = match outline.cells_beside(spot) {
-      0 => continue
-      1 => spot.border_wall()
-      else => :crossing
-    }
+  var cell_count = 0
+  outline.each_run((row, start, end) => {
+    top = outline.line_start(2 * row)
+    middle = outline.line_start(2 * row + 1)
+    bottom = outline.line_start(2 * row + 2)
 
-    packed.set(edit choices, two_bits, index, choice.code)
-  }
+    // A cell's top is a flat wall, unless the cell above has put one there too.
+    packed.update(
+      edit choices,
+      two_bits,
+      top + start,
+      top + end,
+      word => low_bits | ((word & low_bits) << 1),
+    )
+    packed.update(edit choices, two_bits, middle + start + 1, middle + end, _ => u64.max_value())
+    packed.set(edit choices, two_bits, middle + start, Choice.upright.code)
+    packed.set(edit choices, two_bits, middle + end, Choice.upright.code)
+    packed.update(edit choices, two_bits, bottom + start, bottom + end, _ => low_bits)
+    cell_count += end - start
+  })
 
-  Design { outline, choices }
+  Design { outline, choices, cell_count }
 }
 
 pub fn Design.choice_at(self, spot: Point) -> Choice {
-  match packed.get(@choices, two_bits, @outline.spot_index(spot)) {
-    1 => :flat
-    2 => :upright
-    3 => :crossing
-    else => panic("the spot is outside the panel")
-  }
+  choice_of(packed.get(@choices, two_bits, @outline.spot_index(spot)))
+}
+
+inline fn choice_of(code: Int) -> Choice {
+  if code == 0 { panic("the spot is outside the panel") }
+  Choice.all[code - 1]
 }
 
 pub fn Design.choose(edit self, spot: Point, choice: Choice) {
@@ -49,7 +62,32 @@ pub fn Design.choose_copies(edit self, symmetry: Symmetry, spot: Point, choice: 
 
 // The border doesn't count.
 pub fn Design.wall_count(self) -> Int {
-  @outline.inner_spots().count(spot => @choice_at(spot).is_wall())
+  walls = @choices.sum(word => walls_in(word).count_ones())
+  spots = @choices.sum(word => ((word | (word >> 1)) & low_bits).count_ones())
+
+  // A cell has four spots, and shares all of them but those on the border.
+  walls - (2 * spots - 4 * @cell_count)
+}
+
+// Returns the low bit of each spot in a word that holds a wall.
+inline fn walls_in(word: u64) -> u64 { (word ^ (word >> 1)) & low_bits }
+
+// Visits each wall in reading order, and those of the border too.
+pub fn Design.each_wall(self, visit: fn(Point, Choice)) {
+  var y = 0, line_start = 0, line_end = @outline.line_start(1)
+  for number, word in @choices {
+    var walls = walls_in(word)
+    while walls != 0 {
+      bit = walls.trailing_zeros()
+      walls &= walls - 1
+      index = 32 * number + bit / 2
+      while index >= line_end {
+        (y, line_start, line_end) = (y + 1, line_end, @outline.line_start(y + 2))
+      }
+
+      visit(Point.on_line(y, index - line_start), choice_of(Int((word >> bit) & 3)))
+    }
+  }
 }
 
 // Follows a port's segment to the next spot, and returns the port by which the strand leaves that.
@@ -96,32 +134,71 @@ pub fn Design.strand_from(self, start: Port) -> List<Port> {
   strand
 }
 
-// Returns each closed loop once.
-pub fn Design.strands(self) -> List<List<Port>> {
-  var strands = List<List<Port>>(), is_traced = List.filled(@outline.port_count(), false)
-  for index in 0..@outline.port_count() {
-    start = @outline.port_at(index)
-    if is_traced[index] or not @outline.has_port(start) { continue }
-    strand = @strand_from(start)
-    for port in strand {
-      is_traced[@outline.port_index(port)] = true
-      is_traced[@outline.port_index(port.far_end())] = true
+// Visits each segment of a strand, by the port that it starts at and the choices at its two ends.
+// The strand has to start at a wall.
+pub inline fn Design.trace<E>(self, start: Port, visit: fn(Port, Choice, Choice) fails E) {
+  first_index = @outline.spot_index(start.spot)
+  var port = start, index = first_index, from = @choice_at(start.spot)
+  loop {
+    // Going straight on has a loop of its own, so that a step needn't wait for the last one's load.
+    (step, step_x, step_y) = (@outline.index_step(port.heading), port.step_x(), port.step_y())
+    loop {
+      index += step
+      to = choice_of(packed.get(@choices, two_bits, index))
+      visit(port, from, to)
+      port.spot = Point { x: port.spot.x + step_x, y: port.spot.y + step_y }
+      from = to
+      if to.is_wall() { break }
     }
 
-    strands.push(strand)
+    port.heading = port.heading ^ 3 ^ from.code
+    if index == first_index and port.heading == start.heading { return }
   }
-
-  strands
 }
 
-pub fn Design.is_single_strand(self) -> Bool { @strands().size == 1 }
+// Returns the first port of each closed loop, in reading order. Each leads down from a flat wall.
+pub fn Design.strand_starts(self) -> List<Port> {
+  if @is_single_strand() and @first_port() is some(start) { return [start] }
+  var starts = List<Port>(), is_traced = List.filled(@outline.spot_count(), false)
+  @each_wall((spot, wall) => {
+    start = Port { spot, heading: 2 }
+    if wall is not :flat or is_traced[@outline.spot_index(spot)] or not @outline.has_port(start) {
+      return
+    }
 
+    starts.push(start)
+    @trace(start, (port, from, _) => {
+      if from is :flat and port.step_y() == 1 { is_traced[@outline.spot_index(port.spot)] = true }
+    })
+  })
+
+  starts
+}
+
+fn Design.first_port(self) -> Port? {
+  cell = try @outline.cells.find(true)
+  Port { spot: Point.on_line(2 * (cell / @outline.width), cell % @outline.width), heading: 2 }
+}
+
+// A strand can't pass along a segment twice, so it passes along them all if it's long enough.
+pub fn Design.is_single_strand(self) -> Bool {
+  start = @first_port() else return false
+  var segments = 0
+  @trace(start, (_, _, _) => { segments += 1 })
+  segments == 4 * @cell_count
+}
+
+// A motion that takes each wall to a wall must also take each crossing to a crossing.
 pub fn Design.has_symmetry(self, symmetry: Symmetry) -> Bool {
-  symmetry.fits(@outline)
-    and symmetry.motions().all(
-      motion => @outline.inner_spots().all(
-        spot => @choice_at(motion.move_point(@outline, spot))
-          == motion.move_choice(@choice_at(spot))
-      )
-    )
+  if not symmetry.fits(@outline) { return false }
+  var is_kept = true
+  for motion in symmetry.generators() {
+    @each_wall((spot, wall) => {
+      if @choice_at(motion.move_point(@outline, spot)) != motion.move_choice(wall) {
+        is_kept = false
+      }
+    })
+  }
+
+  is_kept
 }

@@ -1,5 +1,7 @@
 import random
 import ./model
+import ./plain/design as plain
+import ./samples
 
 // The outline may have holes, and be in several pieces.
 fn random_design(seed: u32) -> Design {
@@ -9,6 +11,18 @@ fn random_design(seed: u32) -> Design {
   var design = Design.plain(Outline { width, height, cells })
   for spot in design.outline.inner_spots() { design.choose(spot, Choice.all[rng.below(3)]) }
   design
+}
+
+fn Design.strands(self) -> List<List<Port>> {
+  @strand_starts().map(start => {
+    var strand = List<Port>()
+    @trace(start, (port, from, to) => {
+      expect from == @choice_at(port.spot) and to == @choice_at(port.far_end().spot)
+      strand.push(port)
+    })
+
+    strand
+  })
 }
 
 test "a rectangle with no walls has as many strands as its sides' greatest common divisor" {
@@ -57,4 +71,40 @@ test "walls in a pinwheel have a quarter turn, but no mirror" {
   design.choose(Point { x: 5, y: 2 }, :flat)
   design.choose(Point { x: 1, y: 4 }, :flat)
   expect design.has_symmetry(:quarter_turn) and not design.has_symmetry(:left_right)
+}
+
+test "it traces and counts as the plain version does" (seed: u32) {
+  design = random_design(seed)
+  expect design.strands() == plain.strands(design)
+  expect design.is_single_strand() == (plain.strands(design).size == 1)
+  expect design.wall_count() == plain.wall_count(design)
+}
+
+test "a plain design has its border, and crossings within it" (seed: u32) {
+  var rng = random.new(seed)
+  outline = samples.random_outline(edit rng, :asymmetric, 40)
+  design = Design.plain(outline)
+  for index in 0..outline.spot_count() {
+    spot = outline.spot_at(index)
+    codes = [0, spot.border_wall().code, Choice.crossing.code]
+    expect packed.get(design.choices, two_bits, index) == codes[outline.cells_beside(spot)]
+  }
+}
+
+test "it judges symmetry and marks as the plain version does" (seed: u32) {
+  var rng = random.new(seed)
+  panel = samples.random_panel(edit rng, 20, 300)
+  var design = panel.made_symmetric().as_drawn()
+  spots = panel.outline.inner_spots()
+  drawn = panel.as_drawn()
+  for spot in spots { expect drawn.choice_at(spot) == panel.mark_at(spot).shows }
+  expect panel.is_kept_by(design)
+  for spot in rng.sample(spots, 2) {
+    choice = Choice.all[rng.below(3)]
+    design.choose_copies(if rng.chance(0.5) { panel.symmetry } else { :asymmetric }, spot, choice)
+    expect panel.is_kept_by(design) == plain.is_kept(panel, design)
+    for symmetry in Symmetry.all {
+      expect design.has_symmetry(symmetry) == plain.has_symmetry(design, symmetry)
+    }
+  }
 }

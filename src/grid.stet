@@ -22,11 +22,11 @@ pub fn Choice.is_wall(self) -> Bool { self is not :crossing }
 // One end of a segment: the spot that it touches, and the direction in which it leads away.
 pub data Port { spot: Point, heading: Heading }
 
-fn Port.step_x(self) -> Int {
+pub fn Port.step_x(self) -> Int {
   if @heading & 1 == 1 { 1 } else { -1 }
 }
 
-fn Port.step_y(self) -> Int {
+pub fn Port.step_y(self) -> Int {
   if @heading & 2 == 2 { 1 } else { -1 }
 }
 
@@ -55,8 +55,11 @@ pub fn Port.is_falling(self) -> Bool { @heading == 0 or @heading == 3 }
 // Whether the strand through this port is on top, if its spot is a crossing.
 pub fn Port.is_over(self) -> Bool { @is_falling() == @spot.is_on_flat_side() }
 
+// Returns the spot at a position among those that are `y` half cells from the top.
+pub fn Point.on_line(y: Int, position: Int) -> Point { Point { x: 2 * position + 1 - (y & 1), y } }
+
 // Whether this spot is on the top or the bottom of a cell.
-pub fn Point.is_on_flat_side(self) -> Bool { @x.floor_mod(2) == 1 }
+pub fn Point.is_on_flat_side(self) -> Bool { @x & 1 == 1 }
 
 // Returns the wall that lies along this spot's side, as the border does.
 pub fn Point.border_wall(self) -> Choice {
@@ -78,11 +81,24 @@ pub fn Outline.rectangle(width: Size, height: Size) -> Outline {
 
 pub fn Outline.cell_row(self, row: Int) -> [Bool] { @cells[row * @width..(row + 1) * @width] }
 
-pub fn Outline.has_cell(self, center: Point) -> Bool {
-  0 < center.x < 2 * @width
-    and 0 < center.y < 2 * @height
-    and @cells[center.y / 2 * @width + center.x / 2]
+// Visits each unbroken run of cells in reading order, by its row, its first column and its end.
+pub fn Outline.each_run(self, visit: fn(Int, Int, Int)) {
+  for row in 0..@height {
+    cells = @cell_row(row)
+    var end = 0
+    while cells[end..].find(true) is some(gap) {
+      start = end + gap
+      end = start + (cells[start..].find(false) else cells.size - start)
+      visit(row, start, end)
+    }
+  }
 }
+
+pub fn Outline.has_cell(self, center: Point) -> Bool {
+  0 < center.x < 2 * @width and 0 < center.y < 2 * @height and @cells[@cell_index(center)]
+}
+
+pub fn Outline.cell_index(self, center: Point) -> Int { (center.y >> 1) * @width + (center.x >> 1) }
 
 pub fn Outline.has_port(self, port: Port) -> Bool { @has_cell(port.cell()) }
 
@@ -102,6 +118,11 @@ pub fn Outline.spot_index(self, spot: Point) -> Int { (spot.y * @points_per_row(
 
 pub fn Outline.spot_at(self, index: Int) -> Point {
   Point { x: (2 * index + 1) % @points_per_row(), y: (2 * index + 1) / @points_per_row() }
+}
+
+// Returns how a spot's number changes along a segment.
+pub fn Outline.index_step(self, heading: Heading) -> Int {
+  if heading & 2 == 2 { @width + (heading & 1) } else { (heading & 1) - @width - 1 }
 }
 
 // Returns the number of the first spot that's `y` half cells from the top.

@@ -130,7 +130,7 @@ fn run_draw<E>(options: DrawOptions, add: fn([u8]) fails E) {
 
 fn run_check(panel: Panel) -> Text {
   design = panel.as_drawn()
-  strands = design.strands().size
+  strands = design.strand_starts().size
   if strands != 1 { fail Failure.refused("the panel has {strands} strands") }
   if not design.has_symmetry(panel.symmetry) {
     fail Failure.refused("the panel is one strand, but lacks its {panel.symmetry} symmetry")

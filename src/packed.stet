@@ -35,6 +35,24 @@ pub inline fn set(edit words: [u64], scale: Scale, index: Size, value: Size) {
   }
 }
 
+// Changes the fields from `start` up to `end`, a word at a time.
+pub inline fn update(
+  edit words: [u64],
+  scale: Scale,
+  start: Size,
+  end: Size,
+  change: fn(u64) -> u64,
+) {
+  var bit = start << scale
+  while bit < end << scale {
+    count = min(64 - (bit & 63), (end << scale) - bit)
+    chosen = (u64.max_value() >> (64 - count)) << (bit & 63)
+    edit word = words[bit >> 6]
+    word = (word & ~chosen) | (change(word) & chosen)
+    bit += count
+  }
+}
+
 proof fn fields_are_apart(scale: Scale, a: Size, b: Size) {
   claim ((b << scale) & 63) & ((1 << scale) - 1) == 0
   claim a == b or (a << scale) >> 6 != (b << scale) >> 6 or (a << scale) & 63 != (b << scale) & 63

@@ -13,3 +13,12 @@ test "the fields act as a plain list does" (scale: Scale, writes: List<(u8, u32)
 
   for index, value in model { expect get(words, scale, index) == value }
 }
+
+test "an update changes just its own fields" (scale: Scale, from: u8, count: u8) {
+  var words = List.filled(words_for(scale, 512), u64(0))
+  (start, end) = (Int(from), Int(from) + Int(count))
+  update(edit words, scale, start, end, word => ~word)
+  for index in 0..512 {
+    expect get(words, scale, index) == if start <= index < end { Int(mask(scale)) } else { 0 }
+  }
+}

@@ -1,4 +1,5 @@
 // A panel as the decorator gives it: an outline, a symmetry, and a mark on each spot.
+import masks
 import ./design { Design }
 import ./grid { Choice, Outline, Point }
 import ./symmetry { Motion, Symmetry }
@@ -28,6 +29,7 @@ pub fn Mark.choices(self) -> List<Choice> { Choice.all.filter(choice => allows(s
 
 // Returns the mark that allows just what this one does, and what `other` does once it's moved here.
 fn Mark.combine(self, other: Mark, motion: Motion) -> Mark? {
+  if self is :blank and not motion.swaps { return other }
   Mark.all.first_where(
     mark => Choice.all.all(
       choice => allows(mark, choice)
@@ -57,13 +59,11 @@ pub fn Panel.blank(outline: Outline, symmetry: Symmetry) -> Panel {
 // Returns a panel with the design's walls, and blanks at its crossings.
 pub fn Panel.of_design(design: Design, symmetry: Symmetry) -> Panel {
   var panel = Panel.blank(design.outline, symmetry)
-  for spot in design.outline.inner_spots() {
-    match design.choice_at(spot) {
-      :flat => panel.mark(spot, :flat)
-      :upright => panel.mark(spot, :upright)
-      :crossing => {}
+  design.each_wall((spot, wall) => {
+    if panel.outline.is_inner(spot) {
+      panel.mark(spot, if wall is :flat { :flat } else { :upright })
     }
-  }
+  })
 
   panel
 }
@@ -75,6 +75,29 @@ pub fn Panel.marks_on_line(self, y: Int) -> [Mark] {
   @marks[@outline.line_start(y)..@outline.line_start(y + 1)]
 }
 
+// Visits the spots that aren't blank, in reading order.
+pub simd fn Panel.each_mark<E>(self, visit: fn(Point, Mark) fails E) {
+  for y in 1..2 * @outline.height {
+    (start, end) = (@outline.line_start(y), @outline.line_start(y + 1))
+    for block in start..end by 32 {
+      var marked = marked_among(@marks[block..]) & (u32.max_value() >> max(0, block + 32 - end))
+      while marked != 0 {
+        index = block + marked.trailing_zeros()
+        marked &= marked - 1
+        visit(Point.on_line(y, index - start), @marks[index])
+      }
+    }
+  }
+}
+
+// Returns a bit for each of the first 32 marks that isn't blank.
+inline fn marked_among(marks: [Mark]) -> u32 {
+  if marks.size >= 32 { return masks.bitmask_x32(at => marks[at] is not :blank) }
+  var marked: u32 = 0
+  for at, mark in marks { marked |= u32(mark is not :blank) << at }
+  marked
+}
+
 pub fn Panel.mark(edit self, spot: Point, mark: Mark) {
   require @outline.is_inner(spot)
 
@@ -84,7 +107,7 @@ pub fn Panel.mark(edit self, spot: Point, mark: Mark) {
 // Returns the panel with just the solid walls that are drawn on it.
 pub fn Panel.as_drawn(self) -> Design {
   var design = Design.plain(@outline)
-  for spot in @outline.inner_spots() { design.choose(spot, @mark_at(spot).shows) }
+  @each_mark((spot, mark) => design.choose(spot, mark.shows))
   design
 }
 
@@ -93,25 +116,27 @@ pub fn Panel.made_symmetric(self) -> Panel {
   if not @symmetry.fits(@outline) { fail SymmetryError.lopsided(@symmetry) }
   var panel = Panel.blank(@outline, @symmetry)
   motions = @symmetry.motions()
-  for spot in @outline.inner_spots() {
-    mark = @mark_at(spot)
-    if mark is :blank { continue }
+  @each_mark((spot, mark) => {
     for motion in motions {
       image = motion.move_point(@outline, spot)
       combined =
         panel.mark_at(image).combine(mark, motion) else fail SymmetryError.conflict(@symmetry, spot)
       panel.mark(image, combined)
     }
-  }
+  })
 
   panel
 }
 
 // Whether a design has this panel's outline and symmetry, and keeps all of its marks.
 pub fn Panel.is_kept_by(self, design: Design) -> Bool {
-  design.outline == @outline
-    and @outline.inner_spots().all(spot => allows(@mark_at(spot), design.choice_at(spot)))
-    and design.has_symmetry(@symmetry)
+  if design.outline != @outline { return false }
+  var is_kept = true
+  @each_mark((spot, mark) => {
+    if not allows(mark, design.choice_at(spot)) { is_kept = false }
+  })
+
+  is_kept and design.has_symmetry(@symmetry)
 }
 
 // Returns what a puzzle asks.

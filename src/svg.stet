@@ -136,7 +136,8 @@ pub fn draw(panel: Panel) -> Text {
   design = panel.as_drawn()
   dotted = walls_path(panel, dotted: true)
   var loops = List<Html>(), bridges = List<Html>()
-  for number, strand in design.strands() {
+  for number, start in design.strand_starts() {
+    strand = design.strand_from(start)
     color = ribbon_colors[if dotted.is_empty() { number % ribbon_colors.size } else { 0 }]
     loops.push(ribbon(loop_path(design, strand), color))
     bridges.push(ribbon(bridges_path(design, strand), color))

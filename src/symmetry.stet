@@ -30,8 +30,12 @@ pub Symmetry is FromText {
   fn read(text: Str) -> Symmetry? { Symmetry.all.first_where(symmetry => symmetry.word == text) }
 }
 
+const motion_lists: List<List<Motion>> = Symmetry.all.map(symmetry => symmetry.list_motions())
+
 // Except for both mirrors, the motion at position n is the second one repeated n times.
-pub fn Symmetry.motions(self) -> List<Motion> {
+pub fn Symmetry.motions(self) -> [Motion] { motion_lists[Int(self)] }
+
+fn Symmetry.list_motions(self) -> List<Motion> {
   match self {
     :asymmetric => [:stay]
     :left_right => [:stay, :flip_x]
@@ -40,6 +44,12 @@ pub fn Symmetry.motions(self) -> List<Motion> {
     :half_turn => [:stay, :half_turn]
     :quarter_turn => [:stay, :turn_right, :half_turn, :turn_left]
   }
+}
+
+// Returns the motions that all the others are made of.
+pub fn Symmetry.generators(self) -> [Motion] {
+  motions = @motions()
+  motions[1..if self is :both_mirrors { 3 } else { min(2, motions.size) }]
 }
 
 pub fn Motion.move_point(self, outline: Outline, point: Point) -> Point {
@@ -64,14 +74,20 @@ pub fn Motion.move_choice(self, choice: Choice) -> Choice {
 }
 
 pub fn Symmetry.fits(self, outline: Outline) -> Bool {
-  for motion in @motions() {
-    for y in 1..2 * outline.height by 2 {
-      for x in 1..2 * outline.width by 2 {
-        center = Point { x, y }
-        if outline.has_cell(center) and not outline.has_cell(motion.move_point(outline, center)) {
-          return false
-        }
-      }
+  @generators().all(motion => motion.fits(outline))
+}
+
+fn Motion.fits(self, outline: Outline) -> Bool {
+  if @swaps and outline.width != outline.height { return false }
+  first = Point { x: 1, y: 1 }
+  place = outline.cell_index(@move_point(outline, first))
+  across = outline.cell_index(@move_point(outline, Point { x: 3, y: 1 })) - place
+  down = outline.cell_index(@move_point(outline, Point { x: 1, y: 3 })) - place
+  for row in 0..outline.height {
+    var image = place + row * down
+    for is_cell in outline.cell_row(row) {
+      if is_cell != outline.cells[image] { return false }
+      image += across
     }
   }
 
