@@ -125,7 +125,7 @@ fn run_solve<E>(panel: Panel, add: fn([u8]) fails E) {
 
 fn run_draw<E>(options: DrawOptions, add: fn([u8]) fails E) {
   panel = read_panel(options.file)
-  add(if options.svg { svg.draw(panel) } else { sketch.draw(panel) })
+  if options.svg { svg.draw(panel, add) } else { add(sketch.draw(panel)) }
 }
 
 fn run_check(panel: Panel) -> Text {

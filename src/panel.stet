@@ -139,6 +139,8 @@ pub fn Panel.is_kept_by(self, design: Design) -> Bool {
   is_kept and design.has_symmetry(@symmetry)
 }
 
+pub fn Panel.has_dotted_walls(self) -> Bool { @marks.any(mark => mark.is_dotted()) }
+
 // Returns what a puzzle asks.
 pub fn Panel.question(self) -> Text {
   condition = if @symmetry is :asymmetric { "" } else { ", with {@symmetry} symmetry" }

@@ -1,6 +1,15 @@
 import random
+import ./grid { Outline }
+import ./panel { Mark }
 import ./panel_text
+import ./plain/svg as plain
 import ./samples
+
+fn drawn(panel: Panel) -> Text {
+  var picture = ""
+  draw(panel, piece => picture.add(piece.utf8_lossy()))
+  picture
+}
 
 // Returns the paths that are stroked in a color.
 fn paths_in(picture: Str, color: Str) -> List<Text> {
@@ -35,7 +44,7 @@ test "in the picture, each crossing has one bridge, and a ribbon takes every sec
 ) {
   var rng = random.new(seed)
   panel = samples.random_panel(edit rng, 5, 30)
-  paths = paths_in(draw(panel), ink)
+  paths = paths_in(drawn(panel), ink)
   (loops, bridges) =
     (paths[..paths.size / 2], paths[paths.size / 2..].flat_map(path => crossings_on(path)))
   design = panel.as_drawn()
@@ -49,14 +58,33 @@ test "in the picture, each crossing has one bridge, and a ribbon takes every sec
 }
 
 test "strands have their own colors, except in a puzzle" {
-  expect not paths_in(draw(panel_text.parse("o o\n\no o")), ribbon_colors[1]).is_empty()
-  puzzle = draw(panel_text.parse("o:o\n\no o"))
+  expect not paths_in(drawn(panel_text.parse("o o\n\no o")), ribbon_colors[1]).is_empty()
+  puzzle = drawn(panel_text.parse("o:o\n\no o"))
   expect paths_in(puzzle, ribbon_colors[1]).is_empty()
   expect paths_in(puzzle, "#b3122b") == ["M48.0,9.6L48.0,38.4"]
 }
 
 test "only a puzzle has a question under it" {
-  expect draw(panel_text.parse("symmetry: top-bottom\no:o"))
+  expect drawn(panel_text.parse("symmetry: top-bottom\no:o"))
     .contains(">Which dotted walls make one strand, with top-bottom symmetry?</text>")
-  expect not draw(panel_text.parse("o|o")).contains("<text")
+  expect not drawn(panel_text.parse("o|o")).contains("<text")
+}
+
+test "the picture is the plain version's" (seed: u32) {
+  var rng = random.new(seed)
+  panel = samples.random_panel(edit rng, 8, 30)
+  expect drawn(panel) == plain.draw(panel)
+}
+
+test "it's the same far from the corner, where numbers are too long for a word" {
+  (width, height) = each((2100, 1), (1, 2100))
+  var panel = Panel.blank(Outline.rectangle(width, height), :asymmetric)
+  for number, spot in panel.outline.inner_spots() {
+    panel.mark(
+      spot,
+      [Mark.blank, :blank, :flat, :upright, :blank, :dotted_flat, :crossing][number % 7],
+    )
+  }
+
+  expect drawn(panel) == plain.draw(panel)
 }
