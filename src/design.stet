@@ -2,6 +2,7 @@
 import ./grid { Choice, Outline, Point, Port }
 import ./packed
 import ./symmetry { Symmetry }
+import ./tracer { Tracer }
 
 // Each spot takes two bits: its Choice's code, or 0 if it touches no cell.
 const two_bits: packed.Scale = 1
@@ -9,7 +10,7 @@ const two_bits: packed.Scale = 1
 // The low bit of each spot in a word.
 const low_bits: u64 = 0x5555_5555_5555_5555
 
-pub type Design { pub readonly outline: Outline, choices: List<u64>, cell_count: Size }
+pub type Design { pub readonly outline: Outline, choices: List<u64>, pub readonly cell_count: Size }
 
 // Returns the design that has no walls but its border.
 pub fn Design.plain(outline: Outline) -> Design {
@@ -44,7 +45,7 @@ pub fn Design.choice_at(self, spot: Point) -> Choice {
 
 inline fn choice_of(code: Int) -> Choice {
   if code == 0 { panic("the spot is outside the panel") }
-  Choice.all[code - 1]
+  if code == 1 { :flat } else if code == 2 { :upright } else { :crossing }
 }
 
 pub fn Design.choose(edit self, spot: Point, choice: Choice) {
@@ -100,6 +101,7 @@ pub fn Design.next(self, port: Port) -> Port {
 }
 
 // Returns the port by which a strand leaves each spot on its way, until it's back at the start.
+// This defines a strand. A Tracer follows the same one faster.
 pub fn Design.strand_from(self, start: Port) -> List<Port> {
   claim result.size > 0 and result[0] == start and @next(result[result.size - 1]) == start
   claim every at in 1..result.size { result[at] == @next(result[at - 1]) }
@@ -134,59 +136,7 @@ pub fn Design.strand_from(self, start: Port) -> List<Port> {
   strand
 }
 
-// Visits each segment of a strand, by the port that it starts at and the choices at its two ends.
-// The strand has to start at a wall.
-pub inline fn Design.trace<E>(self, start: Port, visit: fn(Port, Choice, Choice) fails E) {
-  first_index = @outline.spot_index(start.spot)
-  var port = start, index = first_index, from = @choice_at(start.spot)
-  loop {
-    // Going straight on has a loop of its own, so that a step needn't wait for the last one's load.
-    (step, step_x, step_y) = (@outline.index_step(port.heading), port.step_x(), port.step_y())
-    loop {
-      index += step
-      to = choice_of(packed.get(@choices, two_bits, index))
-      visit(port, from, to)
-      port.spot = Point { x: port.spot.x + step_x, y: port.spot.y + step_y }
-      from = to
-      if to.is_wall() { break }
-    }
-
-    port.heading = port.heading ^ 3 ^ from.code
-    if index == first_index and port.heading == start.heading { return }
-  }
-}
-
-// Returns the first port of each closed loop, in reading order. Each leads down from a flat wall.
-pub fn Design.strand_starts(self) -> List<Port> {
-  if @is_single_strand() and @first_port() is some(start) { return [start] }
-  var starts = List<Port>(), is_traced = List.filled(@outline.spot_count(), false)
-  @each_wall((spot, wall) => {
-    start = Port { spot, heading: 2 }
-    if wall is not :flat or is_traced[@outline.spot_index(spot)] or not @outline.has_port(start) {
-      return
-    }
-
-    starts.push(start)
-    @trace(start, (port, from, _) => {
-      if from is :flat and port.step_y() == 1 { is_traced[@outline.spot_index(port.spot)] = true }
-    })
-  })
-
-  starts
-}
-
-fn Design.first_port(self) -> Port? {
-  cell = try @outline.cells.find(true)
-  Port { spot: Point.on_line(2 * (cell / @outline.width), cell % @outline.width), heading: 2 }
-}
-
-// A strand can't pass along a segment twice, so it passes along them all if it's long enough.
-pub fn Design.is_single_strand(self) -> Bool {
-  start = @first_port() else return false
-  var segments = 0
-  @trace(start, (_, _, _) => { segments += 1 })
-  segments == 4 * @cell_count
-}
+pub fn Design.is_single_strand(self) -> Bool { Tracer(self).is_single_strand() }
 
 // A motion that takes each wall to a wall must also take each crossing to a crossing.
 pub fn Design.has_symmetry(self, symmetry: Symmetry) -> Bool {

@@ -14,11 +14,15 @@ fn random_design(seed: u32) -> Design {
 }
 
 fn Design.strands(self) -> List<List<Port>> {
-  @strand_starts().map(start => {
+  tracer = Tracer(self)
+  tracer.strand_starts().map(start => {
     var strand = List<Port>()
-    @trace(start, (port, from, to) => {
-      expect from == @choice_at(port.spot) and to == @choice_at(port.far_end().spot)
-      strand.push(port)
+    tracer.trace(start, run => {
+      expect run.from == @choice_at(run.port.spot)
+      expect run.to == @choice_at(run.port.ahead(run.segments))
+      for passed in 0..run.segments {
+        strand.push(Port { ..run.port, spot: run.port.ahead(passed) })
+      }
     })
 
     strand
@@ -78,6 +82,16 @@ test "it traces and counts as the plain version does" (seed: u32) {
   expect design.strands() == plain.strands(design)
   expect design.is_single_strand() == (plain.strands(design).size == 1)
   expect design.wall_count() == plain.wall_count(design)
+}
+
+test "it does so where a run is longer than a word" (seed: u32) {
+  var rng = random.new(seed)
+  var design = Design.plain(Outline.rectangle(rng.between(13, 45), rng.between(13, 45)))
+  for spot in rng.sample(design.outline.inner_spots(), 20) {
+    design.choose(spot, Choice.all[rng.below(2)])
+  }
+
+  expect design.strands() == plain.strands(design)
 }
 
 test "a plain design has its border, and crossings within it" (seed: u32) {

@@ -22,12 +22,13 @@ pub fn Choice.is_wall(self) -> Bool { self is not :crossing }
 // One end of a segment: the spot that it touches, and the direction in which it leads away.
 pub data Port { spot: Point, heading: Heading }
 
-pub fn Port.step_x(self) -> Int {
-  if @heading & 1 == 1 { 1 } else { -1 }
-}
+pub fn Port.step_x(self) -> Int { 2 * (@heading & 1) - 1 }
 
-pub fn Port.step_y(self) -> Int {
-  if @heading & 2 == 2 { 1 } else { -1 }
+pub fn Port.step_y(self) -> Int { (@heading & 2) - 1 }
+
+// Returns the spot that's some segments straight on from this port.
+pub inline fn Port.ahead(self, segments: Int) -> Point {
+  Point { x: @spot.x + segments * @step_x(), y: @spot.y + segments * @step_y() }
 }
 
 // Returns the other end of this port's segment.
@@ -118,11 +119,6 @@ pub fn Outline.spot_index(self, spot: Point) -> Int { (spot.y * @points_per_row(
 
 pub fn Outline.spot_at(self, index: Int) -> Point {
   Point { x: (2 * index + 1) % @points_per_row(), y: (2 * index + 1) / @points_per_row() }
-}
-
-// Returns how a spot's number changes along a segment.
-pub fn Outline.index_step(self, heading: Heading) -> Int {
-  if heading & 2 == 2 { @width + (heading & 1) } else { (heading & 1) - @width - 1 }
 }
 
 // Returns the number of the first spot that's `y` half cells from the top.

@@ -12,6 +12,7 @@ import ./search { Goal }
 import ./sketch
 import ./svg
 import ./symmetry { Symmetry }
+import ./tracer { Tracer }
 
 // Weaves knot panels from one strand. A panel is read from FILE, or else from standard input.
 type Command =
@@ -130,7 +131,7 @@ fn run_draw<E>(options: DrawOptions, add: fn([u8]) fails E) {
 
 fn run_check(panel: Panel) -> Text {
   design = panel.as_drawn()
-  strands = design.strand_starts().size
+  strands = Tracer(design).strand_starts().size
   if strands != 1 { fail Failure.refused("the panel has {strands} strands") }
   if not design.has_symmetry(panel.symmetry) {
     fail Failure.refused("the panel is one strand, but lacks its {panel.symmetry} symmetry")

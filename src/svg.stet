@@ -8,6 +8,7 @@ import arrays
 import ./design { Design }
 import ./grid { Choice, Heading, Point, Port }
 import ./panel { Panel }
+import ./tracer { Tracer }
 import ./pen { Dot, Pen, Place, Tenths, half_cell }
 
 const pixels_per_half_cell = half_cell / 10
@@ -138,10 +139,22 @@ inline fn corner_of(port: Port) -> Point {
   Point { x: port.spot.x + (port.heading & 1) - 1, y: port.spot.y + (port.heading >> 1) - 1 }
 }
 
-fn draw_loop<E>(edit pen: Pen, design: Design, start: Port, add: fn([u8]) fails E) {
-  first = shapes[start.heading][Int(design.choice_at(start.spot))][Int(Choice.crossing)]
+// Visits each segment of a strand, by the port that it starts at and the choices at its two ends.
+inline fn each_segment<E>(tracer: Tracer, start: Port, visit: fn(Port, Choice, Choice) fails E) {
+  tracer.trace(
+    start,
+    run => for passed in 0..run.segments {
+      from = if passed == 0 { run.from } else { :crossing }
+      to = if passed == run.segments - 1 { run.to } else { :crossing }
+      visit(Port { ..run.port, spot: run.port.ahead(passed) }, from, to)
+    },
+  )
+}
+
+fn draw_loop<E>(edit pen: Pen, tracer: Tracer, start: Port, add: fn([u8]) fails E) {
+  first = shapes[start.heading][Int(Choice.flat)][Int(Choice.crossing)]
   pen.dots(corner_of(start), first.start, add)
-  design.trace(start, (port, from, to) => {
+  each_segment(tracer, start, (port, from, to) => {
     pen.dots(corner_of(port), shapes[port.heading][Int(from)][Int(to)].whole, add)
   })
 
@@ -149,8 +162,8 @@ fn draw_loop<E>(edit pen: Pen, design: Design, start: Port, add: fn([u8]) fails 
 }
 
 // Draws the pieces of a strand that are on top.
-fn draw_bridges<E>(edit pen: Pen, design: Design, start: Port, add: fn([u8]) fails E) {
-  design.trace(start, (port, from, to) => {
+fn draw_bridges<E>(edit pen: Pen, tracer: Tracer, start: Port, add: fn([u8]) fails E) {
+  each_segment(tracer, start, (port, from, to) => {
     shape = shapes[port.heading][Int(from)][Int(to)]
 
     // A segment is over at one end and under at the other.
@@ -210,7 +223,8 @@ pub fn draw<E>(panel: Panel, add: fn([u8]) fails E) {
   pen.text(header, add)
 
   // Tracing a strand again is quicker than keeping its path, which can take many megabytes.
-  starts = design.strand_starts()
+  tracer = Tracer(design)
+  starts = tracer.strand_starts()
   for is_bridge in [false, true] {
     for number, start in starts {
       for style in ribbon_styles(
@@ -218,9 +232,9 @@ pub fn draw<E>(panel: Panel, add: fn([u8]) fails E) {
       ) {
         pen.text(`<path d="`, add)
         if is_bridge {
-          draw_bridges(edit pen, design, start, add)
+          draw_bridges(edit pen, tracer, start, add)
         } else {
-          draw_loop(edit pen, design, start, add)
+          draw_loop(edit pen, tracer, start, add)
         }
 
         pen.text("\" {style}/>\n", add)
