@@ -8,91 +8,130 @@ pub type Tenths = Int
 
 pub const half_cell: Tenths = 240
 
-// The most places that a point can have within its half cell, along either axis.
+// The most distances from a spot that a picture's points can be at, along either axis.
 const max_places = 24
 pub type Place = u8 where it < max_places
 
-// A point within a half cell, and the character that comes before it.
+// A point that's near a spot, and the character that comes before it.
 pub data Dot { prefix: u8, x: Place, y: Place }
 
 type WordSize = u8 where 1 <= it <= 8
 
-// The numbers at each place in one half cell, each with a comma after it.
+// The numbers at each place around one coordinate, each with a comma after it.
 type Spellings { words: [u64; max_places], sizes: [WordSize; max_places] }
 
 // Past this many half cells, a number and its comma don't fit in a word.
-const max_spelled = 100_000 * 10 / half_cell
+pub const max_spelled = 1_000_000 / half_cell
 
 const flush_size = 1 << 17
 
-// This holds four dots, even with the longest numbers.
-const margin = 256
+// The most that's written between two looks at whether the buffer is full.
+pub const max_piece = 1 << 13
 
 pub type Pen { places: List<Tenths>, spelled: List<Spellings>, buffer: List<u8>, size: Size }
 
-// Returns a pen for a picture whose longer side has `extent` half cells.
+// Returns a pen for a picture whose coordinates go up to `extent` half cells.
 pub fn Pen.new(extent: Size, places: [Tenths]) -> Pen {
   require places.size <= max_places
 
-  var text = [u8(0); 32]
-  spelled = List.filled_by(min(extent + 1, max_spelled), half_cells => {
-    var spellings = Spellings { words: [0; max_places], sizes: [1; max_places] }
+  blank = Spellings { words: [0; max_places], sizes: [1; max_places] }
+  var spelled = List.filled(min(extent, max_spelled) + 1, blank)
+  for half_cells, edit spellings in spelled {
     for place, offset in places {
-      size = spell(half_cells * half_cell + offset, edit text)
-      (spellings.words[place], spellings.sizes[place]) = (text.load_le64(0), u8(size))
+      length = half_cells * half_cell + offset
+      if length >= 0 {
+        (spellings.words[place], spellings.sizes[place]) = spell(length)
+      }
     }
+  }
 
-    spellings
-  })
-
-  Pen { places, spelled, buffer: List.filled(flush_size + margin, u8(0)), size: 0 }
+  Pen { places, spelled, buffer: List.filled(flush_size + max_piece, u8(0)), size: 0 }
 }
 
-// Writes a length in pixels and then a comma, and returns how many bytes that took.
-fn spell(length: Tenths, edit text: [u8]) -> Size {
-  var digits = 1, rest = length / 100
-  while rest > 0 { (digits, rest) = (digits + 1, rest / 10) }
-  rest = length / 10
-  for at in reverse 0..digits { (text[at], rest) = ('0' + u8(rest % 10), rest / 10) }
-  (text[digits], text[digits + 1], text[digits + 2]) = ('.', '0' + u8(length % 10), ',')
-  digits + 3
+const three_digits: List<u32> =
+  List.filled_by(1000, n => concat([n.zero_pad(3), "\0"]).load_le32(0))
+
+// Returns a length in pixels with a comma after it, and how many bytes that takes.
+inline fn spell(length: Tenths) -> (u64, WordSize) {
+  (high, low) = (u64(three_digits[length / 1000]), u64(three_digits[length % 1000]))
+  word = high | ((low & 0xffff) << 24) | (u64('.') << 40) | ((low >> 16) << 48) | (u64(',') << 56)
+  zeros = min((word ^ 0x3030_3030_3030_3030).trailing_zeros() / 8, 4)
+  (word >> (8 * zeros), u8(8 - zeros))
 }
 
-// Writes dots that are in the half cell whose top left corner is given.
-pub inline fn Pen.dots<n, E>(edit self, corner: Point, dots: [Dot; n], add: fn([u8]) fails E) {
-  require n <= 4
+// Returns the digits of a coordinate and then a comma, as `spell` does.
+pub inline fn Pen.spelling(self, half_cells: Int, place: Place) -> u64 {
+  @spelled[half_cells].words[place]
+}
 
+pub inline fn Pen.dots<n, E>(edit self, spot: Point, dots: [Dot; n], add: fn([u8]) fails E) {
   if @size >= flush_size { @flush(add) }
-  if corner.x >= @spelled.size or corner.y >= @spelled.size { return @far_dots(corner, dots) }
-  (xs, ys) = (@spelled[corner.x], @spelled[corner.y])
-  edit window = @buffer[@size..@size + margin]
+  if spot.x >= @spelled.size or spot.y >= @spelled.size { return @far_dots(spot, dots) }
+  (xs, ys) = (@spelled[spot.x], @spelled[spot.y])
+  edit window = @buffer[@size..@size + 128]
   var at = 0
   for k in 0..n {
     window[at] = dots[k].prefix
     window.store_le64(at + 1, xs.words[dots[k].x])
-    at += 1 + Int(xs.sizes[dots[k].x])
+    at += Int(xs.sizes[dots[k].x])
 
     // The comma after this one is written over.
-    window.store_le64(at, ys.words[dots[k].y])
-    at += Int(ys.sizes[dots[k].y]) - 1
+    window.store_le64(at + 1, ys.words[dots[k].y])
+    at += Int(ys.sizes[dots[k].y])
   }
 
   @size += at
 }
 
-fn Pen.far_dots(edit self, corner: Point, dots: [Dot]) {
+fn Pen.far_dots(edit self, spot: Point, dots: [Dot]) {
   hint.no_inline()
   for dot in dots {
-    @buffer[@size] = dot.prefix
-    @size += 1
-    @size += spell(corner.x * half_cell + @places[dot.x], edit @buffer[@size..])
-    @size += spell(corner.y * half_cell + @places[dot.y], edit @buffer[@size..]) - 1
+    (x, y) = (spot.x * half_cell + @places[dot.x], spot.y * half_cell + @places[dot.y])
+    @put("{Char(dot.prefix)}{x / 10}.{x % 10},{y / 10}.{y % 10}")
   }
 }
 
+// Writes the first `size` bytes of two texts that each have zeros where the other has characters.
+// Both must go on to the end of a block.
+pub inline fn Pen.overlay<E>(
+  edit self,
+  first: [u8],
+  second: [u8],
+  size: Size,
+  add: fn([u8]) fails E,
+) {
+  if @size >= flush_size { @flush(add) }
+  whole = (size + block - 1) & -block
+  edit out = @buffer[@size..@size + whole]
+  (left, right) = (first[..whole], second[..whole])
+  var at = 0
+  while at + block <= whole {
+    var mixed = [u8(0); 32]
+    for part in 0..block / 32 {
+      for k in 0..32 {
+        mixed[k] = left[at + 32 * part + k] | right[at + 32 * part + k]
+      }
+
+      for k in 0..32 { out[at + 32 * part + k] = mixed[k] }
+    }
+
+    at += block
+  }
+
+  @size += size
+}
+
+// Most overlays are shorter than this, so the end of their loop is easy to predict.
+pub const block = 256
+
 pub fn Pen.text<E>(edit self, text: [u8], add: fn([u8]) fails E) {
-  if @size + text.size > flush_size { @flush(add) }
-  if text.size > flush_size { return add(text) }
+  require text.size <= max_piece
+
+  if @size >= flush_size { @flush(add) }
+  @put(text)
+}
+
+fn Pen.put(edit self, text: [u8]) {
   @buffer[@size..@size + text.size].copy_from(text)
   @size += text.size
 }

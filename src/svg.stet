@@ -1,13 +1,14 @@
 // Draws a panel as woven ribbons, in SVG.
 //
 // Each strand is drawn whole, as a dark band with a colored one on it. Then a short piece is drawn
-// again over each crossing where it's on top. A segment's curve depends only on its heading and the
-// choices at its ends, so all the shapes are worked out as the program is built. Lengths are in
-// half cells until then.
+// again over each crossing where it's on top. What's drawn around a spot depends only on the
+// strand's heading and the choices there and next to it, so all the shapes are worked out as the
+// program is built. Lengths are in half cells until then.
 import arrays
 import ./design { Design }
 import ./grid { Choice, Heading, Point, Port }
 import ./panel { Panel }
+import ./stencil { Layer, Stencil }
 import ./tracer { Tracer }
 import ./pen { Dot, Pen, Place, Tenths, half_cell }
 
@@ -35,6 +36,8 @@ fn Vector.halfway_to(self, other: Vector) -> Vector {
   Vector { x: (@x + other.x) / 2.0, y: (@y + other.y) / 2.0 }
 }
 
+const origin = Point { x: 0, y: 0 }
+
 fn position(point: Point) -> Vector { Vector { x: F64(point.x), y: F64(point.y) } }
 
 // Where a ribbon passes a spot, and the handle that gives its direction there.
@@ -59,10 +62,10 @@ fn waypoint(leaving: Port, choice: Choice) -> Waypoint {
 // A cubic Bezier curve.
 data Curve { start: Vector, pull_start: Vector, pull_end: Vector, end: Vector }
 
-// Returns the curve of a segment, as measured from the top left corner of its half cell.
-fn curve_of(heading: Heading, first: Choice, last: Choice) -> Curve {
-  port = Port { spot: Point { x: 1 - heading % 2, y: 1 - heading / 2 }, heading }
-  (from, to) = (waypoint(port, first), waypoint(port.far_end().through(last), last))
+// Returns the curve of a segment that leaves a crossing at the origin.
+fn curve_from_crossing(heading: Heading, last: Choice) -> Curve {
+  port = Port { spot: origin, heading }
+  (from, to) = (waypoint(port, :crossing), waypoint(port.far_end().through(last), last))
   Curve {
     start: from.at,
     pull_start: from.at.plus(from.handle, 1.0),
@@ -79,26 +82,26 @@ fn Curve.first_half(self) -> Curve {
   Curve { start: @start, pull_start, pull_end, end }
 }
 
-fn Curve.reversed(self) -> Curve {
-  Curve { start: @end, pull_start: @pull_end, pull_end: @pull_start, end: @start }
+// Returns where a ribbon passes a spot at the origin, between the handles on each side of that.
+fn pass_points(leaving: Heading, choice: Choice) -> [Vector; 3] {
+  Waypoint { at, handle } = waypoint(Port { spot: origin, heading: leaving }, choice)
+  [at.plus(handle, -1.0), at, at.plus(handle, 1.0)]
 }
-
-fn Curve.points(self) -> [Vector; 4] { [@start, @pull_start, @pull_end, @end] }
 
 fn tenths(length: F64) -> Tenths {
   (length * F64(half_cell)).round().to_int() else panic("a length is finite")
 }
 
-// Every distance from the corner of a half cell at which a point is drawn. The axes are alike.
+// Every distance from a spot at which a point is drawn. The axes are alike.
 const places: List<Tenths> = list_places()
 
 fn list_places() -> List<Tenths> {
-  var found: List<Tenths> = [0, tenths(wall_reach), tenths(1.0 - wall_reach)]
+  var found: List<Tenths> = [tenths(-wall_reach), tenths(wall_reach)]
   for heading in 0..4 {
-    for last in Choice.all {
-      curve = curve_of(heading, :crossing, last)
-      for point in curve.points() { found.push_unique(tenths(point.x)) }
-      for point in curve.first_half().points() { found.push_unique(tenths(point.x)) }
+    for choice in Choice.all {
+      Curve { pull_start, pull_end, end, .. } = curve_from_crossing(heading, choice).first_half()
+      for point in [pull_start, pull_end, end] { found.push_unique(tenths(point.x)) }
+      for point in pass_points(heading, choice) { found.push_unique(tenths(point.x)) }
     }
   }
 
@@ -111,89 +114,133 @@ fn place_of(length: F64) -> Place {
 
 fn Vector.dot(self, prefix: u8) -> Dot { Dot { prefix, x: place_of(@x), y: place_of(@y) } }
 
-fn Curve.command(self) -> [Dot; 3] { [@pull_start.dot('C'), @pull_end.dot(' '), @end.dot(' ')] }
+// Returns the dots that end one curve at a spot, and begin the next.
+fn pass_dots(leaving: Heading, choice: Choice) -> [Dot; 3] {
+  [before, at, after] = pass_points(leaving, choice)
+  [before.dot(' '), at.dot(' '), after.dot('C')]
+}
 
-// What's drawn for a segment. A bridge goes from the middle of one segment to the middle of the
-// next, so it has the `rise` of the first and the `fall` of the second.
-data Shape { start: [Dot; 1], whole: [Dot; 3], rise: [Dot; 4], fall: [Dot; 3] }
+// A bridge goes from the middle of one segment to the middle of the next. Its first two dots depend
+// on the choice before its crossing, and its last two on the choice after.
+fn bridge_dots(heading: Heading, before: Choice, after: Choice) -> [Dot; 7] {
+  rise = curve_from_crossing(heading ^ 3, before).first_half()
+  fall = curve_from_crossing(heading, after).first_half()
+  [
+    rise.end.dot('M'),
+    rise.pull_end.dot('C'),
+    rise.pull_start.dot(' '),
+    fall.start.dot(' '),
+    fall.pull_start.dot('C'),
+    fall.pull_end.dot(' '),
+    fall.end.dot(' '),
+  ]
+}
 
-fn Shape.new(heading: Heading, from: Choice, to: Choice) -> Shape {
-  curve = curve_of(heading, from, to)
-  rise = curve_of(heading ^ 3, :crossing, from).first_half().reversed()
-  [pull_start, pull_end, end] = rise.command()
+// What's drawn for a heading and a choice.
+data Shape { pass: [Dot; 3], bridge_start: [Dot; 2], bridge_top: [Dot; 3], bridge_end: [Dot; 2] }
+
+fn Shape.new(heading: Heading, choice: Choice) -> Shape {
+  dots = bridge_dots(heading, choice, choice)
   Shape {
-    start: [curve.start.dot('M')],
-    whole: curve.command(),
-    rise: [rise.start.dot('M'), pull_start, pull_end, end],
-    fall: curve_of(heading, :crossing, to).first_half().command(),
+    pass: pass_dots(heading, choice),
+    bridge_start: [dots[0], dots[1]],
+    bridge_top: [dots[2], dots[3], dots[4]],
+    bridge_end: [dots[5], dots[6]],
   }
 }
 
-// By heading, and then by the choices at the start and at the end.
-const shapes: [[[Shape; 3]; 3]; 4] = arrays.map(
-  [0, 1, 2, 3],
-  heading => arrays.map(Choice.all, from => arrays.map(Choice.all, to => Shape(heading, from, to))),
-)
+const headings: [Heading; 4] = [0, 1, 2, 3]
 
-inline fn corner_of(port: Port) -> Point {
-  Point { x: port.spot.x + (port.heading & 1) - 1, y: port.spot.y + (port.heading >> 1) - 1 }
-}
+const shapes =
+  arrays.map(headings, heading => arrays.map(Choice.all, choice => Shape(heading, choice)))
 
-// Visits each segment of a strand, by the port that it starts at and the choices at its two ends.
-inline fn each_segment<E>(tracer: Tracer, start: Port, visit: fn(Port, Choice, Choice) fails E) {
-  tracer.trace(
-    start,
-    run => for passed in 0..run.segments {
-      from = if passed == 0 { run.from } else { :crossing }
-      to = if passed == run.segments - 1 { run.to } else { :crossing }
-      visit(Port { ..run.port, spot: run.port.ahead(passed) }, from, to)
-    },
-  )
-}
+const plain_passes = arrays.map(headings, heading => pass_dots(heading, :crossing))
+const plain_bridges = arrays.map(headings, heading => bridge_dots(heading, :crossing, :crossing))
 
-fn draw_loop<E>(edit pen: Pen, tracer: Tracer, start: Port, add: fn([u8]) fails E) {
-  first = shapes[start.heading][Int(Choice.flat)][Int(Choice.crossing)]
-  pen.dots(corner_of(start), first.start, add)
-  each_segment(tracer, start, (port, from, to) => {
-    pen.dots(corner_of(port), shapes[port.heading][Int(from)][Int(to)].whole, add)
+inline fn shape_of(heading: Heading, choice: Choice) -> read Shape { shapes[heading][Int(choice)] }
+
+simd fn draw_loop<E>(
+  edit pen: Pen,
+  tracer: Tracer,
+  stencil: Stencil,
+  start: Port,
+  add: fn([u8]) fails E,
+) {
+  [before, at, after] = shape_of(start.heading, :flat).pass
+  pen.dots(start.spot, [Dot { ..at, prefix: 'M' }, after], add)
+  var is_first = true
+  tracer.trace(start, run => {
+    heading = run.port.heading
+    if not is_first {
+      pen.dots(run.port.spot, shape_of(heading, run.from).pass, add)
+    }
+
+    is_first = false
+    var next = 1
+    while next < run.segments {
+      spot = run.port.ahead(next)
+      stretch = stencil.stretch(:loops, Port { spot, heading }, run.segments - next)
+      if stretch.crossings > 0 {
+        stencil.write(:loops, edit pen, stretch, 0, add)
+        next += stretch.crossings
+      } else {
+        pen.dots(spot, shape_of(heading, :crossing).pass, add)
+        next += 1
+      }
+    }
   })
 
+  pen.dots(start.spot, [before, at], add)
   pen.text("Z", add)
 }
 
 // Draws the pieces of a strand that are on top.
-fn draw_bridges<E>(edit pen: Pen, tracer: Tracer, start: Port, add: fn([u8]) fails E) {
-  each_segment(tracer, start, (port, from, to) => {
-    shape = shapes[port.heading][Int(from)][Int(to)]
+simd fn draw_bridges<E>(
+  edit pen: Pen,
+  tracer: Tracer,
+  stencil: Stencil,
+  start: Port,
+  add: fn([u8]) fails E,
+) {
+  tracer.trace(start, run => {
+    heading = run.port.heading
 
-    // A segment is over at one end and under at the other.
-    if port.is_over() {
-      if from is :crossing { pen.dots(corner_of(port), shape.fall, add) }
-    } else if to is :crossing {
-      pen.dots(corner_of(port), shape.rise, add)
+    // A segment that's over at one end is under at the other.
+    var next = 1 + Int(run.port.is_over())
+    while next < run.segments {
+      spot = run.port.ahead(next)
+      pen.dots(
+        spot,
+        shape_of(heading, if next == 1 { run.from } else { :crossing }).bridge_start,
+        add,
+      )
+      stretch = stencil.stretch(:bridges, Port { spot, heading }, (run.segments - next + 1) >> 1)
+      if stretch.crossings > 0 {
+        stencil.write(:bridges, edit pen, stretch, 2, add)
+        next += 2 * (stretch.crossings - 1)
+      } else {
+        pen.dots(spot, shape_of(heading, :crossing).bridge_top, add)
+      }
+
+      after = if next == run.segments - 1 { run.to } else { :crossing }
+      pen.dots(run.port.ahead(next), shape_of(heading, after).bridge_end, add)
+      next += 2
     }
   })
 }
 
-// The ends of a wall's line, which are in different half cells.
-const flat_ends = [
-  [Vector { x: 1.0 - wall_reach, y: 0.0 }.dot('M')],
-  [Vector { x: wall_reach, y: 0.0 }.dot('L')],
-]
+fn line_dots(x: F64, y: F64) -> [Dot; 2] {
+  [Vector { x: -x, y: -y }.dot('M'), Vector { x, y }.dot('L')]
+}
 
-const upright_ends = [
-  [Vector { x: 0.0, y: 1.0 - wall_reach }.dot('M')],
-  [Vector { x: 0.0, y: wall_reach }.dot('L')],
-]
+const flat_line = line_dots(wall_reach, 0.0)
+const upright_line = line_dots(0.0, wall_reach)
 
 // Draws lines for the panel's solid walls, or for its dotted ones.
 fn draw_walls<E>(edit pen: Pen, panel: Panel, dotted: Bool, add: fn([u8]) fails E) {
   panel.each_mark((spot, mark) => {
     if mark is :crossing or mark.is_dotted() != dotted { return }
-    is_flat = mark is :flat | :dotted_flat
-    ends = if is_flat { flat_ends } else { upright_ends }
-    pen.dots(Point { x: spot.x - Int(is_flat), y: spot.y - Int(not is_flat) }, ends[0], add)
-    pen.dots(spot, ends[1], add)
+    pen.dots(spot, if mark is :flat | :dotted_flat { flat_line } else { upright_line }, add)
   })
 }
 
@@ -225,16 +272,19 @@ pub fn draw<E>(panel: Panel, add: fn([u8]) fails E) {
   // Tracing a strand again is quicker than keeping its path, which can take many megabytes.
   tracer = Tracer(design)
   starts = tracer.strand_starts()
-  for is_bridge in [false, true] {
+  colors = if is_puzzle { 1 } else { ribbon_colors.size }
+  for layer in Layer.all {
+    stencil = match layer {
+      :loops => Stencil(pen, panel.outline, plain_passes, layer)
+      :bridges => Stencil(pen, panel.outline, plain_bridges, layer)
+    }
+
     for number, start in starts {
-      for style in ribbon_styles(
-        ribbon_colors[if is_puzzle { 0 } else { number % ribbon_colors.size }]
-      ) {
+      for style in [ink_style[..], color_styles[number % colors][..]] {
         pen.text(`<path d="`, add)
-        if is_bridge {
-          draw_bridges(edit pen, tracer, start, add)
-        } else {
-          draw_loop(edit pen, tracer, start, add)
+        match layer {
+          :loops => draw_loop(edit pen, tracer, stencil, start, add)
+          :bridges => draw_bridges(edit pen, tracer, stencil, start, add)
         }
 
         pen.text("\" {style}/>\n", add)
@@ -254,12 +304,10 @@ pub fn draw<E>(panel: Panel, add: fn([u8]) fails E) {
 }
 
 // The color's round ends reach past the ink's square ones, which hides the seams of a bridge.
-fn ribbon_styles(color: Str) -> [Text; 2] {
-  [
-    "stroke=\"{ink}\" stroke-width=\"16\"",
-    "stroke=\"{color}\" stroke-width=\"11\" stroke-linecap=\"round\"",
-  ]
-}
+const ink_style: Text = "stroke=\"{ink}\" stroke-width=\"16\""
+
+const color_styles: List<Text> =
+  ribbon_colors.map(color => "stroke=\"{color}\" stroke-width=\"11\" stroke-linecap=\"round\"")
 
 // Each says whether it's for the dotted walls.
 const wall_styles: List<(Bool, Text)> = [

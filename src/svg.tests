@@ -88,3 +88,14 @@ test "it's the same far from the corner, where numbers are too long for a word" 
 
   expect drawn(panel) == plain.draw(panel)
 }
+
+test "it's the same where long runs pass from shorter numbers to longer ones" {
+  var rng = random.new(1)
+  (width, height) = each((25, 24), (213, 4), (4, 213))
+  var panel = Panel.blank(Outline.rectangle(width, height), :asymmetric)
+  for spot in rng.sample(panel.outline.inner_spots(), each(0, 150)) {
+    panel.mark(spot, Mark.all[rng.below(4)])
+  }
+
+  expect drawn(panel) == plain.draw(panel)
+}
