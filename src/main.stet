@@ -3,12 +3,12 @@ import cli
 import io
 import system
 import ./design { Design }
-import ./fold { Obstacle }
+import ./plain/fold { Obstacle }
 import ./grid { Outline }
 import ./panel { Panel, SymmetryError }
 import ./panel_text
 import ./puzzle
-import ./search { Goal }
+import ./plain/search { Goal }
 import ./sketch
 import ./svg
 import ./symmetry { Symmetry }

@@ -3,7 +3,7 @@ import random
 import ./design { Design }
 import ./grid { Choice, Point }
 import ./panel { Mark, Panel, allows }
-import ./search { Goal }
+import ./plain/search { Goal }
 
 // `walls` has the spots of the dotted walls that are placed.
 pub data Answer { design: Design, walls: List<Point>, is_only_one: Bool }

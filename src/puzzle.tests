@@ -1,4 +1,4 @@
-import ./fold { Obstacle }
+import ./plain/fold { Obstacle }
 import ./grid { Outline }
 import ./model
 import ./panel_text

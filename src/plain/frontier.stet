@@ -3,7 +3,7 @@
 // Each loose end of strand has a slot. A row is one way for those ends to pair up through the woven
 // part: the packed field at each slot holds the slot of its partner. A slot that's free holds 0, so
 // that equal pairings have equal words.
-import ./packed { Scale }
+import /src/packed { Scale }
 
 pub inline fn partner(row: [u64], scale: Scale, slot: Size) -> Size { packed.get(row, scale, slot) }
 

@@ -1,8 +1,8 @@
 import random
-import ./design { Design }
-import ./model
-import ./panel_text
-import ./samples
+import /src/design { Design }
+import /src/model
+import /src/panel_text
+import /src/samples
 
 fn fold_text(text: Str) -> Network { fold(panel_text.parse(text).made_symmetric()) }
 

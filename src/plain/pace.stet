@@ -1,7 +1,7 @@
 // Decides where walls would look best. Left to itself, the search would put them all at one end.
 import random
-import ./design { Design }
-import ./grid { Choice, Point, Port }
+import /src/design { Design }
+import /src/grid { Choice, Point, Port }
 
 // What the search hopes for once it has decided a spot.
 pub data Pace {

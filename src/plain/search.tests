@@ -1,8 +1,8 @@
 import random
-import ./grid { Outline }
-import ./model
-import ./samples
-import ./symmetry { Symmetry }
+import /src/grid { Outline }
+import /src/model
+import /src/samples
+import /src/symmetry { Symmetry }
 
 fn rectangle(width: Size, height: Size, symmetry: Symmetry = :asymmetric) -> Panel {
   Panel.blank(Outline.rectangle(width, height), symmetry)

@@ -4,10 +4,10 @@
 // for. Spots with no choice drop out, since a strand just passes through them. That leaves two
 // problems that don't affect each other: the junctions have to make one loop, and the axis spots
 // have to give that loop a twist that unfolds into one strand.
-import ./grid { Choice, Heading, Outline, Point, Port }
-import ./panel { Panel }
-import ./symmetry { Motion }
-import ./twist { Twist }
+import /src/grid { Choice, Heading, Outline, Point, Port }
+import /src/panel { Panel }
+import /src/symmetry { Motion }
+import /src/twist { Twist }
 
 // A port of a junction, which is given by its position in the network's list.
 pub data End { junction: Size, heading: Heading }

@@ -1,4 +1,4 @@
-import ./grid { Outline }
+import /src/grid { Outline }
 
 test "one wall falls due in each stretch" (seed: u32) {
   var rng = random.new(seed)

@@ -1,7 +1,7 @@
 import ./fold
-import ./grid { Outline }
-import ./panel_text
-import ./symmetry { Symmetry }
+import /src/grid { Outline }
+import /src/panel_text
+import /src/symmetry { Symmetry }
 
 fn sweep_of(panel: Panel) -> Sweep { plan(panel, fold.fold(panel)) }
 

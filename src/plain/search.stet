@@ -7,15 +7,15 @@
 // most promising rows without losing the last design, or the one with the fewest walls.
 import graph { UnionFind }
 import random
-import ./design { Design }
+import /src/design { Design }
 import ./fold { AxisSpot, Junction, Network, Obstacle }
 import ./frontier { Table }
-import ./grid { Choice, Heading, Point }
+import /src/grid { Choice, Heading, Point }
 import ./pace { Pace, Place }
-import ./packed { Scale }
-import ./panel { Panel }
+import /src/packed { Scale }
+import /src/panel { Panel }
 import ./sweep { Islands, Step }
-import ./twist { Twist, twist_count }
+import /src/twist { Twist, twist_count }
 
 // With two rows or more, the search can tell one design from several.
 pub type RowLimit = Int where 2 <= it <= 1 << 16

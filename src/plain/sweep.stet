@@ -3,8 +3,8 @@
 import graph { UnionFind }
 import ./fold { End, Network, Obstacle }
 import ./frontier
-import ./packed { Scale }
-import ./panel { Panel }
+import /src/packed { Scale }
+import /src/panel { Panel }
 
 // The groups into which the junctions that aren't yet woven fall. `of_slot` numbers them from 1,
 // and has 0 for a free slot. It's left empty unless there are several.
