@@ -103,6 +103,12 @@ pub fn Outline.cell_index(self, center: Point) -> Int { (center.y >> 1) * @width
 
 pub fn Outline.has_port(self, port: Port) -> Bool { @has_cell(port.cell()) }
 
+// Returns the first port in reading order, which leads down from the top of the first cell.
+pub fn Outline.first_port(self) -> Port? {
+  cell = try @cells.find(true)
+  Port { spot: Point.on_line(2 * (cell / @width), cell % @width), heading: 2 }
+}
+
 // Returns how many of the two cells beside a spot are in the panel.
 pub fn Outline.cells_beside(self, spot: Point) -> Int {
   Int(@has_port(Port { spot, heading: 0 })) + Int(@has_port(Port { spot, heading: 3 }))

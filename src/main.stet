@@ -3,7 +3,7 @@ import cli
 import io
 import system
 import ./design { Design }
-import ./plain/fold { Obstacle }
+import ./fold { Obstacle }
 import ./grid { Outline }
 import ./panel { Panel, SymmetryError }
 import ./panel_text

@@ -25,6 +25,11 @@ pub table allows(mark: Mark, choice: Choice) -> Bool {
 
 pub fn Mark.is_dotted(self) -> Bool { self is :dotted_flat | :dotted_upright }
 
+// Whether the mark allows a wall as well as a crossing.
+pub inline fn Mark.has_choice(self) -> Bool {
+  (self is :blank) | (self is :dotted_flat) | (self is :dotted_upright)
+}
+
 pub fn Mark.choices(self) -> List<Choice> { Choice.all.filter(choice => allows(self, choice)) }
 
 // Returns the mark that allows just what this one does, and what `other` does once it's moved here.

@@ -1,4 +1,4 @@
-import ./plain/fold { Obstacle }
+import ./fold { Obstacle }
 import ./grid { Outline }
 import ./model
 import ./panel_text

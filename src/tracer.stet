@@ -97,7 +97,7 @@ pub inline fn Tracer.trace<E>(self, start: Port, visit: fn(Run) fails E) {
 
 // Returns the first port of each closed loop, in reading order. Each leads down from a flat wall.
 pub fn Tracer.strand_starts(self) -> List<Port> {
-  if @is_single_strand() and @first_port() is some(start) { return [start] }
+  if @is_single_strand() and @design.outline.first_port() is some(start) { return [start] }
   outline = @design.outline
   var starts = List<Port>(), is_traced = List.filled(outline.spot_count(), false)
   @design.each_wall((spot, wall) => {
@@ -117,15 +117,9 @@ pub fn Tracer.strand_starts(self) -> List<Port> {
   starts
 }
 
-fn Tracer.first_port(self) -> Port? {
-  outline = @design.outline
-  cell = try outline.cells.find(true)
-  Port { spot: Point.on_line(2 * (cell / outline.width), cell % outline.width), heading: 2 }
-}
-
 // A strand can't pass along a segment twice, so it passes along them all if it's long enough.
 pub fn Tracer.is_single_strand(self) -> Bool {
-  start = @first_port() else return false
+  start = @design.outline.first_port() else return false
   var segments = 0
   @trace(start, run => { segments += run.segments })
   segments == 4 * @design.cell_count

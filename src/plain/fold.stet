@@ -4,6 +4,7 @@
 // for. Spots with no choice drop out, since a strand just passes through them. That leaves two
 // problems that don't affect each other: the junctions have to make one loop, and the axis spots
 // have to give that loop a twist that unfolds into one strand.
+import /src/fold { Obstacle }
 import /src/grid { Choice, Heading, Outline, Point, Port }
 import /src/panel { Panel }
 import /src/symmetry { Motion }
@@ -26,12 +27,6 @@ pub data Network {
   axis_spots: List<AxisSpot>,
   twist: Twist,
   copies: Size,
-}
-
-// Why a panel has no design.
-pub table Obstacle | message: Str {
-  cut_off          | "the outline or the fixed marks keep one part of it from the rest"
-  wrong_twist      | "every weave of it that has that symmetry has several strands"
 }
 
 type Folder {

@@ -8,7 +8,8 @@
 import graph { UnionFind }
 import random
 import /src/design { Design }
-import ./fold { AxisSpot, Junction, Network, Obstacle }
+import ./fold { AxisSpot, Junction, Network }
+import /src/fold as new_fold { Obstacle }
 import ./frontier { Table }
 import /src/grid { Choice, Heading, Point }
 import ./pace { Pace, Place }

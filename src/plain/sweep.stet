@@ -1,7 +1,8 @@
 // Plans the order in which a network's junctions are woven, and all else that's the same for every
 // row of the frontier: which slot each loose end takes, and what lies ahead of it.
 import graph { UnionFind }
-import ./fold { End, Network, Obstacle }
+import ./fold { End, Network }
+import /src/fold as new_fold { Obstacle }
 import ./frontier
 import /src/packed { Scale }
 import /src/panel { Panel }
