@@ -32,9 +32,20 @@ pub inline fn Mark.has_choice(self) -> Bool {
 
 pub fn Mark.choices(self) -> List<Choice> { Choice.all.filter(choice => allows(self, choice)) }
 
+fn Mark.moved(self, motion: Motion) -> Mark {
+  if not motion.swaps { return self }
+  match self {
+    :flat => :upright
+    :upright => :flat
+    :dotted_flat => :dotted_upright
+    :dotted_upright => :dotted_flat
+    :blank | :crossing => self
+  }
+}
+
 // Returns the mark that allows just what this one does, and what `other` does once it's moved here.
 fn Mark.combine(self, other: Mark, motion: Motion) -> Mark? {
-  if self is :blank and not motion.swaps { return other }
+  if self is :blank { return other.moved(motion) }
   Mark.all.first_where(
     mark => Choice.all.all(
       choice => allows(mark, choice)
@@ -57,8 +68,9 @@ pub SymmetryError is Shown {
 
 pub type Panel { pub readonly outline: Outline, pub symmetry: Symmetry, marks: List<Mark> }
 
-pub fn Panel.blank(outline: Outline, symmetry: Symmetry) -> Panel {
-  Panel { outline, symmetry, marks: List.filled(outline.spot_count(), Mark.blank) }
+pub fn Panel.blank(take outline: Outline, symmetry: Symmetry) -> Panel {
+  marks = List.filled(outline.spot_count(), Mark.blank)
+  Panel { outline, symmetry, marks }
 }
 
 // Returns a panel with the design's walls, and blanks at its crossings.
@@ -130,6 +142,12 @@ pub fn Panel.made_symmetric(self) -> Panel {
     }
   })
 
+  panel
+}
+
+pub fn Panel.moved(self, motion: Motion) -> Panel {
+  var panel = Panel.blank(motion.move_outline(@outline), motion.move_symmetry(@symmetry))
+  @each_mark((spot, mark) => panel.mark(motion.move_point(@outline, spot), mark.moved(motion)))
   panel
 }
 

@@ -1,7 +1,7 @@
 // The symmetries that a panel can have, about the middle of its outline's box.
 import ./grid { Choice, Heading, Outline, Point, Port }
 
-// A way to lay a panel on itself. It exchanges the axes if `swaps` is set, and then reverses those
+// A way to turn or flip a panel. It exchanges the axes if `swaps` is set, and then reverses those
 // that `flips` names, in the same bits as a Heading's.
 pub table Motion | swaps: Bool | flips: Heading {
   stay           | false       | 0
@@ -10,6 +10,7 @@ pub table Motion | swaps: Bool | flips: Heading {
   half_turn      | false       | 3
   turn_right     | true        | 1
   turn_left      | true        | 2
+  transpose      | true        | 0
 }
 
 pub table Symmetry | word: Str {
@@ -52,6 +53,15 @@ pub fn Symmetry.generators(self) -> [Motion] {
   motions[1..if self is :both_mirrors { 3 } else { min(2, motions.size) }]
 }
 
+// Returns the symmetry that a panel has once it's moved.
+pub fn Motion.move_symmetry(self, symmetry: Symmetry) -> Symmetry {
+  match symmetry {
+    :left_right if @swaps => :top_bottom
+    :top_bottom if @swaps => :left_right
+    else => symmetry
+  }
+}
+
 pub fn Motion.move_point(self, outline: Outline, point: Point) -> Point {
   (x, y) = if @swaps { (point.y, point.x) } else { (point.x, point.y) }
   Point {
@@ -73,25 +83,52 @@ pub fn Motion.move_choice(self, choice: Choice) -> Choice {
   }
 }
 
+// The motion mustn't be a quarter turn, unless the box is square.
+pub fn Motion.move_outline(self, outline: Outline) -> Outline {
+  (width, height) = if @swaps {
+    (outline.height, outline.width)
+  } else {
+    (outline.width, outline.height)
+  }
+
+  var moved = Outline { width, height, cells: List.filled(outline.cells.size, false) }
+  stride = @cell_stride(outline, moved)
+  outline.each_run((row, start, end) => {
+    var image = moved.cell_index(@move_point(outline, Point { x: 2 * start + 1, y: 2 * row + 1 }))
+    for _ in start..end {
+      moved.cells[image] = true
+      image += stride
+    }
+  })
+
+  moved
+}
+
+// Returns how far apart two cells end up that were side by side.
+fn Motion.cell_stride(self, from: Outline, to: Outline) -> Int {
+  to.cell_index(@move_point(from, Point { x: 3, y: 1 }))
+    - to.cell_index(@move_point(from, Point { x: 1, y: 1 }))
+}
+
 pub fn Symmetry.fits(self, outline: Outline) -> Bool {
   @generators().all(motion => motion.fits(outline))
 }
 
 fn Motion.fits(self, outline: Outline) -> Bool {
   if @swaps and outline.width != outline.height { return false }
-  first = Point { x: 1, y: 1 }
-  place = outline.cell_index(@move_point(outline, first))
-  across = outline.cell_index(@move_point(outline, Point { x: 3, y: 1 })) - place
-  down = outline.cell_index(@move_point(outline, Point { x: 1, y: 3 })) - place
-  for row in 0..outline.height {
-    var image = place + row * down
-    for is_cell in outline.cell_row(row) {
-      if is_cell != outline.cells[image] { return false }
-      image += across
+  stride = @cell_stride(outline, outline)
+  var fits = true
+  outline.each_run((row, start, end) => {
+    first = outline.cell_index(@move_point(outline, Point { x: 2 * start + 1, y: 2 * row + 1 }))
+    last = first + stride * (end - 1 - start)
+    if stride.abs() == 1 {
+      fits &= not outline.cells[min(first, last)..=max(first, last)].has(false)
+    } else {
+      for passed in 0..end - start { fits &= outline.cells[first + stride * passed] }
     }
-  }
+  })
 
-  true
+  fits
 }
 
 // Returns a spot and its copies, each once.

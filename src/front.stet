@@ -1,0 +1,79 @@
+// Follows a sweep forward, and says what lies ahead of the loose ends at each step.
+import ./sweep { Diagonals, Groups, Slot, Step, Sweep }
+
+// The groups into which the junctions that aren't yet woven fall. If there are several, `of_slot`
+// numbers them, and `strays` lists the loose ends that aren't on the largest, which is number 0.
+pub data Islands { count: Size = 0, of_slot: List<u32>, strays: List<Slot> = [] }
+
+pub type Front {
+  pub readonly diagonals: Diagonals,
+  pub readonly ahead: List<Slot>,  // the end that each would meet if no more walls were placed
+  pub readonly islands: Islands,
+  pub readonly loops_ahead: Size,  // that no loose end is on yet
+  group_of: List<u32?>,            // by slot, or none if it's free
+  groups: Groups,
+  numbers: List<u32>,  // by group, scratch space that's left at 0
+}
+
+pub fn Front.new(sweep: Sweep) -> Front {
+  blank = List.filled(sweep.slot_count, u32(0))
+  Front {
+    diagonals: sweep.diagonals,
+    ahead: blank,
+    islands: Islands { of_slot: blank },
+    loops_ahead: sweep.loops,
+    group_of: List.filled(sweep.slot_count, none),
+    groups: sweep.groups,
+    numbers: List.filled(sweep.groups.parents.size, u32(0)),
+  }
+}
+
+// Whether a slot holds a loose end, once the latest step is woven.
+pub inline fn Front.is_loose(self, slot: Int) -> Bool { @group_of[slot] is not none }
+
+pub fn Front.enter(edit self, step: Step) {
+  @diagonals.pass(step)
+  for thread in step.threads {
+    ends = thread.opened else continue
+    @loops_ahead -= Int(ends[0].ahead == ends[1].slot)
+    for end in ends {
+      (@ahead[end.slot], @ahead[end.ahead]) = (end.ahead, end.slot)
+      @group_of[end.slot] = end.group
+    }
+  }
+
+  for thread in step.threads {
+    if thread.tied is some(other) { (@group_of[thread.slot], @group_of[other]) = (none, none) }
+  }
+
+  while @groups.merged.size > step.merges and @groups.merged.pop() is some(group) {
+    @groups.parents[group] = group
+  }
+
+  @islands.count = step.islands
+  if step.islands > 1 { @number_islands() }
+}
+
+fn Front.number_islands(edit self) {
+  var roots = List<u32>(), sizes = List<Size>()
+  for slot, owner in @group_of {
+    root = @groups.root(owner else continue)
+    if @numbers[root] == 0 {
+      roots.push(root)
+      sizes.push(0)
+      @numbers[root] = u32(roots.size)
+    }
+
+    @islands.of_slot[slot] = @numbers[root] - 1
+    sizes[@numbers[root] - 1] += 1
+  }
+
+  for root in roots { @numbers[root] = 0 }
+  largest = u32(sizes.find_max_by(size => size) else panic("an island has loose ends"))
+  @islands.strays.clear()
+  for slot, edit island in @islands.of_slot {
+    if @group_of[slot] is none { continue }
+    island = if island == largest { 0 } else if island == 0 { largest } else { island }
+    if island != 0 { @islands.strays.push(u32(slot)) }
+  }
+}
