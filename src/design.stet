@@ -61,6 +61,27 @@ pub fn Design.choose_copies(edit self, symmetry: Symmetry, spot: Point, choice: 
   }
 }
 
+// Of the two cells beside a crossing, returns the most sides that either has walls along.
+pub fn Design.closed_sides_beside(self, spot: Point) -> Int {
+  (index, width) = (@outline.spot_index(spot), @outline.width)
+  along = spot.border_wall().code
+  upper_left = @holds(index - width - 1, along ^ 3)
+  upper_right = @holds(index - width, along ^ 3)
+  lower_left = @holds(index + width, along ^ 3)
+  lower_right = @holds(index + width + 1, along ^ 3)
+  if spot.is_on_flat_side() {
+    above = upper_left + upper_right + @holds(index - 2 * width - 1, along)
+    max(above, lower_left + lower_right + @holds(index + 2 * width + 1, along))
+  } else {
+    left = upper_left + lower_left + @holds(index - 1, along)
+    max(left, upper_right + lower_right + @holds(index + 1, along))
+  }
+}
+
+inline fn Design.holds(self, index: Size, code: Int) -> Int {
+  Int(packed.get(@choices, two_bits, index) == code)
+}
+
 // The border doesn't count.
 pub fn Design.wall_count(self) -> Int {
   walls = @choices.sum(word => walls_in(word).count_ones())

@@ -1,0 +1,86 @@
+// The frontier between the part of a panel that's woven and the part that isn't.
+//
+// Each loose end of strand has a slot. A row is one way for those ends to pair up through the woven
+// part: the field at each slot holds the slot of its partner. Free slots are paired too, in the
+// same way in every row, so that equal pairings have equal fields.
+import random
+import ./sweep { Slot }
+
+// A row's fields are packed in the fewest bytes that can hold a slot.
+pub trait Field {
+  from_slot(slot: Slot) -> Self
+  slot(self) -> Slot
+}
+
+u8 is Field {
+  fn from_slot(slot: Slot) -> u8 { u8(slot) }
+  fn slot(self) -> Slot { self }
+}
+
+u16 is Field {
+  fn from_slot(slot: Slot) -> u16 { u16(slot) }
+  fn slot(self) -> Slot { self }
+}
+
+u32 is Field {
+  fn from_slot(slot: Slot) -> u32 { slot }
+  fn slot(self) -> Slot { self }
+}
+
+// Makes two slots partners, and their old partners too, which it returns. That's what tying two
+// loose ends together does. If they were partners already, it closes a loop, and changes nothing.
+pub inline fn join<T: Field + Plain>(edit row: [T], a: Slot, b: Slot) -> ignorable (Slot, Slot) {
+  (far_a, far_b) = (row[a], row[b])
+  (row[far_a.slot()], row[far_b.slot()]) = (far_b, far_a)
+  (row[a], row[b]) = (T.from_slot(b), T.from_slot(a))
+  (far_a.slot(), far_b.slot())
+}
+
+// Returns the slot to join `a` to, so that it and `b` swap partners.
+pub inline fn swap_target<T: Field + Plain>(row: [T], a: Slot, b: Slot) -> Slot {
+  if row[b].slot() == a { b } else { row[b].slot() }
+}
+
+// Where in a table a row is stored.
+pub type Place = u8 where it < 64
+
+// Rows of the same length, stored end to end.
+pub type Table<T> { row_size: Size, fields: List<T>, keys: List<u32> }
+
+// The first place holds the row in which every slot is free.
+pub fn Table.new<T: Field + Plain>(slot_count: Size, places: Size) -> Table<T> {
+  var fields = List.filled(slot_count * places, T.from_slot(0)), rng = random.new(0)
+  for slot in 0..slot_count { fields[slot] = T.from_slot(u32(slot ^ 1)) }
+  Table {
+    row_size: slot_count,
+    fields,
+    keys: List.filled_by(slot_count, _ => u32.wrap(rng.next())),
+  }
+}
+
+pub inline fn Table.row<T>(self, place: Place) -> edit [T] {
+  @fields[Int(place) * @row_size..(Int(place) + 1) * @row_size]
+}
+
+pub inline fn Table.copy_row<T: Plain>(edit self, from: Place, to: Place) {
+  @fields.copy_items(Int(from) * @row_size, Int(to) * @row_size, @row_size)
+}
+
+// A row's hash is the sum over its pairs of the product of their keys, so it can be kept up to date
+// as the row changes. This returns what a join adds to it.
+pub inline fn Table.hash_change<T>(self, a: Slot, b: Slot, far_a: Slot, far_b: Slot) -> u32 {
+  (@keys[a] -% @keys[far_b]) *% (@keys[b] -% @keys[far_a])
+}
+
+// Joins two slots of a row, and returns whether that closed a loop.
+pub inline fn Table.join<T: Field + Plain>(
+  edit self,
+  place: Place,
+  a: Slot,
+  b: Slot,
+  edit hash: u32,
+) -> Bool {
+  (far_a, far_b) = join(edit @row(place), a, b)
+  hash = hash +% @hash_change(a, b, far_a, far_b)
+  far_a == b
+}
