@@ -8,7 +8,7 @@ import ./grid { Outline }
 import ./panel { Panel, SymmetryError }
 import ./panel_text
 import ./puzzle
-import ./plain/search { Goal }
+import ./search { Goal }
 import ./sketch
 import ./svg
 import ./symmetry { Symmetry }

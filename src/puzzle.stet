@@ -3,7 +3,7 @@ import random
 import ./design { Design }
 import ./grid { Choice, Point }
 import ./panel { Mark, Panel, allows }
-import ./plain/search { Goal }
+import ./search { Goal }
 
 // `walls` has the spots of the dotted walls that are placed.
 pub data Answer { design: Design, walls: List<Point>, is_only_one: Bool }
@@ -20,7 +20,7 @@ pub fn solve(puzzle: Panel) -> Answer {
   walls = spots.filter(
     spot => closed.mark_at(spot).is_dotted() and found.design.choice_at(spot).is_wall()
   )
-  Answer { design: found.design, walls, is_only_one: found.ways == 1 }
+  Answer { design: found.design, walls, is_only_one: found.is_only_one }
 }
 
 pub type Missing = Int where it >= 1

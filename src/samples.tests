@@ -44,3 +44,34 @@ pub fn random_panel(edit rng: random.Rng, max_side: Int, max_open: Int) -> Panel
 
   panel
 }
+
+// A panel such as a decorator would draw: a rectangle, perhaps with a block or two cut out of it,
+// and a few marks.
+pub fn open_panel(edit rng: random.Rng, max_side: Int) -> Panel {
+  symmetry: Symmetry = if rng.chance(0.3) { :asymmetric } else { Symmetry.all[rng.below(6)] }
+  width = rng.between(2, max_side) | Int(rng.chance(0.6))
+  is_square = symmetry is :quarter_turn or rng.chance(0.2)
+  height = if is_square { width } else { rng.between(2, max_side) | Int(rng.chance(0.6)) }
+  var outline = Outline.rectangle(width, height)
+  for _ in 0..rng.below(3) {
+    (left, top) = (rng.below(width), rng.below(height))
+    for y in top..min(height, top + rng.below(height / 2 + 1)) {
+      for x in left..min(width, left + width / 4) {
+        for center in symmetry.copies_of(outline, Point { x: 2 * x + 1, y: 2 * y + 1 }) {
+          outline.cells[outline.cell_index(center)] = false
+        }
+      }
+    }
+  }
+
+  if not outline.cells.has(true) { outline = Outline.rectangle(width, height) }
+  var panel = Panel.blank(outline, symmetry)
+  for spot in rng.sample(panel.outline.inner_spots(), rng.below(8)) {
+    copies = symmetry.copies_of(panel.outline, spot)
+    if copies.all(other => panel.mark_at(other) is :blank) {
+      panel.mark(spot, Mark.all[rng.below(6)])
+    }
+  }
+
+  panel
+}

@@ -1,61 +1,161 @@
-import random
-import /src/design { Design }
-import /src/model
-import /src/panel_text
-import /src/samples
+// Folds a panel along its symmetry into the network that's left to decide.
+//
+// A port and its copies become one folded port, which the first of them in reading order stands
+// for. Spots with no choice drop out, since a strand just passes through them. That leaves two
+// problems that don't affect each other: the junctions have to make one loop, and the axis spots
+// have to give that loop a twist that unfolds into one strand.
+import /src/fold { Obstacle }
+import /src/grid { Choice, Heading, Outline, Point, Port }
+import /src/panel { Panel }
+import /src/symmetry { Motion }
+import /src/twist { Twist }
 
-fn fold_text(text: Str) -> Network { fold(panel_text.parse(text).made_symmetric()) }
+// A port of a junction, which is given by its position in the network's list.
+pub data End { junction: Size, heading: Heading }
 
-test "only spots with a choice are left, and one of each set of copies" {
-  network = fold_text("symmetry: left-right\no o o\n\no o|o")
-  expect network.junctions.map(junction => junction.spot)
-    == [Point { x: 2, y: 1 }, Point { x: 1, y: 2 }]
-  expect network.axis_spots.map(axis => axis.spot) == [Point { x: 3, y: 2 }]
+// A spot that may be a crossing or a wall, and whose copies are all different. `links` has the end
+// that each of its ports leads to.
+pub data Junction { spot: Point, choices: List<Choice>, links: List<End> }
+
+// A spot with a choice that's on a mirror, or at the center of a turn. Folded, it has at most two
+// ports, so its choice can't change which ends are connected.
+pub data AxisSpot { spot: Point, copies: Size, choices: List<(Choice, Twist)> }
+
+// `twist` comes from everything but the axis spots, and `copies` is how many each junction has.
+pub data Network {
+  junctions: List<Junction>,
+  axis_spots: List<AxisSpot>,
+  twist: Twist,
+  copies: Size,
 }
 
-test "a loop that meets no junction is an obstacle" {
-  expect fold_text("o|o o") fails :cut_off
-  expect fold_text("o|o") fails :cut_off
-  expect fold_text("symmetry: left-right\no o o\n\no   o\n\no o o") fails :wrong_twist
+type Folder {
+  panel: Panel,
+  motions: List<Motion>,
+  junction_at: List<Size?>,  // by spot index
+  tips: List<Port> = [],  // The ports that are alone at their folded spots, where a path must end.
 }
 
-// Whether the junctions make one loop, with the choices that the design has at them.
-fn is_one_loop(network: Network, design: Design) -> Bool {
-  if network.junctions.is_empty() { return true }
-  start = End { junction: 0, heading: 0 }
-  var end = start, links = 0
-  while links == 0 or end != start {
-    next = network.junctions[end.junction].links[end.heading]
-    choice = design.choice_at(network.junctions[next.junction].spot)
-    end = End { ..next, heading: next.heading ^ choice.code }
-    links += 1
+// The panel's marks have to be symmetric.
+pub fn fold(panel: Panel) -> Network {
+  motions = panel.symmetry.motions()
+  var folder = Folder { panel, motions, junction_at: List.filled(panel.outline.spot_count(), none) }
+  var network = Network { junctions: [], axis_spots: [], twist: Twist {}, copies: motions.size }
+  var port_count = 0, first_port: Port? = none
+  for index in 0..panel.outline.spot_count() {
+    ports = folder.ports_at(panel.outline.spot_at(index))
+    port = ports.first() else continue
+    folder.add_spot(edit network, ports)
+    port_count += ports.size
+    first_port = first_port else port
   }
 
-  links == 2 * network.junctions.size
-}
+  if folder.tips.size > 2 { fail Obstacle.wrong_twist }
 
-fn unfolds_to_one_strand(panel: Panel, design: Design) -> Bool {
-  network = fold(panel) catch _ { return false }
-  var twist = network.twist
-  for axis in network.axis_spots {
-    for (choice, added) in axis.choices {
-      if choice == design.choice_at(axis.spot) { twist = twist.plus(added) }
+  // A segment that these walks miss is in a loop that no choice can open.
+  var ports_passed = 0
+  for edit junction in network.junctions {
+    for heading in 0..4 {
+      (arrival, segments) = folder.walk(Port { spot: junction.spot, heading })
+      next = folder.junction_of(arrival) else panic("a walk from a junction ends at one")
+      junction.links.push(End { junction: next, heading: arrival.heading })
+      ports_passed += segments
     }
   }
 
-  is_one_loop(network, design) and twist.unfolds_whole(panel.symmetry)
+  if network.junctions.is_empty() and first_port is some(start) {
+    ports_passed = 2 * folder.walk(start).1
+  }
+
+  if ports_passed < port_count { fail Obstacle.cut_off }
+  network
 }
 
-test "a design is one strand just when it folds to one loop with the right twist" (seed: u32) {
-  var rng = random.new(seed)
-  panel = samples.random_panel(edit rng, 5, 20).made_symmetric()
-  for _ in 0..10 {
-    var design = panel.as_drawn()
-    for spot in panel.outline.inner_spots() {
-      choices = panel.mark_at(spot).choices()
-      design.choose_copies(panel.symmetry, spot, choices[rng.below(choices.size)])
+// Returns the port that stands for this one, and whether an odd number of seams lies between them.
+fn Folder.folded(self, port: Port) -> (Port, Bool) {
+  var first = port, is_odd = false
+  for seams, motion in @motions {
+    image = motion.move_port(@panel.outline, port)
+    if @panel.outline.port_index(image) < @panel.outline.port_index(first) {
+      (first, is_odd) = (image, seams % 2 == 1)
     }
-
-    expect unfolds_to_one_strand(panel, design) == (model.loops_in(design) == 1)
   }
+
+  (first, is_odd)
+}
+
+// Returns the folded ports that are at a spot. There are none unless it's the first of its copies.
+fn Folder.ports_at(self, spot: Point) -> List<Port> {
+  var ports = List<Port>()
+  for heading in 0..4 {
+    port = Port { spot, heading }
+    if @panel.outline.has_port(port) and @folded(port).0 == port { ports.push(port) }
+  }
+
+  ports
+}
+
+fn Folder.junction_of(self, port: Port) -> Size? {
+  @junction_at[@panel.outline.spot_index(port.spot)]
+}
+
+fn Folder.choices_at(self, spot: Point) -> List<Choice> {
+  if @panel.outline.is_inner(spot) { @panel.mark_at(spot).choices() } else { [spot.border_wall()] }
+}
+
+fn Folder.add_spot(edit self, edit network: Network, ports: [Port]) {
+  spot = ports[0].spot
+  for port in ports {
+    network.twist = network.twist.plus(@link_twist(port, port.far_end()))
+  }
+
+  if ports.size == 1 { @tips.push(ports[0]) }
+  choices = @choices_at(spot)
+  if choices is [only] {
+    network.twist = network.twist.plus(@choice_twist(ports, only))
+  } else if ports.size == 4 {
+    @junction_at[@panel.outline.spot_index(spot)] = network.junctions.size
+    network.junctions.push(Junction { spot, choices, links: [] })
+  } else {
+    twists = choices.map(choice => (choice, @choice_twist(ports, choice)))
+    copies = @panel.symmetry.copies_of(@panel.outline, spot).size
+    network.axis_spots.push(AxisSpot { spot, copies, choices: twists })
+  }
+}
+
+fn Folder.choice_twist(self, ports: [Port], choice: Choice) -> Twist {
+  var twist = Twist {}
+  for port in ports { twist = twist.plus(@link_twist(port, port.through(choice))) }
+  twist
+}
+
+// Returns the twist of the link from a folded port to another port. Each link is asked about from
+// both of its ends, so only the earlier end counts its seams.
+fn Folder.link_twist(self, from: Port, to: Port) -> Twist {
+  (target, is_odd) = @folded(to)
+  if target == from { return Twist { turns: 1, flips: from.heading ^ to.heading } }
+  is_earlier = @panel.outline.port_index(from) < @panel.outline.port_index(target)
+  Twist { has_odd_seams: is_odd and is_earlier }
+}
+
+// Follows a strand until it reaches a junction, or is back at its start. Returns the port that it
+// last came in by, and how many segments it passed along.
+fn Folder.walk(self, start: Port) -> (Port, Int) {
+  var port = start, segments = 0
+  loop {
+    arrival = @folded(port.far_end()).0
+    segments += 1
+    if @junction_of(arrival) is not none { return (arrival, segments) }
+    port = @pass(arrival)
+    if port == start { return (arrival, segments) }
+  }
+}
+
+// Returns the port by which a strand leaves a spot that isn't a junction. The two places where a
+// path turns back are treated as linked, which makes one path count as one loop.
+fn Folder.pass(self, arrival: Port) -> Port {
+  ports = @ports_at(arrival.spot)
+  if ports.size == 4 { return arrival.through(@panel.mark_at(arrival.spot).shows) }
+  pair = if ports.size == 2 { ports[..] } else { @tips[..] }
+  if arrival == pair[0] { pair[1] } else { pair[0] }
 }

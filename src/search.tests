@@ -1,0 +1,128 @@
+import random
+import ./grid { Outline, Point }
+import ./model
+import ./plain/search as plain
+import ./samples
+import ./symmetry { Symmetry }
+
+fn rectangle(width: Size, height: Size, symmetry: Symmetry = :asymmetric) -> Panel {
+  Panel.blank(Outline.rectangle(width, height), symmetry)
+}
+
+test "it finds what trying every design does, even with the smallest table" (seed: u32) {
+  var rng = random.new(seed)
+  panel = samples.random_panel(edit rng, 5, 5)
+  designs = model.all_designs(panel)
+  if designs.is_empty() {
+    expect find(panel, Goal {}) fails Obstacle(_)
+    return
+  }
+
+  expect Int(plain.find(panel, plain.Goal { max_rows: 243 }).ways) == designs.size
+  found = find(panel, Goal { max_rows: 2 })
+  expect designs.has(model.choices_in(found.design))
+  expect found.design.wall_count() == designs.map(design => model.walls_in(design)).min()
+  expect found.is_only_one == (designs.size == 1)
+}
+
+test "on larger panels, a small table does as well as a large one" (seed: u32) {
+  var rng = random.new(seed)
+  panel = samples.random_panel(edit rng, 11, 300)
+  large = plain.find(panel, plain.Goal { max_rows: 40 }) catch _ { return }
+  small = find(panel, Goal { max_rows: 2 })
+  expect model.loops_in(small.design) == 1
+  expect small.design.wall_count() == large.design.wall_count()
+}
+
+test "a rectangle needs one wall fewer than it has strands" {
+  (width, height) = (each(1..=9), each(1..=9))
+  expect find(rectangle(width, height), Goal {}).design.wall_count() == width.gcd(height) - 1
+}
+
+test "a frontier of more than 256 ends takes wider fields" {
+  var panel = rectangle(130, 130)
+  set_time_limit(120s)
+  expect find(panel, Goal { max_rows: 2 }).design.wall_count() == 129
+}
+
+test "a square with an even side can have one mirror, and no other symmetry" {
+  expect find(rectangle(6, 6, :left_right), Goal {}).design.wall_count() == 5
+  symmetry = each(Symmetry.both_mirrors, Symmetry.half_turn, Symmetry.quarter_turn)
+  expect find(rectangle(6, 6, symmetry), Goal {}) fails Obstacle.wrong_twist
+  expect find(rectangle(7, 7, symmetry), Goal {}).design.has_symmetry(symmetry)
+}
+
+test "with room for every row, no design is nearer to the wanted number of walls" (seed: u32) {
+  var rng = random.new(seed)
+  panel = samples.random_panel(edit rng, 5, 5)
+  (walls, fixed) = (rng.below(16), panel.made_symmetric().as_drawn().wall_count())
+  misses = model.all_designs(panel).map(design => (model.walls_in(design) - fixed - walls).abs())
+  if misses.is_empty() { return }
+  found = plain.find(panel, plain.Goal { walls, seed, max_rows: 243 })
+  expect (found.design.wall_count() - fixed - walls).abs() == misses.min()
+}
+
+test "nor is one for the program's search, whose table has room for three open spots" (seed: u32) {
+  var rng = random.new(seed)
+  panel = samples.random_panel(edit rng, 5, 3)
+  (walls, fixed) = (rng.below(12), panel.made_symmetric().as_drawn().wall_count())
+  misses = model.all_designs(panel).map(design => (model.walls_in(design) - fixed - walls).abs())
+  if misses.is_empty() { return }
+  expect (find(panel, Goal { walls, seed }).design.wall_count() - fixed - walls).abs()
+    == misses.min()
+}
+
+test "a plain rectangle takes any number of walls that can work" {
+  walls = each(0..=45)
+  found = find(rectangle(6, 4), Goal { walls, seed: walls, max_rows: 2 })
+  expect found.design.wall_count() == walls.clamp(1, 38)
+}
+
+test "the walls are spread along a border" (seed: u32) {
+  design = find(rectangle(40, 3), Goal { walls: 20, seed }).design
+  walls = design.outline.inner_spots().filter(spot => design.choice_at(spot).is_wall())
+  for quarter in 0..4 { expect 3 <= walls.count(spot => spot.x / 20 == quarter) <= 7 }
+}
+
+test "a corner isn't walled off into a curl" {
+  design = find(rectangle(6, 4), Goal { walls: 5, seed: each(0..30) }).design
+  for (x, y) in [(2, 1), (1, 2), (10, 1), (11, 2), (2, 7), (1, 6), (10, 7), (11, 6)] {
+    expect design.choice_at(Point { x, y }) != Point { x, y }.border_wall()
+  }
+}
+
+fn expect_same_as_plain(panel: Panel, goal: Goal) {
+  Goal { walls, seed, max_rows } = goal
+  expected = plain.find(panel, plain.Goal { walls, seed, max_rows }) catch failure {
+    match failure {
+      Obstacle(:cut_off) => expect find(panel, goal) fails Obstacle.cut_off
+      Obstacle(:wrong_twist) => expect find(panel, goal) fails Obstacle.wrong_twist
+      else => panic("the sample's marks conflict")
+    }
+
+    return
+  }
+
+  expect find(panel, goal) == Found { design: expected.design, is_only_one: expected.ways == 1 }
+}
+
+// It asks for the fewest walls, a few more, many, or more than there's room for.
+fn random_goal(edit rng: random.Rng, panel: Panel) -> Goal {
+  cells = panel.outline.cells.size
+  walls = [0, 0, rng.below(16), cells / 3, rng.below(2 * cells), 3 * cells, 1 << 50][rng.below(7)]
+  max_rows = [2, rng.between(2, 32), 32][rng.below(3)]
+  Goal { walls, seed: rng.below(1000) - 10, max_rows }
+}
+
+test "it makes the plain version's design, among many marks" (seed: u32) {
+  var rng = random.new(seed)
+  panel = samples.random_panel(edit rng, 9, 300)
+  expect_same_as_plain(panel, random_goal(edit rng, panel))
+}
+
+test "it makes the plain version's design, on an open panel" (seed: u32) {
+  set_time_limit(120s)
+  var rng = random.new(seed)
+  panel = samples.open_panel(edit rng, 22)
+  expect_same_as_plain(panel, random_goal(edit rng, panel))
+}
