@@ -1,8 +1,14 @@
 // Weaves a network's junctions, and keeps the best rows of the frontier table after each one.
+//
+// The table soon fills with rows whose prices are nearly the same. Then at most junctions they all
+// take the crossing, which changes nothing, and at most others they all take the same wall. Their
+// children only have to be ranked at the few that are left.
+import hint
 import ./fold { Network }
 import ./front { Front }
 import ./frontier { Field, Place, Table }
 import ./grid { Choice, Point }
+import ./pace { Calm, never_calm, price_of_straying }
 import ./panel { allows }
 import ./ranking { Candidate, max_rows }
 import ./search { Search, Tally }
@@ -22,7 +28,7 @@ pub fn weave(edit search: Search, network: Network, sweep: Sweep, twist_cost: Si
 
 type Row {
   tally: Tally,
-  loops: Int,  // if no more walls were placed
+  loops: Int,  // if no more walls were placed, or an upper bound while there's slack
   hash: u32,
   place: Place,
 }
@@ -39,7 +45,15 @@ type Junction {
   is_plain: Bool,  // It has no ties, and leaves the islands as they were.
 }
 
+// A row's loops say how many more walls it needs. Counting them takes a walk along the frontier, so
+// that's put off while there's slack, which means that no row can be near to having too many walls.
+type Regime = slack | exact
+
+// The slack ends once it's down to this many walls.
+const least_slack = 6
+
 type Beam<T> {
+  regime: Regime = :slack,
   network: read Network,
   sweep: read Sweep,
   twist_cost: Size,
@@ -47,6 +61,13 @@ type Beam<T> {
   table: Table<T>,
   rows: List<Row>,  // from best to worst
   next_rows: List<Row> = [],
+
+  // Whether the table is full, and its rows have the same walls and the same miss.
+  is_level: Bool = false,
+  calm: Calm = never_calm,
+  least_walls: Int = 0,
+  most_walls: Int = 0,
+  most_loops: Int = 0,
 
   // By a hash's top bits, the last of the next rows to have them. It's never cleared.
   buckets: [u8; 1024] = [0; 1024],
@@ -62,13 +83,20 @@ fn weave_with<T: Field + Plain + Equal>(
   first = Row { tally: Tally { walls: 0, price: 0, tip: 0 }, loops: sweep.loops, hash: 0, place: 0 }
   table = Table.new<T>(sweep.slot_count, 2 * search.goal.max_rows)
   var beam = Beam { network, sweep, twist_cost, front: Front(sweep), table, rows: [first] }
+  beam.take_stock(search)
   for step in sweep.steps {
     beam.front.enter(step)
     search.pace.advance(network.copies)
-    beam.choose(edit search, beam.junction_of(step))
-    for number in 1..=step.followers {
-      search.pace.advance(network.copies)
-      beam.choose(edit search, beam.plain_junction(step.follower(number)))
+    junction = beam.junction_of(step)
+    if not (junction.is_plain and search.pace.is_calm(beam.calm)) {
+      beam.weave(edit search, junction)
+    }
+
+    var number = 0
+    loop {
+      number += 1 + search.pace.pass_calm(network.copies, beam.calm, step.followers - number)
+      if number > step.followers { break }
+      beam.weave(edit search, beam.plain_junction(step.follower(number)))
     }
   }
 
@@ -93,37 +121,177 @@ inline fn Beam.plain_junction<T>(self, in_view: Point) -> Junction {
   Junction { spot, a, b, cap: @sweep.view.move_choice(:flat), is_plain: true }
 }
 
-// Replaces the table with the best of its rows' children.
-fn Beam.choose<T: Field + Plain + Equal>(edit self, edit search: Search, junction: Junction) {
-  (copies, mark) = (@network.copies, @network.panel.mark_at(junction.spot))
-  prices = search.pace.prices_at(search.fixed, junction.spot)
-  var children = [@rows[0]; 4 * max_rows], used: u64 = 0
-  for parent, row in @rows {
-    used |= u64(1) << row.place
-    changes = @loop_changes(row, junction)
-    for number, choice in Choice.all {
-      var child = copy row
-      if choice.is_wall() {
-        child.tally.walls += copies
-        child.tally.price += prices[number]
-        child.loops += changes[Int(choice != junction.cap)]
-      }
+// This stands for the price of a wall that the mark doesn't allow.
+const barred = 1 << 60
 
-      child.tally.price += search.pace.straying(child.tally.walls)
-      miss = search.miss(child.tally.walls, copies * (child.loops - 1) + @twist_cost)
-      children[4 * parent + number] = child
-      search.ranking.offer(u8(4 * parent + number), miss, child.tally.price, allows(mark, choice))
+fn Beam.weave<T: Field + Plain + Equal>(edit self, edit search: Search, junction: Junction) {
+  var prices = search.pace.prices_at(search.fixed, junction.spot)
+  mark = @network.panel.mark_at(junction.spot)
+  if mark is not :blank {
+    for number in 0..2 {
+      if not allows(mark, Choice.all[number]) { prices[number] = barred }
     }
   }
 
-  order = search.ranking.take_order()
-  for candidate in order.candidates[..order.size] {
-    if @next_rows.size == search.goal.max_rows { break }
-    @admit(edit search, junction, Choice.all[candidate % 4], children[candidate], edit used)
+  if not @choose_alike(edit search, junction, prices) { @choose(edit search, junction, prices) }
+}
+
+// Makes the same choice in every row, if those would be the best children. Returns whether it did.
+inline fn Beam.choose_alike<T: Field + Plain>(
+  edit self,
+  edit search: Search,
+  junction: Junction,
+  prices: [Int; 2],
+) -> Bool {
+  if not @is_level or search.pace.room() < @calm.least_room or @front.islands.count != 1 {
+    return false
+  }
+
+  (walls, spread) = (@most_walls, @spread())
+  crossing = search.pace.straying(walls) - search.pace.straying(walls + @network.copies)
+  (cheaper, dearer) = (min(prices[0], prices[1]), max(prices[0], prices[1]))
+  if spread + crossing < cheaper {
+    (slot, other) = junction.ties[0]
+    return junction.tie_count == 0 or (junction.tie_count == 1 and @cap_all(slot, other))
+  }
+
+  if @regime is not :slack or junction.tie_count > 0 or spread + cheaper >= min(dearer, crossing) {
+    return false
+  }
+
+  wall: Choice = if prices[0] < prices[1] { :flat } else { :upright }
+  if wall != junction.cap {
+    @swap_all(junction.a, junction.b)
+  } else if not @cap_all(junction.a, junction.b) {
+    return false
+  }
+
+  search.trail.place(junction.spot, wall)
+  for edit row in @rows {
+    (row.tally.walls, row.loops) = (walls + @network.copies, row.loops + 1)
+  }
+
+  @most_walls += @network.copies
+  @least_walls = @most_walls
+  @most_loops += 1
+  @look_forward(search)
+  true
+}
+
+inline fn Beam.spread<T>(self) -> Int { @rows[@rows.size - 1].tally.price - @rows[0].tally.price }
+
+// A swap can't close a loop, or make two rows the same.
+fn Beam.swap_all<T: Field + Plain>(edit self, a: Slot, b: Slot) {
+  for edit row in @rows {
+    _ = @table.join(row.place, a, frontier.swap_target(@table.row(row.place), a, b), edit row.hash)
+  }
+}
+
+// Joins two ends in every row. If that would close a loop, or might make two rows the same, it
+// changes nothing and returns false.
+fn Beam.cap_all<T: Field + Plain>(edit self, a: Slot, b: Slot) -> Bool {
+  first = @table.row(@rows[0].place)
+  (first_a, first_b) = (first[a].slot(), first[b].slot())
+  var varies_a: u32 = 0, varies_b: u32 = 0
+  for row in @rows {
+    partners = @table.row(row.place)
+    if partners[a].slot() == b { return false }
+    varies_a |= partners[a].slot() ^ first_a
+    varies_b |= partners[b].slot() ^ first_b
+  }
+
+  // Two rows that agree about either end will still differ.
+  if varies_a != 0 and varies_b != 0 and @may_merge(a, b) { return false }
+  for edit row in @rows { _ = @table.join(row.place, a, b, edit row.hash) }
+  true
+}
+
+simd fn Beam.may_merge<T: Field + Plain>(self, a: Slot, b: Slot) -> Bool {
+  var hashes = [u32(0); max_rows], matches = [u32(0); max_rows]
+  for at, row in @rows {
+    partners = @table.row(row.place)
+    hashes[at] = row.hash +% @table.hash_change(a, b, partners[a].slot(), partners[b].slot())
+  }
+
+  for hash in hashes[..@rows.size] {
+    for k in 0..max_rows { matches[k] = matches[k] +% u32(hashes[k] == hash) }
+  }
+
+  matches[..@rows.size].any(count => count > 1)
+}
+
+// Replaces the table with the best of its rows' children.
+fn Beam.choose<T: Field + Plain + Equal>(
+  edit self,
+  edit search: Search,
+  junction: Junction,
+  prices: [Int; 2],
+) {
+  hint.no_inline()
+  copies = @network.copies
+  var used: u64 = 0, crossings = [0; max_rows], walls = [0; max_rows]
+  var dearest_crossing = 0, dearest_wall = 0
+  for parent, row in @rows {
+    used |= u64(1) << row.place
+    crossings[parent] = row.tally.price + search.pace.straying(row.tally.walls)
+    walls[parent] = row.tally.price + search.pace.straying(row.tally.walls + copies)
+    dearest_crossing = max(dearest_crossing, crossings[parent])
+    dearest_wall = max(dearest_wall, walls[parent])
+  }
+
+  // If no child misses the goal, a full table's worth come at this price or less. The rest only
+  // have to be ranked if some of those are refused.
+  may_miss = @regime is :exact or @least_walls + search.pace.room() < search.goal.walls
+  var floor = -1, ceiling = barred - 1
+  if @rows.size == search.goal.max_rows and not may_miss {
+    ceiling = min(dearest_crossing, dearest_wall + min(prices[0], prices[1]))
+  }
+
+  // While there's slack, it's enough that a wall makes at most one more loop.
+  var gains = [[1; 2]; max_rows]
+  loop {
+    for parent, row in @rows {
+      var misses = [0; 3]
+      if may_miss {
+        if @regime is :exact { gains[parent] = @loop_gains(row, junction) }
+        misses = @misses(search, row, gains[parent])
+      }
+
+      offers = [walls[parent] + prices[0], walls[parent] + prices[1], crossings[parent]]
+      for number in 0..3 {
+        is_wanted = (offers[number] > floor) & (offers[number] <= ceiling)
+        search.ranking.offer(u8(4 * parent + number), misses[number], offers[number], is_wanted)
+      }
+    }
+
+    order = search.ranking.take_order()
+    for candidate in order.candidates[..order.size] {
+      (parent, number) = (candidate / 4, candidate % 4)
+      var child = copy @rows[parent]
+      if number == 2 {
+        child.tally.price = crossings[parent]
+        if junction.is_plain {
+          @keep(edit search, child)
+        } else {
+          @admit(edit search, junction, :crossing, child, edit used)
+        }
+      } else {
+        child.tally.price = walls[parent] + prices[number]
+        child.tally.walls += copies
+        child.loops += gains[parent][number]
+        @admit(edit search, junction, if number == 0 { :flat } else { :upright }, child, edit used)
+      }
+
+      if @next_rows.size == search.goal.max_rows { break }
+    }
+
+    if @next_rows.size == search.goal.max_rows or ceiling == barred - 1 { break }
+    (floor, ceiling) = (ceiling, barred - 1)
   }
 
   swap(edit @rows, edit @next_rows)
   @next_rows.clear()
+  @take_stock(search)
   if search.trail.is_overgrown() {
     var tips = @rows.map(row => row.tally.tip)
     search.trail.prune(edit tips)
@@ -131,16 +299,94 @@ fn Beam.choose<T: Field + Plain + Equal>(edit self, edit search: Search, junctio
   }
 }
 
-// Returns how many loops a row gains by the cap, and by the other wall. It follows the strand from
-// one end, through the woven part and the part ahead by turns, until it's back at the junction.
-fn Beam.loop_changes<T: Field + Plain>(self, row: Row, junction: Junction) -> [Int; 2] {
+// Returns the misses of a row's children.
+inline fn Beam.misses<T>(self, search: Search, row: Row, gains: [Int; 2]) -> [Int; 3] {
+  (walls, copies) = (row.tally.walls, @network.copies)
+  [
+    search.miss(walls + copies, @walls_needed(row.loops + gains[0])),
+    search.miss(walls + copies, @walls_needed(row.loops + gains[1])),
+    search.miss(walls, @walls_needed(row.loops)),
+  ]
+}
+
+// Returns how many more walls a row with this many loops needs, at most.
+inline fn Beam.walls_needed<T>(self, loops: Int) -> Int {
+  // Each loop has two loose ends on it, or else it's one that the panel began with.
+  @network.copies * (min(loops, @sweep.slot_count / 2 + @sweep.loops) - 1) + @twist_cost
+}
+
+// Sums up a new table.
+fn Beam.take_stock<T: Field + Plain>(edit self, search: Search) {
+  var least_walls = Int.max_value(), most_walls = 0, most_loops = 0
+  for row in @rows {
+    least_walls = min(least_walls, row.tally.walls)
+    most_walls = max(most_walls, row.tally.walls)
+    most_loops = max(most_loops, row.loops)
+  }
+
+  (@least_walls, @most_walls, @most_loops) = (least_walls, most_walls, most_loops)
+  @is_level = @rows.size == search.goal.max_rows and least_walls == most_walls
+  @look_forward(search)
+}
+
+// Decides how the next junctions can be woven.
+inline fn Beam.look_forward<T: Field + Plain>(edit self, search: Search) {
+  // A wall may make one more loop, and so call for another.
+  if @regime is :slack and @slack(search) < 2 * @network.copies {
+    @count_loops()
+    if @slack(search) < least_slack * @network.copies { @regime = :exact }
+  }
+
+  if @regime is :exact and @slack(search) < 0 {
+    @is_level &= @rows.all(row => row.loops == @most_loops)
+  }
+
+  @calm = Calm {
+    most_due: if @is_level { @most_walls } else { -1 },
+    least_price: @spread() + 1 - price_of_straying * @network.copies,
+    least_room: search.goal.walls - @most_walls,
+  }
+}
+
+inline fn Beam.slack<T>(self, search: Search) -> Int {
+  search.goal.walls - (@most_walls + @walls_needed(@most_loops))
+}
+
+// Finds just how many loops each row would have if no more walls were placed.
+fn Beam.count_loops<T: Field + Plain>(edit self) {
+  hint.no_inline()
+  is_free = List.filled_by(@sweep.slot_count, slot => not @front.is_loose(slot))
+  var is_passed = copy is_free
+  for edit row in @rows {
+    is_passed.copy_from(is_free)
+    partners = @table.row(row.place)
+    row.loops = @front.loops_ahead
+    while is_passed.find(false) is some(start) {
+      row.loops += 1
+      var slot = u32(start)
+      while not is_passed[slot] {
+        partner = partners[slot].slot()
+        (is_passed[slot], is_passed[partner]) = (true, true)
+        slot = @front.ahead[partner]
+      }
+    }
+  }
+
+  @most_loops = @rows.map(row => row.loops).max() else panic("the table has a row")
+}
+
+// Returns how many loops a row gains by a flat wall, and by an upright one. It follows the strand
+// from one end, through the woven part and the part ahead by turns, until it's back at the
+// junction.
+fn Beam.loop_gains<T: Field + Plain>(self, row: Row, junction: Junction) -> [Int; 2] {
   partners = @table.row(row.place)
+  is_cap_flat = Int(junction.cap is :flat)
   var slot = junction.a
   loop {
     slot = partners[slot].slot()
-    if slot == junction.b { return [1, 0] }
+    if slot == junction.b { return [is_cap_flat, 1 - is_cap_flat] }
     slot = @front.ahead[slot]
-    if slot == junction.b { return [0, 1] }
+    if slot == junction.b { return [1 - is_cap_flat, is_cap_flat] }
     if slot == junction.a { return [-1, -1] }
   }
 }
@@ -152,27 +398,30 @@ inline fn Beam.admit<T: Field + Plain + Equal>(
   edit search: Search,
   junction: Junction,
   choice: Choice,
-  take child: Row,
+  row: Row,
   edit used: u64,
 ) {
+  var child = copy row
   if choice.is_wall() or junction.tie_count > 0 {
     place = u8((~used).trailing_zeros())
     @table.copy_row(child.place, place)
     child.place = place
   }
 
-  if (choice.is_wall() or not junction.is_plain) and not @apply(junction, choice, edit child) {
-    return
-  }
-
-  search.has_several |= not @next_rows.is_empty()
-  if @is_known(child) { return }
+  if not @apply(junction, choice, edit child) { return }
   if choice.is_wall() {
     child.tally.tip = search.trail.extend(child.tally.tip, junction.spot, choice)
   }
 
-  used |= u64(1) << child.place
-  @next_rows.push(child)
+  if @keep(edit search, child) { used |= u64(1) << child.place }
+}
+
+// Adds a row that can be finished to the next table. Returns false if it's there already.
+inline fn Beam.keep<T: Plain + Equal>(edit self, edit search: Search, row: Row) -> ignorable Bool {
+  search.has_several |= not @next_rows.is_empty()
+  if @is_known(row) { return false }
+  @next_rows.push(row)
+  true
 }
 
 // Makes a choice in a row, and returns whether the row can still be finished.

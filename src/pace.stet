@@ -1,4 +1,5 @@
 // Decides where walls would look best. Left to itself, the search would put them all at one end.
+import hint
 import random
 import ./design { Design }
 import ./grid { Point }
@@ -41,6 +42,31 @@ pub inline fn Pace.advance(edit self, copies: Size) {
 
   @prices[0] = @rng.below(price_of_straying)
   @prices[1] = @rng.below(price_of_straying)
+}
+
+// The spots at which no row would do better to place a wall, and nor would any miss the goal.
+pub data Calm { most_due: Int, least_price: Int, least_room: Int }
+
+pub const never_calm = Calm { most_due: -1, least_price: 0, least_room: 0 }
+
+pub inline fn Pace.is_calm(self, calm: Calm) -> Bool {
+  (@walls_due <= calm.most_due)
+    & (min(@prices[0], @prices[1]) >= calm.least_price)
+    & (@room() >= calm.least_room)
+}
+
+// Moves on by up to `limit` spots, and stops at the first that isn't calm. Returns how many were.
+pub fn Pace.pass_calm(edit self, copies: Size, calm: Calm, limit: Int) -> Int {
+  hint.no_inline()
+  var pace = copy self, passed = 0
+  while passed < limit {
+    pace.advance(copies)
+    if not pace.is_calm(calm) { break }
+    passed += 1
+  }
+
+  self = pace
+  passed
 }
 
 // Returns how many walls the later spots could take.
