@@ -17,9 +17,10 @@ import ./sweep { Slot, Step, Sweep }
 // Returns the rows that are left at the end, from best to worst. The axis spots will need
 // `twist_cost` walls.
 pub fn weave(edit search: Search, network: Network, sweep: Sweep, twist_cost: Size) -> List<Tally> {
-  if sweep.slot_count <= 1 << 8 {
+  names = max(sweep.slot_count, if search.seeks_fewest { sweep.loops } else { 0 })
+  if names <= 1 << 8 {
     weave_with<u8>(edit search, network, sweep, twist_cost)
-  } else if sweep.slot_count <= 1 << 16 {
+  } else if names <= 1 << 16 {
     weave_with<u16>(edit search, network, sweep, twist_cost)
   } else {
     weave_with<u32>(edit search, network, sweep, twist_cost)
@@ -47,13 +48,17 @@ type Junction {
 
 // A row's loops say how many more walls it needs. Counting them takes a walk along the frontier, so
 // that's put off while there's slack, which means that no row can be near to having too many walls.
-type Regime = slack | exact
+//
+// If only the fewest walls will do, every wall has to merge two loops. A row with any other wall
+// comes after all those without, and so do its children, so it's never made. Then it's enough to
+// know which of the panel's own loops a row has merged.
+type Regime = slack | exact | fewest
 
 // The slack ends once it's down to this many walls.
 const least_slack = 6
 
 type Beam<T> {
-  regime: Regime = :slack,
+  regime: Regime,
   network: read Network,
   sweep: read Sweep,
   twist_cost: Size,
@@ -81,11 +86,14 @@ fn weave_with<T: Field + Plain + Equal>(
   twist_cost: Size,
 ) -> List<Tally> {
   first = Row { tally: Tally { walls: 0, price: 0, tip: 0 }, loops: sweep.loops, hash: 0, place: 0 }
-  table = Table.new<T>(sweep.slot_count, 2 * search.goal.max_rows)
-  var beam = Beam { network, sweep, twist_cost, front: Front(sweep), table, rows: [first] }
+  regime: Regime = if search.seeks_fewest { :fewest } else { :slack }
+  loop_count = if search.seeks_fewest { min(sweep.loops, sweep.slot_count / 2) } else { 0 }
+  table = Table.new<T>(sweep.slot_count, 2 * search.goal.max_rows, loop_count)
+  var beam = Beam { regime, network, sweep, twist_cost, front: Front(sweep), table, rows: [first] }
   beam.take_stock(search)
   for step in sweep.steps {
-    beam.front.enter(step)
+    if beam.is_decided(search) { return [beam.rows[0].tally] }
+    beam.enter(step)
     search.pace.advance(network.copies)
     junction = beam.junction_of(step)
     if not (junction.is_plain and search.pace.is_calm(beam.calm)) {
@@ -101,6 +109,19 @@ fn weave_with<T: Field + Plain + Equal>(
   }
 
   beam.rows.map(row => row.tally)
+}
+
+// Whether the best row needs no more walls, and no other can overtake it.
+fn Beam.is_decided<T>(self, search: Search) -> Bool {
+  @regime is :fewest
+    and @rows[0].loops == 1
+    and (@least_walls == @most_walls or @most_walls <= search.pace.walls_due)
+}
+
+fn Beam.enter<T: Field + Plain>(edit self, step: Step) {
+  @front.enter(step, (position, name) => if @regime is :fewest {
+    for row in @rows { @table.loop_names(row.place)[position] = T.from_slot(name) }
+  })
 }
 
 fn Beam.junction_of<T>(self, step: Step) -> Junction {
@@ -131,6 +152,10 @@ fn Beam.weave<T: Field + Plain + Equal>(edit self, edit search: Search, junction
     for number in 0..2 {
       if not allows(mark, Choice.all[number]) { prices[number] = barred }
     }
+  }
+
+  if @regime is :fewest and @front.loop_of[junction.a] == @front.loop_of[junction.b] {
+    prices = [barred, barred]
   }
 
   if not @choose_alike(edit search, junction, prices) { @choose(edit search, junction, prices) }
@@ -231,24 +256,31 @@ fn Beam.choose<T: Field + Plain + Equal>(
   copies = @network.copies
   var used: u64 = 0, crossings = [0; max_rows], walls = [0; max_rows]
   var dearest_crossing = 0, dearest_wall = 0
+  (first_loop, second_loop) = (@front.loop_of[junction.a], @front.loop_of[junction.b])
   for parent, row in @rows {
     used |= u64(1) << row.place
     crossings[parent] = row.tally.price + search.pace.straying(row.tally.walls)
     walls[parent] = row.tally.price + search.pace.straying(row.tally.walls + copies)
+    if @regime is :fewest {
+      names = @table.loop_names(row.place)
+      if names[first_loop] == names[second_loop] { walls[parent] = barred }
+    }
+
     dearest_crossing = max(dearest_crossing, crossings[parent])
     dearest_wall = max(dearest_wall, walls[parent])
   }
 
   // If no child misses the goal, a full table's worth come at this price or less. The rest only
   // have to be ranked if some of those are refused.
-  may_miss = @regime is :exact or @least_walls + search.pace.room() < search.goal.walls
+  may_miss = @regime is :exact
+    or (@regime is :slack and @least_walls + search.pace.room() < search.goal.walls)
   var floor = -1, ceiling = barred - 1
   if @rows.size == search.goal.max_rows and not may_miss {
     ceiling = min(dearest_crossing, dearest_wall + min(prices[0], prices[1]))
   }
 
   // While there's slack, it's enough that a wall makes at most one more loop.
-  var gains = [[1; 2]; max_rows]
+  var gains = [[if @regime is :fewest { -1 } else { 1 }; 2]; max_rows]
   loop {
     for parent, row in @rows {
       var misses = [0; 3]
@@ -425,7 +457,7 @@ inline fn Beam.keep<T: Plain + Equal>(edit self, edit search: Search, row: Row) 
 }
 
 // Makes a choice in a row, and returns whether the row can still be finished.
-inline fn Beam.apply<T: Field + Plain>(
+inline fn Beam.apply<T: Field + Plain + Equal>(
   edit self,
   junction: Junction,
   choice: Choice,
@@ -437,6 +469,9 @@ inline fn Beam.apply<T: Field + Plain>(
     is_cap = choice == junction.cap
     target = if is_cap { b } else { frontier.swap_target(@table.row(row.place), a, b) }
     closed += Int(@table.join(row.place, a, target, edit row.hash) & is_cap)
+    if @regime is :fewest {
+      frontier.merge_names(edit @table.loop_names(row.place), @front.loop_of[a], @front.loop_of[b])
+    }
   }
 
   for (slot, other) in junction.ties[..junction.tie_count] {

@@ -10,7 +10,12 @@ pub type Front {
   pub readonly ahead: List<Slot>,  // the end that each would meet if no more walls were placed
   pub readonly islands: Islands,
   pub readonly loops_ahead: Size,  // that no loose end is on yet
-  group_of: List<u32?>,            // by slot, or none if it's free
+
+  // Each loop that the panel has with no more walls takes a position while it has loose ends.
+  pub readonly loop_of: List<u32>,  // by slot
+  loop_ends: List<Size> = [],       // by position
+  free_positions: List<u32> = [],
+  group_of: List<u32?>,  // by slot, or none if it's free
   groups: Groups,
   numbers: List<u32>,  // by group, scratch space that's left at 0
 }
@@ -22,6 +27,7 @@ pub fn Front.new(sweep: Sweep) -> Front {
     ahead: blank,
     islands: Islands { of_slot: blank },
     loops_ahead: sweep.loops,
+    loop_of: blank,
     group_of: List.filled(sweep.slot_count, none),
     groups: sweep.groups,
     numbers: List.filled(sweep.groups.parents.size, u32(0)),
@@ -31,19 +37,33 @@ pub fn Front.new(sweep: Sweep) -> Front {
 // Whether a slot holds a loose end, once the latest step is woven.
 pub inline fn Front.is_loose(self, slot: Int) -> Bool { @group_of[slot] is not none }
 
-pub fn Front.enter(edit self, step: Step) {
+// Passes the position of each loop that first reaches the frontier here to `meet`, with a number
+// that no other loop has.
+pub fn Front.enter(edit self, step: Step, meet: fn(u32, u32)) {
   @diagonals.pass(step)
   for thread in step.threads {
     ends = thread.opened else continue
-    @loops_ahead -= Int(ends[0].ahead == ends[1].slot)
+    var position = @loop_of[ends[0].ahead]
+    if ends[0].ahead == ends[1].slot {
+      position = @free_positions.pop() else u32(@loop_ends.size)
+      @loop_ends.grow_to(Int(position) + 1, 0)
+      @loops_ahead -= 1
+      meet(position, u32(@loops_ahead))
+    }
+
+    @loop_ends[position] += 2
     for end in ends {
+      @loop_of[end.slot] = position
       (@ahead[end.slot], @ahead[end.ahead]) = (end.ahead, end.slot)
       @group_of[end.slot] = end.group
     }
   }
 
   for thread in step.threads {
-    if thread.tied is some(other) { (@group_of[thread.slot], @group_of[other]) = (none, none) }
+    other = thread.tied else continue
+    (@group_of[thread.slot], @group_of[other]) = (none, none)
+    @loop_ends[@loop_of[other]] -= 2
+    if @loop_ends[@loop_of[other]] == 0 { @free_positions.push(@loop_of[other]) }
   }
 
   while @groups.merged.size > step.merges and @groups.merged.pop() is some(group) {

@@ -44,22 +44,42 @@ pub inline fn swap_target<T: Field + Plain>(row: [T], a: Slot, b: Slot) -> Slot 
 // Where in a table a row is stored.
 pub type Place = u8 where it < 64
 
-// Rows of the same length, stored end to end.
-pub type Table<T> { row_size: Size, fields: List<T>, keys: List<u32> }
+// Rows of the same length, stored end to end. After its slots, each may have fields that say which
+// loops it has merged.
+pub type Table<T> { slot_count: Size, row_size: Size, fields: List<T>, keys: List<u32> }
 
 // The first place holds the row in which every slot is free.
-pub fn Table.new<T: Field + Plain>(slot_count: Size, places: Size) -> Table<T> {
-  var fields = List.filled(slot_count * places, T.from_slot(0)), rng = random.new(0)
+pub fn Table.new<T: Field + Plain>(
+  slot_count: Size,
+  places: Size,
+  loop_count: Size = 0,
+) -> Table<T> {
+  row_size = slot_count + loop_count
+  var fields = List.filled(row_size * places, T.from_slot(0)), rng = random.new(0)
   for slot in 0..slot_count { fields[slot] = T.from_slot(u32(slot ^ 1)) }
   Table {
-    row_size: slot_count,
+    slot_count,
+    row_size,
     fields,
     keys: List.filled_by(slot_count, _ => u32.wrap(rng.next())),
   }
 }
 
 pub inline fn Table.row<T>(self, place: Place) -> edit [T] {
-  @fields[Int(place) * @row_size..(Int(place) + 1) * @row_size]
+  @fields[Int(place) * @row_size..Int(place) * @row_size + @slot_count]
+}
+
+// Returns a name for each of the panel's own loops that reaches the frontier. Those that the row's
+// walls have merged have the same one.
+pub inline fn Table.loop_names<T>(self, place: Place) -> edit [T] {
+  @fields[Int(place) * @row_size + @slot_count..(Int(place) + 1) * @row_size]
+}
+
+pub simd fn merge_names<T: Plain + Equal>(edit names: [T], first: u32, second: u32) {
+  (kept, dropped) = (copy names[first], copy names[second])
+  for edit name in names {
+    name = if name == dropped { kept } else { name }
+  }
 }
 
 pub inline fn Table.copy_row<T: Plain>(edit self, from: Place, to: Place) {

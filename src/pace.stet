@@ -18,7 +18,7 @@ pub type Pace {
 
   // What a flat and an upright wall cost here, apart from crowding. They're random, to settle ties.
   pub readonly prices: [Int; 2] = [0, 0],
-  walls: Size,
+  pub readonly walls: Size,
   total: Size,  // spots, with their copies
   passed: Int = 0,
   threshold: F64,
@@ -67,6 +67,12 @@ pub fn Pace.pass_calm(edit self, copies: Size, calm: Calm, limit: Int) -> Int {
 
   self = pace
   passed
+}
+
+// Moves on past any of the first `passed` spots that it hasn't reached.
+pub fn Pace.pass_to(edit self, passed: Size, copies: Size) {
+  always = Calm { most_due: Int.max_value(), least_price: 0, least_room: 0 }
+  _ = @pass_calm(copies, always, (passed - @passed) / copies)
 }
 
 // Returns how many walls the later spots could take.

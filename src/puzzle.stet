@@ -16,11 +16,11 @@ pub fn solve(puzzle: Panel) -> Answer {
     if closed.mark_at(spot) is :blank { closed.mark(spot, :crossing) }
   }
 
-  found = search.find(closed, Goal { max_rows: 2 })
+  found = search.find(closed, Goal { max_rows: 2, counts: true })
   walls = spots.filter(
     spot => closed.mark_at(spot).is_dotted() and found.design.choice_at(spot).is_wall()
   )
-  Answer { design: found.design, walls, is_only_one: found.is_only_one }
+  Answer { design: found.design, walls, is_only_one: found.is_only_one == true }
 }
 
 pub type Missing = Int where it >= 1

@@ -20,10 +20,16 @@ import ./twist { Twist, twist_count }
 pub type RowLimit = Int where 2 <= it <= ranking.max_rows
 
 // The search adds as near to `walls` walls as it can, so 0 asks for the fewest. The seed picks
-// among the designs that are equally near.
-pub data Goal { walls: Size = 0, seed: Int = 0, max_rows: RowLimit = ranking.max_rows }
+// among the designs that are equally near. It takes longer if it also `counts` them.
+pub data Goal {
+  walls: Size = 0,
+  seed: Int = 0,
+  max_rows: RowLimit = ranking.max_rows,
+  counts: Bool = false,
+}
 
-pub data Found { design: Design, is_only_one: Bool }
+// `is_only_one` is none unless the designs were counted.
+pub data Found { design: Design, is_only_one: Bool? }
 
 // Fails with an Obstacle only if the panel has no design.
 pub fn find(panel: Panel, goal: Goal) -> Found {
@@ -49,6 +55,7 @@ pub data Tally {
 // What the junctions and the axis spots are both woven with.
 pub data Search {
   goal: Goal,
+  seeks_fewest: Bool,  // walls, and has no use for a row that needs more
   fixed: Design,
   pace: Pace,
   trail: Trail,
@@ -70,13 +77,23 @@ fn weave(panel: Panel, goal: Goal) -> Found {
   total = network.copies * plan.junction_count + network.axis_spots.sum(axis => axis.copies)
   fixed = panel.as_drawn()
   trail = Trail(fixed, panel.symmetry)
-  var search = Search { goal, fixed, pace: Pace(max(goal.walls, fewest), total, goal.seed), trail }
+  seeks_fewest = goal.walls <= fewest and not goal.counts
+  var search = Search {
+    goal,
+    seeks_fewest,
+    fixed,
+    pace: Pace(max(goal.walls, fewest), total, goal.seed),
+    trail,
+  }
 
   tallies = beam.weave(edit search, network, plan, twist_cost)
   var rows = tallies.map(tally => AxisRow { tally, twist: network.twist })
-  for at, axis in network.axis_spots { rows = search.weave_axis(rows, axis, twist_costs[at + 1]) }
+  if twist_cost > 0 or not seeks_fewest {
+    search.pace.pass_to(network.copies * plan.junction_count, network.copies)
+    for at, axis in network.axis_spots { rows = search.weave_axis(rows, axis, twist_costs[at + 1]) }
+  }
 
-  is_only_one = not search.has_several
+  is_only_one: Bool? = if goal.counts { not search.has_several } else { none }
   Found { design: (take search.trail).finish(rows[0].tally.tip), is_only_one }
 }
 
@@ -126,6 +143,7 @@ fn Search.weave_axis(
       twist = row.twist.plus(added)
       twist_cost = costs_after[twist.index()] else continue
       walls = row.tally.walls + walls_for(choice, axis.copies)
+      if @seeks_fewest and walls + twist_cost > @pace.walls { continue }
       price = row.tally.price + @pace.straying(walls) + choice_prices[Int(choice)]
       children[4 * parent + number] = AxisRow {
         tally: Tally { walls, price, tip: row.tally.tip },

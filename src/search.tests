@@ -19,7 +19,8 @@ test "it finds what trying every design does, even with the smallest table" (see
   }
 
   expect Int(plain.find(panel, plain.Goal { max_rows: 243 }).ways) == designs.size
-  found = find(panel, Goal { max_rows: 2 })
+  found = find(panel, Goal { max_rows: 2, counts: true })
+  expect find(panel, Goal { max_rows: 2 }).design == found.design
   expect designs.has(model.choices_in(found.design))
   expect found.design.wall_count() == designs.map(design => model.walls_in(design)).min()
   expect found.is_only_one == (designs.size == 1)
@@ -92,7 +93,7 @@ test "a corner isn't walled off into a curl" {
 }
 
 fn expect_same_as_plain(panel: Panel, goal: Goal) {
-  Goal { walls, seed, max_rows } = goal
+  Goal { walls, seed, max_rows, .. } = goal
   expected = plain.find(panel, plain.Goal { walls, seed, max_rows }) catch failure {
     match failure {
       Obstacle(:cut_off) => expect find(panel, goal) fails Obstacle.cut_off
@@ -103,7 +104,9 @@ fn expect_same_as_plain(panel: Panel, goal: Goal) {
     return
   }
 
-  expect find(panel, goal) == Found { design: expected.design, is_only_one: expected.ways == 1 }
+  expect find(panel, goal).design == expected.design
+  expect find(panel, Goal { ..goal, counts: true })
+    == Found { design: expected.design, is_only_one: expected.ways == 1 }
 }
 
 // It asks for the fewest walls, a few more, many, or more than there's room for.
