@@ -15,6 +15,11 @@ import ./twist { Twist }
 // ports, so its choice can't change which ends are connected.
 pub data AxisSpot { spot: Point, copies: Size, choices: List<(Choice, Twist)> }
 
+pub fn AxisSpot.twist_of(self, choice: Choice) -> Twist {
+  (_, twist) = @choices.first_where(allowed => allowed.0 == choice) else panic("the mark allows it")
+  twist
+}
+
 pub type Network {
   pub readonly panel: read Panel,
   pub readonly copies: Size,  // of each junction

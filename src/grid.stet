@@ -142,7 +142,18 @@ pub fn Outline.port_at(self, index: Size) -> Port {
 
 // Returns the spots that are between two cells, in reading order.
 pub fn Outline.inner_spots(self) -> List<Point> {
-  List.filled_by(@spot_count(), index => @spot_at(index)).filter(spot => @is_inner(spot))
+  var spots = List<Point>()
+  @each_inner_spot(spot => spots.push(spot))
+  spots
+}
+
+pub inline fn Outline.each_inner_spot(self, visit: fn(Point)) {
+  for y in 1..2 * @height {
+    (before, after) = (@cell_row((y - 1) / 2), @cell_row(y / 2))
+    for at in (y & 1)..@width {
+      if before[at - (y & 1)] and after[at] { visit(Point.on_line(y, at)) }
+    }
+  }
 }
 
 // At a crossing, each strand is on one level all the way through, and the two are on different

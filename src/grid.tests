@@ -18,3 +18,9 @@ test "both ends of a segment are in the same cell" {
   expect port.far_end().cell() == port.cell()
   expect port.far_end().far_end() == port
 }
+
+test "the inner spots are those between two cells" (cells: [Bool; 12]) {
+  outline = Outline { width: 4, height: 3, cells: cells.list() }
+  spots = List.filled_by(outline.spot_count(), index => outline.spot_at(index))
+  expect outline.inner_spots() == spots.filter(spot => outline.cells_beside(spot) == 2)
+}

@@ -121,6 +121,11 @@ pub fn Panel.mark(edit self, spot: Point, mark: Mark) {
   @marks[@outline.spot_index(spot)] = mark
 }
 
+// Marks a spot, and each of its copies to match.
+pub fn Panel.mark_copies(edit self, spot: Point, mark: Mark) {
+  for motion in @symmetry.motions() { @mark(motion.move_point(@outline, spot), mark.moved(motion)) }
+}
+
 // Returns the panel with just the solid walls that are drawn on it.
 pub fn Panel.as_drawn(self) -> Design {
   var design = Design.plain(@outline)
@@ -130,6 +135,7 @@ pub fn Panel.as_drawn(self) -> Design {
 
 // Returns the panel with each mark copied to all of its symmetric spots.
 pub fn Panel.made_symmetric(self) -> Panel {
+  if @symmetry is :asymmetric { return self }
   if not @symmetry.fits(@outline) { fail SymmetryError.lopsided(@symmetry) }
   var panel = Panel.blank(@outline, @symmetry)
   motions = @symmetry.motions()

@@ -1,6 +1,8 @@
 // Puzzles, which ask which of a panel's dotted walls make it one strand.
 import random
 import ./design { Design }
+import ./dots { Dots }
+import ./fold { Network }
 import ./grid { Choice, Point }
 import ./panel { Mark, Panel, allows }
 import ./search { Goal }
@@ -11,15 +13,18 @@ pub data Answer { design: Design, walls: List<Point>, is_only_one: Bool }
 // Only dotted walls may be placed. If there are several answers, it returns one with the fewest.
 pub fn solve(puzzle: Panel) -> Answer {
   var closed = puzzle.made_symmetric()
-  spots = closed.outline.inner_spots()
-  for spot in spots {
-    if closed.mark_at(spot) is :blank { closed.mark(spot, :crossing) }
-  }
+  var dotted = List<Point>()
+  puzzle.outline.each_inner_spot(spot => {
+    mark = closed.mark_at(spot)
+    if mark is :blank {
+      closed.mark(spot, :crossing)
+    } else if mark.is_dotted() {
+      dotted.push(spot)
+    }
+  })
 
   found = search.find(closed, Goal { max_rows: 2, counts: true })
-  walls = spots.filter(
-    spot => closed.mark_at(spot).is_dotted() and found.design.choice_at(spot).is_wall()
-  )
+  walls = dotted.filter(spot => found.design.choice_at(spot).is_wall())
   Answer { design: found.design, walls, is_only_one: found.is_only_one == true }
 }
 
@@ -43,22 +48,26 @@ pub fn make(panel: Panel, wish: Wish) -> Panel? {
   }
 
   symmetric = panel.made_symmetric()
-  open = symmetric.outline.inner_spots().filter(spot => symmetric.mark_at(spot).choices().size > 1)
-  var rng = random.new(wish.seed)
-  var best = Draft { puzzle: symmetric }
-  var usual_walls = open.size / spots_per_wall
+  network = fold.fold(symmetric)
+  (offers, open_count) = offers_for(symmetric)
+  var rng = random.new(wish.seed), best: Draft? = none
+  var usual_walls = open_count / spots_per_wall
   for _ in 0..attempts {
     goal = Goal { walls: wish.walls else usual_walls, seed: rng.below(1 << 62) }
-    draft = draft_from(symmetric, search.find(symmetric, goal).design, open, wish, edit rng)
-    if (draft.missing, draft.decoys) > (best.missing, best.decoys) { best = draft }
-    if best.missing == wish.missing and best.decoys == wish.decoys { break }
+    draft = draft_from(network, search.find(symmetric, goal).design, offers, wish, edit rng)
+    if draft.score() > (best?.score() else (0, 0)) { best = draft }
+    if best?.score() == (wish.missing, wish.decoys) { break }
 
     // A small panel can need more walls than usual, before it has any that the strand depends on.
-    if best.missing == 0 { usual_walls += 1 }
+    if best is none { usual_walls += 1 }
   }
 
-  if best.missing == 0 { return none }
-  puzzle = best.puzzle
+  draft = try best
+  var puzzle = Panel.of_design(draft.design, panel.symmetry)
+  for offer in draft.missing + draft.decoys {
+    puzzle.mark_copies(offer.spot, if offer.wall is :flat { :dotted_flat } else { :dotted_upright })
+  }
+
   if not is_fair(puzzle) { panic("the puzzle breaks a rule") }
   puzzle
 }
@@ -69,55 +78,59 @@ pub fn is_fair(puzzle: Panel) -> Bool {
   answer.is_only_one and not answer.walls.is_empty()
 }
 
-type Draft { puzzle: Panel, missing: Size = 0, decoys: Size = 0 }
+// A dotted wall that the panel's marks allow, at the first of its copies.
+type Offer { spot: Point, wall: Choice }
+
+type Draft { design: Design, missing: List<Offer>, decoys: List<Offer> }
+
+fn Draft.score(self) -> (Int, Int) { (@missing.size, @decoys.size) }
 
 // Turns walls of the design into dotted ones, and then adds dotted walls at its crossings. Each is
 // kept only if the design is still the one answer.
 fn draft_from(
-  panel: Panel,
-  design: Design,
-  open: [Point],
+  network: Network,
+  take design: Design,
+  offers: [Offer],
   wish: Wish,
   edit rng: random.Rng,
 ) -> Draft {
-  var draft = Draft { puzzle: Panel.of_design(design, panel.symmetry) }
-  var offers = offers_for(panel, open)
-  rng.shuffle(edit offers)
-  for (spot, mark) in offers {
-    if draft.missing == wish.missing { break }
-    choice = design.choice_at(spot)
-    if choice.is_wall() and allows(mark, choice) and draft.try_dotting(spot, mark) {
-      draft.missing += 1
+  var dots = Dots(network, design), missing = List<Offer>(), decoys = List<Offer>()
+  var shuffled = offers.list()
+  rng.shuffle(edit shuffled)
+  for offer in shuffled {
+    if missing.size == wish.missing { break }
+    if design.choice_at(offer.spot) == offer.wall and dots.try_adding(offer.spot, :crossing) {
+      missing.push(offer)
     }
   }
 
-  for (spot, mark) in offers {
-    if draft.missing == 0 or draft.decoys == wish.decoys { break }
-    if draft.puzzle.mark_at(spot) is :blank and draft.try_dotting(spot, mark) { draft.decoys += 1 }
+  for offer in shuffled {
+    if missing.is_empty() or decoys.size == wish.decoys { break }
+    if design.choice_at(offer.spot) is :crossing and dots.try_adding(offer.spot, offer.wall) {
+      decoys.push(offer)
+    }
   }
 
-  draft
+  Draft { design, missing, decoys }
 }
 
-// Returns the dotted walls that the panel's marks allow, with one of each set of copies.
-fn offers_for(panel: Panel, open: [Point]) -> List<(Point, Mark)> {
-  var offers = List<(Point, Mark)>()
-  for spot in open {
-    copies = panel.symmetry.copies_of(panel.outline, spot)
-    if copies.any(other => (other.y, other.x) < (spot.y, spot.x)) { continue }
-    if allows(panel.mark_at(spot), :flat) { offers.push((spot, :dotted_flat)) }
-    if allows(panel.mark_at(spot), :upright) { offers.push((spot, :dotted_upright)) }
-  }
+// Also returns how many spots have a choice, with their copies.
+fn offers_for(panel: Panel) -> (List<Offer>, Size) {
+  var offers = List<Offer>(), open_count = 0
+  (outline, motions) = (panel.outline, panel.symmetry.motions())
+  outline.each_inner_spot(spot => {
+    mark = panel.mark_at(spot)
+    if not mark.has_choice() { return }
+    open_count += 1
+    index = outline.spot_index(spot)
+    if motions[1..].any(motion => outline.spot_index(motion.move_point(outline, spot)) < index) {
+      return
+    }
 
-  offers
-}
+    for wall in [Choice.flat, Choice.upright] {
+      if allows(mark, wall) { offers.push(Offer { spot, wall }) }
+    }
+  })
 
-// Returns false, and changes nothing, if the dotted wall would allow a second answer.
-fn Draft.try_dotting(edit self, spot: Point, mark: Mark) -> Bool {
-  var trial = copy @puzzle
-  for other in trial.symmetry.copies_of(trial.outline, spot) { trial.mark(other, :blank) }
-  trial.mark(spot, mark)
-  if not solve(trial).is_only_one { return false }
-  @puzzle = trial.made_symmetric()
-  true
+  (offers, open_count)
 }

@@ -2,6 +2,7 @@ import ./fold { Obstacle }
 import ./grid { Outline }
 import ./model
 import ./panel_text
+import ./plain/puzzle as plain
 import ./samples
 import ./symmetry { Symmetry }
 
@@ -56,4 +57,23 @@ fn count_sets(puzzle: Panel, spots: [Point]) -> Int {
 test "a puzzle with two answers, with none, or with nothing missing isn't fair" {
   expect is_fair(panel_text.parse("o:o\n\no o"))
   expect not is_fair(panel_text.parse(each("o:o\n\no:o", "o o\n\no o", "o:o")))
+}
+
+test "it makes the puzzle that solving for each dotted wall does" (seed: u32) {
+  set_time_limit(120s)
+  var rng = random.new(seed)
+  panel = if rng.chance(0.5) {
+    samples.open_panel(edit rng, 6)
+  } else {
+    samples.random_panel(edit rng, 6, 40)
+  }
+
+  walls: Size? = if rng.chance(0.5) { none } else { rng.below(30) }
+  wish = Wish { missing: rng.between(1, 8), decoys: rng.below(12), walls, seed }
+  expected = plain.make(panel, wish) catch _ {
+    expect make(panel, wish) fails Obstacle(_)
+    return
+  }
+
+  expect make(panel, wish) == expected
 }
