@@ -20,9 +20,11 @@ pub fn AxisSpot.twist_of(self, choice: Choice) -> Twist {
   twist
 }
 
+pub type Copies = Int where 1 <= it <= 4
+
 pub type Network {
   pub readonly panel: read Panel,
-  pub readonly copies: Size,  // of each junction
+  pub readonly copies: Copies,  // of each junction
   pub readonly axis_spots: List<AxisSpot> = [],
   pub readonly twist: Twist = Twist {},  // from everything but the axis spots
   tips: List<Port> = [],  // The ports that are alone at their folded spots, where a path must end.

@@ -11,10 +11,13 @@ pub const price_of_straying = 16
 // the price of one more such wall, by how many the cell already has.
 const price_of_crowding = [0, 24, 400, 400]
 
+// No wall costs more than this.
+pub const max_wall_price = price_of_straying + price_of_crowding[3]
+
 // What the search hopes for once it has decided a spot. The spots are divided into as many
 // stretches as there are walls to place, and a wall falls due at a random spot in each.
 pub type Pace {
-  pub readonly walls_due: Int = 0,
+  pub readonly walls_due: Size = 0,
 
   // What a flat and an upright wall cost here, apart from crowding. They're random, to settle ties.
   pub readonly prices: [Int; 2] = [0, 0],

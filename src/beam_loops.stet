@@ -1,0 +1,102 @@
+// Counts the loops that a row would have if no more walls were placed.
+part of beam
+
+// The slack ends once it's down to this many walls.
+const least_slack = 6
+
+// Returns how many more walls a row with this many loops needs, at most.
+inline fn Beam.walls_needed<T>(self, loops: Int) -> Int {
+  // Each loop has two loose ends on it, or else it's one that the panel began with.
+  @network.copies * (min(loops, @sweep.slot_count / 2 + @sweep.loops) - 1) + @twist_cost
+}
+
+inline fn Beam.slack<T>(self, search: Search) -> Int {
+  search.goal.walls - (@most_walls + @walls_needed(@most_loops))
+}
+
+// Returns a row's loops, or with slack an upper bound. A wall makes at most one more.
+inline fn Beam.loops_at<T>(self, place: Place) -> Int { @histories[place].loops + @shared_loops }
+
+// Brings the count up to date, where a row may be near to having too many walls.
+fn Beam.watch_loops<T: Field + Plain>(edit self, search: Search) {
+  hint.no_inline()
+  if @regime is :slack { @count_loops() }
+  var least = Int.max_value(), most = 0
+  for place in @places() {
+    (least, most) = (min(least, @loops_at(place)), max(most, @loops_at(place)))
+  }
+
+  @most_loops = most
+  if @slack(search) < least_slack * @network.copies { @regime = :exact }
+  if @slack(search) < 0 and least < most { @is_level = false }
+}
+
+fn Beam.count_loops<T: Field + Plain>(edit self) {
+  is_free = List.filled_by(@sweep.slot_count, slot => not @front.is_loose(slot))
+  var is_passed = copy is_free
+  for place in @rows.places[..@rows.size] {
+    is_passed.copy_from(is_free)
+    partners = @table.row(place)
+    var loops = @front.loops_ahead, start = 0
+    while is_passed[start..].find(false) is some(gap) {
+      start += gap
+      loops += 1
+      var slot = u32(start)
+      while not is_passed[slot] {
+        partner = partners[slot].slot()
+        (is_passed[slot], is_passed[partner]) = (true, true)
+        slot = @front.ahead[partner]
+      }
+    }
+
+    @histories[place].loops = loops
+  }
+
+  @shared_loops = 0
+}
+
+// Returns how many loops a row gains by a flat wall, and by an upright one. It follows the strand
+// from one end, through the woven part and the part ahead by turns, until it's back at the
+// junction.
+fn Beam.loop_gains<T: Field + Plain>(self, place: Place, junction: Junction) -> [i8; 2] {
+  partners = @table.row(place)
+  is_cap_flat = i8(junction.cap is :flat)
+  var slot = junction.a
+  loop {
+    slot = partners[slot].slot()
+    if slot == junction.b { return [is_cap_flat, 1 - is_cap_flat] }
+    slot = @front.ahead[slot]
+    if slot == junction.b { return [1 - is_cap_flat, is_cap_flat] }
+    if slot == junction.a { return [-1, -1] }
+  }
+}
+
+// Whether a row's pieces of strand connect all the islands. If they don't, the strand on one of
+// them can only close early.
+fn Beam.joins_islands<T: Field + Plain>(edit self, place: Place) -> Bool {
+  islands = @front.islands
+  edit parents = @island_parents
+  parents.clear()
+  for island in 0..islands.count { parents.push(u32(island)) }
+  var count = islands.count
+  for slot in islands.strays {
+    first = root_of(edit parents, islands.of_slot[slot])
+    second = root_of(edit parents, islands.of_slot[@table.row(place)[slot].slot()])
+    if first == second { continue }
+    parents[max(first, second)] = min(first, second)
+    count -= 1
+    if count == 1 { return true }
+  }
+
+  false
+}
+
+inline fn root_of(edit parents: [u32], island: u32) -> u32 {
+  var root = island
+  while parents[root] != root {
+    parents[root] = parents[parents[root]]
+    root = parents[root]
+  }
+
+  root
+}
