@@ -88,6 +88,9 @@ type Beam<T> {
   island_parents: List<u32> = [],
 }
 
+// The beam looks for a shortcut after this many junctions.
+const stride = 32
+
 fn weave_with<T: Field + Plain + Equal>(
   edit search: Search,
   network: Network,
@@ -109,21 +112,9 @@ fn weave_with<T: Field + Plain + Equal>(
 
   beam.histories[0].loops = sweep.loops
   beam.take_stock(search)
-  for step in sweep.steps {
+  while beam.front.reached < sweep.junction_count {
     if beam.is_decided(search) { return [beam.tally(0)] }
-    beam.enter(step)
-    search.pace.advance(network.copies)
-    junction = beam.junction_of(step)
-    if not (junction.is_plain and search.pace.is_calm(beam.calm)) {
-      beam.weave(edit search, junction)
-    }
-
-    var number = 0
-    loop {
-      number += 1 + search.pace.pass_calm(network.copies, beam.calm, step.followers - number)
-      if number > step.followers { break }
-      beam.weave(edit search, beam.plain_junction(step.follower(number)))
-    }
+    beam.weave_to(edit search, min(beam.front.reached + stride, sweep.junction_count))
   }
 
   List.filled_by(beam.rows.size, rank => beam.tally(rank))
@@ -136,16 +127,30 @@ fn Beam.is_decided<T>(self, search: Search) -> Bool {
     and (@least_walls == @most_walls or @most_walls <= search.pace.walls_due)
 }
 
-fn Beam.enter<T: Field + Plain>(edit self, step: Step) {
-  @front.enter(step, (position, name) => if @regime is :fewest {
-    for place in @rows.places[..@rows.size] {
-      @table.loop_names(place)[position] = T.from_slot(name)
+// Goes on until this many junctions are woven.
+fn Beam.weave_to<T: Field + Plain + Equal>(edit self, edit search: Search, limit: Size) {
+  while @front.reached < limit {
+    if @front.followers == 0 {
+      @front.enter((position, name) => if @regime is :fewest {
+        for place in @rows.places[..@rows.size] {
+          @table.loop_names(place)[position] = T.from_slot(name)
+        }
+      })
+
+      search.pace.advance(@network.copies)
+      junction = @junction_of(@front.step())
+      if not (junction.is_plain and search.pace.is_calm(@calm)) { @weave(edit search, junction) }
+    } else {
+      most = min(@front.followers, limit - @front.reached)
+      calm = search.pace.pass_calm(@network.copies, @calm, most)
+      @front.pass_followers(min(calm + 1, most))
+      if calm < most { @weave(edit search, @plain_junction()) }
     }
-  })
+  }
 }
 
 fn Beam.junction_of<T>(self, step: Step) -> Junction {
-  var junction = @plain_junction(step.spot)
+  var junction = @plain_junction()
   junction.cap = @sweep.view.move_choice(step.cap)
   for thread in step.threads {
     junction.ties[junction.tie_count] = (thread.slot, thread.tied else continue)
@@ -156,16 +161,21 @@ fn Beam.junction_of<T>(self, step: Step) -> Junction {
   junction
 }
 
-inline fn Beam.plain_junction<T>(self, in_view: Point) -> Junction {
-  (a, b) = @front.diagonals.slots_at(in_view)
-  spot = @sweep.view.move_point(@network.panel.outline, in_view)
+inline fn Beam.plain_junction<T>(self) -> Junction {
+  (a, b) = @front.diagonals.slots_at(@front.spot)
+  spot = @sweep.view.move_point(@network.panel.outline, @front.spot)
   Junction { spot, a, b, cap: @sweep.view.move_choice(:flat), is_plain: true }
 }
 
-// This stands for the price of a wall that the mark doesn't allow.
+// This stands for the price of a wall that isn't allowed.
 const barred = 1 << 60
 
 fn Beam.weave<T: Field + Plain + Equal>(edit self, edit search: Search, junction: Junction) {
+  if @regime is :fewest and not @can_merge() {
+    if not @coast(search, junction) { @choose(edit search, junction, [barred, barred]) }
+    return
+  }
+
   var prices = search.pace.prices_at(search.fixed, junction.spot)
   mark = @network.panel.mark_at(junction.spot)
   if mark is not :blank {
@@ -174,11 +184,14 @@ fn Beam.weave<T: Field + Plain + Equal>(edit self, edit search: Search, junction
     }
   }
 
-  if @regime is :fewest and @front.loop_of[junction.a] == @front.loop_of[junction.b] {
-    prices = [barred, barred]
-  }
-
   if not @choose_alike(edit search, junction, prices) { @choose(edit search, junction, prices) }
+}
+
+// Whether a wall at the latest junction would merge two loops in some row.
+inline fn Beam.can_merge<T: Plain + Equal>(self) -> Bool {
+  (first, second) = @front.loops_here()
+  first != second
+    and @places().any(place => @table.loop_names(place)[first] != @table.loop_names(place)[second])
 }
 
 // Sums up a new table.

@@ -15,10 +15,7 @@ inline fn Beam.choose_alike<T: Field + Plain>(
   (walls, spread) = (@most_walls, @spread())
   crossing = search.pace.straying(walls) - search.pace.straying(walls + @network.copies)
   (cheaper, dearer) = (min(prices[0], prices[1]), max(prices[0], prices[1]))
-  if spread + crossing < cheaper {
-    (slot, other) = junction.ties[0]
-    return junction.tie_count == 0 or (junction.tie_count == 1 and @cap_all(slot, other))
-  }
+  if spread + crossing < cheaper { return @cross_all(junction) }
 
   if @regime is not :slack or junction.tie_count > 0 or spread + cheaper >= min(dearer, crossing) {
     return false
@@ -39,6 +36,31 @@ inline fn Beam.choose_alike<T: Field + Plain>(
   @most_loops += 1
   @look_forward(search)
   true
+}
+
+// Takes the crossing in every row, where none may place a wall, unless that would change their
+// order. Returns whether it did.
+simd fn Beam.coast<T: Field + Plain>(edit self, search: Search, junction: Junction) -> Bool {
+  due: Size = search.pace.walls_due
+  shared = @shared_walls
+  var prices = [0; max_rows], next = [0; max_rows]
+  for k in 0..max_rows {
+    early = shared + @rows.walls[k] - due
+    prices[k] = @rows.prices[k] + price_of_straying * max(early, -early)
+  }
+
+  for k in 0..max_rows { next[k] = prices[min(k + 1, max_rows - 1)] }
+  overtaken = masks.bitmask_x32(k => next[k] < prices[k]) & ((u32(1) << (@rows.size - 1)) - 1)
+  if overtaken != 0 or not @cross_all(junction) { return false }
+  for k in 0..max_rows { @rows.prices[k] = prices[k] }
+  true
+}
+
+// Takes the crossing in every row, unless a row might be dropped. Returns whether it did.
+inline fn Beam.cross_all<T: Field + Plain>(edit self, junction: Junction) -> Bool {
+  (slot, other) = junction.ties[0]
+  junction.is_plain
+    or (junction.tie_count == 1 and @front.islands.count == 1 and @cap_all(slot, other))
 }
 
 // A swap can't close a loop, or make two rows the same.

@@ -1,4 +1,5 @@
 // Follows a sweep forward, and says what lies ahead of the loose ends at each step.
+import ./grid { Point }
 import ./sweep { Diagonals, Groups, Slot, Step, Sweep }
 
 // The groups into which the junctions that aren't yet woven fall. If there are several, `of_slot`
@@ -6,6 +7,11 @@ import ./sweep { Diagonals, Groups, Slot, Step, Sweep }
 pub data Islands { count: Size = 0, of_slot: List<u32>, strays: List<Slot> = [] }
 
 pub type Front {
+  sweep: read Sweep,
+  steps_entered: Size = 0,
+  pub readonly reached: Size = 0,                   // junctions
+  pub readonly spot: Point = Point { x: 0, y: 0 },  // the latest one's, in the sweep's view
+  pub readonly followers: Size = 0,                 // that are left in its step
   pub readonly diagonals: Diagonals,
   pub readonly ahead: List<Slot>,  // the end that each would meet if no more walls were placed
   pub readonly islands: Islands,
@@ -23,6 +29,7 @@ pub type Front {
 pub fn Front.new(sweep: Sweep) -> Front {
   blank = List.filled(sweep.slot_count, u32(0))
   Front {
+    sweep,
     diagonals: sweep.diagonals,
     ahead: blank,
     islands: Islands { of_slot: blank },
@@ -37,9 +44,29 @@ pub fn Front.new(sweep: Sweep) -> Front {
 // Whether a slot holds a loose end, once the latest step is woven.
 pub inline fn Front.is_loose(self, slot: Int) -> Bool { @group_of[slot] is not none }
 
-// Passes the position of each loop that first reaches the frontier here to `meet`, with a number
-// that no other loop has.
-pub fn Front.enter(edit self, step: Step, meet: fn(u32, u32)) {
+pub inline fn Front.pass_followers(edit self, count: Size) {
+  (@followers, @reached, @spot.x) = (@followers - count, @reached + count, @spot.x + 2 * count)
+}
+
+pub inline fn Front.step(self) -> read Step { @sweep.steps[@steps_entered - 1] }
+
+// Returns the positions of the loops that cross at the latest junction.
+pub inline fn Front.loops_here(self) -> (u32, u32) {
+  (a, b) = @diagonals.slots_at(@spot)
+  (@loop_of[a], @loop_of[b])
+}
+
+// Returns how many loops have loose ends.
+pub fn Front.loop_count(self) -> Int { @loop_ends.size - @free_positions.size }
+
+// Moves on to the next step's own junction. It passes the position of each loop that first reaches
+// the frontier there to `meet`, with a number that no other loop has.
+pub fn Front.enter(edit self, meet: fn(u32, u32)) {
+  require @followers == 0
+
+  step = @sweep.steps[@steps_entered]
+  (@steps_entered, @reached) = (@steps_entered + 1, @reached + 1)
+  (@spot, @followers) = (step.spot, step.followers)
   @diagonals.pass(step)
   for thread in step.threads {
     ends = thread.opened else continue

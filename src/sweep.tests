@@ -28,7 +28,8 @@ test "the arms of an arch become islands" {
   expect sweep.steps.any(step => step.islands == 2)
   var front = Front(sweep)
   for step in sweep.steps {
-    front.enter(step, (_, _) => {})
+    front.enter((_, _) => {})
+    front.pass_followers(step.followers)
     if step.islands == 2 {
       expect not front.islands.strays.is_empty()
       expect front.islands.strays.all(slot => front.islands.of_slot[slot] == 1)
