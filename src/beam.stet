@@ -3,7 +3,7 @@
 // The table soon fills with rows whose prices are nearly the same. Then at most junctions they all
 // take the crossing, which changes nothing, and at most others they all take the same wall. Their
 // children only have to be ranked at the few that are left.
-part beam_alike, beam_children, beam_loops
+part beam_alike, beam_children, beam_loops, beam_naps
 
 import hint
 import masks
@@ -19,8 +19,13 @@ import ./sweep { Slot, Step, Sweep }
 import ./trail { Tip }
 
 // Returns the rows that are left at the end, from best to worst. The axis spots will need
-// `twist_cost` walls.
-pub fn weave(edit search: Search, network: Network, sweep: Sweep, twist_cost: Size) -> List<Tally> {
+// `twist_cost` walls. Returns none if a nap was too long, and then the search has to start again.
+pub fn weave(
+  edit search: Search,
+  network: Network,
+  sweep: Sweep,
+  twist_cost: Size,
+) -> List<Tally>? {
   names = max(sweep.slot_count, if search.seeks_fewest { sweep.loops } else { 0 })
   if names <= 1 << 8 {
     weave_with<u8>(edit search, network, sweep, twist_cost)
@@ -81,6 +86,7 @@ type Beam<T> {
 
   // Whether the table is full, and its rows have the same walls and the same miss.
   is_level: Bool = false,
+  is_asleep: Bool = false,
   calm: Calm = never_calm,
   least_walls: Int = 0,
   most_walls: Int = 0,
@@ -96,7 +102,7 @@ fn weave_with<T: Field + Plain + Equal>(
   network: Network,
   sweep: Sweep,
   twist_cost: Size,
-) -> List<Tally> {
+) -> List<Tally>? {
   regime: Regime = if search.seeks_fewest { :fewest } else { :slack }
   loop_count = if search.seeks_fewest { min(sweep.loops, sweep.slot_count / 2) } else { 0 }
   table = Table.new<T>(sweep.slot_count, 2 * search.goal.max_rows, loop_count)
@@ -114,6 +120,7 @@ fn weave_with<T: Field + Plain + Equal>(
   beam.take_stock(search)
   while beam.front.reached < sweep.junction_count {
     if beam.is_decided(search) { return [beam.tally(0)] }
+    if beam.is_drowsy(search) and not beam.weave_to_deadline(edit search) { return none }
     beam.weave_to(edit search, min(beam.front.reached + stride, sweep.junction_count))
   }
 
@@ -171,7 +178,7 @@ inline fn Beam.plain_junction<T>(self) -> Junction {
 const barred = 1 << 60
 
 fn Beam.weave<T: Field + Plain + Equal>(edit self, edit search: Search, junction: Junction) {
-  if @regime is :fewest and not @can_merge() {
+  if @regime is :fewest and (@is_asleep or not @can_merge()) {
     if not @coast(search, junction) { @choose(edit search, junction, [barred, barred]) }
     return
   }
@@ -194,6 +201,15 @@ inline fn Beam.can_merge<T: Plain + Equal>(self) -> Bool {
     and @places().any(place => @table.loop_names(place)[first] != @table.loop_names(place)[second])
 }
 
+inline fn Beam.adopt<T: Field + Plain>(edit self, search: Search, rows: Rows) {
+  @rows = rows
+  for k in @rows.size..max_rows {
+    (@rows.prices[k], @rows.walls[k]) = (@rows.prices[0], @rows.walls[0])
+  }
+
+  @take_stock(search)
+}
+
 // Sums up a new table.
 inline fn Beam.take_stock<T: Field + Plain>(edit self, search: Search) {
   var least = Int.max_value(), most = 0
@@ -210,10 +226,14 @@ inline fn Beam.look_forward<T: Field + Plain>(edit self, search: Search) {
     @watch_loops(search)
   }
 
-  @calm = Calm {
-    most_due: if @is_level { @most_walls } else { -1 },
-    least_price: @spread() + 1 - price_of_straying * @network.copies,
-    least_room: search.goal.walls - @most_walls,
+  @calm = if @is_asleep {
+    pace.always_calm
+  } else {
+    Calm {
+      most_due: if @is_level { @most_walls } else { -1 },
+      least_price: @spread() + 1 - price_of_straying * @network.copies,
+      least_room: search.goal.walls - @most_walls,
+    }
   }
 }
 

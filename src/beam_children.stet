@@ -80,13 +80,8 @@ simd fn Beam.choose<T: Field + Plain + Equal>(
     (floor, ceiling) = (ceiling, top)
   }
 
-  @rows = brood.rows
-  for k in @rows.size..max_rows {
-    (@rows.prices[k], @rows.walls[k]) = (@rows.prices[0], @rows.walls[0])
-  }
-
+  @adopt(search, brood.rows)
   search.has_several |= @rows.size > 1
-  @take_stock(search)
   if search.trail.is_overgrown() { @prune_trail(edit search) }
 }
 
@@ -139,7 +134,11 @@ inline fn between(prices: [Int; max_rows], floor: Int, ceiling: Int) -> u32 {
 // loops.
 inline fn Beam.may_wall<T: Plain + Equal>(self, junction: Junction, rows: u32) -> u32 {
   if @regime is not :fewest { return rows }
-  (first, second) = (@front.loop_of[junction.a], @front.loop_of[junction.b])
+  @merging_rows(@front.loop_of[junction.a], @front.loop_of[junction.b], rows)
+}
+
+// Returns which of the rows in a mask haven't merged the loops at two positions.
+inline fn Beam.merging_rows<T: Plain + Equal>(self, first: u32, second: u32, rows: u32) -> u32 {
   var left = rows, merging: u32 = 0
   while left != 0 {
     rank = left.trailing_zeros()

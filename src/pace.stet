@@ -50,6 +50,7 @@ pub inline fn Pace.advance(edit self, copies: Size) {
 // The spots at which no row would do better to place a wall, and nor would any miss the goal.
 pub data Calm { most_due: Int, least_price: Int, least_room: Int }
 
+pub const always_calm = Calm { most_due: Int.max_value(), least_price: 0, least_room: 0 }
 pub const never_calm = Calm { most_due: -1, least_price: 0, least_room: 0 }
 
 pub inline fn Pace.is_calm(self, calm: Calm) -> Bool {
@@ -74,8 +75,7 @@ pub fn Pace.pass_calm(edit self, copies: Size, calm: Calm, limit: Int) -> Int {
 
 // Moves on past any of the first `passed` spots that it hasn't reached.
 pub fn Pace.pass_to(edit self, passed: Size, copies: Size) {
-  always = Calm { most_due: Int.max_value(), least_price: 0, least_room: 0 }
-  _ = @pass_calm(copies, always, (passed - @passed) / copies)
+  _ = @pass_calm(copies, always_calm, (passed - @passed) / copies)
 }
 
 // Returns how many walls the later spots could take.

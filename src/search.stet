@@ -26,6 +26,9 @@ pub data Goal {
   seed: Int = 0,
   max_rows: RowLimit = ranking.max_rows,
   counts: Bool = false,
+
+  // How early the beam wakes from a nap, or none if it takes none. This only affects the speed.
+  warm_up: Size? = 20,
 }
 
 // `is_only_one` is none unless the designs were counted.
@@ -75,18 +78,14 @@ fn weave(panel: Panel, goal: Goal) -> Found {
   twist_cost = twist_costs[0][network.twist.index()] else fail Obstacle.wrong_twist
   fewest = network.copies * (plan.loops - 1) + twist_cost
   total = network.copies * plan.junction_count + network.axis_spots.sum(axis => axis.copies)
-  fixed = panel.as_drawn()
-  trail = Trail(fixed, panel.symmetry)
   seeks_fewest = goal.walls <= fewest and not goal.counts
-  var search = Search {
-    goal,
-    seeks_fewest,
-    fixed,
-    pace: Pace(max(goal.walls, fewest), total, goal.seed),
-    trail,
-  }
+  pace = Pace(max(goal.walls, fewest), total, goal.seed)
+  trail = Trail(panel.as_drawn(), panel.symmetry)
+  var search = Search { goal, seeks_fewest, fixed: panel.as_drawn(), pace, trail }
 
   tallies = beam.weave(edit search, network, plan, twist_cost)
+    else return weave(panel, Goal { ..goal, warm_up: none })
+
   var rows = tallies.map(tally => AxisRow { tally, twist: network.twist })
   if twist_cost > 0 or not seeks_fewest {
     search.pace.pass_to(network.copies * plan.junction_count, network.copies)

@@ -129,3 +129,14 @@ test "it makes the plain version's design, on an open panel" (seed: u32) {
   panel = samples.open_panel(edit rng, 22)
   expect_same_as_plain(panel, random_goal(edit rng, panel))
 }
+
+test "naps change nothing, however late the beam wakes" (seed: u32) {
+  set_time_limit(120s)
+  var rng = random.new(seed)
+  panel = samples.open_panel(edit rng, 36)
+  max_rows = [2, rng.between(2, 32), 32][rng.below(3)]
+  awake = find(panel, Goal { seed, max_rows, warm_up: none }) catch _ { return }
+  for warm_up in [rng.below(max_rows), 20] {
+    expect find(panel, Goal { seed, max_rows, warm_up }) == awake
+  }
+}
