@@ -7,6 +7,7 @@ part beam_alike, beam_children, beam_loops, beam_naps
 
 import hint
 import masks
+import ./design { Design }
 import ./fold { Network }
 import ./front { Front }
 import ./frontier { Field, Place, Table }
@@ -14,25 +15,20 @@ import ./grid { Choice, Point }
 import ./pace { Calm, never_calm, price_of_straying }
 import ./panel { allows }
 import ./ranking { Order, max_rows }
-import ./search { Search, Tally }
+import ./search { Loom, Search, Tally }
 import ./sweep { Slot, Step, Sweep }
 import ./trail { Tip }
 
-// Returns the rows that are left at the end, from best to worst. The axis spots will need
-// `twist_cost` walls. Returns none if a nap was too long, and then the search has to start again.
-pub fn weave(
-  edit search: Search,
-  network: Network,
-  sweep: Sweep,
-  twist_cost: Size,
-) -> List<Tally>? {
-  names = max(sweep.slot_count, if search.seeks_fewest { sweep.loops } else { 0 })
+// Returns the rows that are left at the end, from best to worst. Returns none if a nap was too
+// long, and then the search has to start again.
+pub fn weave(edit search: Search, loom: Loom) -> List<Tally>? {
+  names = max(loom.sweep.slot_count, if search.seeks_fewest { loom.sweep.loops } else { 0 })
   if names <= 1 << 8 {
-    weave_with<u8>(edit search, network, sweep, twist_cost)
+    weave_with<u8>(edit search, loom)
   } else if names <= 1 << 16 {
-    weave_with<u16>(edit search, network, sweep, twist_cost)
+    weave_with<u16>(edit search, loom)
   } else {
-    weave_with<u32>(edit search, network, sweep, twist_cost)
+    weave_with<u32>(edit search, loom)
   }
 }
 
@@ -75,6 +71,7 @@ type Beam<T> {
   regime: Regime,
   network: read Network,
   sweep: read Sweep,
+  fixed: read Design,
   twist_cost: Size,
   front: Front,
   table: Table<T>,
@@ -97,31 +94,33 @@ type Beam<T> {
 // The beam looks for a shortcut after this many junctions.
 const stride = 32
 
-fn weave_with<T: Field + Plain + Equal>(
-  edit search: Search,
-  network: Network,
-  sweep: Sweep,
-  twist_cost: Size,
-) -> List<Tally>? {
-  regime: Regime = if search.seeks_fewest { :fewest } else { :slack }
-  loop_count = if search.seeks_fewest { min(sweep.loops, sweep.slot_count / 2) } else { 0 }
-  table = Table.new<T>(sweep.slot_count, 2 * search.goal.max_rows, loop_count)
+fn Beam.new<T: Field + Plain>(search: Search, loom: Loom) -> Beam<T> {
+  from loom
+
+  plan = loom.sweep
+  loop_count = if search.seeks_fewest { min(plan.loops, plan.slot_count / 2) } else { 0 }
   var beam = Beam {
-    regime,
-    network,
-    sweep,
-    twist_cost,
-    front: Front(sweep),
-    table,
-    most_loops: sweep.loops,
+    regime: if search.seeks_fewest { :fewest } else { :slack },
+    network: loom.network,
+    sweep: loom.sweep,
+    fixed: loom.fixed,
+    twist_cost: loom.twist_cost,
+    front: Front(loom.sweep),
+    table: Table.new<T>(plan.slot_count, 2 * search.goal.max_rows, loop_count),
+    most_loops: plan.loops,
   }
 
-  beam.histories[0].loops = sweep.loops
+  beam.histories[0].loops = plan.loops
   beam.take_stock(search)
-  while beam.front.reached < sweep.junction_count {
+  beam
+}
+
+fn weave_with<T: Field + Plain + Equal>(edit search: Search, loom: Loom) -> List<Tally>? {
+  var beam = Beam.new<T>(search, loom)
+  while beam.front.reached < loom.sweep.junction_count {
     if beam.is_decided(search) { return [beam.tally(0)] }
     if beam.is_drowsy(search) and not beam.weave_to_deadline(edit search) { return none }
-    beam.weave_to(edit search, min(beam.front.reached + stride, sweep.junction_count))
+    beam.weave_to(edit search, min(beam.front.reached + stride, loom.sweep.junction_count))
   }
 
   List.filled_by(beam.rows.size, rank => beam.tally(rank))
@@ -183,7 +182,7 @@ fn Beam.weave<T: Field + Plain + Equal>(edit self, edit search: Search, junction
     return
   }
 
-  var prices = search.pace.prices_at(search.fixed, junction.spot)
+  var prices = search.pace.prices_at(@fixed, junction.spot)
   mark = @network.panel.mark_at(junction.spot)
   if mark is not :blank {
     for number in 0..2 {

@@ -9,6 +9,7 @@
 // every spot is one, so they and their links are worked out when they're needed, and never listed.
 import ./grid { Choice, Point, Port }
 import ./panel { Mark, Panel }
+import ./symmetry { Motion }
 import ./twist { Twist }
 
 // A spot with a choice that's on a mirror, or at the center of a turn. Folded, it has at most two
@@ -56,6 +57,14 @@ pub fn fold(panel: Panel) -> Network {
   network
 }
 
+// Returns the same junctions and links, as they are on the panel that a motion has made. The axis
+// spots and the twist are left out.
+pub fn Network.moved(self, motion: Motion, panel: Panel) -> Network {
+  var network = Network { panel, copies: @copies }
+  network.tips = @tips.map(tip => network.folded(motion.move_port(@panel.outline, tip)).0)
+  network
+}
+
 // Returns the least and the greatest x on a line of the folded piece, with any axis that bounds it.
 inline fn Network.span(self, y: Int) -> (Int, Int) {
   (width, height) = (@panel.outline.width, @panel.outline.height)
@@ -86,7 +95,7 @@ inline fn Network.is_before_copies(self, spot: Point) -> Bool {
   left <= spot.x <= right
 }
 
-pub fn Network.is_junction(self, spot: Point) -> Bool {
+pub inline fn Network.is_junction(self, spot: Point) -> Bool {
   @is_before_copies(spot) and @panel.outline.is_inner(spot) and @panel.mark_at(spot).has_choice()
 }
 
@@ -139,19 +148,37 @@ fn Network.first_copy(self, port: Port) -> (Port, Bool) {
   (first, is_odd)
 }
 
-// Returns the folded ports that are at a spot. There are none unless it's the first of its copies.
-fn Network.ports_at(self, spot: Point) -> List<Port> {
-  var ports = List<Port>()
-  for heading in 0..4 {
-    port = Port { spot, heading }
-    if @panel.outline.has_port(port) and @folded(port).0 == port { ports.push(port) }
+// Returns a bit for the heading of each folded port at a spot of the folded piece. On an axis,
+// those are the ports on the piece's side of it.
+fn Network.headings_at(self, spot: Point) -> u8 {
+  outline = @panel.outline
+  (before, after): (u8, u8) = if spot.is_on_flat_side() {
+    (0b0011, 0b1100)
+  } else {
+    (0b0101, 0b1010)
   }
 
-  ports
+  var headings: u8 = 0
+  if outline.has_port(Port { spot, heading: 0 }) { headings |= before }
+  if outline.has_port(Port { spot, heading: 3 }) { headings |= after }
+  if @is_before_copies(spot) { return headings }
+  if spot.x == outline.width and @panel.symmetry is :left_right | :both_mirrors {
+    headings &= 0b0101
+  }
+
+  if spot.y == outline.height and @panel.symmetry is not :left_right { headings &= 0b0011 }
+  headings
 }
 
 fn Network.add_spot(edit self, spot: Point) {
-  ports = @ports_at(spot)
+  var found = [Port { spot, heading: 0 }; 4], count = 0
+  headings = @headings_at(spot)
+  for heading in 0..4 {
+    found[count].heading = heading
+    count += Int((headings >> heading) & 1)
+  }
+
+  ports = found[..count]
   if ports.is_empty() { return }
   for port in ports { @twist = @twist.plus(@link_twist(port, port.far_end())) }
   if @is_before_copies(spot) { return }
@@ -207,7 +234,7 @@ pub fn Network.walk(self, start: Port) -> (Port, Int) {
 // Returns the port by which a strand leaves a spot on an axis. The two places where a path turns
 // back are treated as linked, which makes one path count as one loop.
 fn Network.pass_axis(self, arrival: Port) -> Port {
-  ports = @ports_at(arrival.spot)
-  pair = if ports.size == 2 { ports[..] } else { @tips[..] }
-  if arrival == pair[0] { pair[1] } else { pair[0] }
+  others = @headings_at(arrival.spot) & ~(u8(1) << arrival.heading)
+  if others != 0 { return Port { ..arrival, heading: others.trailing_zeros() } }
+  if arrival == @tips[0] { @tips[1] } else { @tips[0] }
 }

@@ -3,6 +3,7 @@
 // Distances are in half cells, with y growing downward, so a cell's center has two odd coordinates.
 // The middle of a cell's side has one, and is called a spot. Each cell holds four diagonal segments
 // that join its four spots. At each spot, the strand either goes straight on or bounces off a wall.
+import masks
 
 pub data Point { x: Int, y: Int }
 
@@ -83,16 +84,31 @@ pub fn Outline.rectangle(width: Size, height: Size) -> Outline {
 pub fn Outline.cell_row(self, row: Int) -> [Bool] { @cells[row * @width..(row + 1) * @width] }
 
 // Visits each unbroken run of cells in reading order, by its row, its first column and its end.
-pub fn Outline.each_run(self, visit: fn(Int, Int, Int)) {
+pub simd fn Outline.each_run(self, visit: fn(Int, Int, Int)) {
   for row in 0..@height {
     cells = @cell_row(row)
     var end = 0
-    while cells[end..].find(true) is some(gap) {
+    while find_flag(cells[end..], true) is some(gap) {
       start = end + gap
-      end = start + (cells[start..].find(false) else cells.size - start)
+      end = start + (find_flag(cells[start..], false) else cells.size - start)
       visit(row, start, end)
     }
   }
+}
+
+// This is `find`, for short rows.
+pub inline fn find_flag(flags: [Bool], wanted: Bool) -> Int? {
+  var start: Size = 0
+  while start + 32 <= flags.size {
+    found = masks.bitmask_x32(at => flags[start + at] == wanted)
+    if found != 0 { return start + found.trailing_zeros() }
+    start += 32
+  }
+
+  // The last block overlaps the one before, which had nothing.
+  if flags.size < 32 { return flags.find(wanted) }
+  found = masks.bitmask_x32(at => flags[flags.size - 32 + at] == wanted)
+  if found == 0 { none } else { flags.size - 32 + found.trailing_zeros() }
 }
 
 pub fn Outline.has_cell(self, center: Point) -> Bool {

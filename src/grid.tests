@@ -24,3 +24,11 @@ test "the inner spots are those between two cells" (cells: [Bool; 12]) {
   spots = List.filled_by(outline.spot_count(), index => outline.spot_at(index))
   expect outline.inner_spots() == spots.filter(spot => outline.cells_beside(spot) == 2)
 }
+
+test "a flag is found wherever it is" {
+  (size, wanted) = (each(0, 5, 31, 32, 33, 64, 70), each(false, true))
+  for place in 0..=size {
+    expect find_flag(List.filled_by(size, at => (at >= place) == wanted), wanted)
+      == if place < size { place } else { none }
+  }
+}

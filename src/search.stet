@@ -40,7 +40,35 @@ pub fn find(panel: Panel, goal: Goal) -> Found {
     result.design.is_single_strand() and panel.is_kept_by(result.design)
   }
 
-  found = weave(panel.made_symmetric(), goal)
+  // Copying a large panel takes a while, and with no symmetry there's nothing to add.
+  if panel.symmetry is :asymmetric { return Loom(panel).find(panel, goal) }
+  symmetric = panel.made_symmetric()
+  Loom(symmetric).find(panel, goal)
+}
+
+// All that's worked out about a panel before a goal is chosen.
+pub type Loom {
+  pub readonly network: Network,
+  pub readonly sweep: Sweep,
+  pub readonly fixed: Design,  // has the fixed walls
+  twist_costs: List<TwistCosts>,
+  pub readonly twist_cost: Size,  // the walls that the axis spots need
+}
+
+// The panel's marks have to be symmetric. Fails with an Obstacle if it has no design.
+pub fn Loom.new(panel: Panel) -> Loom {
+  network = fold.fold(panel)
+  plan = sweep.plan(network)
+  twist_costs = twist_costs_of(network)
+  twist_cost = twist_costs[0][network.twist.index()] else fail Obstacle.wrong_twist
+  Loom { network, sweep: plan, fixed: panel.as_drawn(), twist_costs, twist_cost }
+}
+
+// `panel` is the one that the decorator gave, whose marks the design is checked against.
+pub fn Loom.find(self, panel: Panel, goal: Goal) -> Found {
+  claim result.design.is_single_strand() and panel.is_kept_by(result.design)
+
+  found = @weave(goal) else @weave(Goal { ..goal, warm_up: none }) else panic("it took no naps")
   if not (found.design.is_single_strand() and panel.is_kept_by(found.design)) {
     panic("the search made a design that breaks a rule")
   }
@@ -59,7 +87,6 @@ pub data Tally {
 pub data Search {
   goal: Goal,
   seeks_fewest: Bool,  // walls, and has no use for a row that needs more
-  fixed: Design,
   pace: Pace,
   trail: Trail,
   ranking: Ranking = Ranking(),
@@ -71,47 +98,62 @@ pub inline fn Search.miss(self, walls: Int, more: Int) -> Int {
   max(0, max(walls + more - @goal.walls, @goal.walls - (walls + @pace.room())))
 }
 
-fn weave(panel: Panel, goal: Goal) -> Found {
-  network = fold.fold(panel)
-  plan = sweep.plan(network)
-  twist_costs = twist_costs_of(network)
-  twist_cost = twist_costs[0][network.twist.index()] else fail Obstacle.wrong_twist
-  fewest = network.copies * (plan.loops - 1) + twist_cost
-  total = network.copies * plan.junction_count + network.axis_spots.sum(axis => axis.copies)
-  seeks_fewest = goal.walls <= fewest and not goal.counts
-  pace = Pace(max(goal.walls, fewest), total, goal.seed)
-  trail = Trail(panel.as_drawn(), panel.symmetry)
-  var search = Search { goal, seeks_fewest, fixed: panel.as_drawn(), pace, trail }
+pub fn Search.new(loom: Loom, goal: Goal) -> Search {
+  network = loom.network
+  fewest = network.copies * (loom.sweep.loops - 1) + loom.twist_cost
+  total = network.copies * loom.sweep.junction_count + network.axis_spots.sum(axis => axis.copies)
+  Search {
+    goal,
+    seeks_fewest: goal.walls <= fewest and not goal.counts,
+    pace: Pace(max(goal.walls, fewest), total, goal.seed),
+    trail: Trail(loom.fixed, network.panel.symmetry),
+  }
+}
 
-  tallies = beam.weave(edit search, network, plan, twist_cost)
-    else return weave(panel, Goal { ..goal, warm_up: none })
-
-  var rows = tallies.map(tally => AxisRow { tally, twist: network.twist })
-  if twist_cost > 0 or not seeks_fewest {
-    search.pace.pass_to(network.copies * plan.junction_count, network.copies)
-    for at, axis in network.axis_spots { rows = search.weave_axis(rows, axis, twist_costs[at + 1]) }
+// Returns none if the beam woke too late from a nap.
+fn Loom.weave(self, goal: Goal) -> Found? {
+  var search = Search(self, goal)
+  tallies = try beam.weave(edit search, self)
+  var rows = tallies.map(tally => AxisRow { tally, twist: @network.twist })
+  if @twist_cost > 0 or not search.seeks_fewest {
+    search.pace.pass_to(@network.copies * @sweep.junction_count, @network.copies)
+    for at, axis in @network.axis_spots {
+      rows = search.weave_axis(@fixed, rows, axis, @twist_costs[at + 1])
+    }
   }
 
   is_only_one: Bool? = if goal.counts { not search.has_several } else { none }
   Found { design: (take search.trail).finish(rows[0].tally.tip), is_only_one }
 }
 
-// The fewest walls that turn each twist into one that unfolds whole, or none if no walls do.
-type TwistCosts = [Size?; twist_count]
+// The fewest walls that turn each twist into one that unfolds whole, or none if no walls do. No
+// more than a few are ever needed, since some of any more would cancel out.
+type TwistCosts = [u8?; twist_count]
 
 // Returns the costs before each axis spot, and after the last.
 fn twist_costs_of(network: Network) -> List<TwistCosts> {
-  var costs: List<TwistCosts> = List.filled(network.axis_spots.size + 1, [none; twist_count])
+  spots = network.axis_spots
+  var costs: List<TwistCosts> = List.filled(spots.size + 1, [none; twist_count])
   for index in 0..twist_count {
-    twist = Twist.from_index(index)
-    if twist.unfolds_whole(network.panel.symmetry) { costs[network.axis_spots.size][index] = 0 }
+    if Twist.from_index(index).unfolds_whole(network.panel.symmetry) {
+      costs[spots.size][index] = 0
+    }
   }
 
-  for at, axis in reverse network.axis_spots {
+  for at, axis in reverse spots {
+    // Along an axis, the spots are mostly alike, and the costs soon stop changing.
+    if spots.get(at + 2) is some(later)
+        and later.copies == axis.copies
+        and later.choices == axis.choices
+        and costs[at + 3] == costs[at + 1] {
+      costs[at] = costs[at + 2]
+      continue
+    }
+
     for index in 0..twist_count {
       for (choice, added) in axis.choices {
-        later = costs[at + 1][Twist.from_index(index).plus(added).index()] else continue
-        cost = later + walls_for(choice, axis.copies)
+        after = costs[at + 1][Twist.from_index(index).plus(added).index()] else continue
+        cost = after + u8(walls_for(choice, axis.copies))
         costs[at][index] = min(cost, costs[at][index] else cost)
       }
     }
@@ -127,48 +169,56 @@ fn walls_for(choice: Choice, copies: Size) -> Size {
 // The frontier is empty by now, so rows differ only in their walls and their twists.
 type AxisRow { tally: Tally, twist: Twist }
 
-fn Search.weave_axis(
+simd fn Search.weave_axis(
   edit self,
+  fixed: Design,
   rows: [AxisRow],
   axis: AxisSpot,
   costs_after: TwistCosts,
 ) -> List<AxisRow> {
   @pace.advance(axis.copies)
-  [flat_price, upright_price] = @pace.prices_at(@fixed, axis.spot)
-  choice_prices = [flat_price, upright_price, 0]
-  var children = [rows[0]; 4 * ranking.max_rows]
+  [flat_price, upright_price] = @pace.prices_at(fixed, axis.spot)
+  prices = [flat_price, upright_price, 0]
   for parent, row in rows {
     for number, (choice, added) in axis.choices {
-      twist = row.twist.plus(added)
-      twist_cost = costs_after[twist.index()] else continue
-      walls = row.tally.walls + walls_for(choice, axis.copies)
-      if @seeks_fewest and walls + twist_cost > @pace.walls { continue }
-      price = row.tally.price + @pace.straying(walls) + choice_prices[Int(choice)]
-      children[4 * parent + number] = AxisRow {
-        tally: Tally { walls, price, tip: row.tally.tip },
-        twist,
-      }
-
-      @ranking.offer(u8(4 * parent + number), @miss(walls, twist_cost), price, true)
+      twist_cost = costs_after[row.twist.plus(added).index()] else continue
+      Tally { walls, price, .. } =
+        @tally_after(row.tally, walls_for(choice, axis.copies), prices[Int(choice)])
+      is_wanted = not @seeks_fewest or walls + Int(twist_cost) <= @pace.walls
+      @ranking.offer(u8(4 * parent + number), @miss(walls, twist_cost), price, is_wanted)
     }
   }
 
   order = @ranking.take_order()
   @has_several |= order.size > 1
-  var kept = List<AxisRow>(), keys = List<Int>()
+  var kept = List<AxisRow>()
+  kept.reserve(@goal.max_rows)
+
+  // By the low bits of their walls, the twists of the rows that are kept.
+  var seen = [u32(0); 128]
   for candidate in order.candidates[..order.size] {
-    if kept.size == @goal.max_rows { break }
-    var child = copy children[candidate]
-    key = child.tally.walls * twist_count + child.twist.index()
-    if keys.has(key) { continue }
-    choice = axis.choices[candidate % 4].0
-    if choice.is_wall() {
-      child.tally.tip = @trail.extend(child.tally.tip, axis.spot, choice)
+    (row, (choice, added)) = (rows[candidate / 4], axis.choices[candidate % 4])
+    var tally = @tally_after(row.tally, walls_for(choice, axis.copies), prices[Int(choice)])
+    twist = row.twist.plus(added)
+    bit = u32(1) << twist.index()
+    if seen[tally.walls & 127] & bit != 0
+        and kept.any(other => other.tally.walls == tally.walls and other.twist == twist) {
+      continue
     }
 
-    kept.push(child)
-    keys.push(key)
+    seen[tally.walls & 127] |= bit
+    if choice.is_wall() { tally.tip = @trail.extend(tally.tip, axis.spot, choice) }
+    kept.push(AxisRow { tally, twist })
+    if kept.size == @goal.max_rows { break }
   }
 
   kept
+}
+
+inline fn Search.tally_after(self, tally: Tally, walls: Int, price: Int) -> Tally {
+  Tally {
+    ..tally,
+    walls: tally.walls + walls,
+    price: tally.price + @pace.straying(tally.walls + walls) + price,
+  }
 }

@@ -86,8 +86,11 @@ pub fn plan(network: Network) -> Sweep {
   // the same as reading each line from the right.
   view: Motion = if network.panel.symmetry is :quarter_turn { :flip_x } else { :transpose }
   moved = network.panel.moved(view)
-  by_columns = lay_out(fold.fold(moved), view)
-  if by_columns.max_ends < sweep.max_ends { sweep = by_columns }
+  if moved != network.panel {
+    by_columns = lay_out(network.moved(view, moved), view)
+    if by_columns.max_ends < sweep.max_ends { sweep = by_columns }
+  }
+
   sweep.look_ahead()
   sweep
 }
@@ -100,7 +103,7 @@ type Layout {
   ports_passed: Size = 0,
 }
 
-fn lay_out(network: Network, view: Motion) -> Sweep {
+simd fn lay_out(network: Network, view: Motion) -> Sweep {
   outline = network.panel.outline
   var layout = Layout { network, sweep: Sweep { view, diagonals: Diagonals(outline) } }
   empty = List.filled(outline.width + 3, false)
@@ -111,10 +114,12 @@ fn lay_out(network: Network, view: Motion) -> Sweep {
     network.find_junctions(y + 1, edit below)
     find_plain(above[1 - y % 2..], line[1..], below[1 - y % 2..], edit is_plain[..=outline.width])
     var at = 0
-    while line[at + 1..].find(true) is some(gap) {
+    while grid.find_flag(line[at + 1..], true) is some(gap) {
       at += gap
-      followers = is_plain[at + 1..].find(false) else panic("a line ends with false")
-      layout.add_step(Point.on_line(y, at), followers)
+      followers = grid.find_flag(is_plain[at + 1..], false) else panic("a line ends with false")
+      left = at + 1 - y % 2
+      is_direct = [above[left], above[left + 1], below[left], below[left + 1]]
+      layout.add_step(Point.on_line(y, at), followers, is_direct)
       at += 1 + followers
     }
   }
@@ -128,7 +133,7 @@ fn lay_out(network: Network, view: Motion) -> Sweep {
   take layout.sweep
 }
 
-simd fn find_plain(above: [Bool], line: [Bool], below: [Bool], edit is_plain: [Bool]) {
+inline fn find_plain(above: [Bool], line: [Bool], below: [Bool], edit is_plain: [Bool]) {
   require above.size > is_plain.size, line.size >= is_plain.size, below.size > is_plain.size
 
   for at in 0..is_plain.size {
@@ -136,12 +141,13 @@ simd fn find_plain(above: [Bool], line: [Bool], below: [Bool], edit is_plain: [B
   }
 }
 
-fn Layout.add_step(edit self, spot: Point, followers: Size) {
+// `is_direct` says for each heading whether the segment that way ends at a junction.
+fn Layout.add_step(edit self, spot: Point, followers: Size, is_direct: [Bool; 4]) {
   (falling, rising) = @sweep.diagonals.slots_at(spot)
   var threads = [Thread { slot: falling }, Thread { slot: rising }], entries: [Heading; 2] = [0, 1]
   for side in 0..2 {
     upper = Port { spot, heading: side }
-    if @is_direct(upper) { continue }
+    if is_direct[side] { continue }
     if @take_waiting(upper) is some(slot) {
       threads[side].slot = slot
     } else if @take_waiting(upper.through(:crossing)) is some(slot) {
@@ -155,7 +161,7 @@ fn Layout.add_step(edit self, spot: Point, followers: Size) {
 
   for side, edit thread in threads {
     exit = Port { spot, heading: entries[side] ^ 3 }
-    if @is_direct(exit) { continue }
+    if is_direct[exit.heading] { continue }
     thread.tied = @take_waiting(exit)
     if thread.tied is some(other) {
       @free.push((thread.slot, other))
@@ -170,14 +176,7 @@ fn Layout.add_step(edit self, spot: Point, followers: Size) {
   @sweep.steps.push(step)
   @sweep.junction_count += 1 + followers
   @sweep.max_ends = max(@sweep.max_ends, @sweep.slot_count - 2 * @free.size)
-  @ports_passed += 4 * followers
-}
-
-// Whether a port's segment ends at a junction. If so, it counts the port as passed.
-fn Layout.is_direct(edit self, port: Port) -> Bool {
-  is_direct = @network.is_junction(port.far_end().spot)
-  @ports_passed += Int(is_direct)
-  is_direct
+  @ports_passed += 4 * followers + is_direct.count(is_so => is_so)
 }
 
 fn Layout.take_waiting(edit self, port: Port) -> Slot? {
