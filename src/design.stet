@@ -40,7 +40,11 @@ pub fn Design.plain(outline: Outline) -> Design {
 }
 
 pub fn Design.choice_at(self, spot: Point) -> Choice {
-  choice_of(packed.get(@choices, two_bits, @outline.spot_index(spot)))
+  choice_of(@code_at(@outline.spot_index(spot)))
+}
+
+pub inline fn Design.code_at(self, spot_index: Size) -> Size {
+  packed.get(@choices, two_bits, spot_index)
 }
 
 inline fn choice_of(code: Int) -> Choice {
@@ -78,9 +82,7 @@ pub fn Design.closed_sides_beside(self, spot: Point) -> Int {
   }
 }
 
-inline fn Design.holds(self, index: Size, code: Int) -> Int {
-  Int(packed.get(@choices, two_bits, index) == code)
-}
+inline fn Design.holds(self, index: Size, code: Int) -> Int { Int(@code_at(index) == code) }
 
 // The border doesn't count.
 pub fn Design.wall_count(self) -> Int {

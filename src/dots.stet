@@ -7,7 +7,7 @@
 // twist.
 import ./design { Design }
 import ./fold { Network }
-import ./grid { Choice, Point }
+import ./grid { Choice, Point, Port }
 import ./twist { Twist }
 
 // `start` and `end` count the junctions along the loop from 1. `cut` is the code of the choice that
@@ -15,7 +15,29 @@ import ./twist { Twist }
 type Chord { start: u32 = 0, end: u32 = 0, cut: u8 = 0 }
 
 fn Chord.crosses(self, other: Chord) -> Bool {
-  (@start < other.start < @end) != (@start < other.end < @end)
+  ((@start < other.start) & (other.start < @end)) != ((@start < other.end) & (other.end < @end))
+}
+
+// A network's links, listed once so that many designs can be traced.
+pub type Links {
+  network: read Network,
+  arrivals: List<Size>,  // by the index of a junction's port, that of the port that it leads to
+  start: Size?,          // any one of those
+}
+
+pub fn Links.new(network: Network) -> Links {
+  outline = network.panel.outline
+  var arrivals = List.filled(outline.port_count(), Size(0)), start: Size? = none
+  outline.each_inner_spot(spot => if network.is_junction(spot) {
+    for heading in 0..4 {
+      port = outline.port_index(Port { spot, heading })
+      if arrivals[port] != 0 { continue }
+      arrival = outline.port_index(network.walk(Port { spot, heading }).0)
+      (arrivals[port], arrivals[arrival], start) = (arrival, port, port)
+    }
+  })
+
+  Links { network, arrivals, start }
 }
 
 pub type Dots {
@@ -26,26 +48,22 @@ pub type Dots {
   axis_others: List<Choice?>,  // the second choice at each axis spot that's dotted
 }
 
-// The design has to be one for the network.
-pub fn Dots.new(network: Network, design: Design) -> Dots {
-  outline = design.outline
-  var chords = List.filled(outline.spot_count(), Chord {})
-  any_port = network.some_port() else panic("a design has a cell")
-  start = network.walk(any_port).0
-  var arrival = start, passed: u32 = 0
-  while network.is_junction(start.spot) and (passed == 0 or arrival != start) {
-    passed += 1
-    exit = arrival.through(design.choice_at(arrival.spot))
+// The design has to be one for the links' network.
+pub fn Dots.new(links: Links, design: Design) -> Dots {
+  network = links.network
+  var chords = List.filled(design.outline.spot_count(), Chord {})
+  if links.start is some(start) {
+    var arrival = start, passed: u32 = 0
+    while passed == 0 or arrival != start {
+      passed += 1
+      exit = arrival ^ design.code_at(arrival >> 2)
 
-    // The loop is cut by joining the way in at one pass to the way out at the other.
-    edit chord = chords[outline.spot_index(arrival.spot)]
-    if chord.start == 0 {
-      chord = Chord { start: passed, cut: u8(arrival.heading) }
-    } else {
-      (chord.end, chord.cut) = (passed, chord.cut ^ u8(exit.heading))
+      // The loop is cut by joining the way in at one pass to the way out at the other.
+      edit chord = chords[arrival >> 2]
+      chord.cut ^= u8((if chord.end == 0 { arrival } else { exit }) & 3)
+      (chord.start, chord.end) = (chord.end, passed)
+      arrival = links.arrivals[exit]
     }
-
-    arrival = network.walk(exit).0
   }
 
   Dots { network, design, chords, axis_others: List.filled(network.axis_spots.size, none) }
@@ -54,9 +72,12 @@ pub fn Dots.new(network: Network, design: Design) -> Dots {
 // Lets a spot and its copies have a second choice, unless that would allow a second answer. Returns
 // whether it did. The spot must be the first of its copies. A junction has just one choice that
 // cuts the loop, and mustn't be offered that twice.
-pub fn Dots.try_adding(edit self, spot: Point, other: Choice) -> Bool {
-  chord = @chords[@design.outline.spot_index(spot)]
-  if chord.start == 0 { return @try_on_axis(spot, other) }
+pub inline fn Dots.try_adding(edit self, spot_index: Size, other: Choice) -> Bool {
+  chord = @chords[spot_index]
+  if chord.start == 0 {
+    return @try_on_axis(@design.outline.spot_at(spot_index), other)
+  }
+
   if Int(chord.cut) != other.code or @dotted.any(earlier => earlier.crosses(chord)) { return false }
   @dotted.push(chord)
   true

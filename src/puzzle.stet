@@ -1,11 +1,10 @@
 // Puzzles, which ask which of a panel's dotted walls make it one strand.
 import random
 import ./design { Design }
-import ./dots { Dots }
-import ./fold { Network }
+import ./dots { Dots, Links }
 import ./grid { Choice, Point }
 import ./panel { Mark, Panel, allows }
-import ./search { Goal }
+import ./search { Goal, Loom }
 
 // `walls` has the spots of the dotted walls that are placed.
 pub data Answer { design: Design, walls: List<Point>, is_only_one: Bool }
@@ -48,13 +47,14 @@ pub fn make(panel: Panel, wish: Wish) -> Panel? {
   }
 
   symmetric = panel.made_symmetric()
-  network = fold.fold(symmetric)
+  loom = Loom(symmetric)
+  links = Links(loom.network)
   (offers, open_count) = offers_for(symmetric)
   var rng = random.new(wish.seed), best: Draft? = none
   var usual_walls = open_count / spots_per_wall
   for _ in 0..attempts {
     goal = Goal { walls: wish.walls else usual_walls, seed: rng.below(1 << 62) }
-    draft = draft_from(network, search.find(symmetric, goal).design, offers, wish, edit rng)
+    draft = draft_from(links, loom.find(symmetric, goal).design, offers, wish, edit rng)
     if draft.score() > (best?.score() else (0, 0)) { best = draft }
     if best?.score() == (wish.missing, wish.decoys) { break }
 
@@ -65,7 +65,10 @@ pub fn make(panel: Panel, wish: Wish) -> Panel? {
   draft = try best
   var puzzle = Panel.of_design(draft.design, panel.symmetry)
   for offer in draft.missing + draft.decoys {
-    puzzle.mark_copies(offer.spot, if offer.wall is :flat { :dotted_flat } else { :dotted_upright })
+    puzzle.mark_copies(
+      panel.outline.spot_at(offer.spot_index()),
+      if offer.wall() is :flat { :dotted_flat } else { :dotted_upright },
+    )
   }
 
   if not is_fair(puzzle) { panic("the puzzle breaks a rule") }
@@ -79,7 +82,17 @@ pub fn is_fair(puzzle: Panel) -> Bool {
 }
 
 // A dotted wall that the panel's marks allow, at the first of its copies.
-type Offer { spot: Point, wall: Choice }
+type Offer { packed: Size }
+
+fn Offer.at(spot_index: Size, wall: Choice) -> Offer {
+  Offer { packed: 4 * spot_index + wall.code }
+}
+
+fn Offer.spot_index(self) -> Size { @packed >> 2 }
+
+fn Offer.wall(self) -> Choice {
+  if @packed & 3 == Choice.flat.code { :flat } else { :upright }
+}
 
 type Draft { design: Design, missing: List<Offer>, decoys: List<Offer> }
 
@@ -88,25 +101,27 @@ fn Draft.score(self) -> (Int, Int) { (@missing.size, @decoys.size) }
 // Turns walls of the design into dotted ones, and then adds dotted walls at its crossings. Each is
 // kept only if the design is still the one answer.
 fn draft_from(
-  network: Network,
+  links: Links,
   take design: Design,
   offers: [Offer],
   wish: Wish,
   edit rng: random.Rng,
 ) -> Draft {
-  var dots = Dots(network, design), missing = List<Offer>(), decoys = List<Offer>()
+  var dots = Dots(links, design), missing = List<Offer>(), decoys = List<Offer>()
   var shuffled = offers.list()
   rng.shuffle(edit shuffled)
   for offer in shuffled {
     if missing.size == wish.missing { break }
-    if design.choice_at(offer.spot) == offer.wall and dots.try_adding(offer.spot, :crossing) {
+    if design.code_at(offer.spot_index()) == offer.wall().code
+        and dots.try_adding(offer.spot_index(), :crossing) {
       missing.push(offer)
     }
   }
 
   for offer in shuffled {
     if missing.is_empty() or decoys.size == wish.decoys { break }
-    if design.choice_at(offer.spot) is :crossing and dots.try_adding(offer.spot, offer.wall) {
+    if design.code_at(offer.spot_index()) == Choice.crossing.code
+        and dots.try_adding(offer.spot_index(), offer.wall()) {
       decoys.push(offer)
     }
   }
@@ -128,7 +143,7 @@ fn offers_for(panel: Panel) -> (List<Offer>, Size) {
     }
 
     for wall in [Choice.flat, Choice.upright] {
-      if allows(mark, wall) { offers.push(Offer { spot, wall }) }
+      if allows(mark, wall) { offers.push(Offer.at(index, wall)) }
     }
   })
 
