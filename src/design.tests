@@ -2,6 +2,7 @@ import random
 import ./model
 import ./plain/design as plain
 import ./samples
+import ./tracer { Run }
 
 // The outline may have holes, and be in several pieces.
 fn random_design(seed: u32) -> Design {
@@ -120,5 +121,18 @@ test "it judges symmetry and marks as the plain version does" (seed: u32) {
     for symmetry in Symmetry.all {
       expect design.has_symmetry(symmetry) == plain.has_symmetry(design, symmetry)
     }
+  }
+}
+
+test "a route has the runs that were traced, however long they are" {
+  var design = Design.plain(Outline.rectangle(each(64, 130), 128))
+  design.choose(Point { x: 127, y: 128 }, :upright)
+  tracer = Tracer(design)
+  expect tracer.routes().map(route => route.start) == tracer.strand_starts()
+  for route in tracer.routes() {
+    var traced = List<Run>(), kept = List<Run>()
+    tracer.trace(route.start, run => traced.push(run))
+    route.each_run(run => kept.push(run))
+    expect kept == traced
   }
 }

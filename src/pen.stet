@@ -91,31 +91,29 @@ fn Pen.far_dots(edit self, spot: Point, dots: [Dot]) {
   }
 }
 
-// Writes the first `size` bytes of two texts that each have zeros where the other has characters.
-// Both must go on to the end of a block.
+// Writes `size` bytes of two texts that each have zeros where the other has characters. They begin
+// at `first` and `second`, and `texts` has to go on to the end of a block after each.
 pub inline fn Pen.overlay<E>(
   edit self,
-  first: [u8],
-  second: [u8],
+  texts: [u8],
+  first: Size,
+  second: Size,
   size: Size,
   add: fn([u8]) fails E,
 ) {
   if @size >= flush_size { @flush(add) }
-  whole = (size + block - 1) & -block
-  edit out = @buffer[@size..@size + whole]
-  (left, right) = (first[..whole], second[..whole])
-  var at = 0
-  while at + block <= whole {
-    var mixed = [u8(0); 32]
-    for part in 0..block / 32 {
-      for k in 0..32 {
-        mixed[k] = left[at + 32 * part + k] | right[at + 32 * part + k]
-      }
-
-      for k in 0..32 { out[at + 32 * part + k] = mixed[k] }
+  var at: Size = 0
+  loop {
+    edit out = @buffer[@size + at..@size + at + block]
+    (left, right) = (texts[first + at..first + at + block], texts[second + at..second + at + block])
+    var mixed = [u8(0); 64]
+    for part in 0..block / 64 {
+      for k in 0..64 { mixed[k] = left[64 * part + k] | right[64 * part + k] }
+      for k in 0..64 { out[64 * part + k] = mixed[k] }
     }
 
     at += block
+    if at >= size { break }
   }
 
   @size += size

@@ -16,25 +16,24 @@ const zones = [
   Zone { first: 418, last: max_spelled, size: 8 },
 ]
 
-// Returns the last zone that starts at or before a coordinate, or else the first.
-inline fn zone_of(half_cells: Int) -> Int {
-  Int(half_cells >= zones[1].first) + Int(half_cells >= zones[2].first)
+type ZoneNumber = u8 where it < 3
+
+// The loops have `dots` at every crossing, and the bridges at each one where the strand is over.
+pub table Layer | dots: Int {
+  loops         | 3
+  bridges       | 7
 }
 
-// The dots for `crossings` coordinates in the order of travel, which begin at `start`.
-type Strip { first: Int = 0, crossings: Int = 0, start: Int = 0 }
+// A dot takes at most 16 bytes.
+const max_crossings = (max_piece - block) / (16 * Layer.bridges.dots)
 
-// The strips for one heading, through one zone of each axis.
-type Track { xs: Strip = Strip {}, ys: Strip = Strip {}, dot_size: Int = 0 }
+// Where the dots for one coordinate and heading begin, by the zone of the other coordinate, and how
+// many crossings can be written from there. That's none outside the zones.
+type Lane { starts: [u32; 3] = [0; 3], room: u8 = 0, zone: ZoneNumber = 0 }
 
-pub type Stencil { bytes: List<u8>, tracks: [[[Track; 4]; 3]; 3] }
-
-// A layer of the picture has `dots` at one crossing in two to the power of `shift`. The bridges are
-// at those where the strand is over.
-pub table Layer | dots: Int | shift: Int {
-  loops         | 3         | 0
-  bridges       | 7         | 1
-}
+// The lanes are by coordinate and then by heading. The last one stands for all that are further
+// out.
+pub type Stencil { bytes: List<u8>, xs: List<[Lane; 4]>, ys: List<[Lane; 4]> }
 
 // `patterns` has a crossing's dots for each heading.
 pub fn Stencil.new<n>(
@@ -45,104 +44,99 @@ pub fn Stencil.new<n>(
 ) -> Stencil {
   require n == layer.dots
 
-  var tracks = [[[Track {}; 4]; 3]; 3], size = 0
-  for across, x_zone in zones {
-    for down, y_zone in zones {
-      for heading in 0..4 {
-        is_x_odd = Port { spot: Point { x: 1, y: 0 }, heading }.is_over()
-        var xs = strip_through(x_zone, outline.width, heading & 1 == 1, layer, is_x_odd)
-        var ys = strip_through(y_zone, outline.height, heading & 2 == 2, layer, not is_x_odd)
-        if xs.crossings == 0 or ys.crossings == 0 { continue }
-        dot_size = x_zone.size + y_zone.size
-        (xs.start, ys.start) = (size, size + xs.crossings * n * dot_size)
-        size = ys.start + ys.crossings * n * dot_size
-        tracks[across][down][heading] = Track { xs, ys, dot_size }
-      }
-    }
-  }
-
-  var stencil = Stencil { bytes: List.filled(size + block, u8(0)), tracks }
-  for across in 0..3 {
-    for down in 0..3 {
-      for heading in 0..4 {
-        stencil.fill(
-          pen,
-          layer,
-          tracks[across][down][heading],
-          zones[across].size,
-          heading,
-          patterns[heading],
-        )
-      }
-    }
-  }
-
-  stencil
+  var bytes = List<u8>()
+  bytes.reserve(
+    2 * zones.size * 16 * n * min(2 * (outline.width + outline.height), 2 * max_spelled) + 2 * block
+  )
+  xs = lay_strips(pen, outline, patterns, layer, :x, edit bytes)
+  ys = lay_strips(pen, outline, patterns, layer, :y, edit bytes)
+  bytes.grow_by(block, 0)
+  Stencil { bytes, xs, ys }
 }
 
-// The crossings where a strand is over have odd coordinates along one axis, and even ones along the
-// other.
-fn strip_through(zone: Zone, cells: Int, is_forward: Bool, layer: Layer, is_odd: Bool) -> Strip {
-  var low = zone.first, high = min(zone.last, 2 * cells - 1)
-  if layer is :bridges {
-    low += (low & 1) ^ Int(is_odd)
-    high -= (high & 1) ^ Int(is_odd)
-  }
-
-  crossings = max(0, ((high - low) >> layer.shift) + 1)
-  Strip { first: if is_forward { low } else { high }, crossings }
+table Axis | bit: Heading {
+  x        | 1
+  y        | 2
 }
 
-// The words end in zeros, and are written in order, so none spoils another.
-fn Stencil.fill<n>(
-  edit self,
+// Adds an axis's strips to `bytes`, and returns its lanes.
+fn lay_strips<n>(
   pen: Pen,
+  outline: Outline,
+  patterns: [[Dot; n]; 4],
   layer: Layer,
-  track: Track,
-  x_size: Int,
-  heading: Heading,
-  dots: [Dot; n],
-) {
-  if track.dot_size == 0 { return }
-  step = Port { spot: Point { x: 0, y: 0 }, heading }.ahead(1 << layer.shift)
-  var at = track.xs.start
-  for crossing in 0..track.xs.crossings {
-    for dot in dots {
-      @bytes[at] = dot.prefix
-      @bytes.store_le64(at + 1, pen.spelling(track.xs.first + crossing * step.x, dot.x))
-      at += track.dot_size
+  axis: Axis,
+  edit bytes: List<u8>,
+) -> List<[Lane; 4]> {
+  (cells, other_cells) = if axis is :x {
+    (outline.width, outline.height)
+  } else {
+    (outline.height, outline.width)
+  }
+
+  var lanes = List.filled(min(2 * cells, max_spelled + 1) + 1, [Lane {}; 4])
+  for heading in 0..4 {
+    // The other axis's direction only decides which crossings have bridges.
+    if layer is :loops and heading & ~axis.bit != 0 {
+      for edit lane in lanes { lane[heading] = lane[heading & axis.bit] }
+      continue
+    }
+
+    for number, zone in zones {
+      coordinates = crossings_in(zone, cells, layer, axis, heading)
+      for other_number, other in zones {
+        if other.first >= 2 * other_cells { break }
+        (dot_size, start) = (zone.size + other.size, bytes.size)
+        bytes.grow_by(coordinates.size * n * dot_size + 8, 0)
+        for passed, coordinate in coordinates {
+          at = start + passed * n * dot_size
+          edit lane = lanes[coordinate][heading]
+          lane.starts[other_number] = u32(at)
+          (lane.room, lane.zone) = (u8(min(coordinates.size - passed, max_crossings)), u8(number))
+
+          // The words end in zeros, and are written in order, so none spoils another.
+          for k, dot in patterns[heading] {
+            if axis is :x {
+              bytes[at + k * dot_size] = dot.prefix
+              bytes.store_le64(at + k * dot_size + 1, pen.spelling(coordinate, dot.x))
+            } else {
+              digits = pen.spelling(coordinate, dot.y) & (u64.max_value() >> (8 * (9 - zone.size)))
+              bytes.store_le64(at + k * dot_size + 1 + other.size, digits)
+            }
+          }
+        }
+      }
     }
   }
 
-  digits = u64.max_value() >> (8 * (9 - (track.dot_size - x_size)))
-  for crossing in 0..track.ys.crossings {
-    for dot in dots {
-      @bytes.store_le64(
-        at + 1 + x_size,
-        pen.spelling(track.ys.first + crossing * step.y, dot.y) & digits,
-      )
-      at += track.dot_size
-    }
-  }
+  lanes
 }
 
-// A dot takes at most 16 bytes.
-const max_crossings = (max_piece - block) / (16 * Layer.bridges.dots)
+// Returns the coordinates in a zone at which a layer has dots, in the order of travel.
+fn crossings_in(zone: Zone, cells: Int, layer: Layer, axis: Axis, heading: Heading) -> List<Int> {
+  odd = if axis is :x { Point { x: 1, y: 0 } } else { Point { x: 0, y: 1 } }
+  parity = Int(Port { spot: odd, heading }.is_over())
+  var coordinates = List<Int>()
+  for coordinate in zone.first..=min(zone.last, 2 * cells - 1) {
+    if layer is :loops or coordinate % 2 == parity { coordinates.push(coordinate) }
+  }
+
+  if heading & axis.bit == 0 { coordinates.reverse() }
+  coordinates
+}
 
 // Some crossings in a line that the strips have, and where in the strips the first one's dots are.
-pub data Stretch { crossings: Int, x_start: Int, y_start: Int, dot_size: Int }
+pub data Stretch { crossings: u8, x_start: u32, y_start: u32, dot_size: u8 }
 
 // Returns as many of the crossings from `port` onward as can be written at once, which may be none.
-pub inline fn Stencil.stretch(self, layer: Layer, port: Port, wanted: Int) -> Stretch {
-  track = @tracks[zone_of(port.spot.x)][zone_of(port.spot.y)][port.heading]
-  x_passed = ((port.spot.x - track.xs.first) * port.step_x()) >> layer.shift
-  y_passed = ((port.spot.y - track.ys.first) * port.step_y()) >> layer.shift
-  room = min(min(track.xs.crossings - x_passed, track.ys.crossings - y_passed), max_crossings)
+pub inline fn Stencil.stretch(self, port: Port, wanted: Size) -> Stretch {
+  x = @xs[min(port.spot.x, @xs.size - 1)][port.heading]
+  y = @ys[min(port.spot.y, @ys.size - 1)][port.heading]
   Stretch {
-    crossings: if x_passed | y_passed < 0 { 0 } else { max(0, min(room, wanted)) },
-    x_start: track.xs.start + x_passed * layer.dots * track.dot_size,
-    y_start: track.ys.start + y_passed * layer.dots * track.dot_size,
-    dot_size: track.dot_size,
+    crossings: u8(min(Int(min(x.room, y.room)), wanted)),
+    x_start: x.starts[y.zone],
+    y_start: y.starts[x.zone],
+    dot_size: u8(2 * zones[0].size) + x.zone + y.zone,
   }
 }
 
@@ -155,7 +149,7 @@ pub inline fn Stencil.write<E>(
   trim: Int,
   add: fn([u8]) fails E,
 ) {
-  skipped = trim * stretch.dot_size
-  size = (stretch.crossings * layer.dots - 2 * trim) * stretch.dot_size
-  pen.overlay(@bytes[stretch.x_start + skipped..], @bytes[stretch.y_start + skipped..], size, add)
+  skipped = trim * Int(stretch.dot_size)
+  size = (Int(stretch.crossings) * layer.dots - 2 * trim) * Int(stretch.dot_size)
+  pen.overlay(@bytes, Int(stretch.x_start) + skipped, Int(stretch.y_start) + skipped, size, add)
 }

@@ -9,7 +9,7 @@ import ./design { Design }
 import ./grid { Choice, Heading, Point, Port }
 import ./panel { Panel }
 import ./stencil { Layer, Stencil }
-import ./tracer { Tracer }
+import ./tracer { Route, Tracer }
 import ./pen { Dot, Pen, Place, Tenths, half_cell }
 
 const pixels_per_half_cell = half_cell / 10
@@ -159,17 +159,12 @@ const plain_bridges = arrays.map(headings, heading => bridge_dots(heading, :cros
 
 inline fn shape_of(heading: Heading, choice: Choice) -> read Shape { shapes[heading][Int(choice)] }
 
-simd fn draw_loop<E>(
-  edit pen: Pen,
-  tracer: Tracer,
-  stencil: Stencil,
-  start: Port,
-  add: fn([u8]) fails E,
-) {
+simd fn draw_loop<E>(edit pen: Pen, route: Route, stencil: Stencil, add: fn([u8]) fails E) {
+  start = route.start
   [before, at, after] = shape_of(start.heading, :flat).pass
   pen.dots(start.spot, [Dot { ..at, prefix: 'M' }, after], add)
   var is_first = true
-  tracer.trace(start, run => {
+  route.each_run(run => {
     heading = run.port.heading
     if not is_first {
       pen.dots(run.port.spot, shape_of(heading, run.from).pass, add)
@@ -179,10 +174,10 @@ simd fn draw_loop<E>(
     var next = 1
     while next < run.segments {
       spot = run.port.ahead(next)
-      stretch = stencil.stretch(:loops, Port { spot, heading }, run.segments - next)
+      stretch = stencil.stretch(Port { spot, heading }, run.segments - next)
       if stretch.crossings > 0 {
         stencil.write(:loops, edit pen, stretch, 0, add)
-        next += stretch.crossings
+        next += Int(stretch.crossings)
       } else {
         pen.dots(spot, shape_of(heading, :crossing).pass, add)
         next += 1
@@ -195,14 +190,8 @@ simd fn draw_loop<E>(
 }
 
 // Draws the pieces of a strand that are on top.
-simd fn draw_bridges<E>(
-  edit pen: Pen,
-  tracer: Tracer,
-  stencil: Stencil,
-  start: Port,
-  add: fn([u8]) fails E,
-) {
-  tracer.trace(start, run => {
+simd fn draw_bridges<E>(edit pen: Pen, route: Route, stencil: Stencil, add: fn([u8]) fails E) {
+  route.each_run(run => {
     heading = run.port.heading
 
     // A segment that's over at one end is under at the other.
@@ -214,10 +203,10 @@ simd fn draw_bridges<E>(
         shape_of(heading, if next == 1 { run.from } else { :crossing }).bridge_start,
         add,
       )
-      stretch = stencil.stretch(:bridges, Port { spot, heading }, (run.segments - next + 1) >> 1)
+      stretch = stencil.stretch(Port { spot, heading }, (run.segments - next + 1) >> 1)
       if stretch.crossings > 0 {
         stencil.write(:bridges, edit pen, stretch, 2, add)
-        next += 2 * (stretch.crossings - 1)
+        next += 2 * (Int(stretch.crossings) - 1)
       } else {
         pen.dots(spot, shape_of(heading, :crossing).bridge_top, add)
       }
@@ -244,10 +233,12 @@ fn draw_walls<E>(edit pen: Pen, panel: Panel, dotted: Bool, add: fn([u8]) fails 
   })
 }
 
+fn routes_of(panel: Panel) -> List<Route> { Tracer(panel.as_drawn()).routes() }
+
 // Each strand has its own color, except in a puzzle, where that would give the answer away. The
 // picture is passed to `add` in pieces. All of its text is the program's own, and needs no escapes.
 pub fn draw<E>(panel: Panel, add: fn([u8]) fails E) {
-  (design, is_puzzle) = (panel.as_drawn(), panel.has_dotted_walls())
+  (routes, is_puzzle) = (routes_of(panel), panel.has_dotted_walls())
   var width = 2 * (panel.outline.width * pixels_per_half_cell + margin)
   var height = 2 * (panel.outline.height * pixels_per_half_cell + margin)
   var caption = ""
@@ -269,9 +260,7 @@ pub fn draw<E>(panel: Panel, add: fn([u8]) fails E) {
   var pen = Pen(2 * max(panel.outline.width, panel.outline.height), places)
   pen.text(header, add)
 
-  // Tracing a strand again is quicker than keeping its path, which can take many megabytes.
-  tracer = Tracer(design)
-  starts = tracer.strand_starts()
+  // Writing a strand again is quicker than keeping its path, which can take many megabytes.
   colors = if is_puzzle { 1 } else { ribbon_colors.size }
   for layer in Layer.all {
     stencil = match layer {
@@ -279,12 +268,12 @@ pub fn draw<E>(panel: Panel, add: fn([u8]) fails E) {
       :bridges => Stencil(pen, panel.outline, plain_bridges, layer)
     }
 
-    for number, start in starts {
+    for number, route in routes {
       for style in [ink_style[..], color_styles[number % colors][..]] {
         pen.text(`<path d="`, add)
         match layer {
-          :loops => draw_loop(edit pen, tracer, stencil, start, add)
-          :bridges => draw_bridges(edit pen, tracer, stencil, start, add)
+          :loops => draw_loop(edit pen, route, stencil, add)
+          :bridges => draw_bridges(edit pen, route, stencil, add)
         }
 
         pen.text("\" {style}/>\n", add)
