@@ -49,7 +49,7 @@ pub inline fn Design.code_at(self, spot_index: Size) -> Size {
 
 inline fn choice_of(code: Int) -> Choice {
   if code == 0 { panic("the spot is outside the panel") }
-  if code == 1 { :flat } else if code == 2 { :upright } else { :crossing }
+  Choice.all[code - 1]
 }
 
 pub fn Design.choose(edit self, spot: Point, choice: Choice) {
@@ -97,7 +97,7 @@ pub fn Design.wall_count(self) -> Int {
 inline fn walls_in(word: u64) -> u64 { (word ^ (word >> 1)) & low_bits }
 
 // Visits each wall in reading order, and those of the border too.
-pub fn Design.each_wall(self, visit: fn(Point, Choice)) {
+pub inline fn Design.each_wall(self, visit: fn(Point, Choice)) {
   var y = 0, line_start = 0, line_end = @outline.line_start(1)
   for number, word in @choices {
     var walls = walls_in(word)
@@ -109,7 +109,7 @@ pub fn Design.each_wall(self, visit: fn(Point, Choice)) {
         (y, line_start, line_end) = (y + 1, line_end, @outline.line_start(y + 2))
       }
 
-      visit(Point.on_line(y, index - line_start), choice_of(Int((word >> bit) & 3)))
+      visit(Point.on_line(y, index - line_start), Choice.all[Int((~word >> bit) & 1)])
     }
   }
 }
@@ -167,9 +167,8 @@ pub fn Design.has_symmetry(self, symmetry: Symmetry) -> Bool {
   var is_kept = true
   for motion in symmetry.generators() {
     @each_wall((spot, wall) => {
-      if @choice_at(motion.move_point(@outline, spot)) != motion.move_choice(wall) {
-        is_kept = false
-      }
+      image = @outline.spot_index(motion.move_point(@outline, spot))
+      is_kept &= @code_at(image) == motion.move_choice(wall).code
     })
   }
 

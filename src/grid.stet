@@ -131,20 +131,25 @@ pub fn Outline.cells_beside(self, spot: Point) -> Int {
 }
 
 // Whether a spot is between two cells, so that it may hold any choice.
-pub fn Outline.is_inner(self, spot: Point) -> Bool { @cells_beside(spot) == 2 }
+pub inline fn Outline.is_inner(self, spot: Point) -> Bool {
+  0 < spot.x < 2 * @width
+    and 0 < spot.y < 2 * @height
+    and @cells[@cell_index(Point { x: spot.x - 1, y: spot.y - 1 })]
+    and @cells[@cell_index(spot)]
+}
 
 // Spots are numbered in reading order over the whole box, including those outside the panel. The
 // points of the box have an odd number in each row, so every second one is a spot.
 pub fn Outline.spot_count(self) -> Size { @points_per_row() * (2 * @height + 1) / 2 }
 
-pub fn Outline.spot_index(self, spot: Point) -> Int { (spot.y * @points_per_row() + spot.x) / 2 }
+pub fn Outline.spot_index(self, spot: Point) -> Int { (spot.y * @points_per_row() + spot.x) >> 1 }
 
 pub fn Outline.spot_at(self, index: Int) -> Point {
   Point { x: (2 * index + 1) % @points_per_row(), y: (2 * index + 1) / @points_per_row() }
 }
 
 // Returns the number of the first spot that's `y` half cells from the top.
-pub fn Outline.line_start(self, y: Int) -> Int { y * @points_per_row() / 2 }
+pub fn Outline.line_start(self, y: Int) -> Int { (y * @points_per_row()) >> 1 }
 
 fn Outline.points_per_row(self) -> Int { 2 * @width + 1 }
 

@@ -23,6 +23,7 @@ test "the inner spots are those between two cells" (cells: [Bool; 12]) {
   outline = Outline { width: 4, height: 3, cells: cells.list() }
   spots = List.filled_by(outline.spot_count(), index => outline.spot_at(index))
   expect outline.inner_spots() == spots.filter(spot => outline.cells_beside(spot) == 2)
+  expect outline.inner_spots() == spots.filter(spot => outline.is_inner(spot))
 }
 
 test "a flag is found wherever it is" {

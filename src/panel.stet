@@ -77,9 +77,7 @@ pub fn Panel.blank(take outline: Outline, symmetry: Symmetry) -> Panel {
 pub fn Panel.of_design(design: Design, symmetry: Symmetry) -> Panel {
   var panel = Panel.blank(design.outline, symmetry)
   design.each_wall((spot, wall) => {
-    if panel.outline.is_inner(spot) {
-      panel.mark(spot, if wall is :flat { :flat } else { :upright })
-    }
+    if panel.outline.is_inner(spot) { panel.mark(spot, [Mark.flat, :upright][Int(wall)]) }
   })
 
   panel
@@ -115,7 +113,7 @@ inline fn marked_among(marks: [Mark]) -> u32 {
   marked
 }
 
-pub fn Panel.mark(edit self, spot: Point, mark: Mark) {
+pub inline fn Panel.mark(edit self, spot: Point, mark: Mark) {
   require @outline.is_inner(spot)
 
   @marks[@outline.spot_index(spot)] = mark
@@ -161,14 +159,12 @@ pub fn Panel.moved(self, motion: Motion) -> Panel {
 pub fn Panel.is_kept_by(self, design: Design) -> Bool {
   if design.outline != @outline { return false }
   var is_kept = true
-  @each_mark((spot, mark) => {
-    if not allows(mark, design.choice_at(spot)) { is_kept = false }
-  })
+  @each_mark((spot, mark) => { is_kept &= allows(mark, design.choice_at(spot)) })
 
   is_kept and design.has_symmetry(@symmetry)
 }
 
-pub fn Panel.has_dotted_walls(self) -> Bool { @marks.any(mark => mark.is_dotted()) }
+pub simd fn Panel.has_dotted_walls(self) -> Bool { @marks.count(mark => mark.is_dotted()) > 0 }
 
 // Returns what a puzzle asks.
 pub fn Panel.question(self) -> Text {

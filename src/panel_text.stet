@@ -1,4 +1,5 @@
 // Reads and writes panels as text, in which each character is a point of the grid.
+import masks
 import ./grid { Outline, Point }
 import ./panel { Mark, Panel }
 import ./symmetry { Symmetry }
@@ -26,7 +27,6 @@ pub ParseError is Shown {
 }
 
 const any_symbol = ascii_set("o x-|~:")
-const mark_symbol = ascii_set("x-|~:")
 
 // A line of the drawing. Comments and the symmetry take up a line, but not a row.
 type Row { line: Int, symbols: [u8] }
@@ -39,20 +39,38 @@ pub fn parse(text: [u8]) -> Panel {
   (outline, left) = outline_of(rows[top..])
   var panel = Panel.blank(outline, symmetry)
   for number, row in rows {
-    var at = row.symbols.find_in_or_end(mark_symbol)
-    while at < row.symbols.size {
-      spot = Point { x: at - left + 1, y: number - top + 1 }
-      if (spot.x + spot.y) % 2 == 0 or not panel.outline.is_inner(spot) {
-        fail row.error(at, :misplaced_mark)
-      }
-
-      panel.mark(spot, marks_by_symbol[row.symbols[at]])
-      at += 1 + row.symbols[at + 1..].find_in_or_end(mark_symbol)
-    }
+    read_marks(row, Point { x: 1 - left, y: number - top + 1 }, edit panel)
   }
 
   panel
 }
+
+// `start` is the point of the grid that the row begins at.
+simd fn read_marks(row: Row, start: Point, edit panel: Panel) {
+  for block in 0..row.symbols.size by 32 {
+    var marked = marks_among(row.symbols[block..])
+    while marked != 0 {
+      at = block + marked.trailing_zeros()
+      marked &= marked - 1
+      spot = Point { x: start.x + at, y: start.y }
+      if (spot.x + spot.y) & 1 == 0 or not panel.outline.is_inner(spot) {
+        fail row.error(at, :misplaced_mark)
+      }
+
+      panel.mark(spot, marks_by_symbol[row.symbols[at]])
+    }
+  }
+}
+
+// Returns a bit for each of the first 32 symbols that's a mark.
+inline fn marks_among(symbols: [u8]) -> u32 {
+  if symbols.size >= 32 { return masks.bitmask_x32(at => is_mark(symbols[at])) }
+  var marked: u32 = 0
+  for at, symbol in symbols { marked |= u32(is_mark(symbol)) << at }
+  marked
+}
+
+inline fn is_mark(symbol: u8) -> Bool { (symbol != ' ') & (symbol != cell_symbol) }
 
 const marks_by_symbol: List<Mark> =
   List.filled_by(256, byte => Mark.all.first_where(mark => Int(mark.symbol) == byte) else :blank)
@@ -84,7 +102,7 @@ fn scan(text: [u8]) -> (List<Row>, Symmetry) {
 }
 
 // Also returns where in a row the leftmost cells are. The first row has to have a cell.
-fn outline_of(rows: [Row]) -> (Outline, Int) {
+simd fn outline_of(rows: [Row]) -> (Outline, Int) {
   first_cell = rows[0].symbols.find_or_end(cell_symbol)
   var left = first_cell, right = first_cell, height = 0
   for number, row in rows {
@@ -114,35 +132,54 @@ fn outline_of(rows: [Row]) -> (Outline, Int) {
 }
 
 // Looks at every second symbol.
-fn find_cell_from(symbols: [u8], start: Size) -> Int? {
-  for at in start..symbols.size by 2 {
-    if symbols[at] == cell_symbol { return at }
+inline fn find_cell_from(symbols: [u8], start: Int) -> Int? {
+  var at: Size = 0
+  while at + 32 <= symbols.size {
+    cells =
+      masks.bitmask_x32(k => symbols[at + k] == cell_symbol) & (u32(0x5555_5555) << (start & 1))
+    if cells != 0 { return at + cells.trailing_zeros() }
+    at += 32
+  }
+
+  for rest in at + start..symbols.size by 2 {
+    if symbols[rest] == cell_symbol { return rest }
   }
 
   none
 }
 
-fn read_cells(symbols: [u8], edit cells: [Bool]) {
+inline fn read_cells(symbols: [u8], edit cells: [Bool]) {
   for x in 0..min(cells.size, (symbols.size + 1) / 2) { cells[x] = symbols[2 * x] == cell_symbol }
 }
 
 // Passes the text to `add` a line at a time.
-pub fn print<E>(panel: Panel, add: fn([u8]) fails E) {
+pub simd fn print<E>(panel: Panel, add: fn([u8]) fails E) {
   add("{symmetry_label} {panel.symmetry}\n")
   var line = List.filled(2 * panel.outline.width + 1, u8(' '))
   for y in 1..2 * panel.outline.height {
     marks = panel.marks_on_line(y)
     if y % 2 == 1 {
-      for x, is_cell in panel.outline.cell_row(y / 2) {
-        line[2 * x] = if is_cell { cell_symbol } else { ' ' }
-        line[2 * x + 1] = marks[x + 1].symbol
-      }
+      print_cells(panel.outline.cell_row(y / 2), marks[1..], edit line)
     } else {
-      for x, mark in marks { (line[2 * x], line[2 * x + 1]) = (mark.symbol, ' ') }
+      print_gaps(marks, edit line)
     }
 
     size = line[..line.size - 1].trim_end().size
     line[size] = '\n'
     add(line[..=size])
   }
+}
+
+inline fn print_cells(cells: [Bool], marks: [Mark], edit line: [u8]) {
+  require marks.size == cells.size, line.size > 2 * cells.size
+
+  for x in 0..cells.size {
+    (line[2 * x], line[2 * x + 1]) = (if cells[x] { cell_symbol } else { ' ' }, marks[x].symbol)
+  }
+}
+
+inline fn print_gaps(marks: [Mark], edit line: [u8]) {
+  require line.size > 2 * marks.size
+
+  for x in 0..marks.size { (line[2 * x], line[2 * x + 1]) = (marks[x].symbol, ' ') }
 }

@@ -68,7 +68,7 @@ fn expect_same_as_plain(bytes: [u8]) {
 
 test "it reads and prints what the plain version does, with or without damage" (seed: u32) {
   var rng = random.new(seed)
-  var bytes = copy plain.print(samples.random_panel(edit rng, 12, 30)).bytes
+  var bytes = copy plain.print(samples.random_panel(edit rng, [5, 12, 40][rng.below(3)], 30)).bytes
   symbols = ["o", "x", "|", "-", "~", ":", " ", "\n", "\r", "#", "\t", "\u{feff}", "symmetry:"]
   for _ in 0..4 {
     expect_same_as_plain(bytes)

@@ -23,7 +23,7 @@ type Spellings { words: [u64; max_places], sizes: [WordSize; max_places] }
 // Past this many half cells, a number and its comma don't fit in a word.
 pub const max_spelled = 1_000_000 / half_cell
 
-const flush_size = 1 << 17
+const flush_size = 1 << 18
 
 // The most that's written between two looks at whether the buffer is full.
 pub const max_piece = 1 << 13

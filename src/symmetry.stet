@@ -62,7 +62,7 @@ pub fn Motion.move_symmetry(self, symmetry: Symmetry) -> Symmetry {
   }
 }
 
-pub fn Motion.move_point(self, outline: Outline, point: Point) -> Point {
+pub inline fn Motion.move_point(self, outline: Outline, point: Point) -> Point {
   (x, y) = if @swaps { (point.y, point.x) } else { (point.x, point.y) }
   Point {
     x: if @flips & 1 == 1 { 2 * outline.width - x } else { x },
@@ -76,11 +76,7 @@ pub fn Motion.move_port(self, outline: Outline, port: Port) -> Port {
 }
 
 pub fn Motion.move_choice(self, choice: Choice) -> Choice {
-  match choice {
-    :flat if @swaps => :upright
-    :upright if @swaps => :flat
-    else => choice
-  }
+  if @swaps { [Choice.upright, :flat, :crossing][Int(choice)] } else { choice }
 }
 
 // The motion mustn't be a quarter turn, unless the box is square.
