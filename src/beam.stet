@@ -94,7 +94,7 @@ type Beam<T> {
 // The beam looks for a shortcut after this many junctions.
 const stride = 32
 
-fn Beam.new<T: Field + Plain>(search: Search, loom: Loom) -> Beam<T> {
+fn Beam.new<T: Field>(search: Search, loom: Loom) -> Beam<T> {
   from loom
 
   plan = loom.sweep
@@ -115,7 +115,7 @@ fn Beam.new<T: Field + Plain>(search: Search, loom: Loom) -> Beam<T> {
   beam
 }
 
-fn weave_with<T: Field + Plain + Equal>(edit search: Search, loom: Loom) -> List<Tally>? {
+fn weave_with<T: Field>(edit search: Search, loom: Loom) -> List<Tally>? {
   var beam = Beam.new<T>(search, loom)
   while beam.front.reached < loom.sweep.junction_count {
     if beam.is_decided(search) { return [beam.tally(0)] }
@@ -134,7 +134,7 @@ fn Beam.is_decided<T>(self, search: Search) -> Bool {
 }
 
 // Goes on until this many junctions are woven.
-fn Beam.weave_to<T: Field + Plain + Equal>(edit self, edit search: Search, limit: Size) {
+fn Beam.weave_to<T: Field>(edit self, edit search: Search, limit: Size) {
   while @front.reached < limit {
     if @front.followers == 0 {
       @front.enter((position, name) => if @regime is :fewest {
@@ -176,7 +176,7 @@ inline fn Beam.plain_junction<T>(self) -> Junction {
 // This stands for the price of a wall that isn't allowed.
 const barred = 1 << 60
 
-fn Beam.weave<T: Field + Plain + Equal>(edit self, edit search: Search, junction: Junction) {
+fn Beam.weave<T: Field>(edit self, edit search: Search, junction: Junction) {
   if @regime is :fewest and (@is_asleep or not @can_merge()) {
     if not @coast(search, junction) { @choose(edit search, junction, [barred, barred]) }
     return
@@ -194,13 +194,13 @@ fn Beam.weave<T: Field + Plain + Equal>(edit self, edit search: Search, junction
 }
 
 // Whether a wall at the latest junction would merge two loops in some row.
-inline fn Beam.can_merge<T: Plain + Equal>(self) -> Bool {
+inline fn Beam.can_merge<T: Field>(self) -> Bool {
   (first, second) = @front.loops_here()
   first != second
     and @places().any(place => @table.loop_names(place)[first] != @table.loop_names(place)[second])
 }
 
-inline fn Beam.adopt<T: Field + Plain>(edit self, search: Search, rows: Rows) {
+inline fn Beam.adopt<T: Field>(edit self, search: Search, rows: Rows) {
   @rows = rows
   for k in @rows.size..max_rows {
     (@rows.prices[k], @rows.walls[k]) = (@rows.prices[0], @rows.walls[0])
@@ -210,7 +210,7 @@ inline fn Beam.adopt<T: Field + Plain>(edit self, search: Search, rows: Rows) {
 }
 
 // Sums up a new table.
-inline fn Beam.take_stock<T: Field + Plain>(edit self, search: Search) {
+inline fn Beam.take_stock<T: Field>(edit self, search: Search) {
   var least = Int.max_value(), most = 0
   for walls in @rows.walls { (least, most) = (min(least, walls), max(most, walls)) }
   (@least_walls, @most_walls) = (@shared_walls + least, @shared_walls + most)
@@ -219,7 +219,7 @@ inline fn Beam.take_stock<T: Field + Plain>(edit self, search: Search) {
 }
 
 // Decides how the next junctions can be woven.
-inline fn Beam.look_forward<T: Field + Plain>(edit self, search: Search) {
+inline fn Beam.look_forward<T: Field>(edit self, search: Search) {
   // A wall may make one more loop, and so call for another.
   if @regime is :exact or (@regime is :slack and @slack(search) < 2 * @network.copies) {
     @watch_loops(search)

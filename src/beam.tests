@@ -3,7 +3,7 @@ import ./samples
 import ./search { Goal }
 
 // Returns each row's walls, its price above the best one's, and its pairing.
-fn Beam.contents<T: Field + Plain>(self) -> List<(Int, Int, List<T>)> {
+fn Beam.contents<T: Field>(self) -> List<(Int, Int, List<T>)> {
   List.filled_by(
     @rows.size,
     rank => (

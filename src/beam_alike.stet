@@ -2,7 +2,7 @@
 part of beam
 
 // Makes the same choice in every row, if those would be the best children. Returns whether it did.
-inline fn Beam.choose_alike<T: Field + Plain>(
+inline fn Beam.choose_alike<T: Field>(
   edit self,
   edit search: Search,
   junction: Junction,
@@ -40,7 +40,7 @@ inline fn Beam.choose_alike<T: Field + Plain>(
 
 // Takes the crossing in every row, where none may place a wall, unless that would change their
 // order. Returns whether it did.
-simd fn Beam.coast<T: Field + Plain>(edit self, search: Search, junction: Junction) -> Bool {
+simd fn Beam.coast<T: Field>(edit self, search: Search, junction: Junction) -> Bool {
   due: Size = search.pace.walls_due
   shared = @shared_walls
   var prices = [0; max_rows], next = [0; max_rows]
@@ -57,14 +57,14 @@ simd fn Beam.coast<T: Field + Plain>(edit self, search: Search, junction: Juncti
 }
 
 // Takes the crossing in every row, unless a row might be dropped. Returns whether it did.
-inline fn Beam.cross_all<T: Field + Plain>(edit self, junction: Junction) -> Bool {
+inline fn Beam.cross_all<T: Field>(edit self, junction: Junction) -> Bool {
   (slot, other) = junction.ties[0]
   junction.is_plain
     or (junction.tie_count == 1 and @front.islands.count == 1 and @cap_all(slot, other))
 }
 
 // A swap can't close a loop, or make two rows the same.
-fn Beam.swap_all<T: Field + Plain>(edit self, a: Slot, b: Slot) {
+fn Beam.swap_all<T: Field>(edit self, a: Slot, b: Slot) {
   for place in @rows.places[..@rows.size] {
     _ = @table.join(place, a, frontier.swap_target(@table.row(place), a, b), edit @hashes[place])
   }
@@ -72,7 +72,7 @@ fn Beam.swap_all<T: Field + Plain>(edit self, a: Slot, b: Slot) {
 
 // Joins two ends in every row. If that would close a loop, or might make two rows the same, it
 // changes nothing and returns false.
-fn Beam.cap_all<T: Field + Plain>(edit self, a: Slot, b: Slot) -> Bool {
+fn Beam.cap_all<T: Field>(edit self, a: Slot, b: Slot) -> Bool {
   first = @table.row(@rows.places[0])
   (first_a, first_b) = (first[a].slot(), first[b].slot())
   var varies_a: u32 = 0, varies_b: u32 = 0
@@ -89,7 +89,7 @@ fn Beam.cap_all<T: Field + Plain>(edit self, a: Slot, b: Slot) -> Bool {
   true
 }
 
-simd fn Beam.may_merge<T: Field + Plain>(self, a: Slot, b: Slot) -> Bool {
+simd fn Beam.may_merge<T: Field>(self, a: Slot, b: Slot) -> Bool {
   var hashes = [u32(0); max_rows], matches = [u32(0); max_rows]
   for at, place in @places() {
     partners = @table.row(place)

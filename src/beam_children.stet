@@ -16,7 +16,7 @@ type Brood {
 }
 
 // Replaces the table with the best of its rows' children.
-simd fn Beam.choose<T: Field + Plain + Equal>(
+simd fn Beam.choose<T: Field>(
   edit self,
   edit search: Search,
   junction: Junction,
@@ -94,7 +94,7 @@ inline fn Brood.add(edit self, place: Place, price: Size, walls: Size) {
 
 // Ranks the children whose prices are above `floor`, and not above `ceiling`. None is below
 // `least`.
-inline fn Beam.rank_by_price<T: Field + Plain + Equal>(
+inline fn Beam.rank_by_price<T: Field>(
   self,
   junction: Junction,
   offers: Offers,
@@ -132,13 +132,13 @@ inline fn between(prices: [Int; max_rows], floor: Int, ceiling: Int) -> u32 {
 
 // Returns which of the rows in a mask may place a wall. For the fewest walls, it has to merge
 // loops.
-inline fn Beam.may_wall<T: Plain + Equal>(self, junction: Junction, rows: u32) -> u32 {
+inline fn Beam.may_wall<T: Field>(self, junction: Junction, rows: u32) -> u32 {
   if @regime is not :fewest { return rows }
   @merging_rows(@front.loop_of[junction.a], @front.loop_of[junction.b], rows)
 }
 
 // Returns which of the rows in a mask haven't merged the loops at two positions.
-inline fn Beam.merging_rows<T: Plain + Equal>(self, first: u32, second: u32, rows: u32) -> u32 {
+inline fn Beam.merging_rows<T: Field>(self, first: u32, second: u32, rows: u32) -> u32 {
   var left = rows, merging: u32 = 0
   while left != 0 {
     rank = left.trailing_zeros()
@@ -151,7 +151,7 @@ inline fn Beam.merging_rows<T: Plain + Equal>(self, first: u32, second: u32, row
 }
 
 // Ranks all the children. If loops are being counted, it also says how many each wall would gain.
-fn Beam.rank_by_miss<T: Field + Plain + Equal>(
+fn Beam.rank_by_miss<T: Field>(
   self,
   edit search: Search,
   junction: Junction,
@@ -178,7 +178,7 @@ fn Beam.rank_by_miss<T: Field + Plain + Equal>(
 }
 
 // Makes a child in a new place. Returns none if it can't be finished, or repeats an earlier child.
-inline fn Beam.breed<T: Field + Plain + Equal>(
+inline fn Beam.breed<T: Field>(
   edit self,
   edit search: Search,
   edit brood: Brood,
@@ -223,7 +223,7 @@ inline fn Beam.breed<T: Field + Plain + Equal>(
 const hash_of_wall: u32 = 0x9e37_79b9
 
 // Makes a choice in a row, and returns whether the row can still be finished.
-inline fn Beam.apply<T: Field + Plain + Equal>(
+inline fn Beam.apply<T: Field>(
   edit self,
   junction: Junction,
   choice: Choice,

@@ -18,7 +18,7 @@ inline fn Beam.slack<T>(self, search: Search) -> Int {
 inline fn Beam.loops_at<T>(self, place: Place) -> Int { @histories[place].loops + @shared_loops }
 
 // Brings the count up to date, where a row may be near to having too many walls.
-fn Beam.watch_loops<T: Field + Plain>(edit self, search: Search) {
+fn Beam.watch_loops<T: Field>(edit self, search: Search) {
   hint.no_inline()
   if @regime is :slack { @count_loops() }
   var least = Int.max_value(), most = 0
@@ -31,7 +31,7 @@ fn Beam.watch_loops<T: Field + Plain>(edit self, search: Search) {
   if @slack(search) < 0 and least < most { @is_level = false }
 }
 
-fn Beam.count_loops<T: Field + Plain>(edit self) {
+fn Beam.count_loops<T: Field>(edit self) {
   is_free = List.filled_by(@sweep.slot_count, slot => not @front.is_loose(slot))
   var is_passed = copy is_free
   for place in @rows.places[..@rows.size] {
@@ -58,7 +58,7 @@ fn Beam.count_loops<T: Field + Plain>(edit self) {
 // Returns how many loops a row gains by a flat wall, and by an upright one. It follows the strand
 // from one end, through the woven part and the part ahead by turns, until it's back at the
 // junction.
-fn Beam.loop_gains<T: Field + Plain>(self, place: Place, junction: Junction) -> [i8; 2] {
+fn Beam.loop_gains<T: Field>(self, place: Place, junction: Junction) -> [i8; 2] {
   partners = @table.row(place)
   is_cap_flat = i8(junction.cap is :flat)
   var slot = junction.a
@@ -73,7 +73,7 @@ fn Beam.loop_gains<T: Field + Plain>(self, place: Place, junction: Junction) -> 
 
 // Whether a row's pieces of strand connect all the islands. If they don't, the strand on one of
 // them can only close early.
-fn Beam.joins_islands<T: Field + Plain>(edit self, place: Place) -> Bool {
+fn Beam.joins_islands<T: Field>(edit self, place: Place) -> Bool {
   islands = @front.islands
   edit parents = @island_parents
   parents.clear()

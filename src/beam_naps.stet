@@ -25,7 +25,7 @@ fn Beam.is_drowsy<T>(self, search: Search) -> Bool {
 
 // Weaves at least up to the next deadline. Returns false if the table wasn't whole again by then,
 // which spoils the beam.
-fn Beam.weave_to_deadline<T: Field + Plain + Equal>(edit self, edit search: Search) -> Bool {
+fn Beam.weave_to_deadline<T: Field>(edit self, edit search: Search) -> Bool {
   nap = @scout(search)
   if nap.wake > @front.reached {
     @fall_asleep(search)
@@ -42,7 +42,7 @@ fn Beam.weave_to_deadline<T: Field + Plain + Equal>(edit self, edit search: Sear
   true
 }
 
-fn Beam.fall_asleep<T: Field + Plain>(edit self, search: Search) {
+fn Beam.fall_asleep<T: Field>(edit self, search: Search) {
   var settled = Brood { taken: 0, waiting: 0 }
   for rank, place in @places() {
     if @rows.walls[rank] == @rows.walls[0] {
@@ -121,7 +121,7 @@ fn Beam.rivals<T>(self, search: Search) -> Rivals {
 // Finds the last junction before a wall falls due, a settled row may be lost, or the loops at the
 // frontier change. The beam has to wake in time for the best row to have `warm_up` chances of a
 // wall.
-fn Beam.scout<T: Field + Plain + Equal>(self, search: Search) -> Nap {
+fn Beam.scout<T: Field>(self, search: Search) -> Nap {
   var front = copy @front, pace = copy search.pace, rivals = @rivals(search)
   var ranks: u32 = 1
   for rival in rivals.settled + rivals.early { ranks |= u32(1) << rival.rank }

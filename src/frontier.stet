@@ -7,7 +7,7 @@ import random
 import ./sweep { Slot }
 
 // A row's fields are packed in the fewest bytes that can hold a slot.
-pub trait Field {
+pub trait Field: Plain + Equal {
   from_slot(slot: Slot) -> Self
   slot(self) -> Slot
 }
@@ -29,7 +29,16 @@ u32 is Field {
 
 // Makes two slots partners, and their old partners too, which it returns. That's what tying two
 // loose ends together does. If they were partners already, it closes a loop, and changes nothing.
-pub inline fn join<T: Field + Plain>(edit row: [T], a: Slot, b: Slot) -> ignorable (Slot, Slot) {
+pub inline fn join<T: Field>(edit row: [T], a: Slot, b: Slot) -> ignorable (Slot, Slot) {
+  claim row[a] == T.from_slot(b) and row[b] == T.from_slot(a)
+  claim every other in 0..row.size {
+    other == a
+      or other == b
+      or other == result.0
+      or other == result.1
+      or row[other] == (old row)[other]
+  }
+
   (far_a, far_b) = (row[a], row[b])
   (row[far_a.slot()], row[far_b.slot()]) = (far_b, far_a)
   (row[a], row[b]) = (T.from_slot(b), T.from_slot(a))
@@ -37,7 +46,7 @@ pub inline fn join<T: Field + Plain>(edit row: [T], a: Slot, b: Slot) -> ignorab
 }
 
 // Returns the slot to join `a` to, so that it and `b` swap partners.
-pub inline fn swap_target<T: Field + Plain>(row: [T], a: Slot, b: Slot) -> Slot {
+pub inline fn swap_target<T: Field>(row: [T], a: Slot, b: Slot) -> Slot {
   if row[b].slot() == a { b } else { row[b].slot() }
 }
 
@@ -49,11 +58,7 @@ pub type Place = u8 where it < 64
 pub type Table<T> { slot_count: Size, row_size: Size, fields: List<T>, keys: List<u32> }
 
 // The first place holds the row in which every slot is free.
-pub fn Table.new<T: Field + Plain>(
-  slot_count: Size,
-  places: Size,
-  loop_count: Size = 0,
-) -> Table<T> {
+pub fn Table.new<T: Field>(slot_count: Size, places: Size, loop_count: Size = 0) -> Table<T> {
   row_size = slot_count + loop_count
   var fields = List.filled(row_size * places, T.from_slot(0)), rng = random.new(0)
   for slot in 0..slot_count { fields[slot] = T.from_slot(u32(slot ^ 1)) }
@@ -75,7 +80,7 @@ pub inline fn Table.loop_names<T>(self, place: Place) -> edit [T] {
   @fields[Int(place) * @row_size + @slot_count..(Int(place) + 1) * @row_size]
 }
 
-pub simd fn merge_names<T: Plain + Equal>(edit names: [T], first: u32, second: u32) {
+pub simd fn merge_names<T: Field>(edit names: [T], first: u32, second: u32) {
   (kept, dropped) = (copy names[first], copy names[second])
   for edit name in names {
     name = if name == dropped { kept } else { name }
@@ -93,7 +98,7 @@ pub inline fn Table.hash_change<T>(self, a: Slot, b: Slot, far_a: Slot, far_b: S
 }
 
 // Joins two slots of a row, and returns whether that closed a loop.
-pub inline fn Table.join<T: Field + Plain>(
+pub inline fn Table.join<T: Field>(
   edit self,
   place: Place,
   a: Slot,

@@ -184,3 +184,9 @@ pub proof fn one_strand_is_on_top(port: Port) {
   claim port.through(:flat).is_over() != port.is_over()
   claim port.through(:upright).is_over() != port.is_over()
 }
+
+// Going straight on, a strand is over at every second crossing.
+pub proof fn levels_alternate(port: Port, segments: Size) {
+  claim (Port { ..port, spot: port.ahead(segments) }.is_over() != port.is_over())
+    == (segments % 2 == 1)
+}

@@ -1,6 +1,3 @@
-expect [4, 5, 16, 17, 256, 257, 65_536, 65_537].map(limit => scale_for(limit))
-  == [1, 2, 2, 3, 3, 4, 4, 5]
-
 expect words_for(1, 32) == 1 and words_for(1, 33) == 2 and words_for(3, 0) == 0
 
 test "the fields act as a plain list does" (scale: Scale, writes: List<(u8, u32)>) {

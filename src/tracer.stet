@@ -78,6 +78,11 @@ inline fn Tracer.run_from(self, port: Port, from: Choice) -> Run {
 
 // Returns the port by which the strand leaves the wall at the end of this run.
 inline fn Run.exit(self) -> Port {
+  // The strand changes level at each crossing on the way, and keeps it at the wall.
+  claim if @to.is_wall() {
+    (result.is_over() != @port.is_over()) == (@segments % 2 == 0)
+  }
+
   Port { spot: @port.ahead(@segments), heading: @port.heading ^ 3 ^ @to.code }
 }
 
@@ -88,10 +93,10 @@ pub inline fn Tracer.trace<E>(self, start: Port, visit: fn(Run) fails E) {
     run = @run_from(port, from)
     visit(run)
     (port, from) = (run.exit(), run.to)
-    if (port.spot.x ^ start.spot.x) | (port.spot.y ^ start.spot.y) | (port.heading ^ start.heading)
-        == 0 {
-      return
-    }
+
+    // This takes one branch, where `==` would take three that are hard to predict.
+    moved = (port.spot.x ^ start.spot.x) | (port.spot.y ^ start.spot.y)
+    if moved | (port.heading ^ start.heading) == 0 { return }
   }
 }
 

@@ -69,7 +69,7 @@ fn assign_slots(network: Network, order: [Int]) -> Sweep {
     steps.push(step)
   }
 
-  Sweep { steps, slot_count: slots.count, scale: packed.scale_for(slots.count), loops: 1 }
+  Sweep { steps, slot_count: slots.count, scale: scale_for(slots.count), loops: 1 }
 }
 
 // Weaves the network backward, with a crossing at each junction.
@@ -123,3 +123,15 @@ fn number_islands(edit groups: UnionFind, junction_of: [Size?]) -> List<u32> {
 
   of_slot
 }
+
+// Returns the smallest scale whose fields can hold every number below `limit`.
+fn scale_for(limit: Int) -> Scale {
+  require limit <= 1 << 32
+
+  var scale: Scale = 1
+  while limit > 1 << (1 << scale) { scale += 1 }
+  scale
+}
+
+expect [4, 5, 16, 17, 256, 257, 65_536, 65_537].map(limit => scale_for(limit))
+  == [1, 2, 2, 3, 3, 4, 4, 5]
