@@ -12,6 +12,7 @@ import ./fold { Network }
 import ./front { Front }
 import ./frontier { Field, Place, Table }
 import ./grid { Choice, Point }
+import ./islands { Islands }
 import ./pace { Calm, never_calm, price_of_straying }
 import ./panel { allows }
 import ./ranking { Order, max_rows }
@@ -74,6 +75,7 @@ type Beam<T> {
   fixed: read Design,
   twist_cost: Size,
   front: Front,
+  islands: Islands,
   table: Table<T>,
   rows: Rows = Rows {},
   histories: [History; 64] = [History {}; 64],  // by place
@@ -83,12 +85,13 @@ type Beam<T> {
 
   // Whether the table is full, and its rows have the same walls and the same miss.
   is_level: Bool = false,
-  is_asleep: Bool = false,
-  calm: Calm = never_calm,
+
+  // These sum up the rows, with what they share. `most_loops` may be too high.
   least_walls: Int = 0,
   most_walls: Int = 0,
   most_loops: Int,
-  island_parents: List<u32> = [],
+  calm: Calm = never_calm,
+  is_asleep: Bool = false,
 }
 
 // The beam looks for a shortcut after this many junctions.
@@ -106,6 +109,7 @@ fn Beam.new<T: Field>(search: Search, loom: Loom) -> Beam<T> {
     fixed: loom.fixed,
     twist_cost: loom.twist_cost,
     front: Front(loom.sweep),
+    islands: Islands(loom.sweep),
     table: Table.new<T>(plan.slot_count, 2 * search.goal.max_rows, loop_count),
     most_loops: plan.loops,
   }
@@ -143,6 +147,7 @@ fn Beam.weave_to<T: Field>(edit self, edit search: Search, limit: Size) {
         }
       })
 
+      @islands.enter(@front.step())
       search.pace.advance(@network.copies)
       junction = @junction_of(@front.step())
       if not (junction.is_plain and search.pace.is_calm(@calm)) { @weave(edit search, junction) }

@@ -8,9 +8,7 @@ inline fn Beam.choose_alike<T: Field>(
   junction: Junction,
   prices: [Int; 2],
 ) -> Bool {
-  if not @is_level or search.pace.room() < @calm.least_room or @front.islands.count != 1 {
-    return false
-  }
+  if not @is_level or search.pace.room() < @calm.least_room or @islands.count != 1 { return false }
 
   (walls, spread) = (@most_walls, @spread())
   crossing = search.pace.straying(walls) - search.pace.straying(walls + @network.copies)
@@ -59,8 +57,7 @@ simd fn Beam.coast<T: Field>(edit self, search: Search, junction: Junction) -> B
 // Takes the crossing in every row, unless a row might be dropped. Returns whether it did.
 inline fn Beam.cross_all<T: Field>(edit self, junction: Junction) -> Bool {
   (slot, other) = junction.ties[0]
-  junction.is_plain
-    or (junction.tie_count == 1 and @front.islands.count == 1 and @cap_all(slot, other))
+  junction.is_plain or (junction.tie_count == 1 and @islands.count == 1 and @cap_all(slot, other))
 }
 
 // A swap can't close a loop, or make two rows the same.

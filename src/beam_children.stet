@@ -245,10 +245,10 @@ inline fn Beam.apply<T: Field>(
     closed += Int(@table.join(place, slot, other, edit hash))
   }
 
-  match @front.islands.count {
+  match @islands.count {
     0 => closed == 1  // This is the last junction.
     1 => closed == 0
-    else => closed == 0 and @joins_islands(place)
+    else => closed == 0 and @islands.are_joined_by(@table.row(place))
   }
 }
 

@@ -32,7 +32,7 @@ fn Beam.watch_loops<T: Field>(edit self, search: Search) {
 }
 
 fn Beam.count_loops<T: Field>(edit self) {
-  is_free = List.filled_by(@sweep.slot_count, slot => not @front.is_loose(slot))
+  is_free = List.filled_by(@sweep.slot_count, slot => not @islands.is_loose(slot))
   var is_passed = copy is_free
   for place in @rows.places[..@rows.size] {
     is_passed.copy_from(is_free)
@@ -69,34 +69,4 @@ fn Beam.loop_gains<T: Field>(self, place: Place, junction: Junction) -> [i8; 2] 
     if slot == junction.b { return [1 - is_cap_flat, is_cap_flat] }
     if slot == junction.a { return [-1, -1] }
   }
-}
-
-// Whether a row's pieces of strand connect all the islands. If they don't, the strand on one of
-// them can only close early.
-fn Beam.joins_islands<T: Field>(edit self, place: Place) -> Bool {
-  islands = @front.islands
-  edit parents = @island_parents
-  parents.clear()
-  for island in 0..islands.count { parents.push(u32(island)) }
-  var count = islands.count
-  for slot in islands.strays {
-    first = root_of(edit parents, islands.of_slot[slot])
-    second = root_of(edit parents, islands.of_slot[@table.row(place)[slot].slot()])
-    if first == second { continue }
-    parents[max(first, second)] = min(first, second)
-    count -= 1
-    if count == 1 { return true }
-  }
-
-  false
-}
-
-inline fn root_of(edit parents: [u32], island: u32) -> u32 {
-  var root = island
-  while parents[root] != root {
-    parents[root] = parents[parents[root]]
-    root = parents[root]
-  }
-
-  root
 }

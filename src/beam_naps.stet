@@ -132,7 +132,7 @@ fn Beam.scout<T: Field>(self, search: Search) -> Nap {
       front.pass_followers(1)
     } else {
       front.enter((_, _) => {})
-      if front.islands.count != 1 or (front.loop_count(), front.loops_ahead) != loops { break }
+      if front.step().islands != 1 or (front.loop_count(), front.loops_ahead) != loops { break }
     }
 
     pace.advance(@network.copies)

@@ -1,10 +1,7 @@
-// Follows a sweep forward, and says what lies ahead of the loose ends at each step.
+// Follows a sweep forward, and says what lies ahead of the loose ends at each step. It takes
+// memory only for the width of the frontier, so it's cheap to copy.
 import ./grid { Point }
-import ./sweep { Diagonals, Groups, Slot, Step, Sweep }
-
-// The groups into which the junctions that aren't yet woven fall. If there are several, `of_slot`
-// numbers them, and `strays` lists the loose ends that aren't on the largest, which is number 0.
-pub data Islands { count: Size = 0, of_slot: List<u32>, strays: List<Slot> = [] }
+import ./sweep { Diagonals, Slot, Step, Sweep }
 
 pub type Front {
   sweep: read Sweep,
@@ -14,16 +11,12 @@ pub type Front {
   pub readonly followers: Size = 0,                 // that are left in its step
   pub readonly diagonals: Diagonals,
   pub readonly ahead: List<Slot>,  // the end that each would meet if no more walls were placed
-  pub readonly islands: Islands,
   pub readonly loops_ahead: Size,  // that no loose end is on yet
 
   // Each loop that the panel has with no more walls takes a position while it has loose ends.
   pub readonly loop_of: List<u32>,  // by slot
   loop_ends: List<Size> = [],       // by position
   free_positions: List<u32> = [],
-  group_of: List<u32?>,  // by slot, or none if it's free
-  groups: Groups,
-  numbers: List<u32>,  // by group, scratch space that's left at 0
 }
 
 pub fn Front.new(sweep: Sweep) -> Front {
@@ -32,17 +25,10 @@ pub fn Front.new(sweep: Sweep) -> Front {
     sweep,
     diagonals: sweep.diagonals,
     ahead: blank,
-    islands: Islands { of_slot: blank },
     loops_ahead: sweep.loops,
     loop_of: blank,
-    group_of: List.filled(sweep.slot_count, none),
-    groups: sweep.groups,
-    numbers: List.filled(sweep.groups.parents.size, u32(0)),
   }
 }
-
-// Whether a slot holds a loose end, once the latest step is woven.
-pub inline fn Front.is_loose(self, slot: Int) -> Bool { @group_of[slot] is not none }
 
 pub inline fn Front.pass_followers(edit self, count: Size) {
   (@followers, @reached, @spot.x) = (@followers - count, @reached + count, @spot.x + 2 * count)
@@ -82,45 +68,12 @@ pub fn Front.enter(edit self, meet: fn(u32, u32)) {
     for end in ends {
       @loop_of[end.slot] = position
       (@ahead[end.slot], @ahead[end.ahead]) = (end.ahead, end.slot)
-      @group_of[end.slot] = end.group
     }
   }
 
   for thread in step.threads {
     other = thread.tied else continue
-    (@group_of[thread.slot], @group_of[other]) = (none, none)
     @loop_ends[@loop_of[other]] -= 2
     if @loop_ends[@loop_of[other]] == 0 { @free_positions.push(@loop_of[other]) }
-  }
-
-  while @groups.merged.size > step.merges and @groups.merged.pop() is some(group) {
-    @groups.parents[group] = group
-  }
-
-  @islands.count = step.islands
-  if step.islands > 1 { @number_islands() }
-}
-
-fn Front.number_islands(edit self) {
-  var roots = List<u32>(), sizes = List<Size>()
-  for slot, owner in @group_of {
-    root = @groups.root(owner else continue)
-    if @numbers[root] == 0 {
-      roots.push(root)
-      sizes.push(0)
-      @numbers[root] = u32(roots.size)
-    }
-
-    @islands.of_slot[slot] = @numbers[root] - 1
-    sizes[@numbers[root] - 1] += 1
-  }
-
-  for root in roots { @numbers[root] = 0 }
-  largest = u32(sizes.find_max_by(size => size) else panic("an island has loose ends"))
-  @islands.strays.clear()
-  for slot, edit island in @islands.of_slot {
-    if @group_of[slot] is none { continue }
-    island = if island == largest { 0 } else if island == 0 { largest } else { island }
-    if island != 0 { @islands.strays.push(u32(slot)) }
   }
 }

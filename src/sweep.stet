@@ -56,21 +56,27 @@ pub data Sweep {
   groups: Groups = Groups {},
 }
 
-// The slot of the loose end that's on its way down each diagonal.
-pub type Diagonals { falling: List<Slot>, rising: List<Slot>, height: Size }
+// The slot of the loose end that's on its way down each diagonal. Only those that cross the latest
+// line or the next matter, so the lists are rings, whose size is a power of two.
+pub type Diagonals { falling: List<Slot>, rising: List<Slot> }
 
 fn Diagonals.new(outline: Outline) -> Diagonals {
-  slots = List.filled(outline.width + outline.height, u32(0))
-  Diagonals { falling: slots, rising: slots, height: outline.height }
+  slots = List.filled(1 << (outline.width + 1).bit_width(), u32(0))
+  Diagonals { falling: slots, rising: slots }
+}
+
+inline fn Diagonals.positions(self, spot: Point) -> (Int, Int) {
+  (((spot.x - spot.y) >> 1) & (@falling.size - 1), ((spot.x + spot.y) >> 1) & (@rising.size - 1))
 }
 
 pub inline fn Diagonals.slots_at(self, spot: Point) -> (Slot, Slot) {
-  (@falling[@height + ((spot.x - spot.y) >> 1)], @rising[(spot.x + spot.y) >> 1])
+  (falling, rising) = @positions(spot)
+  (@falling[falling], @rising[rising])
 }
 
 pub fn Diagonals.pass(edit self, step: Step) {
-  @falling[@height + ((step.spot.x - step.spot.y) >> 1)] = step.threads[0].slot
-  @rising[(step.spot.x + step.spot.y) >> 1] = step.threads[1].slot
+  (falling, rising) = @positions(step.spot)
+  (@falling[falling], @rising[rising]) = (step.threads[0].slot, step.threads[1].slot)
 }
 
 pub inline fn Step.follower(self, number: Int) -> Point {

@@ -1,5 +1,4 @@
 import random
-import ./front { Front }
 import ./panel_text
 import ./plain/fold as plain_fold
 import ./plain/sweep as plain
@@ -26,15 +25,6 @@ test "it counts the loops of a panel with no walls" {
 test "the arms of an arch become islands" {
   sweep = sweep_of(panel_text.parse("o o o\n\no   o\n\no   o\n\no   o"))
   expect sweep.steps.any(step => step.islands == 2)
-  var front = Front(sweep)
-  for step in sweep.steps {
-    front.enter((_, _) => {})
-    front.pass_followers(step.followers)
-    if step.islands == 2 {
-      expect not front.islands.strays.is_empty()
-      expect front.islands.strays.all(slot => front.islands.of_slot[slot] == 1)
-    }
-  }
 }
 
 test "a network that's in pieces, or has a loop that meets no junction, is an obstacle" {
