@@ -46,19 +46,26 @@ example, a rectangle with two even sides can have one mirror, but not both, and 
 
 ## How it works
 The panel is folded along its symmetry (src/fold.stet), and swept one spot at a time
-(src/sweep.stet). A table holds the ways that the loose ends can pair up, each packed into a few
-words (src/frontier.stet). Rows that close a loop early, or are bound to, are pruned, and any of the
-rest can be finished, so 32 rows are enough at any size (src/search.stet). Finished designs take two
-bits a spot (src/design.stet). On one core, 100x100 takes 0.1 s, 500x500 takes 7 s, and 1000x1000
-takes a minute and 1.2 GB.
+(src/sweep.stet). A table holds the ways that the loose ends can pair up, each packed at one, two or
+four bytes an end (src/frontier.stet). Rows that close a loop early, or are bound to, are pruned, and
+any of the rest can be finished, so 32 rows are enough at any size (src/search.stet). A crossing
+changes no row, and rows are only ranked at the few spots where they could part ways (src/beam.stet).
+Finished designs take two bits a spot (src/design.stet). A puzzle's dotted walls are chosen as chords
+of the strand that don't cross (src/dots.stet).
+
+On one core, designing 100x100 takes a few milliseconds, 400x400 takes 10 ms and 2 MB, and 1000x1000
+takes 40 ms and 8 MB, or 0.2 s with a wall to every three cells. An SVG picture takes about 700 bytes
+a cell, and is written as it's made. `python3 bench/load.py ./knot` times a studio's batch.
 
 ## What's proved, and what isn't
 **Proved**, for calls that return:
-- A traced strand follows the walls from spot to spot and ends where it began. It changes between
-  over and under at every crossing and at no wall, and the two strands of a crossing are on
-  different levels.
-- Writing a packed field, whether a wall choice or a frontier slot, stores that value and changes no
-  other field.
+- Going straight on, a strand changes between over and under at every crossing. It doesn't at a wall,
+  and the two strands of a crossing are on different levels.
+- A strand that's followed one spot at a time obeys the walls, alternates in that way, and ends where
+  it began. The commands use a faster tracer, which jumps from wall to wall. That it finds the same
+  strands is only tested.
+- Writing one wall choice stores that value and changes no other. Joining two ends in a row of the
+  frontier pairs them, and changes no fields but theirs and their old partners'.
 
 **Checked on every call**, with a panic if it fails:
 - Each design, traced in full, is one strand, has the symmetry, and keeps the outline and the fixed
@@ -70,3 +77,5 @@ takes a minute and 1.2 GB.
 - "No design" is right, no design has fewer walls, and a puzzle has no second answer. These are
   compared with a model that tries every choice, on small random panels with every symmetry.
 - The drawings show the right strand on top, and panels are read and printed correctly.
+- The shortcuts change no answer. Designs, puzzles and pictures are compared with those of the plain
+  versions in src/plain/ on random panels, and by their checksums on large ones.
