@@ -5,7 +5,6 @@
 // children only have to be ranked at the few that are left.
 part beam_alike, beam_children, beam_loops, beam_naps
 
-import hint
 import masks
 import ./design { Design }
 import ./fold { Network }

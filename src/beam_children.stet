@@ -158,7 +158,6 @@ fn Beam.rank_by_miss<T: Field>(
   offers: Offers,
   edit gains: [[i8; 2]; max_rows],
 ) -> Order {
-  hint.no_inline()
   may_wall = @may_wall(junction, u32.max_value() >> (max_rows - @rows.size))
   for parent, place in @places() {
     if @regime is :exact { gains[parent] = @loop_gains(place, junction) }
@@ -253,7 +252,6 @@ inline fn Beam.apply<T: Field>(
 }
 
 fn Beam.prune_trail<T>(edit self, edit search: Search) {
-  hint.no_inline()
   var tips = @places().map(place => @histories[place].tip)
   search.trail.prune(edit tips)
   for rank, tip in tips { @histories[@rows.places[rank]].tip = tip }

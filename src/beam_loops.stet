@@ -19,7 +19,6 @@ inline fn Beam.loops_at<T>(self, place: Place) -> Int { @histories[place].loops 
 
 // Brings the count up to date, where a row may be near to having too many walls.
 fn Beam.watch_loops<T: Field>(edit self, search: Search) {
-  hint.no_inline()
   if @regime is :slack { @count_loops() }
   var least = Int.max_value(), most = 0
   for place in @places() {

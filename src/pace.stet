@@ -1,5 +1,4 @@
 // Decides where walls would look best. Left to itself, the search would put them all at one end.
-import hint
 import random
 import ./design { Design }
 import ./grid { Point }
@@ -61,7 +60,6 @@ pub inline fn Pace.is_calm(self, calm: Calm) -> Bool {
 
 // Moves on by up to `limit` spots, and stops at the first that isn't calm. Returns how many were.
 pub fn Pace.pass_calm(edit self, copies: Size, calm: Calm, limit: Int) -> Int {
-  hint.no_inline()
   var pace = copy self, passed = 0
   while passed < limit {
     pace.advance(copies)

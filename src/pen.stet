@@ -1,6 +1,5 @@
 // Writes the points of a picture quickly. Its numbers are few and are used again and again, so each
 // is spelled once, and then copied as a word.
-import hint
 import ./grid { Point }
 
 // A length in tenths of a pixel.
@@ -84,7 +83,6 @@ pub inline fn Pen.dots<n, E>(edit self, spot: Point, dots: [Dot; n], add: fn([u8
 }
 
 fn Pen.far_dots(edit self, spot: Point, dots: [Dot]) {
-  hint.no_inline()
   for dot in dots {
     (x, y) = (spot.x * half_cell + @places[dot.x], spot.y * half_cell + @places[dot.y])
     @put("{Char(dot.prefix)}{x / 10}.{x % 10},{y / 10}.{y % 10}")
@@ -135,7 +133,6 @@ fn Pen.put(edit self, text: [u8]) {
 }
 
 pub fn Pen.flush<E>(edit self, add: fn([u8]) fails E) {
-  hint.no_inline()
   add(@buffer[..@size])
   @size = 0
 }

@@ -4,7 +4,6 @@
 // again over each crossing where it's on top. What's drawn around a spot depends only on the
 // strand's heading and the choices there and next to it, so all the shapes are worked out as the
 // program is built. Lengths are in half cells until then.
-import arrays
 import ./design { Design }
 import ./grid { Choice, Heading, Point, Port }
 import ./panel { Panel }
@@ -149,13 +148,16 @@ fn Shape.new(heading: Heading, choice: Choice) -> Shape {
   }
 }
 
-const headings: [Heading; 4] = [0, 1, 2, 3]
+fn by_heading<T>(make: fn(Heading) -> T) -> [T; 4] { [make(0), make(1), make(2), make(3)] }
 
-const shapes =
-  arrays.map(headings, heading => arrays.map(Choice.all, choice => Shape(heading, choice)))
+const shapes = by_heading(heading => [
+  Shape(heading, :flat),
+  Shape(heading, :upright),
+  Shape(heading, :crossing),
+])
 
-const plain_passes = arrays.map(headings, heading => pass_dots(heading, :crossing))
-const plain_bridges = arrays.map(headings, heading => bridge_dots(heading, :crossing, :crossing))
+const plain_passes = by_heading(heading => pass_dots(heading, :crossing))
+const plain_bridges = by_heading(heading => bridge_dots(heading, :crossing, :crossing))
 
 inline fn shape_of(heading: Heading, choice: Choice) -> read Shape { shapes[heading][Int(choice)] }
 
