@@ -24,8 +24,8 @@ pub table Layer | dots: Int {
   bridges       | 7
 }
 
-// A dot takes at most 16 bytes.
-const max_crossings = (max_piece - block) / (16 * Layer.bridges.dots)
+const max_dot_size = 16
+const max_crossings = (max_piece - block) / (max_dot_size * Layer.bridges.dots)
 
 // Where the dots for one coordinate and heading begin, by the zone of the other coordinate, and how
 // many crossings can be written from there. That's none outside the zones.
@@ -35,23 +35,28 @@ type Lane { starts: [u32; 3] = [0; 3], room: u8 = 0, zone: ZoneNumber = 0 }
 // out.
 pub type Stencil { bytes: List<u8>, xs: List<[Lane; 4]>, ys: List<[Lane; 4]> }
 
-// `patterns` has a crossing's dots for each heading.
-pub fn Stencil.new<n>(
+// Returns a stencil with no strips yet, and room for those of either layer.
+pub fn Stencil.new(outline: Outline) -> Stencil {
+  coordinates = min(2 * (outline.width + outline.height), 2 * max_spelled)
+  var bytes = List<u8>()
+  bytes.reserve(coordinates * 2 * zones.size * Layer.bridges.dots * max_dot_size + 2 * block)
+  Stencil { bytes, xs: [], ys: [] }
+}
+
+// Replaces the strips with a layer's. `patterns` has a crossing's dots for each heading.
+pub fn Stencil.lay<n>(
+  edit self,
   pen: Pen,
   outline: Outline,
   patterns: [[Dot; n]; 4],
   layer: Layer,
-) -> Stencil {
+) {
   require n == layer.dots
 
-  var bytes = List<u8>()
-  bytes.reserve(
-    2 * zones.size * 16 * n * min(2 * (outline.width + outline.height), 2 * max_spelled) + 2 * block
-  )
-  xs = lay_strips(pen, outline, patterns, layer, :x, edit bytes)
-  ys = lay_strips(pen, outline, patterns, layer, :y, edit bytes)
-  bytes.grow_by(block, 0)
-  Stencil { bytes, xs, ys }
+  @bytes.clear()
+  @xs = lay_strips(pen, outline, patterns, layer, :x, edit @bytes)
+  @ys = lay_strips(pen, outline, patterns, layer, :y, edit @bytes)
+  @bytes.grow_by(block, 0)
 }
 
 table Axis | bit: Heading {

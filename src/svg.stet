@@ -262,14 +262,15 @@ pub fn draw<E>(panel: Panel, add: fn([u8]) fails E) {
   var pen = Pen(2 * max(panel.outline.width, panel.outline.height), places)
   pen.text(header, add)
 
-  // Writing a strand again is quicker than keeping its path, which can take many megabytes.
   colors = if is_puzzle { 1 } else { ribbon_colors.size }
+  var stencil = Stencil(panel.outline)
   for layer in Layer.all {
-    stencil = match layer {
-      :loops => Stencil(pen, panel.outline, plain_passes, layer)
-      :bridges => Stencil(pen, panel.outline, plain_bridges, layer)
+    match layer {
+      :loops => stencil.lay(pen, panel.outline, plain_passes, layer)
+      :bridges => stencil.lay(pen, panel.outline, plain_bridges, layer)
     }
 
+    // Writing a strand again is quicker than keeping its path, which can take many megabytes.
     for number, route in routes {
       for style in [ink_style[..], color_styles[number % colors][..]] {
         pen.text(`<path d="`, add)
