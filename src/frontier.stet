@@ -30,6 +30,7 @@ u32 is Field {
 // Makes two slots partners, and their old partners too, which it returns. That's what tying two
 // loose ends together does. If they were partners already, it closes a loop, and changes nothing.
 pub inline fn join<T: Field>(edit row: [T], a: Slot, b: Slot) -> ignorable (Slot, Slot) {
+  claim result == ((old row)[a].slot(), (old row)[b].slot())
   claim row[a] == T.from_slot(b) and row[b] == T.from_slot(a)
   claim every other in 0..row.size {
     other == a
