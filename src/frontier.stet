@@ -27,6 +27,15 @@ u32 is Field {
   fn slot(self) -> Slot { self }
 }
 
+// Whether each slot has a partner other than itself, whose own partner it is.
+spec fn is_pairing<T: Field>(row: [T]) -> Bool {
+  every slot in 0..row.size {
+    row[slot].slot() < row.size
+      and row[slot].slot() != slot
+      and row[row[slot].slot()].slot() == slot
+  }
+}
+
 // Makes two slots partners, and their old partners too, which it returns. That's what tying two
 // loose ends together does. If they were partners already, it closes a loop, and changes nothing.
 pub inline fn join<T: Field>(edit row: [T], a: Slot, b: Slot) -> ignorable (Slot, Slot) {
@@ -40,6 +49,12 @@ pub inline fn join<T: Field>(edit row: [T], a: Slot, b: Slot) -> ignorable (Slot
       or row[other] == (old row)[other]
   }
 
+  claim if is_pairing(old row) and a != b {
+    is_pairing(row) and row[result.0].slot() == result.1 and row[result.1].slot() == result.0
+  }
+
+  claim if is_pairing(old row) and result.0 == b { row == old row }
+
   (far_a, far_b) = (row[a], row[b])
   (row[far_a.slot()], row[far_b.slot()]) = (far_b, far_a)
   (row[a], row[b]) = (T.from_slot(b), T.from_slot(a))
@@ -48,6 +63,9 @@ pub inline fn join<T: Field>(edit row: [T], a: Slot, b: Slot) -> ignorable (Slot
 
 // Returns the slot to join `a` to, so that it and `b` swap partners.
 pub inline fn swap_target<T: Field>(row: [T], a: Slot, b: Slot) -> Slot {
+  // It's never `a` itself, so the join leaves a pairing.
+  claim if is_pairing(row) and a != b { result != a and result < row.size }
+
   if row[b].slot() == a { b } else { row[b].slot() }
 }
 
