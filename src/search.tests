@@ -1,6 +1,7 @@
 import random
 import ./grid { Outline, Point }
 import ./model
+import ./panel_text
 import ./plain/search as plain
 import ./samples
 import ./symmetry { Symmetry }
@@ -44,6 +45,32 @@ test "a frontier of more than 256 ends takes wider fields" {
   var panel = rectangle(130, 130)
   set_time_limit(120s)
   expect find(panel, Goal { max_rows: 2 }).design.wall_count() == 129
+}
+
+// Moves the slots up, so that those in use are the last of `count`. A frontier that really had
+// 65,536 ends would take a panel of a billion cells.
+fn Loom.pad_slots(edit self, count: Size) {
+  added = u32(count - @sweep.slot_count)
+  @sweep.slot_count = count
+  for edit step in @sweep.steps {
+    for edit thread in step.threads {
+      thread.slot += added
+      thread.tied = thread.tied.map(slot => slot + added)
+      edit ends = thread.opened else continue
+      for edit end in ends {
+        (end.slot, end.ahead) = (end.slot + added, end.ahead + added)
+      }
+    }
+  }
+}
+
+test "the design is the same on each side of a number of ends at which the fields widen" {
+  set_time_limit(120s)
+  panel = panel_text.parse("o o o o\n\no o o o\n\no     o\n\no     o")
+  goal = Goal { walls: each(0, 5), max_rows: 3 }
+  var loom = Loom(panel)
+  loom.pad_slots(each(256, 258, 65_536, 65_538))
+  expect loom.find(panel, goal) == find(panel, goal)
 }
 
 test "a square with an even side can have one mirror, and no other symmetry" {

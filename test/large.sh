@@ -22,3 +22,21 @@ expect_walls 8,000 --size 201x201 --symmetry quarter-turn --walls 8000
 grep -q 'The only answer' answer
 [ "$(grep -c 'Place the wall' answer)" -eq 10 ]
 "$PROGRAM" check answer
+
+# Prints two rows of cells, with an upright wall between the two in each column. That makes a strand
+# for each column.
+ladder() {
+  awk -v width="$1" 'BEGIN {
+    for (row = 0; row < 3; row++) {
+      for (x = 0; x < width; x++) printf (row == 1 ? "| " : "o ")
+      print ""
+    }
+  }'
+}
+
+# The table's fields widen past 256 loops, and again past 65,536.
+for case in 256:511 257:513 65536:131,071 65537:131,073; do
+  ladder "${case%:*}" > panel
+  "$PROGRAM" check panel 2>&1 | grep -q "has ${case%:*} strands"
+  expect_walls "${case#*:}" panel
+done
