@@ -1,5 +1,5 @@
 // A finished panel, in which every spot is decided, and the strands that run through it.
-import ./grid { Choice, Outline, Point, Port }
+import ./grid { Choice, Outline, Point, Port, Span }
 import ./packed
 import ./symmetry { Symmetry }
 import ./tracer { Tracer }
@@ -13,10 +13,10 @@ const low_bits: u64 = 0x5555_5555_5555_5555
 pub type Design { pub readonly outline: Outline, choices: List<u64>, pub readonly cell_count: Size }
 
 // Returns the design that has no walls but its border.
-pub fn Design.plain(outline: Outline) -> Design {
+pub simd fn Design.plain(outline: Outline) -> Design {
   var choices = List.filled(packed.words_for(two_bits, outline.spot_count()), u64(0))
   var cell_count = 0
-  outline.each_run((row, start, end) => {
+  for Span { row, start, end } in outline.spans() {
     top = outline.line_start(2 * row)
     middle = outline.line_start(2 * row + 1)
     bottom = outline.line_start(2 * row + 2)
@@ -34,7 +34,7 @@ pub fn Design.plain(outline: Outline) -> Design {
     packed.set(edit choices, two_bits, middle + end, Choice.upright.code)
     packed.update(edit choices, two_bits, bottom + start, bottom + end, _ => low_bits)
     cell_count += end - start
-  })
+  }
 
   Design { outline, choices, cell_count }
 }

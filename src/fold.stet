@@ -122,9 +122,9 @@ inline fn mark_junctions(before: [Bool], after: [Bool], marks: [Mark], edit line
 }
 
 // Returns how many ports the folded panel has, at junctions and elsewhere.
-pub fn Network.port_count(self) -> Size {
+pub simd fn Network.port_count(self) -> Size {
   var cells = 0
-  @panel.outline.each_run((_, start, end) => { cells += end - start })
+  for span in @panel.outline.spans() { cells += span.end - span.start }
   8 * cells / @copies
 }
 

@@ -75,7 +75,28 @@ pub fn Point.describe(self) -> Text {
 }
 
 // The cells that a panel covers, row by row, within a box of `width` by `height` cells.
-pub data Outline { width: Size, height: Size, cells: List<Bool> }
+pub data Outline { width: Size, height: Size, cells: List<Bool> } where cells.size == width * height
+
+// Whether the panel has a cell in this row and column, which may be outside the box.
+pub spec fn Outline.is_cell(self, row: Int, column: Int) -> Bool {
+  opaque
+
+  claim if result { 0 <= row < @height and 0 <= column < @width }
+
+  0 <= row < @height and 0 <= column < @width and @cells[row * @width + column]
+}
+
+// Returns how many cells come before a place, in reading order.
+pub spec fn Outline.cells_before(self, row: Int, column: Int) -> Int {
+  decreases (max(row, 0), max(column, 0))
+  claim result >= 0
+
+  if column > 0 {
+    return @cells_before(row, column - 1) + Int(@is_cell(row, column - 1))
+  }
+
+  if row > 0 { @cells_before(row - 1, @width) } else { 0 }
+}
 
 pub fn Outline.rectangle(width: Size, height: Size) -> Outline {
   Outline { width, height, cells: List.filled(width * height, true) }
@@ -83,21 +104,83 @@ pub fn Outline.rectangle(width: Size, height: Size) -> Outline {
 
 pub fn Outline.cell_row(self, row: Int) -> [Bool] { @cells[row * @width..(row + 1) * @width] }
 
-// Visits each unbroken run of cells in reading order, by its row, its first column and its end.
-pub simd fn Outline.each_run(self, visit: fn(Int, Int, Int)) {
-  for row in 0..@height {
-    cells = @cell_row(row)
-    var end = 0
-    while find_flag(cells[end..], true) is some(gap) {
-      start = end + gap
-      end = start + (find_flag(cells[start..], false) else cells.size - start)
-      visit(row, start, end)
+// An unbroken run of cells in a row, from the column `start` up to `end`.
+pub data Span { row: Size, start: Size, end: Size }
+
+// Goes through an outline's spans in reading order.
+pub type Spans {
+  pub readonly outline: read Outline,
+  pub readonly row: Size = 0,
+  pub readonly column: Size = 0,
+}
+  claim @column <= @outline.width
+    and (@row < @outline.height or (@row == @outline.height and @column == 0))
+  claim @column == 0 or not @outline.is_cell(@row, @column)
+
+pub fn Outline.spans(self) -> Spans { Spans { outline: self } }
+
+// Whether a cell is in one of the spans so far.
+pub spec fn Spans.has_given(self, row: Int, column: Int) -> Bool {
+  @outline.is_cell(row, column) and (row < @row or (row == @row and column < @column))
+}
+
+pub Spans is Iterator {
+  inline fn next(edit self) -> Span? {
+    claim @outline == old @outline
+    claim if result is some(span) {
+      span.row == @row
+        and span.start < span.end == @column
+        and (old @row < span.row or (old @row == span.row and old @column <= span.start))
+        and not @outline.is_cell(span.row, span.start - 1)
     }
+
+    claim if result is none { @row == @outline.height }
+    claim every row in 0..@outline.height {
+      every column in 0..@outline.width {
+        @has_given(row, column)
+          == ((old self).has_given(row, column)
+            or (result is some(span) and row == span.row and span.start <= column < span.end))
+      }
+    }
+
+    claim @outline.cells_before(@row, @column)
+      == @outline.cells_before(old @row, old @column)
+        + if result is some(span) { span.end - span.start } else { 0 }
+
+    while @row < @outline.height {
+      invariant @outline.cells_before(@row, @column) == @outline.cells_before(old @row, old @column)
+
+      cells = @outline.cell_row(@row)
+      prove cells.size == @outline.width
+      prove every column in 0..@outline.width { cells[column] == @outline.is_cell(@row, column) }
+      if find_flag(cells[@column..], true) is some(gap) {
+        start = @column + gap
+        end = start + (find_flag(cells[start..], false) else cells.size - start)
+        proof @outline.count_stretch(@row, @column, start, false)
+        proof @outline.count_stretch(@row, start, end, true)
+        @column = end
+        return Span { row: @row, start, end }
+      }
+
+      proof @outline.count_stretch(@row, @column, @outline.width, false)
+      (@row, @column) = (@row + 1, 0)
+    }
+
+    none
   }
+}
+
+proof fn Outline.count_stretch(self, row: Int, start: Int, end: Int, are_cells: Bool) {
+  require 0 <= start <= end, every column in start..end { @is_cell(row, column) == are_cells }
+  claim @cells_before(row, end)
+    == @cells_before(row, start) + if are_cells { end - start } else { 0 }
 }
 
 // This is `find`, for short rows.
 pub inline fn find_flag(flags: [Bool], wanted: Bool) -> Int? {
+  claim if result is some(at) { 0 <= at < flags.size and flags[at] == wanted }
+  claim every at in 0..(result else flags.size) { flags[at] != wanted }
+
   var start: Size = 0
   while start + 32 <= flags.size {
     found = masks.bitmask_x32(at => flags[start + at] == wanted)

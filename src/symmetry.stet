@@ -1,5 +1,5 @@
 // The symmetries that a panel can have, about the middle of its outline's box.
-import ./grid { Choice, Heading, Outline, Point, Port }
+import ./grid { Choice, Heading, Outline, Point, Port, Span }
 
 // A way to turn or flip a panel. It exchanges the axes if `swaps` is set, and then reverses those
 // that `flips` names, in the same bits as a Heading's.
@@ -80,7 +80,7 @@ pub fn Motion.move_choice(self, choice: Choice) -> Choice {
 }
 
 // The motion mustn't be a quarter turn, unless the box is square.
-pub fn Motion.move_outline(self, outline: Outline) -> Outline {
+pub simd fn Motion.move_outline(self, outline: Outline) -> Outline {
   (width, height) = if @swaps {
     (outline.height, outline.width)
   } else {
@@ -89,13 +89,13 @@ pub fn Motion.move_outline(self, outline: Outline) -> Outline {
 
   var moved = Outline { width, height, cells: List.filled(outline.cells.size, false) }
   stride = @cell_stride(outline, moved)
-  outline.each_run((row, start, end) => {
+  for Span { row, start, end } in outline.spans() {
     var image = moved.cell_index(@move_point(outline, Point { x: 2 * start + 1, y: 2 * row + 1 }))
     for _ in start..end {
       moved.cells[image] = true
       image += stride
     }
-  })
+  }
 
   moved
 }
@@ -110,11 +110,11 @@ pub fn Symmetry.fits(self, outline: Outline) -> Bool {
   @generators().all(motion => motion.fits(outline))
 }
 
-fn Motion.fits(self, outline: Outline) -> Bool {
+simd fn Motion.fits(self, outline: Outline) -> Bool {
   if @swaps and outline.width != outline.height { return false }
   stride = @cell_stride(outline, outline)
   var fits = true
-  outline.each_run((row, start, end) => {
+  for Span { row, start, end } in outline.spans() {
     first = outline.cell_index(@move_point(outline, Point { x: 2 * start + 1, y: 2 * row + 1 }))
     last = first + stride * (end - 1 - start)
     if stride.abs() == 1 {
@@ -122,7 +122,7 @@ fn Motion.fits(self, outline: Outline) -> Bool {
     } else {
       for passed in 0..end - start { fits &= outline.cells[first + stride * passed] }
     }
-  })
+  }
 
   fits
 }
