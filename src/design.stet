@@ -11,40 +11,194 @@ const two_bits: packed.Scale = 1
 const low_bits: u64 = 0x5555_5555_5555_5555
 
 pub type Design { pub readonly outline: Outline, choices: List<u64>, pub readonly cell_count: Size }
+  // The border is walled, every spot within it has a choice, and no other spot has one.
+  claim every spot: Point {
+    if @outline.has_spot(spot) {
+      suits(@outline, spot, code_in(@choices, @outline.number_of(spot)))
+    }
+  }
+  claim holds_spots(@outline, @choices)
+  claim @cell_count == @outline.cells_before(@outline.height, 0)
+
+// Returns the code that's stored for a spot, or 0 past the end.
+spec fn code_in(choices: [u64], index: Int) -> Int {
+  opaque
+
+  claim 0 <= result <= 3
+
+  if 0 <= index < 32 * choices.size { code_of(choices[index / 32], index % 32) } else { 0 }
+}
+
+spec fn code_of(word: u64, place: Int) -> Int {
+  Int(has_bit(word, 2 * place)) + 2 * Int(has_bit(word, 2 * place + 1))
+}
+
+// Whether there's room for all of an outline's spots, and nothing after them.
+spec fn holds_spots(outline: Outline, choices: [u64]) -> Bool {
+  count = outline.spots_above(2 * outline.height + 1)
+  count <= 32 * choices.size
+    and every index in count..32 * choices.size { code_in(choices, index) == 0 }
+}
+
+spec fn suits(outline: Outline, spot: Point, code: Int) -> Bool {
+  if outline.is_between_cells(spot) {
+    code != 0
+  } else {
+    code == plain_code(spot, outline.has_cell_before(spot), outline.has_cell_after(spot))
+  }
+}
+
+// Returns a spot's code where no wall is placed, given which of its sides have cells.
+spec fn plain_code(spot: Point, before: Bool, after: Bool) -> Int {
+  if before and after { return 3 }
+  if not before and not after { return 0 }
+  if spot.x % 2 == 1 { 1 } else { 2 }
+}
+
+// Returns the code of a spot's choice. That's 1 for a flat wall, 2 for an upright one, 3 for a
+// crossing, and 0 outside the panel.
+pub spec fn Design.code(self, spot: Point) -> Int {
+  if @outline.has_spot(spot) { code_in(@choices, @outline.number_of(spot)) } else { 0 }
+}
 
 // Returns the design that has no walls but its border.
 pub simd fn Design.plain(outline: Outline) -> Design {
-  var choices = List.filled(packed.words_for(two_bits, outline.spot_count()), u64(0))
-  var cell_count = 0
-  for Span { row, start, end } in outline.spans() {
-    top = outline.line_start(2 * row)
-    middle = outline.line_start(2 * row + 1)
-    bottom = outline.line_start(2 * row + 2)
+  claim result.outline == outline
+  claim every spot: Point {
+    if outline.is_between_cells(spot) { result.code(spot) == 3 }
+  }
 
-    // A cell's top is a flat wall, unless the cell above has put one there too.
-    packed.update(
-      edit choices,
-      two_bits,
-      top + start,
-      top + end,
-      word => low_bits | ((word & low_bits) << 1),
-    )
-    packed.update(edit choices, two_bits, middle + start + 1, middle + end, _ => u64.max_value())
-    packed.set(edit choices, two_bits, middle + start, Choice.upright.code)
-    packed.set(edit choices, two_bits, middle + end, Choice.upright.code)
-    packed.update(edit choices, two_bits, bottom + start, bottom + end, _ => low_bits)
-    cell_count += end - start
+  var choices = List.filled(packed.words_for(two_bits, outline.spot_count()), u64(0))
+  var spans = outline.spans(), cell_count = 0
+  prove every index: Int { code_in(choices, index) == 0 } by { unfold code_in(choices, index) }
+  while spans.next() is some(span) {
+    invariant spans.outline == outline and holds_spots(outline, choices)
+    invariant cell_count == outline.cells_before(spans.row, spans.column)
+    invariant every spot: Point {
+      if outline.has_spot(spot) {
+        code_in(choices, outline.number_of(spot)) == plain_code(
+          spot,
+          spans.has_given((spot.y - 1) >> 1, (spot.x - 1) >> 1),
+          spans.has_given(spot.y >> 1, spot.x >> 1),
+        )
+      }
+    }
+
+    add_span(edit choices, outline, span)
+    cell_count += span.end - span.start
   }
 
   Design { outline, choices, cell_count }
 }
 
+// Adds the spots around some cells, once those above them are there.
+inline fn add_span(edit choices: [u64], outline: Outline, span: Span) {
+  proved require span.row < outline.height and span.start < span.end <= outline.width
+  proved require holds_spots(outline, choices)
+  claim holds_spots(outline, choices)
+  claim every spot: Point {
+    if outline.has_spot(spot) {
+      code_in(choices, outline.number_of(spot))
+        == code_with_span(span, spot, code_in(old choices, outline.number_of(spot)))
+    }
+  }
+
+  Span { row, start, end } = span
+  top = outline.line_start(2 * row)
+  middle = outline.line_start(2 * row + 1)
+  bottom = outline.line_start(2 * row + 2)
+  add_tops(edit choices, top + start, top + end)
+  fill(edit choices, middle + start + 1, middle + end, :crossing)
+  store(edit choices, middle + start, :upright)
+  store(edit choices, middle + end, :upright)
+  fill(edit choices, bottom + start, bottom + end, :flat)
+}
+
+spec fn code_with_span(span: Span, spot: Point, code: Int) -> Int {
+  if not (2 * span.start <= spot.x <= 2 * span.end) { return code }
+  if spot.y == 2 * span.row {
+    return if code % 2 == 1 { 3 } else { 1 }
+  }
+
+  if spot.y == 2 * span.row + 1 {
+    return if 2 * span.start < spot.x < 2 * span.end { 3 } else { 2 }
+  }
+
+  if spot.y == 2 * span.row + 2 { 1 } else { code }
+}
+
+// A cell's top is a flat wall, unless the cell above has put one there too.
+inline fn add_tops(edit choices: [u64], start: Size, end: Size) {
+  proved require end <= 32 * choices.size
+  claim every index: Int {
+    code_in(choices, index)
+      == if start <= index < end {
+        1 + 2 * (code_in(old choices, index) % 2)
+      } else {
+        code_in(old choices, index)
+      }
+  }
+
+  packed.update(edit choices, two_bits, start, end, word => with_tops(word))
+}
+
+inline fn with_tops(word: u64) -> u64 {
+  claim every place in 0..32 {
+    has_bit(result, 2 * place) and has_bit(result, 2 * place + 1) == has_bit(word, 2 * place)
+  } by bits
+
+  low_bits | ((word & low_bits) << 1)
+}
+
+inline fn fill(edit choices: [u64], start: Size, end: Size, choice: Choice) {
+  proved require end <= 32 * choices.size
+  claim every index: Int {
+    code_in(choices, index)
+      == if start <= index < end { choice.code } else { code_in(old choices, index) }
+  }
+
+  filled = low_bits * u64(choice.code)
+  prove every place in 0..32 { code_of(filled, place) == choice.code }
+  packed.update(edit choices, two_bits, start, end, _ => filled)
+}
+
+inline fn store(edit choices: [u64], index: Size, choice: Choice) {
+  claim every other: Int {
+    code_in(choices, other)
+      == if other == index { choice.code } else { code_in(old choices, other) }
+  }
+
+  spec before = choices
+  packed.set(edit choices, two_bits, index, choice.code)
+  prove every other in 0..32 * choices.size {
+    code_in(choices, other) == if other == index { choice.code } else { code_in(before, other) }
+  } by {
+    code_is_packed(choices, other)
+    code_is_packed(before, other)
+  }
+}
+
+proof fn code_is_packed(choices: [u64], index: Size) {
+  require index < 32 * choices.size
+  claim packed.get(choices, two_bits, index) == code_in(choices, index)
+
+  unfold code_in(choices, index)
+  word = choices[index / 32]
+  prove every place in 0..32 { Int((word >> (2 * place)) & 3) == code_of(word, place) } by bits
+}
+
 pub fn Design.choice_at(self, spot: Point) -> Choice {
+  claim if @outline.has_spot(spot) { result.code == @code(spot) }
+
   choice_of(@code_at(@outline.spot_index(spot)))
 }
 
 pub inline fn Design.code_at(self, spot_index: Size) -> Size {
-  packed.get(@choices, two_bits, spot_index)
+  claim result == code_in(@choices, spot_index)
+
+  code = packed.get(@choices, two_bits, spot_index)
+  proof code_is_packed(@choices, spot_index)
+  code
 }
 
 inline fn choice_of(code: Int) -> Choice {
@@ -53,9 +207,13 @@ inline fn choice_of(code: Int) -> Choice {
 }
 
 pub fn Design.choose(edit self, spot: Point, choice: Choice) {
-  require @outline.is_inner(spot)
+  require spot.is_spot() and @outline.is_inner(spot)
+  claim @outline == old @outline
+  claim every other: Point {
+    @code(other) == if other == spot { choice.code } else { (old self).code(other) }
+  }
 
-  packed.set(edit @choices, two_bits, @outline.spot_index(spot), choice.code)
+  store(edit @choices, @outline.spot_index(spot), choice)
 }
 
 // Makes a choice at a spot, and the matching one at each of its copies.

@@ -60,6 +60,9 @@ pub fn Port.is_over(self) -> Bool { @is_falling() == @spot.is_on_flat_side() }
 // Returns the spot at a position among those that are `y` half cells from the top.
 pub fn Point.on_line(y: Int, position: Int) -> Point { Point { x: 2 * position + 1 - (y & 1), y } }
 
+// Whether this is the middle of a cell's side, and not a center or a corner.
+pub fn Point.is_spot(self) -> Bool { (@x ^ @y) & 1 == 1 }
+
 // Whether this spot is on the top or the bottom of a cell.
 pub fn Point.is_on_flat_side(self) -> Bool { @x & 1 == 1 }
 
@@ -213,26 +216,84 @@ pub fn Outline.cells_beside(self, spot: Point) -> Int {
   Int(@has_port(Port { spot, heading: 0 })) + Int(@has_port(Port { spot, heading: 3 }))
 }
 
+// Whether there's a cell above a spot that's on a flat side, or else to the left of it.
+pub spec fn Outline.has_cell_before(self, spot: Point) -> Bool {
+  @is_cell((spot.y - 1) >> 1, (spot.x - 1) >> 1)
+}
+
+// Whether there's one on its other side.
+pub spec fn Outline.has_cell_after(self, spot: Point) -> Bool { @is_cell(spot.y >> 1, spot.x >> 1) }
+
+pub spec fn Outline.is_between_cells(self, spot: Point) -> Bool {
+  @has_spot(spot) and @has_cell_before(spot) and @has_cell_after(spot)
+}
+
 // Whether a spot is between two cells, so that it may hold any choice.
 pub inline fn Outline.is_inner(self, spot: Point) -> Bool {
+  claim (result and spot.is_spot()) == @is_between_cells(spot)
+
   0 < spot.x < 2 * @width
     and 0 < spot.y < 2 * @height
     and @cells[@cell_index(Point { x: spot.x - 1, y: spot.y - 1 })]
     and @cells[@cell_index(spot)]
 }
 
+// Whether a point is a spot of the box, even one that's outside the panel.
+pub spec fn Outline.has_spot(self, spot: Point) -> Bool {
+  0 <= spot.x <= 2 * @width and 0 <= spot.y <= 2 * @height and (spot.x + spot.y) % 2 == 1
+}
+
+// Returns how many spots are above a line. An odd line has one more than an even one.
+pub spec fn Outline.spots_above(self, y: Int) -> Int {
+  opaque
+
+  claim if y >= 0 { result >= 0 }
+  claim if y == 0 { result == 0 }
+
+  y * @width + y / 2
+}
+
+pub spec fn Outline.number_of(self, spot: Point) -> Int { @spots_above(spot.y) + spot.x / 2 }
+
+pub proof fn Outline.lines_are_in_order(self, upper: Int, lower: Int) {
+  about @spots_above(upper), @spots_above(lower)
+  claim if 0 <= upper < lower {
+    @spots_above(upper) + @width + upper % 2 <= @spots_above(lower)
+  }
+
+  claim if 0 <= upper and lower == upper + 1 {
+    @spots_above(upper) + @width + upper % 2 == @spots_above(lower)
+  }
+
+  unfold @spots_above(upper)
+  unfold @spots_above(lower)
+  scaling_keeps_order(upper, lower, @width)
+}
+
 // Spots are numbered in reading order over the whole box, including those outside the panel. The
 // points of the box have an odd number in each row, so every second one is a spot.
-pub fn Outline.spot_count(self) -> Size { @points_per_row() * (2 * @height + 1) / 2 }
+pub fn Outline.spot_count(self) -> Size {
+  claim result == @spots_above(2 * @height + 1)
 
-pub fn Outline.spot_index(self, spot: Point) -> Int { (spot.y * @points_per_row() + spot.x) >> 1 }
+  @points_per_row() * (2 * @height + 1) / 2
+}
+
+pub fn Outline.spot_index(self, spot: Point) -> Int {
+  claim if @has_spot(spot) { result == @number_of(spot) }
+
+  (spot.y * @points_per_row() + spot.x) >> 1
+}
 
 pub fn Outline.spot_at(self, index: Int) -> Point {
   Point { x: (2 * index + 1) % @points_per_row(), y: (2 * index + 1) / @points_per_row() }
 }
 
 // Returns the number of the first spot that's `y` half cells from the top.
-pub fn Outline.line_start(self, y: Int) -> Int { (y * @points_per_row()) >> 1 }
+pub fn Outline.line_start(self, y: Int) -> Int {
+  claim if y >= 0 { result == @spots_above(y) }
+
+  (y * @points_per_row()) >> 1
+}
 
 fn Outline.points_per_row(self) -> Int { 2 * @width + 1 }
 

@@ -34,14 +34,57 @@ pub inline fn update(
   end: Size,
   change: fn(u64) -> u64,
 ) {
+  claim is_updated(old words, words, start << scale, end << scale, change)
+
   var bit = start << scale
   while bit < end << scale {
+    invariant start << scale <= bit
+      and (bit == start << scale or bit == end << scale or (bit % 64 == 0 and bit < end << scale))
+    invariant every at in 0..words.size {
+      64 * at + 64 <= bit
+        or (64 * at < bit and bit > start << scale)
+        or words[at] == (old words)[at]
+    }
+
+    invariant is_updated(old words, words, start << scale, bit, change)
+
     count = min(64 - (bit & 63), (end << scale) - bit)
-    chosen = (u64.max_value() >> (64 - count)) << (bit & 63)
     edit word = words[bit >> 6]
-    word = (word & ~chosen) | (change(word) & chosen)
+    word = with_bits(word, change(word), bit & 63, count)
     bit += count
   }
+}
+
+// Whether the bits from `start` up to `end` are those of the changed words, and the rest are as
+// they were.
+pub spec fn is_updated(
+  was: [u64],
+  now: [u64],
+  start: Int,
+  end: Int,
+  change: fn(u64) -> u64,
+) -> Bool {
+  now.size == was.size and every at in 0..now.size {
+    every bit in 0..64 {
+      has_bit(now[at], bit)
+        == if start <= 64 * at + bit < end {
+          has_bit(change(was[at]), bit)
+        } else {
+          has_bit(was[at], bit)
+        }
+    }
+  }
+}
+
+inline fn with_bits(word: u64, other: u64, first: Int, count: Int) -> u64 {
+  require 0 <= first < 64, 1 <= count <= 64 - first
+  claim every bit in 0..64 {
+    has_bit(result, bit)
+      == if first <= bit < first + count { has_bit(other, bit) } else { has_bit(word, bit) }
+  } by bits
+
+  chosen = (u64.max_value() >> (64 - count)) <<% first
+  (word & ~chosen) | (other & chosen)
 }
 
 proof fn fields_are_apart(scale: Scale, a: Size, b: Size) {
