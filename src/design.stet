@@ -252,24 +252,122 @@ pub fn Design.wall_count(self) -> Int {
 }
 
 // Returns the low bit of each spot in a word that holds a wall.
-inline fn walls_in(word: u64) -> u64 { (word ^ (word >> 1)) & low_bits }
+inline fn walls_in(word: u64) -> u64 {
+  claim every bit in 0..64 {
+    has_bit(result, bit) == (bit % 2 == 0 and has_bit(word, bit) != has_bit(word, bit + 1))
+  } by bits
 
-// Visits each wall in reading order, and those of the border too.
-pub inline fn Design.each_wall(self, visit: fn(Point, Choice)) {
-  var y = 0, line_start = 0, line_end = @outline.line_start(1)
-  for number, word in @choices {
-    var walls = walls_in(word)
-    while walls != 0 {
-      bit = walls.trailing_zeros()
-      walls &= walls - 1
-      index = 32 * number + bit / 2
-      while index >= line_end {
-        (y, line_start, line_end) = (y + 1, line_end, @outline.line_start(y + 2))
-      }
+  (word ^ (word >> 1)) & low_bits
+}
 
-      visit(Point.on_line(y, index - line_start), Choice.all[Int((~word >> bit) & 1)])
+pub spec fn Design.has_wall(self, spot: Point) -> Bool { 1 <= @code(spot) <= 2 }
+
+// Goes through a design's walls in reading order, and those of the border too.
+pub type Walls {
+  pub readonly design: read Design,
+  words_read: Size = 0,
+  unseen: u64 = 0,  // the walls that are left in the latest word
+  y: Size = 0,
+  line_start: Int = 0,
+  line_end: Int,
+}
+  claim @words_read <= @design.choices.size and @y <= 2 * @design.outline.height
+  claim @line_start == @design.outline.spots_above(@y)
+    and @line_end == @design.outline.spots_above(@y + 1)
+  claim @line_start <= 32 * @words_read
+  claim every bit in 0..64 {
+    if has_bit(@unseen, bit) {
+      bit % 2 == 0
+        and @line_start <= 32 * (@words_read - 1) + bit / 2
+        and 1 <= code_in(@design.choices, 32 * (@words_read - 1) + bit / 2) <= 2
     }
   }
+
+pub fn Design.walls(self) -> Walls {
+  claim result.design == self
+  claim every spot: Point { result.is_left(spot) == @has_wall(spot) }
+
+  Walls { design: self, line_end: @outline.line_start(1) }
+}
+
+// Whether there's a wall at a spot that's still to come.
+pub spec fn Walls.is_left(self, spot: Point) -> Bool {
+  @design.has_wall(spot) and is_unseen(@words_read, @unseen, @design.outline.number_of(spot))
+}
+
+spec fn is_unseen(words_read: Int, unseen: u64, index: Int) -> Bool {
+  index >= 32 * words_read or has_bit(unseen, 2 * (index - 32 * (words_read - 1)))
+}
+
+pub Walls is Iterator {
+  inline fn next(edit self) -> (Point, Choice)? {
+    claim @design == old @design
+    claim if result is some((spot, wall)) {
+      (old self).is_left(spot) and wall.code == @design.code(spot)
+    }
+
+    claim every other: Point {
+      @is_left(other)
+        == ((old self).is_left(other) and not (result is some((spot, _)) and other == spot))
+    }
+
+    claim if result is none {
+      every spot: Point { not @is_left(spot) }
+    }
+
+    while @unseen == 0 {
+      invariant @design == old @design
+        and @words_read <= @design.choices.size
+        and @line_start <= 32 * @words_read
+      invariant every bit in 0..64 {
+        if has_bit(@unseen, bit) {
+          bit % 2 == 0
+            and @line_start <= 32 * (@words_read - 1) + bit / 2
+            and 1 <= code_in(@design.choices, 32 * (@words_read - 1) + bit / 2) <= 2
+        }
+      }
+
+      invariant every index: Int {
+        if 1 <= code_in(@design.choices, index) <= 2 {
+          is_unseen(@words_read, @unseen, index) == is_unseen(old @words_read, old @unseen, index)
+        }
+      }
+
+      if @words_read == @design.choices.size { return none }
+      @unseen = walls_in(@design.choices[@words_read])
+      @words_read += 1
+    }
+
+    bit = take_lowest(edit @unseen)
+    index = 32 * (@words_read - 1) + bit / 2
+    while index >= @line_end {
+      invariant @y <= 2 * @design.outline.height and @line_start <= index
+      invariant @line_start == @design.outline.spots_above(@y)
+        and @line_end == @design.outline.spots_above(@y + 1)
+
+      (@y, @line_start, @line_end) = (@y + 1, @line_end, @design.outline.line_start(@y + 2))
+    }
+
+    is_flat = (@design.choices[@words_read - 1] >> bit) & 1
+    (Point.on_line(@y, index - @line_start), Choice.all[1 - Int(is_flat)])
+  }
+}
+
+// Clears a word's lowest bit that's set, and returns its position.
+inline fn take_lowest(edit word: u64) -> Int {
+  require word != 0
+  claim 0 <= result < 64 and has_bit(old word, result)
+  claim every bit in 0..64 {
+    has_bit(word, bit) == (has_bit(old word, bit) and bit != result)
+  } by bits
+
+  claim every bit in 0..64 {
+    if has_bit(word, bit) { bit > result }
+  } by bits
+
+  lowest = word.trailing_zeros()
+  word &= word - 1
+  lowest
 }
 
 // Follows a port's segment to the next spot, and returns the port by which the strand leaves that.
@@ -324,10 +422,10 @@ pub fn Design.has_symmetry(self, symmetry: Symmetry) -> Bool {
   if not symmetry.fits(@outline) { return false }
   var is_kept = true
   for motion in symmetry.generators() {
-    @each_wall((spot, wall) => {
+    for (spot, wall) in @walls() {
       image = @outline.spot_index(motion.move_point(@outline, spot))
       is_kept &= @code_at(image) == motion.move_choice(wall).code
-    })
+    }
   }
 
   is_kept

@@ -76,9 +76,9 @@ pub fn Panel.blank(take outline: Outline, symmetry: Symmetry) -> Panel {
 // Returns a panel with the design's walls, and blanks at its crossings.
 pub fn Panel.of_design(design: Design, symmetry: Symmetry) -> Panel {
   var panel = Panel.blank(design.outline, symmetry)
-  design.each_wall((spot, wall) => {
+  for (spot, wall) in design.walls() {
     if panel.outline.is_inner(spot) { panel.mark(spot, [Mark.flat, :upright][Int(wall)]) }
-  })
+  }
 
   panel
 }

@@ -41,11 +41,11 @@ pub fn Tracer.new(design: Design) -> Tracer {
   }
 
   var walls = List.filled(bits / 4 + 24, u8(0))
-  design.each_wall((spot, wall) => {
+  for (spot, wall) in design.walls() {
     (first, second) = (rising.bit_of(spot), falling.bit_of(spot))
     walls[first >> 3] |= u8(wall.code << (first & 6))
     walls[second >> 3] |= u8(wall.code << (second & 6))
-  })
+  }
 
   Tracer {
     design,
@@ -105,10 +105,10 @@ pub fn Tracer.strand_starts(self) -> List<Port> {
   if @is_single_strand() and @design.outline.first_port() is some(start) { return [start] }
   outline = @design.outline
   var starts = List<Port>(), is_traced = List.filled(outline.spot_count(), false)
-  @design.each_wall((spot, wall) => {
+  for (spot, wall) in @design.walls() {
     start = Port { spot, heading: 2 }
     if wall is not :flat or is_traced[outline.spot_index(spot)] or not outline.has_port(start) {
-      return
+      continue
     }
 
     starts.push(start)
@@ -117,7 +117,7 @@ pub fn Tracer.strand_starts(self) -> List<Port> {
         is_traced[outline.spot_index(run.port.spot)] = true
       }
     })
-  })
+  }
 
   starts
 }
