@@ -49,6 +49,15 @@ fn Symmetry.list_motions(self) -> List<Motion> {
 
 // Returns the motions that all the others are made of.
 pub fn Symmetry.generators(self) -> [Motion] {
+  claim match self {
+    :asymmetric => result == []
+    :left_right => result == [:flip_x]
+    :top_bottom => result == [:flip_y]
+    :both_mirrors => result == [:flip_x, :flip_y]
+    :half_turn => result == [:half_turn]
+    :quarter_turn => result == [:turn_right]
+  }
+
   motions = @motions()
   motions[1..if self is :both_mirrors { 3 } else { min(2, motions.size) }]
 }
@@ -102,29 +111,151 @@ pub simd fn Motion.move_outline(self, outline: Outline) -> Outline {
 
 // Returns how far apart two cells end up that were side by side.
 fn Motion.cell_stride(self, from: Outline, to: Outline) -> Int {
+  claim result == @stride(to.width) by { cases self }
+
   to.cell_index(@move_point(from, Point { x: 3, y: 1 }))
     - to.cell_index(@move_point(from, Point { x: 1, y: 1 }))
 }
 
+// Whether an outline has a symmetry. This is the rule, so it doesn't use the motions.
+pub spec fn Symmetry.holds_for(self, outline: Outline) -> Bool {
+  (self is not :quarter_turn or outline.width == outline.height)
+    and every row in 0..outline.height {
+      every column in 0..outline.width { @repeats_cell(outline, row, column) }
+    }
+}
+
+spec fn Symmetry.repeats_cell(self, outline: Outline, row: Int, column: Int) -> Bool {
+  (far_row, far_column) = (outline.height - 1 - row, outline.width - 1 - column)
+  not outline.is_cell(row, column) or match self {
+    :asymmetric => true
+    :left_right => outline.is_cell(row, far_column)
+    :top_bottom => outline.is_cell(far_row, column)
+    :both_mirrors => outline.is_cell(row, far_column) and outline.is_cell(far_row, column)
+    :half_turn => outline.is_cell(far_row, far_column)
+    :quarter_turn => outline.is_cell(column, far_row)
+  }
+}
+
 pub fn Symmetry.fits(self, outline: Outline) -> Bool {
+  claim result == @holds_for(outline)
+
   @generators().all(motion => motion.fits(outline))
 }
 
+// Returns the row and the column that a cell moves to.
+spec fn Motion.cell_image(self, outline: Outline, row: Int, column: Int) -> (Int, Int) {
+  (x, y) = if @swaps { (row, column) } else { (column, row) }
+  (
+    if @flips & 2 == 2 { outline.height - 1 - y } else { y },
+    if @flips & 1 == 1 { outline.width - 1 - x } else { x },
+  )
+}
+
+spec fn Motion.lands_on_cell(self, outline: Outline, row: Int, column: Int) -> Bool {
+  image = @cell_image(outline, row, column)
+  outline.is_cell(image.0, image.1)
+}
+
 simd fn Motion.fits(self, outline: Outline) -> Bool {
+  claim result
+    == ((not @swaps or outline.width == outline.height) and every row in 0..outline.height {
+      every column in 0..outline.width {
+        if outline.is_cell(row, column) { @lands_on_cell(outline, row, column) }
+      }
+    })
+
   if @swaps and outline.width != outline.height { return false }
-  stride = @cell_stride(outline, outline)
-  var fits = true
-  for Span { row, start, end } in outline.spans() {
-    first = outline.cell_index(@move_point(outline, Point { x: 2 * start + 1, y: 2 * row + 1 }))
-    last = first + stride * (end - 1 - start)
-    if stride.abs() == 1 {
-      fits &= not outline.cells[min(first, last)..=max(first, last)].has(false)
-    } else {
-      for passed in 0..end - start { fits &= outline.cells[first + stride * passed] }
+  var spans = outline.spans()
+  while spans.next() is some(span) {
+    invariant spans.outline == outline
+    invariant every row in 0..outline.height {
+      every column in 0..outline.width {
+        if spans.has_given(row, column) { @lands_on_cell(outline, row, column) }
+      }
     }
+
+    prove every column in span.start..span.end { spans.has_given(span.row, column) }
+    if not @fits_span(outline, span) { return false }
   }
 
-  fits
+  true
+}
+
+inline fn Motion.fits_span(self, outline: Outline, span: Span) -> Bool {
+  proved require not @swaps or outline.width == outline.height
+  proved require span.row < outline.height and span.start < span.end <= outline.width
+  claim result == every column in span.start..span.end { @lands_on_cell(outline, span.row, column) }
+
+  Span { row, start, end } = span
+  stride = @cell_stride(outline, outline)
+  origin = outline.cell_index(@move_point(outline, Point { x: 1, y: 2 * row + 1 }))
+  prove origin == @image_index(outline, row, 0) by { cases self }
+  prove every column in start..end {
+    (outline.cells.get(origin + stride * column) == true) == @lands_on_cell(outline, row, column)
+  } by {
+    @images_are_evenly_spaced(outline, row, column)
+  }
+
+  if stride.abs() != 1 {
+    var fits = true
+    for column in start..end {
+      invariant fits == every earlier in start..column { @lands_on_cell(outline, row, earlier) }
+
+      fits &= outline.cells[origin + stride * column]
+    }
+
+    return fits
+  }
+
+  images = if stride == 1 {
+    outline.cells[origin + start..origin + end]
+  } else {
+    outline.cells[origin + 1 - end..origin + 1 - start]
+  }
+
+  prove every at in 0..end - start {
+    images[at] == @lands_on_cell(outline, row, if stride == 1 { start + at } else { end - 1 - at })
+  }
+
+  prove every column in start..end {
+    images[if stride == 1 { column - start } else { end - 1 - column }]
+      == @lands_on_cell(outline, row, column)
+  }
+
+  not images.has(false)
+}
+
+spec fn Motion.image_index(self, outline: Outline, row: Int, column: Int) -> Int {
+  image = @cell_image(outline, row, column)
+  image.0 * outline.width + image.1
+}
+
+spec fn Motion.stride(self, width: Int) -> Int {
+  if @swaps {
+    if @flips & 2 == 2 { -width } else { width }
+  } else if @flips & 1 == 1 {
+    -1
+  } else {
+    1
+  }
+}
+
+proof fn Motion.images_are_evenly_spaced(self, outline: Outline, row: Int, column: Int) {
+  require not @swaps or outline.width == outline.height
+  require 0 <= row < outline.height, 0 <= column < outline.width
+  claim (outline.cells.get(@image_index(outline, row, 0) + @stride(outline.width) * column) == true)
+    == @lands_on_cell(outline, row, column)
+
+  image = @cell_image(outline, row, column)
+  prove @image_index(outline, row, 0) + @stride(outline.width) * column
+      == image.0 * outline.width + image.1 by {
+    cases self
+  }
+
+  prove 0 <= image.0 < outline.height and 0 <= image.1 < outline.width
+  prove 0 <= image.0 * outline.width + image.1 < outline.cells.size
+  unfold outline.is_cell(image.0, image.1)
 }
 
 // Returns a spot and its copies, each once.
