@@ -1,7 +1,9 @@
 // A finished panel, in which every spot is decided, and the strands that run through it.
+part proofs/design
+
 import ./grid { Choice, Outline, Point, Port, Span }
 import ./packed
-import ./symmetry { Symmetry }
+import ./symmetry { Motion, Symmetry }
 import ./tracer { Tracer }
 
 // Each spot takes two bits: its Choice's code, or 0 if it touches no cell.
@@ -176,15 +178,6 @@ inline fn store(edit choices: [u64], index: Size, choice: Choice) {
     code_is_packed(choices, other)
     code_is_packed(before, other)
   }
-}
-
-proof fn code_is_packed(choices: [u64], index: Size) {
-  require index < 32 * choices.size
-  claim packed.get(choices, two_bits, index) == code_in(choices, index)
-
-  unfold code_in(choices, index)
-  word = choices[index / 32]
-  prove every place in 0..32 { Int((word >> (2 * place)) & 3) == code_of(word, place) } by bits
 }
 
 pub fn Design.choice_at(self, spot: Point) -> Choice {
@@ -417,16 +410,80 @@ pub fn Design.strand_from(self, start: Port) -> List<Port> {
 
 pub fn Design.is_single_strand(self) -> Bool { Tracer(self).is_single_strand() }
 
+// Rule 4. Whether the outline has a symmetry, and each spot has the same choice as all its copies.
+pub spec fn Design.is_symmetric(self, symmetry: Symmetry) -> Bool {
+  symmetry.holds_for(@outline) and every spot: Point { @matches_copies(symmetry, spot) }
+}
+
+spec fn Design.matches_copies(self, symmetry: Symmetry, spot: Point) -> Bool {
+  if not @outline.has_spot(spot) { return true }
+  (x, y, code) = (spot.x, spot.y, @code(spot))
+  (far_x, far_y) = (2 * @outline.width - x, 2 * @outline.height - y)
+  beside = @code(Point { x: far_x, y }) == code
+  below = @code(Point { x, y: far_y }) == code
+  opposite = @code(Point { x: far_x, y: far_y }) == code
+  match symmetry {
+    :asymmetric => true
+    :left_right => beside
+    :top_bottom => below
+    :both_mirrors => beside and below and opposite
+    :half_turn => opposite
+    :quarter_turn => @code(Point { x: far_y, y: x }) == turned(code)
+      and opposite
+      and @code(Point { x: y, y: far_x }) == turned(code)
+  }
+}
+
+// A quarter turn makes a flat wall upright, and an upright one flat.
+spec fn turned(code: Int) -> Int {
+  if 1 <= code <= 2 { 3 - code } else { code }
+}
+
 // A motion that takes each wall to a wall must also take each crossing to a crossing.
 pub fn Design.has_symmetry(self, symmetry: Symmetry) -> Bool {
+  claim result == @is_symmetric(symmetry)
+
   if not symmetry.fits(@outline) { return false }
-  var is_kept = true
-  for motion in symmetry.generators() {
-    for (spot, wall) in @walls() {
-      image = @outline.spot_index(motion.move_point(@outline, spot))
-      is_kept &= @code_at(image) == motion.move_choice(wall).code
+  proof @walls_decide_symmetry(symmetry)
+  symmetry.generators().all(motion => @keeps_walls(motion))
+}
+
+fn Design.keeps_walls(self, motion: Motion) -> Bool {
+  claim if not motion.swaps or @outline.width == @outline.height {
+    result == @takes_walls_to_walls(motion)
+  }
+
+  var walls = @walls(), is_kept = true
+  while walls.next() is some((spot, wall)) {
+    invariant walls.design == self
+    invariant if not motion.swaps or @outline.width == @outline.height {
+      is_kept == every other: Point { walls.is_left(other) or @takes_wall_to_wall(motion, other) }
     }
+
+    image = motion.move_point(@outline, spot)
+    matches = @code_at(@outline.spot_index(image)) == motion.move_choice(wall).code
+    prove if not motion.swaps or @outline.width == @outline.height {
+      matches == @takes_wall_to_wall(motion, spot)
+    } by {
+      cases motion
+    }
+
+    is_kept &= matches
   }
 
   is_kept
+}
+
+spec fn Design.takes_walls_to_walls(self, motion: Motion) -> Bool {
+  every spot: Point { @takes_wall_to_wall(motion, spot) }
+}
+
+spec fn Design.takes_wall_to_wall(self, motion: Motion, spot: Point) -> Bool {
+  opaque
+
+  claim result or @has_wall(spot)
+
+  not @has_wall(spot)
+    or @code(motion.move_point(@outline, spot))
+      == if motion.swaps { turned(@code(spot)) } else { @code(spot) }
 }

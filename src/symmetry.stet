@@ -152,18 +152,21 @@ spec fn Motion.cell_image(self, outline: Outline, row: Int, column: Int) -> (Int
   )
 }
 
-spec fn Motion.lands_on_cell(self, outline: Outline, row: Int, column: Int) -> Bool {
+pub spec fn Motion.lands_on_cell(self, outline: Outline, row: Int, column: Int) -> Bool {
   image = @cell_image(outline, row, column)
   outline.is_cell(image.0, image.1)
 }
 
+pub spec fn Motion.keeps_cells(self, outline: Outline) -> Bool {
+  (not @swaps or outline.width == outline.height) and every row in 0..outline.height {
+    every column in 0..outline.width {
+      if outline.is_cell(row, column) { @lands_on_cell(outline, row, column) }
+    }
+  }
+}
+
 simd fn Motion.fits(self, outline: Outline) -> Bool {
-  claim result
-    == ((not @swaps or outline.width == outline.height) and every row in 0..outline.height {
-      every column in 0..outline.width {
-        if outline.is_cell(row, column) { @lands_on_cell(outline, row, column) }
-      }
-    })
+  claim result == @keeps_cells(outline)
 
   if @swaps and outline.width != outline.height { return false }
   var spans = outline.spans()
