@@ -1,7 +1,7 @@
 // A finished panel, in which every spot is decided, and the strands that run through it.
 part proofs/design
 
-import ./grid { Choice, Outline, Point, Port, Span }
+import ./grid { Choice, Outline, Point, Port, SpotCursor, Span }
 import ./packed
 import ./symmetry { Motion, Symmetry }
 import ./tracer { Tracer }
@@ -260,18 +260,14 @@ pub type Walls {
   pub readonly design: read Design,
   words_read: Size = 0,
   unseen: u64 = 0,  // the walls that are left in the latest word
-  y: Size = 0,
-  line_start: Int = 0,
-  line_end: Int,
+  cursor: SpotCursor,
 }
-  claim @words_read <= @design.choices.size and @y <= 2 * @design.outline.height
-  claim @line_start == @design.outline.spots_above(@y)
-    and @line_end == @design.outline.spots_above(@y + 1)
-  claim @line_start <= 32 * @words_read
+  claim @cursor.outline == @design.outline
+  claim @words_read <= @design.choices.size and @cursor.line_start <= 32 * @words_read
   claim every bit in 0..64 {
     if has_bit(@unseen, bit) {
       bit % 2 == 0
-        and @line_start <= 32 * (@words_read - 1) + bit / 2
+        and @cursor.line_start <= 32 * (@words_read - 1) + bit / 2
         and 1 <= code_in(@design.choices, 32 * (@words_read - 1) + bit / 2) <= 2
     }
   }
@@ -280,7 +276,7 @@ pub fn Design.walls(self) -> Walls {
   claim result.design == self
   claim every spot: Point { result.is_left(spot) == @has_wall(spot) }
 
-  Walls { design: self, line_end: @outline.line_start(1) }
+  Walls { design: self, cursor: SpotCursor(@outline) }
 }
 
 // Whether there's a wall at a spot that's still to come.
@@ -311,11 +307,11 @@ pub Walls is Iterator {
     while @unseen == 0 {
       invariant @design == old @design
         and @words_read <= @design.choices.size
-        and @line_start <= 32 * @words_read
+        and @cursor.line_start <= 32 * @words_read
       invariant every bit in 0..64 {
         if has_bit(@unseen, bit) {
           bit % 2 == 0
-            and @line_start <= 32 * (@words_read - 1) + bit / 2
+            and @cursor.line_start <= 32 * (@words_read - 1) + bit / 2
             and 1 <= code_in(@design.choices, 32 * (@words_read - 1) + bit / 2) <= 2
         }
       }
@@ -331,36 +327,11 @@ pub Walls is Iterator {
       @words_read += 1
     }
 
-    bit = take_lowest(edit @unseen)
+    bit = packed.take_lowest(edit @unseen)
     index = 32 * (@words_read - 1) + bit / 2
-    while index >= @line_end {
-      invariant @y <= 2 * @design.outline.height and @line_start <= index
-      invariant @line_start == @design.outline.spots_above(@y)
-        and @line_end == @design.outline.spots_above(@y + 1)
-
-      (@y, @line_start, @line_end) = (@y + 1, @line_end, @design.outline.line_start(@y + 2))
-    }
-
     is_flat = (@design.choices[@words_read - 1] >> bit) & 1
-    (Point.on_line(@y, index - @line_start), Choice.all[1 - Int(is_flat)])
+    (@cursor.spot_at(index), Choice.all[1 - Int(is_flat)])
   }
-}
-
-// Clears a word's lowest bit that's set, and returns its position.
-inline fn take_lowest(edit word: u64) -> Int {
-  require word != 0
-  claim 0 <= result < 64 and has_bit(old word, result)
-  claim every bit in 0..64 {
-    has_bit(word, bit) == (has_bit(old word, bit) and bit != result)
-  } by bits
-
-  claim every bit in 0..64 {
-    if has_bit(word, bit) { bit > result }
-  } by bits
-
-  lowest = word.trailing_zeros()
-  word &= word - 1
-  lowest
 }
 
 // Follows a port's segment to the next spot, and returns the port by which the strand leaves that.

@@ -295,6 +295,33 @@ pub fn Outline.line_start(self, y: Int) -> Int {
   (y * @points_per_row()) >> 1
 }
 
+// Does what `spot_at` does without dividing, for numbers that never fall.
+pub type SpotCursor {
+  pub readonly outline: read Outline,
+  y: Size = 0,
+  pub readonly line_start: Int = 0,
+  line_end: Int,
+}
+  claim @line_start == @outline.spots_above(@y) and @line_end == @outline.spots_above(@y + 1)
+
+pub inline fn SpotCursor.new(outline: Outline) -> SpotCursor {
+  claim result.outline == outline and result.line_start == 0
+
+  SpotCursor { outline, line_end: outline.line_start(1) }
+}
+
+pub inline fn SpotCursor.spot_at(edit self, index: Int) -> Point {
+  proved require @line_start <= index < @outline.spots_above(2 * @outline.height + 1)
+  claim @outline == old @outline and @line_start <= index
+  claim @outline.has_spot(result) and @outline.number_of(result) == index
+
+  while index >= @line_end {
+    (@y, @line_start, @line_end) = (@y + 1, @line_end, @outline.line_start(@y + 2))
+  }
+
+  Point.on_line(@y, index - @line_start)
+}
+
 fn Outline.points_per_row(self) -> Int { 2 * @width + 1 }
 
 pub fn Outline.port_count(self) -> Size { 4 * @spot_count() }

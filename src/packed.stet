@@ -87,6 +87,23 @@ inline fn with_bits(word: u64, other: u64, first: Int, count: Int) -> u64 {
   (word & ~chosen) | (other & chosen)
 }
 
+// Clears a word's lowest bit that's set, and returns its position.
+pub inline fn take_lowest(edit word: u64) -> Int {
+  require word != 0
+  claim 0 <= result < 64 and has_bit(old word, result)
+  claim every bit in 0..64 {
+    has_bit(word, bit) == (has_bit(old word, bit) and bit != result)
+  } by bits
+
+  claim every bit in 0..64 {
+    if has_bit(word, bit) { bit > result }
+  } by bits
+
+  lowest = word.trailing_zeros()
+  word &= word - 1
+  lowest
+}
+
 proof fn fields_are_apart(scale: Scale, a: Size, b: Size) {
   claim ((b << scale) & 63) & ((1 << scale) - 1) == 0
   claim a == b or (a << scale) >> 6 != (b << scale) >> 6 or (a << scale) & 63 != (b << scale) & 63

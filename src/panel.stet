@@ -1,7 +1,8 @@
 // A panel as the decorator gives it: an outline, a symmetry, and a mark on each spot.
 import masks
 import ./design { Design }
-import ./grid { Choice, Outline, Point }
+import ./grid { Choice, Outline, Point, SpotCursor }
+import ./packed
 import ./symmetry { Motion, Symmetry }
 
 // `shows` is the choice that a spot has if nothing is placed there. A dotted wall may be placed or
@@ -67,8 +68,24 @@ pub SymmetryError is Shown {
 }
 
 pub type Panel { pub readonly outline: Outline, pub symmetry: Symmetry, marks: List<Mark> }
+  claim @marks.size == @outline.spots_above(2 * @outline.height + 1)
+
+  // Only the spots between two cells have marks.
+  claim every spot: Point {
+    @outline.is_between_cells(spot) or mark_in(@outline, @marks, spot) is :blank
+  }
+
+spec fn mark_in(outline: Outline, marks: [Mark], spot: Point) -> Mark {
+  if outline.has_spot(spot) { marks.get(outline.number_of(spot)) else :blank } else { :blank }
+}
+
+// This is `mark_at`, for any point.
+pub spec fn Panel.mark_on(self, spot: Point) -> Mark { mark_in(@outline, @marks, spot) }
 
 pub fn Panel.blank(take outline: Outline, symmetry: Symmetry) -> Panel {
+  claim result.outline == outline and result.symmetry == symmetry
+  claim every spot: Point { result.mark_on(spot) is :blank }
+
   marks = List.filled(outline.spot_count(), Mark.blank)
   Panel { outline, symmetry, marks }
 }
@@ -83,38 +100,113 @@ pub fn Panel.of_design(design: Design, symmetry: Symmetry) -> Panel {
   panel
 }
 
-pub fn Panel.mark_at(self, spot: Point) -> Mark { @marks[@outline.spot_index(spot)] }
+pub fn Panel.mark_at(self, spot: Point) -> Mark {
+  claim if @outline.has_spot(spot) { result == @mark_on(spot) }
+
+  @marks[@outline.spot_index(spot)]
+}
 
 // Returns the marks of the spots that are `y` half cells from the top.
 pub fn Panel.marks_on_line(self, y: Int) -> [Mark] {
   @marks[@outline.line_start(y)..@outline.line_start(y + 1)]
 }
 
-// Visits the spots that aren't blank, in reading order.
-pub simd fn Panel.each_mark<E>(self, visit: fn(Point, Mark) fails E) {
-  for y in 1..2 * @outline.height {
-    (start, end) = (@outline.line_start(y), @outline.line_start(y + 1))
-    for block in start..end by 32 {
-      var marked = marked_among(@marks[block..]) & (u32.max_value() >> max(0, block + 32 - end))
-      while marked != 0 {
-        index = block + marked.trailing_zeros()
-        marked &= marked - 1
-        visit(Point.on_line(y, index - start), @marks[index])
-      }
+// Goes through the spots that aren't blank, in reading order.
+pub type MarkedSpots {
+  pub readonly panel: read Panel,
+  block_end: Size = 0,
+  unseen: u64 = 0,  // the marks that are left in the latest block
+  cursor: SpotCursor,
+}
+  claim @cursor.outline == @panel.outline and @cursor.line_start <= @block_end
+  claim are_marks(@panel.marks, @block_end - 64, @unseen, @cursor.line_start)
+
+// Whether each bit of a block is for a mark that's at `least` or later.
+spec fn are_marks(marks: [Mark], block: Int, bits: u64, least: Int) -> Bool {
+  every bit in 0..64 {
+    if has_bit(bits, bit) {
+      max(least, 0) <= block + bit < marks.size and marks[block + bit] is not :blank
     }
   }
 }
 
-// Returns a bit for each of the first 32 marks that isn't blank.
-inline fn marked_among(marks: [Mark]) -> u32 {
-  if marks.size >= 32 { return masks.bitmask_x32(at => marks[at] is not :blank) }
-  var marked: u32 = 0
-  for at, mark in marks { marked |= u32(mark is not :blank) << at }
+pub fn Panel.marked_spots(self) -> MarkedSpots {
+  claim result.panel == self
+  claim every spot: Point { result.is_left(spot) == (@mark_on(spot) is not :blank) }
+
+  MarkedSpots { panel: self, cursor: SpotCursor(@outline) }
+}
+
+// Whether there's a mark at a spot that's still to come.
+pub spec fn MarkedSpots.is_left(self, spot: Point) -> Bool {
+  @panel.mark_on(spot) is not :blank
+    and is_unseen(@block_end, @unseen, @panel.outline.number_of(spot))
+}
+
+spec fn is_unseen(block_end: Int, unseen: u64, index: Int) -> Bool {
+  index >= block_end or has_bit(unseen, index - (block_end - 64))
+}
+
+pub MarkedSpots is Iterator {
+  inline fn next(edit self) -> (Point, Mark)? {
+    claim @panel == old @panel
+    claim if result is some((spot, mark)) {
+      (old self).is_left(spot) and mark == @panel.mark_on(spot)
+    }
+
+    claim every other: Point {
+      @is_left(other)
+        == ((old self).is_left(other) and not (result is some((spot, _)) and other == spot))
+    }
+
+    claim if result is none {
+      every spot: Point { not @is_left(spot) }
+    }
+
+    while @unseen == 0 {
+      invariant @cursor.line_start <= @block_end
+      invariant are_marks(@panel.marks, @block_end - 64, @unseen, @cursor.line_start)
+      invariant every index, mark in @panel.marks {
+        mark is :blank
+          or is_unseen(@block_end, @unseen, index) == is_unseen(old @block_end, old @unseen, index)
+      }
+
+      if @block_end >= @panel.marks.size { return none }
+      @unseen = marked_among(@panel.marks[@block_end..])
+      @block_end += 64
+    }
+
+    index = @block_end - 64 + packed.take_lowest(edit @unseen)
+    (@cursor.spot_at(index), @panel.marks[index])
+  }
+}
+
+// Returns a bit for each of the first 64 marks that isn't blank.
+inline fn marked_among(marks: [Mark]) -> u64 {
+  claim every bit in 0..64 {
+    has_bit(result, bit) == (bit < marks.size and marks[bit] is not :blank)
+  }
+
+  if marks.size >= 64 { return masks.bitmask_x64(at => marks[at] is not :blank) }
+  var marked: u64 = 0
+  for at, mark in marks {
+    invariant every bit in 0..64 {
+      has_bit(marked, bit) == (bit < at and marks[bit] is not :blank)
+    }
+
+    proof set_bit_if(marked, at, mark is not :blank)
+    marked |= if mark is not :blank { u64(1) <<% at } else { 0 }
+  }
+
   marked
 }
 
 pub inline fn Panel.mark(edit self, spot: Point, mark: Mark) {
-  require @outline.is_inner(spot)
+  require spot.is_spot() and @outline.is_inner(spot)
+  claim @outline == old @outline and @symmetry == old @symmetry
+  claim every other: Point {
+    @mark_on(other) == if other == spot { mark } else { (old self).mark_on(other) }
+  }
 
   @marks[@outline.spot_index(spot)] = mark
 }
@@ -125,41 +217,71 @@ pub fn Panel.mark_copies(edit self, spot: Point, mark: Mark) {
 }
 
 // Returns the panel with just the solid walls that are drawn on it.
-pub fn Panel.as_drawn(self) -> Design {
+pub simd fn Panel.as_drawn(self) -> Design {
   var design = Design.plain(@outline)
-  @each_mark((spot, mark) => design.choose(spot, mark.shows))
+  for (spot, mark) in @marked_spots() { design.choose(spot, mark.shows) }
   design
 }
 
 // Returns the panel with each mark copied to all of its symmetric spots.
-pub fn Panel.made_symmetric(self) -> Panel {
+pub simd fn Panel.made_symmetric(self) -> Panel {
   if @symmetry is :asymmetric { return self }
   if not @symmetry.fits(@outline) { fail SymmetryError.lopsided(@symmetry) }
   var panel = Panel.blank(@outline, @symmetry)
   motions = @symmetry.motions()
-  @each_mark((spot, mark) => {
+  for (spot, mark) in @marked_spots() {
     for motion in motions {
       image = motion.move_point(@outline, spot)
       combined =
         panel.mark_at(image).combine(mark, motion) else fail SymmetryError.conflict(@symmetry, spot)
       panel.mark(image, combined)
     }
-  })
+  }
 
   panel
 }
 
-pub fn Panel.moved(self, motion: Motion) -> Panel {
+pub simd fn Panel.moved(self, motion: Motion) -> Panel {
   var panel = Panel.blank(motion.move_outline(@outline), motion.move_symmetry(@symmetry))
-  @each_mark((spot, mark) => panel.mark(motion.move_point(@outline, spot), mark.moved(motion)))
+  for (spot, mark) in @marked_spots() {
+    panel.mark(motion.move_point(@outline, spot), mark.moved(motion))
+  }
+
   panel
+}
+
+// Whether a mark lets a spot have the choice with this code. This is the rule, and `allows` is the
+// code's version of it.
+spec fn Mark.permits(self, code: Int) -> Bool {
+  match self {
+    :blank => true
+    :crossing => code == 3
+    :flat => code == 1
+    :upright => code == 2
+    :dotted_flat => code == 1 or code == 3
+    :dotted_upright => code == 2 or code == 3
+  }
+}
+
+// Rule 3. Whether a design has this panel's outline, and what its mark asks for at every spot.
+pub spec fn Panel.is_obeyed_by(self, design: Design) -> Bool {
+  design.outline == @outline and every spot: Point { @mark_on(spot).permits(design.code(spot)) }
 }
 
 // Whether a design has this panel's outline and symmetry, and keeps all of its marks.
-pub fn Panel.is_kept_by(self, design: Design) -> Bool {
+pub simd fn Panel.is_kept_by(self, design: Design) -> Bool {
+  claim result == (@is_obeyed_by(design) and design.is_symmetric(@symmetry))
+
   if design.outline != @outline { return false }
-  var is_kept = true
-  @each_mark((spot, mark) => { is_kept &= allows(mark, design.choice_at(spot)) })
+  var marked = @marked_spots(), is_kept = true
+  while marked.next() is some((spot, mark)) {
+    invariant marked.panel == self
+    invariant is_kept == every other: Point {
+      marked.is_left(other) or @mark_on(other).permits(design.code(other))
+    }
+
+    is_kept &= allows(mark, design.choice_at(spot))
+  }
 
   is_kept and design.has_symmetry(@symmetry)
 }

@@ -228,11 +228,11 @@ const flat_line = line_dots(wall_reach, 0.0)
 const upright_line = line_dots(0.0, wall_reach)
 
 // Draws lines for the panel's solid walls, or for its dotted ones.
-fn draw_walls<E>(edit pen: Pen, panel: Panel, dotted: Bool, add: fn([u8]) fails E) {
-  panel.each_mark((spot, mark) => {
-    if mark is :crossing or mark.is_dotted() != dotted { return }
+simd fn draw_walls<E>(edit pen: Pen, panel: Panel, dotted: Bool, add: fn([u8]) fails E) {
+  for (spot, mark) in panel.marked_spots() {
+    if mark is :crossing or mark.is_dotted() != dotted { continue }
     pen.dots(spot, if mark is :flat | :dotted_flat { flat_line } else { upright_line }, add)
-  })
+  }
 }
 
 fn routes_of(panel: Panel) -> List<Route> { Tracer(panel.as_drawn()).routes() }
