@@ -90,10 +90,35 @@ pub fn Panel.blank(take outline: Outline, symmetry: Symmetry) -> Panel {
   Panel { outline, symmetry, marks }
 }
 
+// Whether a panel has a design's outline, and shows a solid wall just where the design has one.
+pub spec fn Panel.depicts(self, design: Design) -> Bool {
+  design.outline == @outline and every spot: Point {
+    if @outline.is_between_cells(spot) { @mark_on(spot).shown_code() == design.code(spot) }
+  }
+}
+
+spec fn Mark.shown_code(self) -> Int {
+  if self is :flat { 1 } else if self is :upright { 2 } else { 3 }
+}
+
 // Returns a panel with the design's walls, and blanks at its crossings.
 pub fn Panel.of_design(design: Design, symmetry: Symmetry) -> Panel {
-  var panel = Panel.blank(design.outline, symmetry)
-  for (spot, wall) in design.walls() {
+  claim result.depicts(design) and result.symmetry == symmetry
+  claim every spot: Point { result.mark_on(spot) is :blank | :flat | :upright }
+
+  var panel = Panel.blank(design.outline, symmetry), walls = design.walls()
+  while walls.next() is some((spot, wall)) {
+    invariant walls.design == design
+      and panel.outline == design.outline
+      and panel.symmetry == symmetry
+    invariant every other: Point {
+      panel.mark_on(other) is :blank | :flat | :upright
+        and if design.outline.is_between_cells(other) {
+          panel.mark_on(other).shown_code()
+            == if walls.is_left(other) { 3 } else { design.code(other) }
+        }
+    }
+
     if panel.outline.is_inner(spot) { panel.mark(spot, [Mark.flat, :upright][Int(wall)]) }
   }
 
@@ -218,8 +243,20 @@ pub fn Panel.mark_copies(edit self, spot: Point, mark: Mark) {
 
 // Returns the panel with just the solid walls that are drawn on it.
 pub simd fn Panel.as_drawn(self) -> Design {
-  var design = Design.plain(@outline)
-  for (spot, mark) in @marked_spots() { design.choose(spot, mark.shows) }
+  claim @depicts(result)
+
+  var design = Design.plain(@outline), marked = @marked_spots()
+  while marked.next() is some((spot, mark)) {
+    invariant marked.panel == self and design.outline == @outline
+    invariant every other: Point {
+      if @outline.is_between_cells(other) {
+        design.code(other) == if marked.is_left(other) { 3 } else { @mark_on(other).shown_code() }
+      }
+    }
+
+    design.choose(spot, mark.shows)
+  }
+
   design
 }
 
