@@ -1,5 +1,5 @@
 // A finished panel, in which every spot is decided, and the strands that run through it.
-part proofs/design
+part design_strands, proofs/design, proofs/strands
 
 import ./grid { Choice, Outline, Point, Port, SpotCursor, Span }
 import ./packed
@@ -333,53 +333,6 @@ pub Walls is Iterator {
     (@cursor.spot_at(index), Choice.all[1 - Int(is_flat)])
   }
 }
-
-// Follows a port's segment to the next spot, and returns the port by which the strand leaves that.
-pub fn Design.next(self, port: Port) -> Port {
-  // The strand changes level at each crossing, and keeps it at each wall.
-  claim (result.is_over() != port.is_over()) == (@choice_at(result.spot) is :crossing)
-
-  arrival = port.far_end()
-  arrival.through(@choice_at(arrival.spot))
-}
-
-// Returns the port by which a strand leaves each spot on its way, until it's back at the start.
-// This defines a strand. A Tracer follows the same one faster.
-pub fn Design.strand_from(self, start: Port) -> List<Port> {
-  claim result.size > 0 and result[0] == start and @next(result[result.size - 1]) == start
-  claim every at in 1..result.size { result[at] == @next(result[at - 1]) }
-
-  // From one crossing to the next, past any walls, it goes from over to under or from under to
-  // over.
-  claim every to in 0..result.size {
-    every from in 0..to {
-      if every at in from + 1..to { @choice_at(result[at].spot) is not :crossing } {
-        (result[from].is_over() != result[to].is_over())
-          == (@choice_at(result[to].spot) is :crossing)
-      }
-    }
-  }
-
-  var strand: List<Port> = [start], port = @next(start)
-  while port != start {
-    invariant strand.size > 0 and port == @next(strand[strand.size - 1])
-    invariant (port.is_over() != strand[strand.size - 1].is_over())
-      == (@choice_at(port.spot) is :crossing)
-
-    prove every from in 0..strand.size {
-      if every at in from + 1..strand.size { @choice_at(strand[at].spot) is not :crossing } {
-        strand[from].is_over() == strand[strand.size - 1].is_over()
-      }
-    }
-
-    strand.push(port)
-    port = @next(port)
-  }
-
-  strand
-}
-
-pub fn Design.is_single_strand(self) -> Bool { Tracer(self).is_single_strand() }
 
 // Rule 4. Whether the outline has a symmetry, and each spot has the same choice as all its copies.
 pub spec fn Design.is_symmetric(self, symmetry: Symmetry) -> Bool {

@@ -27,8 +27,25 @@ pub fn Port.step_x(self) -> Int { 2 * (@heading & 1) - 1 }
 
 pub fn Port.step_y(self) -> Int { (@heading & 2) - 1 }
 
+// Each quarter of a cell has one segment. These give the corner of the one that a port is in.
+pub spec fn Port.left(self) -> Int {
+  if @heading % 2 == 1 { @spot.x } else { @spot.x - 1 }
+}
+
+pub spec fn Port.top(self) -> Int {
+  if @heading >= 2 { @spot.y } else { @spot.y - 1 }
+}
+
+// Whether a spot is some segments straight on from this port.
+pub spec fn Port.leads_to(self, spot: Point, segments: Int) -> Bool {
+  spot.x == (if @heading % 2 == 1 { @spot.x + segments } else { @spot.x - segments })
+    and spot.y == (if @heading >= 2 { @spot.y + segments } else { @spot.y - segments })
+}
+
 // Returns the spot that's some segments straight on from this port.
 pub inline fn Port.ahead(self, segments: Int) -> Point {
+  claim @leads_to(result, segments)
+
   Point { x: @spot.x + segments * @step_x(), y: @spot.y + segments * @step_y() }
 }
 
@@ -204,6 +221,11 @@ pub fn Outline.has_cell(self, center: Point) -> Bool {
 pub fn Outline.cell_index(self, center: Point) -> Int { (center.y >> 1) * @width + (center.x >> 1) }
 
 pub fn Outline.has_port(self, port: Port) -> Bool { @has_cell(port.cell()) }
+
+// Whether a port is an end of one of the panel's segments.
+pub spec fn Outline.has_end(self, port: Port) -> Bool {
+  @has_spot(port.spot) and @is_cell(port.top() >> 1, port.left() >> 1)
+}
 
 // Returns the first port in reading order, which leads down from the top of the first cell.
 pub fn Outline.first_port(self) -> Port? {

@@ -1,0 +1,99 @@
+// What a strand is, and the rules about strands. The tracer is proved to follow this definition.
+part of design
+
+// Returns the port by which a strand leaves the next spot.
+pub spec fn Design.step(self, port: Port) -> Port {
+  opaque
+
+  if not @outline.has_spot(port.spot) { return port }
+  arrival = port.far_end()
+  Port { spot: arrival.spot, heading: arrival.heading ^ @code(arrival.spot) }
+}
+
+// Returns the port by which a strand leaves the spot that it reaches after some segments.
+pub spec fn Design.port_after(self, start: Port, segments: Int) -> Port {
+  if segments <= 0 { start } else { @step(@port_after(start, segments - 1)) }
+}
+
+// Whether a strand is first back at its start after this many segments.
+pub spec fn Design.is_lap(self, start: Port, segments: Int) -> Bool {
+  segments > 0
+    and @port_after(start, segments) == start
+    and every passed in 1..segments { @port_after(start, passed) != start }
+}
+
+pub spec fn Design.crosses_after(self, start: Port, segments: Int) -> Bool {
+  @code(@port_after(start, segments).spot) == 3
+}
+
+// Rule 2. From one crossing to the next, past any walls, a strand goes from over to under or from
+// under to over. That holds however often it goes around.
+pub spec fn Design.alternates_from(self, start: Port) -> Bool {
+  every to: Size {
+    every from in 0..to {
+      if @crosses_after(start, to)
+          and every passed in from + 1..to { not @crosses_after(start, passed) } {
+        @port_after(start, from).is_over() != @port_after(start, to).is_over()
+      }
+    }
+  }
+}
+
+// Follows a port's segment to the next spot, and returns the port by which the strand leaves that.
+pub fn Design.next(self, port: Port) -> Port {
+  // The strand changes level at each crossing, and keeps it at each wall.
+  claim (result.is_over() != port.is_over()) == (@choice_at(result.spot) is :crossing)
+  claim if @outline.has_end(port) { result == @step(port) }
+
+  proof if @outline.has_end(port) { @take_step(port) }
+  arrival = port.far_end()
+  arrival.through(@choice_at(arrival.spot))
+}
+
+// Returns the port by which a strand leaves each spot on its way, until it's back at the start.
+// A Tracer follows the same one faster.
+pub fn Design.strand_from(self, start: Port) -> List<Port> {
+  claim result.size > 0 and result[0] == start and @next(result[result.size - 1]) == start
+  claim every at in 1..result.size { result[at] == @next(result[at - 1]) }
+
+  claim if @outline.has_end(start) {
+    @is_lap(start, result.size) and every at, port in result { port == @port_after(start, at) }
+  }
+
+  // From one crossing to the next, past any walls, it goes from over to under or from under to
+  // over.
+  claim every to in 0..result.size {
+    every from in 0..to {
+      if every at in from + 1..to { @choice_at(result[at].spot) is not :crossing } {
+        (result[from].is_over() != result[to].is_over())
+          == (@choice_at(result[to].spot) is :crossing)
+      }
+    }
+  }
+
+  var strand: List<Port> = [start], port = @next(start)
+  while port != start {
+    invariant strand.size > 0 and port == @next(strand[strand.size - 1])
+    invariant (port.is_over() != strand[strand.size - 1].is_over())
+      == (@choice_at(port.spot) is :crossing)
+    invariant if @outline.has_end(start) {
+      port == @port_after(start, strand.size)
+        and (every at, earlier in strand { earlier == @port_after(start, at) })
+        and every at in 1..strand.size { @port_after(start, at) != start }
+    }
+
+    proof if @outline.has_end(start) { @stays_inside(start, strand.size) }
+    prove every from in 0..strand.size {
+      if every at in from + 1..strand.size { @choice_at(strand[at].spot) is not :crossing } {
+        strand[from].is_over() == strand[strand.size - 1].is_over()
+      }
+    }
+
+    strand.push(port)
+    port = @next(port)
+  }
+
+  strand
+}
+
+pub fn Design.is_single_strand(self) -> Bool { Tracer(self).is_single_strand() }
