@@ -1,5 +1,5 @@
 // A finished panel, in which every spot is decided, and the strands that run through it.
-part design_strands, proofs/design, proofs/strands
+part design_strands, proofs/design, proofs/laps, proofs/strands
 
 import ./grid { Choice, Outline, Point, Port, SpotCursor, Span }
 import ./packed

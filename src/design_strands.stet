@@ -22,6 +22,46 @@ pub spec fn Design.is_lap(self, start: Port, segments: Int) -> Bool {
     and every passed in 1..segments { @port_after(start, passed) != start }
 }
 
+// Rule 1. Whether a strand passes along every segment of the panel exactly once, in either
+// direction, before it's back at its start.
+pub spec fn Design.is_one_strand(self) -> Bool {
+  opaque
+
+  any start: Port {
+    any lap: Size {
+      @outline.has_end(start)
+        and @is_lap(start, lap)
+        and @misses_nothing(start, lap)
+        and @repeats_nothing(start, lap)
+    }
+  }
+}
+
+spec fn Design.misses_nothing(self, start: Port, lap: Int) -> Bool {
+  every top in 0..2 * @outline.height {
+    every left in 0..2 * @outline.width {
+      if @outline.is_cell(top / 2, left / 2) { @passes(start, lap, left, top) }
+    }
+  }
+}
+
+// Whether a lap has the segment in the quarter of a cell that has this corner.
+spec fn Design.passes(self, start: Port, lap: Int, left: Int, top: Int) -> Bool {
+  any passed in 0..lap {
+    @port_after(start, passed).left() == left and @port_after(start, passed).top() == top
+  }
+}
+
+spec fn Design.repeats_nothing(self, start: Port, lap: Int) -> Bool {
+  every later in 0..lap {
+    every earlier in 0..later {
+      not share_a_segment(@port_after(start, earlier), @port_after(start, later))
+    }
+  }
+}
+
+spec fn share_a_segment(a: Port, b: Port) -> Bool { a.left() == b.left() and a.top() == b.top() }
+
 pub spec fn Design.crosses_after(self, start: Port, segments: Int) -> Bool {
   @code(@port_after(start, segments).spot) == 3
 }
