@@ -18,13 +18,13 @@ fn Design.strands(self) -> List<List<Port>> {
   tracer = Tracer(self)
   tracer.strand_starts().map(start => {
     var strand = List<Port>()
-    tracer.trace(start, run => {
+    for run in tracer.trace(start) {
       expect run.from == @choice_at(run.port.spot)
       expect run.to == @choice_at(run.port.ahead(run.segments))
       for passed in 0..run.segments {
         strand.push(Port { ..run.port, spot: run.port.ahead(passed) })
       }
-    })
+    }
 
     strand
   })
@@ -130,9 +130,8 @@ test "a route has the runs that were traced, however long they are" {
   tracer = Tracer(design)
   expect tracer.routes().map(route => route.start) == tracer.strand_starts()
   for route in tracer.routes() {
-    var traced = List<Run>(), kept = List<Run>()
-    tracer.trace(route.start, run => traced.push(run))
+    var kept = List<Run>()
     route.each_run(run => kept.push(run))
-    expect kept == traced
+    expect kept == tracer.trace(route.start).list()
   }
 }

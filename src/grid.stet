@@ -220,7 +220,11 @@ pub fn Outline.has_cell(self, center: Point) -> Bool {
 
 pub fn Outline.cell_index(self, center: Point) -> Int { (center.y >> 1) * @width + (center.x >> 1) }
 
-pub fn Outline.has_port(self, port: Port) -> Bool { @has_cell(port.cell()) }
+pub fn Outline.has_port(self, port: Port) -> Bool {
+  claim if @has_spot(port.spot) { result == @has_end(port) }
+
+  @has_cell(port.cell())
+}
 
 // Whether a port is an end of one of the panel's segments.
 pub spec fn Outline.has_end(self, port: Port) -> Bool {
@@ -229,8 +233,25 @@ pub spec fn Outline.has_end(self, port: Port) -> Bool {
 
 // Returns the first port in reading order, which leads down from the top of the first cell.
 pub fn Outline.first_port(self) -> Port? {
+  claim if result is some(port) {
+    @has_end(port)
+      and port.spot.x % 2 == 1
+      and port.heading == 2
+      and not @has_cell_before(port.spot)
+  }
+
+  claim if result is none {
+    every row in 0..@height {
+      every column in 0..@width { not @is_cell(row, column) }
+    }
+  }
+
   cell = try @cells.find(true)
-  Port { spot: Point.on_line(2 * (cell / @width), cell % @width), heading: 2 }
+  (row, column) = (cell / @width, cell % @width)
+  prove row * @width + column == cell and row < @height
+  prove @is_cell(row, column) by { unfold @is_cell(row, column) }
+  prove not @is_cell(row - 1, column) by { unfold @is_cell(row - 1, column) }
+  Port { spot: Point.on_line(2 * row, column), heading: 2 }
 }
 
 // Returns how many of the two cells beside a spot are in the panel.

@@ -2,11 +2,35 @@
 //
 // The walls are laid out again along each diagonal, at two bits a spot. So one load finds the next
 // wall that a strand meets, however many crossings come first.
+part proofs/tracer
+
 import ./design { Design }
-import ./grid { Choice, Point, Port }
+import ./grid { Choice, Heading, Outline, Point, Port }
 
 // A straight part of a strand, which leaves one wall by `port`, and ends at the next.
 pub data Run { port: Port, segments: Size, from: Choice, to: Choice }
+
+// Whether the strand that leaves by this run's port goes straight through a crossing at each spot
+// on the way, between the two walls that the run names.
+pub spec fn Run.is_on(self, design: Design) -> Bool {
+  spec last = design.port_after(@port, @segments).spot
+  design.outline.has_end(@port)
+    and @from is not :crossing
+    and design.code(@port.spot) == @from.code
+    and @to is not :crossing
+    and design.code(last) == @to.code
+    and @segments > 0
+    and @port.leads_to(last, @segments)
+    and goes_straight(design, @port, @segments)
+}
+
+spec fn goes_straight(design: Design, port: Port, segments: Int) -> Bool {
+  every passed in 1..segments {
+    design.crosses_after(port, passed)
+      and design.port_after(port, passed).heading == port.heading
+      and port.leads_to(design.port_after(port, passed).spot, passed)
+  }
+}
 
 // How a spot's place follows from its coordinates, on the diagonals that have one slope.
 type Layout { origin: Int, per_x: Int, per_y: Int }
@@ -18,13 +42,20 @@ inline fn Layout.bit_of(self, spot: Point) -> Int { @origin + @per_x * spot.x + 
 const window = 56
 
 pub type Tracer {
-  design: read Design,
+  pub readonly design: read Design,
   walls: List<u8>,  // A spot's first bit is set for a flat wall, and its second for an upright one.
   layouts: [Layout; 4],  // by heading
   forward_bit: Int,  // A heading that has this bit goes toward later bits.
 }
+  claim every heading in 0..4 { @layouts[heading].is_for(@design.outline, heading is 0 | 3) }
+  claim @forward_bit == if @design.outline.width < @design.outline.height { 1 } else { 2 }
+  claim every spot: Point {
+    is_laid_out(@design.outline, @walls, spot, wall_code(@design, spot))
+  }
 
 pub fn Tracer.new(design: Design) -> Tracer {
+  claim result.design == design
+
   (width, height) = (design.outline.width, design.outline.height)
 
   // A spot's place on its diagonal is its coordinate along the shorter side. Two neighboring
@@ -40,11 +71,35 @@ pub fn Tracer.new(design: Design) -> Tracer {
     per_y: along_y - stride,
   }
 
-  var walls = List.filled(bits / 4 + 24, u8(0))
-  for (spot, wall) in design.walls() {
-    (first, second) = (rising.bit_of(spot), falling.bit_of(spot))
-    walls[first >> 3] |= u8(wall.code << (first & 6))
-    walls[second >> 3] |= u8(wall.code << (second & 6))
+  prove rising.is_for(design.outline, false) and falling.is_for(design.outline, true)
+  var walls = List.filled(bits / 4 + 24, u8(0)), unlaid = design.walls()
+  prove every bit: Int { not bit_in(walls, bit) } by { unfold bit_in(walls, bit) }
+  while unlaid.next() is some((spot, wall)) {
+    invariant unlaid.design == design
+    invariant every other: Point {
+      is_laid_out(
+        design.outline,
+        walls,
+        other,
+        if unlaid.is_left(other) { 0 } else { wall_code(design, other) },
+      )
+    }
+
+    proof rising.finds_place(design.outline, false, spot)
+    proof falling.finds_place(design.outline, true, spot)
+    spec before = walls
+    add_wall(edit walls, rising.bit_of(spot), wall)
+    add_wall(edit walls, falling.bit_of(spot), wall)
+    prove every other: Point {
+      is_laid_out(
+        design.outline,
+        walls,
+        other,
+        if unlaid.is_left(other) { 0 } else { wall_code(design, other) },
+      )
+    } by {
+      if design.outline.has_spot(other) { places_differ(design.outline, spot, other) }
+    }
   }
 
   Tracer {
@@ -55,29 +110,111 @@ pub fn Tracer.new(design: Design) -> Tracer {
   }
 }
 
+inline fn add_wall(edit walls: [u8], bit: Int, wall: Choice) {
+  proved require bit % 2 == 0 and wall is not :crossing
+  claim every other: Int {
+    bit_in(walls, other) == (bit_in(old walls, other) or other == bit + wall.code - 1)
+  }
+
+  spec before = walls
+  walls[bit >> 3] |= u8(wall.code << (bit & 6))
+  prove every other: Int {
+    bit_in(walls, other) == (bit_in(before, other) or other == bit + wall.code - 1)
+  } by {
+    unfold bit_in(walls, other)
+    unfold bit_in(before, other)
+  }
+}
+
+// Returns the run that leaves a wall by this port, and stops at the next wall.
 inline fn Tracer.run_from(self, port: Port, from: Choice) -> Run {
+  proved require @design.outline.has_end(port)
+    and from is not :crossing
+    and @design.code(port.spot) == from.code
+  claim result.port == port and result.is_on(@design)
+
+  proof @layouts[port.heading].finds_place(@design.outline, port.heading is 0 | 3, port.spot)
   bit = @layouts[port.heading].bit_of(port.spot)
-  is_forward = port.heading & @forward_bit != 0
+  (segments, to) = next_wall(@walls, bit, port.heading & @forward_bit != 0)
+  proof @follow_diagonal(port, segments)
+  Run { port, segments, from, to }
+}
+
+// Returns how many places from `bit` the nearest wall is in one direction, and which wall it is.
+inline fn next_wall(walls: [u8], bit: Int, is_forward: Bool) -> (Size, Choice) {
+  claim result.0 > 0 and result.1 is not :crossing
+  claim bit_in(walls, shifted(bit, is_forward, 2 * result.0) + result.1.code - 1)
+  claim is_clear(walls, if is_forward { bit + 2 } else { bit - 1 }, is_forward, 2 * result.0 - 2)
+
   var passed = 0
   loop {
+    invariant passed >= 0 and passed % 2 == 0
+    invariant is_clear(walls, if is_forward { bit + 2 } else { bit - 1 }, is_forward, passed)
+
     // Either way is as likely, so both are worked out, and a mask picks between them.
     mask = -Int(is_forward)
     near = bit + (((2 + passed) & mask) | ((-1 - passed) & ~mask))
-    word = @walls.load_le64((near >> 3) - (7 & ~mask))
-    ahead = (word >> (near & 7)).trailing_zeros()
-    behind = (word <<% (7 - (near & 7))).leading_zeros() ^ 1
-    distance = (ahead & mask) | (behind & ~mask)
+    prove near == if is_forward { bit + 2 + passed } else { bit - 1 - passed } by {
+      cases is_forward
+    }
+
+    distance = look(walls, near, is_forward)
     if distance < window {
-      to: Choice = if distance & 1 == 0 { :flat } else { :upright }
-      return Run { port, segments: ((passed + distance) >> 1) + 1, from, to }
+      is_flat = (distance & 1 == 0) == is_forward
+      return (((passed + distance) >> 1) + 1, if is_flat { :flat } else { :upright })
     }
 
     passed += window
   }
 }
 
+// Returns how many bits are clear from `near` on, in one direction. That's only exact within a
+// window.
+inline fn look(walls: [u8], near: Int, is_forward: Bool) -> Int {
+  claim 0 <= result <= 64 and is_clear(walls, near, is_forward, min(result, window))
+  claim result >= window or bit_in(walls, shifted(near, is_forward, result))
+
+  mask = -Int(is_forward)
+  start = (near >> 3) - (7 & ~mask)
+  prove start == if is_forward { near >> 3 } else { (near >> 3) - 7 } by { cases is_forward }
+  word = walls.load_le64(start)
+  proof word_has_bits(walls, start)
+  ahead = clear_bits_up(word, near & 7)
+  behind = clear_bits_down(word, 56 + (near & 7))
+  distance = (ahead & mask) | (behind & ~mask)
+  prove distance == if is_forward { ahead } else { behind } by { cases is_forward }
+  distance
+}
+
+inline fn clear_bits_up(word: u64, first: Int) -> Int {
+  require 0 <= first < 8
+  claim 0 <= result <= 64 and (result >= window or has_bit(word, first + result)) by bits
+  claim every bit in 0..64 {
+    if first <= bit < first + min(result, window) { not has_bit(word, bit) }
+  } by bits
+
+  (word >> first).trailing_zeros()
+}
+
+inline fn clear_bits_down(word: u64, first: Int) -> Int {
+  require 56 <= first < 64
+  claim 0 <= result <= 64 and (result >= window or has_bit(word, first - result)) by bits
+  claim every bit in 0..64 {
+    if first - min(result, window) < bit <= first { not has_bit(word, bit) }
+  } by bits
+
+  (word <<% (63 - first)).leading_zeros()
+}
+
+// Whether this run is the part of a strand that comes after its first `passed` segments.
+pub spec fn Run.is_part_of(self, design: Design, start: Port, passed: Int) -> Bool {
+  @is_on(design) and @port == design.port_after(start, passed)
+}
+
 // Returns the port by which the strand leaves the wall at the end of this run.
 inline fn Run.exit(self) -> Port {
+  claim @port.leads_to(result.spot, @segments) and result.heading == @port.heading ^ 3 ^ @to.code
+
   // The strand changes level at each crossing on the way, and keeps it at the wall.
   claim if @to.is_wall() {
     (result.is_over() != @port.is_over()) == (@segments % 2 == 0)
@@ -86,37 +223,80 @@ inline fn Run.exit(self) -> Port {
   Port { spot: @port.ahead(@segments), heading: @port.heading ^ 3 ^ @to.code }
 }
 
-// Visits each run of a strand. The strand has to start at a wall.
-pub inline fn Tracer.trace<E>(self, start: Port, visit: fn(Run) fails E) {
-  var port = start, from = @design.choice_at(start.spot)
-  loop {
-    run = @run_from(port, from)
-    visit(run)
-    (port, from) = (run.exit(), run.to)
+// Goes through the runs of a strand, until it's back at its start.
+pub type Trace {
+  pub readonly tracer: read Tracer,
+  pub readonly start: Port,
+  pub readonly segments: Size = 0,  // so far
+  port: Port,
+  from: Choice,
+}
+  claim @tracer.design.outline.has_end(@start) and @tracer.design.has_wall(@start.spot)
+  claim @port == @tracer.design.port_after(@start, @segments)
+  claim @from is not :crossing and @tracer.design.code(@port.spot) == @from.code
+  claim every passed in 1..@segments { @tracer.design.port_after(@start, passed) != @start }
 
-    // This takes one branch, where `==` would take three that are hard to predict.
-    moved = (port.spot.x ^ start.spot.x) | (port.spot.y ^ start.spot.y)
-    if moved | (port.heading ^ start.heading) == 0 { return }
+  // Rule 2, for the strand that the runs make up.
+  claim @tracer.design.alternates_from(@start)
+
+// The strand has to start at a wall, or its runs would never come back there.
+pub inline fn Tracer.trace(self, start: Port) -> Trace {
+  proved require @design.outline.has_end(start) and @design.has_wall(start.spot)
+  claim result.tracer == self and result.start == start and result.segments == 0
+
+  proof @design.every_strand_alternates(start)
+  Trace { tracer: self, start, port: start, from: @design.choice_at(start.spot) }
+}
+
+pub Trace is Iterator {
+  inline fn next(edit self) -> Run? {
+    claim @tracer == old @tracer and @start == old @start
+    claim (result is none) == @tracer.design.is_lap(@start, old @segments)
+    claim @segments == old @segments + (result?.segments else 0)
+    claim if result is some(run) { run.is_part_of(@tracer.design, @start, old @segments) }
+
+    if is_same(@port, @start) and @segments > 0 { return none }
+    proof @tracer.design.stays_inside(@start, @segments)
+    run = @tracer.run_from(@port, @from)
+    proof run.continues(@tracer.design, @start, @segments)
+    (@port, @from, @segments) = (run.exit(), run.to, @segments + run.segments)
+    run
   }
+}
+
+// This takes one branch, where `==` would take three that are hard to predict.
+inline fn is_same(a: Port, b: Port) -> Bool {
+  claim result == (a == b) by bits
+
+  (a.spot.x ^ b.spot.x) | (a.spot.y ^ b.spot.y) | (a.heading ^ b.heading) == 0
+}
+
+// Whether a strand leaves a flat wall by this port.
+spec fn is_start(design: Design, port: Port) -> Bool {
+  design.outline.has_end(port) and design.code(port.spot) == Choice.flat.code
 }
 
 // Returns the first port of each closed loop, in reading order. Each leads down from a flat wall.
 pub fn Tracer.strand_starts(self) -> List<Port> {
+  claim every start in result { is_start(@design, start) }
+
   if @is_single_strand() and @design.outline.first_port() is some(start) { return [start] }
   outline = @design.outline
   var starts = List<Port>(), is_traced = List.filled(outline.spot_count(), false)
   for (spot, wall) in @design.walls() {
+    invariant _rest.design == @design and every start in starts { is_start(@design, start) }
+
     start = Port { spot, heading: 2 }
     if wall is not :flat or is_traced[outline.spot_index(spot)] or not outline.has_port(start) {
       continue
     }
 
     starts.push(start)
-    @trace(start, run => {
+    for run in @trace(start) {
       if run.from is :flat and run.port.step_y() == 1 {
         is_traced[outline.spot_index(run.port.spot)] = true
       }
-    })
+    }
   }
 
   starts
@@ -136,8 +316,10 @@ pub fn Tracer.routes(self) -> List<Route> {
 }
 
 fn Tracer.route(self, start: Port) -> Route {
+  proved require is_start(@design, start)
+
   var runs = List<u8>(), segments = 0
-  @trace(start, run => {
+  for run in @trace(start) {
     var left = run.segments
     while left > max_part {
       runs.push(0)
@@ -146,7 +328,7 @@ fn Tracer.route(self, start: Port) -> Route {
 
     runs.push(u8(2 * left + Int(run.to is :upright)))
     segments += run.segments
-  })
+  }
 
   Route { start, runs, segments }
 }
@@ -169,7 +351,7 @@ pub inline fn Route.each_run<E>(self, visit: fn(Run) fails E) {
 // A strand can't pass along a segment twice, so it passes along them all if it's long enough.
 pub fn Tracer.is_single_strand(self) -> Bool {
   start = @design.outline.first_port() else return false
-  var segments = 0
-  @trace(start, run => { segments += run.segments })
-  segments == 4 * @design.cell_count
+  var trace = @trace(start)
+  while trace.next() is not none {}
+  trace.segments == 4 * @design.cell_count
 }

@@ -26,6 +26,11 @@ pub proof fn Design.stays_inside(self, start: Port, segments: Int) {
   }
 }
 
+pub proof fn Design.steps_add_up(self, start: Port, first: Int, more: Int) {
+  require first >= 0, more >= 0
+  claim @port_after(@port_after(start, first), more) == @port_after(start, first + more)
+}
+
 pub proof fn Design.every_strand_alternates(self, start: Port) {
   require @outline.has_end(start)
   claim @alternates_from(start)
