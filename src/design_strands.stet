@@ -136,4 +136,8 @@ pub fn Design.strand_from(self, start: Port) -> List<Port> {
   strand
 }
 
-pub fn Design.is_single_strand(self) -> Bool { Tracer(self).is_single_strand() }
+pub fn Design.is_single_strand(self) -> Bool {
+  claim result == @is_one_strand()
+
+  Tracer(self).is_single_strand()
+}

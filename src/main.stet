@@ -98,6 +98,9 @@ fn print_panel<E>(comments: Str, panel: Panel, add: fn([u8]) fails E) {
 }
 
 fn print_design<E>(design: Design, symmetry: Symmetry, add: fn([u8]) fails E) {
+  // No command can call a design one strand, or print it with a symmetry, unless that's so.
+  proved require design.is_one_strand() and design.is_symmetric(symmetry)
+
   comment = "# One strand, with {design.wall_count().with_noun("wall", "walls")}.\n"
   print_panel(comment, Panel.of_design(design, symmetry), add)
 }
@@ -130,9 +133,15 @@ fn run_draw<E>(options: DrawOptions, add: fn([u8]) fails E) {
 }
 
 fn run_check(panel: Panel) -> Text {
+  spec drawn = panel.as_drawn()
+  claim succeeds == (drawn.is_one_strand() and drawn.is_symmetric(panel.symmetry))
+
   design = panel.as_drawn()
-  strands = Tracer(design).strand_starts().size
-  if strands != 1 { fail Failure.refused("the panel has {strands} strands") }
+  tracer = Tracer(design)
+  if not tracer.is_single_strand() {
+    fail Failure.refused("the panel has {tracer.strand_starts().size} strands")
+  }
+
   if not design.has_symmetry(panel.symmetry) {
     fail Failure.refused("the panel is one strand, but lacks its {panel.symmetry} symmetry")
   }

@@ -262,6 +262,8 @@ pub simd fn Panel.as_drawn(self) -> Design {
 
 // Returns the panel with each mark copied to all of its symmetric spots.
 pub simd fn Panel.made_symmetric(self) -> Panel {
+  claim if succeeds { result.outline == @outline and result.symmetry == @symmetry }
+
   if @symmetry is :asymmetric { return self }
   if not @symmetry.fits(@outline) { fail SymmetryError.lopsided(@symmetry) }
   var panel = Panel.blank(@outline, @symmetry)

@@ -11,6 +11,10 @@ pub data Answer { design: Design, walls: List<Point>, is_only_one: Bool }
 
 // Only dotted walls may be placed. If there are several answers, it returns one with the fewest.
 pub fn solve(puzzle: Panel) -> Answer {
+  claim if succeeds {
+    result.design.is_one_strand() and result.design.is_symmetric(puzzle.symmetry)
+  }
+
   var closed = puzzle.made_symmetric()
   var dotted = List<Point>()
   puzzle.outline.each_inner_spot(spot => {

@@ -36,7 +36,7 @@ pub data Found { design: Design, is_only_one: Bool? }
 
 // Fails with an Obstacle only if the panel has no design.
 pub fn find(panel: Panel, goal: Goal) -> Found {
-  claim if succeeds { result.design.is_single_strand() }
+  claim if succeeds { result.design.is_one_strand() }
   claim if succeeds {
     panel.is_obeyed_by(result.design) and result.design.is_symmetric(panel.symmetry)
   }
@@ -67,7 +67,7 @@ pub fn Loom.new(panel: Panel) -> Loom {
 
 // `panel` is the one that the decorator gave, whose marks the design is checked against.
 pub fn Loom.find(self, panel: Panel, goal: Goal) -> Found {
-  claim result.design.is_single_strand()
+  claim result.design.is_one_strand()
   claim panel.is_obeyed_by(result.design) and result.design.is_symmetric(panel.symmetry)
 
   found = @weave(goal) else @weave(Goal { ..goal, warm_up: none }) else panic("it took no naps")

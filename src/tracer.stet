@@ -350,8 +350,15 @@ pub inline fn Route.each_run<E>(self, visit: fn(Run) fails E) {
 
 // A strand can't pass along a segment twice, so it passes along them all if it's long enough.
 pub fn Tracer.is_single_strand(self) -> Bool {
+  claim result == @design.is_one_strand()
+
+  proof { unfold @design.is_one_strand() }
   start = @design.outline.first_port() else return false
   var trace = @trace(start)
-  while trace.next() is not none {}
+  while trace.next() is not none {
+    invariant trace.tracer == self and trace.start == start
+  }
+
+  proof @design.length_decides(start, trace.segments)
   trace.segments == 4 * @design.cell_count
 }
