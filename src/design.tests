@@ -2,7 +2,6 @@ import random
 import ./model
 import ./plain/design as plain
 import ./samples
-import ./tracer { Run }
 
 // The outline may have holes, and be in several pieces.
 fn random_design(seed: u32) -> Design {
@@ -130,8 +129,6 @@ test "a route has the runs that were traced, however long they are" {
   tracer = Tracer(design)
   expect tracer.routes().map(route => route.start) == tracer.strand_starts()
   for route in tracer.routes() {
-    var kept = List<Run>()
-    route.each_run(run => kept.push(run))
-    expect kept == tracer.trace(route.start).list()
+    expect route.replay().list() == tracer.trace(route.start).list()
   }
 }

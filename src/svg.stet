@@ -166,7 +166,7 @@ simd fn draw_loop<E>(edit pen: Pen, route: Route, stencil: Stencil, add: fn([u8]
   [before, at, after] = shape_of(start.heading, :flat).pass
   pen.dots(start.spot, [Dot { ..at, prefix: 'M' }, after], add)
   var is_first = true
-  route.each_run(run => {
+  for run in route.replay() {
     heading = run.port.heading
     if not is_first {
       pen.dots(run.port.spot, shape_of(heading, run.from).pass, add)
@@ -185,7 +185,7 @@ simd fn draw_loop<E>(edit pen: Pen, route: Route, stencil: Stencil, add: fn([u8]
         next += 1
       }
     }
-  })
+  }
 
   pen.dots(start.spot, [before, at], add)
   pen.text("Z", add)
@@ -193,7 +193,7 @@ simd fn draw_loop<E>(edit pen: Pen, route: Route, stencil: Stencil, add: fn([u8]
 
 // Draws the pieces of a strand that are on top.
 simd fn draw_bridges<E>(edit pen: Pen, route: Route, stencil: Stencil, add: fn([u8]) fails E) {
-  route.each_run(run => {
+  for run in route.replay() {
     heading = run.port.heading
 
     // A segment that's over at one end is under at the other.
@@ -217,7 +217,7 @@ simd fn draw_bridges<E>(edit pen: Pen, route: Route, stencil: Stencil, add: fn([
       pen.dots(run.port.ahead(next), shape_of(heading, after).bridge_end, add)
       next += 2
     }
-  })
+  }
 }
 
 fn line_dots(x: F64, y: F64) -> [Dot; 2] {
@@ -235,7 +235,11 @@ simd fn draw_walls<E>(edit pen: Pen, panel: Panel, dotted: Bool, add: fn([u8]) f
   }
 }
 
-fn routes_of(panel: Panel) -> List<Route> { Tracer(panel.as_drawn()).routes() }
+fn routes_of(panel: Panel) -> List<Route> {
+  claim every route in result { panel.depicts(route.design) }
+
+  Tracer(panel.as_drawn()).routes()
+}
 
 // Each strand has its own color, except in a puzzle, where that would give the answer away. The
 // picture is passed to `add` in pieces. All of its text is the program's own, and needs no escapes.

@@ -2,7 +2,7 @@
 //
 // The walls are laid out again along each diagonal, at two bits a spot. So one load finds the next
 // wall that a strand meets, however many crossings come first.
-part proofs/tracer
+part tracer_routes, proofs/tracer
 
 import ./design { Design }
 import ./grid { Choice, Heading, Outline, Point, Port }
@@ -300,52 +300,6 @@ pub fn Tracer.strand_starts(self) -> List<Port> {
   }
 
   starts
-}
-
-// The runs of a strand, kept so that it can be followed again quickly. A byte has a run's segments,
-// above a bit for its last wall. A long run has bytes of 0 first, each for `max_part` segments.
-pub type Route { pub readonly start: Port, runs: List<u8>, segments: Size }
-
-const max_part = 127
-
-// Returns a route for each closed loop, in reading order.
-pub fn Tracer.routes(self) -> List<Route> {
-  first = @route(@design.outline.first_port() else return [])
-  if first.segments == 4 * @design.cell_count { return [first] }
-  @strand_starts().map(start => @route(start))
-}
-
-fn Tracer.route(self, start: Port) -> Route {
-  proved require is_start(@design, start)
-
-  var runs = List<u8>(), segments = 0
-  for run in @trace(start) {
-    var left = run.segments
-    while left > max_part {
-      runs.push(0)
-      left -= max_part
-    }
-
-    runs.push(u8(2 * left + Int(run.to is :upright)))
-    segments += run.segments
-  }
-
-  Route { start, runs, segments }
-}
-
-pub inline fn Route.each_run<E>(self, visit: fn(Run) fails E) {
-  var port = @start, from = Choice.flat, passed: Size = 0
-  for byte in @runs {
-    if byte == 0 {
-      passed += max_part
-      continue
-    }
-
-    to: Choice = if byte & 1 == 0 { :flat } else { :upright }
-    run = Run { port, segments: passed + Int(byte >> 1), from, to }
-    visit(run)
-    (port, from, passed) = (run.exit(), to, 0)
-  }
 }
 
 // A strand can't pass along a segment twice, so it passes along them all if it's long enough.

@@ -178,3 +178,64 @@ proof fn Run.continues(self, design: Design, start: Port, passed: Int) {
     design.steps_add_up(start, passed, later - passed)
   }
 }
+
+proof fn crossings_lead_straight(design: Design, port: Port, segments: Int) {
+  require design.outline.has_end(port), segments > 0
+  require every passed in 1..segments { design.crosses_after(port, passed) }
+
+  spec last = design.port_after(port, segments)
+  claim goes_straight(design, port, segments) and port.leads_to(last.spot, segments)
+  claim if design.crosses_after(port, segments) { last.heading == port.heading }
+
+  if segments > 1 { crossings_lead_straight(design, port, segments - 1) }
+  design.stays_inside(port, segments - 1)
+  design.take_step(design.port_after(port, segments - 1))
+}
+
+// A route doesn't store where a run goes, since that follows from what the strand meets.
+proof fn Run.is_told_by_crossings(self, design: Design, start: Port, passed: Int) {
+  require design.outline.has_end(start), passed >= 0, @segments > 0
+  require @port == design.port_after(start, passed)
+  require @from is not :crossing, design.code(@port.spot) == @from.code
+  require @to is not :crossing,
+    design.code(design.port_after(start, passed + @segments).spot) == @to.code
+  require every later in passed + 1..passed + @segments { design.crosses_after(start, later) }
+  claim @is_part_of(design, start, passed)
+
+  design.stays_inside(start, passed)
+  design.steps_add_up(start, passed, @segments)
+  prove every more in 1..@segments { design.crosses_after(@port, more) } by {
+    design.steps_add_up(start, passed, more)
+  }
+
+  crossings_lead_straight(design, @port, @segments)
+}
+
+proof fn spell_more(design: Design, start: Port, runs: [u8], byte: u8) {
+  spec end = length_of(runs) + part_length(byte)
+
+  require spell_strand(design, start, runs), byte != 1
+  require design.code(design.port_after(start, end).spot)
+    == if byte == 0 { 3 } else { 1 + Int(byte) % 2 }
+  require every later in length_of(runs) + 1..end { design.crosses_after(start, later) }
+
+  claim spell_strand(design, start, runs + [byte]) and length_of(runs + [byte]) == end
+
+  unfold spells_part(design, start, length_of(runs), byte)
+  prove every at in 0..runs.size + 1 { (runs + [byte])[..at] == runs[..at] }
+}
+
+proof fn read_part(design: Design, start: Port, runs: [u8], at: Int) {
+  require spell_strand(design, start, runs), 0 <= at < runs.size
+
+  spec passed = length_of(runs[..at])
+  spec end = length_of(runs[..at + 1])
+  claim end == passed + part_length(runs[at]) and passed < end <= length_of(runs)
+  claim design.code(design.port_after(start, end).spot)
+    == if runs[at] == 0 { 3 } else { 1 + Int(runs[at]) % 2 }
+  claim every later in passed + 1..end { design.crosses_after(start, later) }
+
+  prove spells_part(design, start, passed, runs[at])
+  unfold spells_part(design, start, passed, runs[at])
+  prove length_of(runs) == end + length_of(runs[at + 1..])
+}
