@@ -31,7 +31,7 @@ pub fn count_loops(outline: Outline, choice_at: fn(Point) -> Choice) -> Int {
   loops
 }
 
-fn covers(outline: Outline, x: Int, y: Int) -> Bool {
+pub fn covers(outline: Outline, x: Int, y: Int) -> Bool {
   0 < x < 4 * outline.width
     and 0 < y < 4 * outline.height
     and outline.cells[y / 4 * outline.width + x / 4]
@@ -78,18 +78,28 @@ fn is_allowed(panel: Panel, spot: Point, choice: Choice) -> Bool {
   symbols.has(panel.mark_at(spot).symbol)
 }
 
+// Returns a choice at a spot, and at each of its copies.
+pub fn copies(panel: Panel, spot: Point, choice: Choice) -> Map<Point, Choice> {
+  Map.of_pairs(repeats(panel, spot, choice) + [(spot, choice)])
+}
+
+// Returns each way to decide a spot and its copies that keeps their marks.
+pub fn ways_to_decide(panel: Panel, spot: Point) -> List<Map<Point, Choice>> {
+  Choice.all
+    .map(choice => copies(panel, spot, choice))
+    .filter(placed => placed.all((at, copied) => is_allowed(panel, at, copied)))
+}
+
 // Tries every symmetric way to keep a panel's marks, and returns those that make one loop.
 pub fn all_designs(panel: Panel) -> List<Map<Point, Choice>> {
   var designs: List<Map<Point, Choice>> = [Map()]
   for spot in panel.outline.inner_spots() {
     if designs.all(design => design.has(spot)) { continue }
     var extended = List<Map<Point, Choice>>()
-    for choice in Choice.all {
-      placed = repeats(panel, spot, choice) + [(spot, choice)]
-      if not placed.all(((at, copied)) => is_allowed(panel, at, copied)) { continue }
+    for placed in ways_to_decide(panel, spot) {
       for design in designs {
         var next = design
-        for (at, copied) in placed { next[at] = copied }
+        for at, copied in placed { next[at] = copied }
         extended.push(next)
       }
     }

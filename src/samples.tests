@@ -1,6 +1,7 @@
 // Random panels for tests.
 import random
 import ./grid { Outline, Point }
+import ./model
 import ./panel { Mark, Panel }
 import ./symmetry { Symmetry }
 
@@ -69,6 +70,37 @@ pub fn open_panel(edit rng: random.Rng, max_side: Int) -> Panel {
   for spot in rng.sample(panel.outline.inner_spots(), rng.below(8)) {
     copies = symmetry.copies_of(panel.outline, spot)
     if copies.all(other => panel.mark_at(other) is :blank) {
+      panel.mark(spot, Mark.all[rng.below(6)])
+    }
+  }
+
+  panel
+}
+
+// A strip that's up to four cells across, or for a quarter turn a small square, with a few holes
+// and marks. The marks may keep it from having a design, but they never conflict.
+pub fn border_panel(edit rng: random.Rng) -> Panel {
+  symmetry = Symmetry.all[rng.below(6)]
+  (long, short) = (rng.between(6, 20), rng.between(2, 4))
+  side = rng.between(4, 7)
+  var outline = if symmetry is :quarter_turn {
+    Outline.rectangle(side, side)
+  } else if rng.chance(0.5) {
+    Outline.rectangle(long, short)
+  } else {
+    Outline.rectangle(short, long)
+  }
+
+  for _ in 0..rng.below(3) {
+    hole = Point { x: 2 * rng.below(outline.width) + 1, y: 2 * rng.below(outline.height) + 1 }
+    for center in symmetry.copies_of(outline, hole) {
+      outline.cells[outline.cell_index(center)] = false
+    }
+  }
+
+  var panel = Panel.blank(outline, symmetry)
+  for spot in rng.sample(outline.inner_spots(), rng.below(12)) {
+    if model.copies(panel, spot, :crossing).all((other, _) => panel.mark_at(other) is :blank) {
       panel.mark(spot, Mark.all[rng.below(6)])
     }
   }

@@ -1,4 +1,5 @@
 import random
+import ./census
 import ./grid { Outline, Point }
 import ./model
 import ./panel_text
@@ -25,6 +26,41 @@ test "it finds what trying every design does, even with the smallest table" (see
   expect designs.has(model.choices_in(found.design))
   expect found.design.wall_count() == designs.map(design => model.walls_in(design)).min()
   expect found.is_only_one == (designs.size == 1)
+}
+
+test "the census agrees with trying every design" (seed: u32) {
+  var rng = random.new(seed)
+  panel = samples.random_panel(edit rng, 5, 5)
+  walls = model.all_designs(panel).map(design => model.walls_in(design))
+  expect census.of(panel)
+    == walls.min().map(fewest_walls => census.Census { designs: walls.size, fewest_walls })
+}
+
+fn expect_same_as_census(panel: Panel, seed: Int) {
+  expected = census.of(panel) else {
+    expect find(panel, Goal { seed }) fails Obstacle(_)
+    return
+  }
+
+  for max_rows in [2, 32] {
+    expect find(panel, Goal { seed, max_rows }).design.wall_count() == expected.fewest_walls
+  }
+
+  expect find(panel, Goal { max_rows: 2, counts: true }).is_only_one == (expected.designs == 1)
+}
+
+test "it agrees with the census on long borders, where most spots are open" (seed: u32) {
+  set_time_limit(120s)
+  var rng = random.new(seed)
+  expect_same_as_census(samples.border_panel(edit rng), seed)
+}
+
+test "it agrees with the census on each blank rectangle that's narrow or small" {
+  set_time_limit(120s)
+  (width, height) = (each(1..=12), each(1..=4))
+  symmetry = each(Symmetry.all)
+  if symmetry is :quarter_turn and width != height { return }
+  expect_same_as_census(rectangle(width, height, symmetry), 1)
 }
 
 test "on larger panels, a small table does as well as a large one" (seed: u32) {
