@@ -1,4 +1,5 @@
 // A slow model that's written from the spec's words, and shares no logic with the program.
+import random
 import ./design { Design }
 import ./grid { Choice, Outline, Point }
 import ./panel { Panel }
@@ -110,6 +111,31 @@ pub fn all_designs(panel: Panel) -> List<Map<Point, Choice>> {
   designs.filter(
     design => count_loops(panel.outline, spot => design.get(spot) else panic("undecided")) == 1
   )
+}
+
+// Starts with a wall at about `share` of the open spots, and makes any change that leaves fewer
+// loops. Returns the design if that ends with one. It needn't have the fewest walls.
+pub fn untangle(panel: Panel, share: F64, edit rng: random.Rng) -> Map<Point, Choice>? {
+  var design = Map<Point, Choice>(), changes = List<Map<Point, Choice>>()
+  for spot in panel.outline.inner_spots() {
+    if design.has(spot) { continue }
+    ways = ways_to_decide(panel, spot)
+    first = if rng.chance(share) { rng.choice(ways) } else { ways.min_by(way => walls_in(way)) }
+    for at, choice in try first { design[at] = choice }
+    if ways.size > 1 { changes.extend(ways) }
+  }
+
+  rng.shuffle(edit changes)
+  var loops = count_loops(panel.outline, spot => design[spot])
+  for change in changes + changes {
+    if loops == 1 { break }
+    changed = count_loops(panel.outline, spot => change.get(spot) else design[spot])
+    if changed >= loops { continue }
+    loops = changed
+    for at, choice in change { design[at] = choice }
+  }
+
+  if loops == 1 { design } else { none }
 }
 
 pub fn choices_in(design: Design) -> Map<Point, Choice> {

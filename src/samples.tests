@@ -107,3 +107,28 @@ pub fn border_panel(edit rng: random.Rng) -> Panel {
 
   panel
 }
+
+// A large panel that has a design, since its marks are taken from one. Just `open` sets of copies
+// have a choice, and those on an axis are the likeliest to.
+pub fn planted_panel(edit rng: random.Rng, max_side: Int, open: Int) -> Panel {
+  loop {
+    var panel = open_panel(edit rng, max_side)
+    design = model.untangle(panel, rng.float() / 3.0, edit rng) else continue
+    var spots = panel.outline.inner_spots(), seen = Set<Point>(), left = open
+    rng.shuffle(edit spots)
+    on_axis = spots.filter(spot => spot.x == panel.outline.width or spot.y == panel.outline.height)
+    for spot in on_axis.first_items(open / 3) + spots {
+      if seen.has(spot) { continue }
+      copies = model.copies(panel, spot, :crossing).keys()
+      seen.extend(copies)
+      for other in copies { panel.mark(other, :blank) }
+      if left > 0 {
+        left -= 1
+      } else {
+        panel.mark(spot, [Mark.flat, :upright, :crossing][Int(design[spot])])
+      }
+    }
+
+    return panel
+  }
+}

@@ -2,6 +2,7 @@ import random
 import ./census
 import ./grid { Outline, Point }
 import ./model
+import ./panel { Mark }
 import ./panel_text
 import ./plain/search as plain
 import ./samples
@@ -61,6 +62,36 @@ test "it agrees with the census on each blank rectangle that's narrow or small" 
   symmetry = each(Symmetry.all)
   if symmetry is :quarter_turn and width != height { return }
   expect_same_as_census(rectangle(width, height, symmetry), 1)
+}
+
+test "it agrees with the census on large panels with nine open spots, with a design or just without" (
+  seed: u32,
+) {
+  set_time_limit(120s)
+  var rng = random.new(seed)
+  var panel = samples.planted_panel(edit rng, 14, 9)
+  expect census.of(panel) is not none
+  expect_same_as_census(panel, seed)
+  fixed = panel.outline.inner_spots().filter(spot => panel.mark_at(spot) is not :blank)
+  for spot in rng.sample(fixed, 2) {
+    panel.mark(spot, [Mark.flat, :upright, :crossing][rng.below(3)])
+    expect_same_as_census(panel, seed)
+  }
+}
+
+test "on large open panels, it does at least as well as untangling the loops one by one" (
+  seed: u32,
+) {
+  set_time_limit(120s)
+  var rng = random.new(seed)
+  panel = if rng.chance(0.7) {
+    samples.open_panel(edit rng, 18)
+  } else {
+    samples.random_panel(edit rng, 12, 300)
+  }
+
+  rival = model.untangle(panel, 0.0, edit rng) else return
+  expect find(panel, Goal { seed }).design.wall_count() <= model.walls_in(rival)
 }
 
 test "on larger panels, a small table does as well as a large one" (seed: u32) {
