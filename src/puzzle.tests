@@ -1,3 +1,4 @@
+import ./census
 import ./fold { Obstacle }
 import ./grid { Outline }
 import ./model
@@ -35,6 +36,71 @@ test "trying every set of dotted walls finds one answer, which keeps the panel's
   }
 
   expect model.all_designs(puzzle) == [model.choices_in(answer)]
+}
+
+// Returns the puzzle with a fixed crossing at each spot that has no mark on it or on its copies.
+fn closed(puzzle: Panel) -> Panel {
+  var panel = puzzle
+  for spot in puzzle.outline.inner_spots() {
+    if model.copies(puzzle, spot, :crossing).all((other, _) => puzzle.mark_at(other) is :blank) {
+      panel.mark(spot, :crossing)
+    }
+  }
+
+  panel
+}
+
+// Rule 6, by the census and not by the solver.
+fn is_fair_by_census(puzzle: Panel) -> Bool {
+  census.of(closed(puzzle))?.designs == 1 and model.loops_in(puzzle.as_drawn()) > 1
+}
+
+test "each rectangle with sides of 5 to 15 and a design gets a puzzle, with one answer" (
+  seed: u32,
+) {
+  set_time_limit(120s)
+  var rng = random.new(seed)
+  (symmetry, width) = (Symmetry.all[rng.below(6)], rng.between(5, 15))
+  height = if symmetry is :quarter_turn { width } else { rng.between(5, 15) }
+  panel = Panel.blank(Outline.rectangle(width, height), symmetry)
+  wish = Wish { missing: rng.between(1, 6), decoys: rng.below(9), walls: none, seed }
+  if model.untangle(panel, 0.0, edit rng) is none { return }
+  expect make(panel, wish) is some(puzzle) and is_fair_by_census(puzzle)
+}
+
+test "large panels with holes and marks get one too" {
+  set_time_limit(120s)
+  var puzzles = 0
+  for seed in 0..150 {
+    var rng = random.new(seed)
+    panel = samples.open_panel(edit rng, 15)
+    if min(panel.outline.width, panel.outline.height) < 5 { continue }
+    made = make(panel, Wish { missing: 5, decoys: 8, walls: none, seed }) catch Obstacle(_) {
+      continue
+    }
+
+    // Cells that form no ring are one strand as they are, so no wall can be missing.
+    is_tree = panel.outline.inner_spots().size == panel.outline.cells.count(is_cell => is_cell) - 1
+    if is_tree { continue }
+    expect made is some(puzzle) and is_fair_by_census(puzzle)
+    puzzles += 1
+  }
+
+  expect puzzles >= 80
+}
+
+test "with more dotted walls, the solver still agrees with the census about what's fair" (
+  seed: u32,
+) {
+  set_time_limit(120s)
+  var rng = random.new(seed)
+  panel = samples.open_panel(edit rng, 13)
+  made = make(panel, Wish { missing: 3, decoys: 4, walls: none, seed }) catch Obstacle(_) { return }
+  var puzzle = made else return
+  for spot in rng.sample(puzzle.outline.inner_spots(), 4) {
+    puzzle.mark_copies(spot, if rng.chance(0.5) { :dotted_flat } else { :dotted_upright })
+    expect is_fair(puzzle) == is_fair_by_census(puzzle)
+  }
 }
 
 test "a roomy panel gets all the dotted walls that were wished for" {
