@@ -359,7 +359,7 @@ spec fn Design.matches_copies(self, symmetry: Symmetry, spot: Point) -> Bool {
 }
 
 // A quarter turn makes a flat wall upright, and an upright one flat.
-spec fn turned(code: Int) -> Int {
+pub spec fn turned(code: Int) -> Int {
   if 1 <= code <= 2 { 3 - code } else { code }
 }
 

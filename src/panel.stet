@@ -1,6 +1,6 @@
 // A panel as the decorator gives it: an outline, a symmetry, and a mark on each spot.
 import masks
-import ./design { Design }
+import ./design { Design, turned }
 import ./grid { Choice, Outline, Point, SpotCursor }
 import ./packed
 import ./symmetry { Motion, Symmetry }
@@ -46,6 +46,15 @@ fn Mark.moved(self, motion: Motion) -> Mark {
 
 // Returns the mark that allows just what this one does, and what `other` does once it's moved here.
 fn Mark.combine(self, other: Mark, motion: Motion) -> Mark? {
+  claim every code in 1..4 {
+    (result is some(mark) and mark.permits(code))
+      == (@permits(code) and other.permits(if motion.swaps { turned(code) } else { code }))
+  } by {
+    cases self, other, motion.swaps
+  }
+
+  claim if result is some(mark) { mark is not :blank or (self is :blank and other is :blank) }
+
   if self is :blank { return other.moved(motion) }
   Mark.all.first_where(
     mark => Choice.all.all(
@@ -260,17 +269,67 @@ pub simd fn Panel.as_drawn(self) -> Design {
   design
 }
 
+// Whether this panel has the other's outline, and asks for all that the other's marks do.
+pub spec fn Panel.is_as_strict_as(self, other: Panel) -> Bool {
+  @outline == other.outline
+    and every spot: Point { @mark_on(spot).is_as_strict_as(other.mark_on(spot)) }
+}
+
+spec fn Mark.is_as_strict_as(self, other: Mark) -> Bool {
+  every code in 0..4 { not @permits(code) or other.permits(code) }
+}
+
+// Whether a design keeps rules 3 and 4.
+pub spec fn Panel.accepts(self, design: Design) -> Bool {
+  @is_obeyed_by(design) and design.is_symmetric(@symmetry)
+}
+
 // Returns the panel with each mark copied to all of its symmetric spots.
 pub simd fn Panel.made_symmetric(self) -> Panel {
-  claim if succeeds { result.outline == @outline and result.symmetry == @symmetry }
+  claim if succeeds {
+    result.is_as_strict_as(self) and result.symmetry == @symmetry
+  }
+
+  // No design is lost, so a panel that's refused has none.
+  claim every design: Design {
+    if @accepts(design) { succeeds and result.is_obeyed_by(design) }
+  }
 
   if @symmetry is :asymmetric { return self }
   if not @symmetry.fits(@outline) { fail SymmetryError.lopsided(@symmetry) }
-  var panel = Panel.blank(@outline, @symmetry)
+  var panel = Panel.blank(@outline, @symmetry), marked = @marked_spots()
   motions = @symmetry.motions()
-  for (spot, mark) in @marked_spots() {
-    for motion in motions {
+  while marked.next() is some((spot, mark)) {
+    invariant marked.panel == self and panel.outline == @outline and panel.symmetry == @symmetry
+    invariant every other: Point {
+      marked.is_left(other) or panel.mark_on(other).is_as_strict_as(@mark_on(other))
+    }
+
+    invariant every design: Design {
+      if @accepts(design) { panel.is_obeyed_by(design) }
+    }
+
+    spec before = panel
+    for done, motion in motions {
+      invariant panel.is_as_strict_as(before) and panel.symmetry == @symmetry
+      invariant done == 0 or panel.mark_on(spot).is_as_strict_as(mark)
+      invariant every design: Design {
+        if @accepts(design) { panel.is_obeyed_by(design) }
+      }
+
       image = motion.move_point(@outline, spot)
+      prove @outline.has_spot(image) by { cases @symmetry, motion }
+      prove every design: Design {
+        if @accepts(design) {
+          design.code(image) != 0
+            and mark.permits(
+              if motion.swaps { turned(design.code(image)) } else { design.code(image) }
+            )
+        }
+      } by {
+        design.copy_matches(@symmetry, motion, spot)
+      }
+
       combined =
         panel.mark_at(image).combine(mark, motion) else fail SymmetryError.conflict(@symmetry, spot)
       panel.mark(image, combined)
@@ -291,7 +350,7 @@ pub simd fn Panel.moved(self, motion: Motion) -> Panel {
 
 // Whether a mark lets a spot have the choice with this code. This is the rule, and `allows` is the
 // code's version of it.
-spec fn Mark.permits(self, code: Int) -> Bool {
+pub spec fn Mark.permits(self, code: Int) -> Bool {
   match self {
     :blank => true
     :crossing => code == 3
@@ -309,7 +368,7 @@ pub spec fn Panel.is_obeyed_by(self, design: Design) -> Bool {
 
 // Whether a design has this panel's outline and symmetry, and keeps all of its marks.
 pub simd fn Panel.is_kept_by(self, design: Design) -> Bool {
-  claim result == (@is_obeyed_by(design) and design.is_symmetric(@symmetry))
+  claim result == @accepts(design)
 
   if design.outline != @outline { return false }
   var marked = @marked_spots(), is_kept = true

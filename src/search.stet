@@ -37,9 +37,7 @@ pub data Found { design: Design, is_only_one: Bool? }
 // Fails with an Obstacle only if the panel has no design.
 pub fn find(panel: Panel, goal: Goal) -> Found {
   claim if succeeds { result.design.is_one_strand() }
-  claim if succeeds {
-    panel.is_obeyed_by(result.design) and result.design.is_symmetric(panel.symmetry)
-  }
+  claim if succeeds { panel.accepts(result.design) }
 
   // Copying a large panel takes a while, and with no symmetry there's nothing to add.
   if panel.symmetry is :asymmetric { return Loom(panel).find(panel, goal) }
@@ -68,7 +66,7 @@ pub fn Loom.new(panel: Panel) -> Loom {
 // `panel` is the one that the decorator gave, whose marks the design is checked against.
 pub fn Loom.find(self, panel: Panel, goal: Goal) -> Found {
   claim result.design.is_one_strand()
-  claim panel.is_obeyed_by(result.design) and result.design.is_symmetric(panel.symmetry)
+  claim panel.accepts(result.design)
 
   found = @weave(goal) else @weave(Goal { ..goal, warm_up: none }) else panic("it took no naps")
   if not (found.design.is_single_strand() and panel.is_kept_by(found.design)) {

@@ -34,7 +34,18 @@ pub Symmetry is FromText {
 const motion_lists: List<List<Motion>> = Symmetry.all.map(symmetry => symmetry.list_motions())
 
 // Except for both mirrors, the motion at position n is the second one repeated n times.
-pub fn Symmetry.motions(self) -> [Motion] { motion_lists[Int(self)] }
+pub fn Symmetry.motions(self) -> [Motion] {
+  claim match self {
+    :asymmetric => result == [:stay]
+    :left_right => result == [:stay, :flip_x]
+    :top_bottom => result == [:stay, :flip_y]
+    :both_mirrors => result == [:stay, :flip_x, :flip_y, :half_turn]
+    :half_turn => result == [:stay, :half_turn]
+    :quarter_turn => result == [:stay, :turn_right, :half_turn, :turn_left]
+  }
+
+  motion_lists[Int(self)]
+}
 
 fn Symmetry.list_motions(self) -> List<Motion> {
   match self {

@@ -52,6 +52,17 @@ proof fn Design.walls_decide_symmetry(self, symmetry: Symmetry) {
   }
 }
 
+pub proof fn Design.copy_matches(self, symmetry: Symmetry, motion: Motion, spot: Point) {
+  require @is_symmetric(symmetry), symmetry.motions().has(motion), @outline.is_between_cells(spot)
+  claim @code(spot) != 0
+  claim @code(motion.move_point(@outline, spot))
+    == if motion.swaps { turned(@code(spot)) } else { @code(spot) }
+
+  prove @matches_copies(symmetry, spot)
+
+  cases symmetry, motion
+}
+
 spec fn Design.keeps_choice(self, motion: Motion, spot: Point) -> Bool {
   not @outline.has_spot(spot)
     or @code(motion.move_point(@outline, spot))
