@@ -37,7 +37,7 @@ pub spec fn Design.is_one_strand(self) -> Bool {
   }
 }
 
-spec fn Design.misses_nothing(self, start: Port, lap: Int) -> Bool {
+pub spec fn Design.misses_nothing(self, start: Port, lap: Int) -> Bool {
   every top in 0..2 * @outline.height {
     every left in 0..2 * @outline.width {
       if @outline.is_cell(top / 2, left / 2) { @passes(start, lap, left, top) }
@@ -46,7 +46,7 @@ spec fn Design.misses_nothing(self, start: Port, lap: Int) -> Bool {
 }
 
 // Whether a lap has the segment in the quarter of a cell that has this corner.
-spec fn Design.passes(self, start: Port, lap: Int, left: Int, top: Int) -> Bool {
+pub spec fn Design.passes(self, start: Port, lap: Int, left: Int, top: Int) -> Bool {
   any passed in 0..lap {
     @port_after(start, passed).left() == left and @port_after(start, passed).top() == top
   }

@@ -39,6 +39,11 @@ pub table Obstacle | message: Str {
 
 // The panel's marks have to be symmetric.
 pub fn fold(panel: Panel) -> Network {
+  claim if fails { fails :wrong_twist and panel.symmetry is not :asymmetric }
+  claim if succeeds and panel.symmetry is :asymmetric {
+    result.panel == panel and result.axis_spots.is_empty()
+  }
+
   var network = Network { panel, copies: panel.symmetry.motions().size }
   if panel.symmetry is :asymmetric { return network }
 

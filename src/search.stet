@@ -12,6 +12,7 @@ import ./grid { Choice }
 import ./pace { Pace }
 import ./panel { Panel }
 import ./ranking { Ranking }
+import ./region
 import ./sweep { Sweep }
 import ./trail { Tip, Trail }
 import ./twist { Twist, twist_count }
@@ -39,6 +40,13 @@ pub fn find(panel: Panel, goal: Goal) -> Found {
   claim if succeeds { result.design.is_one_strand() }
   claim if succeeds { panel.accepts(result.design) }
 
+  // Rule 5, for every refusal but the one that's about the twist. That one is only tested.
+  claim every design: Design {
+    if design.is_one_strand() and panel.accepts(design) {
+      succeeds or (fails Obstacle.wrong_twist and panel.symmetry is not :asymmetric)
+    }
+  }
+
   // Copying a large panel takes a while, and with no symmetry there's nothing to add.
   if panel.symmetry is :asymmetric { return Loom(panel).find(panel, goal) }
   symmetric = panel.made_symmetric()
@@ -56,8 +64,17 @@ pub type Loom {
 
 // The panel's marks have to be symmetric. Fails with an Obstacle if it has no design.
 pub fn Loom.new(panel: Panel) -> Loom {
+  claim if fails :wrong_twist { panel.symmetry is not :asymmetric }
+  claim if fails :cut_off {
+    every design: Design { not (panel.is_obeyed_by(design) and design.is_one_strand()) }
+  }
+
   network = fold.fold(panel)
-  plan = sweep.plan(network)
+  plan = sweep.plan(network) catch _ {
+    if not region.is_cut_apart(panel) { panic("the sweep refused a panel that's in one piece") }
+    fail Obstacle.cut_off
+  }
+
   twist_costs = twist_costs_of(network)
   twist_cost = twist_costs[0][network.twist.index()] else fail Obstacle.wrong_twist
   Loom { network, sweep: plan, fixed: panel.as_drawn(), twist_costs, twist_cost }
@@ -132,6 +149,10 @@ type TwistCosts = [u8?; twist_count]
 
 // Returns the costs before each axis spot, and after the last.
 fn twist_costs_of(network: Network) -> List<TwistCosts> {
+  claim if network.panel.symmetry is :asymmetric and network.axis_spots.is_empty() {
+    result.size == 1 and every cost in result[0] { cost is not none }
+  }
+
   spots = network.axis_spots
   var costs: List<TwistCosts> = List.filled(spots.size + 1, [none; twist_count])
   for index in 0..twist_count {

@@ -40,3 +40,10 @@ for case in 256:511 257:513 65536:131,071 65537:131,073; do
   "$PROGRAM" check panel 2>&1 | grep -q "has ${case%:*} strands"
   expect_walls "${case#*:}" panel
 done
+
+# A refusal is checked by filling all that one strand could reach. Here that's all but the last cell.
+"$PROGRAM" design --size 1000x999 | sed '$s/o o$/o   o/' > panel
+code=0
+"$PROGRAM" design panel 2> error || code=$?
+[ "$code" -eq 1 ]
+grep -q 'keep one part of it from the rest' error
