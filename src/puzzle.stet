@@ -9,15 +9,29 @@ import ./search { Goal, Loom }
 // `walls` has the spots of the dotted walls that are placed.
 pub data Answer { design: Design, walls: List<Point>, is_only_one: Bool }
 
+// Whether a design has a wall at a spot where the puzzle has no solid one.
+spec fn is_missing(puzzle: Panel, design: Design, spot: Point) -> Bool {
+  design.has_wall(spot) and puzzle.mark_on(spot) is not :flat | :upright
+}
+
 // Only dotted walls may be placed. If there are several answers, it returns one with the fewest.
 pub fn solve(puzzle: Panel) -> Answer {
   claim if succeeds {
-    result.design.is_one_strand() and result.design.is_symmetric(puzzle.symmetry)
+    result.design.is_one_strand() and puzzle.accepts(result.design)
+  }
+
+  claim if succeeds {
+    every spot in result.walls { is_missing(puzzle, result.design, spot) }
   }
 
   var closed = puzzle.made_symmetric()
   var dotted = List<Point>()
   puzzle.outline.each_inner_spot(spot => {
+    invariant closed.is_as_strict_as(puzzle) and closed.symmetry == puzzle.symmetry
+    invariant every other in dotted {
+      puzzle.outline.has_spot(other) and puzzle.mark_on(other).permits(3)
+    }
+
     mark = closed.mark_at(spot)
     if mark is :blank {
       closed.mark(spot, :crossing)
@@ -47,7 +61,7 @@ const spots_per_wall = 6
 // were wished for if there's no room for more, and is none if no wall could be taken out.
 pub fn make(panel: Panel, wish: Wish) -> Panel? {
   claim if succeeds {
-    if result is some(puzzle) { is_fair(puzzle) }
+    if result is some(puzzle) { is_fair(puzzle, panel) and has_answer(puzzle, panel) }
   }
 
   symmetric = panel.made_symmetric()
@@ -75,14 +89,29 @@ pub fn make(panel: Panel, wish: Wish) -> Panel? {
     )
   }
 
-  if not is_fair(puzzle) { panic("the puzzle breaks a rule") }
+  if not is_fair(puzzle, panel) { panic("the puzzle breaks a rule") }
   puzzle
 }
 
-// Whether a puzzle has exactly one answer, which places at least one wall.
-pub fn is_fair(puzzle: Panel) -> Bool {
+// Whether some design for the panel keeps the puzzle's marks too, and has a wall that's missing
+// from it.
+spec fn has_answer(puzzle: Panel, panel: Panel) -> Bool {
+  any design: Design {
+    design.is_one_strand()
+      and puzzle.accepts(design)
+      and panel.accepts(design)
+      and any spot: Point { is_missing(puzzle, design, spot) }
+  }
+}
+
+// Whether a puzzle has exactly one answer, which places at least one wall, and is a design for the
+// panel. That there's no second answer is only the solver's word.
+pub fn is_fair(puzzle: Panel, panel: Panel) -> Bool {
+  claim if result { has_answer(puzzle, panel) }
+
   answer = solve(puzzle) catch _ { return false }
-  answer.is_only_one and not answer.walls.is_empty()
+  prove answer.walls.is_empty() or is_missing(puzzle, answer.design, answer.walls[0])
+  answer.is_only_one and not answer.walls.is_empty() and panel.is_kept_by(answer.design)
 }
 
 // A dotted wall that the panel's marks allow, at the first of its copies.

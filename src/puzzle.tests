@@ -99,7 +99,7 @@ test "with more dotted walls, the solver still agrees with the census about what
   var puzzle = made else return
   for spot in rng.sample(puzzle.outline.inner_spots(), 4) {
     puzzle.mark_copies(spot, if rng.chance(0.5) { :dotted_flat } else { :dotted_upright })
-    expect is_fair(puzzle) == is_fair_by_census(puzzle)
+    expect is_fair(puzzle, Panel.blank(panel.outline, panel.symmetry)) == is_fair_by_census(puzzle)
   }
 }
 
@@ -121,8 +121,14 @@ fn count_sets(puzzle: Panel, spots: [Point]) -> Int {
 }
 
 test "a puzzle with two answers, with none, or with nothing missing isn't fair" {
-  expect is_fair(panel_text.parse("o:o\n\no o"))
-  expect not is_fair(panel_text.parse(each("o:o\n\no:o", "o o\n\no o", "o:o")))
+  fair = panel_text.parse("o:o\n\no o")
+  expect is_fair(fair, fair)
+  unfair = panel_text.parse(each("o:o\n\no:o", "o o\n\no o", "o:o"))
+  expect not is_fair(unfair, unfair)
+}
+
+test "nor is one whose answer breaks a mark of the panel that it was made for" {
+  expect not is_fair(panel_text.parse("o:o\n\no o"), panel_text.parse("oxo\n\no o"))
 }
 
 test "it makes the puzzle that solving for each dotted wall does" (seed: u32) {
