@@ -72,9 +72,7 @@ pub simd fn Design.plain(outline: Outline) -> Design {
 
   var choices = List.filled(packed.words_for(two_bits, outline.spot_count()), u64(0))
   var spans = outline.spans(), cell_count = 0
-  prove every index: Int { code_in(choices, index) == 0 } by { unfold code_in(choices, index) }
   while spans.next() is some(span) {
-    invariant spans.outline == outline and holds_spots(outline, choices)
     invariant cell_count == outline.cells_before(spans.row, spans.column)
     invariant every spot: Point {
       if outline.has_spot(spot) {
@@ -160,7 +158,6 @@ inline fn fill(edit choices: [u64], start: Size, end: Size, choice: Choice) {
   }
 
   filled = low_bits * u64(choice.code)
-  prove every place in 0..32 { code_of(filled, place) == choice.code }
   packed.update(edit choices, two_bits, start, end, _ => filled)
 }
 
@@ -176,7 +173,6 @@ inline fn store(edit choices: [u64], index: Size, choice: Choice) {
     code_in(choices, other) == if other == index { choice.code } else { code_in(before, other) }
   } by {
     code_is_packed(choices, other)
-    code_is_packed(before, other)
   }
 }
 
@@ -379,7 +375,6 @@ fn Design.keeps_walls(self, motion: Motion) -> Bool {
 
   var walls = @walls(), is_kept = true
   while walls.next() is some((spot, wall)) {
-    invariant walls.design == self
     invariant if not motion.swaps or @outline.width == @outline.height {
       is_kept == every other: Point { walls.is_left(other) or @takes_wall_to_wall(motion, other) }
     }
@@ -388,8 +383,6 @@ fn Design.keeps_walls(self, motion: Motion) -> Bool {
     matches = @code_at(@outline.spot_index(image)) == motion.move_choice(wall).code
     prove if not motion.swaps or @outline.width == @outline.height {
       matches == @takes_wall_to_wall(motion, spot)
-    } by {
-      cases motion
     }
 
     is_kept &= matches

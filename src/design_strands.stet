@@ -123,11 +123,6 @@ pub fn Design.strand_from(self, start: Port) -> List<Port> {
     }
 
     proof if @outline.has_end(start) { @stays_inside(start, strand.size) }
-    prove every from in 0..strand.size {
-      if every at in from + 1..strand.size { @choice_at(strand[at].spot) is not :crossing } {
-        strand[from].is_over() == strand[strand.size - 1].is_over()
-      }
-    }
 
     strand.push(port)
     port = @next(port)

@@ -171,8 +171,6 @@ pub Spans is Iterator {
       invariant @outline.cells_before(@row, @column) == @outline.cells_before(old @row, old @column)
 
       cells = @outline.cell_row(@row)
-      prove cells.size == @outline.width
-      prove every column in 0..@outline.width { cells[column] == @outline.is_cell(@row, column) }
       if find_flag(cells[@column..], true) is some(gap) {
         start = @column + gap
         end = start + (find_flag(cells[start..], false) else cells.size - start)
@@ -248,9 +246,6 @@ pub fn Outline.first_port(self) -> Port? {
 
   cell = try @cells.find(true)
   (row, column) = (cell / @width, cell % @width)
-  prove row * @width + column == cell and row < @height
-  prove @is_cell(row, column) by { unfold @is_cell(row, column) }
-  prove not @is_cell(row - 1, column) by { unfold @is_cell(row - 1, column) }
   Port { spot: Point.on_line(2 * row, column), heading: 2 }
 }
 
@@ -307,10 +302,6 @@ pub proof fn Outline.lines_are_in_order(self, upper: Int, lower: Int) {
   claim if 0 <= upper and lower == upper + 1 {
     @spots_above(upper) + @width + upper % 2 == @spots_above(lower)
   }
-
-  unfold @spots_above(upper)
-  unfold @spots_above(lower)
-  scaling_keeps_order(upper, lower, @width)
 }
 
 // Spots are numbered in reading order over the whole box, including those outside the panel. The

@@ -46,8 +46,6 @@ pub inline fn update(
         or words[at] == (old words)[at]
     }
 
-    invariant is_updated(old words, words, start << scale, bit, change)
-
     count = min(64 - (bit & 63), (end << scale) - bit)
     edit word = words[bit >> 6]
     word = with_bits(word, change(word), bit & 63, count)

@@ -49,8 +49,6 @@ fn Mark.combine(self, other: Mark, motion: Motion) -> Mark? {
   claim every code in 1..4 {
     (result is some(mark) and mark.permits(code))
       == (@permits(code) and other.permits(if motion.swaps { turned(code) } else { code }))
-  } by {
-    cases self, other, motion.swaps
   }
 
   claim if result is some(mark) { mark is not :blank or (self is :blank and other is :blank) }
@@ -117,9 +115,6 @@ pub fn Panel.of_design(design: Design, symmetry: Symmetry) -> Panel {
 
   var panel = Panel.blank(design.outline, symmetry), walls = design.walls()
   while walls.next() is some((spot, wall)) {
-    invariant walls.design == design
-      and panel.outline == design.outline
-      and panel.symmetry == symmetry
     invariant every other: Point {
       panel.mark_on(other) is :blank | :flat | :upright
         and if design.outline.is_between_cells(other) {
@@ -198,7 +193,6 @@ pub MarkedSpots is Iterator {
     }
 
     while @unseen == 0 {
-      invariant @cursor.line_start <= @block_end
       invariant are_marks(@panel.marks, @block_end - 64, @unseen, @cursor.line_start)
       invariant every index, mark in @panel.marks {
         mark is :blank
@@ -224,11 +218,6 @@ inline fn marked_among(marks: [Mark]) -> u64 {
   if marks.size >= 64 { return masks.bitmask_x64(at => marks[at] is not :blank) }
   var marked: u64 = 0
   for at, mark in marks {
-    invariant every bit in 0..64 {
-      has_bit(marked, bit) == (bit < at and marks[bit] is not :blank)
-    }
-
-    proof set_bit_if(marked, at, mark is not :blank)
     marked |= if mark is not :blank { u64(1) <<% at } else { 0 }
   }
 
@@ -256,7 +245,6 @@ pub simd fn Panel.as_drawn(self) -> Design {
 
   var design = Design.plain(@outline), marked = @marked_spots()
   while marked.next() is some((spot, mark)) {
-    invariant marked.panel == self and design.outline == @outline
     invariant every other: Point {
       if @outline.is_between_cells(other) {
         design.code(other) == if marked.is_left(other) { 3 } else { @mark_on(other).shown_code() }
@@ -300,13 +288,8 @@ pub simd fn Panel.made_symmetric(self) -> Panel {
   var panel = Panel.blank(@outline, @symmetry), marked = @marked_spots()
   motions = @symmetry.motions()
   while marked.next() is some((spot, mark)) {
-    invariant marked.panel == self and panel.outline == @outline and panel.symmetry == @symmetry
     invariant every other: Point {
       marked.is_left(other) or panel.mark_on(other).is_as_strict_as(@mark_on(other))
-    }
-
-    invariant every design: Design {
-      if @accepts(design) { panel.is_obeyed_by(design) }
     }
 
     spec before = panel
@@ -318,7 +301,7 @@ pub simd fn Panel.made_symmetric(self) -> Panel {
       }
 
       image = motion.move_point(@outline, spot)
-      prove @outline.has_spot(image) by { cases @symmetry, motion }
+      prove @outline.has_spot(image)
       prove every design: Design {
         if @accepts(design) {
           design.code(image) != 0
@@ -326,8 +309,6 @@ pub simd fn Panel.made_symmetric(self) -> Panel {
               if motion.swaps { turned(design.code(image)) } else { design.code(image) }
             )
         }
-      } by {
-        design.copy_matches(@symmetry, motion, spot)
       }
 
       combined =
@@ -373,7 +354,6 @@ pub simd fn Panel.is_kept_by(self, design: Design) -> Bool {
   if design.outline != @outline { return false }
   var marked = @marked_spots(), is_kept = true
   while marked.next() is some((spot, mark)) {
-    invariant marked.panel == self
     invariant is_kept == every other: Point {
       marked.is_left(other) or @mark_on(other).permits(design.code(other))
     }

@@ -23,7 +23,6 @@ spec fn Region.holds(self, left: Int, top: Int) -> Bool {
 inline fn Region.has(self, port: Port) -> Bool {
   claim result == @holds(port.left(), port.top())
 
-  proof { unfold @holds(port.left(), port.top()) }
   @flags[@index(port)]
 }
 
@@ -148,7 +147,6 @@ fn Region.is_sealed(self, panel: Panel) -> Bool {
 inline fn Region.leaks_at(self, panel: Panel, spot: Point) -> Bool {
   claim if panel.outline.has_spot(spot) { result != @is_sealed_at(panel, spot) }
 
-  proof { unfold @is_sealed_at(panel, spot) }
   (upper_left, upper_right) = (@has(Port { spot, heading: 0 }), @has(Port { spot, heading: 1 }))
   (lower_left, lower_right) = (@has(Port { spot, heading: 2 }), @has(Port { spot, heading: 3 }))
   ((upper_left != upper_right or lower_left != lower_right) and may_choose(panel, spot, :flat))
@@ -183,9 +181,6 @@ proof fn Region.keeps_step(self, panel: Panel, from: Port, to: Port, code: Headi
   require from.leads_to(to.spot, 1), code != 0, to.heading == from.heading ^ 3 ^ code
   require is_possible(panel, to.spot, code), @is_sealed_at(panel, to.spot)
   claim @holds(to.left(), to.top()) == @holds(from.left(), from.top())
-
-  unfold @is_sealed_at(panel, to.spot)
-  cases from.heading, code
 }
 
 proof fn Region.parts_strands(self, panel: Panel, design: Design, inside: Port, outside: Port) {
@@ -212,6 +207,4 @@ proof fn Region.parts_strands(self, panel: Panel, design: Design, inside: Port, 
     prove design.passes(start, lap, inside.left(), inside.top())
       and design.passes(start, lap, outside.left(), outside.top())
   }
-
-  unfold design.is_one_strand()
 }

@@ -122,7 +122,7 @@ pub simd fn Motion.move_outline(self, outline: Outline) -> Outline {
 
 // Returns how far apart two cells end up that were side by side.
 fn Motion.cell_stride(self, from: Outline, to: Outline) -> Int {
-  claim result == @stride(to.width) by { cases self }
+  claim result == @stride(to.width)
 
   to.cell_index(@move_point(from, Point { x: 3, y: 1 }))
     - to.cell_index(@move_point(from, Point { x: 1, y: 1 }))
@@ -182,14 +182,12 @@ simd fn Motion.fits(self, outline: Outline) -> Bool {
   if @swaps and outline.width != outline.height { return false }
   var spans = outline.spans()
   while spans.next() is some(span) {
-    invariant spans.outline == outline
     invariant every row in 0..outline.height {
       every column in 0..outline.width {
         if spans.has_given(row, column) { @lands_on_cell(outline, row, column) }
       }
     }
 
-    prove every column in span.start..span.end { spans.has_given(span.row, column) }
     if not @fits_span(outline, span) { return false }
   }
 
@@ -204,7 +202,6 @@ inline fn Motion.fits_span(self, outline: Outline, span: Span) -> Bool {
   Span { row, start, end } = span
   stride = @cell_stride(outline, outline)
   origin = outline.cell_index(@move_point(outline, Point { x: 1, y: 2 * row + 1 }))
-  prove origin == @image_index(outline, row, 0) by { cases self }
   prove every column in start..end {
     (outline.cells.get(origin + stride * column) == true) == @lands_on_cell(outline, row, column)
   } by {
@@ -232,11 +229,6 @@ inline fn Motion.fits_span(self, outline: Outline, span: Span) -> Bool {
     images[at] == @lands_on_cell(outline, row, if stride == 1 { start + at } else { end - 1 - at })
   }
 
-  prove every column in start..end {
-    images[if stride == 1 { column - start } else { end - 1 - column }]
-      == @lands_on_cell(outline, row, column)
-  }
-
   not images.has(false)
 }
 
@@ -260,16 +252,6 @@ proof fn Motion.images_are_evenly_spaced(self, outline: Outline, row: Int, colum
   require 0 <= row < outline.height, 0 <= column < outline.width
   claim (outline.cells.get(@image_index(outline, row, 0) + @stride(outline.width) * column) == true)
     == @lands_on_cell(outline, row, column)
-
-  image = @cell_image(outline, row, column)
-  prove @image_index(outline, row, 0) + @stride(outline.width) * column
-      == image.0 * outline.width + image.1 by {
-    cases self
-  }
-
-  prove 0 <= image.0 < outline.height and 0 <= image.1 < outline.width
-  prove 0 <= image.0 * outline.width + image.1 < outline.cells.size
-  unfold outline.is_cell(image.0, image.1)
 }
 
 // Returns a spot and its copies, each once.

@@ -71,11 +71,8 @@ pub fn Tracer.new(design: Design) -> Tracer {
     per_y: along_y - stride,
   }
 
-  prove rising.is_for(design.outline, false) and falling.is_for(design.outline, true)
   var walls = List.filled(bits / 4 + 24, u8(0)), unlaid = design.walls()
-  prove every bit: Int { not bit_in(walls, bit) } by { unfold bit_in(walls, bit) }
   while unlaid.next() is some((spot, wall)) {
-    invariant unlaid.design == design
     invariant every other: Point {
       is_laid_out(
         design.outline,
@@ -116,14 +113,7 @@ inline fn add_wall(edit walls: [u8], bit: Int, wall: Choice) {
     bit_in(walls, other) == (bit_in(old walls, other) or other == bit + wall.code - 1)
   }
 
-  spec before = walls
   walls[bit >> 3] |= u8(wall.code << (bit & 6))
-  prove every other: Int {
-    bit_in(walls, other) == (bit_in(before, other) or other == bit + wall.code - 1)
-  } by {
-    unfold bit_in(walls, other)
-    unfold bit_in(before, other)
-  }
 }
 
 // Returns the run that leaves a wall by this port, and stops at the next wall.
@@ -154,9 +144,7 @@ inline fn next_wall(walls: [u8], bit: Int, is_forward: Bool) -> (Size, Choice) {
     // Either way is as likely, so both are worked out, and a mask picks between them.
     mask = -Int(is_forward)
     near = bit + (((2 + passed) & mask) | ((-1 - passed) & ~mask))
-    prove near == if is_forward { bit + 2 + passed } else { bit - 1 - passed } by {
-      cases is_forward
-    }
+    prove near == if is_forward { bit + 2 + passed } else { bit - 1 - passed }
 
     distance = look(walls, near, is_forward)
     if distance < window {
@@ -176,13 +164,13 @@ inline fn look(walls: [u8], near: Int, is_forward: Bool) -> Int {
 
   mask = -Int(is_forward)
   start = (near >> 3) - (7 & ~mask)
-  prove start == if is_forward { near >> 3 } else { (near >> 3) - 7 } by { cases is_forward }
+  prove start == if is_forward { near >> 3 } else { (near >> 3) - 7 }
   word = walls.load_le64(start)
   proof word_has_bits(walls, start)
   ahead = clear_bits_up(word, near & 7)
   behind = clear_bits_down(word, 56 + (near & 7))
   distance = (ahead & mask) | (behind & ~mask)
-  prove distance == if is_forward { ahead } else { behind } by { cases is_forward }
+  prove distance == if is_forward { ahead } else { behind }
   distance
 }
 
@@ -284,8 +272,6 @@ pub fn Tracer.strand_starts(self) -> List<Port> {
   outline = @design.outline
   var starts = List<Port>(), is_traced = List.filled(outline.spot_count(), false)
   for (spot, wall) in @design.walls() {
-    invariant _rest.design == @design and every start in starts { is_start(@design, start) }
-
     start = Port { spot, heading: 2 }
     if wall is not :flat or is_traced[outline.spot_index(spot)] or not outline.has_port(start) {
       continue
@@ -306,12 +292,9 @@ pub fn Tracer.strand_starts(self) -> List<Port> {
 pub fn Tracer.is_single_strand(self) -> Bool {
   claim result == @design.is_one_strand()
 
-  proof { unfold @design.is_one_strand() }
   start = @design.outline.first_port() else return false
   var trace = @trace(start)
-  while trace.next() is not none {
-    invariant trace.tracer == self and trace.start == start
-  }
+  while trace.next() is not none {}
 
   proof @design.length_decides(start, trace.segments)
   trace.segments == 4 * @design.cell_count

@@ -57,7 +57,6 @@ fn Tracer.route(self, start: Port) -> Route {
 
   var runs = List<u8>(), trace = @trace(start)
   while trace.next() is some(run) {
-    invariant trace.tracer == self and trace.start == start
     invariant spell_strand(@design, start, runs) and length_of(runs) == trace.segments
 
     proof run.continues(@design, start, length_of(runs))
@@ -72,7 +71,6 @@ fn Tracer.route(self, start: Port) -> Route {
     }
 
     last = u8(2 * left + Int(run.to is :upright))
-    proof spell_more(@design, start, runs, last)
     runs.push(last)
   }
 

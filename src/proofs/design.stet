@@ -5,7 +5,6 @@ proof fn code_is_packed(choices: [u64], index: Size) {
   require index < 32 * choices.size
   claim packed.get(choices, two_bits, index) == code_in(choices, index)
 
-  unfold code_in(choices, index)
   word = choices[index / 32]
   prove every place in 0..32 { Int((word >> (2 * place)) & 3) == code_of(word, place) } by bits
 }
@@ -18,10 +17,6 @@ proof fn Design.walls_decide_symmetry(self, symmetry: Symmetry) {
   if @is_symmetric(symmetry) {
     prove every motion in symmetry.generators() {
       every spot: Point { @takes_wall_to_wall(motion, spot) }
-    } by {
-      prove @matches_copies(symmetry, spot)
-      unfold @takes_wall_to_wall(motion, spot)
-      cases symmetry
     }
   }
 
@@ -39,28 +34,9 @@ proof fn Design.walls_decide_symmetry(self, symmetry: Symmetry) {
             and @keeps_choice(:turn_right, once)
             and @keeps_choice(:turn_right, twice)
         }
-
-        if symmetry is :both_mirrors {
-          prove @keeps_choice(:flip_x, spot)
-            and @keeps_choice(:flip_y, spot)
-            and @keeps_choice(:flip_y, Motion.flip_x.move_point(@outline, spot))
-        }
       }
-
-      cases symmetry
     }
   }
-}
-
-pub proof fn Design.copy_matches(self, symmetry: Symmetry, motion: Motion, spot: Point) {
-  require @is_symmetric(symmetry), symmetry.motions().has(motion), @outline.is_between_cells(spot)
-  claim @code(spot) != 0
-  claim @code(motion.move_point(@outline, spot))
-    == if motion.swaps { turned(@code(spot)) } else { @code(spot) }
-
-  prove @matches_copies(symmetry, spot)
-
-  cases symmetry, motion
 }
 
 spec fn Design.keeps_choice(self, motion: Motion, spot: Point) -> Bool {
@@ -90,7 +66,9 @@ proof fn Design.motion_keeps_choice(self, motion: Motion, spot: Point) {
   third = motion.move_point(@outline, second)
   @motion_keeps_kind(motion, second)
   @motion_keeps_kind(motion, third)
-  prove motion.move_point(@outline, third) == spot by { cases motion }
+
+  // So if the image were a wall, the spot would be one too.
+  prove motion.move_point(@outline, third) == spot
 }
 
 proof fn Design.motion_keeps_kind(self, motion: Motion, spot: Point) {
@@ -101,15 +79,8 @@ proof fn Design.motion_keeps_kind(self, motion: Motion, spot: Point) {
   claim if @code(spot) != 0 { @code(image) != 0 }
   claim if @has_wall(spot) { @keeps_choice(motion, spot) }
 
-  prove @takes_wall_to_wall(motion, spot)
   unfold @takes_wall_to_wall(motion, spot)
   prove if @outline.has_cell_after(spot) {
     motion.lands_on_cell(@outline, spot.y >> 1, spot.x >> 1)
-  }
-
-  prove if @outline.has_cell_after(spot) {
-    @outline.has_cell_before(image) or @outline.has_cell_after(image)
-  } by {
-    cases motion
   }
 }

@@ -9,7 +9,6 @@ pub proof fn Design.length_decides(self, start: Port, lap: Size) {
 
   @lap_repeats_nothing(start, lap)
   @count_segments(start, lap)
-  unfold @is_one_strand()
   prove every other: Port {
     every other_lap: Size {
       if @outline.has_end(other) and @misses_nothing(other, other_lap) {
@@ -29,8 +28,6 @@ spec fn are_opposite(a: Port, b: Port) -> Bool {
 proof fn Design.segment_has_two_ends(self, a: Port, b: Port) {
   require @outline.has_end(a), @outline.has_end(b)
   claim share_a_segment(a, b) == (a == b or are_opposite(a, b))
-
-  cases a.heading, b.heading
 }
 
 // Two strands never run into one, and a strand can be followed either way.
@@ -52,7 +49,6 @@ proof fn Design.never_turns_back(self, start: Port, earlier: Int, later: Int) {
 
   if earlier < later {
     @stays_inside(start, earlier)
-    @stays_inside(start, later - 1)
     @steps_are_reversible(@port_after(start, earlier), @port_after(start, later - 1))
     if earlier + 1 < later { @never_turns_back(start, earlier + 1, later - 1) }
   }
@@ -66,7 +62,6 @@ proof fn Design.start_repeats_first(self, start: Port, earlier: Int, later: Int)
 
   if earlier > 0 {
     @stays_inside(start, earlier - 1)
-    @stays_inside(start, later - 1)
     @steps_are_reversible(@port_after(start, earlier - 1), @port_after(start, later - 1))
     @start_repeats_first(start, earlier - 1, later - 1)
   }
@@ -83,6 +78,8 @@ proof fn Design.lap_repeats_nothing(self, start: Port, lap: Int) {
   } by {
     @stays_inside(start, earlier)
     @stays_inside(start, later)
+
+    // A segment could only come again the same way around, or backward.
     @segment_has_two_ends(@port_after(start, earlier), @port_after(start, later))
     @never_turns_back(start, earlier, later)
     @start_repeats_first(start, earlier, later)
@@ -124,6 +121,8 @@ proof fn ranks_differ(outline: Outline, left: Int, top: Int, other_left: Int, ot
 
   (row, column, other_row, other_column) = (top / 2, left / 2, other_top / 2, other_left / 2)
   counts_grow(outline, row, column, outline.height, 0)
+
+  // Of two different cells, the later one has more cells before it.
   if row < other_row or (row == other_row and column < other_column) {
     counts_grow(outline, row, column, other_row, other_column)
   } else if row != other_row or column != other_column {
@@ -158,7 +157,6 @@ proof fn Design.ranks_on_lap(self, start: Port, lap: Int) {
   }
 
   prove every passed in 0..lap { 0 <= @rank_after(start, passed) < 4 * @cell_count } by {
-    @stays_inside(start, passed)
     port = @port_after(start, passed)
     ranks_differ(@outline, port.left(), port.top(), port.left(), port.top())
   }
@@ -168,8 +166,6 @@ proof fn Design.ranks_on_lap(self, start: Port, lap: Int) {
   } by {
     @stays_inside(start, earlier)
     @stays_inside(start, later)
-    (a, b) = (@port_after(start, earlier), @port_after(start, later))
-    ranks_differ(@outline, a.left(), a.top(), b.left(), b.top())
   }
 }
 
@@ -186,7 +182,6 @@ proof fn Design.count_segments(self, start: Port, lap: Int) {
         if @outline.is_cell(top / 2, left / 2) { @passes(start, lap, left, top) }
       }
     } by {
-      ranks_differ(@outline, left, top, left, top)
       prove ranks.has(rank(@outline, left, top))
       if ranks.find(rank(@outline, left, top)) is some(passed) {
         @stays_inside(start, passed)
@@ -201,7 +196,6 @@ proof fn Design.count_segments(self, start: Port, lap: Int) {
       (row, column) = nth_cell(@outline, number / 4, @outline.height, 0)
       (left, top) = (2 * column + number % 2, 2 * row + number % 4 / 2)
       prove rank(@outline, left, top) == number and @passes(start, lap, left, top)
-      prove every passed in 0..lap { ranks[passed] == @rank_after(start, passed) }
     }
 
     pigeonhole(range_list(0, 4 * @cell_count), number => number, ranks)
@@ -233,12 +227,7 @@ proof fn Design.lap_is_closed(self, start: Port, lap: Int, port: Port) {
     prove @step(@port_after(start, earlier)) == @port_after(start, passed)
     prove @step(@port_after(start, passed)) == @port_after(start, later)
     @neighbors_are_shared(@port_after(start, earlier), port)
-    unfold @is_on_lap(start, lap, port)
-    unfold @is_on_lap(start, lap, @step(port))
   }
-
-  unfold @is_on_lap(start, lap, port)
-  unfold @is_on_lap(start, lap, @step(port))
 }
 
 proof fn Design.neighbors_are_shared(self, earlier: Port, port: Port) {
@@ -257,7 +246,6 @@ proof fn Design.neighbors_are_shared(self, earlier: Port, port: Port) {
   prove @outline.has_end(middle) by { @take_step(earlier) }
   prove @outline.has_end(@step(port)) by { @take_step(port) }
   @segment_has_two_ends(middle, port)
-  @segment_has_two_ends(middle, @step(port))
   @steps_are_reversible(earlier, port)
   @steps_are_reversible(middle, port)
 }
@@ -290,13 +278,11 @@ proof fn Design.whole_lap_is_the_only_one(
   } by {
     @stays_on_lap(start, lap, other, passed)
     prove @port_after(start, 0) == start
-    unfold @is_on_lap(start, lap, @port_after(other, passed))
   }
 
   prove every passed in 0..other_lap {
     @passes(start, lap, @port_after(other, passed).left(), @port_after(other, passed).top())
   } by {
     @stays_on_lap(start, lap, other, passed)
-    unfold @is_on_lap(start, lap, @port_after(other, passed))
   }
 }

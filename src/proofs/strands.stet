@@ -10,10 +10,8 @@ pub proof fn Design.take_step(self, port: Port) {
   claim @code(next.spot) != 0 and next.heading == port.heading ^ 3 ^ @code(next.spot)
   claim (next.is_over() != port.is_over()) == (@code(next.spot) == 3)
 
-  unfold @step(port)
   prove port.leads_to(next.spot, 1) and @outline.has_spot(next.spot)
   prove suits(@outline, next.spot, @code(next.spot))
-  cases port.heading, @code(next.spot)
 }
 
 pub proof fn Design.stays_inside(self, start: Port, segments: Int) {

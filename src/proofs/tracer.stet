@@ -28,14 +28,6 @@ proof fn word_has_bits(bytes: [u8], start: Int) {
 
   prove every bit in 0..64 {
     has_bit(bytes.load_le64(start), bit) == has_bit(bytes[start + bit / 8], bit % 8)
-  } by {
-    cases bit / 8
-  }
-
-  prove every bit in 8 * start..8 * start + 64 {
-    bit_in(bytes, bit) == has_bit(bytes.load_le64(start), bit - 8 * start)
-  } by {
-    unfold bit_in(bytes, bit)
   }
 }
 
@@ -84,8 +76,6 @@ proof fn Layout.finds_place(self, outline: Outline, is_falling: Bool, spot: Poin
   claim @origin + @per_x * spot.x + @per_y * spot.y == place_of(outline, is_falling, spot)
 
   diagonal = diagonal_of(outline, is_falling, spot)
-  unfold @is_for(outline, is_falling)
-  unfold diagonal_start(outline, diagonal)
   twice = if is_falling {
     2 * outline.width + 4 * outline.height + spot.x - spot.y - 1
   } else {
@@ -93,7 +83,6 @@ proof fn Layout.finds_place(self, outline: Outline, is_falling: Bool, spot: Poin
   }
 
   multiply_both_sides(2 * diagonal, twice, stride_of(outline))
-  cases is_falling, outline.width < outline.height
 }
 
 proof fn diagonals_are_apart(outline: Outline, a: Int, b: Int) {
@@ -101,10 +90,6 @@ proof fn diagonals_are_apart(outline: Outline, a: Int, b: Int) {
   claim if a < b {
     diagonal_start(outline, a) + stride_of(outline) <= diagonal_start(outline, b)
   }
-
-  unfold diagonal_start(outline, a)
-  unfold diagonal_start(outline, b)
-  scaling_keeps_order(a, b, stride_of(outline))
 }
 
 proof fn places_differ(outline: Outline, a: Point, b: Point) {
@@ -146,7 +131,6 @@ proof fn Tracer.follow_diagonal(self, port: Port, segments: Int) {
   @design.stays_inside(port, segments - 1)
   @design.take_step(@design.port_after(port, segments - 1))
   if segments > 1 {
-    @design.stays_inside(port, segments - 2)
     @design.take_step(@design.port_after(port, segments - 2))
     prove @design.crosses_after(port, segments - 1)
     prove @design.port_after(port, segments - 2).heading == port.heading
@@ -155,11 +139,7 @@ proof fn Tracer.follow_diagonal(self, port: Port, segments: Int) {
   prove @design.port_after(port, segments - 1).heading == port.heading
   prove port.leads_to(last, segments)
   prove place_of(@design.outline, port.heading is 0 | 3, last)
-      == shifted(bit, is_forward, 2 * segments) by {
-    cases port.heading
-  }
-
-  prove is_laid_out(@design.outline, @walls, last, wall_code(@design, last))
+    == shifted(bit, is_forward, 2 * segments)
 }
 
 // A run that's part of a strand has its ports, and ends with the next one.
@@ -188,7 +168,6 @@ proof fn crossings_lead_straight(design: Design, port: Port, segments: Int) {
   claim if design.crosses_after(port, segments) { last.heading == port.heading }
 
   if segments > 1 { crossings_lead_straight(design, port, segments - 1) }
-  design.stays_inside(port, segments - 1)
   design.take_step(design.port_after(port, segments - 1))
 }
 
@@ -220,9 +199,6 @@ proof fn spell_more(design: Design, start: Port, runs: [u8], byte: u8) {
   require every later in length_of(runs) + 1..end { design.crosses_after(start, later) }
 
   claim spell_strand(design, start, runs + [byte]) and length_of(runs + [byte]) == end
-
-  unfold spells_part(design, start, length_of(runs), byte)
-  prove every at in 0..runs.size + 1 { (runs + [byte])[..at] == runs[..at] }
 }
 
 proof fn read_part(design: Design, start: Port, runs: [u8], at: Int) {
@@ -234,8 +210,4 @@ proof fn read_part(design: Design, start: Port, runs: [u8], at: Int) {
   claim design.code(design.port_after(start, end).spot)
     == if runs[at] == 0 { 3 } else { 1 + Int(runs[at]) % 2 }
   claim every later in passed + 1..end { design.crosses_after(start, later) }
-
-  prove spells_part(design, start, passed, runs[at])
-  unfold spells_part(design, start, passed, runs[at])
-  prove length_of(runs) == end + length_of(runs[at + 1..])
 }
