@@ -2,6 +2,7 @@
 import random
 import ./design { Design }
 import ./dots { Dots, Links }
+import ./fold { Obstacle }
 import ./grid { Choice, Point }
 import ./panel { Mark, Panel, allows }
 import ./search { Goal, Loom }
@@ -62,6 +63,13 @@ const spots_per_wall = 6
 pub fn make(panel: Panel, wish: Wish) -> Panel? {
   claim if succeeds {
     if result is some(puzzle) { is_fair(puzzle, panel) and has_answer(puzzle, panel) }
+  }
+
+  // It's refused on the same terms as a search is.
+  claim every design: Design {
+    if design.is_one_strand() and panel.accepts(design) {
+      succeeds or (fails Obstacle.wrong_twist and panel.symmetry is not :asymmetric)
+    }
   }
 
   symmetric = panel.made_symmetric()
