@@ -55,27 +55,56 @@ of the strand that don't cross (src/dots.stet).
 
 On one core, designing 100x100 takes a few milliseconds, 400x400 takes 10 ms and 2 MB, and 1000x1000
 takes 40 ms and 8 MB, or 0.2 s with a wall to every three cells. An SVG picture takes about 700 bytes
-a cell, and is written as it's made. `python3 bench/load.py ./knot` times a studio's batch.
+a cell, and is written as it's made. Confirming that a panel of a million cells is cut apart takes
+about 0.1 s. `python3 bench/load.py ./knot` times a studio's batch.
 
 ## What's proved, and what isn't
-**Proved**, for calls that return:
-- Going straight on, a strand changes between over and under at every crossing. It doesn't at a wall,
-  and the two strands of a crossing are on different levels.
-- A strand that's followed one spot at a time obeys the walls, alternates in that way, and ends where
-  it began. The commands use a faster tracer, which jumps from wall to wall. That it finds the same
-  strands is only tested.
-- Writing one wall choice stores that value and changes no other. Joining two ends in a row of the
-  frontier pairs them, and changes no fields but theirs and their old partners'.
+The rules are numbered as in NOTES.md. The proofs are about the code that the commands run, and cover
+the calls that return: nothing proves that a run ends, or doesn't panic. They start from a panel
+that has been read, and stop at the one that's to be printed. Reading and printing are only tested.
 
-**Checked on every call**, with a panic if it fails:
-- Each design, traced in full, is one strand, has the symmetry, and keeps the outline and the fixed
-  marks. The code of that check is itself only tested.
-- The solver finds just one answer to each new puzzle, and that answer places a wall.
+**Proved:**
+- `check` passes a panel just when one strand passes along every segment exactly once before it's
+  back at its start, and the outline and every spot have the symmetry (rules 1 and 4). The number
+  of strands or walls in its message is only tested.
+- From one crossing to the next, every strand goes from over to under or from under to over, and the
+  two strands of a crossing are on different levels (rule 2).
+- The tracer follows just that strand. Each run goes straight through crossings and stops at the
+  next wall, and the runs end when the strand is first back at its start. So do the runs from which
+  an SVG ribbon is drawn. That every strand gets one ribbon, and what's drawn along it, are only
+  tested.
+- Copying marks to their symmetric places keeps each of them, and loses no design. A panel that's
+  refused as lopsided, or for marks that contradict each other, has no design (rule 5). That every
+  copy is made is only tested.
+- Joining two different ends in a row of the frontier pairs them, pairs their old partners, and
+  changes nothing else, so a pairing stays one. That the search only asks for such joins isn't proved.
+
+**Checked on every call**, with a panic if it fails. The search isn't proved, but each of these
+checks is proved to mean what's said here:
+- Each design, and each answer that `solve` finds, is one strand, keeps the outline and the fixed
+  marks, and has the symmetry (rules 1, 3 and 4).
+- If `design` or `puzzle` says that one part of a panel is kept from the rest, it has no design. A
+  panel with no symmetry is refused for no other obstacle (rule 5).
+- Each new puzzle has an answer that's a design for the decorator's panel, with a wall that the
+  puzzle doesn't show as solid (rule 6). The solver also has to find no second answer, but that
+  part of the check isn't proved.
 
 **Only tested:**
-- The strands that are traced pass along every segment exactly once.
-- "No design" is right, no design has fewer walls, and a puzzle has no second answer. These are
-  compared with a model that tries every choice, on small random panels with every symmetry.
-- The drawings show the right strand on top, and panels are read and printed correctly.
+- "Every weave of it that has that symmetry has several strands" is right, no design has fewer walls,
+  a puzzle has no second answer, and `solve` places only dotted walls and misses no answer (rules 5
+  and 6). With every symmetry, these are compared with models that don't fold the panel:
+  - One tries every choice, on panels of up to 5x5.
+  - One counts designs exactly, on open strips of up to 20x4, squares of up to 7x7 with a quarter
+    turn, and panels and puzzles of up to 15x15 in which about a dozen spots have a choice.
+  - One merges loops a wall at a time, on open panels of up to 19x19. The search has to do as well.
+- A panel with room for a puzzle gets one.
+- Both drawings show the right strand on top (rule 2). Random ones are read back, and each strand is
+  followed through them.
+- The table's fields widen in time, at 256 and at 65,536 loops or ends. For the ends, a small
+  panel's slots are renumbered, since a real one would need a billion cells.
 - The shortcuts change no answer. Designs, puzzles and pictures are compared with those of the plain
   versions in src/plain/ on random panels, and by their checksums on large ones.
+
+The rules are written out for the claims as `is_one_strand` and `alternates_from` in
+src/design_strands.stet, `is_symmetric` in src/design.stet, and `is_obeyed_by` in src/panel.stet. The
+longer lemmas are in src/proofs/.
