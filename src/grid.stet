@@ -213,6 +213,10 @@ pub inline fn find_flag(flags: [Bool], wanted: Bool) -> Int? {
 }
 
 pub fn Outline.has_cell(self, center: Point) -> Bool {
+  claim if center.x % 2 != 0 and center.y % 2 != 0 {
+    result == @is_cell(center.y >> 1, center.x >> 1)
+  }
+
   0 < center.x < 2 * @width and 0 < center.y < 2 * @height and @cells[@cell_index(center)]
 }
 
@@ -220,6 +224,11 @@ pub fn Outline.cell_index(self, center: Point) -> Int { (center.y >> 1) * @width
 
 pub fn Outline.has_port(self, port: Port) -> Bool {
   claim if @has_spot(port.spot) { result == @has_end(port) }
+
+  // Both name the same cell. Without this step, the proof takes a long search.
+  prove if @has_spot(port.spot) {
+    port.cell() == Point { x: 2 * (port.left() >> 1) + 1, y: 2 * (port.top() >> 1) + 1 }
+  }
 
   @has_cell(port.cell())
 }
