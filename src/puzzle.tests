@@ -20,6 +20,11 @@ test "a dotted wall is placed with its copies, even those that aren't drawn" {
   expect answer.walls == [Point { x: 2, y: 1 }, Point { x: 4, y: 1 }] and answer.is_only_one
 }
 
+test "a dotted wall is named in the answer even if its copy is drawn solid" {
+  answer = solve(panel_text.parse("symmetry: left-right\no:o|o\n\no o o\n\no o o"))
+  expect answer.walls == [Point { x: 2, y: 1 }] and answer.is_only_one
+}
+
 test "trying every set of dotted walls finds one answer, which keeps the panel's marks" (
   seed: u32,
 ) {
