@@ -25,6 +25,15 @@ pub fn solve(puzzle: Panel) -> Answer {
     every spot in result.walls { is_missing(puzzle, result.design, spot) }
   }
 
+  // No dotted wall is placed without being named.
+  claim if succeeds {
+    every spot: Point {
+      if puzzle.mark_on(spot).is_dotted() and result.design.has_wall(spot) {
+        result.walls.has(spot)
+      }
+    }
+  }
+
   var closed = puzzle.made_symmetric()
   var dotted = List<Point>()
   puzzle.outline.each_inner_spot(spot => {
