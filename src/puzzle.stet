@@ -35,23 +35,26 @@ pub fn solve(puzzle: Panel) -> Answer {
   }
 
   var closed = puzzle.made_symmetric()
-  var dotted = List<Point>()
   puzzle.outline.each_inner_spot(spot => {
     invariant closed.is_as_strict_as(puzzle) and closed.symmetry == puzzle.symmetry
-    invariant every other in dotted {
-      puzzle.outline.has_spot(other) and puzzle.mark_on(other).permits(3)
-    }
 
-    mark = closed.mark_at(spot)
-    if mark is :blank {
-      closed.mark(spot, :crossing)
-    } else if mark.is_dotted() {
-      dotted.push(spot)
-    }
+    if closed.mark_at(spot) is :blank { closed.mark(spot, :crossing) }
   })
 
   found = search.find(closed, Goal { max_rows: 2, counts: true })
-  walls = dotted.filter(spot => found.design.choice_at(spot).is_wall())
+  var walls = List<Point>(), unseen = found.design.walls()
+  while unseen.next() is some((spot, _)) {
+    invariant every other in walls { is_missing(puzzle, found.design, other) }
+    invariant every other: Point {
+      if puzzle.mark_on(other).is_dotted() and found.design.has_wall(other) {
+        unseen.is_left(other) or walls.has(other)
+      }
+    }
+
+    // Copying the marks dots some blank spots, and makes a dotted wall solid if its copy is.
+    if closed.mark_at(spot).is_dotted() or puzzle.mark_at(spot).is_dotted() { walls.push(spot) }
+  }
+
   Answer { design: found.design, walls, is_only_one: found.is_only_one == true }
 }
 
