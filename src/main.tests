@@ -101,6 +101,14 @@ test "draw prints the weave" with scenarios {
   })
 }
 
+test "a puzzle's text drawing says which symmetry the answer has" with scenarios {
+  with_tool(() => {
+    made = run_command("puzzle --size 7x5 --symmetry left-right").stdout
+    expect run_command("draw", input: made).stdout
+      .ends_with("\nWhich dotted walls make one strand, with left-right symmetry?\n")
+  })
+}
+
 test "bad input ends with 2" with scenarios {
   with_tool(() => {
     expect run_command("check x") == failure(2, "\"x\": no such file or folder")
