@@ -109,6 +109,20 @@ test "a puzzle's text drawing says which symmetry the answer has" with scenarios
   })
 }
 
+// Rule 6, for someone who knows only what they're shown.
+test "however a puzzle is shown, it has one answer on the terms that it states" with scenarios {
+  with_tool(() => {
+    made = run_command("puzzle --size 9x9 --symmetry {each(Symmetry.all)}").stdout
+    drawings = ["draw", "draw --svg"].map(command => run_command(command, input: made).stdout)
+    for shown in drawings + [made] {
+      stated = Symmetry.all.first_where(symmetry => shown.contains(symmetry.word + " symmetry"))
+      var as_shown = panel_text.parse(made)
+      as_shown.symmetry = stated else :asymmetric
+      expect puzzle.solve(as_shown).is_only_one
+    }
+  })
+}
+
 test "bad input ends with 2" with scenarios {
   with_tool(() => {
     expect run_command("check x") == failure(2, "\"x\": no such file or folder")
