@@ -16,7 +16,7 @@ off the border weaves the whole panel as one closed loop. It draws the weave, an
 | `design` | Adds the fewest walls that make one strand, or about as many as `--walls` says. Another `--seed` gives another design. |
 | `puzzle` | Prints a panel with dotted walls, just one set of which makes one strand. `--missing` and `--decoys` say how many are right and wrong. |
 | `solve` | Finds that set, and says whether it's the only one. |
-| `draw` | Draws the weave as text, or with `--svg` as ribbons. |
+| `draw` | Draws the weave as text, or with `--svg` as ribbons. A puzzle has its question under it. |
 | `check` | Says whether a panel is one strand, with its symmetry. |
 
 Each reads a panel from a file or from standard input, and `design` and `puzzle` can start from

@@ -2,6 +2,7 @@
 import ./grid { Point, Port }
 import ./panel { Panel }
 
+// A puzzle has its question under it, since the answer is only unique with the symmetry.
 pub fn draw(panel: Panel) -> Text {
   outline = panel.outline
   var rows = List.filled(4 * outline.height + 1, List.filled(4 * outline.width + 1, Char(' ')))
@@ -20,6 +21,7 @@ pub fn draw(panel: Panel) -> Text {
     text.add("{line.trim_end()}\n")
   }
 
+  if panel.has_dotted_walls() { text.add("{panel.question()}\n") }
   text
 }
 

@@ -15,6 +15,7 @@ test "a sketch shows walls, dotted walls and the strand that's on top" {
     `│   /   │`,
     ` \ / \ /`,
     `  ─   ─`,
+    "Which dotted walls make one strand?",
   ]
 }
 
@@ -63,7 +64,7 @@ test "read back from the text, each strand goes over and under by turns" (seed: 
     samples.open_panel(edit rng, 12)
   }
 
-  strands = levels_in(draw(panel))
+  strands = levels_in(draw(panel).trim_suffix("{panel.question()}\n"))
   expect strands.size == model.count_loops(panel.outline, spot => panel.mark_at(spot).shows)
   crossings = panel.outline.inner_spots().count(spot => panel.mark_at(spot) is not :flat | :upright)
   expect strands.sum(levels => levels.size) == 2 * crossings
