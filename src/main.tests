@@ -93,6 +93,14 @@ test "solve names the missing walls" with scenarios {
   })
 }
 
+test "solve blames the dotted walls, and not the panel, if there's no answer" with scenarios {
+  with_tool(() => {
+    expect run_command("solve square") == failure(1, "no set of the dotted walls makes one strand")
+    expect run_command("solve", input: "symmetry: top-bottom\no:o\n\no o")
+      == failure(1, "no set of the dotted walls makes one strand, with top-bottom symmetry")
+  })
+}
+
 test "draw prints the weave" with scenarios {
   with_tool(() => {
     expect run_command("draw square --svg").stdout.starts_with("<svg ")
