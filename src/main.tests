@@ -1,5 +1,9 @@
 // These tests run the real main on a simulated machine.
+import random
 import server/scenarios { CommandResult, run_command, start_command }
+import ./model
+import ./plain/panel_text as plain
+import ./samples
 
 fn with_tool(scene: fn()) {
   scenarios.run(main, autostart: false, files: [("square", "o o\n\no o\n")], scene)
@@ -99,6 +103,18 @@ test "solve blames the dotted walls, and not the panel, if there's no answer" wi
     expect run_command("solve", input: "symmetry: top-bottom\no:o\n\no o")
       == failure(1, "no set of the dotted walls makes one strand, with top-bottom symmetry")
   })
+}
+
+// Rule 5, for what the user is told.
+test "no command says that a panel can't be woven if it can" (seed: u32) with scenarios {
+  var rng = random.new(seed)
+  panel = samples.random_panel(edit rng, 4, 4)
+  if model.all_designs(panel).is_empty() { return }
+  with_tool(
+    () => for command in ["design", "puzzle", "solve", "draw", "check"] {
+      expect not run_command(command, input: plain.print(panel)).stderr.contains("can weave")
+    }
+  )
 }
 
 test "draw prints the weave" with scenarios {
