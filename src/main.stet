@@ -172,6 +172,7 @@ fn main() -> u8 {
     return match failure {
       Obstacle(obstacle) =>
         report_error(1, "no single strand can weave this panel: {obstacle.message}")
+      puzzle.NoAnswer(no_answer) => report_error(1, "{no_answer}")
       Failure(:refused(message)) => report_error(1, message)
       SymmetryError(error) => report_error(2, "{error}")
       Failure(:bad_input(message)) => report_error(2, message)

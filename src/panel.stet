@@ -368,6 +368,5 @@ pub simd fn Panel.has_dotted_walls(self) -> Bool { @marks.count(mark => mark.is_
 
 // Returns what a puzzle asks.
 pub fn Panel.question(self) -> Text {
-  condition = if @symmetry is :asymmetric { "" } else { ", with {@symmetry} symmetry" }
-  "Which dotted walls make one strand{condition}?"
+  "Which dotted walls make one strand{@symmetry.as_condition()}?"
 }

@@ -6,9 +6,18 @@ import ./fold { Obstacle }
 import ./grid { Choice, Point }
 import ./panel { Mark, Panel, allows }
 import ./search { Goal, Loom }
+import ./symmetry { Symmetry }
 
 // `walls` has the spots of the dotted walls that are placed.
 pub data Answer { design: Design, walls: List<Point>, is_only_one: Bool }
+
+pub data NoAnswer { symmetry: Symmetry }
+
+pub NoAnswer is Shown {
+  fn text(self) -> Text {
+    "no set of the dotted walls makes one strand{@symmetry.as_condition()}"
+  }
+}
 
 // Whether a design has a wall at a spot where the puzzle has no solid one.
 spec fn is_missing(puzzle: Panel, design: Design, spot: Point) -> Bool {
@@ -41,7 +50,11 @@ pub fn solve(puzzle: Panel) -> Answer {
     if closed.mark_at(spot) is :blank { closed.mark(spot, :crossing) }
   })
 
-  found = search.find(closed, Goal { max_rows: 2, counts: true })
+  // What's in the way there needn't be in the way of a design for the puzzle's own panel.
+  found = search.find(closed, Goal { max_rows: 2, counts: true }) catch Obstacle(_) {
+    fail NoAnswer { symmetry: puzzle.symmetry }
+  }
+
   var walls = List<Point>(), unseen = found.design.walls()
   while unseen.next() is some((spot, _)) {
     invariant every other in walls { is_missing(puzzle, found.design, other) }

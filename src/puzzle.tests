@@ -5,14 +5,13 @@ import ./model
 import ./panel_text
 import ./plain/puzzle as plain
 import ./samples
-import ./symmetry { Symmetry }
 
 test "solving places dotted walls, and no others" {
   answer = solve(panel_text.parse("o:o\n\no o"))
   expect answer.walls == [Point { x: 2, y: 1 }] and answer.is_only_one
   expect answer.design.wall_count() == 1
   expect not solve(panel_text.parse("o:o\n\no:o")).is_only_one
-  expect solve(panel_text.parse("o o\n\no o")) fails Obstacle(_)
+  expect solve(panel_text.parse("o o\n\no o")) fails NoAnswer { .. }
 }
 
 test "a dotted wall is placed with its copies, even those that aren't drawn" {

@@ -31,6 +31,11 @@ pub Symmetry is FromText {
   fn read(text: Str) -> Symmetry? { Symmetry.all.first_where(symmetry => symmetry.word == text) }
 }
 
+// Returns the words that ask for this symmetry, at the end of a sentence.
+pub fn Symmetry.as_condition(self) -> Text {
+  if self is :asymmetric { "" } else { ", with {self} symmetry" }
+}
+
 const motion_lists: List<List<Motion>> = Symmetry.all.map(symmetry => symmetry.list_motions())
 
 // Except for both mirrors, the motion at position n is the second one repeated n times.
