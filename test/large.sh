@@ -47,3 +47,9 @@ code=0
 "$PROGRAM" design panel 2> error || code=$?
 [ "$code" -eq 1 ]
 grep -q 'keep one part of it from the rest' error
+
+# Each of these takes a few seconds, and is stopped after 40 of the processor's.
+ulimit -t 40
+
+# This panel is one long strand from the start, which every wall has to be checked against.
+expect_walls 2 --size 1000x999 --walls 2
