@@ -16,6 +16,7 @@ import ./pace { Calm, never_calm, price_of_straying }
 import ./panel { allows }
 import ./ranking { Order, max_rows }
 import ./search { Loom, Search, Tally }
+import ./survey { Meeting, Survey }
 import ./sweep { Slot, Step, Sweep }
 import ./trail { Tip }
 
@@ -59,7 +60,7 @@ type Junction {
   is_plain: Bool,  // It has no ties, and leaves the islands as they were.
 }
 
-// A row's loops say how many more walls it needs. Counting them takes a walk along the frontier, so
+// A row's loops say how many more walls it needs. Counting them takes work at every junction, so
 // that's put off while there's slack, which means that no row can be near to having too many walls.
 //
 // If only the fewest walls will do, every wall has to merge two loops. A row with any other wall
@@ -81,6 +82,8 @@ type Beam<T> {
   hashes: [u32; 64] = [0; 64],  // by place
   shared_walls: Size = 0,  // that every row took at once
   shared_loops: Size = 0,  // that those may have made, since the loops were counted
+  survey: Survey = Survey(),
+  pieces_followed: Size = 0,  // for rows that the survey doesn't know, since it was made
 
   // Whether the table is full, and its rows have the same walls and the same miss.
   is_level: Bool = false,
@@ -147,6 +150,7 @@ fn Beam.weave_to<T: Field>(edit self, edit search: Search, limit: Size) {
       })
 
       @islands.enter(@front.step())
+      @survey.enter(@front.step())
       search.pace.advance(@network.copies)
       junction = @junction_of(@front.step())
       if not (junction.is_plain and search.pace.is_calm(@calm)) { @weave(edit search, junction) }

@@ -33,3 +33,41 @@ test "at each deadline, the table is the one that a beam without naps has" (seed
     )
   }
 }
+
+// Returns how many of the rows' answers came from the survey, and were compared.
+fn compare_survey_with_following(seed: Int) -> Int {
+  var rng = random.new(seed), compared = 0
+  panel = samples.open_panel(edit rng, 14).made_symmetric()
+  loom = Loom(panel) catch _ { return 0 }
+  var search = Search(loom, Goal { seed, walls: rng.below(60), max_rows: 6, counts: true })
+  var beam = Beam.new<u32>(search, loom)
+  beam.regime = :exact
+  survey_chance = rng.float() / 8.0
+  while beam.front.reached < loom.sweep.junction_count {
+    beam.weave_to(edit search, beam.front.reached + 1)
+    if rng.chance(survey_chance) { beam.make_survey() }
+    loose = List
+      .filled_by(loom.sweep.slot_count, slot => u32(slot))
+      .filter(slot => beam.islands.is_loose(slot))
+    for place in beam.places().list() {
+      [a, b] = rng.sample(loose, 2) else continue
+      meeting = beam.survey.meeting(place, a, b) else continue
+      expect meeting == beam.follow(place, a, b)
+      compared += 1
+    }
+
+    // Left to itself, the beam would make a new survey before the old one had aged.
+    beam.pieces_followed = 0
+  }
+
+  compared
+}
+
+test "the survey says how any two ends meet, just as following the strand does" (seed: u32) {
+  set_time_limit(120s)
+  _ = compare_survey_with_following(seed)
+}
+
+test "the survey knows enough rows for that test to compare thousands of answers" {
+  expect List.filled_by(40, seed => compare_survey_with_following(seed)).sum() > 5000
+}

@@ -152,14 +152,15 @@ inline fn Beam.merging_rows<T: Field>(self, first: u32, second: u32, rows: u32) 
 
 // Ranks all the children. If loops are being counted, it also says how many each wall would gain.
 fn Beam.rank_by_miss<T: Field>(
-  self,
+  edit self,
   edit search: Search,
   junction: Junction,
   offers: Offers,
   edit gains: [[i8; 2]; max_rows],
 ) -> Order {
   may_wall = @may_wall(junction, u32.max_value() >> (max_rows - @rows.size))
-  for parent, place in @places() {
+  for parent in 0..@rows.size {
+    place = @rows.places[parent]
     if @regime is :exact { gains[parent] = @loop_gains(place, junction) }
     (walls, loops) = (@shared_walls + @rows.walls[parent], @loops_at(place))
     for number, price in offers.wall_prices {
@@ -208,8 +209,10 @@ inline fn Beam.breed<T: Field>(
     brood.waiting &= ~(u64(1) << other)
   }
 
+  @survey.copy_row(parent, place)
   if choice.is_wall() {
     history.tip = search.trail.extend(history.tip, junction.spot, choice)
+    @survey.add_wall(place, junction.a, junction.b, choice == junction.cap)
   }
 
   (@hashes[place], @histories[place]) = (hash, history)

@@ -20,6 +20,9 @@ inline fn Beam.loops_at<T>(self, place: Place) -> Int { @histories[place].loops 
 // Brings the count up to date, where a row may be near to having too many walls.
 fn Beam.watch_loops<T: Field>(edit self, search: Search) {
   if @regime is :slack { @count_loops() }
+
+  // A survey is made once going without has cost as much, so it never adds much to the time.
+  if @pieces_followed > 2 * @rows.size * @sweep.slot_count { @make_survey() }
   var least = Int.max_value(), most = 0
   for place in @places() {
     (least, most) = (min(least, @loops_at(place)), max(most, @loops_at(place)))
@@ -54,18 +57,35 @@ fn Beam.count_loops<T: Field>(edit self) {
   @shared_loops = 0
 }
 
-// Returns how many loops a row gains by a flat wall, and by an upright one. It follows the strand
-// from one end, through the woven part and the part ahead by turns, until it's back at the
-// junction.
-fn Beam.loop_gains<T: Field>(self, place: Place, junction: Junction) -> [i8; 2] {
+// Returns how many loops a row gains by a flat wall, and by an upright one.
+inline fn Beam.loop_gains<T: Field>(edit self, place: Place, junction: Junction) -> [i8; 2] {
+  Junction { a, b, cap, .. } = junction
+  is_cap_flat = i8(cap is :flat)
+  match @survey.meeting(place, a, b) else @follow(place, a, b) {
+    :opposed => [is_cap_flat, 1 - is_cap_flat]
+    :alike => [1 - is_cap_flat, is_cap_flat]
+    :apart => [-1, -1]
+  }
+}
+
+// Follows the strand from `a`, through the woven part and the part ahead by turns, until it's at
+// one of the two ends.
+fn Beam.follow<T: Field>(edit self, place: Place, a: Slot, b: Slot) -> Meeting {
   partners = @table.row(place)
-  is_cap_flat = i8(junction.cap is :flat)
-  var slot = junction.a
+  var slot = a
   loop {
+    @pieces_followed += 1
     slot = partners[slot].slot()
-    if slot == junction.b { return [is_cap_flat, 1 - is_cap_flat] }
+    if slot == b { return :opposed }
     slot = @front.ahead[slot]
-    if slot == junction.b { return [1 - is_cap_flat, is_cap_flat] }
-    if slot == junction.a { return [-1, -1] }
+    if slot == b { return :alike }
+    if slot == a { return :apart }
+  }
+}
+
+fn Beam.make_survey<T: Field>(edit self) {
+  (@survey, @pieces_followed) = (Survey(), 0)
+  for place in @rows.places[..@rows.size] {
+    @survey.add_row(place, @table.row(place), @front.ahead, slot => @islands.is_loose(slot))
   }
 }

@@ -69,8 +69,10 @@ pub inline fn swap_target<T: Field>(row: [T], a: Slot, b: Slot) -> Slot {
   if row[b].slot() == a { b } else { row[b].slot() }
 }
 
+pub const max_places = 64
+
 // Where in a table a row is stored.
-pub type Place = u8 where it < 64
+pub type Place = u8 where it < max_places
 
 // Rows of the same length, stored end to end. After its slots, each may have fields that say which
 // loops it has merged.
