@@ -53,3 +53,12 @@ ulimit -t 40
 
 # This panel is one long strand from the start, which every wall has to be checked against.
 expect_walls 2 --size 1000x999 --walls 2
+
+# Each tassel of a fringe is an island, once the band that it hangs from is woven.
+awk 'BEGIN {
+  for (y = 0; y < 1001; y++) {
+    for (x = 0; x < 1001; x++) printf (y < 3 || x % 4 < 3 ? "o " : "  ")
+    print "\n"
+  }
+}' > panel
+expect_walls 2 panel
