@@ -57,7 +57,8 @@ type Junction {
   cap: Choice,
   ties: [(Slot, Slot); 2] = [(0, 0); 2],
   tie_count: Size = 0,
-  is_plain: Bool,  // It has no ties, and leaves the islands as they were.
+  keeps_islands: Bool = true,  // It splits none, and finishes none.
+  is_plain: Bool = true,       // It keeps the islands, and has no ties.
 }
 
 // A row's loops say how many more walls it needs. Counting them takes work at every junction, so
@@ -149,10 +150,10 @@ fn Beam.weave_to<T: Field>(edit self, edit search: Search, limit: Size) {
         }
       })
 
-      @islands.enter(@front.step())
+      keeps_islands = @islands.enter(@front.step())
       @survey.enter(@front.step())
       search.pace.advance(@network.copies)
-      junction = @junction_of(@front.step())
+      junction = @junction_of(@front.step(), keeps_islands)
       if not (junction.is_plain and search.pace.is_calm(@calm)) { @weave(edit search, junction) }
     } else {
       most = min(@front.followers, limit - @front.reached)
@@ -163,7 +164,7 @@ fn Beam.weave_to<T: Field>(edit self, edit search: Search, limit: Size) {
   }
 }
 
-fn Beam.junction_of<T>(self, step: Step) -> Junction {
+fn Beam.junction_of<T>(self, step: Step, keeps_islands: Bool) -> Junction {
   var junction = @plain_junction()
   junction.cap = @sweep.view.move_choice(step.cap)
   for thread in step.threads {
@@ -171,14 +172,15 @@ fn Beam.junction_of<T>(self, step: Step) -> Junction {
     junction.tie_count += 1
   }
 
-  junction.is_plain = junction.tie_count == 0 and step.islands == 1
+  junction.keeps_islands = keeps_islands
+  junction.is_plain = keeps_islands and junction.tie_count == 0
   junction
 }
 
 inline fn Beam.plain_junction<T>(self) -> Junction {
   (a, b) = @front.diagonals.slots_at(@front.spot)
   spot = @sweep.view.move_point(@network.panel.outline, @front.spot)
-  Junction { spot, a, b, cap: @sweep.view.move_choice(:flat), is_plain: true }
+  Junction { spot, a, b, cap: @sweep.view.move_choice(:flat) }
 }
 
 // This stands for the price of a wall that isn't allowed.

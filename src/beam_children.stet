@@ -190,7 +190,7 @@ inline fn Beam.breed<T: Field>(
   place: Place = u8((~brood.taken).trailing_zeros())
   @table.copy_row(parent, place)
   var hash = @hashes[parent], history = copy @histories[parent]
-  if not @apply(junction, choice, place, edit hash) { return none }
+  if not @apply(junction, choice, gain, place, edit hash) { return none }
   if choice.is_wall() {
     (history.walls, history.loops) = (history.walls + @network.copies, history.loops + gain)
     hash = hash +% hash_of_wall
@@ -224,19 +224,22 @@ inline fn Beam.breed<T: Field>(
 // Rows only merge if they have the same number of walls, so that goes into the hash.
 const hash_of_wall: u32 = 0x9e37_79b9
 
-// Makes a choice in a row, and returns whether the row can still be finished.
+// Makes a choice in a row, and returns whether the row can still be finished. A wall makes at most
+// `gain` more loops.
 inline fn Beam.apply<T: Field>(
   edit self,
   junction: Junction,
   choice: Choice,
+  gain: Int,
   place: Place,
   edit hash: u32,
 ) -> Bool {
   Junction { a, b, .. } = junction
-  var closed = 0
+  var closed = 0, may_cut_off = not junction.keeps_islands
   if choice.is_wall() {
     is_cap = choice == junction.cap
     target = if is_cap { b } else { frontier.swap_target(@table.row(place), a, b) }
+    may_cut_off = may_cut_off or (is_cap and @bypasses_island(junction, place, a, b))
     closed += Int(@table.join(place, a, target, edit hash) & is_cap)
     if @regime is :fewest {
       frontier.merge_names(edit @table.loop_names(place), @front.loop_of[a], @front.loop_of[b])
@@ -244,14 +247,33 @@ inline fn Beam.apply<T: Field>(
   }
 
   for (slot, other) in junction.ties[..junction.tie_count] {
+    may_cut_off = may_cut_off or @bypasses_island(junction, place, slot, other)
     closed += Int(@table.join(place, slot, other, edit hash))
   }
 
   match @islands.count {
     0 => closed == 1  // This is the last junction.
     1 => closed == 0
-    else => closed == 0 and @islands.are_joined_by(@table.row(place))
+    // A wall that splits no loop leaves every loop within reach of the others.
+    _ if choice.is_wall() and gain <= 0 => closed == 0
+    else => closed == 0 and (not may_cut_off or @islands.are_joined_by(@table.row(place)))
   }
+}
+
+// Whether joining two ends at a junction may make a piece with neither end on the junction's
+// island. Any other join leaves the row connecting the same islands as before.
+inline fn Beam.bypasses_island<T: Field>(
+  self,
+  junction: Junction,
+  place: Place,
+  a: Slot,
+  b: Slot,
+) -> Bool {
+  if @islands.count <= 1 { return false }
+  here = @islands.name_at(junction.a) else @islands.name_at(junction.b)
+  [a, b].all(
+    slot => @islands.name_at(@table.row(place)[slot].slot()) is some(there) and here != there
+  )
 }
 
 fn Beam.prune_trail<T>(edit self, edit search: Search) {

@@ -6,7 +6,9 @@ import ./sweep { Groups, Slot, Step, Sweep }
 pub type Islands {
   pub readonly count: Size = 0,
 
-  // If there are several, these number them, and list the loose ends that aren't on the largest.
+  // These number them, and list the loose ends that aren't on the largest. That takes a pass along
+  // the frontier, so it's put off until a row is checked.
+  is_numbered: Bool = false,
   of_slot: List<u32>,
   strays: List<Slot> = [],
   group_of: List<u32?>,  // by slot, or none if it's free
@@ -27,7 +29,11 @@ pub fn Islands.new(sweep: Sweep) -> Islands {
 // Whether a slot holds a loose end, once the latest step is woven.
 pub inline fn Islands.is_loose(self, slot: Int) -> Bool { @group_of[slot] is not none }
 
-pub fn Islands.enter(edit self, step: Step) {
+// Returns a name for the island that a slot is on, or none if it holds no loose end.
+pub fn Islands.name_at(self, slot: Slot) -> u32? { @groups.root(try @group_of[slot]) }
+
+// Returns whether the islands are as they were, with none split or finished.
+pub fn Islands.enter(edit self, step: Step) -> ignorable Bool {
   for thread in step.threads {
     ends = thread.opened else continue
     for end in ends { @group_of[end.slot] = end.group }
@@ -41,8 +47,8 @@ pub fn Islands.enter(edit self, step: Step) {
     @groups.parents[group] = group
   }
 
-  @count = step.islands
-  if @count > 1 { @number() }
+  @is_numbered = false
+  max(replace(edit @count, step.islands), 1) == step.islands
 }
 
 fn Islands.number(edit self) {
@@ -67,10 +73,13 @@ fn Islands.number(edit self) {
     island = if island == largest { 0 } else if island == 0 { largest } else { island }
     if island != 0 { @strays.push(u32(slot)) }
   }
+
+  @is_numbered = true
 }
 
 // Whether a row connects them all. There have to be several.
 pub fn Islands.are_joined_by<T: Field>(edit self, row: [T]) -> Bool {
+  if not @is_numbered { @number() }
   @parents.clear()
   for island in 0..@count { @parents.push(u32(island)) }
   var apart = @count

@@ -8,6 +8,7 @@ test "the loose ends on one arm of an arch are strays" {
   for step in plan.steps {
     islands.enter(step)
     if islands.count == 2 {
+      islands.number()
       expect not islands.strays.is_empty()
       expect islands.strays.all(slot => islands.of_slot[slot] == 1)
     }

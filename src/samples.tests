@@ -108,6 +108,33 @@ pub fn border_panel(edit rng: random.Rng) -> Panel {
   panel
 }
 
+// Tassels of any length and width, which hang from a band and may touch, with a few marks. A mirror
+// or a turn adds more that point other ways.
+pub fn fringe_panel(edit rng: random.Rng) -> Panel {
+  symmetry: Symmetry = if rng.chance(0.5) { :asymmetric } else { Symmetry.all[rng.below(6)] }
+  width = rng.between(7, 19)
+  height = if symmetry is :quarter_turn { width } else { rng.between(7, 19) }
+  var outline = Outline.rectangle(width, height)
+  for x in 0..width {
+    if not rng.chance(0.3) { continue }
+    for y in rng.between(1, height)..height {
+      for center in symmetry.copies_of(outline, Point { x: 2 * x + 1, y: 2 * y + 1 }) {
+        outline.cells[outline.cell_index(center)] = false
+      }
+    }
+  }
+
+  if not outline.cells.has(true) { outline = Outline.rectangle(width, height) }
+  var panel = Panel.blank(outline, symmetry)
+  for spot in rng.sample(outline.inner_spots(), rng.below(12)) {
+    if model.copies(panel, spot, :crossing).all((other, _) => panel.mark_at(other) is :blank) {
+      panel.mark(spot, Mark.all[rng.below(6)])
+    }
+  }
+
+  panel
+}
+
 // A large panel that has a design, since its marks are taken from one. Just `open` sets of copies
 // have a choice, and those on an axis are the likeliest to.
 pub fn planted_panel(edit rng: random.Rng, max_side: Int, open: Int) -> Panel {

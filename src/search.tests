@@ -224,6 +224,13 @@ test "it makes the plain version's design, on an open panel" (seed: u32) {
   expect_same_as_plain(panel, random_goal(edit rng, panel))
 }
 
+test "it makes the plain version's design, on a fringe" (seed: u32) {
+  set_time_limit(120s)
+  var rng = random.new(seed)
+  panel = samples.fringe_panel(edit rng)
+  expect_same_as_plain(panel, random_goal(edit rng, panel))
+}
+
 test "naps change nothing, however late the beam wakes" (seed: u32) {
   set_time_limit(120s)
   var rng = random.new(seed)
