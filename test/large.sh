@@ -62,3 +62,7 @@ awk 'BEGIN {
   }
 }' > panel
 expect_walls 2 panel
+
+# Every spot of this row is on its mirror. No wall is ever needed, so there is no puzzle, and each
+# wall of each design is tried.
+"$PROGRAM" puzzle --size 100001x1 --symmetry top-bottom 2>&1 | grep -q 'found no puzzle'
