@@ -7,7 +7,8 @@
 // twist.
 import ./design { Design }
 import ./fold { Network }
-import ./grid { Choice, Point, Port }
+import ./grid { Choice, Heading, Point, Port }
+import ./symmetry { Symmetry }
 import ./twist { Twist }
 
 // `start` and `end` count the junctions along the loop from 1. `cut` is the code of the choice that
@@ -45,7 +46,8 @@ pub type Dots {
   design: read Design,
   chords: List<Chord>,  // by spot index
   dotted: List<Chord> = [],
-  axis_others: List<Choice?>,  // the second choice at each axis spot that's dotted
+  dotted_on_axis: Set<Point> = Set(),
+  totals: List<Total>,  // for each way to choose at those spots, and first for the design's
 }
 
 // The design has to be one for the links' network.
@@ -66,7 +68,12 @@ pub fn Dots.new(links: Links, design: Design) -> Dots {
     }
   }
 
-  Dots { network, design, chords, axis_others: List.filled(network.axis_spots.size, none) }
+  var twist = network.twist
+  for axis in network.axis_spots {
+    twist = twist.plus(axis.twist_of(design.choice_at(axis.spot)))
+  }
+
+  Dots { network, design, chords, totals: [Total {}.replacing(Twist {}, twist)] }
 }
 
 // Lets a spot and its copies have a second choice, unless that would allow a second answer. Returns
@@ -83,30 +90,37 @@ pub inline fn Dots.try_adding(edit self, spot_index: Size, other: Choice) -> Boo
   true
 }
 
+// There would be a second answer if this choice unfolded to one strand, with any of the others.
 fn Dots.try_on_axis(edit self, spot: Point, other: Choice) -> Bool {
-  at = @network.axis_spots.find_where(axis => axis.spot == spot) else panic("the spot is open")
-  if @axis_others[at] is not none { return false }
-  @axis_others[at] = other
-  if not @has_second_twist() { return true }
-  @axis_others[at] = none
-  false
-}
+  if @dotted_on_axis.has(spot) { return false }
+  axis = @network.axis_spot_at(spot)
+  (chosen, instead) = (axis.twist_of(@design.choice_at(spot)), axis.twist_of(other))
+  changed = @totals.map(total => total.replacing(chosen, instead))
+  if changed.any(total => total.unfolds_whole(@network.panel.symmetry)) { return false }
+  @dotted_on_axis.add(spot)
 
-// Whether some other choices on the axes would unfold to one strand too.
-fn Dots.has_second_twist(self) -> Bool {
-  var own = @network.twist, others = List<Twist>(), next = List<Twist>()
-  for at, axis in @network.axis_spots {
-    chosen = axis.twist_of(@design.choice_at(axis.spot))
-    for twist in others { next.push_unique(twist.plus(chosen)) }
-    if @axis_others[at] is some(other) {
-      others.push(own)
-      for twist in others { next.push_unique(twist.plus(axis.twist_of(other))) }
-    }
-
-    own = own.plus(chosen)
-    swap(edit others, edit next)
-    next.clear()
+  // The design has at most two turns for later choices to take away, and an answer has at most two.
+  for total in changed {
+    if total.turns <= 4 { @totals.push_unique(total) }
   }
 
-  others.any(twist => twist.unfolds_whole(@network.panel.symmetry))
+  true
+}
+
+// A twist whose turns are counted in full, so that a choice's share can be taken out again.
+type Total { turns: Size = 0, flips: Heading = 0, has_odd_seams: Bool = false }
+
+fn Total.replacing(self, removed: Twist, added: Twist) -> Total {
+  Total {
+    turns: @turns - removed.turns + added.turns,
+    flips: @flips ^ removed.flips ^ added.flips,
+    has_odd_seams: @has_odd_seams != (removed.has_odd_seams != added.has_odd_seams),
+  }
+}
+
+fn Total.unfolds_whole(self, symmetry: Symmetry) -> Bool {
+  @turns <= 2
+    and Twist { turns: @turns, flips: @flips, has_odd_seams: @has_odd_seams }.unfolds_whole(
+      symmetry
+    )
 }

@@ -26,9 +26,15 @@ pub type Copies = Int where 1 <= it <= 4
 pub type Network {
   pub readonly panel: read Panel,
   pub readonly copies: Copies,  // of each junction
-  pub readonly axis_spots: List<AxisSpot> = [],
+  pub readonly axis_spots: List<AxisSpot> = [],  // in reading order
   pub readonly twist: Twist = Twist {},  // from everything but the axis spots
   tips: List<Port> = [],  // The ports that are alone at their folded spots, where a path must end.
+}
+
+pub fn Network.axis_spot_at(self, spot: Point) -> read AxisSpot {
+  at = @axis_spots.partition_point(axis => (axis.spot.y, axis.spot.x) < (spot.y, spot.x))
+  if @axis_spots[at].spot != spot { panic("it's an axis spot") }
+  @axis_spots[at]
 }
 
 // Why a panel has no design.

@@ -146,6 +146,19 @@ test "it makes the puzzle that solving for each dotted wall does" (seed: u32) {
 
   walls: Size? = if rng.chance(0.5) { none } else { rng.below(30) }
   wish = Wish { missing: rng.between(1, 8), decoys: rng.below(12), walls, seed }
+  expect_same_as_plain(panel, wish)
+}
+
+test "it does so on a border, with as many dotted walls on the axes as fit" (seed: u32) {
+  set_time_limit(120s)
+  var rng = random.new(seed)
+  (long, short) = (rng.between(2, 9), rng.between(2, 3))
+  symmetry = [Symmetry.top_bottom, :both_mirrors, :half_turn][rng.below(3)]
+  panel = Panel.blank(Outline.rectangle(long, short), symmetry)
+  expect_same_as_plain(panel, Wish { missing: 99, decoys: 99, walls: rng.below(20), seed })
+}
+
+fn expect_same_as_plain(panel: Panel, wish: Wish) {
   expected = plain.make(panel, wish) catch _ {
     expect make(panel, wish) fails Obstacle(_)
     return
