@@ -21,7 +21,7 @@ off the border weaves the whole panel as one closed loop. It draws the weave, an
 
 Each reads a panel from a file or from standard input, and `design` and `puzzle` can start from
 `--size` instead. The exit code is 1 if there's no design, puzzle or answer, or the check fails, 2
-for bad input, and 3 if the output couldn't be written.
+for bad input, 3 if the output couldn't be written, and 102 if memory ran out.
 
 ## Panels
 Draw each cell as an `o`, with one column or one line between neighbors. The outline can have any
@@ -50,13 +50,15 @@ The panel is folded along its symmetry (src/fold.stet), and swept one spot at a 
 four bytes an end (src/frontier.stet). Rows that close a loop early, or are bound to, are pruned, and
 any of the rest can be finished, so 32 rows are enough at any size (src/search.stet). A crossing
 changes no row, and rows are only ranked at the few spots where they could part ways (src/beam.stet).
+When few walls are left to place, a survey of the loops says what each would do (src/survey.stet).
 Finished designs take two bits a spot (src/design.stet). A puzzle's dotted walls are chosen as chords
 of the strand that don't cross (src/dots.stet).
 
 On one core, designing 100x100 takes a few milliseconds, 400x400 takes 10 ms and 2 MB, and 1000x1000
-takes 40 ms and 8 MB, or 0.2 s with a wall to every three cells. An SVG picture takes about 700 bytes
-a cell, and is written as it's made. Confirming that a panel of a million cells is cut apart takes
-about 0.1 s. `python3 bench/load.py ./knot` times a studio's batch.
+takes 40 ms and 8 MB, or 0.2 s with a wall to every three cells. The slowest request is for just a
+few walls more than the fewest, which can take 1 s at 400x400 and about 10 s at 1000x1000. An SVG
+picture takes about 700 bytes a cell, and is written as it's made. Confirming that a panel of a
+million cells is cut apart takes about 0.1 s. `python3 bench/load.py ./knot` times a studio's batch.
 
 ## What's proved, and what isn't
 The rules are numbered as in NOTES.md. The proofs are about the code that the commands run, and cover
@@ -76,6 +78,8 @@ that has been read, and stop at the one that's to be printed. Reading and printi
 - Copying marks to their symmetric places keeps each of them, and loses no design. A panel that's
   refused as lopsided, or for marks that contradict each other, has no design (rule 5). That every
   copy is made is only tested.
+- `solve` names every dotted wall that its answer has. Each spot that it names has a wall in the
+  answer, and no solid one in the puzzle. That it names the copies that weren't drawn is only tested.
 - Joining two different ends in a row of the frontier pairs them, pairs their old partners, and
   changes nothing else, so a pairing stays one. That the search only asks for such joins isn't proved.
 
@@ -97,13 +101,17 @@ checks is proved to mean what's said here:
   - One counts designs exactly, on open strips of up to 20x4, squares of up to 7x7 with a quarter
     turn, and panels and puzzles of up to 15x15 in which about a dozen spots have a choice.
   - One merges loops a wall at a time, on open panels of up to 19x19. The search has to do as well.
-- A panel with room for a puzzle gets one.
+- Rectangles with sides of 5 to 15 that have a design get a puzzle, as do most such panels with holes
+  and marks. A cramped panel may be refused although it has one.
+- The printed panel and both drawings of a puzzle state the symmetry that makes its answer the only
+  one (rule 6).
 - Both drawings show the right strand on top (rule 2). Random ones are read back, and each strand is
   followed through them.
 - The table's fields widen in time, at 256 and at 65,536 loops or ends. For the ends, a small
   panel's slots are renumbered, since a real one would need a billion cells.
 - The shortcuts change no answer. Designs, puzzles and pictures are compared with those of the plain
   versions in src/plain/ on random panels, and by their checksums on large ones.
+- No job on six kinds of large panel takes far longer than the panel's size calls for.
 
 The rules are written out for the claims as `is_one_strand` and `alternates_from` in
 src/design_strands.stet, `is_symmetric` in src/design.stet, and `is_obeyed_by` in src/panel.stet. The
