@@ -55,10 +55,12 @@ Finished designs take two bits a spot (src/design.stet). A puzzle's dotted walls
 of the strand that don't cross (src/dots.stet).
 
 On one core, designing 100x100 takes a few milliseconds, 400x400 takes 10 ms and 2 MB, and 1000x1000
-takes 40 ms and 8 MB, or 0.2 s with a wall to every three cells. The slowest request is for just a
-few walls more than the fewest, which can take 1 s at 400x400 and about 10 s at 1000x1000. An SVG
-picture takes about 700 bytes a cell, and is written as it's made. Confirming that a panel of a
-million cells is cut apart takes about 0.1 s. `python3 bench/load.py ./knot` times a studio's batch.
+takes 40 ms and 8 MB, or 0.2 s with a wall to every three cells. The slowest designs have just a few
+walls more than the fewest, and can take 1 s at 400x400 and about 10 s at 1000x1000. Each dotted
+wall of a puzzle is compared with all the others, so asking for as many as fit takes 14 s at
+500x500. An SVG picture takes about 700 bytes a cell, and is written as it's made. Confirming that a
+panel of a million cells is cut apart takes about 0.1 s. `python3 bench/load.py ./knot` times a
+studio's batch.
 
 ## What's proved, and what isn't
 The rules are numbered as in NOTES.md. The proofs are about the code that the commands run, and cover
