@@ -117,6 +117,69 @@ test "no command says that a panel can't be woven if it can" (seed: u32) with sc
   )
 }
 
+test "a fixed crossing survives a second design" with scenarios {
+  with_tool(() => {
+    first = run_command("design", input: "o oxo\n\no o o\n").stdout
+    expect first == "# One strand, with 0 walls.\nsymmetry: none\no oxo\n\no o o\n"
+    second = run_command("design --walls 1", input: first).stdout
+    expect second.starts_with("# One strand, with 1 wall.") and second.lines()[2].ends_with("oxo")
+  })
+}
+
+test "design prints an x wherever the copied marks allow only a crossing" with scenarios {
+  with_tool(() => {
+    expect run_command("design --symmetry left-right", input: "o o o o\nx\no o o o\n").stdout
+      == "# One strand, with 3 walls.\nsymmetry: left-right\no o-o o\nx | | x\no o o o\n"
+    turned = "symmetry: quarter-turn\no o o\n  x\no o o\n\no o o\n"
+    expect run_command("design --seed 2", input: turned).stdout
+      == "# One strand, with 4 walls.\nsymmetry: quarter-turn\no-o o\n  x |\noxoxo\n| x\no o-o\n"
+    expect run_command("design", input: "symmetry: left-right\no:o~o\n  ~\no o o\n").stdout
+      == "# One strand, with 0 walls.\nsymmetry: left-right\noxoxo\n\no o o\n"
+  })
+}
+
+test "puzzle prints the fixed crossings, with their copies" with scenarios {
+  with_tool(() => {
+    given = "symmetry: left-right\no o o o o\n    x\no oxo o o\n\no o o o o\n\no o o o o\n"
+    expect run_command("puzzle --missing 1 --decoys 1", input: given).stdout.lines() == [
+      "# Which dotted walls make one strand, with left-right symmetry?",
+      "symmetry: left-right",
+      "o~o o o~o",
+      "    x",
+      "o oxoxo o",
+      "  | | |",
+      "o o o o o",
+      "    ~",
+      "o o o o o",
+    ]
+  })
+}
+
+test "solve prints the fixed crossings, and a space for a blank or an unused wall" with scenarios {
+  with_tool(() => {
+    expect run_command("solve", input: "oxo\n~ :\no o\n").stdout.lines() == [
+      "# One of several answers.",
+      "# Place the wall below the cell in row 1, column 2.",
+      "# One strand, with 1 wall.",
+      "symmetry: none",
+      "oxo",
+      "  |",
+      "o o",
+    ]
+    mirrored = "symmetry: left-right\noxo o o\n\no o:o o\n\no o o o\n"
+    expect run_command("solve", input: mirrored).stdout.lines() == [
+      "# The only answer.",
+      "# One strand, with 0 walls.",
+      "symmetry: left-right",
+      "oxo oxo",
+      "",
+      "o o o o",
+      "",
+      "o o o o",
+    ]
+  })
+}
+
 test "draw prints the weave" with scenarios {
   with_tool(() => {
     expect run_command("draw square --svg").stdout.starts_with("<svg ")
