@@ -32,6 +32,9 @@
 5. If I'm told that there's no design, there is none. If I name no number of walls, no design has
    fewer than the one that I get.
 6. A puzzle has exactly one answer, and at least one wall is missing from it.
+7. However many times I pass a printed panel on to `design`, `puzzle` or `solve`, no wall and no
+   dotted wall ever lands on a crossing that I fixed, or on a copy of it.
+8. A printed panel fixes no crossing that my own marks left open.
 
 ## Other rules that a user would notice
 - The symmetry is about the middle of the smallest box that holds the cells. It holds for the walls,

@@ -92,23 +92,31 @@ fn starting_panel(file: cli.File?, size: Rectangle?, symmetry: Symmetry?) -> Pan
   panel
 }
 
-fn print_panel<E>(comments: Str, panel: Panel, add: fn([u8]) fails E) {
+// No command prints a panel in any other way.
+claim never uses panel_text.print except [print_panel]
+
+fn print_panel<E>(comments: Str, panel: Panel, given: Panel, add: fn([u8]) fails E) {
+  // What's printed may be the next step's input, so it has to fix the crossings that were fixed,
+  // and no others.
+  proved require panel.has_crossings_of(given)
+
   add(comments)
   panel_text.print(panel, add)
 }
 
-fn print_design<E>(design: Design, symmetry: Symmetry, add: fn([u8]) fails E) {
+fn print_design<E>(design: Design, given: Panel, add: fn([u8]) fails E) {
   // No command can call a design one strand, or print it with a symmetry, unless that's so.
-  proved require design.is_one_strand() and design.is_symmetric(symmetry)
+  proved require design.is_one_strand() and given.accepts(design)
+  claim before print_panel(_, printed, _, _) { printed.depicts(design) }
 
   comment = "# One strand, with {design.wall_count().with_noun("wall", "walls")}.\n"
-  print_panel(comment, Panel.of_design(design, symmetry), add)
+  print_panel(comment, Panel.of_design(design, given.symmetry), given, add)
 }
 
 fn run_design<E>(options: DesignOptions, add: fn([u8]) fails E) {
   panel = starting_panel(options.file, options.size, options.symmetry)
   goal = Goal { walls: options.walls, seed: options.seed }
-  print_design(search.find(panel, goal).design, panel.symmetry, add)
+  print_design(search.find(panel, goal).design, panel, add)
 }
 
 fn run_puzzle<E>(options: PuzzleOptions, add: fn([u8]) fails E) {
@@ -117,14 +125,14 @@ fn run_puzzle<E>(options: PuzzleOptions, add: fn([u8]) fails E) {
   made = puzzle.make(panel, puzzle.Wish { missing, decoys, walls, seed }) else fail Failure.refused(
     "found no puzzle: try another number of walls, fewer fixed marks or a larger panel"
   )
-  print_panel("# {made.question()}\n", made, add)
+  print_panel("# {made.question()}\n", made, panel, add)
 }
 
 fn run_solve<E>(panel: Panel, add: fn([u8]) fails E) {
   answer = puzzle.solve(panel)
   add(if answer.is_only_one { "# The only answer.\n" } else { "# One of several answers.\n" })
   for spot in answer.walls { add("# Place the wall {spot.describe()}.\n") }
-  print_design(answer.design, panel.symmetry, add)
+  print_design(answer.design, panel, add)
 }
 
 fn run_draw<E>(options: DrawOptions, add: fn([u8]) fails E) {

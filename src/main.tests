@@ -1,6 +1,7 @@
 // These tests run the real main on a simulated machine.
 import random
 import server/scenarios { CommandResult, run_command, start_command }
+import ./grid { Point }
 import ./model
 import ./plain/panel_text as plain
 import ./samples
@@ -178,6 +179,42 @@ test "solve prints the fixed crossings, and a space for a blank or an unused wal
       "o o o o",
     ]
   })
+}
+
+fn spots_with_x(panel: Panel) -> List<Point> {
+  panel.outline.inner_spots().filter(spot => panel.mark_at(spot) is :crossing)
+}
+
+// Rules 7 and 8. A spot with an x has no wall and no dotted wall.
+test "however often a panel is passed on, it has an x just where the first marks fixed one" (
+  seed: u32,
+) with scenarios {
+  set_time_limit(120s)
+  var rng = random.new(seed)
+  panel = samples.mixed_panel(edit rng, 7)
+  var text = plain.print(panel)
+  with_tool(
+    () => for _ in 0..5 {
+      options = "--walls {rng.below(12)} --seed {rng.below(100)}"
+      command = ["design {options}", "puzzle {options}", "solve"][rng.below(3)]
+      outcome = run_command(command, input: text)
+      if outcome.exit_code == 1 { continue }
+      expect outcome.exit_code == 0
+      text = outcome.stdout
+      expect spots_with_x(plain.parse(text)) == model.fixed_crossings(panel)
+    }
+  )
+}
+
+test "an x is drawn and checked as any other crossing is" (seed: u32) with scenarios {
+  var rng = random.new(seed)
+  text = plain.print(samples.mixed_panel(edit rng, 7))
+  with_tool(
+    () => for command in ["draw", "draw --svg", "check"] {
+      expect run_command(command, input: text)
+        == run_command(command, input: text.replace("x", " "))
+    }
+  )
 }
 
 test "draw prints the weave" with scenarios {

@@ -91,6 +91,12 @@ pub fn ways_to_decide(panel: Panel, spot: Point) -> List<Map<Point, Choice>> {
     .filter(placed => placed.all((at, copied) => is_allowed(panel, at, copied)))
 }
 
+// Returns the spots where the marks, with their copies, allow only a crossing.
+pub fn fixed_crossings(panel: Panel) -> List<Point> {
+  panel.outline.inner_spots()
+    .filter(spot => ways_to_decide(panel, spot).map(way => way[spot]) == [Choice.crossing])
+}
+
 // Tries every symmetric way to keep a panel's marks, and returns those that make one loop.
 pub fn all_designs(panel: Panel) -> List<Map<Point, Choice>> {
   var designs: List<Map<Point, Choice>> = [Map()]

@@ -272,6 +272,37 @@ pub spec fn Panel.accepts(self, design: Design) -> Bool {
   @is_obeyed_by(design) and design.is_symmetric(@symmetry)
 }
 
+// Whether the marks on a spot and on each of its copies let the spot have the choice with this
+// code. This is the rule, so it doesn't use the motions.
+spec fn Panel.leaves_open(self, spot: Point, code: Int) -> Bool {
+  if not @outline.has_spot(spot) { return true }
+  (x, y) = (spot.x, spot.y)
+  (far_x, far_y) = (2 * @outline.width - x, 2 * @outline.height - y)
+  beside = @mark_on(Point { x: far_x, y }).permits(code)
+  below = @mark_on(Point { x, y: far_y }).permits(code)
+  opposite = @mark_on(Point { x: far_x, y: far_y }).permits(code)
+  @mark_on(spot).permits(code) and match @symmetry {
+    :asymmetric => true
+    :left_right => beside
+    :top_bottom => below
+    :both_mirrors => beside and below and opposite
+    :half_turn => opposite
+    :quarter_turn => @mark_on(Point { x: far_y, y: x }).permits(turned(code))
+      and opposite
+      and @mark_on(Point { x: y, y: far_x }).permits(turned(code))
+  }
+}
+
+// Whether the marks, with their copies, allow only a crossing at a spot.
+pub spec fn Panel.fixes_crossing(self, spot: Point) -> Bool {
+  @leaves_open(spot, 3) and not @leaves_open(spot, 1) and not @leaves_open(spot, 2)
+}
+
+// Rules 7 and 8. Whether this panel has an x just where the given one fixes a crossing.
+pub spec fn Panel.has_crossings_of(self, given: Panel) -> Bool {
+  every spot: Point { (@mark_on(spot) is :crossing) == given.fixes_crossing(spot) }
+}
+
 // Returns the panel with each mark copied to all of its symmetric spots.
 pub simd fn Panel.made_symmetric(self) -> Panel {
   claim if succeeds {

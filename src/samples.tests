@@ -77,6 +77,19 @@ pub fn open_panel(edit rng: random.Rng, max_side: Int) -> Panel {
   panel
 }
 
+// An open panel in which a few spots and their copies have any mix of blanks, fixed crossings and
+// dotted walls. Those never conflict, but they may leave only a crossing between them.
+pub fn mixed_panel(edit rng: random.Rng, max_side: Int) -> Panel {
+  var panel = open_panel(edit rng, max_side)
+  for spot in rng.sample(panel.outline.inner_spots(), rng.between(1, 4)) {
+    for other, _ in model.copies(panel, spot, :crossing) {
+      panel.mark(other, [Mark.blank, :crossing, :dotted_flat, :dotted_upright][rng.below(4)])
+    }
+  }
+
+  panel
+}
+
 // A strip that's up to four cells across, or for a quarter turn a small square, with a few holes
 // and marks. The marks may keep it from having a design, but they never conflict.
 pub fn border_panel(edit rng: random.Rng) -> Panel {
