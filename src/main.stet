@@ -110,7 +110,9 @@ fn print_design<E>(design: Design, given: Panel, add: fn([u8]) fails E) {
   claim before print_panel(_, printed, _, _) { printed.depicts(design) }
 
   comment = "# One strand, with {design.wall_count().with_noun("wall", "walls")}.\n"
-  print_panel(comment, Panel.of_design(design, given.symmetry), given, add)
+  var panel = Panel.of_design(design, given.symmetry)
+  panel.keep_crossings_of(given)
+  print_panel(comment, panel, given, add)
 }
 
 fn run_design<E>(options: DesignOptions, add: fn([u8]) fails E) {

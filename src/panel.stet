@@ -236,6 +236,17 @@ pub inline fn Panel.mark(edit self, spot: Point, mark: Mark) {
 
 // Marks a spot, and each of its copies to match.
 pub fn Panel.mark_copies(edit self, spot: Point, mark: Mark) {
+  claim @outline == old @outline and @symmetry == old @symmetry
+  claim if mark is :crossing {
+    every motion in @symmetry.motions() { @mark_on(motion.move_point(@outline, spot)) is :crossing }
+  }
+
+  claim every other: Point {
+    @mark_on(other) == (old self).mark_on(other) or any motion in @symmetry.motions() {
+      other == motion.move_point(@outline, spot) and @mark_on(other) == mark.moved(motion)
+    }
+  }
+
   for motion in @symmetry.motions() { @mark(motion.move_point(@outline, spot), mark.moved(motion)) }
 }
 
@@ -349,6 +360,49 @@ pub simd fn Panel.made_symmetric(self) -> Panel {
   }
 
   panel
+}
+
+// Puts an x wherever the given marks, with their copies, allow only a crossing. It doesn't use
+// `made_symmetric`, since copying a large panel takes a while.
+pub simd fn Panel.keep_crossings_of(edit self, given: Panel) {
+  proved require @outline == given.outline and @symmetry == given.symmetry
+  proved require @symmetry.holds_for(@outline)
+  claim @outline == old @outline and @symmetry == old @symmetry
+  claim every spot: Point {
+    @mark_on(spot) == if given.fixes_crossing(spot) { :crossing } else { (old self).mark_on(spot) }
+  }
+
+  var marked = given.marked_spots()
+  while marked.next() is some((spot, _)) {
+    invariant @outline == old @outline and @symmetry == old @symmetry
+    invariant every other: Point {
+      @mark_on(other) == (old self).mark_on(other)
+        or (@mark_on(other) is :crossing and given.fixes_crossing(other))
+    }
+
+    invariant every other: Point {
+      if given.fixes_crossing(other) and given.mark_on(other) is not :blank {
+        marked.is_left(other) or every motion in @symmetry.motions() {
+          @mark_on(motion.move_point(@outline, other)) is :crossing
+        }
+      }
+    }
+
+    if given.can_hold(spot, :crossing)
+        and not given.can_hold(spot, :flat)
+        and not given.can_hold(spot, :upright) {
+      @mark_copies(spot, :crossing)
+    }
+  }
+}
+
+// Whether a choice at a spot keeps its mark, and those of its copies.
+inline fn Panel.can_hold(self, spot: Point, choice: Choice) -> Bool {
+  proved require @outline.has_spot(spot) and @symmetry.holds_for(@outline)
+  claim result == @leaves_open(spot, choice.code)
+
+  @symmetry.motions()
+    .all(motion => allows(@mark_at(motion.move_point(@outline, spot)), motion.move_choice(choice)))
 }
 
 pub simd fn Panel.moved(self, motion: Motion) -> Panel {

@@ -90,6 +90,10 @@ pub fn make(panel: Panel, wish: Wish) -> Panel? {
     if result is some(puzzle) { is_fair(puzzle, panel) and has_answer(puzzle, panel) }
   }
 
+  claim if succeeds {
+    if result is some(puzzle) { puzzle.has_crossings_of(panel) }
+  }
+
   // It's refused on the same terms as a search is.
   claim every design: Design {
     if design.is_one_strand() and panel.accepts(design) {
@@ -104,6 +108,8 @@ pub fn make(panel: Panel, wish: Wish) -> Panel? {
   var rng = random.new(wish.seed), best: Draft? = none
   var usual_walls = open_count / spots_per_wall
   for _ in 0..attempts {
+    invariant if best is some(draft) { panel.accepts(draft.design) }
+
     goal = Goal { walls: wish.walls else usual_walls, seed: rng.below(1 << 62) }
     draft = draft_from(links, loom.find(symmetric, goal).design, offers, wish, edit rng)
     if draft.score() > (best?.score() else (0, 0)) { best = draft }
@@ -116,12 +122,16 @@ pub fn make(panel: Panel, wish: Wish) -> Panel? {
   draft = try best
   var puzzle = Panel.of_design(draft.design, panel.symmetry)
   for offer in draft.missing + draft.decoys {
+    invariant puzzle.outline == panel.outline and puzzle.symmetry == panel.symmetry
+    invariant every spot: Point { puzzle.mark_on(spot) is not :crossing }
+
     puzzle.mark_copies(
       panel.outline.spot_at(offer.spot_index()),
       if offer.wall() is :flat { :dotted_flat } else { :dotted_upright },
     )
   }
 
+  puzzle.keep_crossings_of(panel)
   if not is_fair(puzzle, panel) { panic("the puzzle breaks a rule") }
   puzzle
 }
@@ -173,6 +183,8 @@ fn draft_from(
   wish: Wish,
   edit rng: random.Rng,
 ) -> Draft {
+  claim result.design == old design
+
   var dots = Dots(links, design), missing = List<Offer>(), decoys = List<Offer>()
   var shuffled = offers.list()
   rng.shuffle(edit shuffled)

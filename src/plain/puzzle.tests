@@ -35,6 +35,10 @@ pub fn make(panel: Panel, wish: Wish) -> Panel? {
   }
 
   if best.missing == 0 { return none }
+  for spot in symmetric.outline.inner_spots() {
+    if symmetric.mark_at(spot) is :crossing { best.puzzle.mark(spot, :crossing) }
+  }
+
   best.puzzle
 }
 
