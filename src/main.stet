@@ -125,7 +125,7 @@ fn run_puzzle<E>(options: PuzzleOptions, add: fn([u8]) fails E) {
   panel = starting_panel(options.file, options.size, options.symmetry)
   PuzzleOptions { missing, decoys, walls, seed, .. } = options
   made = puzzle.make(panel, puzzle.Wish { missing, decoys, walls, seed }) else fail Failure.refused(
-    "found no puzzle: try another number of walls, fewer fixed marks or a larger panel"
+    "found no puzzle: try another seed, another number of walls, fewer fixed marks or a larger panel"
   )
   print_panel("# {made.question()}\n", made, panel, add)
 }

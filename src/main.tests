@@ -76,7 +76,7 @@ test "puzzle prints a puzzle that solve has one answer for" with scenarios {
 
     expect run_command("puzzle --size 4x1") == failure(
       1,
-      "found no puzzle: try another number of walls, fewer fixed marks or a larger panel",
+      "found no puzzle: try another seed, another number of walls, fewer fixed marks or a larger panel",
     )
     expect run_command("puzzle --size 6x5 --missing 0").exit_code == 2
   })
