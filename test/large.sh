@@ -23,6 +23,14 @@ grep -q 'The only answer' answer
 [ "$(grep -c 'Place the wall' answer)" -eq 10 ]
 "$PROGRAM" check answer
 
+# This fixes crossings all along the rows. Their copies in the columns are printed too, and survive
+# the next step.
+"$PROGRAM" design --size 1001x1001 --symmetry quarter-turn --walls 300000 |
+  sed 's/o o/oxo/g' > panel
+"$PROGRAM" design panel > design
+[ "$(tr -cd x < design | wc -c)" -gt "$(tr -cd x < panel | wc -c)" ]
+"$PROGRAM" solve design | sed 1d | cmp - design
+
 # Prints two rows of cells, with an upright wall between the two in each column. That makes a strand
 # for each column.
 ladder() {
