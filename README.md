@@ -23,6 +23,9 @@ Each reads a panel from a file or from standard input, and `design` and `puzzle`
 `--size` instead. The exit code is 1 if there's no design, puzzle or answer, or the check fails, 2
 for bad input, 3 if the output couldn't be written, and 102 if memory ran out.
 
+`puzzle` gives up after twelve designs, so a cramped panel can be refused for one seed and get a
+puzzle for the next.
+
 ## Panels
 Draw each cell as an `o`, with one column or one line between neighbors. The outline can have any
 shape, with holes.
@@ -43,6 +46,14 @@ shape, with holes.
 The symmetry is `none`, `left-right`, `top-bottom`, `both-mirrors`, `half-turn` or `quarter-turn`,
 and `--symmetry` overrides the file's. Some outlines can't be one strand with some symmetries. For
 example, a rectangle with two even sides can have one mirror, but not both, and no turn.
+
+`design`, `puzzle` and `solve` copy each mark to its symmetric places. What they print can be passed
+on to any of them, and keeps your fixed crossings. It has an `x` at each one that you wrote, at each
+of its copies, and where an upright and a flat dotted wall are copied onto the same spot. It has an
+`x` nowhere else.
+
+`draw` and `check` take a panel just as it's written. So if you write a symmetric puzzle by hand,
+write every copy of each wall and dotted wall before you draw it.
 
 ## How it works
 The panel is folded along its symmetry (src/fold.stet), and swept one spot at a time
@@ -80,6 +91,9 @@ that has been read, and stop at the one that's to be printed. Reading and printi
 - Copying marks to their symmetric places keeps each of them, and loses no design. A panel that's
   refused as lopsided, or for marks that contradict each other, has no design (rule 5). That every
   copy is made is only tested.
+- The panel that `design`, `puzzle` or `solve` is to print has an `x` wherever the given marks and
+  their copies allow only a crossing, and nowhere else (rules 7 and 8). That the next command reads
+  each `x` back from the text is only tested.
 - `solve` names every dotted wall that its answer has. Each spot that it names has a wall in the
   answer, and no solid one in the puzzle. That it names the copies that weren't drawn is only tested.
 - Joining two different ends in a row of the frontier pairs them, pairs their old partners, and
@@ -107,6 +121,8 @@ checks is proved to mean what's said here:
   and marks. A cramped panel may be refused although it has one.
 - The printed panel and both drawings of a puzzle state the symmetry that makes its answer the only
   one (rule 6).
+- A panel that's passed through several commands as text keeps just the fixed crossings that it
+  began with (rules 7 and 8). Both drawings and `check` treat an `x` as any other crossing.
 - Both drawings show the right strand on top (rule 2). Random ones are read back, and each strand is
   followed through them.
 - The table's fields widen in time, at 256 and at 65,536 loops or ends. For the ends, a small
@@ -116,5 +132,5 @@ checks is proved to mean what's said here:
 - No job on six kinds of large panel takes far longer than the panel's size calls for.
 
 The rules are written out for the claims as `is_one_strand` and `alternates_from` in
-src/design_strands.stet, `is_symmetric` in src/design.stet, and `is_obeyed_by` in src/panel.stet. The
-longer lemmas are in src/proofs/.
+src/design_strands.stet, `is_symmetric` in src/design.stet, and `is_obeyed_by` and
+`has_crossings_of` in src/panel.stet. The longer lemmas are in src/proofs/.
