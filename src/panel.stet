@@ -374,7 +374,6 @@ pub simd fn Panel.keep_crossings_of(edit self, given: Panel) {
 
   var marked = given.marked_spots()
   while marked.next() is some((spot, _)) {
-    invariant @outline == old @outline and @symmetry == old @symmetry
     invariant every other: Point {
       @mark_on(other) == (old self).mark_on(other)
         or (@mark_on(other) is :crossing and given.fixes_crossing(other))

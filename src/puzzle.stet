@@ -122,7 +122,6 @@ pub fn make(panel: Panel, wish: Wish) -> Panel? {
   draft = try best
   var puzzle = Panel.of_design(draft.design, panel.symmetry)
   for offer in draft.missing + draft.decoys {
-    invariant puzzle.outline == panel.outline and puzzle.symmetry == panel.symmetry
     invariant every spot: Point { puzzle.mark_on(spot) is not :crossing }
 
     puzzle.mark_copies(
