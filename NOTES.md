@@ -1,5 +1,10 @@
 # Notes
 
+## Open questions
+- Is `--walls 0` a number of walls, or a request for the fewest? With a repeat, the first is never
+  given up on at 200x8, and the second may be. It's taken as a number, so it's only approached. Leave
+  `--walls` out to be sure of the fewest. With no repeat, 0 still gives the fewest.
+
 ## Rules that must always hold
 1. A design that's called single-stranded passes along every segment exactly once before it returns
    to its start.
@@ -12,27 +17,43 @@
 7. However many times I pass a printed panel on to `design`, `puzzle` or `solve`, no wall and no
    dotted wall ever lands on a crossing that I fixed, or on a copy of it.
 8. A printed panel fixes no crossing that my own marks left open.
+9. In every design and every puzzle's answer, gaps that are a whole number of repeats apart are
+   alike, and the whole border is one strand.
+10. Giving up is never passed off as "there's no design", as the fewest walls, or as the only answer.
 
 ## Other rules that a user would notice
 - A wall stands at the middle of the side that two cells share, and may face either way: along that
   side or across it.
-- Fixed marks are copied to their symmetric places. Marks that then contradict each other are
-  refused.
+- Fixed marks are copied to their symmetric places and along the repeat, copies of copies too. Marks
+  that then contradict each other are refused.
+- A repeat ties the gaps on a line, even across a hole. The outline needn't repeat, and the last motif
+  may be cut short. A repeat as wide as the panel ties nothing.
+- A repeat is written in digits alone, with no sign or commas, and is printed that way in the question
+  and in messages too.
+- `design`, `puzzle` and `solve` refuse any repeat with `quarter-turn` as bad input, however wide.
 - There are no diagonal mirrors.
 - The symmetry is about the middle of the smallest box that holds the cells. It holds for the walls,
   and not for which strand is on top, which a mirror or a turn may reverse.
 - `--walls` counts the walls that are added, with all their copies, and not the fixed ones. The
-  number is met exactly on a blank panel with no symmetry, if any design has that many. Otherwise
-  it's only approached. The count that's printed includes the fixed walls.
+  number is met exactly on a blank panel with no symmetry and no repeat, if any design has that many.
+  Otherwise it's only approached. The count that's printed includes the fixed walls.
 - The same input and seed always give the same output. The default seed is 1.
 - Walls are spread over the panel. By preference, none goes along the side of a cell that the border
   or fixed walls already close on another side. Added walls may close a cell on three sides between
   them.
 - `draw` and `check` take a panel as it's written: they copy no marks, and a dotted wall is a
-  crossing. `solve` copies marks to their symmetric places, and places only dotted walls.
+  crossing. `solve` copies marks as `design` does, and places only dotted walls.
+- `check` tests the strands, then the symmetry, and then the repeat.
 - If a puzzle has no answer, `solve` says so of its dotted walls. The panel may still have a design.
-- A puzzle's answer is the only one with its symmetry. A lopsided set of walls isn't an answer.
+- A puzzle's answer is the only one with its symmetry and its repeat. A set of walls that's lopsided,
+  or doesn't repeat, isn't an answer. `--missing` and `--decoys` count each wall once with its copies.
 - A puzzle never dots a fixed wall or a fixed crossing. It has fewer dotted walls than were asked
-  for if no more fit.
+  for if no more fit, or if its repeat makes more too hard to settle.
 - `puzzle` gives up after twelve designs, and then suggests another seed.
+- Where a repeat is too hard to settle, `design` and `solve` give up with exit code 1, after a fixed
+  amount of work and whatever the clock says. Of several answers, `solve` prints one with the fewest
+  walls, or gives up.
+- These are never given up on, and take under ten seconds: `design` on a blank rectangle of up to
+  200x5 with a repeat of up to 6, the same with `--walls` up to 200x8 with a repeat of up to 12, and
+  `solve` on a puzzle that `puzzle` printed for one of those.
 - A side of `--size` is at most 1,000,000. A panel that doesn't fit in memory ends the run with 102.
