@@ -3,6 +3,7 @@ part design_strands, proofs/design, proofs/laps, proofs/strands
 
 import ./grid { Choice, Outline, Point, Port, SpotCursor, Span }
 import ./packed
+import ./repeat { Repeat }
 import ./symmetry { Motion, Symmetry }
 import ./tracer { Tracer }
 
@@ -403,4 +404,30 @@ spec fn Design.takes_wall_to_wall(self, motion: Motion, spot: Point) -> Bool {
   not @has_wall(spot)
     or @code(motion.move_point(@outline, spot))
       == if motion.swaps { turned(@code(spot)) } else { @code(spot) }
+}
+
+// Rule 9. Whether gaps that are a whole number of repeats apart have the same choice.
+pub spec fn Design.is_repeating(self, repeat: Repeat) -> Bool {
+  every spot: Point {
+    every other: Point {
+      if @outline.is_between_cells(spot)
+          and @outline.is_between_cells(other)
+          and repeat.ties(spot, other) {
+        @code(spot) == @code(other)
+      }
+    }
+  }
+}
+
+pub fn Design.has_repeat(self, repeat: Repeat) -> Bool {
+  claim result == @is_repeating(repeat)
+
+  if repeat.period is none { return true }
+  var motif = Map<Point, Choice>()
+  for spot in @outline.inner_spots() {
+    choice = @choice_at(spot)
+    if motif.get_or_insert(repeat.in_first_motif(spot), choice) != choice { return false }
+  }
+
+  true
 }

@@ -20,7 +20,7 @@ type Command =
   | puzzle(PuzzleOptions)   // make a puzzle whose answer is a design for the panel
   | solve(file: cli.File?)  // find which of a puzzle's dotted walls make one strand
   | draw(DrawOptions)       // draw a panel's weave
-  | check(file: cli.File?)  // say whether a panel is one strand, with its symmetry
+  | check(file: cli.File?)  // say whether a panel is one strand, with its symmetry and repeat
 
 Command is cli.Cli
 
@@ -144,7 +144,10 @@ fn run_draw<E>(options: DrawOptions, add: fn([u8]) fails E) {
 
 fn run_check(panel: Panel) -> Text {
   spec drawn = panel.as_drawn()
-  claim succeeds == (drawn.is_one_strand() and drawn.is_symmetric(panel.symmetry))
+  claim succeeds
+    == (drawn.is_one_strand()
+      and drawn.is_symmetric(panel.symmetry)
+      and drawn.is_repeating(panel.repeat))
 
   design = panel.as_drawn()
   tracer = Tracer(design)
@@ -154,6 +157,10 @@ fn run_check(panel: Panel) -> Text {
 
   if not design.has_symmetry(panel.symmetry) {
     fail Failure.refused("the panel is one strand, but lacks its {panel.symmetry} symmetry")
+  }
+
+  if not design.has_repeat(panel.repeat) {
+    fail Failure.refused("the panel is one strand, but lacks its repeat of {panel.repeat}")
   }
 
   "one strand, with {design.wall_count().with_noun("wall", "walls")}\n"

@@ -23,6 +23,29 @@ test "check counts strands, and looks at the symmetry" with scenarios {
   })
 }
 
+test "check looks at the repeat last, and takes the panel as it's written" with scenarios {
+  with_tool(() => {
+    lacking = "repeat: 2\no|o o o o o\n\no o o o o o\n"
+    expect run_command("check", input: lacking)
+      == failure(1, "the panel is one strand, but lacks its repeat of 2")
+    expect run_command("check", input: "symmetry: top-bottom\n{lacking}")
+      == failure(1, "the panel is one strand, but lacks its top-bottom symmetry")
+    expect run_command("check", input: "repeat: 1\no|o o") == failure(1, "the panel has 2 strands")
+    expect run_command("check", input: "repeat: 2\no-o:o-oxo").stdout
+      == "one strand, with 2 walls\n"
+    expect run_command("check", input: "repeat: 3\no-o o o").exit_code == 0
+    expect run_command("check", input: "symmetry: quarter-turn\nrepeat: 1\no").exit_code == 0
+  })
+}
+
+test "a repeat ties the gaps on both sides of a hole, and not the hole's own sides" with scenarios {
+  with_tool(() => {
+    expect run_command("check", input: "repeat: 1\no-o   o-o\n\n  o o o").exit_code == 0
+    expect run_command("check", input: "repeat: 1\no-o   o o\n\n  o o o")
+      == failure(1, "the panel is one strand, but lacks its repeat of 1")
+  })
+}
+
 test "design keeps fixed walls, and prints a panel that passes the check" with scenarios {
   with_tool(() => {
     expect run_command("design --size 3x2").stdout
@@ -230,6 +253,19 @@ test "a puzzle's text drawing says which symmetry the answer has" with scenarios
     made = run_command("puzzle --size 7x5 --symmetry left-right").stdout
     expect run_command("draw", input: made).stdout
       .ends_with("\nWhich dotted walls make one strand, with left-right symmetry?\n")
+  })
+}
+
+test "a drawing asks for the repeat after the symmetry, and copies no marks" with scenarios {
+  with_tool(() => {
+    drawn = "symmetry: left-right\no o~o o\n:     :\no o o o\n"
+    expect run_command("draw", input: "repeat: 3\n{drawn}").stdout
+      == run_command("draw", input: drawn).stdout.replace("?", ", repeating every 3 columns?")
+    expect run_command("draw", input: "repeat: 3\n{drawn}").stdout.ends_with(
+      "\nWhich dotted walls make one strand, with left-right symmetry, repeating every 3 columns?\n"
+    )
+    expect run_command("draw --svg", input: "repeat: 1\no:o o").stdout
+      .contains(">Which dotted walls make one strand, repeating every column?</text>")
   })
 }
 

@@ -1,8 +1,9 @@
-// A panel as the decorator gives it: an outline, a symmetry, and a mark on each spot.
+// A panel as the decorator gives it: an outline, a symmetry, a repeat, and a mark on each spot.
 import masks
 import ./design { Design, turned }
 import ./grid { Choice, Outline, Point, SpotCursor }
 import ./packed
+import ./repeat { Repeat }
 import ./symmetry { Motion, Symmetry }
 
 // `shows` is the choice that a spot has if nothing is placed there. A dotted wall may be placed or
@@ -74,7 +75,12 @@ pub SymmetryError is Shown {
   }
 }
 
-pub type Panel { pub readonly outline: Outline, pub symmetry: Symmetry, marks: List<Mark> }
+pub type Panel {
+  pub readonly outline: Outline,
+  pub symmetry: Symmetry,
+  pub repeat: Repeat = Repeat {},
+  marks: List<Mark>,
+}
   claim @marks.size == @outline.spots_above(2 * @outline.height + 1)
 
   // Only the spots between two cells have marks.
@@ -90,7 +96,7 @@ spec fn mark_in(outline: Outline, marks: [Mark], spot: Point) -> Mark {
 pub spec fn Panel.mark_on(self, spot: Point) -> Mark { mark_in(@outline, @marks, spot) }
 
 pub fn Panel.blank(take outline: Outline, symmetry: Symmetry) -> Panel {
-  claim result.outline == outline and result.symmetry == symmetry
+  claim result.outline == outline and result.symmetry == symmetry and result.repeat.period is none
   claim every spot: Point { result.mark_on(spot) is :blank }
 
   marks = List.filled(outline.spot_count(), Mark.blank)
@@ -451,6 +457,7 @@ pub simd fn Panel.is_kept_by(self, design: Design) -> Bool {
 pub simd fn Panel.has_dotted_walls(self) -> Bool { @marks.count(mark => mark.is_dotted()) > 0 }
 
 // Returns what a puzzle asks.
-pub fn Panel.question(self) -> Text {
-  "Which dotted walls make one strand{@symmetry.as_condition()}?"
-}
+pub fn Panel.question(self) -> Text { "Which dotted walls make one strand{@conditions()}?" }
+
+// Returns the words that ask for the symmetry and the repeat, at the end of a sentence.
+pub fn Panel.conditions(self) -> Text { @symmetry.as_condition() + @repeat.as_condition() }

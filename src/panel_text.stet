@@ -2,10 +2,12 @@
 import masks
 import ./grid { Outline, Point }
 import ./panel { Mark, Panel }
+import ./repeat { Repeat }
 import ./symmetry { Symmetry }
 
 const cell_symbol: u8 = 'o'
 const symmetry_label = "symmetry:"
+const repeat_label = "repeat:"
 
 pub table Mistake  | message: Str {
   unknown_symbol   | "expected o, x, -, |, ~, : or a space"
@@ -13,6 +15,8 @@ pub table Mistake  | message: Str {
   misplaced_mark   | "a mark must be right between two cells"
   unknown_symmetry | "the symmetry must be none, left-right, top-bottom, both-mirrors, half-turn or quarter-turn"
   second_symmetry  | "the symmetry was already given"
+  unknown_repeat   | "the repeat must be none, or a whole number from 1 to 1000000"
+  second_repeat    | "the repeat was already given"
 }
 
 pub type ParseError = no_cells | at(line: Int, column: Int, mistake: Mistake)
@@ -28,16 +32,17 @@ pub ParseError is Shown {
 
 const any_symbol = ascii_set("o x-|~:")
 
-// A line of the drawing. Comments and the symmetry take up a line, but not a row.
+// A line of the drawing. Comments, the symmetry and the repeat take up a line, but not a row.
 type Row { line: Int, symbols: [u8] }
 
 fn Row.error(self, at: Int, mistake: Mistake) -> ParseError { :at(@line, at + 1, mistake) }
 
 pub fn parse(text: [u8]) -> Panel {
-  (rows, symmetry) = scan(text)
+  (rows, symmetry, repeat) = scan(text)
   top = rows.find_where(row => row.symbols.has(cell_symbol)) else fail ParseError.no_cells
   (outline, left) = outline_of(rows[top..])
   var panel = Panel.blank(outline, symmetry)
+  panel.repeat = repeat
   for number, row in rows {
     read_marks(row, Point { x: 1 - left, y: number - top + 1 }, edit panel)
   }
@@ -77,8 +82,8 @@ const marks_by_symbol: List<Mark> =
 
 fn without_byte_order_mark(text: [u8]) -> [u8] { text.strip_prefix("\u{feff}") else text }
 
-fn scan(text: [u8]) -> (List<Row>, Symmetry) {
-  var rows = List<Row>(), symmetry: Symmetry? = none
+fn scan(text: [u8]) -> (List<Row>, Symmetry, Repeat) {
+  var rows = List<Row>(), symmetry: Symmetry? = none, repeat: Repeat? = none
 
   // An editor may put a second mark before one that's already there.
   for index, content in without_byte_order_mark(without_byte_order_mark(text)).lines() {
@@ -92,13 +97,20 @@ fn scan(text: [u8]) -> (List<Row>, Symmetry) {
       continue
     }
 
+    if trimmed.strip_prefix(repeat_label) is some(word) {
+      if repeat is not none { fail ParseError.at(line, 1, :second_repeat) }
+      repeat =
+        Repeat.read(word.trim().utf8_lossy()) else fail ParseError.at(line, 1, :unknown_repeat)
+      continue
+    }
+
     row = Row { line, symbols: content }
     known = content.skip(0, any_symbol)
     if known < content.size { fail row.error(known, :unknown_symbol) }
     rows.push(row)
   }
 
-  (rows, symmetry else :asymmetric)
+  (rows, symmetry else :asymmetric, repeat else Repeat {})
 }
 
 // Also returns where in a row the leftmost cells are. The first row has to have a cell.
@@ -155,6 +167,7 @@ inline fn read_cells(symbols: [u8], edit cells: [Bool]) {
 // Passes the text to `add` a line at a time.
 pub simd fn print<E>(panel: Panel, add: fn([u8]) fails E) {
   add("{symmetry_label} {panel.symmetry}\n")
+  if panel.repeat.period is not none { add("{repeat_label} {panel.repeat}\n") }
   var line = List.filled(2 * panel.outline.width + 1, u8(' '))
   for y in 1..2 * panel.outline.height {
     marks = panel.marks_on_line(y)

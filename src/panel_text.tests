@@ -45,6 +45,21 @@ test "a mistake is reported where it is" {
   expect parse("symmetry: none\nsymmetry: none\no") fails :at(2, 1, :second_symmetry)
 }
 
+test "a repeat may be given on any line, and is printed after the symmetry" {
+  expect printed(parse("repeat: 4\nsymmetry: half-turn\no"))
+    == "symmetry: half-turn\nrepeat: 4\no\n"
+  expect printed(parse("o\n  repeat:1000000 \n-\no"))
+    == "symmetry: none\nrepeat: 1000000\no\n-\no\n"
+  expect parse("o\nrepeat: none") == parse("o")
+}
+
+test "a repeat is given once, as none or a whole number from 1 to a million" {
+  value =
+    each("", "0", "-1", "+4", "1000001", "99999999999999999999", "1,000", "2.5", "4 4", "None")
+  expect parse("o\nrepeat: {value}") fails :at(2, 1, :unknown_repeat)
+  expect parse("repeat: {each("none", "3")}\nrepeat: 3\no") fails :at(2, 1, :second_repeat)
+}
+
 test "a damaged panel is refused, or else survives a round trip" {
   var bytes = copy sample.bytes
   bytes[each(19..sample.size)] = each('o', 'x', '|', '~', ' ', '\n', '#', '\t')
@@ -76,6 +91,11 @@ test "it reads and prints what the plain version does, with or without damage" (
     symbol: List<u8> = if rng.chance(0.1) { [0xff] } else { copy symbols[rng.below(13)].bytes }
     bytes.replace_range(at, min(at + rng.below(2), bytes.size), symbol)
   }
+}
+
+test "it treats a repeat as the plain version does" {
+  line = "repeat:{each("", " 0", " 7", "7\r", " none", " 7\nrepeat: 7")}\n"
+  expect_same_as_plain(each("{line}o|o", "o\n {line}-\no", "o\n{line}"))
 }
 
 test "it treats the start and the end of a text as the plain version does" {

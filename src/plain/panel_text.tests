@@ -2,12 +2,14 @@
 import /src/grid { Outline, Point }
 import /src/panel { Mark, Panel }
 import /src/panel_text { Mistake, ParseError }
+import /src/repeat { Repeat }
 import /src/symmetry { Symmetry }
 
 const cell_symbol: u8 = 'o'
 const symmetry_label = "symmetry:"
+const repeat_label = "repeat:"
 
-// A character of the drawing. Comments and the symmetry take up a line, but not a row.
+// A character of the drawing. Comments, the symmetry and the repeat take up a line, but not a row.
 type Symbol { byte: u8, line: Int, row: Int, column: Int }
 
 fn Symbol.error(self, mistake: Mistake) -> ParseError { :at(@line, @column, mistake) }
@@ -18,11 +20,12 @@ fn Symbol.point(self, top: Int, left: Int) -> Point {
 }
 
 pub fn parse(text: Str) -> Panel {
-  (symbols, symmetry) = scan(text)
+  (symbols, symmetry, repeat) = scan(text)
   cells = symbols.filter(symbol => symbol.byte == cell_symbol)
   top = cells.first()?.row else fail ParseError.no_cells
   left = cells.map(cell => cell.column).min() else fail ParseError.no_cells
   var panel = Panel.blank(outline_of(cells, top, left), symmetry)
+  panel.repeat = repeat
   for symbol in symbols {
     mark = mark_for(symbol.byte) else continue
     spot = symbol.point(top, left)
@@ -38,14 +41,20 @@ pub fn parse(text: Str) -> Panel {
 
 fn mark_for(byte: u8) -> Mark? { Mark.all.first_where(mark => mark.symbol == byte) }
 
-fn scan(text: Str) -> (List<Symbol>, Symmetry) {
-  var symbols = List<Symbol>(), symmetry: Symmetry? = none, row = 0
+fn scan(text: Str) -> (List<Symbol>, Symmetry, Repeat) {
+  var symbols = List<Symbol>(), symmetry: Symmetry? = none, repeat: Repeat? = none, row = 0
   for index, content in text.trim_prefix("\u{feff}").lines() {
     line = index + 1
     if content.trim_start().starts_with("#") { continue }
     if content.trim_start().strip_prefix(symmetry_label) is some(word) {
       if symmetry is not none { fail ParseError.at(line, 1, :second_symmetry) }
       symmetry = Symmetry.read(word.trim()) else fail ParseError.at(line, 1, :unknown_symmetry)
+      continue
+    }
+
+    if content.trim_start().strip_prefix(repeat_label) is some(word) {
+      if repeat is not none { fail ParseError.at(line, 1, :second_repeat) }
+      repeat = Repeat.read(word.trim()) else fail ParseError.at(line, 1, :unknown_repeat)
       continue
     }
 
@@ -59,7 +68,7 @@ fn scan(text: Str) -> (List<Symbol>, Symmetry) {
     row += 1
   }
 
-  (symbols, symmetry else :asymmetric)
+  (symbols, symmetry else :asymmetric, repeat else Repeat {})
 }
 
 fn outline_of(cells: [Symbol], top: Int, left: Int) -> Outline {
@@ -84,6 +93,7 @@ fn outline_of(cells: [Symbol], top: Int, left: Int) -> Outline {
 
 pub fn print(panel: Panel) -> Text {
   var text = "{symmetry_label} {panel.symmetry}\n"
+  if panel.repeat.period is some(period) { text.add("{repeat_label} {period}\n") }
   for y in 1..2 * panel.outline.height {
     var line = ""
     for x in 1..2 * panel.outline.width { line.push(symbol_at(panel, Point { x, y })) }
