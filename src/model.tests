@@ -79,9 +79,35 @@ fn is_allowed(panel: Panel, spot: Point, choice: Choice) -> Bool {
   symbols.has(panel.mark_at(spot).symbol)
 }
 
-// Returns a choice at a spot, and at each of its copies.
+// Returns a choice at a spot, and at each of its copies, and at their copies too.
 pub fn copies(panel: Panel, spot: Point, choice: Choice) -> Map<Point, Choice> {
-  Map.of_pairs(repeats(panel, spot, choice) + [(spot, choice)])
+  var placed = Map.of_pairs(repeats(panel, spot, choice) + [(spot, choice)])
+  period = panel.repeat.period else return placed
+  var waiting = placed.keys()
+  while waiting.pop() is some(from) {
+    for (other, copied) in repeats(panel, from, placed[from])
+        + alike(panel, period, from, placed[from]) {
+      if placed.has(other) { continue }
+      placed[other] = copied
+      waiting.push(other)
+    }
+  }
+
+  placed
+}
+
+// Returns the gaps that are a whole number of repeats along the same line, each with the choice.
+fn alike(panel: Panel, period: Int, spot: Point, choice: Choice) -> List<(Point, Choice)> {
+  var gaps = List<(Point, Choice)>()
+  for cells in -panel.outline.width..=panel.outline.width {
+    if cells % period != 0 { continue }
+    (x, y) = (spot.x + 2 * cells, spot.y)
+    if covers(panel.outline, 2 * x - 1, 2 * y - 1) and covers(panel.outline, 2 * x + 1, 2 * y + 1) {
+      gaps.push((Point { x, y }, choice))
+    }
+  }
+
+  gaps
 }
 
 // Returns each way to decide a spot and its copies that keeps their marks.

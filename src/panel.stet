@@ -1,4 +1,6 @@
 // A panel as the decorator gives it: an outline, a symmetry, a repeat, and a mark on each spot.
+part panel_repeat
+
 import masks
 import ./design { Design, turned }
 import ./grid { Choice, Outline, Point, SpotCursor }
@@ -63,7 +65,10 @@ fn Mark.combine(self, other: Mark, motion: Motion) -> Mark? {
   )
 }
 
-pub type SymmetryError = lopsided(Symmetry) | conflict(Symmetry, Point)
+pub type SymmetryError =
+  | lopsided(Symmetry)
+  | conflict(Symmetry, Point)
+  | repeat_conflict(Symmetry, Repeat, Point)
 
 pub SymmetryError is Shown {
   fn text(self) -> Text {
@@ -71,6 +76,10 @@ pub SymmetryError is Shown {
       :lopsided(symmetry) => "the outline doesn't have {symmetry} symmetry"
       :conflict(symmetry, spot) =>
         "the mark {spot.describe()} contradicts another, given {symmetry} symmetry"
+      :repeat_conflict(symmetry, repeat, spot) => {
+        also = if symmetry is :asymmetric { "" } else { "{symmetry} symmetry and " }
+        "the mark {spot.describe()} contradicts another, given {also}a repeat of {repeat}"
+      }
     }
   }
 }
@@ -95,12 +104,12 @@ spec fn mark_in(outline: Outline, marks: [Mark], spot: Point) -> Mark {
 // This is `mark_at`, for any point.
 pub spec fn Panel.mark_on(self, spot: Point) -> Mark { mark_in(@outline, @marks, spot) }
 
-pub fn Panel.blank(take outline: Outline, symmetry: Symmetry) -> Panel {
-  claim result.outline == outline and result.symmetry == symmetry and result.repeat.period is none
+pub fn Panel.blank(take outline: Outline, symmetry: Symmetry, repeat: Repeat = Repeat {}) -> Panel {
+  claim result.outline == outline and result.symmetry == symmetry and result.repeat == repeat
   claim every spot: Point { result.mark_on(spot) is :blank }
 
   marks = List.filled(outline.spot_count(), Mark.blank)
-  Panel { outline, symmetry, marks }
+  Panel { outline, symmetry, repeat, marks }
 }
 
 // Whether a panel has a design's outline, and shows a solid wall just where the design has one.
@@ -115,11 +124,11 @@ spec fn Mark.shown_code(self) -> Int {
 }
 
 // Returns a panel with the design's walls, and blanks at its crossings.
-pub fn Panel.of_design(design: Design, symmetry: Symmetry) -> Panel {
-  claim result.depicts(design) and result.symmetry == symmetry
+pub fn Panel.of_design(design: Design, symmetry: Symmetry, repeat: Repeat = Repeat {}) -> Panel {
+  claim result.depicts(design) and result.symmetry == symmetry and result.repeat == repeat
   claim every spot: Point { result.mark_on(spot) is :blank | :flat | :upright }
 
-  var panel = Panel.blank(design.outline, symmetry), walls = design.walls()
+  var panel = Panel.blank(design.outline, symmetry, repeat), walls = design.walls()
   while walls.next() is some((spot, wall)) {
     invariant every other: Point {
       panel.mark_on(other) is :blank | :flat | :upright
@@ -232,7 +241,7 @@ inline fn marked_among(marks: [Mark]) -> u64 {
 
 pub inline fn Panel.mark(edit self, spot: Point, mark: Mark) {
   require spot.is_spot() and @outline.is_inner(spot)
-  claim @outline == old @outline and @symmetry == old @symmetry
+  claim @outline == old @outline and @symmetry == old @symmetry and @repeat == old @repeat
   claim every other: Point {
     @mark_on(other) == if other == spot { mark } else { (old self).mark_on(other) }
   }
@@ -242,7 +251,7 @@ pub inline fn Panel.mark(edit self, spot: Point, mark: Mark) {
 
 // Marks a spot, and each of its copies to match.
 pub fn Panel.mark_copies(edit self, spot: Point, mark: Mark) {
-  claim @outline == old @outline and @symmetry == old @symmetry
+  claim @outline == old @outline and @symmetry == old @symmetry and @repeat == old @repeat
   claim if mark is :crossing {
     every motion in @symmetry.motions() { @mark_on(motion.move_point(@outline, spot)) is :crossing }
   }
@@ -284,13 +293,13 @@ spec fn Mark.is_as_strict_as(self, other: Mark) -> Bool {
   every code in 0..4 { not @permits(code) or other.permits(code) }
 }
 
-// Whether a design keeps rules 3 and 4.
+// Whether a design keeps rules 3, 4 and 9.
 pub spec fn Panel.accepts(self, design: Design) -> Bool {
-  @is_obeyed_by(design) and design.is_symmetric(@symmetry)
+  @is_obeyed_by(design) and design.is_symmetric(@symmetry) and design.is_repeating(@repeat)
 }
 
-// Whether the marks on a spot and on each of its copies let the spot have the choice with this
-// code. This is the rule, so it doesn't use the motions.
+// Whether the marks on a spot and on each of its symmetric copies let the spot have the choice with
+// this code. This is the rule, so it doesn't use the motions.
 spec fn Panel.leaves_open(self, spot: Point, code: Int) -> Bool {
   if not @outline.has_spot(spot) { return true }
   (x, y) = (spot.x, spot.y)
@@ -312,7 +321,14 @@ spec fn Panel.leaves_open(self, spot: Point, code: Int) -> Bool {
 
 // Whether the marks, with their copies, allow only a crossing at a spot.
 pub spec fn Panel.fixes_crossing(self, spot: Point) -> Bool {
-  @leaves_open(spot, 3) and not @leaves_open(spot, 1) and not @leaves_open(spot, 2)
+  if @repeat.period is none {
+    return @leaves_open(spot, 3) and not @leaves_open(spot, 1) and not @leaves_open(spot, 2)
+  }
+
+  @outline.is_between_cells(spot)
+    and @leaves_alike_open(spot, 3)
+    and not @leaves_alike_open(spot, 1)
+    and not @leaves_alike_open(spot, 2)
 }
 
 // Rules 7 and 8. Whether this panel has an x just where the given one fixes a crossing.
@@ -323,7 +339,7 @@ pub spec fn Panel.has_crossings_of(self, given: Panel) -> Bool {
 // Returns the panel with each mark copied to all of its symmetric spots.
 pub simd fn Panel.made_symmetric(self) -> Panel {
   claim if succeeds {
-    result.is_as_strict_as(self) and result.symmetry == @symmetry
+    result.is_as_strict_as(self) and result.symmetry == @symmetry and result.repeat == @repeat
   }
 
   // No design is lost, so a panel that's refused has none.
@@ -333,7 +349,7 @@ pub simd fn Panel.made_symmetric(self) -> Panel {
 
   if @symmetry is :asymmetric { return self }
   if not @symmetry.fits(@outline) { fail SymmetryError.lopsided(@symmetry) }
-  var panel = Panel.blank(@outline, @symmetry), marked = @marked_spots()
+  var panel = Panel.blank(@outline, @symmetry, @repeat), marked = @marked_spots()
   motions = @symmetry.motions()
   while marked.next() is some((spot, mark)) {
     invariant every other: Point {
@@ -373,9 +389,14 @@ pub simd fn Panel.made_symmetric(self) -> Panel {
 pub simd fn Panel.keep_crossings_of(edit self, given: Panel) {
   proved require @outline == given.outline and @symmetry == given.symmetry
   proved require @symmetry.holds_for(@outline)
-  claim @outline == old @outline and @symmetry == old @symmetry
+  claim @outline == old @outline and @symmetry == old @symmetry and @repeat == old @repeat
   claim every spot: Point {
     @mark_on(spot) == if given.fixes_crossing(spot) { :crossing } else { (old self).mark_on(spot) }
+  }
+
+  if given.repeat.period is not none {
+    @keep_repeated_crossings_of(given)
+    return
   }
 
   var marked = given.marked_spots()
@@ -437,7 +458,7 @@ pub spec fn Panel.is_obeyed_by(self, design: Design) -> Bool {
   design.outline == @outline and every spot: Point { @mark_on(spot).permits(design.code(spot)) }
 }
 
-// Whether a design has this panel's outline and symmetry, and keeps all of its marks.
+// Whether a design has this panel's outline, symmetry and repeat, and keeps all of its marks.
 pub simd fn Panel.is_kept_by(self, design: Design) -> Bool {
   claim result == @accepts(design)
 
@@ -451,7 +472,7 @@ pub simd fn Panel.is_kept_by(self, design: Design) -> Bool {
     is_kept &= allows(mark, design.choice_at(spot))
   }
 
-  is_kept and design.has_symmetry(@symmetry)
+  is_kept and design.has_symmetry(@symmetry) and design.has_repeat(@repeat)
 }
 
 pub simd fn Panel.has_dotted_walls(self) -> Bool { @marks.count(mark => mark.is_dotted()) > 0 }

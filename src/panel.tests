@@ -1,5 +1,8 @@
+import random
+import ./model
 import ./panel_text
 import ./plain/panel_text as plain_text
+import ./samples
 
 fn spread(symmetry: Symmetry, drawing: Str) -> Text {
   var panel = panel_text.parse(drawing)
@@ -29,4 +32,60 @@ test "a design has to keep the outline, the marks and the symmetry" {
   expect not is_kept("o|o o", "o o o") and not is_kept("o|o o", "o-o o")
   expect not is_kept("oxo", "o-o") and not is_kept("o:o", "o-o") and not is_kept("o o", "o o o")
   expect not is_kept("symmetry: left-right\no o o", "o-o o")
+  expect is_kept("repeat: 2\no o o o", "o-o o-o") and not is_kept("repeat: 2\no o o o", "o-o o o")
+}
+
+fn repeated(text: Str) -> Text {
+  plain_text.print(panel_text.parse(text).with_copies()).lines()[2..].join("\n")
+}
+
+test "marks are copied along the repeat and by the symmetry, copies of copies too" {
+  expect repeated("repeat: 2\no o o|o o o") == "o|o o|o o|o"
+  expect repeated("repeat: 1\no:o   o o") == "o:o   o:o"
+  expect repeated("repeat: 3\nsymmetry: left-right\no-o o o o o o") == "o-o o-o-o o-o"
+  expect repeated("repeat: 1\no:o~o o") == "oxoxoxo"
+  expect repeated("repeat: 3\no:o~o") == "o:o~o"
+}
+
+test "a contradiction along the repeat blames a mark that was written" {
+  expect repeated("repeat: 1\no o:o|oxo") fails :repeat_conflict(:asymmetric, _, Point {
+    x: 6,
+    y: 1,
+  })
+}
+
+test "a copied mark allows what the model does, and the fixed crossings are the model's" (
+  seed: u32,
+) {
+  var rng = random.new(seed)
+  panel = samples.scribbled_border(edit rng)
+  spots = panel.outline.inner_spots()
+  if spots.any(spot => model.ways_to_decide(panel, spot).is_empty()) {
+    expect panel.with_copies() fails SymmetryError(_)
+    return
+  }
+
+  copied = panel.with_copies()
+  for spot in spots {
+    expect copied.mark_at(spot).choices() == model.ways_to_decide(panel, spot).map(way => way[spot])
+  }
+
+  var printed = Panel.blank(panel.outline, panel.symmetry, panel.repeat)
+  printed.keep_crossings_of(panel)
+  expect spots.filter(spot => printed.mark_at(spot) is :crossing) == model.fixed_crossings(panel)
+}
+
+test "a design has a repeat just if the model's copies of each gap match it" (seed: u32) {
+  var rng = random.new(seed)
+  var panel = samples.scribbled_border(edit rng)
+  panel.symmetry = :asymmetric
+  if rng.chance(0.5) {
+    panel = panel.with_copies() catch _ { return }
+  }
+
+  design = panel.as_drawn()
+  expect design.has_repeat(panel.repeat) == panel.outline.inner_spots().all(
+    spot => model.copies(panel, spot, design.choice_at(spot))
+      .all((other, choice) => design.choice_at(other) == choice)
+  )
 }

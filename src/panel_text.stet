@@ -41,8 +41,7 @@ pub fn parse(text: [u8]) -> Panel {
   (rows, symmetry, repeat) = scan(text)
   top = rows.find_where(row => row.symbols.has(cell_symbol)) else fail ParseError.no_cells
   (outline, left) = outline_of(rows[top..])
-  var panel = Panel.blank(outline, symmetry)
-  panel.repeat = repeat
+  var panel = Panel.blank(outline, symmetry, repeat)
   for number, row in rows {
     read_marks(row, Point { x: 1 - left, y: number - top + 1 }, edit panel)
   }

@@ -3,6 +3,7 @@ import random
 import ./grid { Outline, Point }
 import ./model
 import ./panel { Mark, Panel }
+import ./repeat { Repeat }
 import ./symmetry { Symmetry }
 
 // The outline has the symmetry, and may have holes or be in pieces.
@@ -171,4 +172,30 @@ pub fn planted_panel(edit rng: random.Rng, max_side: Int, open: Int) -> Panel {
 
     return panel
   }
+}
+
+// A blank border, which may have holes. Its repeat is usually shorter than it is.
+pub fn blank_border(edit rng: random.Rng, max_width: Int, max_height: Int) -> Panel {
+  symmetry = Symmetry.all[rng.below(5)]
+  (width, height) = (rng.between(2, max_width), rng.between(1, max_height))
+  var outline = Outline.rectangle(width, height)
+  for _ in 0..rng.below(3) {
+    hole = Point { x: 2 * rng.below(width) + 1, y: 2 * rng.below(height) + 1 }
+    for center in symmetry.copies_of(outline, hole) {
+      outline.cells[outline.cell_index(center)] = false
+    }
+  }
+
+  if not outline.cells.has(true) or height == 1 { outline = Outline.rectangle(width, height) }
+  Panel.blank(outline, symmetry, Repeat { period: rng.between(1, rng.between(1, width)) })
+}
+
+// The same with marks, which may contradict each other.
+pub fn scribbled_border(edit rng: random.Rng) -> Panel {
+  var panel = blank_border(edit rng, 12, 4)
+  for spot in rng.sample(panel.outline.inner_spots(), rng.below(9)) {
+    panel.mark(spot, Mark.all[rng.below(6)])
+  }
+
+  panel
 }

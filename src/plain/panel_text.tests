@@ -24,8 +24,7 @@ pub fn parse(text: Str) -> Panel {
   cells = symbols.filter(symbol => symbol.byte == cell_symbol)
   top = cells.first()?.row else fail ParseError.no_cells
   left = cells.map(cell => cell.column).min() else fail ParseError.no_cells
-  var panel = Panel.blank(outline_of(cells, top, left), symmetry)
-  panel.repeat = repeat
+  var panel = Panel.blank(outline_of(cells, top, left), symmetry, repeat)
   for symbol in symbols {
     mark = mark_for(symbol.byte) else continue
     spot = symbol.point(top, left)

@@ -1,0 +1,97 @@
+// Copies a panel's marks along its repeat.
+//
+// A mirror or a half turn takes gaps that are alike to gaps that are alike. So the copies of a
+// spot, and all their copies, are just the symmetric places of the gaps that are alike to it.
+part of panel
+
+// The choices that some mark rules out, by their places in the first motif.
+type Bans { repeat: Repeat, banned: Set<(Point, Choice)> = Set() }
+
+fn Bans.allows(self, spot: Point, choice: Choice) -> Bool {
+  not @banned.has((@repeat.in_first_motif(spot), choice))
+}
+
+// Returns the mark that allows just what's left at a spot, or none if nothing is.
+fn Bans.mark_at(self, spot: Point) -> Mark? {
+  match (@allows(spot, :crossing), @allows(spot, :flat), @allows(spot, :upright)) {
+    (true, true, true) => :blank
+    (true, true, false) => :dotted_flat
+    (true, false, true) => :dotted_upright
+    (true, false, false) => :crossing
+    (false, true, _) => :flat
+    (false, false, true) => :upright
+    (false, false, false) => none
+  }
+}
+
+fn Panel.bans(self) -> Bans {
+  proved require @symmetry.holds_for(@outline)
+  claim every spot: Point {
+    every choice: Choice {
+      result.allows(spot, choice) == @leaves_alike_open(spot, choice.code)
+    }
+  }
+
+  var bans = Bans { repeat: @repeat }
+  for spot in @outline.inner_spots() {
+    for choice in Choice.all {
+      if not @can_hold(spot, choice) { bans.banned.add((@repeat.in_first_motif(spot), choice)) }
+    }
+  }
+
+  bans
+}
+
+// Whether the marks leave a choice open at every gap that's alike to a spot.
+spec fn Panel.leaves_alike_open(self, spot: Point, code: Int) -> Bool {
+  every other: Point {
+    if @outline.is_between_cells(other) and @repeat.ties(spot, other) { @leaves_open(other, code) }
+  }
+}
+
+// Returns the panel with each mark copied by the symmetry and along the repeat.
+pub fn Panel.with_copies(self) -> Panel {
+  claim if succeeds {
+    result.is_as_strict_as(self) and result.symmetry == @symmetry and result.repeat == @repeat
+  }
+
+  // No design is lost, so a panel that's refused has none.
+  claim every design: Design {
+    if @accepts(design) { succeeds and result.is_obeyed_by(design) }
+  }
+
+  var panel = @made_symmetric()
+  if @repeat.period is none { return panel }
+  bans = @bans()
+  for spot in @outline.inner_spots() {
+    panel.mark(spot, bans.mark_at(spot) else fail @contradiction(bans))
+  }
+
+  panel
+}
+
+// Blames a mark that the decorator wrote, and not one of its copies.
+fn Panel.contradiction(self, bans: Bans) -> SymmetryError {
+  for (spot, mark) in @marked_spots() {
+    if not mark.has_choice() and not bans.allows(spot, mark.shows) {
+      return :repeat_conflict(@symmetry, @repeat, spot)
+    }
+  }
+
+  panic("dotted walls never contradict each other")
+}
+
+// This is `keep_crossings_of`, for a given panel that has a repeat.
+fn Panel.keep_repeated_crossings_of(edit self, given: Panel) {
+  proved require @outline == given.outline and given.symmetry.holds_for(@outline)
+  proved require given.repeat.period is not none
+  claim @outline == old @outline and @symmetry == old @symmetry and @repeat == old @repeat
+  claim every spot: Point {
+    @mark_on(spot) == if given.fixes_crossing(spot) { :crossing } else { (old self).mark_on(spot) }
+  }
+
+  bans = given.bans()
+  for spot in given.outline.inner_spots() {
+    if bans.mark_at(spot) == Mark.crossing { @mark(spot, :crossing) }
+  }
+}
