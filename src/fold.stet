@@ -32,8 +32,12 @@ pub type Network {
 }
 
 pub fn Network.axis_spot_at(self, spot: Point) -> read AxisSpot {
+  @find_axis_spot(spot) else panic("it's an axis spot")
+}
+
+pub fn Network.find_axis_spot(self, spot: Point) -> read AxisSpot? {
   at = @axis_spots.partition_point(axis => (axis.spot.y, axis.spot.x) < (spot.y, spot.x))
-  if @axis_spots[at].spot != spot { panic("it's an axis spot") }
+  if at == @axis_spots.size or @axis_spots[at].spot != spot { return none }
   @axis_spots[at]
 }
 

@@ -4,6 +4,21 @@
 // spot, and all their copies, are just the symmetric places of the gaps that are alike to it.
 part of panel
 
+// Returns a gap and all its copies, each once.
+pub fn Panel.copies_of(self, spot: Point) -> List<Point> {
+  images = @symmetry.copies_of(@outline, spot)
+  period = @repeat.period else return images
+  var starts = List<Point>(), copies = List<Point>()
+  for image in images { starts.push_unique(@repeat.in_first_motif(image)) }
+  for start in starts {
+    for x in start.x..2 * @outline.width by 2 * period {
+      if @outline.is_inner(Point { ..start, x }) { copies.push(Point { ..start, x }) }
+    }
+  }
+
+  copies
+}
+
 // The choices that some mark rules out, by their places in the first motif.
 type Bans { repeat: Repeat, banned: Set<(Point, Choice)> = Set() }
 

@@ -1,0 +1,196 @@
+// What's left to decide on a panel that repeats, and how far a set of choices is from one strand.
+//
+// A gap and all its copies make a family, which has one choice. The symmetry is folded away as
+// usual, but the repeat can't be, since the outline needn't have it. So a family may have many
+// junctions and axis spots, and only following the strands tells what a wall there does.
+import random
+import ./design { Design }
+import ./fold { Network }
+import ./grid { Choice, Point, Port }
+import ./panel { Mark, allows }
+import ./twist { Twist, twist_count }
+
+// `spot` is one of the family's gaps, and `copies` is how many it has.
+pub data Family { spot: Point, mark: Mark, copies: Size, first_junction: Size, junction_end: Size }
+
+pub fn Family.walls_for(self, choice: Choice) -> Size {
+  if choice.is_wall() { @copies } else { 0 }
+}
+
+// What a family's axis spots add to the twist with each choice, and how many gaps they stand for.
+type AxisShare { twists: [Twist; 3] = [Twist {}; 3], copies: Size = 0 }
+
+// The fewest walls on the axes that turn each twist into one that unfolds whole, if any do.
+type TwistCosts = [Size?; twist_count]
+
+// A junction's ports are numbered from four times its own number, by their headings.
+type Link { arrival: u32 = 0, family: u32 = 0 }
+
+pub type Motif {
+  pub readonly network: read Network,
+  pub readonly families: List<Family> = [],
+  pub readonly first_on_axis: Size = 0,  // The families that have axis spots come last.
+  shares: List<AxisShare> = [],          // for each of those
+  twist_costs: List<TwistCosts> = [],    // before each of those, and after the last
+  links: List<Link> = [],                // by port
+}
+
+// The panel's marks have to be copied, and it mustn't be cut apart. The seed orders the families.
+pub fn Motif.new(network: Network, seed: Int) -> Motif {
+  require network.panel.symmetry is not :quarter_turn
+
+  panel = network.panel
+  var is_seen = List.filled(panel.outline.spot_count(), false), rng = random.new(seed)
+  var on_axis = one_of_each_family(network, network.axis_spots.map(axis => axis.spot), edit is_seen)
+  var others = one_of_each_family(network, panel.outline.inner_spots(), edit is_seen)
+  rng.shuffle(edit on_axis)
+  rng.shuffle(edit others)
+  var motif = Motif { network, first_on_axis: others.size }
+  motif.add_families(others + on_axis)
+  motif.shares = on_axis.map(spot => axis_share(network, spot))
+  motif.work_out_twist_costs()
+  motif
+}
+
+fn one_of_each_family(network: Network, spots: [Point], edit is_seen: [Bool]) -> List<Point> {
+  panel = network.panel
+  var chosen = List<Point>()
+  for spot in spots {
+    if is_seen[panel.outline.spot_index(spot)] or not panel.mark_at(spot).has_choice() { continue }
+    chosen.push(spot)
+    for other in panel.copies_of(spot) { is_seen[panel.outline.spot_index(other)] = true }
+  }
+
+  chosen
+}
+
+fn Motif.add_families(edit self, spots: [Point]) {
+  panel = @network.panel
+  var junctions = List<Point>(), first_ports = List.filled(panel.outline.spot_count(), Link {})
+  for family, spot in spots {
+    (copies, first_junction) = (panel.copies_of(spot), junctions.size)
+    for other in copies {
+      if not @network.is_junction(other) { continue }
+      first_ports[panel.outline.spot_index(other)] = Link {
+        arrival: u32(4 * junctions.size),
+        family: u32(family),
+      }
+
+      junctions.push(other)
+    }
+
+    mark = panel.mark_at(spot)
+    @families.push(Family {
+      spot,
+      mark,
+      copies: copies.size,
+      first_junction,
+      junction_end: junctions.size,
+    })
+  }
+
+  @links.reserve(4 * junctions.size)
+  for spot in junctions {
+    for heading in 0..4 {
+      arrival = @network.walk(Port { spot, heading }).0
+      first = first_ports[panel.outline.spot_index(arrival.spot)]
+      @links.push(Link { ..first, arrival: first.arrival + u32(arrival.heading) })
+    }
+  }
+}
+
+fn axis_share(network: Network, spot: Point) -> AxisShare {
+  var share = AxisShare {}
+  for other in network.panel.copies_of(spot) {
+    axis = network.find_axis_spot(other) else continue
+    share.copies += axis.copies
+    for (choice, added) in axis.choices {
+      share.twists[Int(choice)] = share.twists[Int(choice)].plus(added)
+    }
+  }
+
+  share
+}
+
+fn Motif.work_out_twist_costs(edit self) {
+  @twist_costs = List.filled(@shares.size + 1, [none; twist_count])
+  for index in 0..twist_count {
+    twist = Twist.from_index(index)
+    if twist.unfolds_whole(@network.panel.symmetry) { @twist_costs[@shares.size][index] = 0 }
+  }
+
+  for at in reverse 0..@shares.size {
+    family = @first_on_axis + at
+    for choice in @families[family].mark.choices() {
+      for index in 0..twist_count {
+        twist = @twist_after(Twist.from_index(index), family, choice)
+        after = @twist_cost(twist, family + 1) else continue
+        cost = after + if choice.is_wall() { @shares[at].copies } else { 0 }
+        @twist_costs[at][index] = min(cost, @twist_costs[at][index] else cost)
+      }
+    }
+  }
+}
+
+pub fn Motif.twist_after(self, twist: Twist, family: Size, choice: Choice) -> Twist {
+  if family < @first_on_axis { return twist }
+  twist.plus(@shares[family - @first_on_axis].twists[Int(choice)])
+}
+
+// Returns the fewest walls that the axes still need, given the twist before a family. It's none if
+// no choices from there on would do.
+pub fn Motif.twist_cost(self, twist: Twist, family: Size) -> Size? {
+  @twist_costs[max(family - @first_on_axis, 0)][twist.index()]
+}
+
+// The loops of the folded panel. They're numbered from 1.
+pub type Loops { pub readonly count: Size = 0, of_port: List<u32> = [] }
+
+pub fn Loops.new() -> Loops { Loops {} }
+
+// Returns the loops of the two strands that pass a junction.
+pub inline fn Loops.at(self, junction: Size, choice: Choice) -> (u32, u32) {
+  (@of_port[4 * junction], @of_port[4 * junction + if choice is :flat { 2 } else { 1 }])
+}
+
+// Finds the loops that a choice for each family makes.
+pub fn Motif.trace(self, choices: [Choice], edit loops: Loops) {
+  loops.of_port.clear()
+  loops.of_port.grow_to(@links.size, 0)
+  var count: u32 = 0, ports_left = @links.size, start = 0
+  while ports_left > 0 {
+    while loops.of_port[start] != 0 { start += 1 }
+    count += 1
+    var exit = start
+    loop {
+      link = @links[exit]
+      exit = Int(link.arrival) ^ choices[link.family].code
+      (loops.of_port[link.arrival], loops.of_port[exit]) = (count, count)
+      ports_left -= 2
+      if exit == start { break }
+    }
+  }
+
+  loops.count = max(Int(count), 1)
+}
+
+// Whether the choices at the axis spots let one loop unfold into one strand.
+pub fn Motif.unfolds_whole(self, choices: [Choice]) -> Bool {
+  var twist = @network.twist
+  for family in @first_on_axis..@families.size {
+    twist = @twist_after(twist, family, choices[family])
+  }
+
+  twist.unfolds_whole(@network.panel.symmetry)
+}
+
+// Returns the panel's fixed walls, and those of the choices with all their copies.
+pub fn Motif.design_of(self, choices: [Choice]) -> Design {
+  var design = @network.panel.as_drawn()
+  for at, family in @families {
+    if not choices[at].is_wall() { continue }
+    for spot in @network.panel.copies_of(family.spot) { design.choose(spot, choices[at]) }
+  }
+
+  design
+}
