@@ -45,6 +45,7 @@ pub fn Network.find_axis_spot(self, spot: Point) -> read AxisSpot? {
 pub table Obstacle | message: Str {
   cut_off          | "the outline or the fixed marks keep one part of it from the rest"
   wrong_twist      | "every weave of it that has that symmetry has several strands"
+  wrong_repeat     | "every weave of it that has that repeat and symmetry has several strands"
 }
 
 // The panel's marks have to be symmetric.

@@ -95,7 +95,7 @@ pub fn Islands.are_joined_by<T: Field>(edit self, row: [T]) -> Bool {
   false
 }
 
-inline fn root_of(edit parents: [u32], island: u32) -> u32 {
+pub inline fn root_of(edit parents: [u32], island: u32) -> u32 {
   var root = island
   while parents[root] != root {
     parents[root] = parents[parents[root]]

@@ -2,12 +2,14 @@
 import cli
 import io
 import system
+import ./budget { GaveUp }
 import ./design { Design }
 import ./fold { Obstacle }
 import ./grid { Outline }
 import ./panel { Panel, SymmetryError }
 import ./panel_text
 import ./puzzle
+import ./repeat { Repeat }
 import ./search { Goal }
 import ./sketch
 import ./svg
@@ -28,12 +30,13 @@ data DesignOptions {
   file: cli.File?,
   size: Rectangle?,     // start from a rectangle, such as 9x5, in place of a file
   symmetry: Symmetry?,  // none, left-right, top-bottom, both-mirrors, half-turn or quarter-turn
-  walls: Size = 0,      // add about this many walls, or with 0 the fewest that will do
+  repeat: Repeat?,      // repeat a motif every N columns, or none
+  walls: Size?,         // add about this many walls, in place of the fewest that will do
   seed: Int = 1,        // another seed gives another design
 } where file is none or size is none, "give a FILE or --size, but not both"
 
 DesignOptions is cli.Cli {
-  file as "FILE", size as "--size WxH", symmetry as "--symmetry NAME"
+  file as "FILE", size as "--size WxH", symmetry as "--symmetry NAME", repeat as "--repeat N"
 }
 
 data PuzzleOptions {
@@ -81,7 +84,12 @@ fn read_panel(file: cli.File?) -> Panel {
   panel_text.parse(bytes) catch e { fail Failure.bad_input("{e}") }
 }
 
-fn starting_panel(file: cli.File?, size: Rectangle?, symmetry: Symmetry?) -> Panel {
+fn starting_panel(
+  file: cli.File?,
+  size: Rectangle?,
+  symmetry: Symmetry?,
+  repeat: Repeat?,
+) -> Panel {
   var panel = if size is some(box) {
     Panel.blank(Outline.rectangle(box.width, box.height), :asymmetric)
   } else {
@@ -89,6 +97,11 @@ fn starting_panel(file: cli.File?, size: Rectangle?, symmetry: Symmetry?) -> Pan
   }
 
   if symmetry is some(chosen) { panel.symmetry = chosen }
+  if repeat is some(chosen) { panel.repeat = chosen }
+  if panel.symmetry is :quarter_turn and panel.repeat.period is not none {
+    fail Failure.bad_input("a panel with quarter-turn symmetry can't have a repeat")
+  }
+
   panel
 }
 
@@ -105,24 +118,40 @@ fn print_panel<E>(comments: Str, panel: Panel, given: Panel, add: fn([u8]) fails
 }
 
 fn print_design<E>(design: Design, given: Panel, add: fn([u8]) fails E) {
-  // No command can call a design one strand, or print it with a symmetry, unless that's so.
+  // No command can call a design one strand, or print it with a symmetry or a repeat, unless that's
+  // so.
   proved require design.is_one_strand() and given.accepts(design)
   claim before print_panel(_, printed, _, _) { printed.depicts(design) }
 
   comment = "# One strand, with {design.wall_count().with_noun("wall", "walls")}.\n"
-  var panel = Panel.of_design(design, given.symmetry)
+  var panel = Panel.of_design(design, given.symmetry, given.repeat)
   panel.keep_crossings_of(given)
   print_panel(comment, panel, given, add)
 }
 
 fn run_design<E>(options: DesignOptions, add: fn([u8]) fails E) {
-  panel = starting_panel(options.file, options.size, options.symmetry)
-  goal = Goal { walls: options.walls, seed: options.seed }
-  print_design(search.find(panel, goal).design, panel, add)
+  panel = starting_panel(options.file, options.size, options.symmetry, options.repeat)
+  goal = Goal {
+    walls: options.walls else 0,
+    seed: options.seed,
+    must_be_fewest: options.walls is none,
+  }
+
+  found = search.find(panel, goal) catch GaveUp {} {
+    fail Failure.refused(
+      if goal.must_be_fewest {
+        "gave up looking for the fewest walls with that repeat: try --walls, a shorter repeat or a smaller panel"
+      } else {
+        "gave up looking for a design with that repeat: try another seed, another repeat or a smaller panel"
+      }
+    )
+  }
+
+  print_design(found.design, panel, add)
 }
 
 fn run_puzzle<E>(options: PuzzleOptions, add: fn([u8]) fails E) {
-  panel = starting_panel(options.file, options.size, options.symmetry)
+  panel = starting_panel(options.file, options.size, options.symmetry, none)
   PuzzleOptions { missing, decoys, walls, seed, .. } = options
   made = puzzle.make(panel, puzzle.Wish { missing, decoys, walls, seed }) else fail Failure.refused(
     "found no puzzle: try another seed, another number of walls, fewer fixed marks or a larger panel"
@@ -189,6 +218,7 @@ fn main() -> u8 {
     return match failure {
       Obstacle(obstacle) =>
         report_error(1, "no single strand can weave this panel: {obstacle.message}")
+      GaveUp {} => report_error(1, "gave up")
       puzzle.NoAnswer(no_answer) => report_error(1, "{no_answer}")
       Failure(:refused(message)) => report_error(1, message)
       SymmetryError(error) => report_error(2, "{error}")

@@ -87,6 +87,65 @@ test "design says why there's no design" with scenarios {
   })
 }
 
+test "design repeats a motif, with the marks that it was given" with scenarios {
+  with_tool(() => {
+    marked = "repeat: 3\no o|oxo o o o o o o\n  x\no o o o o o o o o o\n"
+    expect run_command("design", input: marked).stdout.lines() == [
+      "# One strand, with 7 walls.",
+      "symmetry: none",
+      "repeat: 3",
+      "o o|oxo o|oxo o|oxo",
+      "| x   | x   | x   |",
+      "o o o o o o o o o o",
+    ]
+    expect run_command("design --size 12x3 --symmetry top-bottom --repeat 2").stdout.lines() == [
+      "# One strand, with 10 walls.",
+      "symmetry: top-bottom",
+      "repeat: 2",
+      "o o|o o|o o|o o|o o|o o",
+      "",
+      "o o o o o o o o o o o o",
+      "",
+      "o o|o o|o o|o o|o o|o o",
+    ]
+  })
+}
+
+test "--repeat overrides the file's" with scenarios {
+  with_tool(() => {
+    given = "repeat: 2\no|o o o o o\n\no o o o o o\n"
+    expect run_command("design --repeat none", input: given).stdout
+      == "# One strand, with 1 wall.\nsymmetry: none\no|o o o o o\n\no o o o o o\n"
+    expect run_command("design --repeat 1000000", input: given).stdout
+      == "# One strand, with 1 wall.\nsymmetry: none\nrepeat: 1000000\no|o o o o o\n\no o o o o o\n"
+    expect run_command("design --size 4x2 --repeat {each("0", "-1", "1000001", "two")}").exit_code
+      == 2
+  })
+}
+
+test "design says why there's no design with a repeat" with scenarios {
+  with_tool(() => {
+    expect run_command("design --size 24x4 --symmetry top-bottom --repeat 4") == failure(
+      1,
+      "no single strand can weave this panel: every weave of it that has that repeat and symmetry has several strands",
+    )
+    expect run_command(
+      "design",
+      input: "symmetry: left-right\nrepeat: 3\no|oxo o o o o o o\n\no o o o o o o o o\n",
+    )
+      == failure(
+        2,
+        "the mark right of the cell in row 1, column 1 contradicts another, given left-right symmetry and a repeat of 3",
+      )
+    expect run_command("design", input: "repeat: 1\no-oxo") == failure(
+      2,
+      "the mark right of the cell in row 1, column 1 contradicts another, given a repeat of 1",
+    )
+    expect run_command("design --size 3x3 --symmetry quarter-turn --repeat {each(1, 3)}")
+      == failure(2, "a panel with quarter-turn symmetry can't have a repeat")
+  })
+}
+
 test "puzzle prints a puzzle that solve has one answer for" with scenarios {
   with_tool(() => {
     made = run_command("puzzle --size 6x5 --missing 2 --decoys 3").stdout

@@ -7,15 +7,19 @@ import random
 import ./design { Design }
 import ./fold { Network }
 import ./grid { Choice, Point, Port }
-import ./panel { Mark, allows }
 import ./twist { Twist, twist_count }
 
-// `spot` is one of the family's gaps, and `copies` is how many it has.
-pub data Family { spot: Point, mark: Mark, copies: Size, first_junction: Size, junction_end: Size }
-
-pub fn Family.walls_for(self, choice: Choice) -> Size {
-  if choice.is_wall() { @copies } else { 0 }
+// `spot` is one of the family's gaps, and `copies` is how many it has. `walls` has those that its
+// marks allow, in the order in which to try them.
+pub data Family {
+  spot: Point,
+  walls: List<Choice>,
+  copies: Size,
+  first_junction: Size,
+  junction_end: Size,
 }
+
+pub fn Family.choices(self) -> List<Choice> { @walls + [Choice.crossing] }
 
 // What a family's axis spots add to the twist with each choice, and how many gaps they stand for.
 type AxisShare { twists: [Twist; 3] = [Twist {}; 3], copies: Size = 0 }
@@ -46,7 +50,7 @@ pub fn Motif.new(network: Network, seed: Int) -> Motif {
   rng.shuffle(edit on_axis)
   rng.shuffle(edit others)
   var motif = Motif { network, first_on_axis: others.size }
-  motif.add_families(others + on_axis)
+  motif.add_families(others + on_axis, edit rng)
   motif.shares = on_axis.map(spot => axis_share(network, spot))
   motif.work_out_twist_costs()
   motif
@@ -64,7 +68,7 @@ fn one_of_each_family(network: Network, spots: [Point], edit is_seen: [Bool]) ->
   chosen
 }
 
-fn Motif.add_families(edit self, spots: [Point]) {
+fn Motif.add_families(edit self, spots: [Point], edit rng: random.Rng) {
   panel = @network.panel
   var junctions = List<Point>(), first_ports = List.filled(panel.outline.spot_count(), Link {})
   for family, spot in spots {
@@ -79,10 +83,11 @@ fn Motif.add_families(edit self, spots: [Point]) {
       junctions.push(other)
     }
 
-    mark = panel.mark_at(spot)
+    var walls = panel.mark_at(spot).choices().filter(choice => choice.is_wall())
+    rng.shuffle(edit walls)
     @families.push(Family {
       spot,
-      mark,
+      walls,
       copies: copies.size,
       first_junction,
       junction_end: junctions.size,
@@ -121,7 +126,7 @@ fn Motif.work_out_twist_costs(edit self) {
 
   for at in reverse 0..@shares.size {
     family = @first_on_axis + at
-    for choice in @families[family].mark.choices() {
+    for choice in @families[family].choices() {
       for index in 0..twist_count {
         twist = @twist_after(Twist.from_index(index), family, choice)
         after = @twist_cost(twist, family + 1) else continue
@@ -153,6 +158,9 @@ pub inline fn Loops.at(self, junction: Size, choice: Choice) -> (u32, u32) {
   (@of_port[4 * junction], @of_port[4 * junction + if choice is :flat { 2 } else { 1 }])
 }
 
+// A trace takes a step for each pass through a junction, one for each family, and some to begin.
+pub fn Motif.steps_per_trace(self) -> Size { @links.size / 2 + @families.size + 20 }
+
 // Finds the loops that a choice for each family makes.
 pub fn Motif.trace(self, choices: [Choice], edit loops: Loops) {
   loops.of_port.clear()
@@ -182,6 +190,16 @@ pub fn Motif.unfolds_whole(self, choices: [Choice]) -> Bool {
   }
 
   twist.unfolds_whole(@network.panel.symmetry)
+}
+
+// Returns how far the walls of the choices, with all their copies, are from a number.
+pub fn Motif.miss(self, choices: [Choice], target: Size) -> Int {
+  var walls = 0
+  for at, family in @families {
+    walls += if choices[at].is_wall() { family.copies } else { 0 }
+  }
+
+  (walls - target).abs()
 }
 
 // Returns the panel's fixed walls, and those of the choices with all their copies.

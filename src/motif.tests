@@ -20,7 +20,7 @@ test "one loop that unfolds whole is what the model calls one strand" (seed: u32
     choices = motif.families.map(family => if rng.chance(0.7) {
       Choice.crossing
     } else {
-      rng.choice(family.mark.choices()) else panic("it's open")
+      rng.choice(family.choices()) else panic("it's open")
     })
 
     design = motif.design_of(choices)

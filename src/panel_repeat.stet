@@ -4,6 +4,11 @@
 // spot, and all their copies, are just the symmetric places of the gaps that are alike to it.
 part of panel
 
+// Whether the repeat is shorter than the panel. Any other ties nothing.
+pub fn Panel.has_short_repeat(self) -> Bool {
+  @repeat.period is some(period) and period < @outline.width
+}
+
 // Returns a gap and all its copies, each once.
 pub fn Panel.copies_of(self, spot: Point) -> List<Point> {
   images = @symmetry.copies_of(@outline, spot)

@@ -199,3 +199,31 @@ pub fn scribbled_border(edit rng: random.Rng) -> Panel {
 
   panel
 }
+
+// A border whose marks never contradict each other, and leave at most `max_open` families open.
+pub fn marked_border(
+  edit rng: random.Rng,
+  max_width: Int,
+  max_height: Int,
+  max_open: Int,
+) -> Panel {
+  var panel = blank_border(edit rng, max_width, max_height)
+  var spots = panel.outline.inner_spots(), seen = Set<Point>(), open = 0
+  rng.shuffle(edit spots)
+  for spot in spots {
+    if seen.has(spot) { continue }
+    seen.extend(model.copies(panel, spot, :crossing).keys())
+    mark: Mark = if open == max_open {
+      if rng.chance(0.8) { :crossing } else { [Mark.flat, :upright][rng.below(2)] }
+    } else if rng.chance(0.3) {
+      Mark.all[rng.below(6)]
+    } else {
+      :blank
+    }
+
+    if mark.has_choice() { open += 1 }
+    panel.mark(spot, mark)
+  }
+
+  panel
+}

@@ -5,7 +5,12 @@
 // finished, since either wall at a crossing of two different loops joins them. For the same reason,
 // the number of walls that a row still needs is known exactly. So the table can be cut down to its
 // most promising rows without losing the last design, or the one with the fewest walls.
+//
+// None of that holds if a repeat ties the junctions together, so src/border.stet weaves those
+// panels.
 import ./beam
+import ./border
+import ./budget { GaveUp }
 import ./design { Design }
 import ./fold { AxisSpot, Network, Obstacle }
 import ./grid { Choice }
@@ -30,6 +35,11 @@ pub data Goal {
 
   // How early the beam wakes from a nap, or none if it takes none. This only affects the speed.
   warm_up: Size? = 20,
+
+  // With a repeat, the search may run out of steps. It then settles for the nearest design that it
+  // has found, unless it `must_be_fewest`.
+  max_steps: Size = 1_000_000_000,
+  must_be_fewest: Bool = false,
 }
 
 // `is_only_one` is none unless the designs were counted.
@@ -40,17 +50,22 @@ pub fn find(panel: Panel, goal: Goal) -> Found {
   claim if succeeds { result.design.is_one_strand() }
   claim if succeeds { panel.accepts(result.design) }
 
-  // Rule 5, for every refusal but the one that's about the twist. That one is only tested.
+  // Rule 5, for every refusal but those about the twist and the repeat, which are only tested.
   claim every design: Design {
     if design.is_one_strand() and panel.accepts(design) {
-      succeeds or (fails Obstacle.wrong_twist and panel.symmetry is not :asymmetric)
+      succeeds
+        or (fails Obstacle.wrong_twist and panel.symmetry is not :asymmetric)
+        or (panel.has_short_repeat() and (fails Obstacle.wrong_repeat or fails GaveUp {}))
     }
   }
 
-  // Copying a large panel takes a while, and with no symmetry there's nothing to add.
-  if panel.symmetry is :asymmetric { return Loom(panel).find(panel, goal) }
-  symmetric = panel.made_symmetric()
-  Loom(symmetric).find(panel, goal)
+  // Copying a large panel takes a while, and with no symmetry or repeat there's nothing to add.
+  if panel.symmetry is :asymmetric and panel.repeat.period is none {
+    return Loom(panel).find(panel, goal)
+  }
+
+  copied = panel.with_copies()
+  Loom(copied).find(panel, goal)
 }
 
 // All that's worked out about a panel before a goal is chosen.
@@ -62,7 +77,8 @@ pub type Loom {
   pub readonly twist_cost: Size,  // the walls that the axis spots need
 }
 
-// The panel's marks have to be symmetric. Fails with an Obstacle if it has no design.
+// The panel's marks have to be copied. Fails with an Obstacle if it has no design, even one that
+// doesn't repeat.
 pub fn Loom.new(panel: Panel) -> Loom {
   claim if fails :wrong_twist { panel.symmetry is not :asymmetric }
   claim if fails :cut_off {
@@ -82,10 +98,20 @@ pub fn Loom.new(panel: Panel) -> Loom {
 
 // `panel` is the one that the decorator gave, whose marks the design is checked against.
 pub fn Loom.find(self, panel: Panel, goal: Goal) -> Found {
-  claim result.design.is_one_strand()
-  claim panel.accepts(result.design)
+  claim if succeeds {
+    result.design.is_one_strand() and panel.accepts(result.design)
+  }
 
-  found = @weave(goal) else @weave(Goal { ..goal, warm_up: none }) else panic("it took no naps")
+  claim if fails {
+    panel.has_short_repeat() and (fails Obstacle.wrong_repeat or fails GaveUp {})
+  }
+
+  found = if panel.has_short_repeat() {
+    border.weave(@network, goal)
+  } else {
+    @weave(goal) else @weave(Goal { ..goal, warm_up: none }) else panic("it took no naps")
+  }
+
   if not (found.design.is_single_strand() and panel.is_kept_by(found.design)) {
     panic("the search made a design that breaks a rule")
   }

@@ -1,0 +1,49 @@
+// Finds a design for a panel whose repeat ties some of its gaps together.
+//
+// One wall of a motif can cut the strand in many places, so a part of a design doesn't say whether
+// it can be finished, as a row of the frontier does. Sets of walls have to be tried, and there may
+// be too many. A search that runs out fails with GaveUp, and only one that ends draws a conclusion.
+import ./budget { Budget, GaveUp }
+import ./fold { Network, Obstacle }
+import ./grid { Choice }
+import ./hunt { Hunt }
+import ./motif { Motif }
+import ./search { Found, Goal }
+
+// The panel's marks have to be copied, and it mustn't be cut apart.
+pub fn weave(network: Network, goal: Goal) -> Found {
+  claim if fails { fails GaveUp {} or fails Obstacle.wrong_repeat }
+
+  motif = Motif(network, goal.seed)
+  if motif.twist_cost(network.twist, 0) is none { fail Obstacle.wrong_repeat }
+  var budget = Budget(goal.max_steps), best: List<Choice>? = none
+  find_nearest(motif, goal.walls, edit best, edit budget) catch GaveUp {} {
+    if goal.must_be_fewest or best is none { fail GaveUp {} }
+  }
+
+  choices = best else fail Obstacle.wrong_repeat
+  Found { design: motif.design_of(choices), is_only_one: none }
+}
+
+// Replaces `best` with any design that's nearer to `target` walls. Unless it gives up, no design is
+// nearer than the one that it leaves there, and if it leaves none, there is none.
+fn find_nearest(motif: Motif, target: Size, edit best: List<Choice>?, edit budget: Budget) {
+  var best_miss = if best is some(choices) { motif.miss(choices, target) } else { Int.max_value() }
+  var least_miss = 0, most_miss = 0, stride = 1, last_steps = 0
+  while least_miss < best_miss {
+    before = budget.left
+    var hunt = Hunt(motif, target, min(most_miss, best_miss - 1))
+    while hunt.next(edit budget) {
+      (best, best_miss) = (copy hunt.choices, motif.miss(hunt.choices, target))
+      if best_miss == least_miss { return }
+      hunt.most_miss = best_miss - 1
+    }
+
+    least_miss = hunt.skipped_miss else return
+
+    // Each hunt does the last one's work again, which matters little if it does as much more.
+    steps = before - budget.left
+    stride = if steps < 2 * last_steps { 2 * stride } else { 1 }
+    (most_miss, last_steps) = (max(least_miss, most_miss + stride), steps)
+  }
+}

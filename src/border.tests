@@ -1,0 +1,93 @@
+import random
+import ./census
+import ./grid { Outline }
+import ./model
+import ./panel { Panel }
+import ./repeat { Repeat }
+import ./samples
+import ./symmetry { Symmetry }
+
+fn rectangle(width: Size, height: Size, period: Int, symmetry: Symmetry = :asymmetric) -> Panel {
+  Panel.blank(Outline.rectangle(width, height), symmetry, Repeat { period })
+}
+
+fn fewest(seed: Int) -> Goal { Goal { seed, must_be_fewest: true } }
+
+test "it finds the fewest walls that trying every design does, or the nearest number" (seed: u32) {
+  set_time_limit(120s)
+  var rng = random.new(seed)
+  panel = samples.marked_border(edit rng, 12, 4, 5)
+  designs = model.all_designs(panel)
+  if designs.is_empty() {
+    expect search.find(panel, fewest(seed)) fails Obstacle(_)
+    expect search.find(panel, Goal { walls: rng.below(30), seed }) fails Obstacle(_)
+    return
+  }
+
+  counts = designs.map(design => model.walls_in(design))
+  found = search.find(panel, fewest(seed)).design
+  expect designs.has(model.choices_in(found)) and found.wall_count() == counts.min()
+
+  walls = rng.below(30)
+  wanted = walls + panel.with_copies().as_drawn().wall_count()
+  near = search.find(panel, Goal { walls, seed }).design
+  expect designs.has(model.choices_in(near))
+  expect (near.wall_count() - wanted).abs() == counts.map(count => (count - wanted).abs()).min()
+}
+
+fn expect_same_as_census(panel: Panel, seed: Int) {
+  expected = census.of(panel) else {
+    expect search.find(panel, fewest(seed)) fails Obstacle(_)
+    return
+  }
+
+  expect search.find(panel, fewest(seed)).design.wall_count() == expected.fewest_walls
+}
+
+test "it agrees with the census on borders with nine open families" (seed: u32) {
+  set_time_limit(120s)
+  var rng = random.new(seed)
+  expect_same_as_census(samples.marked_border(edit rng, 16, 5, 9), seed)
+}
+
+test "it agrees with the census on each small blank border" {
+  set_time_limit(120s)
+  (height, period) = each((1, 5), (2, 1), (2, 2), (2, 3), (3, 1), (3, 2), (4, 1), (5, 1))
+  expect_same_as_census(rectangle(each(2..=12), height, period, each(Symmetry.all[..5])), 1)
+}
+
+test "a repeat as wide as the panel changes no design" (seed: u32) {
+  var rng = random.new(seed)
+  var panel = samples.open_panel(edit rng, 12)
+  if panel.symmetry is :quarter_turn { return }
+  goal = Goal { walls: rng.below(20), seed, max_steps: 0 }
+  expected = search.find(panel, goal) catch Obstacle(_) { return }
+  panel.repeat = Repeat { period: panel.outline.width + rng.below(2) }
+  expect search.find(panel, goal) == expected
+}
+
+test "a mirror between the rows has no design if each family is on it an even number of times" {
+  (period, motifs) = (each(1..=12), each(2, 4, 16))
+  panel = rectangle(period * motifs, each(2, 8), period, :top_bottom)
+  expect search.find(panel, Goal { walls: each(0, 100), max_steps: 0 }) fails Obstacle.wrong_repeat
+}
+
+// Rule 10.
+test "wherever the work runs out, it gives up or else has the same answer" (seed: u32) {
+  set_time_limit(120s)
+  var rng = random.new(seed)
+  panel = samples.marked_border(edit rng, 12, 4, 7)
+  expected = census.of(panel)?.fewest_walls
+  var max_steps = 0
+  loop {
+    max_steps += 50 + max_steps / 4
+    found = search.find(panel, Goal { ..fewest(seed), max_steps }) catch failure {
+      if failure is GaveUp {} { continue }
+      expect failure is Obstacle(_) and expected is none
+      return
+    }
+
+    expect found.design.wall_count() == expected
+    return
+  }
+}
