@@ -17,12 +17,23 @@ pub fn weave(network: Network, goal: Goal) -> Found {
   motif = Motif(network, goal.seed)
   if motif.twist_cost(network.twist, 0) is none { fail Obstacle.wrong_repeat }
   var budget = Budget(goal.max_steps), best: List<Choice>? = none
+  if goal.counts {
+    var hunt = Hunt(motif, 0, Int.max_value())
+    if not hunt.next(edit budget) { fail Obstacle.wrong_repeat }
+    first = copy hunt.choices
+    if not hunt.next(edit budget) {
+      return Found { design: motif.design_of(first), is_only_one: true }
+    }
+
+    best = first
+  }
+
   find_nearest(motif, goal.walls, edit best, edit budget) catch GaveUp {} {
     if goal.must_be_fewest or best is none { fail GaveUp {} }
   }
 
   choices = best else fail Obstacle.wrong_repeat
-  Found { design: motif.design_of(choices), is_only_one: none }
+  Found { design: motif.design_of(choices), is_only_one: if goal.counts { false } else { none } }
 }
 
 // Replaces `best` with any design that's nearer to `target` walls. Unless it gives up, no design is

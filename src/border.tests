@@ -42,6 +42,9 @@ fn expect_same_as_census(panel: Panel, seed: Int) {
   }
 
   expect search.find(panel, fewest(seed)).design.wall_count() == expected.fewest_walls
+  counted = search.find(panel, Goal { ..fewest(seed), counts: true })
+  expect counted.design.wall_count() == expected.fewest_walls
+  expect counted.is_only_one == (expected.designs == 1)
 }
 
 test "it agrees with the census on borders with nine open families" (seed: u32) {
@@ -77,17 +80,18 @@ test "wherever the work runs out, it gives up or else has the same answer" (seed
   set_time_limit(120s)
   var rng = random.new(seed)
   panel = samples.marked_border(edit rng, 12, 4, 7)
-  expected = census.of(panel)?.fewest_walls
+  (expected, counts) = (census.of(panel), rng.chance(0.5))
   var max_steps = 0
   loop {
     max_steps += 50 + max_steps / 4
-    found = search.find(panel, Goal { ..fewest(seed), max_steps }) catch failure {
+    found = search.find(panel, Goal { ..fewest(seed), max_steps, counts }) catch failure {
       if failure is GaveUp {} { continue }
       expect failure is Obstacle(_) and expected is none
       return
     }
 
-    expect found.design.wall_count() == expected
+    expect found.design.wall_count() == expected?.fewest_walls
+    if counts { expect found.is_only_one == (expected?.designs == 1) }
     return
   }
 }

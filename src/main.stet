@@ -86,9 +86,9 @@ fn read_panel(file: cli.File?) -> Panel {
 
 fn starting_panel(
   file: cli.File?,
-  size: Rectangle?,
-  symmetry: Symmetry?,
-  repeat: Repeat?,
+  size: Rectangle? = none,
+  symmetry: Symmetry? = none,
+  repeat: Repeat? = none,
 ) -> Panel {
   var panel = if size is some(box) {
     Panel.blank(Outline.rectangle(box.width, box.height), :asymmetric)
@@ -160,7 +160,10 @@ fn run_puzzle<E>(options: PuzzleOptions, add: fn([u8]) fails E) {
 }
 
 fn run_solve<E>(panel: Panel, add: fn([u8]) fails E) {
-  answer = puzzle.solve(panel)
+  answer = puzzle.solve(panel) catch GaveUp {} {
+    fail Failure.refused("gave up solving the puzzle with that repeat: try fewer dotted walls")
+  }
+
   add(if answer.is_only_one { "# The only answer.\n" } else { "# One of several answers.\n" })
   for spot in answer.walls { add("# Place the wall {spot.describe()}.\n") }
   print_design(answer.design, panel, add)
@@ -200,7 +203,7 @@ fn run(command: Command) {
   io.with_stdout(add => match command {
     :design(options) => run_design(options, add)
     :puzzle(options) => run_puzzle(options, add)
-    :solve(file) => run_solve(read_panel(file), add)
+    :solve(file) => run_solve(starting_panel(file), add)
     :draw(options) => run_draw(options, add)
     :check(file) => add(run_check(read_panel(file)))
   }) catch io.Error(e) {

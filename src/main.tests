@@ -188,6 +188,34 @@ test "solve blames the dotted walls, and not the panel, if there's no answer" wi
   })
 }
 
+test "solve names every copy along the repeat, but not those of a solid wall" with scenarios {
+  with_tool(() => {
+    given = "symmetry: left-right\nrepeat: 3\no o o~o o o o o o\n\no~o~o-o o o o o o\n"
+    expect run_command("solve", input: given).stdout.lines() == [
+      "# The only answer.",
+      "# Place the wall right of the cell in row 1, column 3.",
+      "# Place the wall right of the cell in row 1, column 6.",
+      "# One strand, with 4 walls.",
+      "symmetry: left-right",
+      "repeat: 3",
+      "o o o-o o o-o o o",
+      "",
+      "o o o-o o o-o o o",
+    ]
+  })
+}
+
+test "solve takes only a set that repeats" with scenarios {
+  with_tool(() => {
+    dotted = "o o o o\n~\no o o o\n"
+    expect run_command("solve", input: dotted).exit_code == 0
+    expect run_command("solve", input: "repeat: 1\n{dotted}")
+      == failure(1, "no set of the dotted walls makes one strand, repeating every column")
+    expect run_command("solve", input: "repeat: 9\nsymmetry: quarter-turn\no")
+      == failure(2, "a panel with quarter-turn symmetry can't have a repeat")
+  })
+}
+
 // Rule 5, for what the user is told.
 test "no command says that a panel can't be woven if it can" (seed: u32) with scenarios {
   var rng = random.new(seed)

@@ -6,17 +6,15 @@ import ./fold { Obstacle }
 import ./grid { Choice, Point }
 import ./panel { Mark, Panel, allows }
 import ./search { Goal, Loom }
-import ./symmetry { Symmetry }
 
 // `walls` has the spots of the dotted walls that are placed.
 pub data Answer { design: Design, walls: List<Point>, is_only_one: Bool }
 
-pub data NoAnswer { symmetry: Symmetry }
+// `conditions` has the words for the symmetry and the repeat.
+pub data NoAnswer { conditions: Text }
 
 pub NoAnswer is Shown {
-  fn text(self) -> Text {
-    "no set of the dotted walls makes one strand{@symmetry.as_condition()}"
-  }
+  fn text(self) -> Text { "no set of the dotted walls makes one strand{@conditions}" }
 }
 
 // Whether a design has a wall at a spot where the puzzle has no solid one.
@@ -25,6 +23,7 @@ spec fn is_missing(puzzle: Panel, design: Design, spot: Point) -> Bool {
 }
 
 // Only dotted walls may be placed. If there are several answers, it returns one with the fewest.
+// With a repeat, it may fail with GaveUp.
 pub fn solve(puzzle: Panel) -> Answer {
   claim if succeeds {
     result.design.is_one_strand() and puzzle.accepts(result.design)
@@ -43,16 +42,22 @@ pub fn solve(puzzle: Panel) -> Answer {
     }
   }
 
-  var closed = puzzle.made_symmetric()
+  var closed = puzzle.with_copies()
   puzzle.outline.each_inner_spot(spot => {
-    invariant closed.is_as_strict_as(puzzle) and closed.symmetry == puzzle.symmetry
+    invariant closed.is_as_strict_as(puzzle)
+      and closed.symmetry == puzzle.symmetry
+      and closed.repeat == puzzle.repeat
 
     if closed.mark_at(spot) is :blank { closed.mark(spot, :crossing) }
   })
 
   // What's in the way there needn't be in the way of a design for the puzzle's own panel.
-  found = search.find(closed, Goal { max_rows: 2, counts: true }) catch Obstacle(_) {
-    fail NoAnswer { symmetry: puzzle.symmetry }
+  found = search.find(closed, Goal {
+    max_rows: 2,
+    counts: true,
+    must_be_fewest: true,
+  }) catch Obstacle(_) {
+    fail NoAnswer { conditions: puzzle.conditions() }
   }
 
   var walls = List<Point>(), unseen = found.design.walls()

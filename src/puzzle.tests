@@ -5,6 +5,7 @@ import ./model
 import ./panel_text
 import ./plain/puzzle as plain
 import ./samples
+import ./symmetry { Symmetry }
 
 test "solving places dotted walls, and no others" {
   answer = solve(panel_text.parse("o:o\n\no o"))
@@ -165,4 +166,27 @@ fn expect_same_as_plain(panel: Panel, wish: Wish) {
   }
 
   expect make(panel, wish) == expected
+}
+
+test "with a repeat, solving agrees with trying every set, and names each copy in order" (
+  seed: u32,
+) {
+  set_time_limit(120s)
+  var rng = random.new(seed)
+  var puzzle = samples.blank_border(edit rng, 14, 4)
+  for spot in rng.sample(puzzle.outline.inner_spots(), 5) {
+    puzzle.mark(spot, if rng.chance(0.5) { :dotted_flat } else { :dotted_upright })
+  }
+
+  answers = model.all_designs(closed(puzzle))
+  if answers.is_empty() {
+    expect solve(puzzle) fails NoAnswer { .. }
+    return
+  }
+
+  answer = solve(puzzle)
+  expect answers.has(model.choices_in(answer.design)) and answer.is_only_one == (answers.size == 1)
+  expect answer.design.wall_count() == answers.map(design => model.walls_in(design)).min()
+  expect answer.walls
+    == puzzle.outline.inner_spots().filter(spot => answer.design.choice_at(spot).is_wall())
 }
