@@ -3,12 +3,14 @@
 // One wall of a motif can cut the strand in many places, so a part of a design doesn't say whether
 // it can be finished, as a row of the frontier does. Sets of walls have to be tried, and there may
 // be too many. A search that runs out fails with GaveUp, and only one that ends draws a conclusion.
+import random
 import ./budget { Budget, GaveUp }
 import ./fold { Network, Obstacle }
 import ./grid { Choice }
 import ./hunt { Hunt }
 import ./motif { Motif }
 import ./search { Found, Goal }
+import ./wander
 
 // The panel's marks have to be copied, and it mustn't be cut apart.
 pub fn weave(network: Network, goal: Goal) -> Found {
@@ -28,12 +30,27 @@ pub fn weave(network: Network, goal: Goal) -> Found {
     best = first
   }
 
-  find_nearest(motif, goal.walls, edit best, edit budget) catch GaveUp {} {
-    if goal.must_be_fewest or best is none { fail GaveUp {} }
+  if goal.must_be_fewest {
+    find_nearest(motif, 0, edit best, edit budget)
+  } else {
+    best = find_near(motif, goal, edit budget)
   }
 
   choices = best else fail Obstacle.wrong_repeat
   Found { design: motif.design_of(choices), is_only_one: if goal.counts { false } else { none } }
+}
+
+// Returns none only if there's no design. A short hunt settles small motifs, and small targets.
+fn find_near(motif: Motif, goal: Goal, edit budget: Budget) -> List<Choice>? {
+  var rng = random.new(goal.seed), for_hunt = budget.split_off(goal.max_steps / 10)
+  var best = wander.find(motif, goal.walls, rng.below(1 << 62), edit budget)
+  find_nearest(motif, goal.walls, edit best, edit for_hunt) catch GaveUp {} {
+    while best is none {
+      best = wander.find(motif, goal.walls, rng.below(1 << 62), edit budget)
+    }
+  }
+
+  best
 }
 
 // Replaces `best` with any design that's nearer to `target` walls. Unless it gives up, no design is

@@ -95,3 +95,39 @@ test "wherever the work runs out, it gives up or else has the same answer" (seed
     return
   }
 }
+
+test "a long border with a large motif gets about as many walls as were asked for" (seed: u32) {
+  set_time_limit(120s)
+  var rng = random.new(seed)
+  (width, height, period) = (rng.between(40, 200) | 1, rng.between(6, 8), rng.between(8, 12))
+  panel = rectangle(width, height, period, Symmetry.all[rng.below(5)])
+  walls = rng.between(width * height / 2, width * height)
+  found = search.find(panel, Goal { walls, seed, max_steps: 20_000_000 }).design
+  expect model.loops_in(found) == 1
+
+  // That's half of the largest family.
+  expect (found.wall_count() - walls).abs() <= 2 * width.ceil_div(period)
+}
+
+test "another seed gives another border" {
+  (panel, walls) = (rectangle(24, 4, 4), each(0, 40))
+  designs = List.filled_by(
+    8,
+    seed => search.find(panel, Goal { walls, seed, must_be_fewest: walls == 0 }).design,
+  )
+  expect designs.count(design => design == designs[0]) <= 3
+}
+
+test "with a number of walls too, running out of work is never taken for having no design" (
+  seed: u32,
+) {
+  set_time_limit(120s)
+  var rng = random.new(seed)
+  panel = samples.marked_border(edit rng, 12, 4, 7)
+  if census.of(panel) is none { return }
+  for power in 0..16 {
+    goal = Goal { walls: rng.below(30), seed, max_steps: 1 << power }
+    found = search.find(panel, goal) catch GaveUp {} { continue }
+    expect model.loops_in(found.design) == 1
+  }
+}

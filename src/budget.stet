@@ -12,3 +12,9 @@ pub fn Budget.spend(edit self, steps: Size) {
   if @left <= 0 { fail GaveUp {} }
   @left -= steps
 }
+
+// Sets some of the steps aside.
+pub fn Budget.split_off(edit self, steps: Size) -> Budget {
+  @left -= steps
+  Budget(steps)
+}

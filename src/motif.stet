@@ -182,24 +182,15 @@ pub fn Motif.trace(self, choices: [Choice], edit loops: Loops) {
   loops.count = max(Int(count), 1)
 }
 
-// Whether the choices at the axis spots let one loop unfold into one strand.
-pub fn Motif.unfolds_whole(self, choices: [Choice]) -> Bool {
-  var twist = @network.twist
-  for family in @first_on_axis..@families.size {
-    twist = @twist_after(twist, family, choices[family])
-  }
-
-  twist.unfolds_whole(@network.panel.symmetry)
+// Counts the walls of the choices, with all their copies.
+pub fn Motif.walls_in(self, choices: [Choice]) -> Size {
+  var walls = 0
+  for at, family in @families { walls += Int(choices[at].is_wall()) * family.copies }
+  walls
 }
 
-// Returns how far the walls of the choices, with all their copies, are from a number.
 pub fn Motif.miss(self, choices: [Choice], target: Size) -> Int {
-  var walls = 0
-  for at, family in @families {
-    walls += if choices[at].is_wall() { family.copies } else { 0 }
-  }
-
-  (walls - target).abs()
+  (@walls_in(choices) - target).abs()
 }
 
 // Returns the panel's fixed walls, and those of the choices with all their copies.

@@ -10,6 +10,16 @@ test "a family has each copy of a gap once" {
   expect Motif(network, 1).families.map(family => family.copies).sorted() == [2, 4]
 }
 
+// Whether the choices at the axis spots let one loop unfold into one strand.
+fn Motif.unfolds_whole(self, choices: [Choice]) -> Bool {
+  var twist = @network.twist
+  for family in @first_on_axis..@families.size {
+    twist = @twist_after(twist, family, choices[family])
+  }
+
+  twist.unfolds_whole(@network.panel.symmetry)
+}
+
 test "one loop that unfolds whole is what the model calls one strand" (seed: u32) {
   var rng = random.new(seed)
   panel = samples.scribbled_border(edit rng).with_copies() catch _ { return }
