@@ -30,13 +30,20 @@ pub fn weave(network: Network, goal: Goal) -> Found {
     best = first
   }
 
+  var for_tidying = budget.split_off(goal.max_steps / 20)
   if goal.must_be_fewest {
     find_nearest(motif, 0, edit best, edit budget)
   } else {
     best = find_near(motif, goal, edit budget)
   }
 
-  choices = best else fail Obstacle.wrong_repeat
+  choices = wander.tidy(
+    motif,
+    goal.walls,
+    goal.seed,
+    best else fail Obstacle.wrong_repeat,
+    edit for_tidying,
+  )
   Found { design: motif.design_of(choices), is_only_one: if goal.counts { false } else { none } }
 }
 

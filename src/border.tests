@@ -1,6 +1,6 @@
 import random
 import ./census
-import ./grid { Outline }
+import ./grid { Outline, Point }
 import ./model
 import ./panel { Panel }
 import ./repeat { Repeat }
@@ -130,4 +130,22 @@ test "with a number of walls too, running out of work is never taken for having 
     found = search.find(panel, goal) catch GaveUp {} { continue }
     expect model.loops_in(found.design) == 1
   }
+}
+
+test "a border's corners aren't walled off into curls" {
+  design = search.find(rectangle(24, 4, 4), Goal {
+    walls: 30,
+    seed: each(0..30),
+    max_steps: 20_000_000,
+  }).design
+
+  for (x, y) in [(2, 1), (1, 2), (46, 1), (47, 2), (2, 7), (1, 6), (46, 7), (47, 6)] {
+    expect design.choice_at(Point { x, y }) != Point { x, y }.border_wall()
+  }
+}
+
+test "the walls are spread along a long motif" {
+  design = search.find(rectangle(120, 3, 40), Goal { walls: 120, seed: each(0..30) }).design
+  walls = design.outline.inner_spots().filter(spot => design.choice_at(spot).is_wall())
+  for half in 0..2 { expect 12 <= walls.count(spot => spot.x / 40 == half) <= 28 }
 }

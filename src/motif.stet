@@ -7,6 +7,7 @@ import random
 import ./design { Design }
 import ./fold { Network }
 import ./grid { Choice, Point, Port }
+import ./pace { price_of_crowding }
 import ./twist { Twist, twist_count }
 
 // `spot` is one of the family's gaps, and `copies` is how many it has. `walls` has those that its
@@ -15,6 +16,7 @@ pub data Family {
   spot: Point,
   walls: List<Choice>,
   copies: Size,
+  crowding: Int,  // the price of a wall along the cells' side, at the copy where it looks worst
   first_junction: Size,
   junction_end: Size,
 }
@@ -32,6 +34,7 @@ type Link { arrival: u32 = 0, family: u32 = 0 }
 
 pub type Motif {
   pub readonly network: read Network,
+  fixed: Design,  // has the fixed walls
   pub readonly families: List<Family> = [],
   pub readonly first_on_axis: Size = 0,  // The families that have axis spots come last.
   shares: List<AxisShare> = [],          // for each of those
@@ -49,7 +52,7 @@ pub fn Motif.new(network: Network, seed: Int) -> Motif {
   var others = one_of_each_family(network, panel.outline.inner_spots(), edit is_seen)
   rng.shuffle(edit on_axis)
   rng.shuffle(edit others)
-  var motif = Motif { network, first_on_axis: others.size }
+  var motif = Motif { network, fixed: panel.as_drawn(), first_on_axis: others.size }
   motif.add_families(others + on_axis, edit rng)
   motif.shares = on_axis.map(spot => axis_share(network, spot))
   motif.work_out_twist_costs()
@@ -73,7 +76,9 @@ fn Motif.add_families(edit self, spots: [Point], edit rng: random.Rng) {
   var junctions = List<Point>(), first_ports = List.filled(panel.outline.spot_count(), Link {})
   for family, spot in spots {
     (copies, first_junction) = (panel.copies_of(spot), junctions.size)
+    var closed_sides = 0
     for other in copies {
+      closed_sides = max(closed_sides, @fixed.closed_sides_beside(other))
       if not @network.is_junction(other) { continue }
       first_ports[panel.outline.spot_index(other)] = Link {
         arrival: u32(4 * junctions.size),
@@ -89,6 +94,7 @@ fn Motif.add_families(edit self, spots: [Point], edit rng: random.Rng) {
       spot,
       walls,
       copies: copies.size,
+      crowding: price_of_crowding[closed_sides],
       first_junction,
       junction_end: junctions.size,
     })
@@ -193,9 +199,18 @@ pub fn Motif.miss(self, choices: [Choice], target: Size) -> Int {
   (@walls_in(choices) - target).abs()
 }
 
+pub fn Motif.crowding_of(self, choices: [Choice]) -> Int {
+  var price = 0
+  for at, family in @families {
+    price += Int(choices[at] == family.spot.border_wall()) * family.crowding
+  }
+
+  price
+}
+
 // Returns the panel's fixed walls, and those of the choices with all their copies.
 pub fn Motif.design_of(self, choices: [Choice]) -> Design {
-  var design = @network.panel.as_drawn()
+  var design = copy @fixed
   for at, family in @families {
     if not choices[at].is_wall() { continue }
     for spot in @network.panel.copies_of(family.spot) { design.choose(spot, choices[at]) }

@@ -8,7 +8,7 @@ pub const price_of_straying = 16
 
 // A cell with walls along three sides holds only a tight curl, which looks like a mistake. This is
 // the price of one more such wall, by how many the cell already has.
-const price_of_crowding = [0, 24, 400, 400]
+pub const price_of_crowding = [0, 24, 400, 400]
 
 // No wall costs more than this.
 pub const max_wall_price = price_of_straying + price_of_crowding[3]

@@ -83,25 +83,63 @@ fn Wanderer.approach(edit self, edit budget: Budget) {
   while miss > 0 and idle < patience * @choices.size {
     budget.spend(@motif.steps_per_trace())
     idle += 1
-    var trial = copy @choices
-
-    // Starting the wrong way moves a wall, when none can simply be added or taken away.
-    if @rng.chance(0.4) {
-      @change_one(edit trial, adds: @motif.walls_in(trial) > @target)
-    }
-
-    for _ in 0..@rng.between(1, 2) {
-      @change_one(edit trial, adds: @motif.walls_in(trial) < @target)
-    }
-
-    @mend_twist(edit trial)
+    trial = @nearby_choices()
     trial_miss = @motif.miss(trial, @target)
-    if trial_miss > miss { continue }
-    @motif.trace(trial, edit @trial_loops)
-    if @trial_loops.count > 1 { continue }
+    if trial_miss > miss or not @is_one_loop(trial) { continue }
     if trial_miss < miss { idle = 0 }
     (@choices, miss) = (trial, trial_miss)
   }
+}
+
+// Moves a design's walls away from cells that are closed on other sides, for as long as the budget
+// lasts. It stays one strand, and misses the target by no more.
+pub fn tidy(
+  motif: Motif,
+  target: Size,
+  seed: Int,
+  take choices: List<Choice>,
+  edit budget: Budget,
+) -> List<Choice> {
+  var wanderer = Wanderer { motif, target, rng: random.new(seed), choices }
+  wanderer.uncrowd(edit budget) catch GaveUp {} {}
+  take wanderer.choices
+}
+
+fn Wanderer.uncrowd(edit self, edit budget: Budget) {
+  var price = @motif.crowding_of(@choices), idle = 0
+  while price > 0 and idle < patience * @choices.size {
+    budget.spend(@motif.steps_per_trace())
+    idle += 1
+    trial = @nearby_choices()
+    trial_price = @motif.crowding_of(trial)
+    if trial_price < price
+        and @motif.miss(trial, @target) <= @motif.miss(@choices, @target)
+        and @is_one_loop(trial) {
+      (@choices, price, idle) = (trial, trial_price, 0)
+    }
+  }
+}
+
+fn Wanderer.is_one_loop(edit self, choices: [Choice]) -> Bool {
+  @motif.trace(choices, edit @trial_loops)
+  @trial_loops.count == 1
+}
+
+// Returns the choices with a few changes, which lead toward the target.
+fn Wanderer.nearby_choices(edit self) -> List<Choice> {
+  var choices = copy @choices
+
+  // Starting the wrong way moves a wall, when none can simply be added or taken away.
+  if @rng.chance(0.4) {
+    @change_one(edit choices, adds: @motif.walls_in(choices) > @target)
+  }
+
+  for _ in 0..@rng.between(1, 2) {
+    @change_one(edit choices, adds: @motif.walls_in(choices) < @target)
+  }
+
+  @mend_twist(edit choices)
+  choices
 }
 
 // Adds a wall or takes one away, or now and then turns one.
