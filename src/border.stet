@@ -20,14 +20,13 @@ pub fn weave(network: Network, goal: Goal) -> Found {
   if motif.twist_cost(network.twist, 0) is none { fail Obstacle.wrong_repeat }
   var budget = Budget(goal.max_steps), best: List<Choice>? = none
   if goal.counts {
-    var hunt = Hunt(motif, 0, Int.max_value())
-    if not hunt.next(edit budget) { fail Obstacle.wrong_repeat }
-    first = copy hunt.choices
-    if not hunt.next(edit budget) {
-      return Found { design: motif.design_of(first), is_only_one: true }
+    designs = first_two(motif, edit budget)
+    if designs.is_empty() { fail Obstacle.wrong_repeat }
+    if designs.size == 1 {
+      return Found { design: motif.design_of(designs[0]), is_only_one: true }
     }
 
-    best = first
+    best = copy designs[0]
   }
 
   var for_tidying = budget.split_off(goal.max_steps / 20)
@@ -45,6 +44,18 @@ pub fn weave(network: Network, goal: Goal) -> Found {
     edit for_tidying,
   )
   Found { design: motif.design_of(choices), is_only_one: if goal.counts { false } else { none } }
+}
+
+// This takes the same steps as `weave` does to count the designs, with the default seed.
+pub fn has_one_design(network: Network, edit budget: Budget) -> Bool {
+  first_two(Motif(network, Goal {}.seed), edit budget).size == 1
+}
+
+// Returns two designs, or all that there are.
+fn first_two(motif: Motif, edit budget: Budget) -> List<List<Choice>> {
+  var hunt = Hunt(motif, 0, Int.max_value()), designs = List<List<Choice>>()
+  while designs.size < 2 and hunt.next(edit budget) { designs.push(hunt.choices) }
+  designs
 }
 
 // Returns none only if there's no design. A short hunt settles small motifs, and small targets.

@@ -18,3 +18,6 @@ pub fn Budget.split_off(edit self, steps: Size) -> Budget {
   @left -= steps
   Budget(steps)
 }
+
+// Takes back what's left of the steps that were set aside.
+pub fn Budget.take_back(edit self, part: Budget) { @left += part.left }

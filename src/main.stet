@@ -43,6 +43,7 @@ data PuzzleOptions {
   file: cli.File?,
   size: Rectangle?,  // start from a rectangle, such as 9x5, in place of a file
   symmetry: Symmetry?,  // none, left-right, top-bottom, both-mirrors, half-turn or quarter-turn
+  repeat: Repeat?,  // repeat a motif every N columns, or none
   walls: Size?,  // add about this many walls in all, counting the missing ones
   missing: puzzle.Missing = 3,  // leave out up to this many walls, each with its copies
   decoys: Size = 5,  // add up to this many dotted walls that are wrong
@@ -50,7 +51,7 @@ data PuzzleOptions {
 } where file is none or size is none, "give a FILE or --size, but not both"
 
 PuzzleOptions is cli.Cli {
-  file as "FILE", size as "--size WxH", symmetry as "--symmetry NAME"
+  file as "FILE", size as "--size WxH", symmetry as "--symmetry NAME", repeat as "--repeat N"
 }
 
 data DrawOptions {
@@ -151,7 +152,7 @@ fn run_design<E>(options: DesignOptions, add: fn([u8]) fails E) {
 }
 
 fn run_puzzle<E>(options: PuzzleOptions, add: fn([u8]) fails E) {
-  panel = starting_panel(options.file, options.size, options.symmetry, none)
+  panel = starting_panel(options.file, options.size, options.symmetry, options.repeat)
   PuzzleOptions { missing, decoys, walls, seed, .. } = options
   made = puzzle.make(panel, puzzle.Wish { missing, decoys, walls, seed }) else fail Failure.refused(
     "found no puzzle: try another seed, another number of walls, fewer fixed marks or a larger panel"
@@ -221,7 +222,6 @@ fn main() -> u8 {
     return match failure {
       Obstacle(obstacle) =>
         report_error(1, "no single strand can weave this panel: {obstacle.message}")
-      GaveUp {} => report_error(1, "gave up")
       puzzle.NoAnswer(no_answer) => report_error(1, "{no_answer}")
       Failure(:refused(message)) => report_error(1, message)
       SymmetryError(error) => report_error(2, "{error}")

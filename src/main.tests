@@ -3,6 +3,7 @@ import random
 import server/scenarios { CommandResult, run_command, start_command }
 import ./grid { Point }
 import ./model
+import ./panel { Mark }
 import ./plain/panel_text as plain
 import ./samples
 
@@ -164,6 +165,25 @@ test "puzzle prints a puzzle that solve has one answer for" with scenarios {
   })
 }
 
+test "puzzle prints a repeating puzzle that solve has one answer for" with scenarios {
+  with_tool(() => {
+    made = run_command("puzzle --size 24x3 --repeat 4").stdout
+    expect made.starts_with(
+      "# Which dotted walls make one strand, repeating every 4 columns?\nsymmetry: none\nrepeat: 4\n"
+    )
+    answer = run_command("solve", input: made).stdout
+    expect answer.starts_with("# The only answer.") and answer.contains("\nrepeat: 4\n")
+    expect run_command("check", input: answer).exit_code == 0
+
+    expect run_command("puzzle --size 9x1 --repeat 2") == run_command("puzzle --size 4x1")
+    expect run_command("puzzle --size 24x4 --symmetry top-bottom --repeat 4").stderr
+      .contains("no single strand")
+    expect run_command("puzzle --size 5x5 --symmetry quarter-turn --repeat 2").exit_code == 2
+    expect run_command("puzzle --size 9x5 --repeat 9").stdout.lines()[3..]
+      == run_command("puzzle --size 9x5").stdout.lines()[2..]
+  })
+}
+
 test "solve names the missing walls" with scenarios {
   with_tool(() => {
     expect run_command("solve", input: "o o\n  ~\no o").stdout.lines() == [
@@ -311,6 +331,31 @@ test "however often a panel is passed on, it has an x just where the first marks
       if outcome.exit_code == 1 { continue }
       expect outcome.exit_code == 0
       text = outcome.stdout
+      expect spots_with_x(plain.parse(text)) == model.fixed_crossings(panel)
+    }
+  )
+}
+
+test "a border that's passed on keeps its repeat, and every copy of its fixed crossings" (seed: u32)
+    with scenarios {
+  set_time_limit(120s)
+  var rng = random.new(seed)
+  var panel = samples.blank_border(edit rng, 9, 3)
+  for spot in rng.sample(panel.outline.inner_spots(), 3) {
+    panel.mark(spot, [Mark.crossing, :dotted_flat, :dotted_upright][rng.below(3)])
+  }
+
+  // A sample may have an empty column at each end, which its text doesn't.
+  var text = plain.print(panel)
+  panel = plain.parse(text)
+  with_tool(
+    () => for _ in 0..4 {
+      command = ["design", "design --walls {rng.below(12)}", "puzzle", "solve"][rng.below(4)]
+      outcome = run_command(command, input: text)
+      if outcome.exit_code == 1 { continue }
+      expect outcome.exit_code == 0
+      text = outcome.stdout
+      expect plain.parse(text).repeat == panel.repeat
       expect spots_with_x(plain.parse(text)) == model.fixed_crossings(panel)
     }
   )

@@ -9,6 +9,11 @@ pub fn Panel.has_short_repeat(self) -> Bool {
   @repeat.period is some(period) and period < @outline.width
 }
 
+// The last one may be cut short.
+pub fn Panel.motif_count(self) -> Size {
+  if @repeat.period is some(period) { @outline.width.ceil_div(period) } else { 1 }
+}
+
 // Returns a gap and all its copies, each once.
 pub fn Panel.copies_of(self, spot: Point) -> List<Point> {
   images = @symmetry.copies_of(@outline, spot)
@@ -22,6 +27,21 @@ pub fn Panel.copies_of(self, spot: Point) -> List<Point> {
   }
 
   copies
+}
+
+// This is `mark_copies`, for those along the repeat too.
+pub fn Panel.mark_all_copies(edit self, spot: Point, mark: Mark) {
+  claim @outline == old @outline and @symmetry == old @symmetry and @repeat == old @repeat
+  claim every other: Point {
+    @mark_on(other) is not :crossing or mark is :crossing or (old self).mark_on(other) is :crossing
+  }
+
+  if @repeat.period is none {
+    @mark_copies(spot, mark)
+    return
+  }
+
+  for other in @copies_of(spot) { @mark(other, mark) }
 }
 
 // The choices that some mark rules out, by their places in the first motif.

@@ -1,7 +1,9 @@
 // Puzzles, which ask which of a panel's dotted walls make it one strand.
 import random
+import ./budget { GaveUp }
 import ./design { Design }
 import ./dots { Dots, Links }
+import ./dots_by_trial { Trials }
 import ./fold { Obstacle }
 import ./grid { Choice, Point }
 import ./panel { Mark, Panel, allows }
@@ -85,6 +87,9 @@ pub data Wish { missing: Missing, decoys: Size, walls: Size?, seed: Int }
 // Not every design makes a good puzzle, so this many are tried.
 const attempts = 12
 
+// With a repeat, each of them gets this many steps, and one that's given up on is still counted.
+const steps_per_attempt = 200_000_000
+
 // By default, the first design has a wall at one in this many of its open spots.
 const spots_per_wall = 6
 
@@ -102,37 +107,42 @@ pub fn make(panel: Panel, wish: Wish) -> Panel? {
   // It's refused on the same terms as a search is.
   claim every design: Design {
     if design.is_one_strand() and panel.accepts(design) {
-      succeeds or (fails Obstacle.wrong_twist and panel.symmetry is not :asymmetric)
+      succeeds
+        or (fails Obstacle.wrong_twist and panel.symmetry is not :asymmetric)
+        or (fails Obstacle.wrong_repeat and panel.has_short_repeat())
     }
   }
 
-  symmetric = panel.made_symmetric()
-  loom = Loom(symmetric)
-  links = Links(loom.network)
-  (offers, open_count) = offers_for(symmetric)
+  copied = panel.with_copies()
+  loom = Loom(copied)
+  links: Links? = if panel.has_short_repeat() { none } else { Links(loom.network) }
+  (offers, open_count) = offers_for(copied)
   var rng = random.new(wish.seed), best: Draft? = none
   var usual_walls = open_count / spots_per_wall
   for _ in 0..attempts {
     invariant if best is some(draft) { panel.accepts(draft.design) }
 
-    goal = Goal { walls: wish.walls else usual_walls, seed: rng.below(1 << 62) }
-    draft = draft_from(links, loom.find(symmetric, goal).design, offers, wish, edit rng)
+    goal = Goal {
+      walls: wish.walls else usual_walls,
+      seed: rng.below(1 << 62),
+      max_steps: steps_per_attempt,
+    }
+
+    found = loom.find(copied, goal) catch GaveUp {} { continue }
+    draft = draft_from(panel, links, take found.design, offers, wish, edit rng)
     if draft.score() > (best?.score() else (0, 0)) { best = draft }
     if best?.score() == (wish.missing, wish.decoys) { break }
 
     // A small panel can need more walls than usual, before it has any that the strand depends on.
-    if best is none { usual_walls += 1 }
+    if best is none { usual_walls += panel.motif_count() }
   }
 
   draft = try best
-  var puzzle = Panel.of_design(draft.design, panel.symmetry)
+  var puzzle = Panel.of_design(draft.design, panel.symmetry, panel.repeat)
   for offer in draft.missing + draft.decoys {
     invariant every spot: Point { puzzle.mark_on(spot) is not :crossing }
 
-    puzzle.mark_copies(
-      panel.outline.spot_at(offer.spot_index()),
-      if offer.wall() is :flat { :dotted_flat } else { :dotted_upright },
-    )
+    puzzle.mark_all_copies(panel.outline.spot_at(offer.spot_index()), offer.mark())
   }
 
   puzzle.keep_crossings_of(panel)
@@ -174,14 +184,18 @@ fn Offer.wall(self) -> Choice {
   if @packed & 3 == Choice.flat.code { :flat } else { :upright }
 }
 
+fn Offer.mark(self) -> Mark {
+  if @wall() is :flat { :dotted_flat } else { :dotted_upright }
+}
+
 type Draft { design: Design, missing: List<Offer>, decoys: List<Offer> }
 
 fn Draft.score(self) -> (Int, Int) { (@missing.size, @decoys.size) }
 
-// Turns walls of the design into dotted ones, and then adds dotted walls at its crossings. Each is
-// kept only if the design is still the one answer.
+// `links` is none if the panel has a short repeat.
 fn draft_from(
-  links: Links,
+  panel: Panel,
+  links: Links?,
   take design: Design,
   offers: [Offer],
   wish: Wish,
@@ -189,32 +203,62 @@ fn draft_from(
 ) -> Draft {
   claim result.design == old design
 
-  var dots = Dots(links, design), missing = List<Offer>(), decoys = List<Offer>()
   var shuffled = offers.list()
   rng.shuffle(edit shuffled)
-  for offer in shuffled {
+  (missing, decoys) = if links is some(known) {
+    var dots = Dots(known, design)
+    choose_offers(
+      design,
+      shuffled,
+      wish,
+      (offer, other) => dots.try_adding(offer.spot_index(), other),
+    )
+  } else {
+    var trials = Trials(panel, design)
+    choose_offers(
+      design,
+      shuffled,
+      wish,
+      (offer, _) => trials.try_adding(panel.outline.spot_at(offer.spot_index()), offer.mark()),
+    )
+  }
+
+  Draft { design, missing, decoys }
+}
+
+// Turns walls of the design into dotted ones, and then adds dotted walls at its crossings. Each is
+// kept only if the design is still the one answer, once its spot may have the other choice too.
+fn choose_offers(
+  design: Design,
+  offers: [Offer],
+  wish: Wish,
+  try_adding: fn(Offer, Choice) -> Bool,
+) -> (List<Offer>, List<Offer>) {
+  var missing = List<Offer>(), decoys = List<Offer>()
+  for offer in offers {
     if missing.size == wish.missing { break }
-    if design.code_at(offer.spot_index()) == offer.wall().code
-        and dots.try_adding(offer.spot_index(), :crossing) {
+    if design.code_at(offer.spot_index()) == offer.wall().code and try_adding(offer, :crossing) {
       missing.push(offer)
     }
   }
 
-  for offer in shuffled {
+  for offer in offers {
     if missing.is_empty() or decoys.size == wish.decoys { break }
     if design.code_at(offer.spot_index()) == Choice.crossing.code
-        and dots.try_adding(offer.spot_index(), offer.wall()) {
+        and try_adding(offer, offer.wall()) {
       decoys.push(offer)
     }
   }
 
-  Draft { design, missing, decoys }
+  (missing, decoys)
 }
 
 // Also returns how many spots have a choice, with their copies.
 fn offers_for(panel: Panel) -> (List<Offer>, Size) {
   var offers = List<Offer>(), open_count = 0
   (outline, motions) = (panel.outline, panel.symmetry.motions())
+  var is_repeated =
+    List.filled(if panel.has_short_repeat() { outline.spot_count() } else { 0 }, false)
   outline.each_inner_spot(spot => {
     mark = panel.mark_at(spot)
     if not mark.has_choice() { return }
@@ -222,6 +266,11 @@ fn offers_for(panel: Panel) -> (List<Offer>, Size) {
     index = outline.spot_index(spot)
     if motions[1..].any(motion => outline.spot_index(motion.move_point(outline, spot)) < index) {
       return
+    }
+
+    if not is_repeated.is_empty() {
+      if is_repeated[index] { return }
+      for other in panel.copies_of(spot) { is_repeated[outline.spot_index(other)] = true }
     }
 
     for wall in [Choice.flat, Choice.upright] {

@@ -4,6 +4,7 @@ import ./grid { Outline }
 import ./model
 import ./panel_text
 import ./plain/puzzle as plain
+import ./repeat { Repeat }
 import ./samples
 import ./symmetry { Symmetry }
 
@@ -189,4 +190,41 @@ test "with a repeat, solving agrees with trying every set, and names each copy i
   expect answer.design.wall_count() == answers.map(design => model.walls_in(design)).min()
   expect answer.walls
     == puzzle.outline.inner_spots().filter(spot => answer.design.choice_at(spot).is_wall())
+}
+
+// Returns how many sets of copies some spots make, if they have every copy.
+fn count_families(puzzle: Panel, spots: [Point]) -> Int {
+  families = spots.map(spot => model.copies(puzzle, spot, :crossing).keys())
+  expect families.all(family => family.all(spot => spots.has(spot)))
+  Set.of(families.map(family => family.map(spot => (spot.x, spot.y)).sorted())).size
+}
+
+test "a repeating puzzle has one repeating answer, which keeps the panel's marks" (seed: u32) {
+  set_time_limit(120s)
+  var rng = random.new(seed)
+  panel = samples.marked_border(edit rng, 14, 4, 12)
+  made = make(panel, Wish { missing: 2, decoys: 3, walls: none, seed }) catch Obstacle(_) { return }
+  puzzle = made else return
+  answer = solve(puzzle)
+  expect puzzle.repeat == panel.repeat and panel.is_kept_by(answer.design)
+  expect model.all_designs(closed(puzzle)) == [model.choices_in(answer.design)]
+  dotted = puzzle.outline.inner_spots().filter(spot => puzzle.mark_at(spot).is_dotted())
+  expect dotted.all(spot => model.ways_to_decide(panel, spot).size > 1)
+  missing = count_families(puzzle, answer.walls)
+  expect 1 <= missing <= 2 and count_families(puzzle, dotted) - missing <= 3
+}
+
+test "an ordinary border gets a puzzle" {
+  set_time_limit(120s)
+  (width, height, period) = each((24, 3, 4), (25, 4, 4), (30, 5, 6), (21, 3, 3))
+  panel = Panel.blank(Outline.rectangle(width, height), each(Symmetry.all[..5]), Repeat { period })
+  wish = Wish { missing: 3, decoys: 5, walls: none, seed: each(1..=3) }
+  expect make(panel, wish) is some(puzzle) and is_fair_by_census(puzzle)
+}
+
+test "a roomy motif gets all the dotted walls that were wished for, each with its copies" {
+  panel = Panel.blank(Outline.rectangle(41, 5), each(Symmetry.all[..5]), Repeat { period: 10 })
+  puzzle = make(panel, Wish { missing: 3, decoys: 5, walls: none, seed: 1 }) else panic("no puzzle")
+  dotted = puzzle.outline.inner_spots().filter(spot => puzzle.mark_at(spot).is_dotted())
+  expect count_families(puzzle, dotted) == 8 and count_families(puzzle, solve(puzzle).walls) == 3
 }
