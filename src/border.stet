@@ -29,7 +29,7 @@ pub fn weave(network: Network, goal: Goal) -> Found {
     best = copy designs[0]
   }
 
-  var for_tidying = budget.split_off(goal.max_steps / 20)
+  var for_tidying = budget.split_off(goal.max_steps / 10)
   if goal.must_be_fewest {
     find_nearest(motif, 0, edit best, edit budget)
   } else {
@@ -60,7 +60,7 @@ fn first_two(motif: Motif, edit budget: Budget) -> List<List<Choice>> {
 
 // Returns none only if there's no design. A short hunt settles small motifs, and small targets.
 fn find_near(motif: Motif, goal: Goal, edit budget: Budget) -> List<Choice>? {
-  var rng = random.new(goal.seed), for_hunt = budget.split_off(goal.max_steps / 10)
+  var rng = random.new(goal.seed), for_hunt = budget.split_off(goal.max_steps / 4)
   var best = wander.find(motif, goal.walls, rng.below(1 << 62), edit budget)
   find_nearest(motif, goal.walls, edit best, edit for_hunt) catch GaveUp {} {
     while best is none {

@@ -113,7 +113,7 @@ fn Hunt.end_for_next_wall(edit self, first: Size) -> Size {
   for name in 0..=@loops.count { @parents.push(u32(name)) }
   var apart = @loops.count
   for at in reverse first..@motif.families.size {
-    for junction in @motif.families[at].first_junction..@motif.families[at].junction_end {
+    for junction in @motif.families[at].junctions {
       (one, other) = @loops.at(junction, :crossing)
       (root, other_root) = (root_of(edit @parents, one), root_of(edit @parents, other))
       if root == other_root { continue }

@@ -17,8 +17,7 @@ pub data Family {
   walls: List<Choice>,
   copies: Size,
   crowding: Int,  // the price of a wall along the cells' side, at the copy where it looks worst
-  first_junction: Size,
-  junction_end: Size,
+  junctions: List<u32> = [],
 }
 
 pub fn Family.choices(self) -> List<Choice> { @walls + [Choice.crossing] }
@@ -73,38 +72,48 @@ fn one_of_each_family(network: Network, spots: [Point], edit is_seen: [Bool]) ->
 
 fn Motif.add_families(edit self, spots: [Point], edit rng: random.Rng) {
   panel = @network.panel
-  var junctions = List<Point>(), first_ports = List.filled(panel.outline.spot_count(), Link {})
+  var first_ports = List.filled(panel.outline.spot_count(), Link {})
   for family, spot in spots {
-    (copies, first_junction) = (panel.copies_of(spot), junctions.size)
-    var closed_sides = 0
+    copies = panel.copies_of(spot)
+    var closed_sides = 0, walls = panel.mark_at(spot).choices().filter(choice => choice.is_wall())
+    rng.shuffle(edit walls)
     for other in copies {
       closed_sides = max(closed_sides, @fixed.closed_sides_beside(other))
-      if not @network.is_junction(other) { continue }
-      first_ports[panel.outline.spot_index(other)] = Link {
-        arrival: u32(4 * junctions.size),
-        family: u32(family),
-      }
-
-      junctions.push(other)
+      first_ports[panel.outline.spot_index(other)].family = u32(family)
     }
 
-    var walls = panel.mark_at(spot).choices().filter(choice => choice.is_wall())
-    rng.shuffle(edit walls)
     @families.push(Family {
       spot,
       walls,
       copies: copies.size,
       crowding: price_of_crowding[closed_sides],
-      first_junction,
-      junction_end: junctions.size,
     })
+  }
+
+  @link_junctions(edit first_ports)
+}
+
+// Junctions are numbered by columns, so that a strand along a border stays in the cache.
+// `first_ports` is by spot index, and has each junction's family.
+fn Motif.link_junctions(edit self, edit first_ports: [Link]) {
+  outline = @network.panel.outline
+  var junctions = List<Point>()
+  for x in 1..2 * outline.width {
+    for y in 1 + x % 2..2 * outline.height by 2 {
+      spot = Point { x, y }
+      if not @network.is_junction(spot) { continue }
+      edit first = first_ports[outline.spot_index(spot)]
+      first.arrival = u32(4 * junctions.size)
+      @families[first.family].junctions.push(u32(junctions.size))
+      junctions.push(spot)
+    }
   }
 
   @links.reserve(4 * junctions.size)
   for spot in junctions {
     for heading in 0..4 {
       arrival = @network.walk(Port { spot, heading }).0
-      first = first_ports[panel.outline.spot_index(arrival.spot)]
+      first = first_ports[outline.spot_index(arrival.spot)]
       @links.push(Link { ..first, arrival: first.arrival + u32(arrival.heading) })
     }
   }
@@ -165,7 +174,11 @@ pub inline fn Loops.at(self, junction: Size, choice: Choice) -> (u32, u32) {
 }
 
 // A trace takes a step for each pass through a junction, one for each family, and some to begin.
-pub fn Motif.steps_per_trace(self) -> Size { @links.size / 2 + @families.size + 20 }
+// A pass counts for more on a panel that's large both ways, where it seldom stays in the cache.
+pub fn Motif.steps_per_trace(self) -> Size {
+  outline = @network.panel.outline
+  @links.size / 2 * (1 + min(outline.width, outline.height) / 100) + @families.size + 20
+}
 
 // Finds the loops that a choice for each family makes.
 pub fn Motif.trace(self, choices: [Choice], edit loops: Loops) {

@@ -88,7 +88,7 @@ pub data Wish { missing: Missing, decoys: Size, walls: Size?, seed: Int }
 const attempts = 12
 
 // With a repeat, each of them gets this many steps, and one that's given up on is still counted.
-const steps_per_attempt = 200_000_000
+const steps_per_attempt = 100_000_000
 
 // By default, the first design has a wall at one in this many of its open spots.
 const spots_per_wall = 6

@@ -38,7 +38,7 @@ pub data Goal {
 
   // With a repeat, the search may run out of steps. It then settles for the nearest design that it
   // has found, unless it `must_be_fewest`.
-  max_steps: Size = 1_000_000_000,
+  max_steps: Size = 400_000_000,
   must_be_fewest: Bool = false,
 }
 

@@ -170,7 +170,7 @@ fn Wanderer.family_between_loops(edit self) -> Size {
   start = @rng.below(@choices.size)
   for offset in 0..@choices.size {
     at = (start + offset) % @choices.size
-    for junction in @motif.families[at].first_junction..@motif.families[at].junction_end {
+    for junction in @motif.families[at].junctions {
       (one, other) = @loops.at(junction, @choices[at])
       if one != other { return at }
     }
