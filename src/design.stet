@@ -424,7 +424,18 @@ pub fn Design.has_repeat(self, repeat: Repeat) -> Bool {
 
   if repeat.period is none { return true }
   var motif = Map<Point, Choice>()
-  for spot in @outline.inner_spots() {
+  spots = @outline.inner_spots()
+  for done, spot in spots {
+    invariant every other in spots[..done] {
+      motif.get(repeat.in_first_motif(other)) is some(choice) and choice.code == @code(other)
+    }
+
+    invariant every place, choice in motif {
+      any other in spots[..done] {
+        repeat.in_first_motif(other) == place and choice.code == @code(other)
+      }
+    }
+
     choice = @choice_at(spot)
     if motif.get_or_insert(repeat.in_first_motif(spot), choice) != choice { return false }
   }

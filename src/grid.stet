@@ -377,8 +377,22 @@ pub fn Outline.port_at(self, index: Size) -> Port {
 
 // Returns the spots that are between two cells, in reading order.
 pub fn Outline.inner_spots(self) -> List<Point> {
+  claim every spot: Point { result.has(spot) == @is_between_cells(spot) }
+
   var spots = List<Point>()
-  @each_inner_spot(spot => spots.push(spot))
+  for y in 0..2 * @height {
+    invariant every spot: Point { spots.has(spot) == (@is_between_cells(spot) and spot.y < y) }
+
+    for position in 0..@width {
+      invariant every spot: Point {
+        spots.has(spot)
+          == (@is_between_cells(spot) and (spot.y < y or (spot.y == y and spot.x / 2 < position)))
+      }
+
+      if @is_inner(Point.on_line(y, position)) { spots.push(Point.on_line(y, position)) }
+    }
+  }
+
   spots
 }
 

@@ -73,8 +73,22 @@ fn Panel.bans(self) -> Bans {
   }
 
   var bans = Bans { repeat: @repeat }
-  for spot in @outline.inner_spots() {
-    for choice in Choice.all {
+  spots = @outline.inner_spots()
+  for done, spot in spots {
+    invariant bans.repeat == @repeat
+    invariant every other in spots[..done] {
+      every choice: Choice {
+        @leaves_open(other, choice.code) or not bans.allows(other, choice)
+      }
+    }
+
+    invariant every other: Point {
+      every choice: Choice {
+        bans.allows(other, choice) or not @leaves_alike_open(other, choice.code)
+      }
+    }
+
+    for choice in [Choice.flat, :upright, :crossing] {
       if not @can_hold(spot, choice) { bans.banned.add((@repeat.in_first_motif(spot), choice)) }
     }
   }
@@ -104,6 +118,15 @@ pub fn Panel.with_copies(self) -> Panel {
   if @repeat.period is none { return panel }
   bans = @bans()
   for spot in @outline.inner_spots() {
+    invariant panel.is_as_strict_as(self)
+    invariant every design: Design {
+      if @accepts(design) { panel.is_obeyed_by(design) }
+    }
+
+    prove every design: Design {
+      if @accepts(design) { @leaves_alike_open(spot, design.code(spot)) }
+    }
+
     panel.mark(spot, bans.mark_at(spot) else fail @contradiction(bans))
   }
 
@@ -131,7 +154,17 @@ fn Panel.keep_repeated_crossings_of(edit self, given: Panel) {
   }
 
   bans = given.bans()
-  for spot in given.outline.inner_spots() {
+  spots = given.outline.inner_spots()
+  for done, spot in spots {
+    invariant every other: Point {
+      @mark_on(other)
+        == if spots[..done].has(other) and given.fixes_crossing(other) {
+          :crossing
+        } else {
+          (old self).mark_on(other)
+        }
+    }
+
     if bans.mark_at(spot) == Mark.crossing { @mark(spot, :crossing) }
   }
 }

@@ -36,6 +36,19 @@ pub spec fn Repeat.ties(self, a: Point, b: Point) -> Bool {
 
 // Returns where a point would be in the leftmost motif, which may have no cell there.
 pub fn Repeat.in_first_motif(self, point: Point) -> Point {
+  claim result.x == @phase_of(point.x) and result.y == point.y
+
   period = @period else return point
   Point { x: point.x.floor_mod(2 * period), y: point.y }
+}
+
+pub spec fn Repeat.phase_of(self, x: Int) -> Int {
+  opaque
+
+  if @period is some(period) { x.floor_mod(2 * period) } else { x }
+}
+
+pub proof fn Repeat.ties_by_phase(self, a: Point, b: Point) {
+  about @ties(a, b)
+  claim @ties(a, b) == (a.y == b.y and @phase_of(a.x) == @phase_of(b.x))
 }
