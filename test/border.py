@@ -1,0 +1,58 @@
+#!/usr/bin/env python3
+"""Runs the hardest borders that are never given up on, and some that are, through the program."""
+import os
+import resource
+import subprocess
+
+SYMMETRIES = ["none", "left-right", "top-bottom", "both-mirrors", "half-turn"]
+
+
+def knot(args, panel="", seconds=10):
+    """A command is stopped once it has had `seconds` of the processor's time."""
+    return subprocess.run(
+        [os.environ["PROGRAM"], *args.split()], input=panel, capture_output=True, text=True,
+        preexec_fn=lambda: resource.setrlimit(resource.RLIMIT_CPU, (seconds, seconds)))
+
+
+def has_design(width, height, repeat, symmetry):
+    if height % 2 == 1:
+        return True
+    if symmetry == "top-bottom":
+        return width % (2 * repeat) != 0
+    return width % 2 == 1 or symmetry in ("none", "left-right")
+
+
+def expect_settled(width, height, repeat, symmetry, options=""):
+    args = f"design --size {width}x{height} --repeat {repeat} --symmetry {symmetry} {options}"
+    run = knot(args)
+    if has_design(width, height, repeat, symmetry):
+        assert run.returncode == 0 and f"\nrepeat: {repeat}\n" in run.stdout, (args, run.stderr)
+        assert knot("check", run.stdout).returncode == 0, args
+    else:
+        assert run.returncode == 1 and "no single strand" in run.stderr, (args, run.stderr)
+
+
+def expect_given_up(args, panel=""):
+    run = knot(args, panel, seconds=60)
+    assert (run.returncode, run.stdout) == (1, ""), (args, run)
+    assert "gave up" in run.stderr and ": try " in run.stderr, (args, run.stderr)
+
+
+for symmetry in SYMMETRIES:
+    for width, height in [(200, 4), (200, 5), (199, 4), (195, 5), (192, 4), (180, 5)]:
+        for repeat in range(1, 7):
+            expect_settled(width, height, repeat, symmetry)
+    for width, height, repeat in [(200, 8, 8), (199, 8, 12), (196, 7, 7)]:
+        for walls in [0, 500, 9999]:
+            expect_settled(width, height, repeat, symmetry, f"--walls {walls}")
+
+puzzle = knot("puzzle --size 200x8 --repeat 12 --missing 99 --decoys 99", seconds=60).stdout
+assert knot("solve", puzzle).stdout.startswith("# The only answer.")
+
+# This border has a design, as it did with --walls, but the fewest walls are too hard to settle.
+expect_given_up("design --size 200x8 --repeat 8")
+dotted = "\n".join([":".join("o" * 200), " ".join(":" * 200)] * 7 + [":".join("o" * 200)])
+expect_given_up("solve", "repeat: 8\n" + dotted)
+
+# A panel that needs no search gets its design at any size.
+expect_settled(1000, 999, 4, "none")
