@@ -7,6 +7,8 @@ off the border weaves the whole panel as one closed loop. It draws the weave, an
     ./knot design --size 4x2 | ./knot draw
     ./knot design --size 9x7 --symmetry both-mirrors --walls 20 --seed 3 | ./knot draw --svg > panel.svg
     ./knot design examples/frame.txt | ./knot check
+    ./knot design --size 24x3 --repeat 4 --walls 24 | ./knot draw
+    ./knot design examples/border.txt | ./knot draw --svg > panel.svg
     ./knot puzzle examples/cross.txt > puzzle.txt
     ./knot draw --svg puzzle.txt > puzzle.svg
     ./knot solve puzzle.txt
@@ -17,11 +19,11 @@ off the border weaves the whole panel as one closed loop. It draws the weave, an
 | `puzzle` | Prints a panel with dotted walls, just one set of which makes one strand. `--missing` and `--decoys` say how many are right and wrong. |
 | `solve` | Finds that set, and says whether it's the only one. |
 | `draw` | Draws the weave as text, or with `--svg` as ribbons. A puzzle has its question under it. |
-| `check` | Says whether a panel is one strand, with its symmetry. |
+| `check` | Says whether a panel is one strand, with its symmetry and its repeat. |
 
 Each reads a panel from a file or from standard input, and `design` and `puzzle` can start from
-`--size` instead. The exit code is 1 if there's no design, puzzle or answer, or the check fails, 2
-for bad input, 3 if the output couldn't be written, and 102 if memory ran out.
+`--size` instead. The exit code is 1 if there's no design, puzzle or answer, if it gave up, or if
+the check fails. It's 2 for bad input, 3 if the output couldn't be written, and 102 if memory ran out.
 
 `puzzle` gives up after twelve designs, so a cramped panel can be refused for one seed and get a
 puzzle for the next.
@@ -55,6 +57,44 @@ of its copies, and where an upright and a flat dotted wall are copied onto the s
 `draw` and `check` take a panel just as it's written. So if you write a symmetric puzzle by hand,
 write every copy of each wall and dotted wall before you draw it.
 
+## Repeating borders
+A line such as `repeat: 3` makes gaps on the same line alike if they're a multiple of three cells
+apart. It may be from 1 to 1000000, or `none`, and `--repeat` overrides the file's. The outline
+needn't repeat, and the last motif may be cut short. Marks are copied along the repeat as well as by
+the symmetry, so mark just one motif:
+
+    repeat: 3
+    o o|oxo o o o o o o
+      x
+    o o o o o o o o o o
+
+`design` makes that into:
+
+    # One strand, with 7 walls.
+    symmetry: none
+    repeat: 3
+    o o|oxo o|oxo o|oxo
+    | x   | x   | x   |
+    o o o o o o o o o o
+
+Any symmetry but `quarter-turn` can go with a repeat. `--walls` counts every copy, while `--missing`
+and `--decoys` count a wall and its copies as one. A `top-bottom` rectangle with an even number of
+rows has no design if its width is a multiple of twice the repeat.
+
+**The limit.** With a repeat that's shorter than the panel, `design` and `solve` give up after at most
+400 million steps, which take about three seconds. The clock has no say. Each set of walls that's
+tried costs about two steps for each gap that has a choice, or a half or a quarter of that with a
+symmetry, and as much again for each hundred cells of the panel's shorter side. On a blank 200x8
+border, that's some 60,000 sets.
+
+- `design` has to rule out every set with fewer walls, which may be too many from six rows up. With
+  `--walls`, even `--walls 0`, it only needs to find one design, and prints the nearest that it found.
+- A blank rectangle is never given up on up to 200x5 with a repeat of up to 6, or with `--walls` up to
+  200x8 with a repeat of up to 12. Those take two seconds at most.
+- `puzzle` gives each of its twelve designs 100 million steps, and as many for their dotted walls. It
+  leaves out a dotted wall that would take `solve` more than 2 million, so `solve` never gives up on a
+  puzzle that it printed.
+
 ## How it works
 The panel is folded along its symmetry (src/fold.stet), and swept one spot at a time
 (src/sweep.stet). A table holds the ways that the loose ends can pair up, each packed at one, two or
@@ -65,13 +105,19 @@ When few walls are left to place, a survey of the loops says what each would do 
 Finished designs take two bits a spot (src/design.stet). A puzzle's dotted walls are chosen as chords
 of the strand that don't cross (src/dots.stet).
 
+A repeat ties far-apart spots together, so the table can't tell which rows can be finished. There, a
+gap and its copies make one family (src/motif.stet), and whole sets of walls are traced. They're gone
+through from the fewest walls up (src/hunt.stet), or for `--walls` changed a few at a time
+(src/wander.stet). A puzzle is solved again for each dotted wall (src/dots_by_trial.stet).
+
 On one core, designing 100x100 takes a few milliseconds, 400x400 takes 10 ms and 2 MB, and 1000x1000
 takes 40 ms and 8 MB, or 0.2 s with a wall to every three cells. The slowest designs have just a few
 walls more than the fewest, and can take 1 s at 400x400 and about 10 s at 1000x1000. Each dotted
 wall of a puzzle is compared with all the others, so asking for as many as fit takes 14 s at
 500x500. An SVG picture takes about 700 bytes a cell, and is written as it's made. Confirming that a
 panel of a million cells is cut apart takes about 0.1 s. `python3 bench/load.py ./knot` times a
-studio's batch.
+studio's batch. A short repeat takes 100 to 400 bytes a cell, and at 1000x1000 it's usually given up
+on after about 7 s, or 20 s for a puzzle.
 
 ## What's proved, and what isn't
 The rules are numbered as in NOTES.md. The proofs are about the code that the commands run, and cover
@@ -80,17 +126,19 @@ that has been read, and stop at the one that's to be printed. Reading and printi
 
 **Proved:**
 - `check` passes a panel just when one strand passes along every segment exactly once before it's
-  back at its start, and the outline and every spot have the symmetry (rules 1 and 4). The number
-  of strands or walls in its message is only tested.
+  back at its start, the outline and every spot have the symmetry, and gaps that are a whole number
+  of repeats apart are alike (rules 1, 4 and 9). The number of strands or walls in its message is only
+  tested.
 - From one crossing to the next, every strand goes from over to under or from under to over, and the
   two strands of a crossing are on different levels (rule 2).
 - The tracer follows just that strand. Each run goes straight through crossings and stops at the
   next wall, and the runs end when the strand is first back at its start. So do the runs from which
   an SVG ribbon is drawn. That every strand gets one ribbon, and what's drawn along it, are only
   tested.
-- Copying marks to their symmetric places keeps each of them, and loses no design. A panel that's
-  refused as lopsided, or for marks that contradict each other, has no design (rule 5). That every
-  copy is made is only tested.
+- Copying marks to their symmetric places and along the repeat keeps each of them, and loses no
+  design. A panel that's refused as lopsided, or for marks that contradict each other, has no design
+  (rule 5). That every copy is made is only tested.
+- The search for a design gives up only on a panel whose repeat is shorter than it is.
 - The panel that `design`, `puzzle` or `solve` is to print has an `x` wherever the given marks and
   their copies allow only a crossing, and nowhere else (rules 7 and 8). That the next command reads
   each `x` back from the text is only tested.
@@ -102,9 +150,9 @@ that has been read, and stop at the one that's to be printed. Reading and printi
 **Checked on every call**, with a panic if it fails. The search isn't proved, but each of these
 checks is proved to mean what's said here:
 - Each design, and each answer that `solve` finds, is one strand, keeps the outline and the fixed
-  marks, and has the symmetry (rules 1, 3 and 4).
+  marks, and has the symmetry and the repeat (rules 1, 3, 4 and 9).
 - If `design` or `puzzle` says that one part of a panel is kept from the rest, it has no design. A
-  panel with no symmetry is refused for no other obstacle (rule 5).
+  panel with no symmetry and no repeat is refused for no other obstacle (rule 5).
 - Each new puzzle has an answer that's a design for the decorator's panel, with a wall that the
   puzzle doesn't show as solid (rule 6). The solver also has to find no second answer, but that
   part of the check isn't proved.
@@ -117,10 +165,16 @@ checks is proved to mean what's said here:
   - One counts designs exactly, on open strips of up to 20x4, squares of up to 7x7 with a quarter
     turn, and panels and puzzles of up to 15x15 in which about a dozen spots have a choice.
   - One merges loops a wall at a time, on open panels of up to 19x19. The search has to do as well.
+- With a repeat, the same things are compared with the first two of those models, on borders of up to
+  16x5 in which up to nine families have a choice. So is the refusal that names the repeat.
+- Giving up is never passed off as having no design, the fewest walls or the only answer (rule 10).
+  Small borders are searched with larger and larger limits, and each run gives up or is right.
+- The rectangles that are never given up on. The tests run some of the hardest. Every size, repeat and
+  symmetry was run by hand, for a few seeds and numbers of walls.
 - Rectangles with sides of 5 to 15 that have a design get a puzzle, as do most such panels with holes
   and marks. A cramped panel may be refused although it has one.
-- The printed panel and both drawings of a puzzle state the symmetry that makes its answer the only
-  one (rule 6).
+- The printed panel and both drawings of a puzzle state the symmetry and the repeat that make its
+  answer the only one (rule 6).
 - A panel that's passed through several commands as text keeps just the fixed crossings that it
   began with (rules 7 and 8). Both drawings and `check` treat an `x` as any other crossing.
 - Both drawings show the right strand on top (rule 2). Random ones are read back, and each strand is
@@ -132,5 +186,5 @@ checks is proved to mean what's said here:
 - No job on six kinds of large panel takes far longer than the panel's size calls for.
 
 The rules are written out for the claims as `is_one_strand` and `alternates_from` in
-src/design_strands.stet, `is_symmetric` in src/design.stet, and `is_obeyed_by` and
+src/design_strands.stet, `is_symmetric` and `is_repeating` in src/design.stet, and `is_obeyed_by` and
 `has_crossings_of` in src/panel.stet. The longer lemmas are in src/proofs/.
