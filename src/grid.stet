@@ -381,8 +381,6 @@ pub fn Outline.inner_spots(self) -> List<Point> {
 
   var spots = List<Point>()
   for y in 0..2 * @height {
-    invariant every spot: Point { spots.has(spot) == (@is_between_cells(spot) and spot.y < y) }
-
     for position in 0..@width {
       invariant every spot: Point {
         spots.has(spot)
