@@ -1,9 +1,12 @@
 # Notes
 
 ## Open questions
-- Is `--walls 0` a number of walls, or a request for the fewest? With a repeat, the first is never
-  given up on at 200x8, and the second may be. It's taken as a number, so it's only approached. Leave
-  `--walls` out to be sure of the fewest. With no repeat, 0 still gives the fewest.
+- What should `resize` do at a width where my motif isn't one strand, or loses its symmetry? It may
+  add no wall, and printing it as a design would break rules 1, 4 and 9. So it's refused with exit
+  code 1. It could be printed under another comment, for `design` to mend.
+- And where the walls keep their symmetry, but the `x`s don't? The mirror about the new middle would
+  fix crossings that I left open, against rule 8, so that's refused too. It could be printed with
+  its `x`s lopsided, and the next `design` would add their copies.
 
 ## Rules that must always hold
 1. A design that's called single-stranded passes along every segment exactly once before it returns
@@ -20,6 +23,8 @@
 9. In every design and every puzzle's answer, gaps that are a whole number of repeats apart are
    alike, and the whole border is one strand.
 10. Giving up is never passed off as "there's no design", as the fewest walls, or as the only answer.
+11. A resized border has my motif exactly: no wall is added to it, moved or left out where its gap is
+    there.
 
 ## Other rules that a user would notice
 - A wall stands at the middle of the side that two cells share, and may face either way: along that
@@ -30,13 +35,16 @@
   may be cut short. A repeat as wide as the panel ties nothing.
 - A repeat is written in digits alone, with no sign or commas, and is printed that way in the question
   and in messages too.
-- `design`, `puzzle` and `solve` refuse any repeat with `quarter-turn` as bad input, however wide.
+- `design`, `puzzle`, `solve` and `resize` refuse any repeat with `quarter-turn` as bad input, however
+  wide.
 - There are no diagonal mirrors.
 - The symmetry is about the middle of the smallest box that holds the cells. It holds for the walls,
   and not for which strand is on top, which a mirror or a turn may reverse.
 - `--walls` counts the walls that are added, with all their copies, and not the fixed ones. The
   number is met exactly on a blank panel with no symmetry and no repeat, if any design has that many.
   Otherwise it's only approached. The count that's printed includes the fixed walls.
+- With a repeat, `--walls 0` is a number like any other, and is only approached. With no repeat, it
+  gives the fewest.
 - The same input and seed always give the same output. The default seed is 1.
 - Walls are spread over the panel. By preference, none goes along the side of a cell that the border
   or fixed walls already close on another side. Added walls may close a cell on three sides between
@@ -56,4 +64,12 @@
 - These are never given up on, and take under ten seconds: `design` on a blank rectangle of up to
   200x5 with a repeat of up to 6, the same with `--walls` up to 200x8 with a repeat of up to 12, and
   `solve` on a puzzle that `puzzle` printed for one of those.
-- A side of `--size` is at most 1,000,000. A panel that doesn't fit in memory ends the run with 102.
+- `resize` adds or takes the same number of cells at the right end of every row. It copies marks as
+  `design` does, on the panel that I gave. Each new gap then takes the wall or `x` of the old gaps on
+  its line that are a whole number of repeats away, or in its own place. Any other gap is blank.
+- `resize` takes as bad input all that `design` does, and also no repeat, a row that's empty or has a
+  hole, a width that leaves a row with no cell, and a dotted wall, even one that a copy makes solid.
+- The panel that I give `resize` needn't be one strand. Only the new border has to be.
+- `resize` takes about a second at most for 100000x5.
+- `--width` and a side of `--size` are at most 1,000,000. A panel that doesn't fit in memory ends the
+  run with 102.
