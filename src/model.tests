@@ -2,7 +2,7 @@
 import random
 import ./design { Design }
 import ./grid { Choice, Outline, Point }
-import ./panel { Panel }
+import ./panel { Mark, Panel }
 
 // Counts loops by rolling a ball. It's always at the middle of a segment, in quarter cells.
 pub fn count_loops(outline: Outline, choice_at: fn(Point) -> Choice) -> Int {
@@ -121,6 +121,39 @@ pub fn ways_to_decide(panel: Panel, spot: Point) -> List<Map<Point, Choice>> {
 pub fn fixed_crossings(panel: Panel) -> List<Point> {
   panel.outline.inner_spots()
     .filter(spot => ways_to_decide(panel, spot).map(way => way[spot]) == [Choice.crossing])
+}
+
+// Returns a border at another width, or none if that's bad input. Its rows grow or shrink a cell at
+// a time.
+pub fn resized(panel: Panel, width: Int) -> Panel? {
+  (period, gaps) = (try panel.repeat.period, panel.outline.inner_spots())
+  if gaps.any(gap => "~:".has(panel.mark_at(gap).symbol) or ways_to_decide(panel, gap).is_empty()) {
+    return none
+  }
+
+  var cells = List<Bool>()
+  for old_row in panel.outline.cells.chunks(panel.outline.width) {
+    columns = List.filled_by(old_row.size, column => column)
+    var kept = columns.filter(column => old_row[column])
+    if (try kept.last()) - kept[0] + 1 != kept.size { return none }
+    for _ in panel.outline.width..width { kept.push(kept[kept.size - 1] + 1) }
+    for _ in width..panel.outline.width { _ = kept.pop() }
+    if kept.is_empty() { return none }
+    cells.append(List.filled_by(width, column => kept.has(column)))
+  }
+
+  outline = Outline { width, height: panel.outline.height, cells }
+  var border = Panel.blank(outline, panel.symmetry, panel.repeat)
+  for old_gap in gaps {
+    [way] = ways_to_decide(panel, old_gap) else continue
+    for gap in border.outline.inner_spots() {
+      if gap.y == old_gap.y and (gap.x - old_gap.x) % (2 * period) == 0 {
+        border.mark(gap, [Mark.flat, :upright, :crossing][Int(way[old_gap])])
+      }
+    }
+  }
+
+  border
 }
 
 // Tries every symmetric way to keep a panel's marks, and returns those that make one loop.

@@ -1,9 +1,9 @@
 // A panel as the decorator gives it: an outline, a symmetry, a repeat, and a mark on each spot.
-part panel_repeat
+part panel_repeat, panel_resize
 
 import masks
 import ./design { Design, turned }
-import ./grid { Choice, Outline, Point, SpotCursor }
+import ./grid { Choice, Outline, Point, Span, SpotCursor, find_flag }
 import ./packed
 import ./repeat { Repeat }
 import ./symmetry { Motion, Symmetry }

@@ -89,3 +89,47 @@ test "a design has a repeat just if the model's copies of each gap match it" (se
       .all((other, choice) => design.choice_at(other) == choice)
   )
 }
+
+fn resize(text: Str, width: Size) -> Text {
+  plain_text.print(panel_text.parse(text).resized(width)).lines()[2..].join("\n")
+}
+
+test "every row gains or loses the same cells at its right end" {
+  expect resize("repeat: 1\n  o o\n\no o o o\n\no o o", 6)
+    == "  o o o o\n\no o o o o o\n\no o o o o"
+  expect resize("repeat: 1\n  o o\n\no o o o\n\no o o", 3) == "  o\n\no o o\n\no o"
+}
+
+test "a resized border's gap is blank if no old gap is alike to it" {
+  expect resize("repeat: 3\no-oxo", 7) == "o-oxo o-oxo o"
+  expect resize("repeat: 1000000\no-oxo", 7) == "o-oxo o o o o"
+}
+
+test "marks are copied before the border is resized, even from the part that's cut off" {
+  expect resize("repeat: 2\no o o o-o", 3) == "o o-o"
+  expect resize("repeat: 9\nsymmetry: left-right\no-o o o", 6) == "o-o o-o o o"
+}
+
+test "a border can't be resized without a repeat, solid walls and whole rows" {
+  expect resize("o o", 2) fails ResizeError.no_repeat
+  expect resize("repeat: 1\no|o:o", 2) fails ResizeError.dotted(Point { x: 4, y: 1 })
+  expect resize("repeat: 1\no o o\n\no   o", 3) fails ResizeError.hole(2)
+  expect resize("repeat: 1\no\n\n\n\no", 3) fails ResizeError.hole(2)
+  expect resize("repeat: 1\no o o o\n\n  o o", 2) fails ResizeError.too_narrow(3)
+  expect resize("repeat: 2\no o-o oxo", 1) fails :repeat_conflict(_, _, _)
+  expect resize("repeat: 2\nsymmetry: half-turn\no o\n\no", 3) fails :lopsided(:half_turn)
+}
+
+// Rule 11.
+test "a resized border is the model's, and is refused just if the model refuses it" (seed: u32) {
+  var rng = random.new(seed)
+  panel = if rng.chance(0.8) {
+    samples.ragged_border(edit rng)
+  } else {
+    samples.scribbled_border(edit rng)
+  }
+
+  width = rng.between(1, 20)
+  border: Panel? = panel.resized(width) catch _ { none }
+  expect border == model.resized(panel, width)
+}

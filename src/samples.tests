@@ -227,3 +227,32 @@ pub fn marked_border(
 
   panel
 }
+
+// A border whose rows may stop short at either end, with a few solid walls and fixed crossings.
+// Those may contradict each other, and the repeat may be wider than the border.
+pub fn ragged_border(edit rng: random.Rng) -> Panel {
+  symmetry = Symmetry.all[rng.below(5)]
+  (width, height) = (rng.between(1, 12), rng.between(1, 4))
+  var outline = Outline.rectangle(width, height)
+  for _ in 0..rng.below(3) {
+    row = rng.below(height)
+    for column in 0..rng.below(width / 3 + 1) {
+      x = if symmetry is :asymmetric | :top_bottom and row % 2 == 1 {
+        width - 1 - column
+      } else {
+        column
+      }
+
+      for center in symmetry.copies_of(outline, Point { x: 2 * x + 1, y: 2 * row + 1 }) {
+        outline.cells[outline.cell_index(center)] = false
+      }
+    }
+  }
+
+  var panel = Panel.blank(outline, symmetry, Repeat { period: rng.between(1, width + 2) })
+  for spot in rng.sample(outline.inner_spots(), rng.below(5)) {
+    panel.mark(spot, [Mark.flat, :upright, :crossing][rng.below(3)])
+  }
+
+  panel
+}

@@ -1,0 +1,64 @@
+// Makes a border longer or shorter, with the same motif.
+part of panel
+
+// Rows are counted from 1.
+pub type ResizeError = no_repeat | dotted(Point) | hole(row: Int) | too_narrow(least_width: Int)
+
+pub ResizeError is Shown {
+  fn text(self) -> Text {
+    match self {
+      :no_repeat => "the panel has no repeat: give its motif's width in a line such as repeat: 4"
+      :dotted(spot) => "the wall {spot.describe()} is dotted: make it solid, or leave it out"
+      :hole(row) => "row {row} is empty or has a hole in it"
+      :too_narrow(least_width) =>
+        "that's too narrow: it takes a width of {least_width} to leave a cell in every row"
+    }
+  }
+}
+
+// Returns the border at another width, with every mark copied. It may have several strands there,
+// and its marks may no longer have the symmetry.
+pub fn Panel.resized(self, width: Size) -> Panel {
+  if @repeat.period is none { fail ResizeError.no_repeat }
+  for (spot, mark) in @marked_spots() {
+    if mark.is_dotted() { fail ResizeError.dotted(spot) }
+  }
+
+  outline = resize_rows(@outline, width)
+
+  // This refuses what `design` does, even if the marks at fault are about to be cut off.
+  _ = @with_copies()
+  bans = @bans()
+  var border = Panel.blank(outline, @symmetry, @repeat)
+  for spot in border.outline.inner_spots() {
+    border.mark(spot, bans.mark_at(spot) else panic("the marks don't contradict each other"))
+  }
+
+  border
+}
+
+// Moves the right end of every row by the same number of cells.
+fn resize_rows(outline: Outline, width: Size) -> Outline {
+  var rows = List<Span>(), least_width = 1
+  for row in 0..outline.height {
+    span = only_span(outline, row)
+    least_width = max(least_width, outline.width - (span.end - span.start) + 1)
+    rows.push(span)
+  }
+
+  if width < least_width { fail ResizeError.too_narrow(least_width) }
+  var cells = List.filled(width * outline.height, false)
+  for Span { row, start, end } in rows {
+    for column in start..end + width - outline.width { cells[row * width + column] = true }
+  }
+
+  Outline { width, height: outline.height, cells }
+}
+
+fn only_span(outline: Outline, row: Size) -> Span {
+  cells = outline.cell_row(row)
+  start = find_flag(cells, true) else fail ResizeError.hole(row + 1)
+  end = start + (find_flag(cells[start..], false) else cells.size - start)
+  if cells[end..].has(true) { fail ResizeError.hole(row + 1) }
+  Span { row, start, end }
+}
