@@ -6,7 +6,7 @@ import ./budget { GaveUp }
 import ./design { Design }
 import ./fold { Obstacle }
 import ./grid { Outline }
-import ./panel { Panel, SymmetryError }
+import ./panel { Panel, ResizeError, SymmetryError }
 import ./panel_text
 import ./puzzle
 import ./repeat { Repeat }
@@ -21,6 +21,7 @@ type Command =
   | design(DesignOptions)   // add walls to a panel, so that it's one strand
   | puzzle(PuzzleOptions)   // make a puzzle whose answer is a design for the panel
   | solve(file: cli.File?)  // find which of a puzzle's dotted walls make one strand
+  | resize(ResizeOptions)   // make a repeating border longer or shorter, with the same motif
   | draw(DrawOptions)       // draw a panel's weave
   | check(file: cli.File?)  // say whether a panel is one strand, with its symmetry and repeat
 
@@ -53,6 +54,13 @@ data PuzzleOptions {
 PuzzleOptions is cli.Cli {
   file as "FILE", size as "--size WxH", symmetry as "--symmetry NAME", repeat as "--repeat N"
 }
+
+data ResizeOptions {
+  file: cli.File?,
+  width: Side,  // the new width in cells
+}
+
+ResizeOptions is cli.Cli { file as "FILE", width as "--width N" }
 
 data DrawOptions {
   file: cli.File?,
@@ -170,6 +178,34 @@ fn run_solve<E>(panel: Panel, add: fn([u8]) fails E) {
   print_design(answer.design, panel, add)
 }
 
+// No wall may be added, so a width at which the motif isn't a design has to be refused.
+fn run_resize<E>(given: Panel, width: Side, add: fn([u8]) fails E) {
+  border = given.resized(width)
+  design = border.as_drawn()
+  tracer = Tracer(design)
+  if not tracer.is_single_strand() {
+    fail Failure.refused(
+      "at that width the border would have {tracer.strand_starts().size} strands: try another width"
+    )
+  }
+
+  advice = "try a width that differs from {given.outline.width} by a multiple of {given.repeat}"
+  if not design.has_symmetry(border.symmetry) {
+    fail Failure.refused(
+      "at that width the border would lack its {border.symmetry} symmetry: {advice}"
+    )
+  }
+
+  // The middle has moved, so the mirror image of an x may be a gap that was left open.
+  if not border.shows_fixed_crossings() {
+    fail Failure.refused(
+      "at that width {border.symmetry} symmetry would fix crossings that you left open: {advice}"
+    )
+  }
+
+  print_design(design, border, add)
+}
+
 fn run_draw<E>(options: DrawOptions, add: fn([u8]) fails E) {
   panel = read_panel(options.file)
   if options.svg { svg.draw(panel, add) } else { add(sketch.draw(panel)) }
@@ -205,6 +241,7 @@ fn run(command: Command) {
     :design(options) => run_design(options, add)
     :puzzle(options) => run_puzzle(options, add)
     :solve(file) => run_solve(starting_panel(file), add)
+    :resize(options) => run_resize(starting_panel(options.file), options.width, add)
     :draw(options) => run_draw(options, add)
     :check(file) => add(run_check(read_panel(file)))
   }) catch io.Error(e) {
@@ -225,6 +262,7 @@ fn main() -> u8 {
       puzzle.NoAnswer(no_answer) => report_error(1, "{no_answer}")
       Failure(:refused(message)) => report_error(1, message)
       SymmetryError(error) => report_error(2, "{error}")
+      ResizeError(error) => report_error(2, "{error}")
       Failure(:bad_input(message)) => report_error(2, message)
       Failure(:write_failed(message)) => report_error(3, message)
     }

@@ -236,6 +236,142 @@ test "solve takes only a set that repeats" with scenarios {
   })
 }
 
+test "resize makes a border longer or shorter" with scenarios {
+  with_tool(() => {
+    scenarios.write_file(
+      "border.txt",
+      "# One strand, with 6 walls.\nsymmetry: none\nrepeat: 3\no o o o o o o o o\n  |     |     |\no o o o o o o o o\n\no-o o o-o o o-o o\n",
+    )
+    expect run_command("resize --width 13 border.txt").stdout.lines() == [
+      "# One strand, with 8 walls.",
+      "symmetry: none",
+      "repeat: 3",
+      "o o o o o o o o o o o o o",
+      "  |     |     |     |",
+      "o o o o o o o o o o o o o",
+      "",
+      "o-o o o-o o o-o o o-o o o",
+    ]
+    marked = "repeat: 3\no o|oxo o|oxo o|oxo\n| x   | x   | x   |\no o o o o o o o o o\n"
+    expect run_command("resize --width 5", input: marked).stdout
+      == "# One strand, with 3 walls.\nsymmetry: none\nrepeat: 3\no o|oxo o\n| x   | x\no o o o o\n"
+    one_motif = "repeat: 4\no o o o\n\no o o o\n      |\no-o o o\n"
+    expect run_command("resize --width 12", input: one_motif).stdout.lines() == [
+      "# One strand, with 6 walls.",
+      "symmetry: none",
+      "repeat: 4",
+      "o o o o o o o o o o o o",
+      "",
+      "o o o o o o o o o o o o",
+      "      |       |       |",
+      "o-o o o o-o o o o-o o o",
+    ]
+  })
+}
+
+test "resize copies the marks first, and keeps pointed ends" with scenarios {
+  with_tool(() => {
+    pointed = "symmetry: left-right\nrepeat: 4\n  o o o o o o o\n        x\no o|o|o o o o o o\n  |\n  o o o o o o o\n"
+    expect run_command("resize --width 13", input: pointed).stdout.lines() == [
+      "# One strand, with 12 walls.",
+      "symmetry: left-right",
+      "repeat: 4",
+      "  o o o o o o o o o o o",
+      "        x       x",
+      "o o|o|o o o|o|o o o|o|o o",
+      "  |   |   |   |   |   |",
+      "  o o o o o o o o o o o",
+    ]
+  })
+}
+
+test "resize says what's wrong with its input" with scenarios {
+  with_tool(() => {
+    expect run_command("resize --width 5", input: "o o o\n\no o o\n")
+      == failure(2, "the panel has no repeat: give its motif's width in a line such as repeat: 4")
+    expect run_command("resize --width 11", input: "repeat: 3\no o:o o o\n\no o o o o\n")
+      == failure(
+        2,
+        "the wall right of the cell in row 1, column 2 is dotted: make it solid, or leave it out",
+      )
+    expect run_command(
+      "resize --width 9",
+      input: "repeat: 2\no o o o o\n\no o   o o\n\no o o o o\n",
+    ) == failure(2, "row 2 is empty or has a hole in it")
+    expect run_command(
+      "resize --width 2",
+      input: "repeat: 4\n  o o o\n\no o|o|o o\n  |   |\n  o o o\n",
+    ) == failure(2, "that's too narrow: it takes a width of 3 to leave a cell in every row")
+    for options in ["", "--width 0", "--width -1", "--width 1000001", "--width two"] {
+      expect run_command("resize {options}", input: "repeat: 1\no o").exit_code == 2
+    }
+  })
+}
+
+test "resize takes as bad input whatever design does" with scenarios {
+  with_tool(() => {
+    given = each(
+      "repeat: 1\no o|",
+      "repeat: 2\no o-o oxo",
+      "repeat: 9\nsymmetry: left-right\no|o-o",
+      "repeat: 2\nsymmetry: left-right\no o\n\no",
+      "repeat: 3\nsymmetry: quarter-turn\no",
+    )
+    refusal = run_command("design", input: given)
+    expect refusal.exit_code == 2 and run_command("resize --width 2", input: given) == refusal
+  })
+}
+
+// Rules 1, 4 and 8.
+test "resize refuses a width at which the motif would break a rule" with scenarios {
+  with_tool(() => {
+    expect run_command("resize --width 4", input: "repeat: 3\no o o\n\no o o")
+      == failure(1, "at that width the border would have 2 strands: try another width")
+    expect run_command("resize --width 2", input: "repeat: 1\no o\n\n  o o")
+      == failure(1, "at that width the border would have 2 strands: try another width")
+    advice = "try a width that differs from 4 by a multiple of 3"
+    expect run_command("resize --width 5", input: "symmetry: left-right\nrepeat: 3\no o-o o")
+      == failure(1, "at that width the border would lack its left-right symmetry: {advice}")
+    expect run_command("resize --width 5", input: "symmetry: half-turn\nrepeat: 3\no oxo o")
+      == failure(
+        1,
+        "at that width half-turn symmetry would fix crossings that you left open: {advice}",
+      )
+  })
+}
+
+// Rules 1, 4, 7, 8, 9 and 11.
+test "resize prints the model's border just if that's a design, which can be passed on" (seed: u32)
+    with scenarios {
+  set_time_limit(120s)
+  var rng = random.new(seed)
+  var text = plain.print(samples.ragged_border(edit rng))
+  with_tool(() => {
+    designed = run_command("design --walls {rng.below(12)}", input: text)
+    if designed.exit_code == 0 and rng.chance(0.7) { text = designed.stdout }
+    for width in rng.sample(List.filled_by(20, at => at + 1), 4) {
+      outcome = run_command("resize --width {width}", input: text)
+      border = model.resized(plain.parse(text), width) else {
+        expect outcome.exit_code == 2 and outcome.stdout == ""
+        continue
+      }
+
+      if not model.is_finished(border) {
+        expect outcome.exit_code == 1 and outcome.stdout == ""
+        continue
+      }
+
+      walls = model.walls_in(model.choices_in(border.as_drawn())).with_noun("wall", "walls")
+      expect outcome
+        == CommandResult { stdout: "# One strand, with {walls}.\n{plain.print(border)}" }
+      expect run_command("check", input: outcome.stdout).exit_code == 0
+      for command in ["design", "resize --width {width}"] {
+        expect run_command(command, input: outcome.stdout) == outcome
+      }
+    }
+  })
+}
+
 // Rule 5, for what the user is told.
 test "no command says that a panel can't be woven if it can" (seed: u32) with scenarios {
   var rng = random.new(seed)

@@ -156,6 +156,15 @@ pub fn resized(panel: Panel, width: Int) -> Panel? {
   border
 }
 
+// Whether a panel is one loop as it's drawn, and each of its marks is on all of its copies.
+pub fn is_finished(panel: Panel) -> Bool {
+  count_loops(panel.outline, spot => panel.mark_at(spot).shows) == 1
+    and panel.outline.inner_spots().all(
+      spot => copies(panel, spot, :crossing)
+        .all((other, _) => panel.mark_at(other) == panel.mark_at(spot))
+    )
+}
+
 // Tries every symmetric way to keep a panel's marks, and returns those that make one loop.
 pub fn all_designs(panel: Panel) -> List<Map<Point, Choice>> {
   var designs: List<Map<Point, Choice>> = [Map()]

@@ -37,6 +37,15 @@ pub fn Panel.resized(self, width: Size) -> Panel {
   border
 }
 
+// Whether there's already an x at every crossing that the marks and their copies fix.
+pub fn Panel.shows_fixed_crossings(self) -> Bool {
+  proved require @symmetry.holds_for(@outline)
+
+  var shown = self
+  shown.keep_crossings_of(self)
+  shown == self
+}
+
 // Moves the right end of every row by the same number of cells.
 fn resize_rows(outline: Outline, width: Size) -> Outline {
   var rows = List<Span>(), least_width = 1
