@@ -70,6 +70,6 @@
 - `resize` takes as bad input all that `design` does, and also no repeat, a row that's empty or has a
   hole, a width that leaves a row with no cell, and a dotted wall, even one that a copy makes solid.
 - The panel that I give `resize` needn't be one strand. Only the new border has to be.
-- `resize` takes about a second at most for 100000x5.
+- `resize` takes a second or so for a border of 100000x5.
 - `--width` and a side of `--size` are at most 1,000,000. A panel that doesn't fit in memory ends the
   run with 102.

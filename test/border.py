@@ -1,5 +1,5 @@
 #!/usr/bin/env python3
-"""Runs the hardest borders that are never given up on, and some that are, through the program."""
+"""Runs the hardest borders that are never given up on, some that are, and the longest resized."""
 import os
 import resource
 import subprocess
@@ -56,3 +56,15 @@ expect_given_up("solve", "repeat: 8\n" + dotted)
 
 # A panel that needs no search gets its design at any size.
 expect_settled(1000, 999, 4, "none")
+
+# A long border is resized in a second or so, even if all of it is one motif.
+short = knot("design --size 24x5 --repeat 4 --symmetry both-mirrors --walls 80").stdout
+long = knot("resize --width 100000", short, seconds=5).stdout
+assert knot("check", long).returncode == 0
+assert knot("resize --width 24", long, seconds=5).stdout == short
+one_motif = long.replace("repeat: 4", "repeat: 100000")
+assert knot("resize --width 100000", one_motif, seconds=10).stdout == one_motif
+
+longest = knot("resize --width 1000000", short, seconds=60).stdout
+assert longest.splitlines()[3].count("o") == 1_000_000
+assert knot("check", longest).returncode == 0
