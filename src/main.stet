@@ -180,6 +180,11 @@ fn run_solve<E>(panel: Panel, add: fn([u8]) fails E) {
 
 // No wall may be added, so a width at which the motif isn't a design has to be refused.
 fn run_resize<E>(given: Panel, width: Side, add: fn([u8]) fails E) {
+  // Rule 11. The design that's printed has the border's walls, and gets no x but the border's.
+  claim before print_design(printed, marked, _) {
+    marked.has_motif_of(given) and marked.depicts(printed) and marked.has_crossings_of(marked)
+  }
+
   border = given.resized(width)
   design = border.as_drawn()
   tracer = Tracer(design)

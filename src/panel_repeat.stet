@@ -109,6 +109,8 @@ pub fn Panel.with_copies(self) -> Panel {
     result.is_as_strict_as(self) and result.symmetry == @symmetry and result.repeat == @repeat
   }
 
+  claim if succeeds { @symmetry.holds_for(@outline) }
+
   // No design is lost, so a panel that's refused has none.
   claim every design: Design {
     if @accepts(design) { succeeds and result.is_obeyed_by(design) }

@@ -16,9 +16,48 @@ pub ResizeError is Shown {
   }
 }
 
+// Rule 11. Whether each gap allows just what the given marks, with their copies, allow at all the
+// given panel's gaps that are alike to it. If there are none, it's blank.
+pub spec fn Panel.has_motif_of(self, given: Panel) -> Bool {
+  @symmetry == given.symmetry and @repeat == given.repeat and every spot: Point {
+    if @outline.is_between_cells(spot) {
+      every code in 1..4 {
+        @mark_on(spot).permits(code) == given.leaves_alike_open(spot, code)
+      }
+    }
+  }
+}
+
 // Returns the border at another width, with every mark copied. It may have several strands there,
 // and its marks may no longer have the symmetry.
 pub fn Panel.resized(self, width: Size) -> Panel {
+  claim if succeeds { result.has_motif_of(self) and result.outline.width == width }
+
+  // No wall or x that the decorator wrote is changed or left out, in any motif.
+  claim if succeeds {
+    every spot: Point {
+      every written: Point {
+        if result.outline.is_between_cells(spot)
+            and @repeat.ties(spot, written)
+            and @mark_on(written) is :flat | :upright | :crossing {
+          result.mark_on(spot) == @mark_on(written)
+        }
+      }
+    }
+  }
+
+  claim if succeeds {
+    every spot: Point {
+      every other: Point {
+        if result.outline.is_between_cells(spot)
+            and result.outline.is_between_cells(other)
+            and @repeat.ties(spot, other) {
+          result.mark_on(spot) == result.mark_on(other)
+        }
+      }
+    }
+  }
+
   if @repeat.period is none { fail ResizeError.no_repeat }
   for (spot, mark) in @marked_spots() {
     if mark.is_dotted() { fail ResizeError.dotted(spot) }
@@ -30,7 +69,10 @@ pub fn Panel.resized(self, width: Size) -> Panel {
   _ = @with_copies()
   bans = @bans()
   var border = Panel.blank(outline, @symmetry, @repeat)
-  for spot in border.outline.inner_spots() {
+  spots = border.outline.inner_spots()
+  for done, spot in spots {
+    invariant every other in spots[..done] { border.mark_on(other) == bans.mark_at(other) }
+
     border.mark(spot, bans.mark_at(spot) else panic("the marks don't contradict each other"))
   }
 
@@ -40,6 +82,9 @@ pub fn Panel.resized(self, width: Size) -> Panel {
 // Whether there's already an x at every crossing that the marks and their copies fix.
 pub fn Panel.shows_fixed_crossings(self) -> Bool {
   proved require @symmetry.holds_for(@outline)
+  claim if result {
+    every spot: Point { not @fixes_crossing(spot) or @mark_on(spot) is :crossing }
+  }
 
   var shown = self
   shown.keep_crossings_of(self)
