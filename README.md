@@ -9,6 +9,7 @@ off the border weaves the whole panel as one closed loop. It draws the weave, an
     ./knot design examples/frame.txt | ./knot check
     ./knot design --size 24x3 --repeat 4 --walls 24 | ./knot draw
     ./knot design examples/border.txt | ./knot draw --svg > panel.svg
+    ./knot design examples/border.txt | ./knot resize --width 41 | ./knot draw
     ./knot puzzle examples/cross.txt > puzzle.txt
     ./knot draw --svg puzzle.txt > puzzle.svg
     ./knot solve puzzle.txt
@@ -18,12 +19,14 @@ off the border weaves the whole panel as one closed loop. It draws the weave, an
 | `design` | Adds the fewest walls that make one strand, or about as many as `--walls` says. Another `--seed` gives another design. |
 | `puzzle` | Prints a panel with dotted walls, just one set of which makes one strand. `--missing` and `--decoys` say how many are right and wrong. |
 | `solve` | Finds that set, and says whether it's the only one. |
+| `resize` | Makes a repeating border `--width` cells wide, with the same motif. |
 | `draw` | Draws the weave as text, or with `--svg` as ribbons. A puzzle has its question under it. |
 | `check` | Says whether a panel is one strand, with its symmetry and its repeat. |
 
 Each reads a panel from a file or from standard input, and `design` and `puzzle` can start from
-`--size` instead. The exit code is 1 if there's no design, puzzle or answer, if it gave up, or if
-the check fails. It's 2 for bad input, 3 if the output couldn't be written, and 102 if memory ran out.
+`--size` instead. The exit code is 1 if there's no design, puzzle or answer, if it gave up, if a
+motif doesn't work at the new width, or if the check fails. It's 2 for bad input, 3 if the output
+couldn't be written, and 102 if memory ran out.
 
 `puzzle` gives up after twelve designs, so a cramped panel can be refused for one seed and get a
 puzzle for the next.
@@ -95,6 +98,32 @@ border, that's some 60,000 sets.
   leaves out a dotted wall that would take `solve` more than 2 million, so `solve` never gives up on a
   puzzle that it printed.
 
+## Resizing a border
+`resize --width 5` makes the design above into:
+
+    # One strand, with 3 walls.
+    symmetry: none
+    repeat: 3
+    o o|oxo o
+    | x   | x
+    o o o o o
+
+The width may be from 1 to 1000000. Every row gains or loses the same number of cells at its right
+end, so pointed ends keep their shape. Your marks are copied as `design` copies them, and then each
+gap takes the wall or `x` of the old gaps that are a whole number of repeats away on its line. Any
+other gap is blank. The panel needs a repeat, no dotted wall and no row that's empty or has a hole,
+and the width has to leave a cell in every row.
+
+No wall is ever added, so a motif may work at only some widths. `resize` refuses the others with exit
+code 1, and says which of these would happen:
+
+- The border would have several strands.
+- Its walls would lose their symmetry, since the middle has moved.
+- The symmetry would copy an `x` onto a gap that you left open.
+
+The last two never happen if the width changes by a whole number of repeats, or with `symmetry: none`.
+100000x5 takes about 0.3 s, or 1.3 s if it's all one motif. A million columns take 3 to 20 s.
+
 ## How it works
 The panel is folded along its symmetry (src/fold.stet), and swept one spot at a time
 (src/sweep.stet). A table holds the ways that the loose ends can pair up, each packed at one, two or
@@ -142,6 +171,10 @@ that has been read, and stop at the one that's to be printed. Reading and printi
 - The panel that `design`, `puzzle` or `solve` is to print has an `x` wherever the given marks and
   their copies allow only a crossing, and nowhere else (rules 7 and 8). That the next command reads
   each `x` back from the text is only tested.
+- Each gap of a resized border has just the mark that the given marks and their copies put on the old
+  gaps that are alike to it, and is blank if there are none (rule 11). The panel that `resize` is to
+  print has just those walls and `x`s. The length of each row, and that no good width is refused, are
+  only tested.
 - `solve` names every dotted wall that its answer has. Each spot that it names has a wall in the
   answer, and no solid one in the puzzle. That it names the copies that weren't drawn is only tested.
 - Joining two different ends in a row of the frontier pairs them, pairs their old partners, and
@@ -151,6 +184,8 @@ that has been read, and stop at the one that's to be printed. Reading and printi
 checks is proved to mean what's said here:
 - Each design, and each answer that `solve` finds, is one strand, keeps the outline and the fixed
   marks, and has the symmetry and the repeat (rules 1, 3, 4 and 9).
+- Each border that `resize` prints is one strand and has the symmetry, which fixes no crossing that
+  has no `x` (rules 1, 4 and 8). Here a failed check is a refusal, and not a panic.
 - If `design` or `puzzle` says that one part of a panel is kept from the rest, it has no design. A
   panel with no symmetry and no repeat is refused for no other obstacle (rule 5).
 - Each new puzzle has an answer that's a design for the decorator's panel, with a wall that the
@@ -171,6 +206,8 @@ checks is proved to mean what's said here:
   Small borders are searched with larger and larger limits, and each run gives up or is right.
 - The rectangles that are never given up on. The tests run some of the hardest. Every size, repeat and
   symmetry was run by hand, for a few seeds and numbers of walls.
+- What `resize` prints and refuses is compared with a model, on borders of up to 12x4 at widths of up to
+  20. `check` passes what it prints, and `design` prints that again unchanged.
 - Rectangles with sides of 5 to 15 that have a design get a puzzle, as do most such panels with holes
   and marks. A cramped panel may be refused although it has one.
 - The printed panel and both drawings of a puzzle state the symmetry and the repeat that make its
@@ -186,5 +223,6 @@ checks is proved to mean what's said here:
 - No job on six kinds of large panel takes far longer than the panel's size calls for.
 
 The rules are written out for the claims as `is_one_strand` and `alternates_from` in
-src/design_strands.stet, `is_symmetric` and `is_repeating` in src/design.stet, and `is_obeyed_by` and
-`has_crossings_of` in src/panel.stet. The longer lemmas are in src/proofs/.
+src/design_strands.stet, `is_symmetric` and `is_repeating` in src/design.stet, `is_obeyed_by` and
+`has_crossings_of` in src/panel.stet, and `has_motif_of` in src/panel_resize.stet. The longer lemmas
+are in src/proofs/.

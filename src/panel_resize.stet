@@ -46,6 +46,7 @@ pub fn Panel.resized(self, width: Size) -> Panel {
     }
   }
 
+  // Rule 9, so that the command needn't check the repeat.
   claim if succeeds {
     every spot: Point {
       every other: Point {
