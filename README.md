@@ -149,48 +149,45 @@ studio's batch. A short repeat takes 100 to 400 bytes a cell, and at 1000x1000 i
 on after about 7 s, or 20 s for a puzzle.
 
 ## What's proved, and what isn't
-The rules are numbered as in NOTES.md. The proofs are about the code that the commands run, and cover
-the calls that return: nothing proves that a run ends, or doesn't panic. They start from a panel
-that has been read, and stop at the one that's to be printed. Reading and printing are only tested.
+The rules are numbered as in NOTES.md. The proofs are about the code that the commands run, from a
+panel that has been read to the one that's to be printed. Reading the panel and the options, printing,
+drawing, and the counts of walls and strands in the output are only tested. Nothing proves that a run
+ends, or doesn't panic.
 
 **Proved:**
-- `check` passes a panel just when one strand passes along every segment exactly once before it's
-  back at its start, the outline and every spot have the symmetry, and gaps that are a whole number
-  of repeats apart are alike (rules 1, 4 and 9). The number of strands or walls in its message is only
+- `check` passes a panel just when it's one strand, and has its symmetry and its repeat (rules 1, 4
+  and 9). One strand means a loop that passes along every segment exactly once.
+- Every strand goes over and under by turns, and one of the two at each crossing is on top (rule 2).
+  That the drawings show this is only tested.
+- Each ribbon of an SVG picture is drawn from a route that follows one strand exactly once around.
+  That every strand gets one ribbon is only tested.
+- Copying your marks by the symmetry and along the repeat keeps each of them, and rules out no
+  design. If a panel is refused because its outline lacks the symmetry, or its marks contradict each
+  other, it has no design (rule 5). That every copy is made is only tested.
+- `design` gives up only on a panel whose repeat is shorter than its width.
+- `design`, `puzzle` and `solve` put an `x` wherever your marks and their copies allow only a
+  crossing, and nowhere else (rules 7 and 8).
+- Each gap of a resized border has the wall or `x` of the old gaps that are a whole number of repeats
+  away, once your marks are copied. Any other gap is blank (rule 11). The new outline, and which
+  panels and widths are refused, are only tested.
+- `solve` names each of the puzzle's dotted walls that its answer places, and never names a gap that
+  stays open or already has a solid wall. That it also names the copies that you didn't draw is only
   tested.
-- From one crossing to the next, every strand goes from over to under or from under to over, and the
-  two strands of a crossing are on different levels (rule 2).
-- The tracer follows just that strand. Each run goes straight through crossings and stops at the
-  next wall, and the runs end when the strand is first back at its start. So do the runs from which
-  an SVG ribbon is drawn. That every strand gets one ribbon, and what's drawn along it, are only
-  tested.
-- Copying marks to their symmetric places and along the repeat keeps each of them, and loses no
-  design. A panel that's refused as lopsided, or for marks that contradict each other, has no design
-  (rule 5). That every copy is made is only tested.
-- The search for a design gives up only on a panel whose repeat is shorter than it is.
-- The panel that `design`, `puzzle` or `solve` is to print has an `x` wherever the given marks and
-  their copies allow only a crossing, and nowhere else (rules 7 and 8). That the next command reads
-  each `x` back from the text is only tested.
-- Each gap of a resized border has just the mark that the given marks and their copies put on the old
-  gaps that are alike to it, and is blank if there are none (rule 11). The panel that `resize` is to
-  print has just those walls and `x`s. The length of each row, and that no good width is refused, are
-  only tested.
-- `solve` names every dotted wall that its answer has. Each spot that it names has a wall in the
-  answer, and no solid one in the puzzle. That it names the copies that weren't drawn is only tested.
-- Joining two different ends in a row of the frontier pairs them, pairs their old partners, and
-  changes nothing else, so a pairing stays one. That the search only asks for such joins isn't proved.
+- One step inside the search: tying two loose ends together leaves every end with just one partner.
+  That the search uses this step rightly isn't proved.
 
-**Checked on every call**, with a panic if it fails. The search isn't proved, but each of these
-checks is proved to mean what's said here:
-- Each design, and each answer that `solve` finds, is one strand, keeps the outline and the fixed
+**Checked on every call.** The search isn't proved, so its results are checked before they're printed,
+and the checks are proved to mean what's said here. If one fails, `resize` refuses the width, and the
+other commands panic.
+- Each design, and each answer that `solve` finds, is one strand, keeps your outline and your fixed
   marks, and has the symmetry and the repeat (rules 1, 3, 4 and 9).
-- Each border that `resize` prints is one strand and has the symmetry, which fixes no crossing that
-  has no `x` (rules 1, 4 and 8). Here a failed check is a refusal, and not a panic.
-- If `design` or `puzzle` says that one part of a panel is kept from the rest, it has no design. A
-  panel with no symmetry and no repeat is refused for no other obstacle (rule 5).
-- Each new puzzle has an answer that's a design for the decorator's panel, with a wall that the
-  puzzle doesn't show as solid (rule 6). The solver also has to find no second answer, but that
-  part of the check isn't proved.
+- Each resized border is one strand, and its walls and `x`s have the symmetry (rules 1, 4 and 8).
+- If `design` or `puzzle` says that one part of a panel is kept from the rest, it has no design
+  (rule 5). With no symmetry and no repeat, that's the only reason why `design` finds none, though
+  `puzzle` may still find no puzzle.
+- Each new puzzle can be made into a design for your panel by adding at least one wall (part of
+  rule 6). That the walls to add are all dotted ones, that there's no second answer, and that none of
+  your fixed walls is dotted, are only tested.
 
 **Only tested:**
 - "Every weave of it that has that symmetry has several strands" is right, no design has fewer walls,
