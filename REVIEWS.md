@@ -46,3 +46,44 @@ None of these breaks a rule, but each could catch a user out.
    comment shows it.
 6. **Giving up on a very long border takes longer than README.md's "about three seconds".**
    `design --size 100000x5 --repeat 1000` gives up after 17 s. At 200x8 it takes 2 s.
+
+## 2027-01-09, a second review, at 425bb4a
+**No bug found.** The six points above still stand, since the code hasn't changed.
+
+### What I tried
+I looked where the first review didn't, with a tracer of my own, which isn't committed.
+- Panels built from a known answer, by erasing, dotting or fixing a design's gaps: 3,300 borders of up
+  to 120x14 with a repeat, and 170 panels of up to 300x300 with none. No answer was denied. The fewest
+  walls stayed the same under another seed, a mirror and, with no repeat, swapping rows and columns.
+  `solve` agreed with `design`, and named just the walls that it placed.
+- 2,900 puzzles for those panels, against every set of their dotted walls. Each had one answer.
+- 346,000 designs and 2,800 puzzles on the rectangles that are never given up on, with random seeds,
+  and `--walls` at its extremes. None was given up on, and the slowest took 2 s.
+- Mazes, rings, pinholes and diagonal combs of about 700x700, and half-erased and all-dotted designs
+  of that size. None took 10 s. Also very tall panels, and repeats just short of the width.
+- `--walls` with each symmetry and no repeat, on six rectangles. From the fewest walls to the most, it
+  was never missed by more than 2.
+- Three SVG pictures as they're painted, one of them by librsvg. The weave, walls and question are right.
+- Links, slow and non-blocking pipes, closed input and output, comments that look like rows or
+  settings, and the same seed twice.
+
+I didn't try a panel that only just outgrows the machine's memory. 1000000x1000000 ends with 102.
+
+### For the owner to decide
+None of these breaks a rule, and each takes a very large panel.
+1. **An SVG picture of more than about 10 MB doesn't open in librsvg.** Version 2.54 refuses the
+   pictures of `design --size 130x130` and `--size 3000x5` with "XML parse error", and opens 120x120 and
+   1000x5. The 130x130 file is well formed, and loads with librsvg's "unlimited" flag. Neither `draw`
+   nor README.md warns of it.
+2. **`puzzle` advises "a larger panel" when a smaller one is what works.** `puzzle --size 300x300
+   --repeat 4` says "found no puzzle", and so did each of five other repeats, with seeds 1 and 2. All
+   work at 200x200, and repeat 4 works at 300x300 with `--walls 300`. The message doesn't mention the
+   repeat, or that the search has a limit.
+3. **`puzzle` can take minutes, with nothing printed meanwhile.** README.md's longest time is 20 s for
+   a puzzle, though it explains the first of these.
+
+   | Options | Time | Result |
+   |-|-|-|
+   | `--size 100000x5 --missing 1000000 --decoys 1000000` | 206 s, beside other jobs | A puzzle |
+   | `--size 1000000x5 --repeat 999999` | 136 s | "found no puzzle" |
+   | `--size 1000x999 --walls 2` | 52 s, or 9 s with `--missing 1` | A puzzle |
