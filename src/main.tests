@@ -516,6 +516,84 @@ test "draw prints the weave" with scenarios {
   })
 }
 
+// Returns the lines that `draw` prints, with plain slashes for the diagonals.
+fn sketched(panel: Str) -> List<Text> {
+  drawing = run_command("draw", input: panel).stdout
+  drawing.replace("\u{2572}", `\`).replace("\u{2571}", "/").lines().map(line => "{line}")
+}
+
+test "a puzzle is drawn with the copies of its marks" with scenarios {
+  with_tool(() => {
+    expect sketched("symmetry: left-right\no:o o\n\no o o\n\no o o\n") == [
+      `  ─   ─   ─`,
+      ` / \ / \ / \`,
+      `│   ┇   ┇   │`,
+      ` \ / \ / \ /`,
+      `  \   \   \`,
+      ` / \ / \ / \`,
+      `│   /   /   │`,
+      ` \ / \ / \ /`,
+      `  \   \   \`,
+      ` / \ / \ / \`,
+      `│   /   /   │`,
+      ` \ / \ / \ /`,
+      `  ─   ─   ─`,
+      `Which dotted walls make one strand, with left-right symmetry?`,
+    ]
+    expect sketched("repeat: 3\no o|o o o o o o o\n  ~\no o o o o o o o o\n\no o o o o o o o o\n")
+      == [
+        `  ─   ─   ─   ─   ─   ─   ─   ─   ─`,
+        ` / \ / \ / \ / \ / \ / \ / \ / \ / \`,
+        `│   /   ┃   /   /   ┃   /   /   ┃   │`,
+        ` \ / \ / \ / \ / \ / \ / \ / \ / \ /`,
+        `  \   ┅   \   \   ┅   \   \   ┅   \`,
+        ` / \ / \ / \ / \ / \ / \ / \ / \ / \`,
+        `│   /   /   /   /   /   /   /   /   │`,
+        ` \ / \ / \ / \ / \ / \ / \ / \ / \ /`,
+        `  \   \   \   \   \   \   \   \   \`,
+        ` / \ / \ / \ / \ / \ / \ / \ / \ / \`,
+        `│   /   /   /   /   /   /   /   /   │`,
+        ` \ / \ / \ / \ / \ / \ / \ / \ / \ /`,
+        `  ─   ─   ─   ─   ─   ─   ─   ─   ─`,
+        `Which dotted walls make one strand, repeating every 3 columns?`,
+      ]
+  })
+}
+
+test "a dotted wall is drawn as it's written, even if a copy makes it solid" with scenarios {
+  with_tool(() => {
+    expect sketched("repeat: 2\no:o o|o o o\n\no o~o o o o\n") == [
+      `  ─   ─   ─   ─   ─   ─`,
+      ` / \ / \ / \ / \ / \ / \`,
+      `│   ┇   /   ┃   /   ┃   │`,
+      ` \ / \ / \ / \ / \ / \ /`,
+      `  \   \   \   \   \   \`,
+      ` / \ / \ / \ / \ / \ / \`,
+      `│   /   ┅   /   ┅   /   │`,
+      ` \ / \ / \ / \ / \ / \ /`,
+      `  ─   ─   ─   ─   ─   ─`,
+      `Which dotted walls make one strand, repeating every 2 columns?`,
+    ]
+  })
+}
+
+test "draw refuses a puzzle that solve takes as bad input" with scenarios {
+  with_tool(() => {
+    given = each(
+      "symmetry: left-right\no:o-o\n\no o o\n",
+      "repeat: 1\no:o|oxo",
+      "symmetry: half-turn\no:o\n\no",
+      "repeat: 9\nsymmetry: quarter-turn\no:o\n\no o",
+    )
+    refusal = run_command("solve", input: given)
+    expect refusal.exit_code == 2
+    for command in ["draw", "draw --svg"] {
+      expect run_command(command, input: given) == refusal
+      expect run_command(command, input: given.replace(":o", "|o")).exit_code == 0
+    }
+  })
+}
+
 test "a puzzle's text drawing says which symmetry the answer has" with scenarios {
   with_tool(() => {
     made = run_command("puzzle --size 7x5 --symmetry left-right").stdout
