@@ -25,6 +25,8 @@
 10. Giving up is never passed off as "there's no design", as the fewest walls, or as the only answer.
 11. A resized border has my motif exactly: no wall is added to it, moved or left out where its gap is
     there.
+12. A puzzle's picture shows every wall of `solve`'s answer: dotted if `solve` tells me to place it,
+    and otherwise solid.
 
 ## Other rules that a user would notice
 - A wall stands at the middle of the side that two cells share, and may face either way: along that

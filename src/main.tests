@@ -594,6 +594,75 @@ test "draw refuses a puzzle that solve takes as bad input" with scenarios {
   })
 }
 
+fn walls_in_sketch(drawing: Str) -> Map<Point, Mark> {
+  var walls = Map<Point, Mark>()
+  for row, line in drawing.lines() {
+    for column, symbol in line.char_list() {
+      walls[Point { x: column / 2, y: row / 2 }] = match symbol {
+        '━' => :flat
+        '┃' => :upright
+        '┅' => :dotted_flat
+        '┇' => :dotted_upright
+        else => continue
+      }
+    }
+  }
+
+  walls
+}
+
+// A solid wall is a gray line, and a dotted one is red. A half cell is 24 pixels.
+fn walls_in_svg(picture: Str) -> Map<Point, Mark> {
+  var walls = Map<Point, Mark>()
+  for element in picture.lines() {
+    is_dotted = element.contains("#b3122b")
+    if not is_dotted and not element.contains("#b9ab8e") { continue }
+    for line in (element.split('"').get(1) else panic("a path has data")).split('M') {
+      [left, top, right, bottom] =
+        line.replace("L", ",").split(',').filter_map(number => number.to_float()) else continue
+      [x, y] = [left + right, top + bottom].filter_map(sum => (sum / 48.0).round().to_int())
+        else panic("not a line: {line}")
+      walls[Point { x, y }] = if top == bottom {
+        if is_dotted { :dotted_flat } else { :flat }
+      } else {
+        if is_dotted { :dotted_upright } else { :upright }
+      }
+    }
+  }
+
+  walls
+}
+
+// Rule 12.
+test "both pictures of any puzzle show its answer's walls, dotted just if they're to be placed" (
+  seed: u32,
+) with scenarios {
+  set_time_limit(120s)
+  var rng = random.new(seed)
+  text = plain.print(samples.handwritten_puzzle(edit rng))
+  with_tool(() => {
+    solved = run_command("solve", input: text)
+    (sketched, painted) = (run_command("draw", input: text), run_command("draw --svg", input: text))
+    if solved.exit_code == 2 {
+      expect sketched == solved and painted == solved
+      return
+    }
+
+    shown = walls_in_sketch(sketched.stdout)
+    expect walls_in_svg(painted.stdout) == shown
+    if solved.exit_code == 0 {
+      for (spot, wall) in plain.parse(solved.stdout).marked_spots() {
+        if wall is :crossing { continue }
+        dotted: Mark = if wall is :flat { :dotted_flat } else { :dotted_upright }
+        is_named = solved.stdout.contains("# Place the wall {spot.describe()}.")
+        expect shown.get(spot) == if is_named { dotted } else { wall }
+      }
+    }
+
+    expect shown == model.pictured_walls(plain.parse(text))
+  })
+}
+
 test "a puzzle's text drawing says which symmetry the answer has" with scenarios {
   with_tool(() => {
     made = run_command("puzzle --size 7x5 --symmetry left-right").stdout

@@ -123,6 +123,29 @@ pub fn fixed_crossings(panel: Panel) -> List<Point> {
     .filter(spot => ways_to_decide(panel, spot).map(way => way[spot]) == [Choice.crossing])
 }
 
+// Returns the walls that a picture of a puzzle shows, solid or dotted. Each mark is as it's
+// written, and a blank gap shows whatever the marks on its copies leave open there.
+pub fn pictured_walls(puzzle: Panel) -> Map<Point, Mark> {
+  var walls = Map<Point, Mark>()
+  for gap in puzzle.outline.inner_spots() {
+    mark: Mark = if puzzle.mark_at(gap) is not :blank {
+      puzzle.mark_at(gap)
+    } else {
+      match ways_to_decide(puzzle, gap).map(way => way[gap]) {
+        [:flat] => :flat
+        [:upright] => :upright
+        [:flat, :crossing] => :dotted_flat
+        [:upright, :crossing] => :dotted_upright
+        else => :blank
+      }
+    }
+
+    if mark is not :blank | :crossing { walls[gap] = mark }
+  }
+
+  walls
+}
+
 // Returns a border at another width, or none if that's bad input. Its rows grow or shrink a cell at
 // a time.
 pub fn resized(panel: Panel, width: Int) -> Panel? {

@@ -228,6 +228,31 @@ pub fn marked_border(
   panel
 }
 
+// A puzzle such as a decorator would write, with some of each mark's copies left out and others
+// dotted. Its marks are taken from a design, so it has an answer unless a stray one spoils that.
+pub fn handwritten_puzzle(edit rng: random.Rng) -> Panel {
+  loop {
+    var panel = if rng.chance(0.5) { open_panel(edit rng, 5) } else { blank_border(edit rng, 9, 3) }
+    design = model.untangle(panel, rng.float() / 2.0, edit rng) else continue
+    var spots = panel.outline.inner_spots(), written = Set<Point>()
+    rng.shuffle(edit spots)
+    for spot in spots {
+      if written.has(spot) and rng.chance(0.8) { continue }
+      marks: List<Mark> = match design[spot] {
+        :flat => [:flat, :dotted_flat]
+        :upright => [:upright, :dotted_upright]
+        :crossing => [:blank, :blank, :crossing, :dotted_flat, :dotted_upright]
+      }
+
+      panel.mark(spot, marks[rng.below(marks.size)])
+      written.extend(model.copies(panel, spot, :crossing).keys())
+    }
+
+    for spot in rng.sample(spots, Int(rng.chance(0.3))) { panel.mark(spot, Mark.all[rng.below(6)]) }
+    if panel.has_dotted_walls() { return panel }
+  }
+}
+
 // A border whose rows may stop short at either end, with a few solid walls and fixed crossings.
 // Those may contradict each other, and the repeat may be wider than the border.
 pub fn ragged_border(edit rng: random.Rng) -> Panel {
