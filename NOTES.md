@@ -38,7 +38,7 @@
 - A repeat is written in digits alone, with no sign or commas, and is printed that way in the question
   and in messages too.
 - `design`, `puzzle`, `solve` and `resize` refuse any repeat with `quarter-turn` as bad input, however
-  wide.
+  wide. So does `draw`, if the panel has a dotted wall.
 - There are no diagonal mirrors.
 - The symmetry is about the middle of the smallest box that holds the cells. It holds for the walls,
   and not for which strand is on top, which a mirror or a turn may reverse.
@@ -51,8 +51,9 @@
 - Walls are spread over the panel. By preference, none goes along the side of a cell that the border
   or fixed walls already close on another side. Added walls may close a cell on three sides between
   them.
-- `draw` and `check` take a panel as it's written: they copy no marks, and a dotted wall is a
-  crossing. `solve` copies marks as `design` does, and places only dotted walls.
+- `draw` and `check` take a dotted wall as a crossing. `solve` copies marks as `design` does, and
+  places only dotted walls.
+- A dotted wall that I wrote is drawn dotted even if its copies make it solid, or rule it out.
 - `check` tests the strands, then the symmetry, and then the repeat.
 - If a puzzle has no answer, `solve` says so of its dotted walls. The panel may still have a design.
 - A puzzle's answer is the only one with its symmetry and its repeat. A set of walls that's lopsided,

@@ -57,8 +57,10 @@ on to any of them, and keeps your fixed crossings. It has an `x` at each one tha
 of its copies, and where an upright and a flat dotted wall are copied onto the same spot. It has an
 `x` nowhere else.
 
-`draw` and `check` take a panel just as it's written. So if you write a symmetric puzzle by hand,
-write every copy of each wall and dotted wall before you draw it.
+`draw` shows a puzzle, which is a panel with a dotted wall, as `solve` takes it. Each mark is shown as
+you wrote it, and each blank gap shows the wall that's copied there, solid or dotted. If `solve` takes
+the puzzle as bad input, so does `draw`. Any other panel is drawn just as it's written, and `check`
+copies no marks.
 
 ## Repeating borders
 A line such as `repeat: 3` makes gaps on the same line alike if they're a multiple of three cells
@@ -211,6 +213,8 @@ other commands panic.
   answer the only one (rule 6).
 - A panel that's passed through several commands as text keeps just the fixed crossings that it
   began with (rules 7 and 8). Both drawings and `check` treat an `x` as any other crossing.
+- Both drawings of a puzzle show every wall of its answer, dotted just if `solve` names it (rule 12).
+  They're read back for random puzzles that have some of their copies left out.
 - Both drawings show the right strand on top (rule 2). Random ones are read back, and each strand is
   followed through them.
 - The table's fields widen in time, at 256 and at 65,536 loops or ends. For the ends, a small

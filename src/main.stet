@@ -107,11 +107,14 @@ fn starting_panel(
 
   if symmetry is some(chosen) { panel.symmetry = chosen }
   if repeat is some(chosen) { panel.repeat = chosen }
+  refuse_turned_repeat(panel)
+  panel
+}
+
+fn refuse_turned_repeat(panel: Panel) {
   if panel.symmetry is :quarter_turn and panel.repeat.period is not none {
     fail Failure.bad_input("a panel with quarter-turn symmetry can't have a repeat")
   }
-
-  panel
 }
 
 // No command prints a panel in any other way.
@@ -211,8 +214,15 @@ fn run_resize<E>(given: Panel, width: Side, add: fn([u8]) fails E) {
   print_design(design, border, add)
 }
 
+// Rule 12. A puzzle is taken on the same terms as `solve` takes it.
+fn as_pictured(take written: Panel) -> Panel {
+  if not written.has_dotted_walls() { return written }
+  refuse_turned_repeat(written)
+  written.with_copies_in_blanks()
+}
+
 fn run_draw<E>(options: DrawOptions, add: fn([u8]) fails E) {
-  panel = read_panel(options.file)
+  panel = as_pictured(read_panel(options.file))
   if options.svg { svg.draw(panel, add) } else { add(sketch.draw(panel)) }
 }
 

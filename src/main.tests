@@ -499,9 +499,13 @@ test "a border that's passed on keeps its repeat, and every copy of its fixed cr
 
 test "an x is drawn and checked as any other crossing is" (seed: u32) with scenarios {
   var rng = random.new(seed)
-  text = plain.print(samples.mixed_panel(edit rng, 7))
+  panel = samples.mixed_panel(edit rng, 7)
   with_tool(
     () => for command in ["draw", "draw --svg", "check"] {
+      // In a puzzle's picture, a blank gap would take a copy where an x doesn't.
+      var given = copy panel
+      if command != "check" and panel.has_dotted_walls() { given.symmetry = :asymmetric }
+      text = plain.print(given)
       expect run_command(command, input: text)
         == run_command(command, input: text.replace("x", " "))
     }
@@ -574,6 +578,15 @@ test "a dotted wall is drawn as it's written, even if a copy makes it solid" wit
       `  ─   ─   ─   ─   ─   ─`,
       `Which dotted walls make one strand, repeating every 2 columns?`,
     ]
+  })
+}
+
+test "a panel with no dotted wall is drawn as it's written" with scenarios {
+  with_tool(() => {
+    (terms, drawn) = (each("symmetry: left-right", "repeat: 1"), "o|o oxo o\n")
+    for command in ["draw", "draw --svg"] {
+      expect run_command(command, input: "{terms}\n{drawn}") == run_command(command, input: drawn)
+    }
   })
 }
 
@@ -671,7 +684,7 @@ test "a puzzle's text drawing says which symmetry the answer has" with scenarios
   })
 }
 
-test "a drawing asks for the repeat after the symmetry, and copies no marks" with scenarios {
+test "a drawing asks for the repeat after the symmetry" with scenarios {
   with_tool(() => {
     drawn = "symmetry: left-right\no o~o o\n:     :\no o o o\n"
     expect run_command("draw", input: "repeat: 3\n{drawn}").stdout

@@ -135,6 +135,14 @@ pub fn Panel.with_copies(self) -> Panel {
   panel
 }
 
+// Returns a puzzle as it's pictured, with the copies in its blank gaps. A dotted wall that's
+// written stays dotted even if a copy makes it solid, since `solve` names it as one to place.
+pub fn Panel.with_copies_in_blanks(self) -> Panel {
+  var panel = @with_copies()
+  for (spot, mark) in @marked_spots() { panel.mark(spot, mark) }
+  panel
+}
+
 // Blames a mark that the decorator wrote, and not one of its copies.
 fn Panel.contradiction(self, bans: Bans) -> SymmetryError {
   for (spot, mark) in @marked_spots() {
