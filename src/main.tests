@@ -340,6 +340,28 @@ test "resize refuses a width at which the motif would break a rule" with scenari
   })
 }
 
+test "a refusal to resize ends with the nearest widths that work" with scenarios {
+  with_tool(() => {
+    border = """
+      # One strand, with 16 walls.
+      symmetry: left-right
+      repeat: 4
+        o o o o o o o o o o o o o o o
+              x       x       x
+      o o|o|o o o|o|o o o|o|o o o|o|o o
+        |   |   |   |   |   |   |   |
+        o o o o o o o o o o o o o o o
+      """
+    expect run_command("resize --width 7", input: border)
+      == failure(1, "at that width the border would have 3 strands: try a width of 5 or 9")
+    expect run_command("resize --width 5", input: "symmetry: left-right\nrepeat: 2\noxo oxo\n")
+      == failure(
+        1,
+        "at that width left-right symmetry would fix crossings that you left open: try a width of 4 or 6",
+      )
+  })
+}
+
 // Rules 1, 4, 7, 8, 9 and 11.
 test "resize prints the model's border just if that's a design, which can be passed on" (seed: u32)
     with scenarios {
