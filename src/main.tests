@@ -362,6 +362,30 @@ test "a refusal to resize ends with the nearest widths that work" with scenarios
   })
 }
 
+// Rule 13.
+test "each width that a refusal offers works, and no nearer one does" (seed: u32) with scenarios {
+  set_time_limit(120s)
+  var rng = random.new(seed)
+  var text = plain.print(samples.ragged_border(edit rng))
+  with_tool(() => {
+    designed = run_command("design --walls {rng.below(12)}", input: text)
+    if designed.exit_code == 0 and rng.chance(0.7) { text = designed.stdout }
+    widths = List.filled_by(30 + 24, at => at + 1)
+    outcomes = Map.of(widths, width => (width, run_command("resize --width {width}", input: text)))
+    working = widths.filter(width => outcomes[width].exit_code == 0)
+    for refused in widths[..30].filter(width => outcomes[width].exit_code == 1) {
+      narrower = working.filter(width => refused - 24 <= width < refused).last_items(1).list()
+      wider = working.filter(width => refused < width <= refused + 24).first_items(1).list()
+      advice = match narrower + wider {
+        [] => "no width within 24 of it works"
+        offered => "try a width of {offered.map(width => "{width}").join(" or ")}"
+      }
+
+      expect outcomes[refused].stderr.ends_with(": {advice}\n")
+    }
+  })
+}
+
 // Rules 1, 4, 7, 8, 9 and 11.
 test "resize prints the model's border just if that's a design, which can be passed on" (seed: u32)
     with scenarios {
