@@ -1,12 +1,7 @@
 # Notes
 
 ## Open questions
-- What should `resize` do at a width where my motif isn't one strand, or loses its symmetry? It may
-  add no wall, and printing it as a design would break rules 1, 4 and 9. So it's refused with exit
-  code 1. It could be printed under another comment, for `design` to mend.
-- And where the walls keep their symmetry, but the `x`s don't? The mirror about the new middle would
-  fix crossings that I left open, against rule 8, so that's refused too. It could be printed with
-  its `x`s lopsided, and the next `design` would add their copies.
+None.
 
 ## Rules that must always hold
 1. A design that's called single-stranded passes along every segment exactly once before it returns
@@ -74,6 +69,10 @@
 - `resize` takes as bad input all that `design` does, and also no repeat, a row that's empty or has a
   hole, a width that leaves a row with no cell, and a dotted wall, even one that a copy makes solid.
 - The panel that I give `resize` needn't be one strand. Only the new border has to be.
+- If only one side has a width that works, a refusal ends "try a width of 9", and if neither has, "no
+  width within 24 of it works". Widths are in digits alone. A width at which a mark is lost still works.
+- Where the old or the new width times the rows is over 20,000, a refusal only advises another width,
+  or going by whole repeats if the symmetry is at fault.
 - `resize` takes a second or so for a border of 100000x5.
 - `--width` and a side of `--size` are at most 1,000,000. A panel that doesn't fit in memory ends the
   run with 102.

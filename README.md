@@ -124,6 +124,10 @@ code 1, and says which of these would happen:
 - The symmetry would copy an `x` onto a gap that you left open.
 
 The last two never happen if the width changes by a whole number of repeats, or with `symmetry: none`.
+A refusal ends with the nearest narrower and wider widths that work, up to 24 cells each way, as in
+"try a width of 5 or 9". Finding them takes a second or so at most. They aren't looked for if the old
+or the new width times the rows is over 20,000.
+
 100000x5 takes about 0.3 s, or 1.3 s if it's all one motif. A million columns take 3 to 20 s.
 
 ## How it works
@@ -207,6 +211,8 @@ other commands panic.
   symmetry was run by hand, for a few seeds and numbers of walls.
 - What `resize` prints and refuses is compared with a model, on borders of up to 12x4 at widths of up to
   20. `check` passes what it prints, and `design` prints that again unchanged.
+- The widths that a refusal offers work, and no nearer ones do (rule 13). Random borders are resized to
+  every width up to 54.
 - Rectangles with sides of 5 to 15 that have a design get a puzzle, as do most such panels with holes
   and marks. A cramped panel may be refused although it has one.
 - The printed panel and both drawings of a puzzle state the symmetry and the repeat that make its

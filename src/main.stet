@@ -6,7 +6,7 @@ import ./budget { GaveUp }
 import ./design { Design }
 import ./fold { Obstacle }
 import ./grid { Outline }
-import ./panel { Panel, ResizeError, SymmetryError }
+import ./panel { Flaw, Panel, ResizeError, SymmetryError }
 import ./panel_text
 import ./puzzle
 import ./repeat { Repeat }
@@ -189,29 +189,38 @@ fn run_resize<E>(given: Panel, width: Side, add: fn([u8]) fails E) {
   }
 
   border = given.resized(width)
-  design = border.as_drawn()
-  tracer = Tracer(design)
-  if not tracer.is_single_strand() {
+  if border.flaw() is some(flaw) {
     fail Failure.refused(
-      "at that width the border would have {tracer.strand_starts().size} strands: try another width"
+      "at that width {reason_for(flaw, border)}: {advice_for(flaw, given, width)}"
     )
   }
 
-  advice = "try a width that differs from {given.outline.width} by a multiple of {given.repeat}"
-  if not design.has_symmetry(border.symmetry) {
-    fail Failure.refused(
-      "at that width the border would lack its {border.symmetry} symmetry: {advice}"
-    )
+  print_design(border.as_drawn(), border, add)
+}
+
+fn reason_for(flaw: Flaw, border: Panel) -> Text {
+  match flaw {
+    :several_strands =>
+      "the border would have {Tracer(border.as_drawn()).strand_starts().size} strands"
+    :lopsided_walls => "the border would lack its {border.symmetry} symmetry"
+    :lopsided_crossings => "{border.symmetry} symmetry would fix crossings that you left open"
+  }
+}
+
+// A refusal offers widths that are up to this many cells away, if the borders have no more cells in
+// their boxes than this.
+const advice_reach = 24
+const max_advised_cells = 20_000
+
+fn advice_for(flaw: Flaw, given: Panel, width: Side) -> Text {
+  if max(given.outline.width, width) * given.outline.height > max_advised_cells {
+    if flaw is :several_strands { return "try another width" }
+    return "try a width that differs from {given.outline.width} by a multiple of {given.repeat}"
   }
 
-  // The middle has moved, so the mirror image of an x may be a gap that was left open.
-  if not border.shows_fixed_crossings() {
-    fail Failure.refused(
-      "at that width {border.symmetry} symmetry would fix crossings that you left open: {advice}"
-    )
-  }
-
-  print_design(design, border, add)
+  offers = [-1, 1].filter_map(step => given.nearest_working_width(width, step, advice_reach))
+  if offers.is_empty() { return "no width within {advice_reach} of it works" }
+  "try a width of {offers.map(offer => "{offer}").join(" or ")}"
 }
 
 // Rule 12. A puzzle is taken on the same terms as `solve` takes it.

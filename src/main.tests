@@ -326,16 +326,18 @@ test "resize takes as bad input whatever design does" with scenarios {
 test "resize refuses a width at which the motif would break a rule" with scenarios {
   with_tool(() => {
     expect run_command("resize --width 4", input: "repeat: 3\no o o\n\no o o")
-      == failure(1, "at that width the border would have 2 strands: try another width")
+      == failure(1, "at that width the border would have 2 strands: try a width of 3 or 5")
     expect run_command("resize --width 2", input: "repeat: 1\no o\n\n  o o")
-      == failure(1, "at that width the border would have 2 strands: try another width")
-    advice = "try a width that differs from 4 by a multiple of 3"
+      == failure(1, "at that width the border would have 2 strands: try a width of 3")
     expect run_command("resize --width 5", input: "symmetry: left-right\nrepeat: 3\no o-o o")
-      == failure(1, "at that width the border would lack its left-right symmetry: {advice}")
+      == failure(
+        1,
+        "at that width the border would lack its left-right symmetry: try a width of 4 or 7",
+      )
     expect run_command("resize --width 5", input: "symmetry: half-turn\nrepeat: 3\no oxo o")
       == failure(
         1,
-        "at that width half-turn symmetry would fix crossings that you left open: {advice}",
+        "at that width half-turn symmetry would fix crossings that you left open: try a width of 4 or 7",
       )
   })
 }
@@ -359,6 +361,39 @@ test "a refusal to resize ends with the nearest widths that work" with scenarios
         1,
         "at that width left-right symmetry would fix crossings that you left open: try a width of 4 or 6",
       )
+  })
+}
+
+fn advice_at(width: Int, border: Str) -> Text {
+  refusal = run_command("resize --width {width}", input: border)
+  expect refusal.exit_code == 1 and refusal.stdout == ""
+  refusal.stderr.trim_end().cut_last(':').1?.trim_start() else panic("a refusal has advice")
+}
+
+test "a refusal looks just 24 cells each way" with scenarios {
+  with_tool(() => {
+    // This is only symmetric at widths of 1, 2 and 30.
+    border = "symmetry: left-right\nrepeat: 100\no-{"o ".repeat(28)}o"
+    expect advice_at(5, border) == "try a width of 2"
+    expect advice_at(6, border) == "try a width of 2 or 30"
+    expect advice_at(26, border) == "try a width of 2 or 30"
+    expect advice_at(27, border) == "try a width of 30"
+    expect advice_at(54, border) == "try a width of 30"
+    expect advice_at(55, border) == "no width within 24 of it works"
+  })
+}
+
+test "a refusal offers no widths if the old or the new border is over 20,000 cells" with scenarios {
+  set_time_limit(120s)
+  with_tool(() => {
+    expect advice_at(10_000, "repeat: 1\no\n\no") == "try a width of 9999 or 10001"
+    expect advice_at(10_002, "repeat: 1\no\n\no") == "try another width"
+    expect advice_at(2, "repeat: 1\n{"{"o ".repeat(10_000)}\n\n".repeat(2)}")
+      == "try a width of 1 or 3"
+    expect advice_at(2, "repeat: 1\n{"{"o ".repeat(10_001)}\n\n".repeat(2)}") == "try another width"
+    mirrored = "symmetry: left-right\nrepeat: 3\no o{each("-", "x")}o o"
+    expect advice_at(20_000, mirrored) == "try a width of 19999 or 20002"
+    expect advice_at(20_001, mirrored) == "try a width that differs from 4 by a multiple of 3"
   })
 }
 

@@ -80,8 +80,33 @@ pub fn Panel.resized(self, width: Size) -> Panel {
   border
 }
 
+// What keeps a resized border from being printed as a design.
+pub type Flaw = several_strands | lopsided_walls | lopsided_crossings
+
+pub fn Panel.flaw(self) -> Flaw? {
+  design = @as_drawn()
+  if not design.is_single_strand() { return :several_strands }
+  if not design.has_symmetry(@symmetry) { return :lopsided_walls }
+
+  // The middle has moved, so the mirror image of an x may be a gap that was left open.
+  if not @shows_fixed_crossings() { return :lopsided_crossings }
+  none
+}
+
+// Rule 13. Goes from a width by up to `reach` steps, and returns the first at which the border has
+// no flaw.
+pub fn Panel.nearest_working_width(self, width: Size, step: Int, reach: Size) -> Size? {
+  for steps in 1..=reach {
+    other = try Size.of(width + steps * step)
+    border = @resized(other) catch ResizeError.too_narrow(_) { continue }
+    if border.flaw() is none { return other }
+  }
+
+  none
+}
+
 // Whether there's already an x at every crossing that the marks and their copies fix.
-pub fn Panel.shows_fixed_crossings(self) -> Bool {
+fn Panel.shows_fixed_crossings(self) -> Bool {
   proved require @symmetry.holds_for(@outline)
   claim if result {
     every spot: Point { not @fixes_crossing(spot) or @mark_on(spot) is :crossing }

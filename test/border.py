@@ -68,3 +68,11 @@ assert knot("resize --width 100000", one_motif, seconds=10).stdout == one_motif
 longest = knot("resize --width 1000000", short, seconds=60).stdout
 assert longest.splitlines()[3].count("o") == 1_000_000
 assert knot("check", longest).returncode == 0
+
+# The widths that a refusal offers are found in a second or so. A tall border takes longest, since
+# each cell of width adds most to it, and these have a flaw at every width that's tried above theirs.
+for gap, rows, width, advice in [("-", 20000, 1, "no width within 24 of it works"),
+                                 ("x", 9973, 2, "try a width of 1")]:
+    tall = "symmetry: both-mirrors\nrepeat: 1000\n" + f"\n{gap}\n".join("o" * rows)
+    refusal = knot(f"resize --width {width}", tall, seconds=3)
+    assert refusal.returncode == 1 and refusal.stderr.endswith(f": {advice}\n"), refusal
