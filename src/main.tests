@@ -285,6 +285,18 @@ test "resize copies the marks first, and keeps pointed ends" with scenarios {
   })
 }
 
+const too_short = "knot: warning: at that width the border is too short for the whole motif\n"
+
+test "resize warns if the new border has no gap for one of my walls" with scenarios {
+  with_tool(() => {
+    one_motif = "repeat: 4\no o o o\n\no o o o\n      |\no-o o o\n"
+    expect run_command("resize --width 2", input: one_motif) == CommandResult {
+      stdout: "# One strand, with 1 wall.\nsymmetry: none\nrepeat: 4\no o\n\no o\n\no-o\n",
+      stderr: too_short,
+    }
+  })
+}
+
 test "resize says what's wrong with its input" with scenarios {
   with_tool(() => {
     expect run_command("resize --width 5", input: "o o o\n\no o o\n")
