@@ -23,6 +23,7 @@ None.
 12. A puzzle's picture shows every wall of `solve`'s answer: dotted if `solve` tells me to place it,
     and otherwise solid.
 13. Every width that a refusal offers by number works, and no nearer one on that side does.
+14. `resize` never loses a wall or an `x` of mine without a warning.
 
 ## Other rules that a user would notice
 - A wall stands at the middle of the side that two cells share, and may face either way: along that

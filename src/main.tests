@@ -297,6 +297,31 @@ test "resize warns if the new border has no gap for one of my walls" with scenar
   })
 }
 
+// Rule 14.
+test "resize warns just if resizing back wouldn't bring back all my marks" (seed: u32)
+    with scenarios {
+  set_time_limit(120s)
+  var rng = random.new(seed)
+  var text = plain.print(samples.ragged_border(edit rng))
+  with_tool(() => {
+    designed = run_command("design --walls {rng.below(12)}", input: text)
+    if designed.exit_code == 0 and rng.chance(0.5) { text = designed.stdout }
+    given = plain.parse(text)
+    old_width = given.outline.width
+    for width in 1..=old_width + 2 {
+      outcome = run_command("resize --width {width}", input: text)
+      if outcome.exit_code != 0 {
+        expect not outcome.stderr.contains("warning")
+        continue
+      }
+
+      is_whole =
+        model.resized(plain.parse(outcome.stdout), old_width) == model.resized(given, old_width)
+      expect outcome.stderr == if is_whole { "" } else { too_short }
+    }
+  })
+}
+
 test "resize says what's wrong with its input" with scenarios {
   with_tool(() => {
     expect run_command("resize --width 5", input: "o o o\n\no o o\n")
