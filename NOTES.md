@@ -1,7 +1,9 @@
 # Notes
 
 ## Open questions
-None.
+- `resize` warns if a wall of mine, "once copied", lands in no gap. Does that go for a wall that's
+  kept, but whose mirror image is lost? It's taken to, since resizing back wouldn't restore the image.
+  So `o-o o o`, with `symmetry: left-right` and `repeat: 4`, gets the warning at a width of 2.
 
 ## Rules that must always hold
 1. A design that's called single-stranded passes along every segment exactly once before it returns

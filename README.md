@@ -128,6 +128,10 @@ A refusal ends with the nearest narrower and wider widths that work, up to 24 ce
 "try a width of 5 or 9". Finding them takes a second or so at most. They aren't looked for if the old
 or the new width times the rows is over 20,000.
 
+If the new border has no gap for one of your walls or `x`s, or for one's mirror image, `resize` still
+prints it, and warns on standard error that it's too short for the whole motif. Keep the original,
+since making the border longer again won't bring them back.
+
 100000x5 takes about 0.3 s, or 1.3 s if it's all one motif. A million columns take 3 to 20 s.
 
 ## How it works
@@ -213,6 +217,7 @@ other commands panic.
   20. `check` passes what it prints, and `design` prints that again unchanged.
 - The widths that a refusal offers work, and no nearer ones do (rule 13). Random borders are resized to
   every width up to 54.
+- `resize` warns just if resizing back wouldn't bring back all of your marks (rule 14).
 - Rectangles with sides of 5 to 15 that have a design get a puzzle, as do most such panels with holes
   and marks. A cramped panel may be refused although it has one.
 - The printed panel and both drawings of a puzzle state the symmetry and the repeat that make its

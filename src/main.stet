@@ -196,6 +196,11 @@ fn run_resize<E>(given: Panel, width: Side, add: fn([u8]) fails E) {
   }
 
   print_design(border.as_drawn(), border, add)
+
+  // A border that's no shorter has every gap that the given one has.
+  if width < given.outline.width and given.loses_marks_in(border.outline) {
+    io.print_error("knot: warning: at that width the border is too short for the whole motif")
+  }
 }
 
 fn reason_for(flaw: Flaw, border: Panel) -> Text {

@@ -297,6 +297,21 @@ test "resize warns if the new border has no gap for one of my walls" with scenar
   })
 }
 
+test "it warns for a lost x or mirror image too, but not for a lost blank or repeat"
+    with scenarios {
+  with_tool(() => {
+    for (given, stderr) in [
+      ("repeat: 3\no oxo", too_short),
+      ("repeat: 4\nsymmetry: left-right\no-o o o", too_short),
+      ("repeat: 3\no-o o", ""),
+      ("repeat: 2\no o o-o", ""),
+    ] {
+      outcome = run_command("resize --width 2", input: given)
+      expect outcome.exit_code == 0 and outcome.stderr == stderr
+    }
+  })
+}
+
 // Rule 14.
 test "resize warns just if resizing back wouldn't bring back all my marks" (seed: u32)
     with scenarios {
@@ -480,11 +495,12 @@ test "resize prints the model's border just if that's a design, which can be pas
       }
 
       walls = model.walls_in(model.choices_in(border.as_drawn())).with_noun("wall", "walls")
-      expect outcome
-        == CommandResult { stdout: "# One strand, with {walls}.\n{plain.print(border)}" }
+      printed = CommandResult { stdout: "# One strand, with {walls}.\n{plain.print(border)}" }
+      warning = if model.loses_marks(plain.parse(text), border) { too_short } else { "" }
+      expect outcome == CommandResult { ..printed, stderr: warning }
       expect run_command("check", input: outcome.stdout).exit_code == 0
       for command in ["design", "resize --width {width}"] {
-        expect run_command(command, input: outcome.stdout) == outcome
+        expect run_command(command, input: outcome.stdout) == printed
       }
     }
   })

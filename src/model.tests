@@ -179,6 +179,17 @@ pub fn resized(panel: Panel, width: Int) -> Panel? {
   border
 }
 
+// Whether some gap that has a wall or an x, once the marks are copied, is alike to none of a
+// border's.
+pub fn loses_marks(panel: Panel, border: Panel) -> Bool {
+  period = panel.repeat.period else panic("a border has a repeat")
+  gaps = border.outline.inner_spots()
+  panel.outline.inner_spots().any(
+    old_gap => ways_to_decide(panel, old_gap).size == 1
+      and not gaps.any(gap => gap.y == old_gap.y and (gap.x - old_gap.x) % (2 * period) == 0)
+  )
+}
+
 // Whether a panel is one loop as it's drawn, and each of its marks is on all of its copies.
 pub fn is_finished(panel: Panel) -> Bool {
   count_loops(panel.outline, spot => panel.mark_at(spot).shows) == 1

@@ -80,6 +80,19 @@ pub fn Panel.resized(self, width: Size) -> Panel {
   border
 }
 
+// Rule 14. Whether some mark, or a symmetric copy of one, is alike to no gap of another outline.
+pub fn Panel.loses_marks_in(self, outline: Outline) -> Bool {
+  var places = Set<Point>(), marked = @marked_spots()
+  for gap in outline.inner_spots() { places.add(@repeat.in_first_motif(gap)) }
+  while marked.next() is some((spot, _)) {
+    for motion in @symmetry.motions() {
+      if not places.has(@repeat.in_first_motif(motion.move_point(@outline, spot))) { return true }
+    }
+  }
+
+  false
+}
+
 // What keeps a resized border from being printed as a design.
 pub type Flaw = several_strands | lopsided_walls | lopsided_crossings
 
