@@ -1,0 +1,34 @@
+#!/usr/bin/env python3
+"""Opens large SVG pictures in librsvg, with its default limits."""
+import ctypes
+import os
+import subprocess
+import sys
+
+try:
+    rsvg = ctypes.CDLL("librsvg-2.so.2")
+except OSError:
+    print("librsvg isn't installed, so no picture was opened")
+    sys.exit()
+
+rsvg.rsvg_handle_new_from_file.restype = ctypes.c_void_p
+
+
+def knot(args, panel=""):
+    return subprocess.run([os.environ["PROGRAM"], *args.split()], input=panel.encode(),
+                          stdout=subprocess.PIPE, check=True).stdout
+
+
+def opens(panel):
+    with open("picture.svg", "wb") as file:
+        file.write(knot("draw --svg", panel))
+    handle = rsvg.rsvg_handle_new_from_file(b"picture.svg", None)
+    if handle:
+        rsvg.g_object_unref(ctypes.c_void_p(handle))
+    return handle is not None
+
+
+panels = {size: knot(f"design --size {size}").decode() for size in ["120x120", "130x130", "3000x5"]}
+
+if refused := [name for name, panel in panels.items() if not opens(panel)]:
+    sys.exit("librsvg refuses the pictures of: " + ", ".join(refused))
