@@ -26,6 +26,7 @@
     and otherwise solid.
 13. Every width that a refusal offers by number works, and no nearer one on that side does.
 14. `resize` never loses a wall or an `x` of mine without a warning.
+15. The SVG picture of any panel of up to 90,000 cells opens in librsvg with its default limits.
 
 ## Other rules that a user would notice
 - A wall stands at the middle of the side that two cells share, and may face either way: along that
