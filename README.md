@@ -134,6 +134,12 @@ since making the border longer again won't bring them back.
 
 100000x5 takes about 0.3 s, or 1.3 s if it's all one motif. A million columns take 3 to 20 s.
 
+## Large pictures
+The SVG picture of any panel of up to 90,000 cells, such as 300x300 or 18000x5, opens in librsvg 2.54
+with its default limits. For that, long paths are cut into parts, and a large file has a few very long
+blank lines, so don't strip those. Larger panels open too as far as they were tried, at 700x699, unless
+they have about 250,000 strands or more, since librsvg loads at most a million elements.
+
 ## How it works
 The panel is folded along its symmetry (src/fold.stet), and swept one spot at a time
 (src/sweep.stet). A table holds the ways that the loose ends can pair up, each packed at one, two or
@@ -170,7 +176,7 @@ ends, or doesn't panic.
 - Every strand goes over and under by turns, and one of the two at each crossing is on top (rule 2).
   That the drawings show this is only tested.
 - Each ribbon of an SVG picture is drawn from a route that follows one strand exactly once around.
-  That every strand gets one ribbon is only tested.
+  That every strand gets one ribbon, and that a long one's parts join up, are only tested.
 - Copying your marks by the symmetry and along the repeat keeps each of them, and rules out no
   design. If a panel is refused because its outline lacks the symmetry, or its marks contradict each
   other, it has no design (rule 5). That every copy is made is only tested.
@@ -228,6 +234,8 @@ other commands panic.
   They're read back for random puzzles that have some of their copies left out.
 - Both drawings show the right strand on top (rule 2). Random ones are read back, and each strand is
   followed through them.
+- The largest pictures open in librsvg (rule 15), for four shapes of panel with five kinds of weave. Cutting
+  a path changes no curve or line in it.
 - The table's fields widen in time, at 256 and at 65,536 loops or ends. For the ends, a small
   panel's slots are renumbered, since a real one would need a billion cells.
 - The shortcuts change no answer. Designs, puzzles and pictures are compared with those of the plain

@@ -4,6 +4,10 @@
 // again over each crossing where it's on top. What's drawn around a spot depends only on the
 // strand's heading and the choices there and next to it, so all the shapes are worked out as the
 // program is built. Lengths are in half cells until then.
+//
+// By default, librsvg's XML parser holds no more than 10 MB at once. It holds each path whole, so
+// long ones are cut into several. It only lets go of what it has read if its buffer of about 4 KB
+// runs out between two elements, so now and then there's a blank line that's longer than that.
 import ./design { Design }
 import ./grid { Choice, Heading, Point, Port }
 import ./panel { Panel }
@@ -18,6 +22,13 @@ const caption_char_width = 8  // generous for its font size
 const paper = "#f7f1e1"
 const ink = "#2b2118"
 const ribbon_colors: List<Text> = ["#dfa633", "#4f9a8f", "#c9604a", "#7288c4", "#93ab4b", "#b074ab"]
+
+pub type PathLength = Int where it >= 1
+
+// A path is cut at the first wall after `path_length` segments, or after that many lines for walls.
+// Those take under 4 MB. A blank line follows the first path that ends `unbroken_bytes` after the
+// last.
+pub data Limits { path_length: PathLength = 50_000, unbroken_bytes: Size = 5_000_000 }
 
 // How far from a wall the middle of a ribbon turns.
 const clearance = 0.5
@@ -161,18 +172,44 @@ const plain_bridges = by_heading(heading => bridge_dots(heading, :crossing, :cro
 
 inline fn shape_of(heading: Heading, choice: Choice) -> read Shape { shapes[heading][Int(choice)] }
 
-simd fn draw_loop<E>(edit pen: Pen, route: Route, stencil: Stencil, add: fn([u8]) fails E) {
+fn begin_path<E>(edit pen: Pen, add: fn([u8]) fails E) { pen.text(`<path d="`, add) }
+
+fn end_path<E>(edit pen: Pen, style: Str, limits: Limits, add: fn([u8]) fails E) {
+  pen.text("\" {style}/>\n", add)
+  pen.break_after(limits.unbroken_bytes, add)
+}
+
+fn cut_path<E>(edit pen: Pen, style: Str, limits: Limits, add: fn([u8]) fails E) {
+  end_path(edit pen, style, limits, add)
+  begin_path(edit pen, add)
+}
+
+simd fn draw_loop<E>(
+  edit pen: Pen,
+  route: Route,
+  stencil: Stencil,
+  band: Band,
+  limits: Limits,
+  add: fn([u8]) fails E,
+) {
   start = route.start
   [before, at, after] = shape_of(start.heading, :flat).pass
+  begin_path(edit pen, add)
   pen.dots(start.spot, [Dot { ..at, prefix: 'M' }, after], add)
-  var is_first = true
+  var length = 0, is_cut = false
   for run in route.replay() {
     heading = run.port.heading
-    if not is_first {
-      pen.dots(run.port.spot, shape_of(heading, run.from).pass, add)
+    pass = shape_of(heading, run.from).pass
+    if length >= limits.path_length {
+      pen.dots(run.port.spot, [pass[0], pass[1]], add)
+      cut_path(edit pen, band.round_style, limits, add)
+      pen.dots(run.port.spot, [Dot { ..pass[1], prefix: 'M' }, pass[2]], add)
+      (length, is_cut) = (0, true)
+    } else if length > 0 {
+      pen.dots(run.port.spot, pass, add)
     }
 
-    is_first = false
+    length += run.segments
     var next = 1
     while next < run.segments {
       spot = run.port.ahead(next)
@@ -188,12 +225,28 @@ simd fn draw_loop<E>(edit pen: Pen, route: Route, stencil: Stencil, add: fn([u8]
   }
 
   pen.dots(start.spot, [before, at], add)
-  pen.text("Z", add)
+  if not is_cut { pen.text("Z", add) }
+  end_path(edit pen, if is_cut { band.round_style } else { band.style }, limits, add)
 }
 
 // Draws the pieces of a strand that are on top.
-simd fn draw_bridges<E>(edit pen: Pen, route: Route, stencil: Stencil, add: fn([u8]) fails E) {
+simd fn draw_bridges<E>(
+  edit pen: Pen,
+  route: Route,
+  stencil: Stencil,
+  band: Band,
+  limits: Limits,
+  add: fn([u8]) fails E,
+) {
+  begin_path(edit pen, add)
+  var length = 0
   for run in route.replay() {
+    if length >= limits.path_length {
+      cut_path(edit pen, band.style, limits, add)
+      length = 0
+    }
+
+    length += run.segments
     heading = run.port.heading
 
     // A segment that's over at one end is under at the other.
@@ -218,6 +271,8 @@ simd fn draw_bridges<E>(edit pen: Pen, route: Route, stencil: Stencil, add: fn([
       next += 2
     }
   }
+
+  end_path(edit pen, band.style, limits, add)
 }
 
 fn line_dots(x: F64, y: F64) -> [Dot; 2] {
@@ -228,9 +283,23 @@ const flat_line = line_dots(wall_reach, 0.0)
 const upright_line = line_dots(0.0, wall_reach)
 
 // Draws lines for the panel's solid walls, or for its dotted ones.
-simd fn draw_walls<E>(edit pen: Pen, panel: Panel, dotted: Bool, add: fn([u8]) fails E) {
+simd fn draw_walls<E>(
+  edit pen: Pen,
+  panel: Panel,
+  dotted: Bool,
+  style: Str,
+  limits: Limits,
+  add: fn([u8]) fails E,
+) {
+  var length = 0
   for (spot, mark) in panel.marked_spots() {
     if mark is :crossing or mark.is_dotted() != dotted { continue }
+    if length >= limits.path_length {
+      cut_path(edit pen, style, limits, add)
+      length = 0
+    }
+
+    length += 1
     pen.dots(spot, if mark is :flat | :dotted_flat { flat_line } else { upright_line }, add)
   }
 }
@@ -243,7 +312,7 @@ fn routes_of(panel: Panel) -> List<Route> {
 
 // Each strand has its own color, except in a puzzle, where that would give the answer away. The
 // picture is passed to `add` in pieces. All of its text is the program's own, and needs no escapes.
-pub fn draw<E>(panel: Panel, add: fn([u8]) fails E) {
+pub fn draw<E>(panel: Panel, add: fn([u8]) fails E, limits: Limits = Limits {}) {
   (routes, is_puzzle) = (routes_of(panel), panel.has_dotted_walls())
   var width = 2 * (panel.outline.width * pixels_per_half_cell + margin)
   var height = 2 * (panel.outline.height * pixels_per_half_cell + margin)
@@ -276,31 +345,37 @@ pub fn draw<E>(panel: Panel, add: fn([u8]) fails E) {
 
     // Writing a strand again is quicker than keeping its path, which can take many megabytes.
     for number, route in routes {
-      for style in [ink_style[..], color_styles[number % colors][..]] {
-        pen.text(`<path d="`, add)
+      color = color_styles[number % colors]
+      for band in [
+        Band { style: ink_style, round_style: round_ink_style },
+        Band { style: color, round_style: color },
+      ] {
         match layer {
-          :loops => draw_loop(edit pen, route, stencil, add)
-          :bridges => draw_bridges(edit pen, route, stencil, add)
+          :loops => draw_loop(edit pen, route, stencil, band, limits, add)
+          :bridges => draw_bridges(edit pen, route, stencil, band, limits, add)
         }
-
-        pen.text("\" {style}/>\n", add)
       }
     }
   }
 
   pen.text("<g stroke-linecap=\"round\">\n", add)
   for (dotted, style) in wall_styles {
-    pen.text(`<path d="`, add)
-    if is_puzzle or not dotted { draw_walls(edit pen, panel, dotted, add) }
-    pen.text("\" {style}/>\n", add)
+    begin_path(edit pen, add)
+    if is_puzzle or not dotted { draw_walls(edit pen, panel, dotted, style, limits, add) }
+    end_path(edit pen, style, limits, add)
   }
 
   pen.text("</g></g>{caption}</svg>\n", add)
   pen.flush(add)
 }
 
+// The parts of a loop that's cut have round ends. Each lies within the next part, and hides the
+// seam.
+type Band { style: Str, round_style: Str }
+
 // The color's round ends reach past the ink's square ones, which hides the seams of a bridge.
 const ink_style: Text = "stroke=\"{ink}\" stroke-width=\"16\""
+const round_ink_style: Text = "{ink_style} stroke-linecap=\"round\""
 
 const color_styles: List<Text> =
   ribbon_colors.map(color => "stroke=\"{color}\" stroke-width=\"11\" stroke-linecap=\"round\"")

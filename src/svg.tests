@@ -5,9 +5,9 @@ import ./panel_text
 import ./plain/svg as plain
 import ./samples
 
-fn drawn(panel: Panel) -> Text {
+fn drawn(panel: Panel, limits: Limits = Limits {}) -> Text {
   var picture = ""
-  draw(panel, piece => picture.add(piece.utf8_lossy()))
+  draw(panel, piece => picture.add(piece.utf8_lossy()), limits)
   picture
 }
 
@@ -74,6 +74,48 @@ test "the picture is the plain version's" (seed: u32) {
   var rng = random.new(seed)
   panel = samples.random_panel(edit rng, 8, 30)
   expect drawn(panel) == plain.draw(panel)
+}
+
+fn small_limits(edit rng: random.Rng) -> Limits {
+  Limits { path_length: rng.between(1, 30), unbroken_bytes: rng.below(20_000) }
+}
+
+test "it's the same where paths are cut, and blank lines are put between them" (seed: u32) {
+  var rng = random.new(seed)
+  (panel, limits) = (samples.random_panel(edit rng, 8, 30), small_limits(edit rng))
+  expect drawn(panel, limits) == plain.draw(panel, limits)
+}
+
+// Reads back each curve and line of a picture, with its stroke, in the order in which they're
+// painted.
+fn strokes_in(picture: Str) -> List<Text> {
+  var strokes = List<Text>()
+  for line in picture.lines() {
+    path = line.strip_prefix(`<path d="`) else continue
+    (commands, some(style)) = path.cut('"') else panic("a path has a style")
+    for subpath in commands.trim_suffix("Z").split('M') {
+      steps = subpath.replace("L", "C").split('C').map(step => "{step}")
+      for at in 1..steps.size {
+        start = steps[at - 1].words().last() else panic("a step has an end")
+        strokes.push("{start} {steps[at]} {style.replace(` stroke-linecap="round"`, "")}")
+      }
+    }
+  }
+
+  strokes
+}
+
+test "cutting paths changes no stroke, and leaves no square end on a ribbon" (seed: u32) {
+  var rng = random.new(seed)
+  panel = samples.random_panel(edit rng, 8, 30)
+  (whole, cut) = (drawn(panel), drawn(panel, small_limits(edit rng)))
+  expect strokes_in(cut) == strokes_in(whole)
+
+  // A loop has half of the paths in ink, and its bridges have the rest.
+  inked = cut.lines().filter(line => line.starts_with("<path") and line.contains(ink))
+  for line in inked[..inked.size / 2] {
+    expect line.contains(`Z"`) or line.contains(`stroke-linecap="round"`)
+  }
 }
 
 test "it's the same far from the corner, where numbers are too long for a word" {

@@ -8,7 +8,8 @@ import sys
 try:
     rsvg = ctypes.CDLL("librsvg-2.so.2")
 except OSError:
-    print("librsvg isn't installed, so no picture was opened")
+    with open(os.environ["SKIP_FILE"], "w") as reason:
+        reason.write("librsvg isn't installed")
     sys.exit()
 
 rsvg.rsvg_handle_new_from_file.restype = ctypes.c_void_p

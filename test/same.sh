@@ -28,16 +28,16 @@ expect_sum() {
 }
 
 frame 200 152 > frame
-expect_sum 2745395365 design frame
-expect_sum 141602559 design frame --symmetry top-bottom --seed 7
-expect_sum 187463971 design frame --symmetry left-right --walls 7000
-expect_sum 1330742483 design --size 201x151 --walls 10117
-expect_sum 2958770382 design --size 201x151 --symmetry half-turn --walls 10117
-expect_sum 2668891863 design --size 101x101 --symmetry both-mirrors --walls 3400
-expect_sum 3985622759 design --size 151x151 --symmetry quarter-turn
-expect_sum 45687917 design --size 150x150 --walls 160
-expect_sum 2296174520 design --size 260x260
-expect_sum 2219634881 design --size 2200x5 --walls 2000
-expect_sum 558523750 design --size 5x2200
+expect_sum 566320518 design frame
+expect_sum 1064731979 design frame --symmetry top-bottom --seed 7
+expect_sum 605042892 design frame --symmetry left-right --walls 7000
+expect_sum 799034775 design --size 201x151 --walls 10117
+expect_sum 4208795709 design --size 201x151 --symmetry half-turn --walls 10117
+expect_sum 2396360759 design --size 101x101 --symmetry both-mirrors --walls 3400
+expect_sum 2937989494 design --size 151x151 --symmetry quarter-turn
+expect_sum 1356345900 design --size 150x150 --walls 160
+expect_sum 3976766561 design --size 260x260
+expect_sum 1511401800 design --size 2200x5 --walls 2000
+expect_sum 2767179138 design --size 5x2200
 expect_sum 1762993735 puzzle --size 20x20 --missing 20 --decoys 35
 expect_sum 2480980023 puzzle --size 31x31 --symmetry quarter-turn --missing 40 --decoys 80

@@ -4,6 +4,7 @@ import ./design as plain_design
 import /src/design { Design }
 import /src/grid { Point, Port }
 import /src/panel { Panel }
+import /src/svg { Limits }
 
 const pixels_per_half_cell = 24
 const margin = 12
@@ -82,10 +83,24 @@ fn Curve.command(self) -> Text {
   "C{@pull_start.in_pixels()} {@pull_end.in_pixels()} {@end.in_pixels()}"
 }
 
-fn loop_path(design: Design, strand: [Port]) -> Text {
-  var path = "M{waypoint(design, strand[0]).at.in_pixels()}"
-  for port in strand { path.add(curve_from(design, port).command()) }
-  path + "Z"
+// Cuts a strand at the first wall after each `length` segments.
+fn parts_of(design: Design, strand: [Port], length: Int) -> List<List<Port>> {
+  var parts: List<List<Port>> = [[]]
+  for port in strand {
+    if parts[parts.size - 1].size >= length and design.choice_at(port.spot).is_wall() {
+      parts.push([])
+    }
+
+    parts[parts.size - 1].push(port)
+  }
+
+  parts
+}
+
+fn part_path(design: Design, part: [Port]) -> Text {
+  var path = "M{waypoint(design, part[0]).at.in_pixels()}"
+  for port in part { path.add(curve_from(design, port).command()) }
+  path
 }
 
 // Returns the pieces of a strand that are on top, each from the middle of one segment to the next.
@@ -101,18 +116,32 @@ fn bridges_path(design: Design, strand: [Port]) -> Text {
   path
 }
 
-// The color's round ends reach past the ink's square ones, which hides the seams of a bridge.
-fn ribbon(path: Str, color: Str) -> Html {
-  """
-    <path d="{path}" stroke="{ink}" stroke-width="16"/>
-    <path d="{path}" stroke="{color}" stroke-width="11" stroke-linecap="round"/>
+// The color's round ends reach past the ink's square ones, which hides the seams of a bridge. The
+// parts of a loop hide theirs by having round ends in the ink too.
+fn ribbon(paths: [Text], color: Str, has_round_ink: Bool = false) -> List<Html> {
+  var elements = List<Html>()
+  for path in paths {
+    if has_round_ink {
+      elements.push(
+        "<path d=\"{path}\" stroke=\"{ink}\" stroke-width=\"16\" stroke-linecap=\"round\"/>\n"
+      )
+    } else {
+      elements.push("<path d=\"{path}\" stroke=\"{ink}\" stroke-width=\"16\"/>\n")
+    }
+  }
 
-    """
+  for path in paths {
+    elements.push(
+      "<path d=\"{path}\" stroke=\"{color}\" stroke-width=\"11\" stroke-linecap=\"round\"/>\n"
+    )
+  }
+
+  elements
 }
 
-// Returns lines for the panel's solid walls, or for its dotted ones.
-fn walls_path(panel: Panel, dotted: Bool) -> Text {
-  var path = ""
+// Returns lines for the panel's solid walls, or for its dotted ones, with `length` to a path.
+fn wall_paths(panel: Panel, dotted: Bool, length: Int) -> List<Text> {
+  var lines = List<Text>()
   for spot in panel.outline.inner_spots() {
     mark = panel.mark_at(spot)
     along = match mark {
@@ -123,27 +152,59 @@ fn walls_path(panel: Panel, dotted: Bool) -> Text {
 
     if mark.is_dotted() != dotted { continue }
     center = position(spot)
-    path.add("M{center.plus(along, -1.0).in_pixels()}L{center.plus(along, 1.0).in_pixels()}")
+    lines.push("M{center.plus(along, -1.0).in_pixels()}L{center.plus(along, 1.0).in_pixels()}")
   }
 
-  path
+  if lines.is_empty() { [""] } else { lines.chunks(length).map(chunk => chunk.join("")) }
+}
+
+fn with_blank_lines(picture: Str, unbroken_bytes: Int) -> Text {
+  var broken = "", unbroken = 0
+  for line in picture.lines() {
+    broken.add("{line}\n")
+    unbroken += line.size + 1
+    if line.starts_with("<path") and unbroken >= unbroken_bytes {
+      broken.add(" ".repeat(8000) + "\n")
+      unbroken = 0
+    }
+  }
+
+  broken
 }
 
 // Each strand has its own color, except in a puzzle, where that would give the answer away.
-pub fn draw(panel: Panel) -> Text {
+pub fn draw(panel: Panel, limits: Limits = Limits {}) -> Text {
   design = panel.as_drawn()
-  dotted = walls_path(panel, dotted: true)
+  dotted = wall_paths(panel, true, limits.path_length)
+  is_puzzle = dotted != [""]
   var loops = List<Html>(), bridges = List<Html>()
   for number, strand in plain_design.strands(design) {
-    color = ribbon_colors[if dotted.is_empty() { number % ribbon_colors.size } else { 0 }]
-    loops.push(ribbon(loop_path(design, strand), color))
-    bridges.push(ribbon(bridges_path(design, strand), color))
+    color = ribbon_colors[if is_puzzle { 0 } else { number % ribbon_colors.size }]
+    parts = parts_of(design, strand, limits.path_length)
+    ending = if parts.size == 1 { "Z" } else { "" }
+    loops.append(ribbon(parts.map(part => part_path(design, part) + ending), color, parts.size > 1))
+    bridges.append(ribbon(parts.map(part => bridges_path(design, part)), color))
+  }
+
+  var walls = List<Html>()
+  for path in wall_paths(panel, false, limits.path_length) {
+    walls.push("<path d=\"{path}\" stroke=\"#b9ab8e\" stroke-width=\"3\"/>\n")
+  }
+
+  for path in dotted {
+    walls.push("<path d=\"{path}\" stroke=\"#ffffff\" stroke-width=\"9\"/>\n")
+  }
+
+  for path in dotted {
+    walls.push(
+      "<path d=\"{path}\" stroke=\"#b3122b\" stroke-width=\"5\" stroke-dasharray=\"0 7.1\"/>\n"
+    )
   }
 
   var width = 2 * (panel.outline.width * pixels_per_half_cell + margin)
   var height = 2 * (panel.outline.height * pixels_per_half_cell + margin)
   var caption: Html = ""
-  if not dotted.is_empty() {
+  if is_puzzle {
     question = panel.question()
     width = max(width, question.size * caption_char_width + 2 * margin)
     height += caption_height
@@ -157,11 +218,8 @@ pub fn draw(panel: Panel) -> Text {
     <rect width="{width}" height="{height}" fill="{paper}"/>
     <g fill="none" transform="translate({margin} {margin})">
     {loops}{bridges}<g stroke-linecap="round">
-    <path d="{walls_path(panel, dotted: false)}" stroke="#b9ab8e" stroke-width="3"/>
-    <path d="{dotted}" stroke="#ffffff" stroke-width="9"/>
-    <path d="{dotted}" stroke="#b3122b" stroke-width="5" stroke-dasharray="0 7.1"/>
-    </g></g>{caption}</svg>
+    {walls}</g></g>{caption}</svg>
 
     """
-  picture.text()
+  with_blank_lines(picture.text(), limits.unbroken_bytes)
 }
