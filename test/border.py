@@ -54,6 +54,9 @@ expect_given_up("design --size 200x8 --repeat 8")
 dotted = "\n".join([":".join("o" * 200), " ".join(":" * 200)] * 7 + [":".join("o" * 200)])
 expect_given_up("solve", "repeat: 8\n" + dotted)
 
+# This panel has a puzzle, as it does with --walls, but it's too large to find one in time.
+expect_given_up("puzzle --size 300x300 --repeat 2")
+
 # A panel that needs no search gets its design at any size.
 expect_settled(1000, 999, 4, "none")
 
