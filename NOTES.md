@@ -19,7 +19,8 @@
 8. A printed panel fixes no crossing that my own marks left open.
 9. In every design and every puzzle's answer, gaps that are a whole number of repeats apart are
    alike, and the whole border is one strand.
-10. Giving up is never passed off as "there's no design", as the fewest walls, or as the only answer.
+10. Giving up is never passed off as "there's no design" or "found no puzzle", as the fewest walls, or
+    as the only answer.
 11. A resized border has my motif exactly: no wall is added to it, moved or left out where its gap is
     there.
 12. A puzzle's picture shows every wall of `solve`'s answer: dotted if `solve` tells me to place it,

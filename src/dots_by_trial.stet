@@ -9,27 +9,23 @@ import ./fold
 import ./grid { Point }
 import ./panel { Mark, Panel }
 
-// A trial does just what `solve` will, and may take only a small part of its steps. So `solve`
-// never gives up on a puzzle that's made here.
-const steps_per_trial = 2_000_000
-const steps_per_design = 100_000_000
-
 // Setting a trial up takes about this long for each spot of the panel.
 const steps_per_spot = 5
 
 pub type Trials {
   puzzle: Panel,  // with a fixed crossing at each blank spot
-  budget: Budget = Budget(steps_per_design),
+  budget: Budget,
+  steps_per_trial: Size,
 }
 
 // The design has to be one for the panel.
-pub fn Trials.new(panel: Panel, design: Design) -> Trials {
+pub fn Trials.new(panel: Panel, design: Design, steps: Size, steps_per_trial: Size) -> Trials {
   var puzzle = Panel.of_design(design, panel.symmetry, panel.repeat)
   panel.outline.each_inner_spot(spot => if puzzle.mark_at(spot) is :blank {
     puzzle.mark(spot, :crossing)
   })
 
-  Trials { puzzle }
+  Trials { puzzle, budget: Budget(steps), steps_per_trial }
 }
 
 // Dots a spot and its copies, unless that would allow a second answer, or it takes too long to rule
@@ -39,7 +35,7 @@ pub fn Trials.try_adding(edit self, spot: Point, dotted: Mark) -> Bool {
   if before.is_dotted() { return false }
   @budget.spend(steps_per_spot * @puzzle.outline.spot_count()) catch GaveUp {} { return false }
   @puzzle.mark_all_copies(spot, dotted)
-  var trial = @budget.split_off(steps_per_trial)
+  var trial = @budget.split_off(@steps_per_trial)
   network = fold.fold(@puzzle) catch _ { panic("the design is an answer") }
   is_fair = border.has_one_design(network, edit trial) catch GaveUp {} { false }
   @budget.take_back(trial)

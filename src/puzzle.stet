@@ -87,15 +87,22 @@ pub data Wish { missing: Missing, decoys: Size, walls: Size?, seed: Int }
 // Not every design makes a good puzzle, so this many are tried.
 const attempts = 12
 
-// With a repeat, each of them gets this many steps, and one that's given up on is still counted.
-const steps_per_attempt = 100_000_000
+// The steps that each of them gets, with a repeat. One that's given up on is still counted.
+pub data Limits {
+  for_design: Size = 100_000_000,
+  for_dots: Size = 100_000_000,
+
+  // The trial of a dotted wall does just what `solve` will, and may take only a small part of its
+  // steps. So `solve` never gives up on a puzzle that's made here.
+  per_trial: Size = 2_000_000,
+}
 
 // By default, the first design has a wall at one in this many of its open spots.
 const spots_per_wall = 6
 
 // Returns a puzzle with one answer, which is a design for the panel. It has fewer dotted walls than
 // were wished for if there's no room for more, and is none if no wall could be taken out.
-pub fn make(panel: Panel, wish: Wish) -> Panel? {
+pub fn make(panel: Panel, wish: Wish, limits: Limits = Limits {}) -> Panel? {
   claim if succeeds {
     if result is some(puzzle) { is_fair(puzzle, panel) and has_answer(puzzle, panel) }
   }
@@ -125,11 +132,11 @@ pub fn make(panel: Panel, wish: Wish) -> Panel? {
     goal = Goal {
       walls: wish.walls else usual_walls,
       seed: rng.below(1 << 62),
-      max_steps: steps_per_attempt,
+      max_steps: limits.for_design,
     }
 
     found = loom.find(copied, goal) catch GaveUp {} { continue }
-    draft = draft_from(panel, links, take found.design, offers, wish, edit rng)
+    draft = draft_from(panel, links, take found.design, offers, wish, limits, edit rng)
     if draft.score() > (best?.score() else (0, 0)) { best = draft }
     if best?.score() == (wish.missing, wish.decoys) { break }
 
@@ -199,6 +206,7 @@ fn draft_from(
   take design: Design,
   offers: [Offer],
   wish: Wish,
+  limits: Limits,
   edit rng: random.Rng,
 ) -> Draft {
   claim result.design == old design
@@ -214,7 +222,7 @@ fn draft_from(
       (offer, other) => dots.try_adding(offer.spot_index(), other),
     )
   } else {
-    var trials = Trials(panel, design)
+    var trials = Trials(panel, design, limits.for_dots, limits.per_trial)
     choose_offers(
       design,
       shuffled,

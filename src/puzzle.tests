@@ -214,6 +214,27 @@ test "a repeating puzzle has one repeating answer, which keeps the panel's marks
   expect 1 <= missing <= 2 and count_families(puzzle, dotted) - missing <= 3
 }
 
+// Rule 10.
+test "wherever the work runs out, it gives up unless more steps would find no puzzle either" (
+  seed: u32,
+) {
+  set_time_limit(120s)
+  var rng = random.new(seed)
+  panel = samples.marked_border(edit rng, 12, 4, 7)
+  wish = Wish { missing: 2, decoys: 3, walls: none, seed }
+  if (make(panel, wish) catch Obstacle(_) { none }) is none { return }
+  for steps in [0, rng.below(100), rng.below(1000), rng.below(10_000)] {
+    for limits in [
+      Limits { for_design: steps },
+      Limits { for_dots: steps },
+      Limits { per_trial: steps },
+    ] {
+      made = make(panel, wish, limits) catch _ { continue }
+      expect made is some(puzzle) and is_fair_by_census(puzzle)
+    }
+  }
+}
+
 test "an ordinary border gets a puzzle" {
   set_time_limit(120s)
   (width, height, period) = each((24, 3, 4), (25, 4, 4), (30, 5, 6), (21, 3, 3))
