@@ -61,7 +61,9 @@
   or doesn't repeat, isn't an answer. `--missing` and `--decoys` count each wall once with its copies.
 - A puzzle never dots a fixed wall or a fixed crossing. It has fewer dotted walls than were asked
   for if no more fit, or if its repeat makes more too hard to settle.
-- `puzzle` gives up after twelve designs, and then suggests another seed.
+- `puzzle` tries twelve designs at most. If it has no puzzle then, it suggests another seed, unless it
+  ran out of steps anywhere, even in a search that settled for the design that it had. Then it says that
+  it gave up, though the panel may have no puzzle at all, as with `--size 100x1 --repeat 20`.
 - Where a repeat is too hard to settle, `design` and `solve` give up with exit code 1, after a fixed
   amount of work and whatever the clock says. Of several answers, `solve` prints one with the fewest
   walls, or gives up.

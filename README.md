@@ -28,7 +28,7 @@ Each reads a panel from a file or from standard input, and `design` and `puzzle`
 motif doesn't work at the new width, or if the check fails. It's 2 for bad input, 3 if the output
 couldn't be written, and 102 if memory ran out.
 
-`puzzle` gives up after twelve designs, so a cramped panel can be refused for one seed and get a
+`puzzle` tries twelve designs at most, so a cramped panel can be refused for one seed and get a
 puzzle for the next.
 
 ## Panels
@@ -87,7 +87,7 @@ and `--decoys` count a wall and its copies as one. A `top-bottom` rectangle with
 rows has no design if its width is a multiple of twice the repeat.
 
 **The limit.** With a repeat that's shorter than the panel, `design` and `solve` give up after at most
-400 million steps, which take about three seconds. The clock has no say. Each set of walls that's
+400 million steps, which take about three seconds, or longer on a huge panel. The clock has no say. Each set of walls that's
 tried costs about two steps for each gap that has a choice, or a half or a quarter of that with a
 symmetry, and as much again for each hundred cells of the panel's shorter side. On a blank 200x8
 border, that's some 60,000 sets.
@@ -98,7 +98,8 @@ border, that's some 60,000 sets.
   200x8 with a repeat of up to 12. Those take two seconds at most.
 - `puzzle` gives each of its twelve designs 100 million steps, and as many for their dotted walls. It
   leaves out a dotted wall that would take `solve` more than 2 million, so `solve` never gives up on a
-  puzzle that it printed.
+  puzzle that it printed. If it finds no puzzle and ran into any of these limits, it says that it gave
+  up. Then try `--walls` or a smaller panel: 300x300 with a repeat of 2 works with `--walls 300`.
 
 ## Resizing a border
 `resize --width 5` makes the design above into:
@@ -164,6 +165,9 @@ panel of a million cells is cut apart takes about 0.1 s. `python3 bench/load.py 
 studio's batch. A short repeat takes 100 to 400 bytes a cell, and at 1000x1000 it's usually given up
 on after about 7 s, or 20 s for a puzzle.
 
+The times grow on huge panels. `design --size 100000x5 --repeat 1000` takes 15 s to give up, and
+`puzzle --size 1000x999 --walls 2` takes 52 s.
+
 ## What's proved, and what isn't
 The rules are numbered as in NOTES.md. The proofs are about the code that the commands run, from a
 panel that has been read to the one that's to be printed. Reading the panel and the options, printing,
@@ -215,8 +219,8 @@ other commands panic.
   - One merges loops a wall at a time, on open panels of up to 19x19. The search has to do as well.
 - With a repeat, the same things are compared with the first two of those models, on borders of up to
   16x5 in which up to nine families have a choice. So is the refusal that names the repeat.
-- Giving up is never passed off as having no design, the fewest walls or the only answer (rule 10).
-  Small borders are searched with larger and larger limits, and each run gives up or is right.
+- Giving up is never passed off as having no design or puzzle, the fewest walls or the only answer
+  (rule 10). Small borders are searched with larger and larger limits, and each run gives up or is right.
 - The rectangles that are never given up on. The tests run some of the hardest. Every size, repeat and
   symmetry was run by hand, for a few seeds and numbers of walls.
 - What `resize` prints and refuses is compared with a model, on borders of up to 12x4 at widths of up to

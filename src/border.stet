@@ -43,7 +43,12 @@ pub fn weave(network: Network, goal: Goal) -> Found {
     best else fail Obstacle.wrong_repeat,
     edit for_tidying,
   )
-  Found { design: motif.design_of(choices), is_only_one: if goal.counts { false } else { none } }
+  budget.take_back(for_tidying)
+  Found {
+    design: motif.design_of(choices),
+    is_only_one: if goal.counts { false } else { none },
+    ran_out: budget.has_run_out,
+  }
 }
 
 // This takes the same steps as `weave` does to count the designs, with the default seed.
@@ -68,6 +73,7 @@ fn find_near(motif: Motif, goal: Goal, edit budget: Budget) -> List<Choice>? {
     }
   }
 
+  budget.take_back(for_hunt)
   best
 }
 

@@ -3,13 +3,18 @@
 // The work ran out, and so nothing is known of the designs that weren't tried.
 pub data GaveUp {}
 
-pub type Budget { pub readonly left: Int }
+// It remembers running out, since a caller may carry on with what it has.
+pub type Budget { pub readonly left: Int, pub readonly has_run_out: Bool = false }
 
 pub fn Budget.new(steps: Size) -> Budget { Budget { left: steps } }
 
 // The last piece of work may overdraw it, so the largest panel still gets one try.
 pub fn Budget.spend(edit self, steps: Size) {
-  if @left <= 0 { fail GaveUp {} }
+  if @left <= 0 {
+    @has_run_out = true
+    fail GaveUp {}
+  }
+
   @left -= steps
 }
 
@@ -20,4 +25,7 @@ pub fn Budget.split_off(edit self, steps: Size) -> Budget {
 }
 
 // Takes back what's left of the steps that were set aside.
-pub fn Budget.take_back(edit self, part: Budget) { @left += part.left }
+pub fn Budget.take_back(edit self, part: Budget) {
+  @left += part.left
+  @has_run_out |= part.has_run_out
+}

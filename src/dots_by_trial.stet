@@ -28,6 +28,9 @@ pub fn Trials.new(panel: Panel, design: Design, steps: Size, steps_per_trial: Si
   Trials { puzzle, budget: Budget(steps), steps_per_trial }
 }
 
+// Whether some dotted wall was left out for want of steps.
+pub fn Trials.has_run_out(self) -> Bool { @budget.has_run_out }
+
 // Dots a spot and its copies, unless that would allow a second answer, or it takes too long to rule
 // one out. Returns whether it did. The mark has to allow the design's choice.
 pub fn Trials.try_adding(edit self, spot: Point, dotted: Mark) -> Bool {

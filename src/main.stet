@@ -165,7 +165,13 @@ fn run_design<E>(options: DesignOptions, add: fn([u8]) fails E) {
 fn run_puzzle<E>(options: PuzzleOptions, add: fn([u8]) fails E) {
   panel = starting_panel(options.file, options.size, options.symmetry, options.repeat)
   PuzzleOptions { missing, decoys, walls, seed, .. } = options
-  made = puzzle.make(panel, puzzle.Wish { missing, decoys, walls, seed }) else fail Failure.refused(
+  found = puzzle.make(panel, puzzle.Wish { missing, decoys, walls, seed }) catch GaveUp {} {
+    fail Failure.refused(
+      "gave up looking for a puzzle with that repeat: try --walls or a smaller panel"
+    )
+  }
+
+  made = found else fail Failure.refused(
     "found no puzzle: try another seed, another number of walls, fewer fixed marks or a larger panel"
   )
   print_panel("# {made.question()}\n", made, panel, add)

@@ -175,7 +175,10 @@ test "puzzle prints a repeating puzzle that solve has one answer for" with scena
     expect answer.starts_with("# The only answer.") and answer.contains("\nrepeat: 4\n")
     expect run_command("check", input: answer).exit_code == 0
 
-    expect run_command("puzzle --size 9x1 --repeat 2") == run_command("puzzle --size 4x1")
+    for size in ["4x1", "9x1"] {
+      expect run_command("puzzle --size {size} --repeat 2") == run_command("puzzle --size 4x1")
+    }
+
     expect run_command("puzzle --size 24x4 --symmetry top-bottom --repeat 4").stderr
       .contains("no single strand")
     expect run_command("puzzle --size 5x5 --symmetry quarter-turn --repeat 2").exit_code == 2

@@ -101,7 +101,8 @@ pub data Limits {
 const spots_per_wall = 6
 
 // Returns a puzzle with one answer, which is a design for the panel. It has fewer dotted walls than
-// were wished for if there's no room for more, and is none if no wall could be taken out.
+// were wished for if there's no room for more, and is none if no wall could be taken out. In that
+// case it fails with GaveUp instead, if it ran out of steps anywhere.
 pub fn make(panel: Panel, wish: Wish, limits: Limits = Limits {}) -> Panel? {
   claim if succeeds {
     if result is some(puzzle) { is_fair(puzzle, panel) and has_answer(puzzle, panel) }
@@ -116,7 +117,7 @@ pub fn make(panel: Panel, wish: Wish, limits: Limits = Limits {}) -> Panel? {
     if design.is_one_strand() and panel.accepts(design) {
       succeeds
         or (fails Obstacle.wrong_twist and panel.symmetry is not :asymmetric)
-        or (fails Obstacle.wrong_repeat and panel.has_short_repeat())
+        or (panel.has_short_repeat() and (fails Obstacle.wrong_repeat or fails GaveUp {}))
     }
   }
 
@@ -124,7 +125,7 @@ pub fn make(panel: Panel, wish: Wish, limits: Limits = Limits {}) -> Panel? {
   loom = Loom(copied)
   links: Links? = if panel.has_short_repeat() { none } else { Links(loom.network) }
   (offers, open_count) = offers_for(copied)
-  var rng = random.new(wish.seed), best: Draft? = none
+  var rng = random.new(wish.seed), best: Draft? = none, ran_out = false
   var usual_walls = open_count / spots_per_wall
   for _ in 0..attempts {
     invariant if best is some(draft) { panel.accepts(draft.design) }
@@ -135,8 +136,13 @@ pub fn make(panel: Panel, wish: Wish, limits: Limits = Limits {}) -> Panel? {
       max_steps: limits.for_design,
     }
 
-    found = loom.find(copied, goal) catch GaveUp {} { continue }
+    found = loom.find(copied, goal) catch GaveUp {} {
+      ran_out = true
+      continue
+    }
+
     draft = draft_from(panel, links, take found.design, offers, wish, limits, edit rng)
+    ran_out |= found.ran_out or draft.ran_out
     if draft.score() > (best?.score() else (0, 0)) { best = draft }
     if best?.score() == (wish.missing, wish.decoys) { break }
 
@@ -144,6 +150,7 @@ pub fn make(panel: Panel, wish: Wish, limits: Limits = Limits {}) -> Panel? {
     if best is none { usual_walls += panel.motif_count() }
   }
 
+  if best is none and ran_out { fail GaveUp {} }
   draft = try best
   var puzzle = Panel.of_design(draft.design, panel.symmetry, panel.repeat)
   for offer in draft.missing + draft.decoys {
@@ -195,7 +202,7 @@ fn Offer.mark(self) -> Mark {
   if @wall() is :flat { :dotted_flat } else { :dotted_upright }
 }
 
-type Draft { design: Design, missing: List<Offer>, decoys: List<Offer> }
+type Draft { design: Design, missing: List<Offer>, decoys: List<Offer>, ran_out: Bool }
 
 fn Draft.score(self) -> (Int, Int) { (@missing.size, @decoys.size) }
 
@@ -213,25 +220,25 @@ fn draft_from(
 
   var shuffled = offers.list()
   rng.shuffle(edit shuffled)
-  (missing, decoys) = if links is some(known) {
+  if links is some(known) {
     var dots = Dots(known, design)
-    choose_offers(
+    (missing, decoys) = choose_offers(
       design,
       shuffled,
       wish,
       (offer, other) => dots.try_adding(offer.spot_index(), other),
     )
-  } else {
-    var trials = Trials(panel, design, limits.for_dots, limits.per_trial)
-    choose_offers(
-      design,
-      shuffled,
-      wish,
-      (offer, _) => trials.try_adding(panel.outline.spot_at(offer.spot_index()), offer.mark()),
-    )
+    return Draft { design, missing, decoys, ran_out: false }
   }
 
-  Draft { design, missing, decoys }
+  var trials = Trials(panel, design, limits.for_dots, limits.per_trial)
+  (missing, decoys) = choose_offers(
+    design,
+    shuffled,
+    wish,
+    (offer, _) => trials.try_adding(panel.outline.spot_at(offer.spot_index()), offer.mark()),
+  )
+  Draft { design, missing, decoys, ran_out: trials.has_run_out() }
 }
 
 // Turns walls of the design into dotted ones, and then adds dotted walls at its crossings. Each is

@@ -229,9 +229,26 @@ test "wherever the work runs out, it gives up unless more steps would find no pu
       Limits { for_dots: steps },
       Limits { per_trial: steps },
     ] {
-      made = make(panel, wish, limits) catch _ { continue }
+      made = make(panel, wish, limits) catch GaveUp {} { continue }
       expect made is some(puzzle) and is_fair_by_census(puzzle)
     }
+  }
+}
+
+test "a border that has no puzzle is given up on just if a limit was reached" {
+  row = Panel.blank(Outline.rectangle(9, 1), :asymmetric, Repeat { period: 2 })
+  wish = Wish { missing: 3, decoys: 5, walls: 3, seed: 1 }
+  expect make(row, wish) is none
+
+  // With 100 steps the search finds a design, but runs out as it looks for a nearer one.
+  expect search.find(row, Goal { walls: 3, max_steps: 100 }).ran_out
+  for limits in [
+    Limits { for_design: 0 },
+    Limits { for_design: 100 },
+    Limits { for_dots: 0 },
+    Limits { per_trial: 0 },
+  ] {
+    expect make(row, wish, limits) fails GaveUp {}
   }
 }
 

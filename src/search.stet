@@ -42,8 +42,9 @@ pub data Goal {
   must_be_fewest: Bool = false,
 }
 
-// `is_only_one` is none unless the designs were counted.
-pub data Found { design: Design, is_only_one: Bool? }
+// `is_only_one` is none unless the designs were counted. If the search `ran_out` of steps, more of
+// them might have led to another design.
+pub data Found { design: Design, is_only_one: Bool?, ran_out: Bool = false }
 
 // Fails with an Obstacle only if the panel has no design.
 pub fn find(panel: Panel, goal: Goal) -> Found {

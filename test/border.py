@@ -36,6 +36,7 @@ def expect_given_up(args, panel=""):
     run = knot(args, panel, seconds=60)
     assert (run.returncode, run.stdout) == (1, ""), (args, run)
     assert "gave up" in run.stderr and ": try " in run.stderr, (args, run.stderr)
+    return run.stderr
 
 
 for symmetry in SYMMETRIES:
@@ -55,7 +56,8 @@ dotted = "\n".join([":".join("o" * 200), " ".join(":" * 200)] * 7 + [":".join("o
 expect_given_up("solve", "repeat: 8\n" + dotted)
 
 # This panel has a puzzle, as it does with --walls, but it's too large to find one in time.
-expect_given_up("puzzle --size 300x300 --repeat 2")
+assert "--walls" in expect_given_up("puzzle --size 300x300 --repeat 2")
+assert knot("puzzle --size 300x300 --repeat 2 --walls 300", seconds=60).returncode == 0
 
 # A panel that needs no search gets its design at any size.
 expect_settled(1000, 999, 4, "none")
