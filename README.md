@@ -190,6 +190,11 @@ ends, or doesn't panic.
 - Each gap of a resized border has the wall or `x` of the old gaps that are a whole number of repeats
   away, once your marks are copied. Any other gap is blank (rule 11). The new outline, and which
   panels and widths are refused, are only tested.
+- A shortened border is found to have lost a mark just if one of yours, or its symmetric copy, is a
+  whole number of repeats from none of the new gaps (rule 14). That the warning is then printed, and
+  that a longer border loses nothing, are only tested.
+- Adding the copies to a puzzle for its picture changes no mark that you wrote, and rules out no
+  answer. That every copy is shown is only tested.
 - `solve` names each of the puzzle's dotted walls that its answer places, and never names a gap that
   stays open or already has a solid wall. That it also names the copies that you didn't draw is only
   tested.

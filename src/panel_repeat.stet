@@ -138,8 +138,30 @@ pub fn Panel.with_copies(self) -> Panel {
 // Returns a puzzle as it's pictured, with the copies in its blank gaps. A dotted wall that's
 // written stays dotted even if a copy makes it solid, since `solve` names it as one to place.
 pub fn Panel.with_copies_in_blanks(self) -> Panel {
-  var panel = @with_copies()
-  for (spot, mark) in @marked_spots() { panel.mark(spot, mark) }
+  claim if succeeds {
+    every spot: Point {
+      @mark_on(spot) is :blank or result.mark_on(spot) == @mark_on(spot)
+    }
+  }
+
+  // The picture rules out no answer, and a puzzle that's refused has none.
+  claim every design: Design {
+    if @accepts(design) { succeeds and result.is_obeyed_by(design) }
+  }
+
+  var panel = @with_copies(), marked = @marked_spots()
+  while marked.next() is some((spot, mark)) {
+    invariant every other: Point {
+      @mark_on(other) is :blank or marked.is_left(other) or panel.mark_on(other) == @mark_on(other)
+    }
+
+    invariant every design: Design {
+      if @accepts(design) { panel.is_obeyed_by(design) }
+    }
+
+    panel.mark(spot, mark)
+  }
+
   panel
 }
 

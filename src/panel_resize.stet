@@ -80,11 +80,37 @@ pub fn Panel.resized(self, width: Size) -> Panel {
   border
 }
 
+// Whether each symmetric copy of a spot is alike to some gap of another outline.
+spec fn Panel.keeps_copies_in(self, outline: Outline, spot: Point) -> Bool {
+  every motion in @symmetry.motions() {
+    any gap: Point {
+      outline.is_between_cells(gap) and @repeat.ties(motion.move_point(@outline, spot), gap)
+    }
+  }
+}
+
 // Rule 14. Whether some mark, or a symmetric copy of one, is alike to no gap of another outline.
 pub fn Panel.loses_marks_in(self, outline: Outline) -> Bool {
+  claim result == any spot: Point {
+    @mark_on(spot) is not :blank and not @keeps_copies_in(outline, spot)
+  }
+
   var places = Set<Point>(), marked = @marked_spots()
-  for gap in outline.inner_spots() { places.add(@repeat.in_first_motif(gap)) }
+  gaps = outline.inner_spots()
+  for done, gap in gaps {
+    invariant every spot: Point {
+      places.has(Point { ..spot, x: @repeat.phase_of(spot.x) })
+        == any other in gaps[..done] { @repeat.ties(spot, other) }
+    }
+
+    places.add(@repeat.in_first_motif(gap))
+  }
+
   while marked.next() is some((spot, _)) {
+    invariant every other: Point {
+      @mark_on(other) is :blank or marked.is_left(other) or @keeps_copies_in(outline, other)
+    }
+
     for motion in @symmetry.motions() {
       if not places.has(@repeat.in_first_motif(motion.move_point(@outline, spot))) { return true }
     }

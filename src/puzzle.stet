@@ -129,6 +129,7 @@ pub fn make(panel: Panel, wish: Wish, limits: Limits = Limits {}) -> Panel? {
   var usual_walls = open_count / spots_per_wall
   for _ in 0..attempts {
     invariant if best is some(draft) { panel.accepts(draft.design) }
+    invariant if ran_out { panel.has_short_repeat() }
 
     goal = Goal {
       walls: wish.walls else usual_walls,
@@ -217,6 +218,7 @@ fn draft_from(
   edit rng: random.Rng,
 ) -> Draft {
   claim result.design == old design
+  claim if result.ran_out { links is none }
 
   var shuffled = offers.list()
   rng.shuffle(edit shuffled)

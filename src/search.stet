@@ -103,6 +103,7 @@ pub fn Loom.find(self, panel: Panel, goal: Goal) -> Found {
     result.design.is_one_strand() and panel.accepts(result.design)
   }
 
+  claim if succeeds and result.ran_out { panel.has_short_repeat() }
   claim if fails {
     panel.has_short_repeat() and (fails Obstacle.wrong_repeat or fails GaveUp {})
   }
@@ -156,6 +157,8 @@ pub fn Search.new(loom: Loom, goal: Goal) -> Search {
 
 // Returns none if the beam woke too late from a nap.
 fn Loom.weave(self, goal: Goal) -> Found? {
+  claim if result is some(found) { not found.ran_out }
+
   var search = Search(self, goal)
   tallies = try beam.weave(edit search, self)
   var rows = tallies.map(tally => AxisRow { tally, twist: @network.twist })
