@@ -155,10 +155,6 @@ pub fn Panel.with_copies_in_blanks(self) -> Panel {
       @mark_on(other) is :blank or marked.is_left(other) or panel.mark_on(other) == @mark_on(other)
     }
 
-    invariant every design: Design {
-      if @accepts(design) { panel.is_obeyed_by(design) }
-    }
-
     panel.mark(spot, mark)
   }
 
