@@ -87,10 +87,10 @@ and `--decoys` count a wall and its copies as one. A `top-bottom` rectangle with
 rows has no design if its width is a multiple of twice the repeat.
 
 **The limit.** With a repeat that's shorter than the panel, `design` and `solve` give up after at most
-400 million steps, which take about three seconds, or longer on a huge panel. The clock has no say. Each set of walls that's
-tried costs about two steps for each gap that has a choice, or a half or a quarter of that with a
-symmetry, and as much again for each hundred cells of the panel's shorter side. On a blank 200x8
-border, that's some 60,000 sets.
+400 million steps, which take about three seconds, or longer on a huge panel. The clock has no say.
+Each set of walls that's tried costs about two steps for each gap that has a choice, or a half or a
+quarter of that with a symmetry, and as much again for each hundred cells of the panel's shorter side.
+On a blank 200x8 border, that's some 60,000 sets.
 
 - `design` has to rule out every set with fewer walls, which may be too many from six rows up. With
   `--walls`, even `--walls 0`, it only needs to find one design, and prints the nearest that it found.
@@ -129,9 +129,9 @@ A refusal ends with the nearest narrower and wider widths that work, up to 24 ce
 "try a width of 5 or 9". Finding them takes a second or so at most. They aren't looked for if the old
 or the new width times the rows is over 20,000.
 
-If the new border has no gap for one of your walls or `x`s, or for one's mirror image, `resize` still
-prints it, and warns on standard error that it's too short for the whole motif. Keep the original,
-since making the border longer again won't bring them back.
+If the new border has no gap for one of your walls or `x`s, or for a symmetric copy of one, `resize`
+still prints it, and warns on standard error that it's too short for the whole motif. Keep the
+original, since making the border longer again won't bring them back.
 
 100000x5 takes about 0.3 s, or 1.3 s if it's all one motif. A million columns take 3 to 20 s.
 
@@ -243,8 +243,8 @@ other commands panic.
   They're read back for random puzzles that have some of their copies left out.
 - Both drawings show the right strand on top (rule 2). Random ones are read back, and each strand is
   followed through them.
-- The largest pictures open in librsvg (rule 15), for four shapes of panel with five kinds of weave. Cutting
-  a path changes no curve or line in it.
+- The largest pictures open in librsvg (rule 15), for four shapes of panel with five kinds of weave.
+  That's skipped where librsvg isn't installed. Cutting a path changes no curve or line in it.
 - The table's fields widen in time, at 256 and at 65,536 loops or ends. For the ends, a small
   panel's slots are renumbered, since a real one would need a billion cells.
 - The shortcuts change no answer. Designs, puzzles and pictures are compared with those of the plain
