@@ -175,8 +175,8 @@ drawing, and the counts of walls and strands in the output are only tested. Noth
 ends, or doesn't panic.
 
 **Proved:**
-- `check` passes a panel just when it's one strand, and has its symmetry and its repeat (rules 1, 4
-  and 9). One strand means a loop that passes along every segment exactly once.
+- `check` passes a panel just when it's one strand, and has its symmetry and its repeat (rules 1
+  and 4). One strand means a loop that passes along every segment exactly once.
 - Every strand goes over and under by turns, and one of the two at each crossing is on top (rule 2).
   That the drawings show this is only tested.
 - Each ribbon of an SVG picture is drawn from a route that follows one strand exactly once around.
@@ -186,12 +186,12 @@ ends, or doesn't panic.
   other, it has no design (rule 5). That every copy is made is only tested.
 - `design` gives up only on a panel whose repeat is shorter than its width.
 - `design`, `puzzle` and `solve` put an `x` wherever your marks and their copies allow only a
-  crossing, and nowhere else (rules 7 and 8).
+  crossing, and nowhere else (rule 7).
 - Each gap of a resized border has the wall or `x` of the old gaps that are a whole number of repeats
-  away, once your marks are copied. Any other gap is blank (rule 11). The new outline, and which
+  away, once your marks are copied. Any other gap is blank (rule 8). The new outline, and which
   panels and widths are refused, are only tested.
 - A shortened border is found to have lost a mark just if one of yours, or its symmetric copy, is a
-  whole number of repeats from none of the new gaps (rule 14). That the warning is then printed, and
+  whole number of repeats from none of the new gaps (rule 8). That the warning is then printed, and
   that a longer border loses nothing, are only tested.
 - Adding the copies to a puzzle for its picture changes no mark that you wrote, and rules out no
   answer. That every copy is shown is only tested.
@@ -205,8 +205,8 @@ ends, or doesn't panic.
 and the checks are proved to mean what's said here. If one fails, `resize` refuses the width, and the
 other commands panic.
 - Each design, and each answer that `solve` finds, is one strand, keeps your outline and your fixed
-  marks, and has the symmetry and the repeat (rules 1, 3, 4 and 9).
-- Each resized border is one strand, and its walls and `x`s have the symmetry (rules 1, 4 and 8).
+  marks, and has the symmetry and the repeat (rules 1, 3 and 4).
+- Each resized border is one strand, and its walls and `x`s have the symmetry (rules 1, 4 and 7).
 - If `design` or `puzzle` says that one part of a panel is kept from the rest, it has no design
   (rule 5). With no symmetry and no repeat, that's the only reason why `design` finds none, though
   `puzzle` may still find no puzzle.
@@ -225,25 +225,25 @@ other commands panic.
 - With a repeat, the same things are compared with the first two of those models, on borders of up to
   16x5 in which up to nine families have a choice. So is the refusal that names the repeat.
 - Giving up is never passed off as having no design or puzzle, the fewest walls or the only answer
-  (rule 10). Small borders are searched with larger and larger limits, and each run gives up or is right.
+  (rule 5). Small borders are searched with larger and larger limits, and each run gives up or is right.
 - The rectangles that are never given up on. The tests run some of the hardest. Every size, repeat and
   symmetry was run by hand, for a few seeds and numbers of walls.
 - What `resize` prints and refuses is compared with a model, on borders of up to 12x4 at widths of up to
   20. `check` passes what it prints, and `design` prints that again unchanged.
-- The widths that a refusal offers work, and no nearer ones do (rule 13). Random borders are resized to
+- The widths that a refusal offers work, and no nearer ones do (rule 9). Random borders are resized to
   every width up to 54.
-- `resize` warns just if resizing back wouldn't bring back all of your marks (rule 14).
+- `resize` warns just if resizing back wouldn't bring back all of your marks (rule 8).
 - Rectangles with sides of 5 to 15 that have a design get a puzzle, as do most such panels with holes
   and marks. A cramped panel may be refused although it has one.
 - The printed panel and both drawings of a puzzle state the symmetry and the repeat that make its
   answer the only one (rule 6).
 - A panel that's passed through several commands as text keeps just the fixed crossings that it
-  began with (rules 7 and 8). Both drawings and `check` treat an `x` as any other crossing.
-- Both drawings of a puzzle show every wall of its answer, dotted just if `solve` names it (rule 12).
+  began with (rule 7). Both drawings and `check` treat an `x` as any other crossing.
+- Both drawings of a puzzle show every wall of its answer, dotted just if `solve` names it (rule 10).
   They're read back for random puzzles that have some of their copies left out.
 - Both drawings show the right strand on top (rule 2). Random ones are read back, and each strand is
   followed through them.
-- The largest pictures open in librsvg (rule 15), for four shapes of panel with five kinds of weave.
+- The largest pictures open in librsvg (rule 11), for four shapes of panel with five kinds of weave.
   That's skipped where librsvg isn't installed. Cutting a path changes no curve or line in it.
 - The table's fields widen in time, at 256 and at 65,536 loops or ends. For the ends, a small
   panel's slots are renumbered, since a real one would need a billion cells.

@@ -75,7 +75,7 @@ test "a mirror between the rows has no design if each family is on it an even nu
   expect search.find(panel, Goal { walls: each(0, 100), max_steps: 0 }) fails Obstacle.wrong_repeat
 }
 
-// Rule 10.
+// Rule 5.
 test "wherever the work runs out, it gives up or else has the same answer" (seed: u32) {
   set_time_limit(120s)
   var rng = random.new(seed)

@@ -406,7 +406,7 @@ spec fn Design.takes_wall_to_wall(self, motion: Motion, spot: Point) -> Bool {
       == if motion.swaps { turned(@code(spot)) } else { @code(spot) }
 }
 
-// Rule 9. Whether gaps that are a whole number of repeats apart have the same choice.
+// Rule 4. Whether gaps that are a whole number of repeats apart have the same choice.
 pub spec fn Design.is_repeating(self, repeat: Repeat) -> Bool {
   every spot: Point {
     every other: Point {

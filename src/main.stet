@@ -189,7 +189,7 @@ fn run_solve<E>(panel: Panel, add: fn([u8]) fails E) {
 
 // No wall may be added, so a width at which the motif isn't a design has to be refused.
 fn run_resize<E>(given: Panel, width: Side, add: fn([u8]) fails E) {
-  // Rule 11. The design that's printed has the border's walls, and gets no x but the border's.
+  // Rule 8. The design that's printed has the border's walls, and gets no x but the border's.
   claim before print_design(printed, marked, _) {
     marked.has_motif_of(given) and marked.depicts(printed) and marked.has_crossings_of(marked)
   }
@@ -234,7 +234,7 @@ fn advice_for(flaw: Flaw, given: Panel, width: Side) -> Text {
   "try a width of {offers.map(offer => "{offer}").join(" or ")}"
 }
 
-// Rule 12. A puzzle is taken on the same terms as `solve` takes it.
+// Rule 10. A puzzle is taken on the same terms as `solve` takes it.
 fn as_pictured(take written: Panel) -> Panel {
   if not written.has_dotted_walls() { return written }
   refuse_turned_repeat(written)

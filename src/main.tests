@@ -315,7 +315,7 @@ test "it warns for a lost x or mirror image too, but not for a lost blank or rep
   })
 }
 
-// Rule 14.
+// Rule 8.
 test "resize warns just if resizing back wouldn't bring back all my marks" (seed: u32)
     with scenarios {
   set_time_limit(120s)
@@ -377,7 +377,7 @@ test "resize takes as bad input whatever design does" with scenarios {
   })
 }
 
-// Rules 1, 4 and 8.
+// Rules 1, 4 and 7.
 test "resize refuses a width at which the motif would break a rule" with scenarios {
   with_tool(() => {
     expect run_command("resize --width 4", input: "repeat: 3\no o o\n\no o o")
@@ -452,7 +452,7 @@ test "a refusal offers no widths if the old or the new border is over 20,000 cel
   })
 }
 
-// Rule 13.
+// Rule 9.
 test "each width that a refusal offers works, and no nearer one does" (seed: u32) with scenarios {
   set_time_limit(120s)
   var rng = random.new(seed)
@@ -476,7 +476,7 @@ test "each width that a refusal offers works, and no nearer one does" (seed: u32
   })
 }
 
-// Rules 1, 4, 7, 8, 9 and 11.
+// Rules 1, 4, 7 and 8.
 test "resize prints the model's border just if that's a design, which can be passed on" (seed: u32)
     with scenarios {
   set_time_limit(120s)
@@ -588,7 +588,7 @@ fn spots_with_x(panel: Panel) -> List<Point> {
   panel.outline.inner_spots().filter(spot => panel.mark_at(spot) is :crossing)
 }
 
-// Rules 7 and 8. A spot with an x has no wall and no dotted wall.
+// Rule 7. A spot with an x has no wall and no dotted wall.
 test "however often a panel is passed on, it has an x just where the first marks fixed one" (
   seed: u32,
 ) with scenarios {
@@ -783,7 +783,7 @@ fn walls_in_svg(picture: Str) -> Map<Point, Mark> {
   walls
 }
 
-// Rule 12.
+// Rule 10.
 test "both pictures of any puzzle show its answer's walls, dotted just if they're to be placed" (
   seed: u32,
 ) with scenarios {

@@ -293,7 +293,7 @@ spec fn Mark.is_as_strict_as(self, other: Mark) -> Bool {
   every code in 0..4 { not @permits(code) or other.permits(code) }
 }
 
-// Whether a design keeps rules 3, 4 and 9.
+// Whether a design keeps rules 3 and 4.
 pub spec fn Panel.accepts(self, design: Design) -> Bool {
   @is_obeyed_by(design) and design.is_symmetric(@symmetry) and design.is_repeating(@repeat)
 }
@@ -331,7 +331,7 @@ pub spec fn Panel.fixes_crossing(self, spot: Point) -> Bool {
     and not @leaves_alike_open(spot, 2)
 }
 
-// Rules 7 and 8. Whether this panel has an x just where the given one fixes a crossing.
+// Rule 7. Whether this panel has an x just where the given one fixes a crossing.
 pub spec fn Panel.has_crossings_of(self, given: Panel) -> Bool {
   every spot: Point { (@mark_on(spot) is :crossing) == given.fixes_crossing(spot) }
 }

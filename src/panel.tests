@@ -120,7 +120,7 @@ test "a border can't be resized without a repeat, solid walls and whole rows" {
   expect resize("repeat: 2\nsymmetry: half-turn\no o\n\no", 3) fails :lopsided(:half_turn)
 }
 
-// Rule 11.
+// Rule 8.
 test "a resized border is the model's, and is refused just if the model refuses it" (seed: u32) {
   var rng = random.new(seed)
   panel = if rng.chance(0.8) {

@@ -16,7 +16,7 @@ pub ResizeError is Shown {
   }
 }
 
-// Rule 11. Whether each gap allows just what the given marks, with their copies, allow at all the
+// Rule 8. Whether each gap allows just what the given marks, with their copies, allow at all the
 // given panel's gaps that are alike to it. If there are none, it's blank.
 pub spec fn Panel.has_motif_of(self, given: Panel) -> Bool {
   @symmetry == given.symmetry and @repeat == given.repeat and every spot: Point {
@@ -46,7 +46,7 @@ pub fn Panel.resized(self, width: Size) -> Panel {
     }
   }
 
-  // Rule 9, so that the command needn't check the repeat.
+  // Rule 4, so that the command needn't check the repeat.
   claim if succeeds {
     every spot: Point {
       every other: Point {
@@ -89,7 +89,7 @@ spec fn Panel.keeps_copies_in(self, outline: Outline, spot: Point) -> Bool {
   }
 }
 
-// Rule 14. Whether some mark, or a symmetric copy of one, is alike to no gap of another outline.
+// Rule 8. Whether some mark, or a symmetric copy of one, is alike to no gap of another outline.
 pub fn Panel.loses_marks_in(self, outline: Outline) -> Bool {
   claim result == any spot: Point {
     @mark_on(spot) is not :blank and not @keeps_copies_in(outline, spot)
@@ -132,7 +132,7 @@ pub fn Panel.flaw(self) -> Flaw? {
   none
 }
 
-// Rule 13. Goes from a width by up to `reach` steps, and returns the first at which the border has
+// Rule 9. Goes from a width by up to `reach` steps, and returns the first at which the border has
 // no flaw.
 pub fn Panel.nearest_working_width(self, width: Size, step: Int, reach: Size) -> Size? {
   for steps in 1..=reach {

@@ -214,7 +214,7 @@ test "a repeating puzzle has one repeating answer, which keeps the panel's marks
   expect 1 <= missing <= 2 and count_families(puzzle, dotted) - missing <= 3
 }
 
-// Rule 10.
+// Rule 5.
 test "wherever the work runs out, it gives up unless more steps would find no puzzle either" (
   seed: u32,
 ) {
