@@ -1,4 +1,4 @@
-import server/scenarios { run_command }
+import server/scenarios { CommandResult, run_command }
 import ./tool { failure, with_tool }
 
 test "check counts strands, and looks at the symmetry" with scenarios {
@@ -30,5 +30,12 @@ test "a repeat ties the gaps on both sides of a hole, and not the hole's own sid
     expect run_command("check", input: "repeat: 1\no-o   o-o\n\n  o o o").exit_code == 0
     expect run_command("check", input: "repeat: 1\no-o   o o\n\n  o o o")
       == failure(1, "the panel is one strand, but lacks its repeat of 1")
+  })
+}
+
+test "check takes a dotted wall as a crossing, and copies no marks" with scenarios {
+  with_tool(() => {
+    expect run_command("check", input: "symmetry: left-right\no:o o\n  x\no o o\n|   |\no o o\n")
+      == CommandResult { stdout: "one strand, with 2 walls\n" }
   })
 }

@@ -27,8 +27,11 @@ test "design takes a number of walls and a seed" with scenarios {
 test "design says why there's no design" with scenarios {
   with_tool(() => {
     prefix = "no single strand can weave this panel"
-    expect run_command("design", input: "o o|o")
-      == failure(1, "{prefix}: the outline or the fixed marks keep one part of it from the rest")
+    for given in ["o o|o", "o o|o\n    x\no o|o\n"] {
+      expect run_command("design", input: given)
+        == failure(1, "{prefix}: the outline or the fixed marks keep one part of it from the rest")
+    }
+
     expect run_command("design square --symmetry half-turn")
       == failure(1, "{prefix}: every weave of it that has that symmetry has several strands")
     expect run_command("design --size 3x2 --symmetry quarter-turn")

@@ -18,6 +18,15 @@ test "draw prints the weave" with scenarios {
   })
 }
 
+const puzzle_svg: [u8] = embed "golden/puzzle.svg"
+
+test "draw --svg paints the ribbons, a puzzle's dotted walls and its question" with scenarios {
+  with_tool(() => {
+    expect run_command("draw --svg", input: "repeat: 1\no:o o\n")
+      == CommandResult { stdout: puzzle_svg.utf8_lossy() }
+  })
+}
+
 // Returns the lines that `draw` prints, with plain slashes for the diagonals.
 fn sketched(panel: Str) -> List<Text> {
   drawing = run_command("draw", input: panel).stdout

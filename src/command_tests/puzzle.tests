@@ -57,3 +57,18 @@ test "puzzle prints the fixed crossings, with their copies" with scenarios {
     ]
   })
 }
+
+test "--missing and --decoys count a wall and its copies along the repeat as one" with scenarios {
+  with_tool(() => {
+    expect run_command("puzzle --size 9x3 --repeat 3 --missing 1 --decoys 2").stdout.lines() == [
+      "# Which dotted walls make one strand, repeating every 3 columns?",
+      "symmetry: none",
+      "repeat: 3",
+      "o o o o o o o o o",
+      "    :     :     :",
+      "o o o-o o o-o o o",
+      "|   : |   : |   :",
+      "o o o~o o o~o o o",
+    ]
+  })
+}

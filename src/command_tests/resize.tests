@@ -63,6 +63,12 @@ test "resize warns if the new border has no gap for one of my walls" with scenar
       stdout: "# One strand, with 1 wall.\nsymmetry: none\nrepeat: 4\no o\n\no o\n\no-o\n",
       stderr: too_short,
     }
+
+    mirrored = "repeat: 4\nsymmetry: left-right\no-o o o\n"
+    expect run_command("resize --width 2", input: mirrored) == CommandResult {
+      stdout: "# One strand, with 1 wall.\nsymmetry: left-right\nrepeat: 4\no-o\n",
+      stderr: too_short,
+    }
   })
 }
 
