@@ -17,7 +17,7 @@ fn Beam.contents<T: Field>(self) -> List<(Int, Int, List<T>)> {
 test "at each deadline, the table is the one that a beam without naps has" (seed: u32) {
   set_time_limit(120s)
   var rng = random.new(seed)
-  panel = samples.open_panel(edit rng, 36).made_symmetric()
+  panel = samples.open_panel(edit rng, 36).with_copies()
   loom = Loom(panel) catch _ { return }
   rows = [2, rng.between(2, 32), 32][rng.below(3)]
   goal = Goal { seed, max_rows: rows, warm_up: rng.below(rows) }
@@ -37,7 +37,7 @@ test "at each deadline, the table is the one that a beam without naps has" (seed
 // Returns how many of the rows' answers came from the survey, and were compared.
 fn compare_survey_with_following(seed: Int) -> Int {
   var rng = random.new(seed), compared = 0
-  panel = samples.open_panel(edit rng, 14).made_symmetric()
+  panel = samples.open_panel(edit rng, 14).with_copies()
   loom = Loom(panel) catch _ { return 0 }
   var search = Search(loom, Goal { seed, walls: rng.below(60), max_rows: 6, counts: true })
   var beam = Beam.new<u32>(search, loom)

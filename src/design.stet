@@ -207,7 +207,7 @@ pub fn Design.choose(edit self, spot: Point, choice: Choice) {
 }
 
 // Makes a choice at a spot, and the matching one at each of its copies.
-pub fn Design.choose_copies(edit self, symmetry: Symmetry, spot: Point, choice: Choice) {
+pub fn Design.choose_images(edit self, symmetry: Symmetry, spot: Point, choice: Choice) {
   for motion in symmetry.motions() {
     @choose(motion.move_point(@outline, spot), motion.move_choice(choice))
   }

@@ -108,14 +108,14 @@ test "a plain design has its border, and crossings within it" (seed: u32) {
 test "it judges symmetry and marks as the plain version does" (seed: u32) {
   var rng = random.new(seed)
   panel = samples.random_panel(edit rng, 20, 300)
-  var design = panel.made_symmetric().as_drawn()
+  var design = panel.with_copies().as_drawn()
   spots = panel.outline.inner_spots()
   drawn = panel.as_drawn()
   for spot in spots { expect drawn.choice_at(spot) == panel.mark_at(spot).shows }
   expect panel.is_kept_by(design)
   for spot in rng.sample(spots, 2) {
     choice = Choice.all[rng.below(3)]
-    design.choose_copies(if rng.chance(0.5) { panel.symmetry } else { :asymmetric }, spot, choice)
+    design.choose_images(if rng.chance(0.5) { panel.symmetry } else { :asymmetric }, spot, choice)
     expect panel.is_kept_by(design) == plain.is_kept(panel, design)
     for symmetry in Symmetry.all {
       expect design.has_symmetry(symmetry) == plain.has_symmetry(design, symmetry)

@@ -37,11 +37,11 @@ pub fn Trials.try_adding(edit self, spot: Point, dotted: Mark) -> Bool {
   before = @puzzle.mark_at(spot)
   if before.is_dotted() { return false }
   @budget.spend(steps_per_spot * @puzzle.outline.spot_count()) catch GaveUp {} { return false }
-  @puzzle.mark_all_copies(spot, dotted)
+  @puzzle.mark_copies(spot, dotted)
   var trial = @budget.split_off(@steps_per_trial)
   network = fold.fold(@puzzle) catch _ { panic("the design is an answer") }
   is_fair = border.has_one_design(network, edit trial) catch GaveUp {} { false }
   @budget.take_back(trial)
-  if not is_fair { @puzzle.mark_all_copies(spot, before) }
+  if not is_fair { @puzzle.mark_copies(spot, before) }
   is_fair
 }

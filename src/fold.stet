@@ -5,6 +5,8 @@
 // problems that don't affect each other: the junctions have to make one loop, and the axis spots
 // have to give that loop a twist that unfolds into one strand.
 //
+// The fold ignores the repeat, so here and in the sweep, a spot's only copies are its images.
+//
 // A junction is a spot that may be a crossing or a wall, and whose copies are all different. Nearly
 // every spot is one, so they and their links are worked out when they're needed, and never listed.
 import ./grid { Choice, Point, Port }

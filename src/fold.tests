@@ -18,7 +18,7 @@ fn Network.junctions(self) -> List<Point> {
 }
 
 test "only spots with a choice are left, and one of each set of copies" {
-  panel = panel_text.parse("symmetry: left-right\no o o\n\no o|o").made_symmetric()
+  panel = panel_text.parse("symmetry: left-right\no o o\n\no o|o").with_copies()
   network = fold(panel)
   expect network.junctions() == [Point { x: 2, y: 1 }, Point { x: 1, y: 2 }]
   expect network.axis_spots.map(axis => axis.spot) == [Point { x: 3, y: 2 }]
@@ -31,7 +31,7 @@ test "a path with more than two ends is an obstacle" {
 
 test "the network is the one that the plain version lists" (seed: u32) {
   var rng = random.new(seed)
-  panel = samples.random_panel(edit rng, 10, 300).made_symmetric()
+  panel = samples.random_panel(edit rng, 10, 300).with_copies()
   expected = plain.fold(panel) catch obstacle {
     if obstacle is :wrong_twist { expect fold(panel) fails :wrong_twist }
     return
@@ -82,12 +82,12 @@ fn unfolds_to_one_strand(panel: Panel, design: Design) -> Bool {
 
 test "a design is one strand just when it folds to one loop with the right twist" (seed: u32) {
   var rng = random.new(seed)
-  panel = samples.random_panel(edit rng, 5, 20).made_symmetric()
+  panel = samples.random_panel(edit rng, 5, 20).with_copies()
   for _ in 0..10 {
     var design = panel.as_drawn()
     for spot in panel.outline.inner_spots() {
       choices = panel.mark_at(spot).choices()
-      design.choose_copies(panel.symmetry, spot, choices[rng.below(choices.size)])
+      design.choose_images(panel.symmetry, spot, choices[rng.below(choices.size)])
     }
 
     expect unfolds_to_one_strand(panel, design) == (model.loops_in(design) == 1)

@@ -11,7 +11,7 @@ test "one wall falls due in each stretch" (seed: u32) {
 
 test "it keeps the plain version's schedule" (seed: u32) {
   var rng = random.new(seed)
-  panel = samples.random_panel(edit rng, 8, 20).made_symmetric()
+  panel = samples.random_panel(edit rng, 8, 20).with_copies()
   spots = panel.outline.inner_spots().filter(spot => panel.mark_at(spot).has_choice())
   places = spots.map(spot => plain.Place { spot, copies: 1 << rng.below(3) })
   (fixed, walls) = (panel.as_drawn(), rng.below(100))

@@ -7,7 +7,7 @@ import ./samples
 fn spread(symmetry: Symmetry, drawing: Str) -> Text {
   var panel = panel_text.parse(drawing)
   panel.symmetry = symmetry
-  plain_text.print(panel.made_symmetric()).lines()[1..].join("\n")
+  plain_text.print(panel.with_copies()).lines()[1..].join("\n")
 }
 
 test "marks are copied to their symmetric spots" {

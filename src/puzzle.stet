@@ -157,7 +157,7 @@ pub fn make(panel: Panel, wish: Wish, limits: Limits = Limits {}) -> Panel? {
   for offer in draft.missing + draft.decoys {
     invariant every spot: Point { puzzle.mark_on(spot) is not :crossing }
 
-    puzzle.mark_all_copies(panel.outline.spot_at(offer.spot_index()), offer.mark())
+    puzzle.mark_copies(panel.outline.spot_at(offer.spot_index()), offer.mark())
   }
 
   puzzle.keep_crossings_of(panel)

@@ -119,7 +119,7 @@ test "a roomy panel gets all the dotted walls that were wished for" {
 fn count_sets(puzzle: Panel, spots: [Point]) -> Int {
   Set.of(
     spots.map(
-      spot => puzzle.symmetry.copies_of(puzzle.outline, spot)
+      spot => puzzle.symmetry.images_of(puzzle.outline, spot)
         .map(other => (other.x, other.y))
         .sorted()
     )

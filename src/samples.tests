@@ -13,7 +13,7 @@ pub fn random_outline(edit rng: random.Rng, symmetry: Symmetry, max_side: Int) -
   var outline = Outline.rectangle(width, height)
   for _ in 0..rng.below(width * height / 6 + 1) {
     hole = Point { x: 2 * rng.below(width) + 1, y: 2 * rng.below(height) + 1 }
-    for center in symmetry.copies_of(outline, hole) {
+    for center in symmetry.images_of(outline, hole) {
       outline.cells[center.y / 2 * width + center.x / 2] = false
     }
   }
@@ -31,7 +31,7 @@ pub fn random_panel(edit rng: random.Rng, max_side: Int, max_open: Int) -> Panel
   marked_share = rng.float()
   for spot in spots {
     if seen.has(spot) { continue }
-    seen.extend(symmetry.copies_of(panel.outline, spot))
+    seen.extend(symmetry.images_of(panel.outline, spot))
     mark: Mark = if open == max_open {
       [Mark.crossing, Mark.crossing, Mark.flat, Mark.upright][rng.below(4)]
     } else if rng.chance(marked_share) {
@@ -59,7 +59,7 @@ pub fn open_panel(edit rng: random.Rng, max_side: Int) -> Panel {
     (left, top) = (rng.below(width), rng.below(height))
     for y in top..min(height, top + rng.below(height / 2 + 1)) {
       for x in left..min(width, left + width / 4) {
-        for center in symmetry.copies_of(outline, Point { x: 2 * x + 1, y: 2 * y + 1 }) {
+        for center in symmetry.images_of(outline, Point { x: 2 * x + 1, y: 2 * y + 1 }) {
           outline.cells[outline.cell_index(center)] = false
         }
       }
@@ -69,7 +69,7 @@ pub fn open_panel(edit rng: random.Rng, max_side: Int) -> Panel {
   if not outline.cells.has(true) { outline = Outline.rectangle(width, height) }
   var panel = Panel.blank(outline, symmetry)
   for spot in rng.sample(panel.outline.inner_spots(), rng.below(8)) {
-    copies = symmetry.copies_of(panel.outline, spot)
+    copies = symmetry.images_of(panel.outline, spot)
     if copies.all(other => panel.mark_at(other) is :blank) {
       panel.mark(spot, Mark.all[rng.below(6)])
     }
@@ -107,7 +107,7 @@ pub fn border_panel(edit rng: random.Rng) -> Panel {
 
   for _ in 0..rng.below(3) {
     hole = Point { x: 2 * rng.below(outline.width) + 1, y: 2 * rng.below(outline.height) + 1 }
-    for center in symmetry.copies_of(outline, hole) {
+    for center in symmetry.images_of(outline, hole) {
       outline.cells[outline.cell_index(center)] = false
     }
   }
@@ -132,7 +132,7 @@ pub fn fringe_panel(edit rng: random.Rng) -> Panel {
   for x in 0..width {
     if not rng.chance(0.3) { continue }
     for y in rng.between(1, height)..height {
-      for center in symmetry.copies_of(outline, Point { x: 2 * x + 1, y: 2 * y + 1 }) {
+      for center in symmetry.images_of(outline, Point { x: 2 * x + 1, y: 2 * y + 1 }) {
         outline.cells[outline.cell_index(center)] = false
       }
     }
@@ -181,7 +181,7 @@ pub fn blank_border(edit rng: random.Rng, max_width: Int, max_height: Int) -> Pa
   var outline = Outline.rectangle(width, height)
   for _ in 0..rng.below(3) {
     hole = Point { x: 2 * rng.below(width) + 1, y: 2 * rng.below(height) + 1 }
-    for center in symmetry.copies_of(outline, hole) {
+    for center in symmetry.images_of(outline, hole) {
       outline.cells[outline.cell_index(center)] = false
     }
   }
@@ -268,7 +268,7 @@ pub fn ragged_border(edit rng: random.Rng) -> Panel {
         column
       }
 
-      for center in symmetry.copies_of(outline, Point { x: 2 * x + 1, y: 2 * row + 1 }) {
+      for center in symmetry.images_of(outline, Point { x: 2 * x + 1, y: 2 * row + 1 }) {
         outline.cells[outline.cell_index(center)] = false
       }
     }

@@ -150,7 +150,7 @@ test "a square with an even side can have one mirror, and no other symmetry" {
 test "with room for every row, no design is nearer to the wanted number of walls" (seed: u32) {
   var rng = random.new(seed)
   panel = samples.random_panel(edit rng, 5, 5)
-  (walls, fixed) = (rng.below(16), panel.made_symmetric().as_drawn().wall_count())
+  (walls, fixed) = (rng.below(16), panel.with_copies().as_drawn().wall_count())
   misses = model.all_designs(panel).map(design => (model.walls_in(design) - fixed - walls).abs())
   if misses.is_empty() { return }
   found = plain.find(panel, plain.Goal { walls, seed, max_rows: 243 })
@@ -160,7 +160,7 @@ test "with room for every row, no design is nearer to the wanted number of walls
 test "nor is one for the program's search, whose table has room for three open spots" (seed: u32) {
   var rng = random.new(seed)
   panel = samples.random_panel(edit rng, 5, 3)
-  (walls, fixed) = (rng.below(12), panel.made_symmetric().as_drawn().wall_count())
+  (walls, fixed) = (rng.below(12), panel.with_copies().as_drawn().wall_count())
   misses = model.all_designs(panel).map(design => (model.walls_in(design) - fixed - walls).abs())
   if misses.is_empty() { return }
   expect (find(panel, Goal { walls, seed }).design.wall_count() - fixed - walls).abs()

@@ -91,7 +91,7 @@ pub fn plan(network: Network) -> Sweep {
   // Going by columns, a junction comes where its leftmost copy does. With a quarter turn, that's
   // the same as reading each line from the right.
   view: Motion = if network.panel.symmetry is :quarter_turn { :flip_x } else { :transpose }
-  moved = network.panel.moved(view)
+  moved = network.panel.moved_without_repeat(view)
   if moved != network.panel {
     by_columns = lay_out(network.moved(view, moved), view)
     if by_columns.max_ends < sweep.max_ends { sweep = by_columns }

@@ -33,7 +33,7 @@ test "a network that's in pieces, or has a loop that meets no junction, is an ob
 
 test "it takes the junctions in the plain version's order, and finds the same islands" (seed: u32) {
   var rng = random.new(seed)
-  panel = samples.random_panel(edit rng, 12, 300).made_symmetric()
+  panel = samples.random_panel(edit rng, 12, 300).with_copies()
   listed = plain_fold.fold(panel) catch obstacle {
     if obstacle is :cut_off { expect sweep_of(panel) fails :cut_off }
     return
@@ -50,7 +50,7 @@ test "it takes the junctions in the plain version's order, and finds the same is
   for step in sweep.steps {
     for number in 0..=step.followers {
       spot = sweep.view.move_point(panel.outline, step.follower(number))
-      copies = panel.symmetry.copies_of(panel.outline, spot)
+      copies = panel.symmetry.images_of(panel.outline, spot)
       expect copies.has(listed.junctions[expected.steps[passed].junction].spot)
       expect step.islands == expected.steps[passed].islands.count
       passed += 1

@@ -259,9 +259,9 @@ proof fn Motion.images_are_evenly_spaced(self, outline: Outline, row: Int, colum
     == @lands_on_cell(outline, row, column)
 }
 
-// Returns a spot and its copies, each once.
-pub fn Symmetry.copies_of(self, outline: Outline, spot: Point) -> List<Point> {
-  var copies = List<Point>()
-  for motion in @motions() { copies.push_unique(motion.move_point(outline, spot)) }
-  copies
+// Returns the places that the symmetry takes a spot to, each once. The first is the spot itself.
+pub fn Symmetry.images_of(self, outline: Outline, spot: Point) -> List<Point> {
+  var images = List<Point>()
+  for motion in @motions() { images.push_unique(motion.move_point(outline, spot)) }
+  images
 }

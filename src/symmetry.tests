@@ -13,9 +13,9 @@ test "a motion takes a segment to a segment, and a wall's bounce to a bounce" {
 
 test "a spot on an axis has fewer copies" {
   outline = Outline.rectangle(3, 2)
-  expect Symmetry.both_mirrors.copies_of(outline, Point { x: 2, y: 1 }).size == 4
-  expect Symmetry.both_mirrors.copies_of(outline, Point { x: 1, y: 2 }).size == 2
-  expect Symmetry.both_mirrors.copies_of(outline, Point { x: 3, y: 2 }).size == 1
+  expect Symmetry.both_mirrors.images_of(outline, Point { x: 2, y: 1 }).size == 4
+  expect Symmetry.both_mirrors.images_of(outline, Point { x: 1, y: 2 }).size == 2
+  expect Symmetry.both_mirrors.images_of(outline, Point { x: 3, y: 2 }).size == 1
 }
 
 fn symmetries_of(outline: Outline) -> Text {

@@ -28,7 +28,7 @@ pub inline fn Trail.extend(edit self, tip: Tip, spot: Point, wall: Choice) -> Ti
 
 // Places a wall in every row.
 pub fn Trail.place(edit self, spot: Point, wall: Choice) {
-  @design.choose_copies(@symmetry, spot, wall)
+  @design.choose_images(@symmetry, spot, wall)
 }
 
 pub inline fn Trail.is_overgrown(self) -> Bool { @nodes.size >= @limit }

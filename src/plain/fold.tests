@@ -118,7 +118,7 @@ fn Folder.add_spot(edit self, edit network: Network, ports: [Port]) {
     network.junctions.push(Junction { spot, choices, links: [] })
   } else {
     twists = choices.map(choice => (choice, @choice_twist(ports, choice)))
-    copies = @panel.symmetry.copies_of(@panel.outline, spot).size
+    copies = @panel.symmetry.images_of(@panel.outline, spot).size
     network.axis_spots.push(AxisSpot { spot, copies, choices: twists })
   }
 }

@@ -10,7 +10,7 @@ const attempts = 12
 const spots_per_wall = 6
 
 fn has_one_answer(puzzle: Panel) -> Bool {
-  var closed = puzzle.made_symmetric()
+  var closed = puzzle.with_copies()
   for spot in closed.outline.inner_spots() {
     if closed.mark_at(spot) is :blank { closed.mark(spot, :crossing) }
   }
@@ -19,7 +19,7 @@ fn has_one_answer(puzzle: Panel) -> Bool {
 }
 
 pub fn make(panel: Panel, wish: Wish) -> Panel? {
-  symmetric = panel.made_symmetric()
+  symmetric = panel.with_copies()
   open = symmetric.outline.inner_spots().filter(spot => symmetric.mark_at(spot).choices().size > 1)
   var rng = random.new(wish.seed)
   var best = Draft { puzzle: symmetric }
@@ -76,7 +76,7 @@ fn draft_from(
 fn offers_for(panel: Panel, open: [Point]) -> List<(Point, Mark)> {
   var offers = List<(Point, Mark)>()
   for spot in open {
-    copies = panel.symmetry.copies_of(panel.outline, spot)
+    copies = panel.symmetry.images_of(panel.outline, spot)
     if copies.any(other => (other.y, other.x) < (spot.y, spot.x)) { continue }
     if allows(panel.mark_at(spot), :flat) { offers.push((spot, :dotted_flat)) }
     if allows(panel.mark_at(spot), :upright) { offers.push((spot, :dotted_upright)) }
@@ -88,9 +88,9 @@ fn offers_for(panel: Panel, open: [Point]) -> List<(Point, Mark)> {
 // Returns false, and changes nothing, if the dotted wall would allow a second answer.
 fn Draft.try_dotting(edit self, spot: Point, mark: Mark) -> Bool {
   var trial = copy @puzzle
-  for other in trial.symmetry.copies_of(trial.outline, spot) { trial.mark(other, :blank) }
+  for other in trial.symmetry.images_of(trial.outline, spot) { trial.mark(other, :blank) }
   trial.mark(spot, mark)
   if not has_one_answer(trial) { return false }
-  @puzzle = trial.made_symmetric()
+  @puzzle = trial.with_copies()
   true
 }

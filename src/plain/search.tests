@@ -32,7 +32,7 @@ pub data Goal { walls: Size = 0, seed: Int = 0, max_rows: RowLimit = 32 }
 pub data Found { design: Design, ways: u32 }
 
 // Fails with an Obstacle only if the panel has no design.
-pub fn find(panel: Panel, goal: Goal) -> Found { weave(panel.made_symmetric(), goal) }
+pub fn find(panel: Panel, goal: Goal) -> Found { weave(panel.with_copies(), goal) }
 
 // What a row has come to, apart from its pairing.
 type Tally {
@@ -274,7 +274,7 @@ fn Search.advance(edit self, spot: Point, apply: fn(edit [u64], Choice) -> Bool)
 fn Search.best_design(self, panel: Panel) -> Design {
   var design = panel.as_drawn(), number: u16 = 0
   for (spot, moves) in reverse @trail {
-    design.choose_copies(panel.symmetry, spot, moves[number].choice)
+    design.choose_images(panel.symmetry, spot, moves[number].choice)
     number = moves[number].parent
   }
 

@@ -30,7 +30,7 @@ pub data Sweep { steps: List<Step>, slot_count: Size, scale: Scale, loops: Size 
 pub fn plan(panel: Panel, network: Network) -> Sweep {
   by_rows = List.filled_by(network.junctions.size, junction => junction)
   leftmost = network.junctions.map(
-    junction => panel.symmetry.copies_of(panel.outline, junction.spot)
+    junction => panel.symmetry.images_of(panel.outline, junction.spot)
       .map(spot => (spot.x, spot.y))
       .sorted()[0]
   )

@@ -1,7 +1,10 @@
-// Copies a panel's marks along its repeat.
+// Copies a panel's marks by its symmetry and along its repeat.
 //
-// A mirror or a half turn takes gaps that are alike to gaps that are alike. So the copies of a
-// spot, and all their copies, are just the symmetric places of the gaps that are alike to it.
+// A gap's images are the places that the symmetry alone takes it to. Gaps are alike if they're a
+// whole number of repeats apart. A gap's copies always mean both, and together they make a family.
+//
+// A mirror or a half turn takes gaps that are alike to gaps that are alike. So a gap's copies, and
+// all their copies, are just the gaps that are alike to its images.
 part of panel
 
 // Whether the repeat is shorter than the panel. Any other ties nothing.
@@ -16,7 +19,7 @@ pub fn Panel.motif_count(self) -> Size {
 
 // Returns a gap and all its copies, each once.
 pub fn Panel.copies_of(self, spot: Point) -> List<Point> {
-  images = @symmetry.copies_of(@outline, spot)
+  images = @symmetry.images_of(@outline, spot)
   period = @repeat.period else return images
   var starts = List<Point>(), copies = List<Point>()
   for image in images { starts.push_unique(@repeat.in_first_motif(image)) }
@@ -29,19 +32,18 @@ pub fn Panel.copies_of(self, spot: Point) -> List<Point> {
   copies
 }
 
-// This is `mark_copies`, for those along the repeat too.
-pub fn Panel.mark_all_copies(edit self, spot: Point, mark: Mark) {
+// Marks a gap, and each of its copies to match.
+pub fn Panel.mark_copies(edit self, spot: Point, mark: Mark) {
   claim @outline == old @outline and @symmetry == old @symmetry and @repeat == old @repeat
   claim every other: Point {
     @mark_on(other) is not :crossing or mark is :crossing or (old self).mark_on(other) is :crossing
   }
 
   if @repeat.period is none {
-    @mark_copies(spot, mark)
-    return
+    @mark_images(spot, mark)
+  } else {
+    for other in @copies_of(spot) { @mark(other, mark) }
   }
-
-  for other in @copies_of(spot) { @mark(other, mark) }
 }
 
 // The choices that some mark rules out, by their places in the first motif.
@@ -116,7 +118,7 @@ pub fn Panel.with_copies(self) -> Panel {
     if @accepts(design) { succeeds and result.is_obeyed_by(design) }
   }
 
-  var panel = @made_symmetric()
+  var panel = @with_images()
   if @repeat.period is none { return panel }
   bans = @bans()
   for spot in @outline.inner_spots() {
@@ -172,8 +174,41 @@ fn Panel.contradiction(self, bans: Bans) -> SymmetryError {
   panic("dotted walls never contradict each other")
 }
 
-// This is `keep_crossings_of`, for a given panel that has a repeat.
-fn Panel.keep_repeated_crossings_of(edit self, given: Panel) {
+// Whether the marks, with their copies, allow only a crossing at a spot.
+pub spec fn Panel.fixes_crossing(self, spot: Point) -> Bool {
+  if @repeat.period is none {
+    return @leaves_open(spot, 3) and not @leaves_open(spot, 1) and not @leaves_open(spot, 2)
+  }
+
+  @outline.is_between_cells(spot)
+    and @leaves_alike_open(spot, 3)
+    and not @leaves_alike_open(spot, 1)
+    and not @leaves_alike_open(spot, 2)
+}
+
+// Rule 7. Whether this panel has an x just where the given one fixes a crossing.
+pub spec fn Panel.has_crossings_of(self, given: Panel) -> Bool {
+  every spot: Point { (@mark_on(spot) is :crossing) == given.fixes_crossing(spot) }
+}
+
+// Puts an x wherever the given marks, with their copies, allow only a crossing. It doesn't use
+// `with_copies`, since copying a large panel takes a while.
+pub fn Panel.keep_crossings_of(edit self, given: Panel) {
+  proved require @outline == given.outline and @symmetry == given.symmetry
+  proved require @symmetry.holds_for(@outline)
+  claim @outline == old @outline and @symmetry == old @symmetry and @repeat == old @repeat
+  claim every spot: Point {
+    @mark_on(spot) == if given.fixes_crossing(spot) { :crossing } else { (old self).mark_on(spot) }
+  }
+
+  if given.repeat.period is none {
+    @keep_crossings_by_images(given)
+  } else {
+    @keep_crossings_by_bans(given)
+  }
+}
+
+fn Panel.keep_crossings_by_bans(edit self, given: Panel) {
   proved require @outline == given.outline and given.symmetry.holds_for(@outline)
   proved require given.repeat.period is not none
   claim @outline == old @outline and @symmetry == old @symmetry and @repeat == old @repeat
