@@ -21,10 +21,7 @@ pub type Trials {
 // The design has to be one for the panel.
 pub fn Trials.new(panel: Panel, design: Design, steps: Size, steps_per_trial: Size) -> Trials {
   var puzzle = Panel.of_design(design, panel.symmetry, panel.repeat)
-  panel.outline.each_inner_spot(spot => if puzzle.mark_at(spot) is :blank {
-    puzzle.mark(spot, :crossing)
-  })
-
+  puzzle.close_blanks()
   Trials { puzzle, budget: Budget(steps), steps_per_trial }
 }
 

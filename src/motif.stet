@@ -46,9 +46,16 @@ pub fn Motif.new(network: Network, seed: Int) -> Motif {
   require network.panel.symmetry is not :quarter_turn
 
   panel = network.panel
-  var is_seen = List.filled(panel.outline.spot_count(), false), rng = random.new(seed)
-  var on_axis = one_of_each_family(network, network.axis_spots.map(axis => axis.spot), edit is_seen)
-  var others = one_of_each_family(network, panel.outline.inner_spots(), edit is_seen)
+
+  // If a family has axis spots, its first gap is alike to one of them.
+  axis_places = Set.of(network.axis_spots.map(axis => panel.repeat.in_first_motif(axis.spot)))
+  var on_axis = List<Point>(), others = List<Point>(), rng = random.new(seed)
+  panel.each_open_family(gap => if axis_places.has(panel.repeat.in_first_motif(gap)) {
+    on_axis.push(gap)
+  } else {
+    others.push(gap)
+  })
+
   rng.shuffle(edit on_axis)
   rng.shuffle(edit others)
   var motif = Motif { network, fixed: panel.as_drawn(), first_on_axis: others.size }
@@ -56,18 +63,6 @@ pub fn Motif.new(network: Network, seed: Int) -> Motif {
   motif.shares = on_axis.map(spot => axis_share(network, spot))
   motif.work_out_twist_costs()
   motif
-}
-
-fn one_of_each_family(network: Network, spots: [Point], edit is_seen: [Bool]) -> List<Point> {
-  panel = network.panel
-  var chosen = List<Point>()
-  for spot in spots {
-    if is_seen[panel.outline.spot_index(spot)] or not panel.mark_at(spot).has_choice() { continue }
-    chosen.push(spot)
-    for other in panel.copies_of(spot) { is_seen[panel.outline.spot_index(other)] = true }
-  }
-
-  chosen
 }
 
 fn Motif.add_families(edit self, spots: [Point], edit rng: random.Rng) {

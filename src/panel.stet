@@ -249,6 +249,25 @@ pub inline fn Panel.mark(edit self, spot: Point, mark: Mark) {
   @marks[@outline.spot_index(spot)] = mark
 }
 
+// Puts an x in each blank gap, so that only dotted walls are left to choose.
+pub fn Panel.close_blanks(edit self) {
+  claim @is_as_strict_as(old self) and @symmetry == old @symmetry and @repeat == old @repeat
+
+  outline = copy @outline
+  outline.each_inner_spot(spot => {
+    invariant @is_as_strict_as(old self) and @symmetry == old @symmetry and @repeat == old @repeat
+
+    if @mark_at(spot) is :blank { @mark(spot, :crossing) }
+  })
+}
+
+// Counts the gaps that have a choice.
+pub fn Panel.open_gap_count(self) -> Size {
+  var count = 0
+  @outline.each_inner_spot(spot => { count += Int(@mark_at(spot).has_choice()) })
+  count
+}
+
 // Returns the panel with just the solid walls that are drawn on it.
 pub simd fn Panel.as_drawn(self) -> Design {
   claim @depicts(result)

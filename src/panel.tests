@@ -75,6 +75,23 @@ test "a copied mark allows what the model does, and the fixed crossings are the 
   expect spots.filter(spot => printed.mark_at(spot) is :crossing) == model.fixed_crossings(panel)
 }
 
+test "the gap that stands for an open family is the first of the model's copies" (seed: u32) {
+  var rng = random.new(seed)
+  given = if rng.chance(0.7) {
+    samples.marked_border(edit rng, 12, 4, 20)
+  } else {
+    samples.random_panel(edit rng, 6, 20)
+  }
+
+  var firsts = List<Point>()
+  given.with_copies().each_open_family(gap => firsts.push(gap))
+  expect firsts == given.outline.inner_spots().filter(
+    gap => model.ways_to_decide(given, gap).size > 1
+      and model.copies(given, gap, :crossing)
+        .all((other, _) => (other.y, other.x) >= (gap.y, gap.x))
+  )
+}
+
 test "a design has a repeat just if the model's copies of each gap match it" (seed: u32) {
   var rng = random.new(seed)
   var panel = samples.scribbled_border(edit rng)

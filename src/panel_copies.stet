@@ -32,6 +32,31 @@ pub fn Panel.copies_of(self, spot: Point) -> List<Point> {
   copies
 }
 
+// Calls `visit` with each gap that has a choice and comes before its copies, in reading order. That
+// gap stands for its family. The panel's marks have to be copied.
+pub inline fn Panel.each_open_family(self, visit: fn(Point)) {
+  others = @symmetry.motions()[1..]
+  @outline.each_inner_spot(gap => {
+    if not @mark_at(gap).has_choice() or @is_alike_to_earlier(gap, gap) { return }
+    if others.any(motion => @is_alike_to_earlier(motion.move_point(@outline, gap), gap)) { return }
+    visit(gap)
+  })
+}
+
+// Whether an image of a gap, or any gap that's alike to that image, comes before the gap.
+inline fn Panel.is_alike_to_earlier(self, image: Point, gap: Point) -> Bool {
+  if image.y != gap.y { return image.y < gap.y }
+  period = @repeat.period else return image.x < gap.x
+
+  // Going left from the gap, the first try usually settles it.
+  nearest = (gap.x - image.x - 1).floor_mod(2 * period) + 1
+  for distance in nearest..gap.x by 2 * period {
+    if @outline.is_inner(Point { ..gap, x: gap.x - distance }) { return true }
+  }
+
+  false
+}
+
 // Marks a gap, and each of its copies to match.
 pub fn Panel.mark_copies(edit self, spot: Point, mark: Mark) {
   claim @outline == old @outline and @symmetry == old @symmetry and @repeat == old @repeat

@@ -45,13 +45,7 @@ pub fn solve(puzzle: Panel) -> Answer {
   }
 
   var closed = puzzle.with_copies()
-  puzzle.outline.each_inner_spot(spot => {
-    invariant closed.is_as_strict_as(puzzle)
-      and closed.symmetry == puzzle.symmetry
-      and closed.repeat == puzzle.repeat
-
-    if closed.mark_at(spot) is :blank { closed.mark(spot, :crossing) }
-  })
+  closed.close_blanks()
 
   // What's in the way there needn't be in the way of a design for the puzzle's own panel.
   found = search.find(closed, Goal {
@@ -124,9 +118,9 @@ pub fn make(panel: Panel, wish: Wish, limits: Limits = Limits {}) -> Panel? {
   copied = panel.with_copies()
   loom = Loom(copied)
   links: Links? = if panel.has_short_repeat() { none } else { Links(loom.network) }
-  (offers, open_count) = offers_for(copied)
+  offers = offers_for(copied)
   var rng = random.new(wish.seed), best: Draft? = none, ran_out = false
-  var usual_walls = open_count / spots_per_wall
+  var usual_walls = copied.open_gap_count() / spots_per_wall
   for _ in 0..attempts {
     invariant if best is some(draft) { panel.accepts(draft.design) }
     invariant if ran_out { panel.has_short_repeat() }
@@ -270,30 +264,16 @@ fn choose_offers(
   (missing, decoys)
 }
 
-// Also returns how many spots have a choice, with their copies.
-fn offers_for(panel: Panel) -> (List<Offer>, Size) {
-  var offers = List<Offer>(), open_count = 0
-  (outline, motions) = (panel.outline, panel.symmetry.motions())
-  var is_repeated =
-    List.filled(if panel.has_short_repeat() { outline.spot_count() } else { 0 }, false)
-  outline.each_inner_spot(spot => {
-    mark = panel.mark_at(spot)
-    if not mark.has_choice() { return }
-    open_count += 1
-    index = outline.spot_index(spot)
-    if motions[1..].any(motion => outline.spot_index(motion.move_point(outline, spot)) < index) {
-      return
+// The panel's marks have to be copied.
+fn offers_for(panel: Panel) -> List<Offer> {
+  var offers = List<Offer>()
+  panel.each_open_family(
+    gap => for wall in [Choice.flat, Choice.upright] {
+      if allows(panel.mark_at(gap), wall) {
+        offers.push(Offer.at(panel.outline.spot_index(gap), wall))
+      }
     }
+  )
 
-    if not is_repeated.is_empty() {
-      if is_repeated[index] { return }
-      for other in panel.copies_of(spot) { is_repeated[outline.spot_index(other)] = true }
-    }
-
-    for wall in [Choice.flat, Choice.upright] {
-      if allows(mark, wall) { offers.push(Offer.at(index, wall)) }
-    }
-  })
-
-  (offers, open_count)
+  offers
 }
