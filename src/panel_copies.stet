@@ -137,6 +137,7 @@ pub fn Panel.with_copies(self) -> Panel {
   }
 
   claim if succeeds { @symmetry.holds_for(@outline) }
+  claim if succeeds and @repeat.period is not none { result.has_motif_of(self) }
 
   // No design is lost, so a panel that's refused has none.
   claim every design: Design {
@@ -146,8 +147,10 @@ pub fn Panel.with_copies(self) -> Panel {
   var panel = @with_images()
   if @repeat.period is none { return panel }
   bans = @bans()
-  for spot in @outline.inner_spots() {
+  spots = @outline.inner_spots()
+  for done, spot in spots {
     invariant panel.is_as_strict_as(self)
+    invariant every other in spots[..done] { panel.mark_on(other) == bans.mark_at(other) }
     invariant every design: Design {
       if @accepts(design) { panel.is_obeyed_by(design) }
     }

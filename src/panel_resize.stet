@@ -66,22 +66,57 @@ pub fn Panel.resized(self, width: Size) -> Panel {
 
   outline = resize_rows(@outline, width)
 
-  // This refuses what `design` does, even if the marks at fault are about to be cut off.
-  _ = @with_copies()
-  bans = @bans()
+  // Marks that contradict each other are refused, even if they're about to be cut off.
+  @with_copies().motif_on(outline)
+}
+
+// Returns a panel whose gaps each have the mark of those here that are alike to it, or else are
+// blank.
+fn Panel.motif_on(self, take outline: Outline) -> Panel {
+  claim result.outline == old outline and result.symmetry == @symmetry and result.repeat == @repeat
+  claim every spot: Point {
+    if result.outline.is_between_cells(spot) {
+      if result.mark_on(spot) is :blank {
+        every gap: Point { not @repeat.ties(spot, gap) or @mark_on(gap) is :blank }
+      } else {
+        any gap: Point {
+          @repeat.ties(spot, gap) and @mark_on(gap) == result.mark_on(spot)
+        }
+      }
+    }
+  }
+
+  var motif = Map<Point, Mark>(), marked = @marked_spots()
+  while marked.next() is some((gap, mark)) {
+    invariant every other: Point {
+      @mark_on(other) is :blank or marked.is_left(other) or motif.has(@repeat.place_of(other))
+    }
+
+    invariant every spot: Point {
+      if motif.get(@repeat.place_of(spot)) is some(kept) {
+        kept is not :blank
+          and any other: Point { @repeat.ties(spot, other) and @mark_on(other) == kept }
+      }
+    }
+
+    motif[@repeat.in_first_motif(gap)] = mark
+  }
+
   var border = Panel.blank(outline, @symmetry, @repeat)
   spots = border.outline.inner_spots()
   for done, spot in spots {
-    invariant every other in spots[..done] { border.mark_on(other) == bans.mark_at(other) }
+    invariant every other in spots[..done] {
+      border.mark_on(other) == (motif.get(@repeat.place_of(other)) else :blank)
+    }
 
-    border.mark(spot, bans.mark_at(spot) else panic("the marks don't contradict each other"))
+    border.mark(spot, motif.get(@repeat.in_first_motif(spot)) else :blank)
   }
 
   border
 }
 
-// Whether each symmetric copy of a spot is alike to some gap of another outline.
-spec fn Panel.keeps_copies_in(self, outline: Outline, spot: Point) -> Bool {
+// Whether each image of a spot is alike to some gap of another outline.
+spec fn Panel.keeps_images_in(self, outline: Outline, spot: Point) -> Bool {
   every motion in @symmetry.motions() {
     any gap: Point {
       outline.is_between_cells(gap) and @repeat.ties(motion.move_point(@outline, spot), gap)
@@ -89,18 +124,17 @@ spec fn Panel.keeps_copies_in(self, outline: Outline, spot: Point) -> Bool {
   }
 }
 
-// Rule 8. Whether some mark, or a symmetric copy of one, is alike to no gap of another outline.
+// Rule 8. Whether some mark, or an image of one, is alike to no gap of another outline.
 pub fn Panel.loses_marks_in(self, outline: Outline) -> Bool {
   claim result == any spot: Point {
-    @mark_on(spot) is not :blank and not @keeps_copies_in(outline, spot)
+    @mark_on(spot) is not :blank and not @keeps_images_in(outline, spot)
   }
 
   var places = Set<Point>(), marked = @marked_spots()
   gaps = outline.inner_spots()
   for done, gap in gaps {
     invariant every spot: Point {
-      places.has(Point { ..spot, x: @repeat.phase_of(spot.x) })
-        == any other in gaps[..done] { @repeat.ties(spot, other) }
+      places.has(@repeat.place_of(spot)) == any other in gaps[..done] { @repeat.ties(spot, other) }
     }
 
     places.add(@repeat.in_first_motif(gap))
@@ -108,7 +142,7 @@ pub fn Panel.loses_marks_in(self, outline: Outline) -> Bool {
 
   while marked.next() is some((spot, _)) {
     invariant every other: Point {
-      @mark_on(other) is :blank or marked.is_left(other) or @keeps_copies_in(outline, other)
+      @mark_on(other) is :blank or marked.is_left(other) or @keeps_images_in(outline, other)
     }
 
     for motion in @symmetry.motions() {
@@ -158,6 +192,8 @@ fn Panel.shows_fixed_crossings(self) -> Bool {
 
 // Moves the right end of every row by the same number of cells.
 fn resize_rows(outline: Outline, width: Size) -> Outline {
+  claim if succeeds { result.width == width }
+
   var rows = List<Span>(), least_width = 1
   for row in 0..outline.height {
     span = only_span(outline, row)

@@ -42,6 +42,11 @@ pub fn Repeat.in_first_motif(self, point: Point) -> Point {
   Point { x: point.x.floor_mod(2 * period), y: point.y }
 }
 
+// This is `in_first_motif`, for claims about any point.
+pub spec fn Repeat.place_of(self, point: Point) -> Point {
+  Point { ..point, x: @phase_of(point.x) }
+}
+
 pub spec fn Repeat.phase_of(self, x: Int) -> Int {
   opaque
 
