@@ -23,6 +23,10 @@ pub fn AxisSpot.twist_of(self, choice: Choice) -> Twist {
   twist
 }
 
+pub fn AxisSpot.walls_of(self, choice: Choice) -> Size {
+  if choice.is_wall() { @copies } else { 0 }
+}
+
 pub type Copies = Int where 1 <= it <= 4
 
 pub type Network {

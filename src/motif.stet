@@ -5,10 +5,11 @@
 // junctions and axis spots, and only following the strands tells what a wall there does.
 import random
 import ./design { Design }
-import ./fold { Network }
+import ./fold { AxisSpot, Network }
 import ./grid { Choice, Point, Port }
 import ./pace { price_of_crowding }
-import ./twist { Twist, twist_count }
+import ./twist { Twist }
+import ./twist_costs { TwistCosts }
 
 // `spot` is one of the family's gaps, and `copies` is how many it has. `walls` has those that its
 // marks allow, in the order in which to try them.
@@ -22,12 +23,6 @@ pub data Family {
 
 pub fn Family.choices(self) -> List<Choice> { @walls + [Choice.crossing] }
 
-// What a family's axis spots add to the twist with each choice, and how many gaps they stand for.
-type AxisShare { twists: [Twist; 3] = [Twist {}; 3], copies: Size = 0 }
-
-// The fewest walls on the axes that turn each twist into one that unfolds whole, if any do.
-type TwistCosts = [Size?; twist_count]
-
 // A junction's ports are numbered from four times its own number, by their headings.
 type Link { arrival: u32 = 0, family: u32 = 0 }
 
@@ -35,10 +30,10 @@ pub type Motif {
   pub readonly network: read Network,
   fixed: Design,  // has the fixed walls
   pub readonly families: List<Family> = [],
-  pub readonly first_on_axis: Size = 0,  // The families that have axis spots come last.
-  shares: List<AxisShare> = [],          // for each of those
-  twist_costs: List<TwistCosts> = [],    // before each of those, and after the last
-  links: List<Link> = [],                // by port
+  pub readonly first_on_axis: Size,  // The families that have axis spots come last.
+  twists: List<[Twist; 3]>,          // that each of those adds, by choice
+  twist_costs: TwistCosts,
+  links: List<Link> = [],  // by port
 }
 
 // The panel's marks have to be copied, and it mustn't be cut apart. The seed orders the families.
@@ -58,10 +53,16 @@ pub fn Motif.new(network: Network, seed: Int) -> Motif {
 
   rng.shuffle(edit on_axis)
   rng.shuffle(edit others)
-  var motif = Motif { network, fixed: panel.as_drawn(), first_on_axis: others.size }
+  axis_spots = on_axis.map(gap => merge_axis_spots(network, gap))
+  var motif = Motif {
+    network,
+    fixed: panel.as_drawn(),
+    first_on_axis: others.size,
+    twists: axis_spots.map(axis => twists_by_choice(axis)),
+    twist_costs: TwistCosts(panel.symmetry, axis_spots),
+  }
+
   motif.add_families(others + on_axis, edit rng)
-  motif.shares = on_axis.map(spot => axis_share(network, spot))
-  motif.work_out_twist_costs()
   motif
 }
 
@@ -114,48 +115,35 @@ fn Motif.link_junctions(edit self, edit first_ports: [Link]) {
   }
 }
 
-fn axis_share(network: Network, spot: Point) -> AxisShare {
-  var share = AxisShare {}
-  for other in network.panel.copies_of(spot) {
+// Returns one spot that adds as many walls, and as much twist, as all of a family's axis spots do.
+fn merge_axis_spots(network: Network, gap: Point) -> AxisSpot {
+  choices = network.panel.mark_at(gap).choices().map(choice => (choice, Twist {}))
+  var merged = AxisSpot { spot: gap, copies: 0, choices }
+  for other in network.panel.copies_of(gap) {
     axis = network.find_axis_spot(other) else continue
-    share.copies += axis.copies
-    for (choice, added) in axis.choices {
-      share.twists[Int(choice)] = share.twists[Int(choice)].plus(added)
-    }
+    merged.copies += axis.copies
+    for edit total in merged.choices { total.1 = total.1.plus(axis.twist_of(total.0)) }
   }
 
-  share
+  merged
 }
 
-fn Motif.work_out_twist_costs(edit self) {
-  @twist_costs = List.filled(@shares.size + 1, [none; twist_count])
-  for index in 0..twist_count {
-    twist = Twist.from_index(index)
-    if twist.unfolds_whole(@network.panel.symmetry) { @twist_costs[@shares.size][index] = 0 }
-  }
-
-  for at in reverse 0..@shares.size {
-    family = @first_on_axis + at
-    for choice in @families[family].choices() {
-      for index in 0..twist_count {
-        twist = @twist_after(Twist.from_index(index), family, choice)
-        after = @twist_cost(twist, family + 1) else continue
-        cost = after + if choice.is_wall() { @shares[at].copies } else { 0 }
-        @twist_costs[at][index] = min(cost, @twist_costs[at][index] else cost)
-      }
-    }
-  }
+// This is quicker to look in than the spot's own list.
+fn twists_by_choice(axis: AxisSpot) -> [Twist; 3] {
+  var twists = [Twist {}; 3]
+  for (choice, added) in axis.choices { twists[Int(choice)] = added }
+  twists
 }
 
 pub fn Motif.twist_after(self, twist: Twist, family: Size, choice: Choice) -> Twist {
   if family < @first_on_axis { return twist }
-  twist.plus(@shares[family - @first_on_axis].twists[Int(choice)])
+  twist.plus(@twists[family - @first_on_axis][Int(choice)])
 }
 
 // Returns the fewest walls that the axes still need, given the twist before a family. It's none if
 // no choices from there on would do.
 pub fn Motif.twist_cost(self, twist: Twist, family: Size) -> Size? {
-  @twist_costs[max(family - @first_on_axis, 0)][twist.index()]
+  @twist_costs.before(max(family - @first_on_axis, 0))[twist.index()]
 }
 
 // The loops of the folded panel. They're numbered from 1.

@@ -20,7 +20,8 @@ import ./ranking { Ranking }
 import ./region
 import ./sweep { Sweep }
 import ./trail { Tip, Trail }
-import ./twist { Twist, twist_count }
+import ./twist { Twist }
+import ./twist_costs { Costs, TwistCosts }
 
 // With two rows or more, the search can tell one design from several.
 pub type RowLimit = Int where 2 <= it <= ranking.max_rows
@@ -74,7 +75,7 @@ pub type Loom {
   pub readonly network: Network,
   pub readonly sweep: Sweep,
   pub readonly fixed: Design,  // has the fixed walls
-  twist_costs: List<TwistCosts>,
+  twist_costs: TwistCosts,
   pub readonly twist_cost: Size,  // the walls that the axis spots need
 }
 
@@ -92,8 +93,8 @@ pub fn Loom.new(panel: Panel) -> Loom {
     fail Obstacle.cut_off
   }
 
-  twist_costs = twist_costs_of(network)
-  twist_cost = twist_costs[0][network.twist.index()] else fail Obstacle.wrong_twist
+  twist_costs = TwistCosts(panel.symmetry, network.axis_spots)
+  twist_cost = twist_costs.before(0)[network.twist.index()] else fail Obstacle.wrong_twist
   Loom { network, sweep: plan, fixed: panel.as_drawn(), twist_costs, twist_cost }
 }
 
@@ -165,56 +166,12 @@ fn Loom.weave(self, goal: Goal) -> Found? {
   if @twist_cost > 0 or not search.seeks_fewest {
     search.pace.pass_to(@network.copies * @sweep.junction_count, @network.copies)
     for at, axis in @network.axis_spots {
-      rows = search.weave_axis(@fixed, rows, axis, @twist_costs[at + 1])
+      rows = search.weave_axis(@fixed, rows, axis, @twist_costs.before(at + 1))
     }
   }
 
   is_only_one: Bool? = if goal.counts { not search.has_several } else { none }
   Found { design: (take search.trail).finish(rows[0].tally.tip), is_only_one }
-}
-
-// The fewest walls that turn each twist into one that unfolds whole, or none if no walls do. No
-// more than a few are ever needed, since some of any more would cancel out.
-type TwistCosts = [u8?; twist_count]
-
-// Returns the costs before each axis spot, and after the last.
-fn twist_costs_of(network: Network) -> List<TwistCosts> {
-  claim if network.panel.symmetry is :asymmetric and network.axis_spots.is_empty() {
-    result.size == 1 and every cost in result[0] { cost is not none }
-  }
-
-  spots = network.axis_spots
-  var costs: List<TwistCosts> = List.filled(spots.size + 1, [none; twist_count])
-  for index in 0..twist_count {
-    if Twist.from_index(index).unfolds_whole(network.panel.symmetry) {
-      costs[spots.size][index] = 0
-    }
-  }
-
-  for at, axis in reverse spots {
-    // Along an axis, the spots are mostly alike, and the costs soon stop changing.
-    if spots.get(at + 2) is some(later)
-        and later.copies == axis.copies
-        and later.choices == axis.choices
-        and costs[at + 3] == costs[at + 1] {
-      costs[at] = costs[at + 2]
-      continue
-    }
-
-    for index in 0..twist_count {
-      for (choice, added) in axis.choices {
-        after = costs[at + 1][Twist.from_index(index).plus(added).index()] else continue
-        cost = after + u8(walls_for(choice, axis.copies))
-        costs[at][index] = min(cost, costs[at][index] else cost)
-      }
-    }
-  }
-
-  costs
-}
-
-fn walls_for(choice: Choice, copies: Size) -> Size {
-  if choice.is_wall() { copies } else { 0 }
 }
 
 // The frontier is empty by now, so rows differ only in their walls and their twists.
@@ -225,7 +182,7 @@ simd fn Search.weave_axis(
   fixed: Design,
   rows: [AxisRow],
   axis: AxisSpot,
-  costs_after: TwistCosts,
+  costs_after: Costs,
 ) -> List<AxisRow> {
   @pace.advance(axis.copies)
   [flat_price, upright_price] = @pace.prices_at(fixed, axis.spot)
@@ -234,8 +191,8 @@ simd fn Search.weave_axis(
     for number, (choice, added) in axis.choices {
       twist_cost = costs_after[row.twist.plus(added).index()] else continue
       Tally { walls, price, .. } =
-        @tally_after(row.tally, walls_for(choice, axis.copies), prices[Int(choice)])
-      is_wanted = not @seeks_fewest or walls + Int(twist_cost) <= @pace.walls
+        @tally_after(row.tally, axis.walls_of(choice), prices[Int(choice)])
+      is_wanted = not @seeks_fewest or walls + twist_cost <= @pace.walls
       @ranking.offer(u8(4 * parent + number), @miss(walls, twist_cost), price, is_wanted)
     }
   }
@@ -249,7 +206,7 @@ simd fn Search.weave_axis(
   var seen = [u32(0); 128]
   for candidate in order.candidates[..order.size] {
     (row, (choice, added)) = (rows[candidate / 4], axis.choices[candidate % 4])
-    var tally = @tally_after(row.tally, walls_for(choice, axis.copies), prices[Int(choice)])
+    var tally = @tally_after(row.tally, axis.walls_of(choice), prices[Int(choice)])
     twist = row.twist.plus(added)
     bit = u32(1) << twist.index()
     if seen[tally.walls & 127] & bit != 0
