@@ -15,15 +15,16 @@ import ./islands { Islands }
 import ./pace { Calm, never_calm, price_of_straying }
 import ./panel { allows }
 import ./ranking { Order, max_rows }
-import ./search { Loom, Search, Tally }
+import ./search { Loom }
 import ./survey { Meeting, Survey }
 import ./sweep { Slot, Step, Sweep }
+import ./table_search { Search, Tally }
 import ./trail { Tip }
 
 // Returns the rows that are left at the end, from best to worst. Returns none if a nap was too
 // long, and then the search has to start again.
 pub fn weave(edit search: Search, loom: Loom) -> List<Tally>? {
-  names = max(loom.sweep.slot_count, if search.seeks_fewest { loom.sweep.loops } else { 0 })
+  names = max(loom.sweep.slot_count, if search.drops_spare_walls { loom.sweep.loops } else { 0 })
   if names <= 1 << 8 {
     weave_with<u8>(edit search, loom)
   } else if names <= 1 << 16 {
@@ -104,16 +105,16 @@ fn Beam.new<T: Field>(search: Search, loom: Loom) -> Beam<T> {
   from loom
 
   plan = loom.sweep
-  loop_count = if search.seeks_fewest { min(plan.loops, plan.slot_count / 2) } else { 0 }
+  loop_count = if search.drops_spare_walls { min(plan.loops, plan.slot_count / 2) } else { 0 }
   var beam = Beam {
-    regime: if search.seeks_fewest { :fewest } else { :slack },
+    regime: if search.drops_spare_walls { :fewest } else { :slack },
     network: loom.network,
     sweep: loom.sweep,
     fixed: loom.fixed,
     twist_cost: loom.twist_cost,
     front: Front(loom.sweep),
     islands: Islands(loom.sweep),
-    table: Table.new<T>(plan.slot_count, 2 * search.goal.max_rows, loop_count),
+    table: Table.new<T>(plan.slot_count, 2 * search.tuning.max_rows, loop_count),
     most_loops: plan.loops,
   }
 
@@ -224,7 +225,7 @@ inline fn Beam.take_stock<T: Field>(edit self, search: Search) {
   var least = Int.max_value(), most = 0
   for walls in @rows.walls { (least, most) = (min(least, walls), max(most, walls)) }
   (@least_walls, @most_walls) = (@shared_walls + least, @shared_walls + most)
-  @is_level = @rows.size == search.goal.max_rows and least == most
+  @is_level = @rows.size == search.tuning.max_rows and least == most
   @look_forward(search)
 }
 
@@ -241,7 +242,7 @@ inline fn Beam.look_forward<T: Field>(edit self, search: Search) {
     Calm {
       most_due: if @is_level { @most_walls } else { -1 },
       least_price: @spread() + 1 - price_of_straying * @network.copies,
-      least_room: search.goal.walls - @most_walls,
+      least_room: search.target - @most_walls,
     }
   }
 }

@@ -1,6 +1,7 @@
 import random
 import ./samples
 import ./search { Goal }
+import ./table_search { Tuning }
 
 // Returns each row's walls, its price above the best one's, and its pairing.
 fn Beam.contents<T: Field>(self) -> List<(Int, Int, List<T>)> {
@@ -20,8 +21,8 @@ test "at each deadline, the table is the one that a beam without naps has" (seed
   panel = samples.open_panel(edit rng, 36).with_copies()
   loom = Loom(panel) catch _ { return }
   rows = [2, rng.between(2, 32), 32][rng.below(3)]
-  goal = Goal { seed, max_rows: rows, warm_up: rng.below(rows) }
-  var search = Search(loom, goal), awake_search = Search(loom, goal)
+  (goal, tuning) = (Goal { seed }, Tuning { max_rows: rows, warm_up: rng.below(rows) })
+  var search = Search(loom, goal, tuning), awake_search = Search(loom, goal, tuning)
   var beam = Beam.new<u32>(search, loom), awake = Beam.new<u32>(awake_search, loom)
   while beam.front.reached < loom.sweep.junction_count {
     if beam.is_drowsy(search) and not beam.weave_to_deadline(edit search) { return }
@@ -39,7 +40,8 @@ fn compare_survey_with_following(seed: Int) -> Int {
   var rng = random.new(seed), compared = 0
   panel = samples.open_panel(edit rng, 14).with_copies()
   loom = Loom(panel) catch _ { return 0 }
-  var search = Search(loom, Goal { seed, walls: rng.below(60), max_rows: 6, counts: true })
+  var search =
+    Search(loom, Goal { seed, walls: rng.below(60), counts: true }, Tuning { max_rows: 6 })
   var beam = Beam.new<u32>(search, loom)
   beam.regime = :exact
   survey_chance = rng.float() / 8.0

@@ -37,12 +37,12 @@ simd fn Beam.choose<T: Field>(
 
   // If no child misses the goal, a full table's worth come at the first ceiling or below. The rest
   // only have to be ranked if some of those are refused.
-  may_miss = @regime is :exact
-    or (@regime is :slack and @least_walls + search.pace.room() < search.goal.walls)
+  may_miss =
+    @regime is :exact or (@regime is :slack and @least_walls + search.pace.room() < search.target)
   top = max(dearest_crossed, dearest_walled + pace.max_wall_price)
   is_quick = not may_miss and top - least < ranking.cost_limit
   var floor = least - 1, ceiling = top
-  if is_quick and @rows.size == search.goal.max_rows {
+  if is_quick and @rows.size == search.tuning.max_rows {
     cheaper = if @regime is :fewest { barred } else { min(wall_prices[0], wall_prices[1]) }
     ceiling = min(dearest_crossed, dearest_walled + cheaper)
   }
@@ -73,10 +73,10 @@ simd fn Beam.choose<T: Field>(
         brood.add(place, offers.crossed[parent], @rows.walls[parent])
       }
 
-      if brood.rows.size == search.goal.max_rows { break }
+      if brood.rows.size == search.tuning.max_rows { break }
     }
 
-    if brood.rows.size == search.goal.max_rows or ceiling == top { break }
+    if brood.rows.size == search.tuning.max_rows or ceiling == top { break }
     (floor, ceiling) = (ceiling, top)
   }
 

@@ -11,7 +11,7 @@ inline fn Beam.walls_needed<T>(self, loops: Int) -> Int {
 }
 
 inline fn Beam.slack<T>(self, search: Search) -> Int {
-  search.goal.walls - (@most_walls + @walls_needed(@most_loops))
+  search.target - (@most_walls + @walls_needed(@most_loops))
 }
 
 // Returns a row's loops, or with slack an upper bound. A wall makes at most one more.

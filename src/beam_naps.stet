@@ -17,7 +17,7 @@ type Nap { wake: Size, deadline: Size }
 // Whether a nap might save work. The best row has to be a settled one.
 fn Beam.is_drowsy<T>(self, search: Search) -> Bool {
   @regime is :fewest
-    and search.goal.warm_up is not none
+    and search.tuning.warm_up is not none
     and search.pace.walls_due <= @least_walls
     and @shared_walls + @rows.walls[0] == @least_walls
     and not (@is_level and @calm.least_price <= 0)
@@ -58,7 +58,7 @@ fn Beam.fall_asleep<T: Field>(edit self, search: Search) {
 // least one wall, at each junction from `wake` on.
 fn Beam.is_whole<T>(self, search: Search, nap: Nap) -> Bool {
   least_missing = price_of_straying * @network.copies * (@front.reached - nap.wake + 1)
-  @rows.size == search.goal.max_rows and @spread() < least_missing
+  @rows.size == search.tuning.max_rows and @spread() < least_missing
 }
 
 // A row that may exist and cost no more than the dearest settled row, by `margin`. It's the row
@@ -106,7 +106,14 @@ fn Beam.rivals<T>(self, search: Search) -> Rivals {
   step_price = price_of_straying * @network.copies
   last = @rows.walls[..@rows.size].find_last(@rows.walls[0]) else 0
   most_early = @histories[@rows.places[0]].loops - 1
-  var rivals = Rivals { settled: [], early: [], room: search.goal.max_rows, most_early, step_price }
+  var rivals = Rivals {
+    settled: [],
+    early: [],
+    room: search.tuning.max_rows,
+    most_early,
+    step_price,
+  }
+
   for rank in 0..@rows.size {
     early_walls = (@rows.walls[rank] - @rows.walls[0]) / @network.copies
     rival = Rival { margin: @rows.prices[last] - @rows.prices[rank], early_walls, rank }
@@ -125,7 +132,7 @@ fn Beam.scout<T: Field>(self, search: Search) -> Nap {
   var front = copy @front, pace = copy search.pace, rivals = @rivals(search)
   var ranks: u32 = 1
   for rival in rivals.settled + rivals.early { ranks |= u32(1) << rival.rank }
-  var chances = List.filled((search.goal.warm_up else 0) + 1, @front.reached), oldest = 0
+  var chances = List.filled((search.tuning.warm_up else 0) + 1, @front.reached), oldest = 0
   loops = (front.loop_count(), front.loops_ahead)
   loop {
     if front.followers > 0 {

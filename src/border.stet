@@ -12,13 +12,18 @@ import ./motif { Motif }
 import ./search { Found, Goal }
 import ./wander
 
-// The panel's marks have to be copied, and it mustn't be cut apart.
-pub fn weave(network: Network, goal: Goal) -> Found {
+// The steps that `design` and `solve` get, which take about three seconds.
+pub const usual_steps = 400_000_000
+
+// The panel's marks have to be copied, and it mustn't be cut apart. If the goal has a number of
+// walls and the budget runs out, it settles for the nearest design that it has found.
+pub fn weave(network: Network, goal: Goal, edit budget: Budget) -> Found {
   claim if fails { fails GaveUp {} or fails Obstacle.wrong_repeat }
 
   motif = Motif(network, goal.seed)
   if motif.twist_cost(network.twist, 0) is none { fail Obstacle.wrong_repeat }
-  var budget = Budget(goal.max_steps), best: List<Choice>? = none
+  steps = budget.left
+  var best: List<Choice>? = none
   if goal.counts {
     designs = first_two(motif, edit budget)
     if designs.is_empty() { fail Obstacle.wrong_repeat }
@@ -29,26 +34,17 @@ pub fn weave(network: Network, goal: Goal) -> Found {
     best = copy designs[0]
   }
 
-  var for_tidying = budget.split_off(goal.max_steps / 10)
-  if goal.must_be_fewest {
-    find_nearest(motif, 0, edit best, edit budget)
+  var for_tidying = budget.split_off(steps / 10)
+  if goal.walls is some(target) {
+    best = find_near(motif, target, goal.seed, steps / 4, edit budget)
   } else {
-    best = find_near(motif, goal, edit budget)
+    find_nearest(motif, 0, edit best, edit budget)
   }
 
-  choices = wander.tidy(
-    motif,
-    goal.walls,
-    goal.seed,
-    best else fail Obstacle.wrong_repeat,
-    edit for_tidying,
-  )
+  untidy = take best else fail Obstacle.wrong_repeat
+  choices = wander.tidy(motif, goal.walls else 0, goal.seed, untidy, edit for_tidying)
   budget.take_back(for_tidying)
-  Found {
-    design: motif.design_of(choices),
-    is_only_one: if goal.counts { false } else { none },
-    ran_out: budget.has_run_out,
-  }
+  Found { design: motif.design_of(choices), is_only_one: if goal.counts { false } else { none } }
 }
 
 // This takes the same steps as `weave` does to count the designs, with the default seed.
@@ -64,12 +60,18 @@ fn first_two(motif: Motif, edit budget: Budget) -> List<List<Choice>> {
 }
 
 // Returns none only if there's no design. A short hunt settles small motifs, and small targets.
-fn find_near(motif: Motif, goal: Goal, edit budget: Budget) -> List<Choice>? {
-  var rng = random.new(goal.seed), for_hunt = budget.split_off(goal.max_steps / 4)
-  var best = wander.find(motif, goal.walls, rng.below(1 << 62), edit budget)
-  find_nearest(motif, goal.walls, edit best, edit for_hunt) catch GaveUp {} {
+fn find_near(
+  motif: Motif,
+  target: Size,
+  seed: Int,
+  hunt_steps: Size,
+  edit budget: Budget,
+) -> List<Choice>? {
+  var rng = random.new(seed), for_hunt = budget.split_off(hunt_steps)
+  var best = wander.find(motif, target, rng.below(1 << 62), edit budget)
+  find_nearest(motif, target, edit best, edit for_hunt) catch GaveUp {} {
     while best is none {
-      best = wander.find(motif, goal.walls, rng.below(1 << 62), edit budget)
+      best = wander.find(motif, target, rng.below(1 << 62), edit budget)
     }
   }
 

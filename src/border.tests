@@ -11,21 +11,19 @@ fn rectangle(width: Size, height: Size, period: Int, symmetry: Symmetry = :asymm
   Panel.blank(Outline.rectangle(width, height), symmetry, Repeat { period })
 }
 
-fn fewest(seed: Int) -> Goal { Goal { seed, must_be_fewest: true } }
-
 test "it finds the fewest walls that trying every design does, or the nearest number" (seed: u32) {
   set_time_limit(120s)
   var rng = random.new(seed)
   panel = samples.marked_border(edit rng, 12, 4, 5)
   designs = model.all_designs(panel)
   if designs.is_empty() {
-    expect search.find(panel, fewest(seed)) fails Obstacle(_)
+    expect search.find(panel, Goal { seed }) fails Obstacle(_)
     expect search.find(panel, Goal { walls: rng.below(30), seed }) fails Obstacle(_)
     return
   }
 
   counts = designs.map(design => model.walls_in(design))
-  found = search.find(panel, fewest(seed)).design
+  found = search.find(panel, Goal { seed }).design
   expect designs.has(model.choices_in(found)) and found.wall_count() == counts.min()
 
   walls = rng.below(30)
@@ -37,12 +35,12 @@ test "it finds the fewest walls that trying every design does, or the nearest nu
 
 fn expect_same_as_census(panel: Panel, seed: Int) {
   expected = census.of(panel) else {
-    expect search.find(panel, fewest(seed)) fails Obstacle(_)
+    expect search.find(panel, Goal { seed }) fails Obstacle(_)
     return
   }
 
-  expect search.find(panel, fewest(seed)).design.wall_count() == expected.fewest_walls
-  counted = search.find(panel, Goal { ..fewest(seed), counts: true })
+  expect search.find(panel, Goal { seed }).design.wall_count() == expected.fewest_walls
+  counted = search.find(panel, Goal { seed, counts: true })
   expect counted.design.wall_count() == expected.fewest_walls
   expect counted.is_only_one == (expected.designs == 1)
 }
@@ -63,16 +61,16 @@ test "a repeat as wide as the panel changes no design" (seed: u32) {
   var rng = random.new(seed)
   var panel = samples.open_panel(edit rng, 12)
   if panel.symmetry is :quarter_turn { return }
-  goal = Goal { walls: rng.below(20), seed, max_steps: 0 }
-  expected = search.find(panel, goal) catch Obstacle(_) { return }
+  goal = Goal { walls: rng.below(20), seed }
+  expected = search.find(panel, goal, max_steps: 0) catch Obstacle(_) { return }
   panel.repeat = Repeat { period: panel.outline.width + rng.below(2) }
-  expect search.find(panel, goal) == expected
+  expect search.find(panel, goal, max_steps: 0) == expected
 }
 
 test "a mirror between the rows has no design if each family is on it an even number of times" {
   (period, motifs) = (each(1..=12), each(2, 4, 16))
   panel = rectangle(period * motifs, each(2, 8), period, :top_bottom)
-  expect search.find(panel, Goal { walls: each(0, 100), max_steps: 0 }) fails Obstacle.wrong_repeat
+  expect search.find(panel, Goal { walls: each(0, 100) }, max_steps: 0) fails Obstacle.wrong_repeat
 }
 
 // Rule 5.
@@ -84,7 +82,7 @@ test "wherever the work runs out, it gives up or else has the same answer" (seed
   var max_steps = 0
   loop {
     max_steps += 50 + max_steps / 4
-    found = search.find(panel, Goal { ..fewest(seed), max_steps, counts }) catch failure {
+    found = search.find(panel, Goal { seed, counts }, max_steps: max_steps) catch failure {
       if failure is GaveUp {} { continue }
       expect failure is Obstacle(_) and expected is none
       return
@@ -102,7 +100,7 @@ test "a long border with a large motif gets about as many walls as were asked fo
   (width, height, period) = (rng.between(40, 200) | 1, rng.between(6, 8), rng.between(8, 12))
   panel = rectangle(width, height, period, Symmetry.all[rng.below(5)])
   walls = rng.between(width * height / 2, width * height)
-  found = search.find(panel, Goal { walls, seed, max_steps: 20_000_000 }).design
+  found = search.find(panel, Goal { walls, seed }, max_steps: 20_000_000).design
   expect model.loops_in(found) == 1
 
   // That's half of the largest family.
@@ -110,11 +108,9 @@ test "a long border with a large motif gets about as many walls as were asked fo
 }
 
 test "another seed gives another border" {
-  (panel, walls) = (rectangle(24, 4, 4), each(0, 40))
-  designs = List.filled_by(
-    8,
-    seed => search.find(panel, Goal { walls, seed, must_be_fewest: walls == 0 }).design,
-  )
+  panel = rectangle(24, 4, 4)
+  walls: Size? = each(none, 40)
+  designs = List.filled_by(8, seed => search.find(panel, Goal { walls, seed }).design)
   expect designs.count(design => design == designs[0]) <= 3
 }
 
@@ -126,19 +122,15 @@ test "with a number of walls too, running out of work is never taken for having 
   panel = samples.marked_border(edit rng, 12, 4, 7)
   if census.of(panel) is none { return }
   for power in 0..16 {
-    goal = Goal { walls: rng.below(30), seed, max_steps: 1 << power }
-    found = search.find(panel, goal) catch GaveUp {} { continue }
+    goal = Goal { walls: rng.below(30), seed }
+    found = search.find(panel, goal, max_steps: 1 << power) catch GaveUp {} { continue }
     expect model.loops_in(found.design) == 1
   }
 }
 
 test "a border's corners aren't walled off into curls" {
-  design = search.find(rectangle(24, 4, 4), Goal {
-    walls: 30,
-    seed: each(0..30),
-    max_steps: 20_000_000,
-  }).design
-
+  goal = Goal { walls: 30, seed: each(0..30) }
+  design = search.find(rectangle(24, 4, 4), goal, max_steps: 20_000_000).design
   for (x, y) in [(2, 1), (1, 2), (46, 1), (47, 2), (2, 7), (1, 6), (46, 7), (47, 6)] {
     expect design.choice_at(Point { x, y }) != Point { x, y }.border_wall()
   }

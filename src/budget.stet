@@ -3,10 +3,17 @@
 // The work ran out, and so nothing is known of the designs that weren't tried.
 pub data GaveUp {}
 
-// It remembers running out, since a caller may carry on with what it has.
+// Only `spend` gives up. The budget remembers that, since a caller may carry on with what it has.
 pub type Budget { pub readonly left: Int, pub readonly has_run_out: Bool = false }
 
 pub fn Budget.new(steps: Size) -> Budget { Budget { left: steps } }
+
+// Starts another job with this many steps. It still remembers if an earlier one ran out.
+pub fn Budget.refill(edit self, steps: Size) {
+  claim @has_run_out == old @has_run_out
+
+  @left = steps
+}
 
 // The last piece of work may overdraw it, so the largest panel still gets one try.
 pub fn Budget.spend(edit self, steps: Size) {

@@ -143,15 +143,10 @@ fn print_design<E>(design: Design, given: Panel, add: fn([u8]) fails E) {
 
 fn run_design<E>(options: DesignOptions, add: fn([u8]) fails E) {
   panel = starting_panel(options.file, options.size, options.symmetry, options.repeat)
-  goal = Goal {
-    walls: options.walls else 0,
-    seed: options.seed,
-    must_be_fewest: options.walls is none,
-  }
-
+  goal = Goal { walls: options.walls, seed: options.seed }
   found = search.find(panel, goal) catch GaveUp {} {
     fail Failure.refused(
-      if goal.must_be_fewest {
+      if goal.walls is none {
         "gave up looking for the fewest walls with that repeat: try --walls, a shorter repeat or a smaller panel"
       } else {
         "gave up looking for a design with that repeat: try another seed, another repeat or a smaller panel"

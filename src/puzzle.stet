@@ -1,6 +1,6 @@
 // Puzzles, which ask which of a panel's dotted walls make it one strand.
 import random
-import ./budget { GaveUp }
+import ./budget { Budget, GaveUp }
 import ./design { Design }
 import ./dots { Dots, Links }
 import ./dots_by_trial { Trials }
@@ -8,6 +8,7 @@ import ./fold { Obstacle }
 import ./grid { Choice, Point }
 import ./panel { Mark, Panel, allows }
 import ./search { Goal, Loom }
+import ./table_search { Tuning }
 
 // `walls` has the spots of the dotted walls that are placed.
 pub data Answer { design: Design, walls: List<Point>, is_only_one: Bool }
@@ -48,11 +49,7 @@ pub fn solve(puzzle: Panel) -> Answer {
   closed.close_blanks()
 
   // What's in the way there needn't be in the way of a design for the puzzle's own panel.
-  found = search.find(closed, Goal {
-    max_rows: 2,
-    counts: true,
-    must_be_fewest: true,
-  }) catch Obstacle(_) {
+  found = search.find(closed, Goal { counts: true }, Tuning { max_rows: 2 }) catch Obstacle(_) {
     fail NoAnswer { conditions: puzzle.conditions() }
   }
 
@@ -119,25 +116,17 @@ pub fn make(panel: Panel, wish: Wish, limits: Limits = Limits {}) -> Panel? {
   loom = Loom(copied)
   links: Links? = if panel.has_short_repeat() { none } else { Links(loom.network) }
   offers = offers_for(copied)
-  var rng = random.new(wish.seed), best: Draft? = none, ran_out = false
+  var rng = random.new(wish.seed), best: Draft? = none, budget = Budget(0)
   var usual_walls = copied.open_gap_count() / spots_per_wall
   for _ in 0..attempts {
     invariant if best is some(draft) { panel.accepts(draft.design) }
-    invariant if ran_out { panel.has_short_repeat() }
+    invariant if budget.has_run_out { panel.has_short_repeat() }
 
-    goal = Goal {
-      walls: wish.walls else usual_walls,
-      seed: rng.below(1 << 62),
-      max_steps: limits.for_design,
-    }
-
-    found = loom.find(copied, goal) catch GaveUp {} {
-      ran_out = true
-      continue
-    }
-
-    draft = draft_from(panel, links, take found.design, offers, wish, limits, edit rng)
-    ran_out |= found.ran_out or draft.ran_out
+    goal = Goal { walls: wish.walls else usual_walls, seed: rng.below(1 << 62) }
+    budget.refill(limits.for_design)
+    found = loom.find(copied, goal, edit budget) catch GaveUp {} { continue }
+    budget.refill(limits.for_dots)
+    draft = draft_from(panel, links, take found.design, offers, wish, limits, edit budget, edit rng)
     if draft.score() > (best?.score() else (0, 0)) { best = draft }
     if best?.score() == (wish.missing, wish.decoys) { break }
 
@@ -145,7 +134,7 @@ pub fn make(panel: Panel, wish: Wish, limits: Limits = Limits {}) -> Panel? {
     if best is none { usual_walls += panel.motif_count() }
   }
 
-  if best is none and ran_out { fail GaveUp {} }
+  if best is none and budget.has_run_out { fail GaveUp {} }
   draft = try best
   var puzzle = Panel.of_design(draft.design, panel.symmetry, panel.repeat)
   for offer in draft.missing + draft.decoys {
@@ -197,7 +186,7 @@ fn Offer.mark(self) -> Mark {
   if @wall() is :flat { :dotted_flat } else { :dotted_upright }
 }
 
-type Draft { design: Design, missing: List<Offer>, decoys: List<Offer>, ran_out: Bool }
+type Draft { design: Design, missing: List<Offer>, decoys: List<Offer> }
 
 fn Draft.score(self) -> (Int, Int) { (@missing.size, @decoys.size) }
 
@@ -209,10 +198,11 @@ fn draft_from(
   offers: [Offer],
   wish: Wish,
   limits: Limits,
+  edit budget: Budget,
   edit rng: random.Rng,
 ) -> Draft {
   claim result.design == old design
-  claim if result.ran_out { links is none }
+  claim links is none or budget == old budget
 
   var shuffled = offers.list()
   rng.shuffle(edit shuffled)
@@ -224,17 +214,21 @@ fn draft_from(
       wish,
       (offer, other) => dots.try_adding(offer.spot_index(), other),
     )
-    return Draft { design, missing, decoys, ran_out: false }
+    return Draft { design, missing, decoys }
   }
 
-  var trials = Trials(panel, design, limits.for_dots, limits.per_trial)
+  var trials = Trials(panel, design, limits.per_trial)
   (missing, decoys) = choose_offers(
     design,
     shuffled,
     wish,
-    (offer, _) => trials.try_adding(panel.outline.spot_at(offer.spot_index()), offer.mark()),
+    (offer, _) => trials.try_adding(
+      panel.outline.spot_at(offer.spot_index()),
+      offer.mark(),
+      edit budget,
+    ),
   )
-  Draft { design, missing, decoys, ran_out: trials.has_run_out() }
+  Draft { design, missing, decoys }
 }
 
 // Turns walls of the design into dotted ones, and then adds dotted walls at its crossings. Each is

@@ -241,7 +241,9 @@ test "a border that has no puzzle is given up on just if a limit was reached" {
   expect make(row, wish) is none
 
   // With 100 steps the search finds a design, but runs out as it looks for a nearer one.
-  expect search.find(row, Goal { walls: 3, max_steps: 100 }).ran_out
+  var budget = Budget(100)
+  _ = Loom(row).find(row, Goal { walls: 3 }, edit budget)
+  expect budget.has_run_out
   for limits in [
     Limits { for_design: 0 },
     Limits { for_design: 100 },

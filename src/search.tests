@@ -22,8 +22,8 @@ test "it finds what trying every design does, even with the smallest table" (see
   }
 
   expect Int(plain.find(panel, plain.Goal { max_rows: 243 }).ways) == designs.size
-  found = find(panel, Goal { max_rows: 2, counts: true })
-  expect find(panel, Goal { max_rows: 2 }).design == found.design
+  found = find(panel, Goal { counts: true }, Tuning { max_rows: 2 })
+  expect find(panel, Goal {}, Tuning { max_rows: 2 }).design == found.design
   expect designs.has(model.choices_in(found.design))
   expect found.design.wall_count() == designs.map(design => model.walls_in(design)).min()
   expect found.is_only_one == (designs.size == 1)
@@ -44,10 +44,12 @@ fn expect_same_as_census(panel: Panel, seed: Int) {
   }
 
   for max_rows in [2, 32] {
-    expect find(panel, Goal { seed, max_rows }).design.wall_count() == expected.fewest_walls
+    expect find(panel, Goal { seed }, Tuning { max_rows }).design.wall_count()
+      == expected.fewest_walls
   }
 
-  expect find(panel, Goal { max_rows: 2, counts: true }).is_only_one == (expected.designs == 1)
+  expect find(panel, Goal { counts: true }, Tuning { max_rows: 2 }).is_only_one
+    == (expected.designs == 1)
 }
 
 test "it agrees with the census on long borders, where most spots are open" (seed: u32) {
@@ -98,7 +100,7 @@ test "on larger panels, a small table does as well as a large one" (seed: u32) {
   var rng = random.new(seed)
   panel = samples.random_panel(edit rng, 11, 300)
   large = plain.find(panel, plain.Goal { max_rows: 40 }) catch _ { return }
-  small = find(panel, Goal { max_rows: 2 })
+  small = find(panel, Goal {}, Tuning { max_rows: 2 })
   expect model.loops_in(small.design) == 1
   expect small.design.wall_count() == large.design.wall_count()
 }
@@ -111,7 +113,7 @@ test "a rectangle needs one wall fewer than it has strands" {
 test "a frontier of more than 256 ends takes wider fields" {
   var panel = rectangle(130, 130)
   set_time_limit(120s)
-  expect find(panel, Goal { max_rows: 2 }).design.wall_count() == 129
+  expect find(panel, Goal {}, Tuning { max_rows: 2 }).design.wall_count() == 129
 }
 
 // Moves the slots up, so that those in use are the last of `count`. A frontier that really had
@@ -134,10 +136,10 @@ fn Loom.pad_slots(edit self, count: Size) {
 test "the design is the same on each side of a number of ends at which the fields widen" {
   set_time_limit(120s)
   panel = panel_text.parse("o o o o\n\no o o o\n\no     o\n\no     o")
-  goal = Goal { walls: each(0, 5), max_rows: 3 }
-  var loom = Loom(panel)
+  (goal, tuning) = (Goal { walls: each(0, 5) }, Tuning { max_rows: 3 })
+  var loom = Loom(panel), budget = Budget(0)
   loom.pad_slots(each(256, 258, 65_536, 65_538))
-  expect loom.find(panel, goal) == find(panel, goal)
+  expect loom.find(panel, goal, edit budget, tuning) == find(panel, goal, tuning)
 }
 
 test "a square with an even side can have one mirror, and no other symmetry" {
@@ -169,7 +171,7 @@ test "nor is one for the program's search, whose table has room for three open s
 
 test "a plain rectangle takes any number of walls that can work" {
   walls = each(0..=45)
-  found = find(rectangle(6, 4), Goal { walls, seed: walls, max_rows: 2 })
+  found = find(rectangle(6, 4), Goal { walls, seed: walls }, Tuning { max_rows: 2 })
   expect found.design.wall_count() == walls.clamp(1, 38)
 }
 
@@ -186,49 +188,46 @@ test "a corner isn't walled off into a curl" {
   }
 }
 
-fn expect_same_as_plain(panel: Panel, goal: Goal) {
-  Goal { walls, seed, max_rows, .. } = goal
+// It asks for the fewest walls, a few more, many, or more than there's room for.
+fn expect_same_as_plain(panel: Panel, edit rng: random.Rng) {
+  cells = panel.outline.cells.size
+  walls = [0, 0, rng.below(16), cells / 3, rng.below(2 * cells), 3 * cells, 1 << 50][rng.below(7)]
+  max_rows = [2, rng.between(2, 32), 32][rng.below(3)]
+  seed = rng.below(1000) - 10
+  (goal, tuning) = (Goal { walls, seed }, Tuning { max_rows })
   expected = plain.find(panel, plain.Goal { walls, seed, max_rows }) catch failure {
     match failure {
-      Obstacle(:cut_off) => expect find(panel, goal) fails Obstacle.cut_off
-      Obstacle(:wrong_twist) => expect find(panel, goal) fails Obstacle.wrong_twist
+      Obstacle(:cut_off) => expect find(panel, goal, tuning) fails Obstacle.cut_off
+      Obstacle(:wrong_twist) => expect find(panel, goal, tuning) fails Obstacle.wrong_twist
       else => panic("the sample's marks conflict")
     }
 
     return
   }
 
-  expect find(panel, goal).design == expected.design
-  expect find(panel, Goal { ..goal, counts: true })
+  expect find(panel, goal, tuning).design == expected.design
+  expect find(panel, Goal { ..goal, counts: true }, tuning)
     == Found { design: expected.design, is_only_one: expected.ways == 1 }
-}
-
-// It asks for the fewest walls, a few more, many, or more than there's room for.
-fn random_goal(edit rng: random.Rng, panel: Panel) -> Goal {
-  cells = panel.outline.cells.size
-  walls = [0, 0, rng.below(16), cells / 3, rng.below(2 * cells), 3 * cells, 1 << 50][rng.below(7)]
-  max_rows = [2, rng.between(2, 32), 32][rng.below(3)]
-  Goal { walls, seed: rng.below(1000) - 10, max_rows }
 }
 
 test "it makes the plain version's design, among many marks" (seed: u32) {
   var rng = random.new(seed)
   panel = samples.random_panel(edit rng, 9, 300)
-  expect_same_as_plain(panel, random_goal(edit rng, panel))
+  expect_same_as_plain(panel, edit rng)
 }
 
 test "it makes the plain version's design, on an open panel" (seed: u32) {
   set_time_limit(120s)
   var rng = random.new(seed)
   panel = samples.open_panel(edit rng, 22)
-  expect_same_as_plain(panel, random_goal(edit rng, panel))
+  expect_same_as_plain(panel, edit rng)
 }
 
 test "it makes the plain version's design, on a fringe" (seed: u32) {
   set_time_limit(120s)
   var rng = random.new(seed)
   panel = samples.fringe_panel(edit rng)
-  expect_same_as_plain(panel, random_goal(edit rng, panel))
+  expect_same_as_plain(panel, edit rng)
 }
 
 test "naps change nothing, however late the beam wakes" (seed: u32) {
@@ -236,8 +235,8 @@ test "naps change nothing, however late the beam wakes" (seed: u32) {
   var rng = random.new(seed)
   panel = samples.open_panel(edit rng, 36)
   max_rows = [2, rng.between(2, 32), 32][rng.below(3)]
-  awake = find(panel, Goal { seed, max_rows, warm_up: none }) catch _ { return }
+  awake = find(panel, Goal { seed }, Tuning { max_rows, warm_up: none }) catch _ { return }
   for warm_up in [rng.below(max_rows), 20] {
-    expect find(panel, Goal { seed, max_rows, warm_up }) == awake
+    expect find(panel, Goal { seed }, Tuning { max_rows, warm_up }) == awake
   }
 }
