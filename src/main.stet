@@ -12,6 +12,7 @@ import ./puzzle
 import ./repeat { Repeat }
 import ./search { Goal }
 import ./sketch
+import ./solver
 import ./svg
 import ./symmetry { Symmetry }
 import ./tracer { Tracer }
@@ -173,7 +174,7 @@ fn run_puzzle<E>(options: PuzzleOptions, add: fn([u8]) fails E) {
 }
 
 fn run_solve<E>(panel: Panel, add: fn([u8]) fails E) {
-  answer = puzzle.solve(panel) catch GaveUp {} {
+  answer = solver.solve(panel) catch GaveUp {} {
     fail Failure.refused("gave up solving the puzzle with that repeat: try fewer dotted walls")
   }
 
@@ -289,7 +290,7 @@ fn main() -> u8 {
     return match failure {
       Obstacle(obstacle) =>
         report_error(1, "no single strand can weave this panel: {obstacle.message}")
-      puzzle.NoAnswer(no_answer) => report_error(1, "{no_answer}")
+      solver.NoAnswer(no_answer) => report_error(1, "{no_answer}")
       Failure(:refused(message)) => report_error(1, message)
       SymmetryError(error) => report_error(2, "{error}")
       ResizeError(error) => report_error(2, "{error}")

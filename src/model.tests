@@ -123,6 +123,18 @@ pub fn fixed_crossings(panel: Panel) -> List<Point> {
     .filter(spot => ways_to_decide(panel, spot).map(way => way[spot]) == [Choice.crossing])
 }
 
+// Returns the puzzle with a fixed crossing at each spot that has no mark on it or on its copies.
+pub fn closed(puzzle: Panel) -> Panel {
+  var panel = puzzle
+  for spot in puzzle.outline.inner_spots() {
+    if copies(puzzle, spot, :crossing).all((other, _) => puzzle.mark_at(other) is :blank) {
+      panel.mark(spot, :crossing)
+    }
+  }
+
+  panel
+}
+
 // Returns the walls that a picture of a puzzle shows, solid or dotted. Each mark is as it's
 // written, and a blank gap shows whatever the marks on its copies leave open there.
 pub fn pictured_walls(puzzle: Panel) -> Map<Point, Mark> {

@@ -1,73 +1,15 @@
-// Puzzles, which ask which of a panel's dotted walls make it one strand.
+// Makes puzzles, which ask which of a panel's dotted walls make it one strand.
 import random
 import ./budget { Budget, GaveUp }
 import ./design { Design }
-import ./dots { Dots, Links }
-import ./dots_by_trial { Trials }
+import ./dots { Links }
+import ./draft { Draft, Method, draft_from }
 import ./fold { Obstacle }
-import ./grid { Choice, Point }
-import ./panel { Mark, Panel, allows }
+import ./grid { Point }
+import ./offers { offers_for }
+import ./panel { Panel }
 import ./search { Goal, Loom }
-import ./table_search { Tuning }
-
-// `walls` has the spots of the dotted walls that are placed.
-pub data Answer { design: Design, walls: List<Point>, is_only_one: Bool }
-
-// `conditions` has the words for the symmetry and the repeat.
-pub data NoAnswer { conditions: Text }
-
-pub NoAnswer is Shown {
-  fn text(self) -> Text { "no set of the dotted walls makes one strand{@conditions}" }
-}
-
-// Whether a design has a wall at a spot where the puzzle has no solid one.
-spec fn is_missing(puzzle: Panel, design: Design, spot: Point) -> Bool {
-  design.has_wall(spot) and puzzle.mark_on(spot) is not :flat | :upright
-}
-
-// Only dotted walls may be placed. If there are several answers, it returns one with the fewest.
-// With a repeat, it may fail with GaveUp.
-pub fn solve(puzzle: Panel) -> Answer {
-  claim if succeeds {
-    result.design.is_one_strand() and puzzle.accepts(result.design)
-  }
-
-  claim if succeeds {
-    every spot in result.walls { is_missing(puzzle, result.design, spot) }
-  }
-
-  // No dotted wall is placed without being named.
-  claim if succeeds {
-    every spot: Point {
-      if puzzle.mark_on(spot).is_dotted() and result.design.has_wall(spot) {
-        result.walls.has(spot)
-      }
-    }
-  }
-
-  var closed = puzzle.with_copies()
-  closed.close_blanks()
-
-  // What's in the way there needn't be in the way of a design for the puzzle's own panel.
-  found = search.find(closed, Goal { counts: true }, Tuning { max_rows: 2 }) catch Obstacle(_) {
-    fail NoAnswer { conditions: puzzle.conditions() }
-  }
-
-  var walls = List<Point>(), unseen = found.design.walls()
-  while unseen.next() is some((spot, _)) {
-    invariant every other in walls { is_missing(puzzle, found.design, other) }
-    invariant every other: Point {
-      if puzzle.mark_on(other).is_dotted() and found.design.has_wall(other) {
-        unseen.is_left(other) or walls.has(other)
-      }
-    }
-
-    // Copying the marks dots some blank spots, and makes a dotted wall solid if its copy is.
-    if closed.mark_at(spot).is_dotted() or puzzle.mark_at(spot).is_dotted() { walls.push(spot) }
-  }
-
-  Answer { design: found.design, walls, is_only_one: found.is_only_one == true }
-}
+import ./solver { is_missing, solve }
 
 pub type Missing = Int where it >= 1
 
@@ -78,7 +20,8 @@ pub data Wish { missing: Missing, decoys: Size, walls: Size?, seed: Int }
 // Not every design makes a good puzzle, so this many are tried.
 const attempts = 12
 
-// The steps that each of them gets, with a repeat. One that's given up on is still counted.
+// The steps that each of them gets, with a repeat. One that's given up on is still counted. All of
+// them come from one budget, which remembers if any ran out.
 pub data Limits {
   for_design: Size = 100_000_000,
   for_dots: Size = 100_000_000,
@@ -114,7 +57,12 @@ pub fn make(panel: Panel, wish: Wish, limits: Limits = Limits {}) -> Panel? {
 
   copied = panel.with_copies()
   loom = Loom(copied)
-  links: Links? = if panel.has_short_repeat() { none } else { Links(loom.network) }
+  method: Method = if panel.has_short_repeat() {
+    :by_trial(limits.per_trial)
+  } else {
+    :by_chords(Links(loom.network))
+  }
+
   offers = offers_for(copied)
   var rng = random.new(wish.seed), best: Draft? = none, budget = Budget(0)
   var usual_walls = copied.open_gap_count() / spots_per_wall
@@ -126,7 +74,7 @@ pub fn make(panel: Panel, wish: Wish, limits: Limits = Limits {}) -> Panel? {
     budget.refill(limits.for_design)
     found = loom.find(copied, goal, edit budget) catch GaveUp {} { continue }
     budget.refill(limits.for_dots)
-    draft = draft_from(panel, links, take found.design, offers, wish, limits, edit budget, edit rng)
+    draft = draft_from(panel, method, take found.design, offers, wish, edit budget, edit rng)
     if draft.score() > (best?.score() else (0, 0)) { best = draft }
     if best?.score() == (wish.missing, wish.decoys) { break }
 
@@ -167,107 +115,4 @@ pub fn is_fair(puzzle: Panel, panel: Panel) -> Bool {
   answer = solve(puzzle) catch _ { return false }
   prove answer.walls.is_empty() or is_missing(puzzle, answer.design, answer.walls[0])
   answer.is_only_one and not answer.walls.is_empty() and panel.is_kept_by(answer.design)
-}
-
-// A dotted wall that the panel's marks allow, at the first of its copies.
-type Offer { packed: Size }
-
-fn Offer.at(spot_index: Size, wall: Choice) -> Offer {
-  Offer { packed: 4 * spot_index + wall.code }
-}
-
-fn Offer.spot_index(self) -> Size { @packed >> 2 }
-
-fn Offer.wall(self) -> Choice {
-  if @packed & 3 == Choice.flat.code { :flat } else { :upright }
-}
-
-fn Offer.mark(self) -> Mark {
-  if @wall() is :flat { :dotted_flat } else { :dotted_upright }
-}
-
-type Draft { design: Design, missing: List<Offer>, decoys: List<Offer> }
-
-fn Draft.score(self) -> (Int, Int) { (@missing.size, @decoys.size) }
-
-// `links` is none if the panel has a short repeat.
-fn draft_from(
-  panel: Panel,
-  links: Links?,
-  take design: Design,
-  offers: [Offer],
-  wish: Wish,
-  limits: Limits,
-  edit budget: Budget,
-  edit rng: random.Rng,
-) -> Draft {
-  claim result.design == old design
-  claim links is none or budget == old budget
-
-  var shuffled = offers.list()
-  rng.shuffle(edit shuffled)
-  if links is some(known) {
-    var dots = Dots(known, design)
-    (missing, decoys) = choose_offers(
-      design,
-      shuffled,
-      wish,
-      (offer, other) => dots.try_adding(offer.spot_index(), other),
-    )
-    return Draft { design, missing, decoys }
-  }
-
-  var trials = Trials(panel, design, limits.per_trial)
-  (missing, decoys) = choose_offers(
-    design,
-    shuffled,
-    wish,
-    (offer, _) => trials.try_adding(
-      panel.outline.spot_at(offer.spot_index()),
-      offer.mark(),
-      edit budget,
-    ),
-  )
-  Draft { design, missing, decoys }
-}
-
-// Turns walls of the design into dotted ones, and then adds dotted walls at its crossings. Each is
-// kept only if the design is still the one answer, once its spot may have the other choice too.
-fn choose_offers(
-  design: Design,
-  offers: [Offer],
-  wish: Wish,
-  try_adding: fn(Offer, Choice) -> Bool,
-) -> (List<Offer>, List<Offer>) {
-  var missing = List<Offer>(), decoys = List<Offer>()
-  for offer in offers {
-    if missing.size == wish.missing { break }
-    if design.code_at(offer.spot_index()) == offer.wall().code and try_adding(offer, :crossing) {
-      missing.push(offer)
-    }
-  }
-
-  for offer in offers {
-    if missing.is_empty() or decoys.size == wish.decoys { break }
-    if design.code_at(offer.spot_index()) == Choice.crossing.code
-        and try_adding(offer, offer.wall()) {
-      decoys.push(offer)
-    }
-  }
-
-  (missing, decoys)
-}
-
-// The panel's marks have to be copied.
-fn offers_for(panel: Panel) -> List<Offer> {
-  var offers = List<Offer>()
-  panel.each_open_family(
-    gap => for wall in [Choice.flat, Choice.upright] {
-      if allows(panel.mark_at(gap), wall) {
-        offers.push(Offer.at(panel.outline.spot_index(gap), wall))
-      }
-    }
-  )
-
-  offers
 }

@@ -1,5 +1,4 @@
 import ./census
-import ./fold { Obstacle }
 import ./grid { Outline }
 import ./model
 import ./panel_text
@@ -7,24 +6,6 @@ import ./plain/puzzle as plain
 import ./repeat { Repeat }
 import ./samples
 import ./symmetry { Symmetry }
-
-test "solving places dotted walls, and no others" {
-  answer = solve(panel_text.parse("o:o\n\no o"))
-  expect answer.walls == [Point { x: 2, y: 1 }] and answer.is_only_one
-  expect answer.design.wall_count() == 1
-  expect not solve(panel_text.parse("o:o\n\no:o")).is_only_one
-  expect solve(panel_text.parse("o o\n\no o")) fails NoAnswer { .. }
-}
-
-test "a dotted wall is placed with its copies, even those that aren't drawn" {
-  answer = solve(panel_text.parse("symmetry: left-right\no:o o\n\no o o\n\no o o"))
-  expect answer.walls == [Point { x: 2, y: 1 }, Point { x: 4, y: 1 }] and answer.is_only_one
-}
-
-test "a dotted wall is named in the answer even if its copy is drawn solid" {
-  answer = solve(panel_text.parse("symmetry: left-right\no:o|o\n\no o o\n\no o o"))
-  expect answer.walls == [Point { x: 2, y: 1 }] and answer.is_only_one
-}
 
 test "trying every set of dotted walls finds one answer, which keeps the panel's marks" (
   seed: u32,
@@ -44,21 +25,9 @@ test "trying every set of dotted walls finds one answer, which keeps the panel's
   expect model.all_designs(puzzle) == [model.choices_in(answer)]
 }
 
-// Returns the puzzle with a fixed crossing at each spot that has no mark on it or on its copies.
-fn closed(puzzle: Panel) -> Panel {
-  var panel = puzzle
-  for spot in puzzle.outline.inner_spots() {
-    if model.copies(puzzle, spot, :crossing).all((other, _) => puzzle.mark_at(other) is :blank) {
-      panel.mark(spot, :crossing)
-    }
-  }
-
-  panel
-}
-
 // Rule 6, by the census and not by the solver.
 fn is_fair_by_census(puzzle: Panel) -> Bool {
-  census.of(closed(puzzle))?.designs == 1 and model.loops_in(puzzle.as_drawn()) > 1
+  census.of(model.closed(puzzle))?.designs == 1 and model.loops_in(puzzle.as_drawn()) > 1
 }
 
 test "each rectangle with sides of 5 to 15 and a design gets a puzzle, with one answer" (
@@ -169,29 +138,6 @@ fn expect_same_as_plain(panel: Panel, wish: Wish) {
   expect make(panel, wish) == expected
 }
 
-test "with a repeat, solving agrees with trying every set, and names each copy in order" (
-  seed: u32,
-) {
-  set_time_limit(120s)
-  var rng = random.new(seed)
-  var puzzle = samples.blank_border(edit rng, 14, 4)
-  for spot in rng.sample(puzzle.outline.inner_spots(), 5) {
-    puzzle.mark(spot, if rng.chance(0.5) { :dotted_flat } else { :dotted_upright })
-  }
-
-  answers = model.all_designs(closed(puzzle))
-  if answers.is_empty() {
-    expect solve(puzzle) fails NoAnswer { .. }
-    return
-  }
-
-  answer = solve(puzzle)
-  expect answers.has(model.choices_in(answer.design)) and answer.is_only_one == (answers.size == 1)
-  expect answer.design.wall_count() == answers.map(design => model.walls_in(design)).min()
-  expect answer.walls
-    == puzzle.outline.inner_spots().filter(spot => answer.design.choice_at(spot).is_wall())
-}
-
 // Returns how many sets of copies some spots make, if they have every copy.
 fn count_families(puzzle: Panel, spots: [Point]) -> Int {
   families = spots.map(spot => model.copies(puzzle, spot, :crossing).keys())
@@ -207,7 +153,7 @@ test "a repeating puzzle has one repeating answer, which keeps the panel's marks
   puzzle = made else return
   answer = solve(puzzle)
   expect puzzle.repeat == panel.repeat and panel.is_kept_by(answer.design)
-  expect model.all_designs(closed(puzzle)) == [model.choices_in(answer.design)]
+  expect model.all_designs(model.closed(puzzle)) == [model.choices_in(answer.design)]
   dotted = puzzle.outline.inner_spots().filter(spot => puzzle.mark_at(spot).is_dotted())
   expect dotted.all(spot => model.ways_to_decide(panel, spot).size > 1)
   missing = count_families(puzzle, answer.walls)

@@ -4,8 +4,8 @@ import /src/model
 import /src/panel { Mark }
 import /src/panel_text
 import /src/plain/panel_text as plain
-import /src/puzzle
 import /src/samples
+import /src/solver
 import /src/symmetry { Symmetry }
 import ./pictures { walls_in_sketch, walls_in_svg }
 import ./tool { with_tool }
@@ -174,7 +174,7 @@ test "however a puzzle is shown, it has one answer on the terms that it states" 
       stated = Symmetry.all.first_where(symmetry => shown.contains(symmetry.word + " symmetry"))
       var as_shown = panel_text.parse(made)
       as_shown.symmetry = stated else :asymmetric
-      expect puzzle.solve(as_shown).is_only_one
+      expect solver.solve(as_shown).is_only_one
     }
   })
 }
