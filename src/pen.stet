@@ -27,16 +27,12 @@ const flush_size = 1 << 18
 // The most that's written between two looks at whether the buffer is full.
 pub const max_piece = 1 << 13
 
-// src/svg.stet says why a large picture needs these.
-const blank_line: Text = " ".repeat(8000) + "\n"
-
 pub type Pen {
   places: List<Tenths>,
   spelled: List<Spellings>,
   buffer: List<u8>,
   size: Size,
-  flushed: Size = 0,     // bytes
-  last_break: Size = 0,  // where the latest blank line ends
+  flushed: Size = 0,  // bytes
 }
 
 // Returns a pen for a picture whose coordinates go up to `extent` half cells.
@@ -137,12 +133,7 @@ pub fn Pen.text<E>(edit self, text: [u8], add: fn([u8]) fails E) {
   @put(text)
 }
 
-// Writes a long blank line, if at least this many bytes have been written since the last.
-pub fn Pen.break_after<E>(edit self, bytes: Size, add: fn([u8]) fails E) {
-  if @flushed + @size - @last_break < bytes { return }
-  @text(blank_line, add)
-  @last_break = @flushed + @size
-}
+pub fn Pen.bytes_written(self) -> Size { @flushed + @size }
 
 fn Pen.put(edit self, text: [u8]) {
   @buffer[@size..@size + text.size].copy_from(text)

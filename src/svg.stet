@@ -4,14 +4,11 @@
 // again over each crossing where it's on top. What's drawn around a spot depends only on the
 // strand's heading and the choices there and next to it, so all the shapes are worked out as the
 // program is built. Lengths are in half cells until then.
-//
-// By default, librsvg's XML parser holds no more than 10 MB at once. It holds each path whole, so
-// long ones are cut into several. It only lets go of what it has read if its buffer of about 4 KB
-// runs out between two elements, so now and then there's a blank line that's longer than that.
+import ./canvas { Canvas, Limits, Stroke }
 import ./design { Design }
 import ./grid { Choice, Heading, Point, Port }
 import ./panel { Panel }
-import ./stencil { Layer, Stencil }
+import ./stencil { Stencil }
 import ./tracer { Route, Tracer }
 import ./pen { Dot, Pen, Place, Tenths, half_cell }
 
@@ -22,13 +19,6 @@ const caption_char_width = 8  // generous for its font size
 const paper = "#f7f1e1"
 const ink = "#2b2118"
 const ribbon_colors: List<Text> = ["#dfa633", "#4f9a8f", "#c9604a", "#7288c4", "#93ab4b", "#b074ab"]
-
-pub type PathLength = Int where it >= 1
-
-// A path is cut at the first wall after `path_length` segments, or after that many lines for walls.
-// Those take under 4 MB. A blank line follows the first path that ends `unbroken_bytes` after the
-// last.
-pub data Limits { path_length: PathLength = 50_000, unbroken_bytes: Size = 5_000_000 }
 
 // How far from a wall the middle of a ribbon turns.
 const clearance = 0.5
@@ -172,107 +162,71 @@ const plain_bridges = by_heading(heading => bridge_dots(heading, :crossing, :cro
 
 inline fn shape_of(heading: Heading, choice: Choice) -> read Shape { shapes[heading][Int(choice)] }
 
-fn begin_path<E>(edit pen: Pen, add: fn([u8]) fails E) { pen.text(`<path d="`, add) }
-
-fn end_path<E>(edit pen: Pen, style: Str, limits: Limits, add: fn([u8]) fails E) {
-  pen.text("\" {style}/>\n", add)
-  pen.break_after(limits.unbroken_bytes, add)
-}
-
-fn cut_path<E>(edit pen: Pen, style: Str, limits: Limits, add: fn([u8]) fails E) {
-  end_path(edit pen, style, limits, add)
-  begin_path(edit pen, add)
-}
-
 simd fn draw_loop<E>(
-  edit pen: Pen,
+  edit canvas: Canvas,
   route: Route,
   stencil: Stencil,
-  band: Band,
-  limits: Limits,
+  stroke: Stroke,
   add: fn([u8]) fails E,
 ) {
-  start = route.start
-  [before, at, after] = shape_of(start.heading, :flat).pass
-  begin_path(edit pen, add)
-  pen.dots(start.spot, [Dot { ..at, prefix: 'M' }, after], add)
-  var length = 0, is_cut = false
+  var path = canvas.begin(stroke, add)
   for run in route.replay() {
     heading = run.port.heading
-    pass = shape_of(heading, run.from).pass
-    if length >= limits.path_length {
-      pen.dots(run.port.spot, [pass[0], pass[1]], add)
-      cut_path(edit pen, band.round_style, limits, add)
-      pen.dots(run.port.spot, [Dot { ..pass[1], prefix: 'M' }, pass[2]], add)
-      (length, is_cut) = (0, true)
-    } else if length > 0 {
-      pen.dots(run.port.spot, pass, add)
-    }
-
-    length += run.segments
+    canvas.turn(edit path, run.port.spot, shape_of(heading, run.from).pass, run.segments, add)
     var next = 1
     while next < run.segments {
       spot = run.port.ahead(next)
       stretch = stencil.stretch(Port { spot, heading }, run.segments - next)
       if stretch.crossings > 0 {
-        stencil.write(:loops, edit pen, stretch, 0, add)
+        stencil.write(:loops, edit canvas.pen, stretch, 0, add)
         next += Int(stretch.crossings)
       } else {
-        pen.dots(spot, shape_of(heading, :crossing).pass, add)
+        canvas.pen.dots(spot, shape_of(heading, :crossing).pass, add)
         next += 1
       }
     }
   }
 
-  pen.dots(start.spot, [before, at], add)
-  if not is_cut { pen.text("Z", add) }
-  end_path(edit pen, if is_cut { band.round_style } else { band.style }, limits, add)
+  canvas.end_loop(path, route.start.spot, shape_of(route.start.heading, :flat).pass, add)
 }
 
 // Draws the pieces of a strand that are on top.
 simd fn draw_bridges<E>(
-  edit pen: Pen,
+  edit canvas: Canvas,
   route: Route,
   stencil: Stencil,
-  band: Band,
-  limits: Limits,
+  stroke: Stroke,
   add: fn([u8]) fails E,
 ) {
-  begin_path(edit pen, add)
-  var length = 0
+  var path = canvas.begin(stroke, add)
   for run in route.replay() {
-    if length >= limits.path_length {
-      cut_path(edit pen, band.style, limits, add)
-      length = 0
-    }
-
-    length += run.segments
+    canvas.make_room(edit path, run.segments, add)
     heading = run.port.heading
 
     // A segment that's over at one end is under at the other.
     var next = 1 + Int(run.port.is_over())
     while next < run.segments {
       spot = run.port.ahead(next)
-      pen.dots(
+      canvas.pen.dots(
         spot,
         shape_of(heading, if next == 1 { run.from } else { :crossing }).bridge_start,
         add,
       )
       stretch = stencil.stretch(Port { spot, heading }, (run.segments - next + 1) >> 1)
       if stretch.crossings > 0 {
-        stencil.write(:bridges, edit pen, stretch, 2, add)
+        stencil.write(:bridges, edit canvas.pen, stretch, 2, add)
         next += 2 * (Int(stretch.crossings) - 1)
       } else {
-        pen.dots(spot, shape_of(heading, :crossing).bridge_top, add)
+        canvas.pen.dots(spot, shape_of(heading, :crossing).bridge_top, add)
       }
 
       after = if next == run.segments - 1 { run.to } else { :crossing }
-      pen.dots(run.port.ahead(next), shape_of(heading, after).bridge_end, add)
+      canvas.pen.dots(run.port.ahead(next), shape_of(heading, after).bridge_end, add)
       next += 2
     }
   }
 
-  end_path(edit pen, band.style, limits, add)
+  canvas.end(path, add)
 }
 
 fn line_dots(x: F64, y: F64) -> [Dot; 2] {
@@ -282,26 +236,33 @@ fn line_dots(x: F64, y: F64) -> [Dot; 2] {
 const flat_line = line_dots(wall_reach, 0.0)
 const upright_line = line_dots(0.0, wall_reach)
 
-// Draws lines for the panel's solid walls, or for its dotted ones.
-simd fn draw_walls<E>(
-  edit pen: Pen,
-  panel: Panel,
-  dotted: Bool,
-  style: Str,
-  limits: Limits,
-  add: fn([u8]) fails E,
-) {
-  var length = 0
-  for (spot, mark) in panel.marked_spots() {
-    if mark is :crossing or mark.is_dotted() != dotted { continue }
-    if length >= limits.path_length {
-      cut_path(edit pen, style, limits, add)
-      length = 0
+// Each says whether it's for the dotted walls.
+const wall_strokes: List<(Bool, Stroke)> = [
+  (false, Stroke { attributes: `stroke="#b9ab8e" stroke-width="3"` }),
+  (true, Stroke { attributes: `stroke="#ffffff" stroke-width="9"` }),
+  (true, Stroke { attributes: `stroke="#b3122b" stroke-width="5" stroke-dasharray="0 7.1"` }),
+]
+
+simd fn draw_walls<E>(edit canvas: Canvas, panel: Panel, is_puzzle: Bool, add: fn([u8]) fails E) {
+  canvas.pen.text("<g stroke-linecap=\"round\">\n", add)
+  for (dotted, stroke) in wall_strokes {
+    var path = canvas.begin(stroke, add)
+    if is_puzzle or not dotted {
+      for (spot, mark) in panel.marked_spots() {
+        if mark is :crossing or mark.is_dotted() != dotted { continue }
+        canvas.make_room(edit path, 1, add)
+        canvas.pen.dots(
+          spot,
+          if mark is :flat | :dotted_flat { flat_line } else { upright_line },
+          add,
+        )
+      }
     }
 
-    length += 1
-    pen.dots(spot, if mark is :flat | :dotted_flat { flat_line } else { upright_line }, add)
+    canvas.end(path, add)
   }
+
+  canvas.pen.text("</g>", add)
 }
 
 fn routes_of(panel: Panel) -> List<Route> {
@@ -310,79 +271,74 @@ fn routes_of(panel: Panel) -> List<Route> {
   Tracer(panel.as_drawn()).routes()
 }
 
-// Each strand has its own color, except in a puzzle, where that would give the answer away. The
-// picture is passed to `add` in pieces. All of its text is the program's own, and needs no escapes.
-pub fn draw<E>(panel: Panel, add: fn([u8]) fails E, limits: Limits = Limits {}) {
-  (routes, is_puzzle) = (routes_of(panel), panel.has_dotted_walls())
-  var width = 2 * (panel.outline.width * pixels_per_half_cell + margin)
-  var height = 2 * (panel.outline.height * pixels_per_half_cell + margin)
-  var caption = ""
-  if is_puzzle {
-    question = panel.question()
-    width = max(width, question.size * caption_char_width + 2 * margin)
-    height += caption_height
-    caption = """
-      <text x="{margin}" y="{height - margin}" font-family="serif" font-size="14" fill="{ink}">{question}</text>
-      """
+// The color's round ends reach past the ink's square ones, which hides the seams of a bridge.
+const ink_stroke = Stroke { attributes: "stroke=\"{ink}\" stroke-width=\"16\"" }
+
+const color_strokes: List<Stroke> = ribbon_colors.map(color => Stroke {
+  attributes: "stroke=\"{color}\" stroke-width=\"11\"",
+  has_round_ends: true,
+})
+
+// Each strand has its own color, except in a puzzle, where that would give the answer away.
+fn draw_ribbons<E>(edit canvas: Canvas, panel: Panel, is_puzzle: Bool, add: fn([u8]) fails E) {
+  routes = routes_of(panel)
+  colors = if is_puzzle { 1 } else { color_strokes.size }
+  var stencil = Stencil(panel.outline)
+  stencil.lay(canvas.pen, panel.outline, plain_passes, :loops)
+
+  // Writing a strand again is quicker than keeping its path, which can take many megabytes.
+  for number, route in routes {
+    draw_loop(edit canvas, route, stencil, ink_stroke, add)
+    draw_loop(edit canvas, route, stencil, color_strokes[number % colors], add)
   }
 
-  header = """
-    <svg xmlns="http://www.w3.org/2000/svg" width="{width}" height="{height}" viewBox="0 0 {width} {height}">
-    <rect width="{width}" height="{height}" fill="{paper}"/>
+  stencil.lay(canvas.pen, panel.outline, plain_bridges, :bridges)
+  for number, route in routes {
+    draw_bridges(edit canvas, route, stencil, ink_stroke, add)
+    draw_bridges(edit canvas, route, stencil, color_strokes[number % colors], add)
+  }
+}
+
+// The picture's size in pixels, and the question that's under a puzzle.
+type Page { width: Int, height: Int, question: Text? = none }
+
+fn Page.new(panel: Panel, is_puzzle: Bool) -> Page {
+  width = 2 * (panel.outline.width * pixels_per_half_cell + margin)
+  height = 2 * (panel.outline.height * pixels_per_half_cell + margin)
+  if not is_puzzle { return Page { width, height } }
+  question = panel.question()
+  Page {
+    width: max(width, question.size * caption_char_width + 2 * margin),
+    height: height + caption_height,
+    question,
+  }
+}
+
+fn Page.header(self) -> Text {
+  """
+    <svg xmlns="http://www.w3.org/2000/svg" width="{@width}" height="{@height}" viewBox="0 0 {@width} {@height}">
+    <rect width="{@width}" height="{@height}" fill="{paper}"/>
     <g fill="none" transform="translate({margin} {margin})">
 
     """
-  var pen = Pen(2 * max(panel.outline.width, panel.outline.height), places)
-  pen.text(header, add)
-
-  colors = if is_puzzle { 1 } else { ribbon_colors.size }
-  var stencil = Stencil(panel.outline)
-  for layer in Layer.all {
-    match layer {
-      :loops => stencil.lay(pen, panel.outline, plain_passes, layer)
-      :bridges => stencil.lay(pen, panel.outline, plain_bridges, layer)
-    }
-
-    // Writing a strand again is quicker than keeping its path, which can take many megabytes.
-    for number, route in routes {
-      color = color_styles[number % colors]
-      for band in [
-        Band { style: ink_style, round_style: round_ink_style },
-        Band { style: color, round_style: color },
-      ] {
-        match layer {
-          :loops => draw_loop(edit pen, route, stencil, band, limits, add)
-          :bridges => draw_bridges(edit pen, route, stencil, band, limits, add)
-        }
-      }
-    }
-  }
-
-  pen.text("<g stroke-linecap=\"round\">\n", add)
-  for (dotted, style) in wall_styles {
-    begin_path(edit pen, add)
-    if is_puzzle or not dotted { draw_walls(edit pen, panel, dotted, style, limits, add) }
-    end_path(edit pen, style, limits, add)
-  }
-
-  pen.text("</g></g>{caption}</svg>\n", add)
-  pen.flush(add)
 }
 
-// The parts of a loop that's cut have round ends. Each lies within the next part, and hides the
-// seam.
-type Band { style: Str, round_style: Str }
+fn Page.caption(self) -> Text {
+  question = @question else return ""
+  """
+    <text x="{margin}" y="{@height - margin}" font-family="serif" font-size="14" fill="{ink}">{question}</text>
+    """
+}
 
-// The color's round ends reach past the ink's square ones, which hides the seams of a bridge.
-const ink_style: Text = "stroke=\"{ink}\" stroke-width=\"16\""
-const round_ink_style: Text = "{ink_style} stroke-linecap=\"round\""
-
-const color_styles: List<Text> =
-  ribbon_colors.map(color => "stroke=\"{color}\" stroke-width=\"11\" stroke-linecap=\"round\"")
-
-// Each says whether it's for the dotted walls.
-const wall_styles: List<(Bool, Text)> = [
-  (false, `stroke="#b9ab8e" stroke-width="3"`),
-  (true, `stroke="#ffffff" stroke-width="9"`),
-  (true, `stroke="#b3122b" stroke-width="5" stroke-dasharray="0 7.1"`),
-]
+// The picture is passed to `add` in pieces. All of its text is the program's own, and needs no
+// escapes.
+pub fn draw<E>(panel: Panel, add: fn([u8]) fails E, limits: Limits = Limits {}) {
+  is_puzzle = panel.has_dotted_walls()
+  page = Page(panel, is_puzzle)
+  var canvas = Canvas(Pen(2 * max(panel.outline.width, panel.outline.height), places), limits)
+  canvas.pen.text(page.header(), add)
+  draw_ribbons(edit canvas, panel, is_puzzle, add)
+  draw_walls(edit canvas, panel, is_puzzle, add)
+  canvas.pen.text("</g>{page.caption()}</svg>\n", add)
+  canvas.pen.flush(add)
+}

@@ -1,10 +1,10 @@
 // The plain way to draw a panel as SVG, which the program's way is compared with.
 import markup
 import ./design as plain_design
+import /src/canvas { Limits }
 import /src/design { Design }
 import /src/grid { Point, Port }
 import /src/panel { Panel }
-import /src/svg { Limits }
 
 const pixels_per_half_cell = 24
 const margin = 12
