@@ -6,7 +6,7 @@ import ./budget { GaveUp }
 import ./design { Design }
 import ./fold { Obstacle }
 import ./grid { Outline }
-import ./panel { Flaw, Panel, ResizeError, SymmetryError }
+import ./panel { Flaw, Panel, ResizeError, SymmetryError, offer_reach }
 import ./panel_text
 import ./puzzle
 import ./repeat { Repeat }
@@ -214,20 +214,13 @@ fn reason_for(flaw: Flaw, border: Panel) -> Text {
   }
 }
 
-// A refusal offers widths that are up to this many cells away, if the borders have no more cells in
-// their boxes than this.
-const advice_reach = 24
-const max_advised_cells = 20_000
-
 fn advice_for(flaw: Flaw, given: Panel, width: Side) -> Text {
-  if max(given.outline.width, width) * given.outline.height > max_advised_cells {
-    if flaw is :several_strands { return "try another width" }
-    return "try a width that differs from {given.outline.width} by a multiple of {given.repeat}"
+  match given.widths_to_offer(width) {
+    none if flaw is :several_strands => "try another width"
+    none => "try a width that differs from {given.outline.width} by a multiple of {given.repeat}"
+    some([]) => "no width within {offer_reach} of it works"
+    some(offers) => "try a width of {offers.map(offer => "{offer}").join(" or ")}"
   }
-
-  offers = [-1, 1].filter_map(step => given.nearest_working_width(width, step, advice_reach))
-  if offers.is_empty() { return "no width within {advice_reach} of it works" }
-  "try a width of {offers.map(offer => "{offer}").join(" or ")}"
 }
 
 // Rule 10. A puzzle is taken on the same terms as `solve` takes it.

@@ -166,10 +166,20 @@ pub fn Panel.flaw(self) -> Flaw? {
   none
 }
 
-// Rule 9. Goes from a width by up to `reach` steps, and returns the first at which the border has
-// no flaw.
-pub fn Panel.nearest_working_width(self, width: Size, step: Int, reach: Size) -> Size? {
-  for steps in 1..=reach {
+// A refusal offers widths that are up to this many cells away, if the borders have no more cells in
+// their boxes than this.
+pub const offer_reach = 24
+const max_cells_for_offers = 20_000
+
+// Rule 9. Returns the nearest narrower and wider widths at which the border has no flaw, of those
+// that are in reach. Returns none if the border is too large to look for them.
+pub fn Panel.widths_to_offer(self, refused: Size) -> List<Size>? {
+  if max(@outline.width, refused) * @outline.height > max_cells_for_offers { return none }
+  [-1, 1].filter_map(step => @nearest_working_width(refused, step))
+}
+
+fn Panel.nearest_working_width(self, width: Size, step: Int) -> Size? {
+  for steps in 1..=offer_reach {
     other = try Size.of(width + steps * step)
     border = @resized(other) catch ResizeError.too_narrow(_) { continue }
     if border.flaw() is none { return other }
