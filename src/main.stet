@@ -96,9 +96,9 @@ fn read_panel(file: cli.File?) -> Panel {
 
 fn starting_panel(
   file: cli.File?,
-  size: Rectangle? = none,
-  symmetry: Symmetry? = none,
-  repeat: Repeat? = none,
+  size: Rectangle?,
+  symmetry: Symmetry?,
+  repeat: Repeat?,
 ) -> Panel {
   var panel = if size is some(box) {
     Panel.blank(Outline.rectangle(box.width, box.height), :asymmetric)
@@ -108,14 +108,7 @@ fn starting_panel(
 
   if symmetry is some(chosen) { panel.symmetry = chosen }
   if repeat is some(chosen) { panel.repeat = chosen }
-  refuse_turned_repeat(panel)
   panel
-}
-
-fn refuse_turned_repeat(panel: Panel) {
-  if panel.symmetry is :quarter_turn and panel.repeat.period is not none {
-    fail Failure.bad_input("a panel with quarter-turn symmetry can't have a repeat")
-  }
 }
 
 // No command prints a panel in any other way.
@@ -223,15 +216,8 @@ fn advice_for(flaw: Flaw, given: Panel, width: Side) -> Text {
   }
 }
 
-// Rule 10. A puzzle is taken on the same terms as `solve` takes it.
-fn as_pictured(take written: Panel) -> Panel {
-  if not written.has_dotted_walls() { return written }
-  refuse_turned_repeat(written)
-  written.with_copies_in_blanks()
-}
-
 fn run_draw<E>(options: DrawOptions, add: fn([u8]) fails E) {
-  panel = as_pictured(read_panel(options.file))
+  panel = read_panel(options.file).as_pictured()
   if options.svg { svg.draw(panel, add) } else { add(sketch.draw(panel)) }
 }
 
@@ -264,8 +250,8 @@ fn run(command: Command) {
   io.with_stdout(add => match command {
     :design(options) => run_design(options, add)
     :puzzle(options) => run_puzzle(options, add)
-    :solve(file) => run_solve(starting_panel(file), add)
-    :resize(options) => run_resize(starting_panel(options.file), options.width, add)
+    :solve(file) => run_solve(read_panel(file), add)
+    :resize(options) => run_resize(read_panel(options.file), options.width, add)
     :draw(options) => run_draw(options, add)
     :check(file) => add(run_check(read_panel(file)))
   }) catch io.Error(e) {

@@ -94,6 +94,17 @@ test "an x is drawn and checked as any other crossing is" (seed: u32) with scena
   )
 }
 
+test "each command that copies marks refuses a turned repeat before any other fault"
+    with scenarios {
+  with_tool(() => {
+    given = "symmetry: quarter-turn\nrepeat: {each(1, 9)}\no:o|o\n\no   o"
+    for command in ["design", "puzzle", "solve", "resize --width 4", "draw", "draw --svg"] {
+      expect run_command(command, input: given)
+        == failure(2, "a panel with quarter-turn symmetry can't have a repeat")
+    }
+  })
+}
+
 test "bad input ends with 2" with scenarios {
   with_tool(() => {
     expect run_command("check x") == failure(2, "\"x\": no such file or folder")

@@ -66,6 +66,7 @@ fn Mark.combine(self, other: Mark, motion: Motion) -> Mark? {
 }
 
 pub type SymmetryError =
+  | turned_repeat
   | lopsided(Symmetry)
   | conflict(Symmetry, Point)
   | repeat_conflict(Symmetry, Repeat, Point)
@@ -73,6 +74,7 @@ pub type SymmetryError =
 pub SymmetryError is Shown {
   fn text(self) -> Text {
     match self {
+      :turned_repeat => "a panel with quarter-turn symmetry can't have a repeat"
       :lopsided(symmetry) => "the outline doesn't have {symmetry} symmetry"
       :conflict(symmetry, spot) =>
         "the mark {spot.describe()} contradicts another, given {symmetry} symmetry"

@@ -12,6 +12,11 @@ pub fn Panel.has_short_repeat(self) -> Bool {
   @repeat.period is some(period) and period < @outline.width
 }
 
+// A quarter turn would make the repeat run up and down too, so such a panel has no copies.
+pub fn Panel.has_turned_repeat(self) -> Bool {
+  @symmetry is :quarter_turn and @repeat.period is not none
+}
+
 // The last one may be cut short.
 pub fn Panel.motif_count(self) -> Size {
   if @repeat.period is some(period) { @outline.width.ceil_div(period) } else { 1 }
@@ -139,11 +144,14 @@ pub fn Panel.with_copies(self) -> Panel {
   claim if succeeds { @symmetry.holds_for(@outline) }
   claim if succeeds and @repeat.period is not none { result.has_motif_of(self) }
 
-  // No design is lost, so a panel that's refused has none.
+  // No design is lost, so a panel that's refused for any other reason has none.
+  claim (fails SymmetryError.turned_repeat)
+    == (@symmetry is :quarter_turn and @repeat.period is not none)
   claim every design: Design {
-    if @accepts(design) { succeeds and result.is_obeyed_by(design) }
+    if @accepts(design) and not @has_turned_repeat() { succeeds and result.is_obeyed_by(design) }
   }
 
+  if @has_turned_repeat() { fail SymmetryError.turned_repeat }
   var panel = @with_images()
   if @repeat.period is none { return panel }
   bans = @bans()
@@ -165,20 +173,27 @@ pub fn Panel.with_copies(self) -> Panel {
   panel
 }
 
-// Returns a puzzle as it's pictured, with the copies in its blank gaps. A dotted wall that's
-// written stays dotted even if a copy makes it solid, since `solve` names it as one to place.
-pub fn Panel.with_copies_in_blanks(self) -> Panel {
+// Rule 10. Returns the panel that `draw` shows. A puzzle is taken on the same terms as `solve`
+// takes it, and has the copies in its blank gaps. A dotted wall that's written stays dotted even if
+// a copy makes it solid, since `solve` names it as one to place. Any other panel is as it's
+// written.
+pub fn Panel.as_pictured(take self) -> Panel {
+  spec written = old self
   claim if succeeds {
     every spot: Point {
-      @mark_on(spot) is :blank or result.mark_on(spot) == @mark_on(spot)
+      written.mark_on(spot) is :blank or result.mark_on(spot) == written.mark_on(spot)
     }
   }
 
-  // The picture rules out no answer, and a puzzle that's refused has none.
+  // The picture rules out no answer, and a puzzle that's refused has none, or a turned repeat.
   claim every design: Design {
-    if @accepts(design) { succeeds and result.is_obeyed_by(design) }
+    if written.accepts(design) {
+      (succeeds and result.is_obeyed_by(design))
+        or (fails SymmetryError.turned_repeat and written.has_turned_repeat())
+    }
   }
 
+  if not @has_dotted_walls() { return self }
   var panel = @with_copies(), marked = @marked_spots()
   while marked.next() is some((spot, mark)) {
     invariant every other: Point {

@@ -60,6 +60,9 @@ pub fn Panel.resized(self, width: Size) -> Panel {
   }
 
   if @repeat.period is none { fail ResizeError.no_repeat }
+
+  // Copying the marks would refuse this too, but only after the faults below.
+  if @has_turned_repeat() { fail SymmetryError.turned_repeat }
   for (spot, mark) in @marked_spots() {
     if mark.is_dotted() { fail ResizeError.dotted(spot) }
   }

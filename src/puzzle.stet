@@ -7,7 +7,7 @@ import ./draft { Draft, Method, draft_from }
 import ./fold { Obstacle }
 import ./grid { Point }
 import ./offers { offers_for }
-import ./panel { Panel }
+import ./panel { Panel, SymmetryError }
 import ./search { Goal, Loom }
 import ./solver { is_missing, solve }
 
@@ -52,6 +52,7 @@ pub fn make(panel: Panel, wish: Wish, limits: Limits = Limits {}) -> Panel? {
       succeeds
         or (fails Obstacle.wrong_twist and panel.symmetry is not :asymmetric)
         or (panel.has_short_repeat() and (fails Obstacle.wrong_repeat or fails GaveUp {}))
+        or (panel.has_turned_repeat() and fails SymmetryError.turned_repeat)
     }
   }
 

@@ -6,7 +6,7 @@ import ./border
 import ./budget { Budget, GaveUp }
 import ./design { Design }
 import ./fold { Network, Obstacle }
-import ./panel { Panel }
+import ./panel { Panel, SymmetryError }
 import ./region
 import ./sweep { Sweep }
 import ./table_search { Tuning }
@@ -36,6 +36,7 @@ pub fn find(
       succeeds
         or (fails Obstacle.wrong_twist and panel.symmetry is not :asymmetric)
         or (panel.has_short_repeat() and (fails Obstacle.wrong_repeat or fails GaveUp {}))
+        or (panel.has_turned_repeat() and fails SymmetryError.turned_repeat)
     }
   }
 
