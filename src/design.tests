@@ -101,7 +101,7 @@ test "a plain design has its border, and crossings within it" (seed: u32) {
   for index in 0..outline.spot_count() {
     spot = outline.spot_at(index)
     codes = [0, spot.border_wall().code, Choice.crossing.code]
-    expect packed.get(design.choices, two_bits, index) == codes[outline.cells_beside(spot)]
+    expect packed.get(design.choices, two_bits, index) == codes[plain.cells_beside(outline, spot)]
   }
 }
 

@@ -67,7 +67,7 @@ pub spec fn Design.crosses_after(self, start: Port, segments: Int) -> Bool {
 }
 
 // Rule 2. From one crossing to the next, past any walls, a strand goes from over to under or from
-// under to over. That holds however often it goes around.
+// under to over. That holds however often it goes around. It's claimed on `Trace` and `Route`.
 pub spec fn Design.alternates_from(self, start: Port) -> Bool {
   every to: Size {
     every from in 0..to {
@@ -77,58 +77,6 @@ pub spec fn Design.alternates_from(self, start: Port) -> Bool {
       }
     }
   }
-}
-
-// Follows a port's segment to the next spot, and returns the port by which the strand leaves that.
-pub fn Design.next(self, port: Port) -> Port {
-  // The strand changes level at each crossing, and keeps it at each wall.
-  claim (result.is_over() != port.is_over()) == (@choice_at(result.spot) is :crossing)
-  claim if @outline.has_end(port) { result == @step(port) }
-
-  proof if @outline.has_end(port) { @take_step(port) }
-  arrival = port.far_end()
-  arrival.through(@choice_at(arrival.spot))
-}
-
-// Returns the port by which a strand leaves each spot on its way, until it's back at the start.
-// A Tracer follows the same one faster.
-pub fn Design.strand_from(self, start: Port) -> List<Port> {
-  claim result.size > 0 and result[0] == start and @next(result[result.size - 1]) == start
-  claim every at in 1..result.size { result[at] == @next(result[at - 1]) }
-
-  claim if @outline.has_end(start) {
-    @is_lap(start, result.size) and every at, port in result { port == @port_after(start, at) }
-  }
-
-  // From one crossing to the next, past any walls, it goes from over to under or from under to
-  // over.
-  claim every to in 0..result.size {
-    every from in 0..to {
-      if every at in from + 1..to { @choice_at(result[at].spot) is not :crossing } {
-        (result[from].is_over() != result[to].is_over())
-          == (@choice_at(result[to].spot) is :crossing)
-      }
-    }
-  }
-
-  var strand: List<Port> = [start], port = @next(start)
-  while port != start {
-    invariant strand.size > 0 and port == @next(strand[strand.size - 1])
-    invariant (port.is_over() != strand[strand.size - 1].is_over())
-      == (@choice_at(port.spot) is :crossing)
-    invariant if @outline.has_end(start) {
-      port == @port_after(start, strand.size)
-        and (every at, earlier in strand { earlier == @port_after(start, at) })
-        and every at in 1..strand.size { @port_after(start, at) != start }
-    }
-
-    proof if @outline.has_end(start) { @stays_inside(start, strand.size) }
-
-    strand.push(port)
-    port = @next(port)
-  }
-
-  strand
 }
 
 pub fn Design.is_single_strand(self) -> Bool {

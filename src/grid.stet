@@ -258,11 +258,6 @@ pub fn Outline.first_port(self) -> Port? {
   Port { spot: Point.on_line(2 * row, column), heading: 2 }
 }
 
-// Returns how many of the two cells beside a spot are in the panel.
-pub fn Outline.cells_beside(self, spot: Point) -> Int {
-  Int(@has_port(Port { spot, heading: 0 })) + Int(@has_port(Port { spot, heading: 3 }))
-}
-
 // Whether there's a cell above a spot that's on a flat side, or else to the left of it.
 pub spec fn Outline.has_cell_before(self, spot: Point) -> Bool {
   @is_cell((spot.y - 1) >> 1, (spot.x - 1) >> 1)

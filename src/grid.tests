@@ -1,3 +1,5 @@
+import ./plain/design as plain
+
 test "spots are numbered in reading order" {
   outline = Outline.rectangle(2, 1)
   spots = List.filled_by(outline.spot_count(), index => outline.spot_at(index))
@@ -9,8 +11,8 @@ test "spots are numbered in reading order" {
 test "only a spot between two cells is inner" {
   corner = Outline { width: 2, height: 2, cells: [true, true, true, false] }
   expect corner.inner_spots() == [Point { x: 2, y: 1 }, Point { x: 1, y: 2 }]
-  expect corner.cells_beside(Point { x: 3, y: 2 }) == 1
-  expect corner.cells_beside(Point { x: 3, y: 4 }) == 0
+  expect plain.cells_beside(corner, Point { x: 3, y: 2 }) == 1
+  expect plain.cells_beside(corner, Point { x: 3, y: 4 }) == 0
 }
 
 test "both ends of a segment are in the same cell" {
@@ -22,7 +24,7 @@ test "both ends of a segment are in the same cell" {
 test "the inner spots are those between two cells" (cells: [Bool; 12]) {
   outline = Outline { width: 4, height: 3, cells: cells.list() }
   spots = List.filled_by(outline.spot_count(), index => outline.spot_at(index))
-  expect outline.inner_spots() == spots.filter(spot => outline.cells_beside(spot) == 2)
+  expect outline.inner_spots() == spots.filter(spot => plain.cells_beside(outline, spot) == 2)
   expect outline.inner_spots() == spots.filter(spot => outline.is_inner(spot))
 }
 

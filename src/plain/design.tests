@@ -3,6 +3,13 @@ import /src/design { Design }
 import /src/grid { Choice, Outline, Point, Port }
 import /src/panel { Panel, SymmetryError, allows }
 import /src/symmetry { Symmetry }
+import ./strand { strand_from }
+
+// Returns how many of the two cells beside a spot are in the panel.
+pub fn cells_beside(outline: Outline, spot: Point) -> Int {
+  Int(outline.has_port(Port { spot, heading: 0 }))
+    + Int(outline.has_port(Port { spot, heading: 3 }))
+}
 
 // Returns each closed loop once.
 pub fn strands(design: Design) -> List<List<Port>> {
@@ -11,7 +18,7 @@ pub fn strands(design: Design) -> List<List<Port>> {
   for index in 0..outline.port_count() {
     start = outline.port_at(index)
     if is_traced[index] or not outline.has_port(start) { continue }
-    strand = design.strand_from(start)
+    strand = strand_from(design, start)
     for port in strand {
       is_traced[outline.port_index(port)] = true
       is_traced[outline.port_index(port.far_end())] = true

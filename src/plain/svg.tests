@@ -5,6 +5,7 @@ import /src/canvas { Limits }
 import /src/design { Design }
 import /src/grid { Point, Port }
 import /src/panel { Panel }
+import ./strand { next }
 
 const pixels_per_half_cell = 24
 const margin = 12
@@ -58,7 +59,7 @@ data Curve { start: Vector, pull_start: Vector, pull_end: Vector, end: Vector }
 
 // Returns the curve of the segment that leaves by a port.
 fn curve_from(design: Design, port: Port) -> Curve {
-  (from, to) = (waypoint(design, port), waypoint(design, design.next(port)))
+  (from, to) = (waypoint(design, port), waypoint(design, next(design, port)))
   Curve {
     start: from.at,
     pull_start: from.at.plus(from.handle, 1.0),
