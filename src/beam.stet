@@ -9,7 +9,7 @@ import masks
 import ./design { Design }
 import ./fold { Network }
 import ./front { Front }
-import ./frontier { Field, Place, Table }
+import ./frontier { Field, Place, Table, max_places }
 import ./grid { Choice, Point }
 import ./islands { Islands }
 import ./pace { Calm, never_calm, price_of_straying }
@@ -80,8 +80,8 @@ type Beam<T> {
   islands: Islands,
   table: Table<T>,
   rows: Rows = Rows {},
-  histories: [History; 64] = [History {}; 64],  // by place
-  hashes: [u32; 64] = [0; 64],  // by place
+  histories: [History; max_places] = [History {}; max_places],  // by place
+  hashes: [u32; max_places] = [0; max_places],  // by place
   shared_walls: Size = 0,  // that every row took at once
   shared_loops: Size = 0,  // that those may have made, since the loops were counted
   survey: Survey = Survey(),

@@ -8,16 +8,18 @@ pub type Tenths = Int
 pub const half_cell: Tenths = 240
 
 // The most distances from a spot that a picture's points can be at, along either axis.
-const max_places = 24
-pub type Place = u8 where it < max_places
+const max_offsets = 24
+
+// One of those distances, by its position in a pen's list of them.
+pub type Offset = u8 where it < max_offsets
 
 // A point that's near a spot, and the character that comes before it.
-pub data Dot { prefix: u8, x: Place, y: Place }
+pub data Dot { prefix: u8, x: Offset, y: Offset }
 
 type WordSize = u8 where 1 <= it <= 8
 
-// The numbers at each place around one coordinate, each with a comma after it.
-type Spellings { words: [u64; max_places], sizes: [WordSize; max_places] }
+// The numbers at each offset around one coordinate, each with a comma after it.
+type Spellings { words: [u64; max_offsets], sizes: [WordSize; max_offsets] }
 
 // Past this many half cells, a number and its comma don't fit in a word.
 pub const max_spelled = 1_000_000 / half_cell
@@ -28,7 +30,7 @@ const flush_size = 1 << 18
 pub const max_piece = 1 << 13
 
 pub type Pen {
-  places: List<Tenths>,
+  offsets: List<Tenths>,
   spelled: List<Spellings>,
   buffer: List<u8>,
   size: Size,
@@ -36,21 +38,21 @@ pub type Pen {
 }
 
 // Returns a pen for a picture whose coordinates go up to `extent` half cells.
-pub fn Pen.new(extent: Size, places: [Tenths]) -> Pen {
-  require places.size <= max_places
+pub fn Pen.new(extent: Size, offsets: [Tenths]) -> Pen {
+  require offsets.size <= max_offsets
 
-  blank = Spellings { words: [0; max_places], sizes: [1; max_places] }
+  blank = Spellings { words: [0; max_offsets], sizes: [1; max_offsets] }
   var spelled = List.filled(min(extent, max_spelled) + 1, blank)
   for half_cells, edit spellings in spelled {
-    for place, offset in places {
-      length = half_cells * half_cell + offset
+    for offset, distance in offsets {
+      length = half_cells * half_cell + distance
       if length >= 0 {
-        (spellings.words[place], spellings.sizes[place]) = spell(length)
+        (spellings.words[offset], spellings.sizes[offset]) = spell(length)
       }
     }
   }
 
-  Pen { places, spelled, buffer: List.filled(flush_size + max_piece, u8(0)), size: 0 }
+  Pen { offsets, spelled, buffer: List.filled(flush_size + max_piece, u8(0)), size: 0 }
 }
 
 const three_digits: List<u32> =
@@ -65,8 +67,8 @@ inline fn spell(length: Tenths) -> (u64, WordSize) {
 }
 
 // Returns the digits of a coordinate and then a comma, as `spell` does.
-pub inline fn Pen.spelling(self, half_cells: Int, place: Place) -> u64 {
-  @spelled[half_cells].words[place]
+pub inline fn Pen.spelling(self, half_cells: Int, offset: Offset) -> u64 {
+  @spelled[half_cells].words[offset]
 }
 
 pub inline fn Pen.dots<n, E>(edit self, spot: Point, dots: [Dot; n], add: fn([u8]) fails E) {
@@ -90,7 +92,7 @@ pub inline fn Pen.dots<n, E>(edit self, spot: Point, dots: [Dot; n], add: fn([u8
 
 fn Pen.far_dots(edit self, spot: Point, dots: [Dot]) {
   for dot in dots {
-    (x, y) = (spot.x * half_cell + @places[dot.x], spot.y * half_cell + @places[dot.y])
+    (x, y) = (spot.x * half_cell + @offsets[dot.x], spot.y * half_cell + @offsets[dot.y])
     @put("{Char(dot.prefix)}{x / 10}.{x % 10},{y / 10}.{y % 10}")
   }
 }

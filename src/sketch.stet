@@ -2,7 +2,8 @@
 import ./grid { Point, Port }
 import ./panel { Panel }
 
-// A puzzle has its question under it, since the answer is only unique with the symmetry.
+// A puzzle has its question under it, since the answer is only unique with the symmetry and the
+// repeat that the question names.
 pub fn draw(panel: Panel) -> Text {
   outline = panel.outline
   var rows = List.filled(4 * outline.height + 1, List.filled(4 * outline.width + 1, Char(' ')))

@@ -10,7 +10,7 @@ import ./grid { Choice, Heading, Point, Port }
 import ./panel { Panel }
 import ./stencil { Stencil }
 import ./tracer { Route, Tracer }
-import ./pen { Dot, Pen, Place, Tenths, half_cell }
+import ./pen { Dot, Offset, Pen, Tenths, half_cell }
 
 const pixels_per_half_cell = half_cell / 10
 const margin = 12
@@ -93,9 +93,9 @@ fn tenths(length: F64) -> Tenths {
 }
 
 // Every distance from a spot at which a point is drawn. The axes are alike.
-const places: List<Tenths> = list_places()
+const offsets: List<Tenths> = list_offsets()
 
-fn list_places() -> List<Tenths> {
+fn list_offsets() -> List<Tenths> {
   var found: List<Tenths> = [tenths(-wall_reach), tenths(wall_reach)]
   for heading in 0..4 {
     for choice in Choice.all {
@@ -108,11 +108,11 @@ fn list_places() -> List<Tenths> {
   found
 }
 
-fn place_of(length: F64) -> Place {
-  u8(places.find(tenths(length)) else panic("every place is listed"))
+fn offset_of(length: F64) -> Offset {
+  u8(offsets.find(tenths(length)) else panic("every offset is listed"))
 }
 
-fn Vector.dot(self, prefix: u8) -> Dot { Dot { prefix, x: place_of(@x), y: place_of(@y) } }
+fn Vector.dot(self, prefix: u8) -> Dot { Dot { prefix, x: offset_of(@x), y: offset_of(@y) } }
 
 // Returns the dots that end one curve at a spot, and begin the next.
 fn pass_dots(leaving: Heading, choice: Choice) -> [Dot; 3] {
@@ -335,7 +335,7 @@ fn Page.caption(self) -> Text {
 pub fn draw<E>(panel: Panel, add: fn([u8]) fails E, limits: Limits = Limits {}) {
   is_puzzle = panel.has_dotted_walls()
   page = Page(panel, is_puzzle)
-  var canvas = Canvas(Pen(2 * max(panel.outline.width, panel.outline.height), places), limits)
+  var canvas = Canvas(Pen(2 * max(panel.outline.width, panel.outline.height), offsets), limits)
   canvas.pen.text(page.header(), add)
   draw_ribbons(edit canvas, panel, is_puzzle, add)
   draw_walls(edit canvas, panel, is_puzzle, add)
