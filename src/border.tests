@@ -1,15 +1,11 @@
 import random
 import ./census
-import ./grid { Outline, Point }
+import ./grid { Point }
 import ./model
-import ./panel { Panel }
 import ./repeat { Repeat }
-import ./samples
+import ./samples { rectangle }
+import ./search { expect_same_as_census }
 import ./symmetry { Symmetry }
-
-fn rectangle(width: Size, height: Size, period: Int, symmetry: Symmetry = :asymmetric) -> Panel {
-  Panel.blank(Outline.rectangle(width, height), symmetry, Repeat { period })
-}
 
 test "it finds the fewest walls that trying every design does, or the nearest number" (seed: u32) {
   set_time_limit(120s)
@@ -33,18 +29,6 @@ test "it finds the fewest walls that trying every design does, or the nearest nu
   expect (near.wall_count() - wanted).abs() == counts.map(count => (count - wanted).abs()).min()
 }
 
-fn expect_same_as_census(panel: Panel, seed: Int) {
-  expected = census.of(panel) else {
-    expect search.find(panel, Goal { seed }) fails Obstacle(_)
-    return
-  }
-
-  expect search.find(panel, Goal { seed }).design.wall_count() == expected.fewest_walls
-  counted = search.find(panel, Goal { seed, counts: true })
-  expect counted.design.wall_count() == expected.fewest_walls
-  expect counted.is_only_one == (expected.designs == 1)
-}
-
 test "it agrees with the census on borders with nine open families" (seed: u32) {
   set_time_limit(120s)
   var rng = random.new(seed)
@@ -54,7 +38,7 @@ test "it agrees with the census on borders with nine open families" (seed: u32) 
 test "it agrees with the census on each small blank border" {
   set_time_limit(120s)
   (height, period) = each((1, 5), (2, 1), (2, 2), (2, 3), (3, 1), (3, 2), (4, 1), (5, 1))
-  expect_same_as_census(rectangle(each(2..=12), height, period, each(Symmetry.all[..5])), 1)
+  expect_same_as_census(rectangle(each(2..=12), height, each(Symmetry.all[..5]), period), 1)
 }
 
 test "a repeat as wide as the panel changes no design" (seed: u32) {
@@ -69,7 +53,7 @@ test "a repeat as wide as the panel changes no design" (seed: u32) {
 
 test "a mirror between the rows has no design if each family is on it an even number of times" {
   (period, motifs) = (each(1..=12), each(2, 4, 16))
-  panel = rectangle(period * motifs, each(2, 8), period, :top_bottom)
+  panel = rectangle(period * motifs, each(2, 8), :top_bottom, period)
   expect search.find(panel, Goal { walls: each(0, 100) }, max_steps: 0) fails Obstacle.wrong_repeat
 }
 
@@ -98,7 +82,7 @@ test "a long border with a large motif gets about as many walls as were asked fo
   set_time_limit(120s)
   var rng = random.new(seed)
   (width, height, period) = (rng.between(40, 200) | 1, rng.between(6, 8), rng.between(8, 12))
-  panel = rectangle(width, height, period, Symmetry.all[rng.below(5)])
+  panel = rectangle(width, height, Symmetry.all[rng.below(5)], period)
   walls = rng.between(width * height / 2, width * height)
   found = search.find(panel, Goal { walls, seed }, max_steps: 20_000_000).design
   expect model.loops_in(found) == 1
@@ -108,7 +92,7 @@ test "a long border with a large motif gets about as many walls as were asked fo
 }
 
 test "another seed gives another border" {
-  panel = rectangle(24, 4, 4)
+  panel = rectangle(24, 4, period: 4)
   walls: Size? = each(none, 40)
   designs = List.filled_by(8, seed => search.find(panel, Goal { walls, seed }).design)
   expect designs.count(design => design == designs[0]) <= 3
@@ -130,14 +114,14 @@ test "with a number of walls too, running out of work is never taken for having 
 
 test "a border's corners aren't walled off into curls" {
   goal = Goal { walls: 30, seed: each(0..30) }
-  design = search.find(rectangle(24, 4, 4), goal, max_steps: 20_000_000).design
+  design = search.find(rectangle(24, 4, period: 4), goal, max_steps: 20_000_000).design
   for (x, y) in [(2, 1), (1, 2), (46, 1), (47, 2), (2, 7), (1, 6), (46, 7), (47, 6)] {
     expect design.choice_at(Point { x, y }) != Point { x, y }.border_wall()
   }
 }
 
 test "the walls are spread along a long motif" {
-  design = search.find(rectangle(120, 3, 40), Goal { walls: 120, seed: each(0..30) }).design
+  design = search.find(rectangle(120, 3, period: 40), Goal { walls: 120, seed: each(0..30) }).design
   walls = design.outline.inner_spots().filter(spot => design.choice_at(spot).is_wall())
   for half in 0..2 { expect 12 <= walls.count(spot => spot.x / 40 == half) <= 28 }
 }

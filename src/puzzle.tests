@@ -1,10 +1,8 @@
 import ./census
-import ./grid { Outline }
 import ./model
 import ./panel_text
 import ./plain/puzzle as plain
-import ./repeat { Repeat }
-import ./samples
+import ./samples { rectangle }
 import ./symmetry { Symmetry }
 
 test "trying every set of dotted walls finds one answer, which keeps the panel's marks" (
@@ -37,7 +35,7 @@ test "each rectangle with sides of 5 to 15 and a design gets a puzzle, with one 
   var rng = random.new(seed)
   (symmetry, width) = (Symmetry.all[rng.below(6)], rng.between(5, 15))
   height = if symmetry is :quarter_turn { width } else { rng.between(5, 15) }
-  panel = Panel.blank(Outline.rectangle(width, height), symmetry)
+  panel = rectangle(width, height, symmetry)
   wish = Wish { missing: rng.between(1, 6), decoys: rng.below(9), walls: none, seed }
   if model.untangle(panel, 0.0, edit rng) is none { return }
   expect make(panel, wish) is some(puzzle) and is_fair_by_census(puzzle)
@@ -79,20 +77,17 @@ test "with more dotted walls, the solver still agrees with the census about what
 }
 
 test "a roomy panel gets all the dotted walls that were wished for" {
-  panel = Panel.blank(Outline.rectangle(9, 9), each(Symmetry.all))
+  panel = rectangle(9, 9, each(Symmetry.all))
   puzzle = make(panel, Wish { missing: 3, decoys: 5, walls: none, seed: 1 }) else panic("no puzzle")
   dotted = puzzle.outline.inner_spots().filter(spot => puzzle.mark_at(spot).is_dotted())
-  expect count_sets(puzzle, dotted) == 8 and count_sets(puzzle, solve(puzzle).walls) == 3
+  expect count_families(puzzle, dotted) == 8 and count_families(puzzle, solve(puzzle).walls) == 3
 }
 
-fn count_sets(puzzle: Panel, spots: [Point]) -> Int {
-  Set.of(
-    spots.map(
-      spot => puzzle.symmetry.images_of(puzzle.outline, spot)
-        .map(other => (other.x, other.y))
-        .sorted()
-    )
-  ).size
+// Returns how many families some spots make, if they have every copy.
+fn count_families(puzzle: Panel, spots: [Point]) -> Int {
+  families = spots.map(spot => model.copies(puzzle, spot, :crossing).keys())
+  expect families.all(family => family.all(spot => spots.has(spot)))
+  Set.of(families.map(family => family.map(spot => (spot.x, spot.y)).sorted())).size
 }
 
 test "a puzzle with two answers, with none, or with nothing missing isn't fair" {
@@ -125,7 +120,7 @@ test "it does so on a border, with as many dotted walls on the axes as fit" (see
   var rng = random.new(seed)
   (long, short) = (rng.between(2, 9), rng.between(2, 3))
   symmetry = [Symmetry.top_bottom, :both_mirrors, :half_turn][rng.below(3)]
-  panel = Panel.blank(Outline.rectangle(long, short), symmetry)
+  panel = rectangle(long, short, symmetry)
   expect_same_as_plain(panel, Wish { missing: 99, decoys: 99, walls: rng.below(20), seed })
 }
 
@@ -136,13 +131,6 @@ fn expect_same_as_plain(panel: Panel, wish: Wish) {
   }
 
   expect make(panel, wish) == expected
-}
-
-// Returns how many sets of copies some spots make, if they have every copy.
-fn count_families(puzzle: Panel, spots: [Point]) -> Int {
-  families = spots.map(spot => model.copies(puzzle, spot, :crossing).keys())
-  expect families.all(family => family.all(spot => spots.has(spot)))
-  Set.of(families.map(family => family.map(spot => (spot.x, spot.y)).sorted())).size
 }
 
 test "a repeating puzzle has one repeating answer, which keeps the panel's marks" (seed: u32) {
@@ -182,7 +170,7 @@ test "wherever the work runs out, it gives up unless more steps would find no pu
 }
 
 test "a border that has no puzzle is given up on just if a limit was reached" {
-  row = Panel.blank(Outline.rectangle(9, 1), :asymmetric, Repeat { period: 2 })
+  row = rectangle(9, 1, period: 2)
   wish = Wish { missing: 3, decoys: 5, walls: 3, seed: 1 }
   expect make(row, wish) is none
 
@@ -203,13 +191,13 @@ test "a border that has no puzzle is given up on just if a limit was reached" {
 test "an ordinary border gets a puzzle" {
   set_time_limit(120s)
   (width, height, period) = each((24, 3, 4), (25, 4, 4), (30, 5, 6), (21, 3, 3))
-  panel = Panel.blank(Outline.rectangle(width, height), each(Symmetry.all[..5]), Repeat { period })
+  panel = rectangle(width, height, each(Symmetry.all[..5]), period)
   wish = Wish { missing: 3, decoys: 5, walls: none, seed: each(1..=3) }
   expect make(panel, wish) is some(puzzle) and is_fair_by_census(puzzle)
 }
 
 test "a roomy motif gets all the dotted walls that were wished for, each with its copies" {
-  panel = Panel.blank(Outline.rectangle(41, 5), each(Symmetry.all[..5]), Repeat { period: 10 })
+  panel = rectangle(41, 5, each(Symmetry.all[..5]), period: 10)
   puzzle = make(panel, Wish { missing: 3, decoys: 5, walls: none, seed: 1 }) else panic("no puzzle")
   dotted = puzzle.outline.inner_spots().filter(spot => puzzle.mark_at(spot).is_dotted())
   expect count_families(puzzle, dotted) == 8 and count_families(puzzle, solve(puzzle).walls) == 3

@@ -1,10 +1,26 @@
-// Random panels for tests.
+// Panels for tests, most of them random.
 import random
 import ./grid { Outline, Point }
 import ./model
 import ./panel { Mark, Panel }
-import ./repeat { Repeat }
+import ./repeat { Period, Repeat }
 import ./symmetry { Symmetry }
+
+pub fn rectangle(
+  width: Size,
+  height: Size,
+  symmetry: Symmetry = :asymmetric,
+  period: Period? = none,
+) -> Panel {
+  Panel.blank(Outline.rectangle(width, height), symmetry, Repeat { period })
+}
+
+// Takes out a cell and its images, so that the outline keeps its symmetry.
+fn cut_hole(edit outline: Outline, symmetry: Symmetry, column: Int, row: Int) {
+  for center in symmetry.images_of(outline, Point { x: 2 * column + 1, y: 2 * row + 1 }) {
+    outline.cells[outline.cell_index(center)] = false
+  }
+}
 
 // The outline has the symmetry, and may have holes or be in pieces.
 pub fn random_outline(edit rng: random.Rng, symmetry: Symmetry, max_side: Int) -> Outline {
@@ -12,10 +28,7 @@ pub fn random_outline(edit rng: random.Rng, symmetry: Symmetry, max_side: Int) -
   height = if symmetry is :quarter_turn { width } else { rng.between(1, max_side) }
   var outline = Outline.rectangle(width, height)
   for _ in 0..rng.below(width * height / 6 + 1) {
-    hole = Point { x: 2 * rng.below(width) + 1, y: 2 * rng.below(height) + 1 }
-    for center in symmetry.images_of(outline, hole) {
-      outline.cells[center.y / 2 * width + center.x / 2] = false
-    }
+    cut_hole(edit outline, symmetry, rng.below(width), rng.below(height))
   }
 
   if outline.cells.has(true) { outline } else { Outline.rectangle(width, height) }
@@ -58,11 +71,7 @@ pub fn open_panel(edit rng: random.Rng, max_side: Int) -> Panel {
   for _ in 0..rng.below(3) {
     (left, top) = (rng.below(width), rng.below(height))
     for y in top..min(height, top + rng.below(height / 2 + 1)) {
-      for x in left..min(width, left + width / 4) {
-        for center in symmetry.images_of(outline, Point { x: 2 * x + 1, y: 2 * y + 1 }) {
-          outline.cells[outline.cell_index(center)] = false
-        }
-      }
+      for x in left..min(width, left + width / 4) { cut_hole(edit outline, symmetry, x, y) }
     }
   }
 
@@ -93,7 +102,7 @@ pub fn mixed_panel(edit rng: random.Rng, max_side: Int) -> Panel {
 
 // A strip that's up to four cells across, or for a quarter turn a small square, with a few holes
 // and marks. The marks may keep it from having a design, but they never conflict.
-pub fn border_panel(edit rng: random.Rng) -> Panel {
+pub fn strip_panel(edit rng: random.Rng) -> Panel {
   symmetry = Symmetry.all[rng.below(6)]
   (long, short) = (rng.between(6, 20), rng.between(2, 4))
   side = rng.between(4, 7)
@@ -106,10 +115,7 @@ pub fn border_panel(edit rng: random.Rng) -> Panel {
   }
 
   for _ in 0..rng.below(3) {
-    hole = Point { x: 2 * rng.below(outline.width) + 1, y: 2 * rng.below(outline.height) + 1 }
-    for center in symmetry.images_of(outline, hole) {
-      outline.cells[outline.cell_index(center)] = false
-    }
+    cut_hole(edit outline, symmetry, rng.below(outline.width), rng.below(outline.height))
   }
 
   var panel = Panel.blank(outline, symmetry)
@@ -131,11 +137,7 @@ pub fn fringe_panel(edit rng: random.Rng) -> Panel {
   var outline = Outline.rectangle(width, height)
   for x in 0..width {
     if not rng.chance(0.3) { continue }
-    for y in rng.between(1, height)..height {
-      for center in symmetry.images_of(outline, Point { x: 2 * x + 1, y: 2 * y + 1 }) {
-        outline.cells[outline.cell_index(center)] = false
-      }
-    }
+    for y in rng.between(1, height)..height { cut_hole(edit outline, symmetry, x, y) }
   }
 
   if not outline.cells.has(true) { outline = Outline.rectangle(width, height) }
@@ -174,16 +176,14 @@ pub fn planted_panel(edit rng: random.Rng, max_side: Int, open: Int) -> Panel {
   }
 }
 
-// A blank border, which may have holes. Its repeat is usually shorter than it is.
+// A blank border, which may have holes. Like every border here it has a repeat, which is usually
+// shorter than it is.
 pub fn blank_border(edit rng: random.Rng, max_width: Int, max_height: Int) -> Panel {
   symmetry = Symmetry.all[rng.below(5)]
   (width, height) = (rng.between(2, max_width), rng.between(1, max_height))
   var outline = Outline.rectangle(width, height)
   for _ in 0..rng.below(3) {
-    hole = Point { x: 2 * rng.below(width) + 1, y: 2 * rng.below(height) + 1 }
-    for center in symmetry.images_of(outline, hole) {
-      outline.cells[outline.cell_index(center)] = false
-    }
+    cut_hole(edit outline, symmetry, rng.below(width), rng.below(height))
   }
 
   if not outline.cells.has(true) or height == 1 { outline = Outline.rectangle(width, height) }
@@ -268,9 +268,7 @@ pub fn ragged_border(edit rng: random.Rng) -> Panel {
         column
       }
 
-      for center in symmetry.images_of(outline, Point { x: 2 * x + 1, y: 2 * row + 1 }) {
-        outline.cells[outline.cell_index(center)] = false
-      }
+      cut_hole(edit outline, symmetry, x, row)
     }
   }
 

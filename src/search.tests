@@ -5,12 +5,8 @@ import ./model
 import ./panel { Mark }
 import ./panel_text
 import ./plain/search as plain
-import ./samples
+import ./samples { rectangle }
 import ./symmetry { Symmetry }
-
-fn rectangle(width: Size, height: Size, symmetry: Symmetry = :asymmetric) -> Panel {
-  Panel.blank(Outline.rectangle(width, height), symmetry)
-}
 
 test "it finds what trying every design does, even with the smallest table" (seed: u32) {
   var rng = random.new(seed)
@@ -37,7 +33,7 @@ test "the census agrees with trying every design" (seed: u32) {
     == walls.min().map(fewest_walls => census.Census { designs: walls.size, fewest_walls })
 }
 
-fn expect_same_as_census(panel: Panel, seed: Int) {
+pub fn expect_same_as_census(panel: Panel, seed: Int) {
   expected = census.of(panel) else {
     expect find(panel, Goal { seed }) fails Obstacle(_)
     return
@@ -48,14 +44,15 @@ fn expect_same_as_census(panel: Panel, seed: Int) {
       == expected.fewest_walls
   }
 
-  expect find(panel, Goal { counts: true }, Tuning { max_rows: 2 }).is_only_one
-    == (expected.designs == 1)
+  counted = find(panel, Goal { seed, counts: true }, Tuning { max_rows: 2 })
+  expect counted.design.wall_count() == expected.fewest_walls
+  expect counted.is_only_one == (expected.designs == 1)
 }
 
-test "it agrees with the census on long borders, where most spots are open" (seed: u32) {
+test "it agrees with the census on long strips, where most spots are open" (seed: u32) {
   set_time_limit(120s)
   var rng = random.new(seed)
-  expect_same_as_census(samples.border_panel(edit rng), seed)
+  expect_same_as_census(samples.strip_panel(edit rng), seed)
 }
 
 test "it agrees with the census on each blank rectangle that's narrow or small" {

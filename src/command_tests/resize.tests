@@ -87,15 +87,21 @@ test "it warns for a lost x or mirror image too, but not for a lost blank or rep
   })
 }
 
+// Returns a border as it was written, or for about that share of those that have a design, as
+// `design` prints it.
+fn random_border(edit rng: random.Rng, designed_share: F64) -> Text {
+  written = plain.print(samples.ragged_border(edit rng))
+  designed = run_command("design --walls {rng.below(12)}", input: written)
+  if designed.exit_code == 0 and rng.chance(designed_share) { designed.stdout } else { written }
+}
+
 // Rule 8.
 test "resize warns just if resizing back wouldn't bring back all my marks" (seed: u32)
     with scenarios {
   set_time_limit(120s)
   var rng = random.new(seed)
-  var text = plain.print(samples.ragged_border(edit rng))
   with_tool(() => {
-    designed = run_command("design --walls {rng.below(12)}", input: text)
-    if designed.exit_code == 0 and rng.chance(0.5) { text = designed.stdout }
+    text = random_border(edit rng, designed_share: 0.5)
     given = plain.parse(text)
     old_width = given.outline.width
     for width in 1..=old_width + 2 {
@@ -228,10 +234,8 @@ test "a refusal offers no widths if the old or the new border is over 20,000 cel
 test "each width that a refusal offers works, and no nearer one does" (seed: u32) with scenarios {
   set_time_limit(120s)
   var rng = random.new(seed)
-  var text = plain.print(samples.ragged_border(edit rng))
   with_tool(() => {
-    designed = run_command("design --walls {rng.below(12)}", input: text)
-    if designed.exit_code == 0 and rng.chance(0.7) { text = designed.stdout }
+    text = random_border(edit rng, designed_share: 0.7)
     widths = List.filled_by(30 + 24, at => at + 1)
     outcomes = Map.of(widths, width => (width, run_command("resize --width {width}", input: text)))
     working = widths.filter(width => outcomes[width].exit_code == 0)
@@ -253,10 +257,8 @@ test "resize prints the model's border just if that's a design, which can be pas
     with scenarios {
   set_time_limit(120s)
   var rng = random.new(seed)
-  var text = plain.print(samples.ragged_border(edit rng))
   with_tool(() => {
-    designed = run_command("design --walls {rng.below(12)}", input: text)
-    if designed.exit_code == 0 and rng.chance(0.7) { text = designed.stdout }
+    text = random_border(edit rng, designed_share: 0.7)
     for width in rng.sample(List.filled_by(20, at => at + 1), 4) {
       outcome = run_command("resize --width {width}", input: text)
       border = model.resized(plain.parse(text), width) else {
