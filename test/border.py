@@ -1,17 +1,13 @@
 #!/usr/bin/env python3
 """Runs the hardest borders that are never given up on, some that are, and the longest resized."""
-import os
-import resource
-import subprocess
+import functools
+
+import program
 
 SYMMETRIES = ["none", "left-right", "top-bottom", "both-mirrors", "half-turn"]
 
-
-def knot(args, panel="", seconds=10):
-    """A command is stopped once it has had `seconds` of the processor's time."""
-    return subprocess.run(
-        [os.environ["PROGRAM"], *args.split()], input=panel, capture_output=True, text=True,
-        preexec_fn=lambda: resource.setrlimit(resource.RLIMIT_CPU, (seconds, seconds)))
+# A command gets ten seconds, unless it's given another limit.
+knot = functools.partial(program.knot, seconds=10)
 
 
 def has_design(width, height, repeat, symmetry):

@@ -5,11 +5,11 @@ Each panel has a box of about 600x600 cells. The yardstick is a wall at every sp
 which keeps the search at work all the way. The slowest job takes about as long as that, and one
 that follows the whole frontier or axis at each spot takes many times as long.
 """
-import math
-import os
 import resource
-import subprocess
+import signal
 import sys
+
+from program import knot, output_of
 
 SIDE = 600
 MOST_YARDSTICKS = 4
@@ -18,18 +18,6 @@ MOST_YARDSTICKS = 4
 def processor_seconds():
     usage = resource.getrusage(resource.RUSAGE_CHILDREN)
     return usage.ru_utime + usage.ru_stime
-
-
-def knot(args, panel, seconds):
-    """Returns what a command prints, or None if it's stopped for taking longer than `seconds`."""
-    limit = math.ceil(seconds)
-    run = subprocess.run(
-        [os.environ["PROGRAM"], *args.split()], input=panel, stdout=subprocess.PIPE, text=True,
-        preexec_fn=lambda: resource.setrlimit(resource.RLIMIT_CPU, (limit, limit)))
-    if run.returncode == -9:
-        return None
-    run.check_returncode()
-    return run.stdout
 
 
 def drawing(width, height, has_cell=lambda x, y: True):
@@ -43,13 +31,13 @@ def walls_in(panel):
 
 
 square = drawing(SIDE, SIDE)
-knot(f"design --walls {2 * SIDE * SIDE}", square, 600)
+output_of(knot(f"design --walls {2 * SIDE * SIDE}", square, 600))
 budget = MOST_YARDSTICKS * processor_seconds()
 
 panels = {
     "square": square,
     "rectangle that's one strand": drawing(SIDE, SIDE - 1),
-    "finished design": knot(f"design --walls {SIDE * SIDE // 3}", square, budget),
+    "finished design": output_of(knot(f"design --walls {SIDE * SIDE // 3}", square, budget)),
     "windows": drawing(SIDE, SIDE, lambda x, y: x % 8 < 4 or y % 8 < 4),
     "fringe": drawing(SIDE, SIDE, lambda x, y: y < 3 or x % 4 < 3),
     # Nearly all of a strip's spots are near an edge, which is slower, so it's a smaller panel.
@@ -60,10 +48,12 @@ too_slow = []
 
 
 def job(name, args, panel):
-    printed = knot(args, panel, budget)
-    if printed is None:
+    """Returns what a command prints, or None if it's stopped for taking too long."""
+    run = knot(args, panel, budget)
+    if run.returncode == -signal.SIGKILL:
         too_slow.append(f"{name}: {args}")
-    return printed
+        return None
+    return output_of(run)
 
 
 for name, panel in panels.items():
