@@ -33,6 +33,25 @@ fn sketched(panel: Str) -> List<Text> {
   drawing.replace("\u{2572}", `\`).replace("\u{2571}", "/").lines().map(line => "{line}")
 }
 
+test "the README's first example runs as it's shown" with scenarios {
+  with_tool(() => {
+    expect run_command("check", input: "o o o o\n\no o o o").stderr.contains("has 2 strands")
+    design = run_command("design --size 4x2").stdout
+    expect design == "# One strand, with 1 wall.\nsymmetry: none\no o o-o\n\no o o o\n"
+    expect sketched(design) == [
+      `  ─   ─   ─   ─`,
+      ` / \ / \ / \ / \`,
+      `│   /   /   ━   │`,
+      ` \ / \ / \ / \ /`,
+      `  \   \   \   \`,
+      ` / \ / \ / \ / \`,
+      `│   /   /   /   │`,
+      ` \ / \ / \ / \ /`,
+      `  ─   ─   ─   ─`,
+    ]
+  })
+}
+
 test "a puzzle is drawn with the copies of its marks" with scenarios {
   with_tool(() => {
     expect sketched("symmetry: left-right\no:o o\n\no o o\n\no o o\n") == [
