@@ -48,8 +48,8 @@ symmetric panel, as a picture that you can open in a browser:
 | `solve` | It finds that set, and says whether it's the only one. |
 
 Each command reads a panel from a file or from standard input, and `design` and `puzzle` can start
-from `--size` instead. The exit code is 1 if there's no result or the check fails, 2 for bad input, 3
-if the output couldn't be written, and 102 if memory ran out.
+from `--size` instead. The exit code is 1 if there's no result, if it gave up or if the check fails.
+It's 2 for bad input, 3 if the output couldn't be written, and 102 if memory ran out.
 
 ## Write your own panel
 Draw each cell as an `o`, with one column or one line between neighbors. The outline can have any
