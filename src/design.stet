@@ -206,7 +206,7 @@ pub fn Design.choose(edit self, spot: Point, choice: Choice) {
   store(edit @choices, @outline.spot_index(spot), choice)
 }
 
-// Makes a choice at a spot, and the matching one at each of its copies.
+// Makes a choice at a spot, and the matching one at each of its images.
 pub fn Design.choose_images(edit self, symmetry: Symmetry, spot: Point, choice: Choice) {
   for motion in symmetry.motions() {
     @choose(motion.move_point(@outline, spot), motion.move_choice(choice))
@@ -331,12 +331,12 @@ pub Walls is Iterator {
   }
 }
 
-// Rule 4. Whether the outline has a symmetry, and each spot has the same choice as all its copies.
+// Rule 4. Whether the outline has a symmetry, and each spot has the same choice as all its images.
 pub spec fn Design.is_symmetric(self, symmetry: Symmetry) -> Bool {
-  symmetry.holds_for(@outline) and every spot: Point { @matches_copies(symmetry, spot) }
+  symmetry.holds_for(@outline) and every spot: Point { @matches_images(symmetry, spot) }
 }
 
-spec fn Design.matches_copies(self, symmetry: Symmetry, spot: Point) -> Bool {
+spec fn Design.matches_images(self, symmetry: Symmetry, spot: Point) -> Bool {
   if not @outline.has_spot(spot) { return true }
   (x, y, code) = (spot.x, spot.y, @code(spot))
   (far_x, far_y) = (2 * @outline.width - x, 2 * @outline.height - y)

@@ -12,7 +12,7 @@ pub fn Panel.has_short_repeat(self) -> Bool {
   @repeat.period is some(period) and period < @outline.width
 }
 
-// A quarter turn would make the repeat run up and down too, so such a panel has no copies.
+// A quarter turn would make the repeat run up and down too, so copying the marks refuses it.
 pub fn Panel.has_turned_repeat(self) -> Bool {
   @symmetry is :quarter_turn and @repeat.period is not none
 }

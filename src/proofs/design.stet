@@ -25,7 +25,7 @@ proof fn Design.walls_decide_symmetry(self, symmetry: Symmetry) {
     if symmetry is :top_bottom | :both_mirrors { @motion_keeps_choices(:flip_y) }
     if symmetry is :half_turn { @motion_keeps_choices(:half_turn) }
     if symmetry is :quarter_turn { @motion_keeps_choices(:turn_right) }
-    prove every spot: Point { @matches_copies(symmetry, spot) } by {
+    prove every spot: Point { @matches_images(symmetry, spot) } by {
       if @outline.has_spot(spot) {
         once = Motion.turn_right.move_point(@outline, spot)
         if symmetry is :quarter_turn {
